@@ -1,0 +1,15 @@
+# Notes
+
+## Open questions
+- **Does a byte that was never written count as discarded?** SPEC.md says that a chunk returns "only when all of it has been discarded". We take that literally: every byte has to be discarded after the chunk is assigned, in one call or in several. So writing 10 bytes and discarding those 10 keeps the chunk.
+- **Is a write that spans several chunks all or nothing?** We say no, as on a real disk. Its parts in assigned chunks are stored at once, since overwriting "always works", and only the other parts wait.
+- **Does "in order" hold back a write that its volume's reservation covers?** We say no, or the reservation wouldn't be a guarantee. The order decides who gets space that nobody has reserved.
+
+## Rules that must always hold
+1. I read back what I last wrote, and zeros where I wrote nothing or discarded. I never see anyone else's bytes.
+2. Nobody else can use the space that's reserved for me, so a write within my reservation never waits.
+3. I lose a chunk only when I've discarded all of it, and then the pool does get it back.
+4. Overwriting a chunk that I already have always works at once, however full the pool is.
+5. A write waits only while there's no space that it may use, and new space goes to whoever has waited longest.
+6. A write that waited is never lost, and never undoes a write or a discard that came after it.
+7. Lookups stay quick and the mapping stays small, whatever the order of writes and discards, and however many writes wait.
