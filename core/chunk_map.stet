@@ -6,6 +6,10 @@
 
 const fanout = 32
 
+// Every node but the root has at least this many entries. It's just under half, so that a node
+// that was just split isn't merged again by the next removal.
+const min_count = fanout / 2 - 1
+
 // Pads the unused slots of a node, so that a search needn't look at the count.
 const no_key = Int.max_value()
 
@@ -20,10 +24,10 @@ type Node {
   count: Int = 0,
 }
 
-// The height counts the levels above the leaves.
-pub type ChunkMap { nodes: List<Node>, root: u32, height: Int }
+// The height counts the levels above the leaves, and spare lists the nodes that aren't in the tree.
+pub type ChunkMap { nodes: List<Node>, spare: List<u32>, root: u32, height: Int }
 
-pub fn ChunkMap.new() -> ChunkMap { ChunkMap { nodes: [Node {}], root: 0, height: 0 } }
+pub fn ChunkMap.new() -> ChunkMap { ChunkMap { nodes: [Node {}], spare: [], root: 0, height: 0 } }
 
 pub fn ChunkMap.get(self, key: Key) -> u32? {
   var id = @root
@@ -32,6 +36,24 @@ pub fn ChunkMap.get(self, key: Key) -> u32? {
   leaf = @nodes[id]
   slot = leaf.rank(key) - 1
   if slot >= 0 and leaf.keys[slot] == key { leaf.values[slot] } else { none }
+}
+
+// Returns the entry with the lowest key that's at least `from`.
+pub fn ChunkMap.first_from(self, from: Key) -> (Key, u32)? {
+  var id = @root, next_leaf_key = no_key
+  for _ in 0..@height {
+    branch = @nodes[id]
+    rank = branch.rank(from)
+    if rank < branch.count { next_leaf_key = branch.keys[rank] }
+    id = branch.values[rank - 1]
+  }
+
+  leaf = @nodes[id]
+  slot = leaf.rank(from - 1)
+  if slot < leaf.count { return (leaf.keys[slot], leaf.values[slot]) }
+
+  // The next leaf isn't empty, so this recurses only once.
+  if next_leaf_key == no_key { none } else { @first_from(next_leaf_key) }
 }
 
 // Adds a key that isn't in the map. Full nodes are relieved on the way down, so that a split always
@@ -56,6 +78,29 @@ pub fn ChunkMap.insert(edit self, key: Key, chunk: u32) {
   leaf.insert(slot, key, chunk)
 }
 
+// Removes a key that's in the map. Thin nodes are refilled on the way down, so that a merge can
+// always take an entry from its parent.
+pub fn ChunkMap.remove(edit self, key: Key) {
+  var id = @root
+  for _ in 0..@height {
+    var slot = @nodes[id].rank(key) - 1
+    if @child_count(id, slot) == min_count {
+      @merge_or_even_out(id, max(slot - 1, 0))
+      slot = @nodes[id].rank(key) - 1
+    }
+
+    id = @nodes[id].values[slot]
+  }
+
+  edit leaf = @nodes[id]
+  slot = leaf.rank(key) - 1
+  if slot < 0 or leaf.keys[slot] != key { panic("a chunk that wasn't mapped was removed") }
+  leaf.close_gap(slot, 1)
+
+  if @height > 0 and @nodes[@root].count == 1 { @drop_level() }
+  if @spare.size > @nodes.size / 2 { @pack() }
+}
+
 // The memory that the tree's nodes take.
 pub fn ChunkMap.byte_size(self) -> Int { @nodes.size * (fanout * (8 + 4) + 8) }
 
@@ -66,7 +111,36 @@ fn ChunkMap.add_level(edit self) {
   @height += 1
 }
 
+fn ChunkMap.drop_level(edit self) {
+  @spare.push(@root)
+  @root = @nodes[@root].values[0]
+  @height -= 1
+}
+
+// Gives back the memory of the spare nodes, by copying the others breadth first.
+fn ChunkMap.pack(edit self) {
+  var packed: List<Node> = [@nodes[@root]], level_start = 0
+  for _ in 0..@height {
+    level_end = packed.size
+    for parent in level_start..level_end {
+      for slot in 0..packed[parent].count {
+        packed.push(@nodes[packed[parent].values[slot]])
+        packed[parent].values[slot] = u32(packed.size - 1)
+      }
+    }
+
+    level_start = level_end
+  }
+
+  self = ChunkMap { nodes: packed, spare: [], root: 0, height: @height }
+}
+
 fn ChunkMap.add_node(edit self, node: Node) -> u32 {
+  if @spare.pop() is some(id) {
+    @nodes[id] = node
+    return id
+  }
+
   @nodes.push(node)
   u32(@nodes.size - 1)
 }
@@ -89,6 +163,21 @@ fn ChunkMap.make_room(edit self, parent: u32, slot: Int) {
   }
 
   @even_out(parent, slot)
+}
+
+// Leaves more than min_count entries in whatever remains of the children at slot and slot + 1.
+fn ChunkMap.merge_or_even_out(edit self, parent: u32, slot: Int) {
+  total = @child_count(parent, slot) + @child_count(parent, slot + 1)
+  if total >= fanout { return @even_out(parent, slot) }
+
+  left_id = @nodes[parent].values[slot]
+  right_id = @nodes[parent].values[slot + 1]
+  @nodes.edit_two(left_id, right_id, (edit left, edit right) => {
+    move_boundary(edit left, edit right, total)
+  })
+
+  @nodes[parent].close_gap(slot + 1, 1)
+  @spare.push(right_id)
 }
 
 // Shares entries equally between the children at slot and slot + 1.
@@ -121,7 +210,7 @@ fn move_boundary(edit left: Node, edit right: Node, left_count: Int) {
 
 // Counts the keys that are at most `key`. It picks a group of eight and then counts within it, with
 // no branch to mispredict, and the loads of each round can miss the cache together.
-inline fn Node.rank(self, key: Key) -> Int {
+inline fn Node.rank(self, key: Int) -> Int {
   var start = 0
   for group in 1..fanout / 8 { start += 8 * Int(@keys[8 * group] <= key) }
 

@@ -4,7 +4,7 @@ import random
 fn ChunkMap.checked_entries(self, id: u32, height: Int, low: Int, high: Int) -> List<(Int, u32)> {
   node = @nodes[id]
   keys = node.keys[..node.count]
-  expect id == @root or node.count >= fanout / 2
+  expect id == @root or node.count >= min_count
   expect keys.is_sorted() and keys.all(key => low <= key < high)
   expect node.keys[node.count..].all(key => key == no_key)
   if height == 0 {
@@ -22,12 +22,23 @@ fn ChunkMap.checked_entries(self, id: u32, height: Int, low: Int, high: Int) -> 
 }
 
 fn expect_same(map: ChunkMap, model: Map<Int, u32>) {
-  expect map.checked_entries(map.root, map.height, 0, no_key)
-    == model.map((k, v) => (k, v)).sorted()
+  entries = model.map((key, chunk) => (key, chunk)).sorted()
+  expect map.checked_entries(map.root, map.height, 0, no_key) == entries
+  expect map.entries_by_scan() == entries
   for key, chunk in model {
     expect map.get(key) == chunk
     expect map.get(key + 1) == model.get(key + 1)
   }
+}
+
+fn ChunkMap.entries_by_scan(self) -> List<(Int, u32)> {
+  var entries = List<(Int, u32)>(), from = 0
+  while @first_from(from) is some((key, chunk)) {
+    entries.push((key, chunk))
+    from = key + 1
+  }
+
+  entries
 }
 
 type Order = ascending | descending | shuffled
@@ -72,4 +83,37 @@ test "the tree is shallow and compact" {
   (map, _) = filled(keys_in(order, 20_000))
   expect map.height == 2
   expect map.byte_size() <= 20_000 * if order is :shuffled { 16 } else { 14 }
+}
+
+test "keys can be removed in any order, and their memory is given back" {
+  (full, all) = filled(keys_in(each(Order.all), 3000))
+  var map = full, model = all
+  for done, key in keys_in(each(Order.all), 3000) {
+    map.remove(key)
+    model.swap_remove(key)
+    expect map.get(key) is none
+    expect map.nodes.size <= 2 + model.size / 6
+    if done % 500 == 0 { expect_same(map, model) }
+  }
+
+  expect_same(map, model)
+  expect map.height == 0
+}
+
+test "it agrees with a Map as it grows and shrinks" (seed: u8) {
+  var map = ChunkMap.new(), model = Map<Int, u32>(), rng = random.new(seed)
+  for density in [0.9, 0.3, 0.7, 0.02] {
+    for step in 0..3000 {
+      key = rng.below(1600)
+      if rng.chance(density) == model.has(key) { continue }
+      if model.swap_remove(key) is not none {
+        map.remove(key)
+      } else {
+        map.insert(key, u32(step))
+        model[key] = u32(step)
+      }
+    }
+
+    expect_same(map, model)
+  }
 }
