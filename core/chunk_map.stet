@@ -40,11 +40,17 @@ pub fn ChunkMap.get(self, key: Key) -> u32? {
 
 // Returns the entry with the lowest key that's at least `from`.
 pub fn ChunkMap.first_from(self, from: Key) -> (Key, u32)? {
-  var id = @root, next_leaf_key = no_key
+  // At each level, next is the node to the right of id.
+  var id = @root, next: u32? = none
   for _ in 0..@height {
     branch = @nodes[id]
     rank = branch.rank(from)
-    if rank < branch.count { next_leaf_key = branch.keys[rank] }
+    if rank < branch.count {
+      next = branch.values[rank]
+    } else if next is some(subtree) {
+      next = @nodes[subtree].values[0]
+    }
+
     id = branch.values[rank - 1]
   }
 
@@ -52,8 +58,8 @@ pub fn ChunkMap.first_from(self, from: Key) -> (Key, u32)? {
   slot = leaf.rank(from - 1)
   if slot < leaf.count { return (leaf.keys[slot], leaf.values[slot]) }
 
-  // The next leaf isn't empty, so this recurses only once.
-  if next_leaf_key == no_key { none } else { @first_from(next_leaf_key) }
+  next_leaf = @nodes[try next]
+  (next_leaf.keys[0], next_leaf.values[0])
 }
 
 // Adds a key that isn't in the map. Full nodes are relieved on the way down, so that a split always
