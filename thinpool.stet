@@ -8,7 +8,9 @@ pub module
 
 import ./core/chunk_map { ChunkMap }
 import ./core/device { Device, max_chunks }
+import ./core/discards { Discards }
 import ./core/ledger { Ledger }
+import ./core/parts { Part, part_at, split }
 
 // A pool never gives out the same id twice. Use an id only with the pool that it came from.
 pub type VolumeId = ledger.VolumeId
@@ -52,7 +54,7 @@ pub data VolumeUsage {
   mapping_bytes: Int,  // The size of the volume's B-tree.
 }
 
-type Volume { size: Int, chunks: ChunkMap }
+type Volume { size: Int, chunks: ChunkMap, discards: Discards }
 
 // It's unique, so that a whole device is never copied by accident.
 pub unique type Pool {
@@ -86,7 +88,7 @@ pub fn Pool.create_volume(edit self, size: Int, reserved_chunks: Int = 0) -> Vol
   if size < 0 { fail :negative_size }
   volume = VolumeId(@volumes_created)
   @reserve(volume, size, reserved_chunks)
-  @volumes[volume] = Volume { size, chunks: ChunkMap.new() }
+  @volumes[volume] = Volume { size, chunks: ChunkMap.new(), discards: Discards.new() }
   @volumes_created += 1
   volume
 }
@@ -95,8 +97,9 @@ pub fn Pool.write(edit self, volume: VolumeId, offset: Int, data: [u8]) fails Pr
   edit target = @volumes.get(volume) else fail :no_such_volume
   target.check_range(offset, data.size)
 
-  for part in parts(offset, data.size, @chunk_size) {
+  for part in split(offset, data.size, @chunk_size) {
     bytes = data[part.done..part.done + part.size]
+    target.discards.record_write(part.index, part.start, part.end())
     if target.chunks.get(part.index) is some(chunk) {
       @device.bytes(chunk)[part.start..part.end()].copy_from(bytes)
     } else if @ledger.charge(volume) {
@@ -104,6 +107,29 @@ pub fn Pool.write(edit self, volume: VolumeId, offset: Int, data: [u8]) fails Pr
     } else {
       fail :out_of_space
     }
+  }
+}
+
+// Makes a range read as zeros. A chunk goes back to the pool once all of it has been discarded, in
+// one call or in several. The time depends on the chunks that the range has, and not on its length.
+pub fn Pool.discard(edit self, volume: VolumeId, offset: Int, length: Int) fails Problem {
+  edit target = @volumes.get(volume) else fail :no_such_volume
+  target.check_range(offset, length)
+  if length == 0 { return }
+
+  last = (offset + length - 1) / @chunk_size
+  var from = offset / @chunk_size
+  while from <= last and target.chunks.first_from(from) is some((index, chunk)) and index <= last {
+    part = part_at(index, offset, length, @chunk_size)
+    if target.record_discard(part, @chunk_size) {
+      target.chunks.remove(index)
+      @device.release(chunk)
+      @ledger.refund(volume)
+    } else {
+      @device.bytes(chunk)[part.start..part.end()].fill(0)
+    }
+
+    from = index + 1
   }
 }
 
@@ -119,7 +145,7 @@ pub fn Pool.read_into(self, volume: VolumeId, offset: Int, edit buffer: [u8]) fa
   source = @volume(volume)
   source.check_range(offset, buffer.size)
 
-  for part in parts(offset, buffer.size, @chunk_size) {
+  for part in split(offset, buffer.size, @chunk_size) {
     edit out = buffer[part.done..part.done + part.size]
     if source.chunks.get(part.index) is some(chunk) {
       out.copy_from(@device.bytes(chunk)[part.start..part.end()])
@@ -172,26 +198,9 @@ fn Volume.check_range(self, offset: Int, length: Int) fails Problem {
   if offset < 0 or length < 0 or offset > @size or length > @size - offset { fail :outside_volume }
 }
 
-// The share of a request that falls in the volume's chunk number `index`. It begins `start` bytes
-// into that chunk, and `done` bytes into the request.
-data Part { index: Int, start: Int, size: Int, done: Int }
-
-fn Part.end(self) -> Int { @start + @size }
-
-type Parts { chunk_size: Int, length: Int, index: Int, start: Int, done: Int = 0 }
-
-fn parts(offset: Int, length: Int, chunk_size: Int) -> Parts {
-  Parts { chunk_size, length, index: offset / chunk_size, start: offset % chunk_size }
-}
-
-Parts is Iterator {
-  fn next(edit self) -> Part? {
-    if @done == @length { return none }
-    size = min(@chunk_size - @start, @length - @done)
-    part = Part { index: @index, start: @start, size, done: @done }
-    @index += 1
-    @start = 0
-    @done += size
-    part
-  }
+// Returns true if all of the part's chunk has now been discarded. The volume may end partway
+// through its last chunk, and nobody could discard the rest of that one.
+fn Volume.record_discard(edit self, part: Part, chunk_size: Int) -> Bool {
+  usable = min(chunk_size, @size - part.index * chunk_size)
+  @discards.record_discard(part.index, part.start, part.end(), usable)
 }

@@ -1,0 +1,35 @@
+// Cuts a request, which is `length` bytes from `offset` in a volume, at the chunks' boundaries.
+
+// The share of a request that falls in the volume's chunk number `index`. It begins `start` bytes
+// into that chunk, and `done` bytes into the request.
+pub data Part { index: Int, start: Int, size: Int, done: Int }
+
+pub fn Part.end(self) -> Int { @start + @size }
+
+// The part in one of the chunks that the request reaches.
+pub fn part_at(index: Int, offset: Int, length: Int, chunk_size: Int) -> Part {
+  chunk_offset = index * chunk_size
+  first_byte = max(offset, chunk_offset)
+  start = first_byte - chunk_offset
+  done = first_byte - offset
+  Part { index, start, size: min(chunk_size - start, length - done), done }
+}
+
+pub type Parts { chunk_size: Int, length: Int, index: Int, start: Int, done: Int = 0 }
+
+// Every part, in order.
+pub fn split(offset: Int, length: Int, chunk_size: Int) -> Parts {
+  Parts { chunk_size, length, index: offset / chunk_size, start: offset % chunk_size }
+}
+
+pub Parts is Iterator {
+  fn next(edit self) -> Part? {
+    if @done == @length { return none }
+    size = min(@chunk_size - @start, @length - @done)
+    part = Part { index: @index, start: @start, size, done: @done }
+    @index += 1
+    @start = 0
+    @done += size
+    part
+  }
+}
