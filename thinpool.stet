@@ -6,6 +6,7 @@
 
 pub module
 
+import ./core/backlog { Backlog, Piece }
 import ./core/chunk_map { ChunkMap }
 import ./core/device { Device, max_chunks }
 import ./core/discards { Discards }
@@ -15,6 +16,16 @@ import ./core/parts { Part, part_at, split }
 // A pool never gives out the same id twice. Use an id only with the pool that it came from.
 pub type VolumeId = ledger.VolumeId
 
+// Stands for a write that had to wait. A later write has a higher ticket.
+pub type Ticket = backlog.Ticket
+
+pub type WriteStatus = done | waiting(Ticket)
+
+// A write that has stopped waiting. It has a `ticket`, and an `outcome`, which is :written or
+// :volume_deleted.
+pub type Finished = backlog.Finished
+pub type Outcome = backlog.Outcome
+
 pub type Problem =
   | bad_chunk_size
   | negative_size
@@ -23,7 +34,6 @@ pub type Problem =
   | outside_volume
   | reservation_exceeds_volume
   | no_room_to_reserve
-  | out_of_space
 
 Problem is Shown {
   fn text(self) -> Text {
@@ -35,7 +45,6 @@ Problem is Shown {
       :outside_volume => "the range isn't inside the volume"
       :reservation_exceeds_volume => "the reservation is more than the volume could use"
       :no_room_to_reserve => "the pool has too few unreserved chunks for the reservation"
-      :out_of_space => "the pool is out of space"
     }
   }
 }
@@ -45,6 +54,9 @@ pub data Usage {
   used: Int,
   reserved_unused: Int,  // Free chunks that are kept for the volumes that reserved them.
   available: Int,        // Free chunks that any volume may have.
+  waiting_writes: Int = 0,
+  waiting_bytes: Int = 0,  // The data that's held in memory for those writes.
+  chunks_wanted: Int = 0,  // Adding this many chunks would finish them all.
 }
 
 pub data VolumeUsage {
@@ -57,10 +69,15 @@ pub data VolumeUsage {
 type Volume { size: Int, chunks: ChunkMap, discards: Discards }
 
 // It's unique, so that a whole device is never copied by accident.
+//
+// Between calls, a volume that has a chunk in the backlog can't be charged for one. So whatever
+// adds or frees space has to serve the backlog before it returns, and then no new write can jump
+// the line.
 pub unique type Pool {
   pub readonly chunk_size: Size,
   device: Device,
   ledger: Ledger,
+  backlog: Backlog = Backlog.new(),
   volumes: Map<VolumeId, Volume> = Map(),
   volumes_created: Int = 0,
 }
@@ -74,11 +91,12 @@ pub fn Pool.new(chunk_size: Int, chunks: Int) -> Pool fails Problem {
   pool
 }
 
-// Makes the device larger.
+// Makes the device larger, and gives the new chunks to the writes that have waited longest.
 pub fn Pool.add_chunks(edit self, chunks: Int) fails Problem {
   if chunks < 0 { fail :negative_size }
   if chunks > max_chunks - @ledger.capacity { fail :too_many_chunks }
   @ledger.grow(chunks)
+  @serve_backlog()
 }
 
 // Creates a volume that reads as zeros. It may be far larger than the pool. The first
@@ -93,10 +111,14 @@ pub fn Pool.create_volume(edit self, size: Int, reserved_chunks: Int = 0) -> Vol
   volume
 }
 
-pub fn Pool.write(edit self, volume: VolumeId, offset: Int, data: [u8]) fails Problem {
+// Stores every part of the data that has a chunk or can get one. If any is left, the pool keeps a
+// copy of it until there's space, and take_finished reports the ticket when all of it is stored.
+pub fn Pool.write(edit self, volume: VolumeId, offset: Int, data: [u8]) -> WriteStatus
+    fails Problem {
   edit target = @volumes.get(volume) else fail :no_such_volume
   target.check_range(offset, data.size)
 
+  var waiting: Ticket? = none
   for part in split(offset, data.size, @chunk_size) {
     bytes = data[part.done..part.done + part.size]
     target.discards.record_write(part.index, part.start, part.end())
@@ -105,10 +127,19 @@ pub fn Pool.write(edit self, volume: VolumeId, offset: Int, data: [u8]) fails Pr
     } else if @ledger.charge(volume) {
       target.chunks.insert(part.index, @device.allocate(part.start, bytes))
     } else {
-      fail :out_of_space
+      ticket = waiting else @backlog.new_ticket()
+      waiting = ticket
+      @backlog.add(volume, part.index, Piece { ticket, start: part.start, data: copy bytes })
     }
   }
+
+  if waiting is some(ticket) { :waiting(ticket) } else { :done }
 }
+
+pub fn Pool.is_waiting(self, ticket: Ticket) -> Bool { @backlog.has(ticket) }
+
+// Returns the writes that have stopped waiting since the last call, oldest first.
+pub fn Pool.take_finished(edit self) -> List<Finished> { @backlog.take_finished() }
 
 // Makes a range read as zeros. A chunk goes back to the pool once all of it has been discarded, in
 // one call or in several. The time depends on the chunks that the range has, and not on its length.
@@ -117,8 +148,9 @@ pub fn Pool.discard(edit self, volume: VolumeId, offset: Int, length: Int) fails
   target.check_range(offset, length)
   if length == 0 { return }
 
+  first = offset / @chunk_size
   last = (offset + length - 1) / @chunk_size
-  var from = offset / @chunk_size
+  var from = first
   while from <= last and target.chunks.first_from(from) is some((index, chunk)) and index <= last {
     part = part_at(index, offset, length, @chunk_size)
     if target.record_discard(part, @chunk_size) {
@@ -130,6 +162,23 @@ pub fn Pool.discard(edit self, volume: VolumeId, offset: Int, length: Int) fails
     }
 
     from = index + 1
+  }
+
+  if @backlog.chunk_count() == 0 { return }
+
+  // A waiting chunk that's wholly discarded would be freed as soon as it was written, so it needs
+  // no space. Any other has its discarded bytes cleared when it's assigned.
+  for index in @backlog.indexes_in(volume, first, last) {
+    if target.record_discard(part_at(index, offset, length, @chunk_size), @chunk_size) {
+      _ = @backlog.remove(volume, index, :written)
+    }
+  }
+
+  @serve_backlog()
+
+  // Chunks that went back to the volume's reservation are of no use to those ahead of it in line.
+  while @backlog.oldest_in(volume) is some(index) and @ledger.charge(volume) {
+    @store_waiting(volume, index)
   }
 }
 
@@ -168,6 +217,9 @@ pub fn Pool.usage(self) -> Usage {
     used: @ledger.used,
     reserved_unused: @ledger.capacity - @ledger.used - @ledger.shared,
     available: @ledger.shared,
+    waiting_writes: @backlog.write_count(),
+    waiting_bytes: @backlog.bytes,
+    chunks_wanted: @backlog.chunk_count(),
   }
 }
 
@@ -190,6 +242,26 @@ fn Pool.reserve(edit self, volume: VolumeId, volume_size: Int, chunks: Int) fail
   if chunks < 0 { fail :negative_size }
   if chunks > volume_size.ceil_div(@chunk_size) { fail :reservation_exceeds_volume }
   if chunks > @ledger.capacity or not @ledger.reserve(volume, chunks) { fail :no_room_to_reserve }
+}
+
+fn Pool.serve_backlog(edit self) {
+  while @backlog.oldest() is some((volume, index)) and @ledger.charge(volume) {
+    @store_waiting(volume, index)
+  }
+}
+
+// Assigns a waiting chunk, which the volume has been charged for, and replays what was done to it.
+fn Pool.store_waiting(edit self, volume: VolumeId, index: Int) {
+  pieces = @backlog.remove(volume, index, :written)
+  chunk = @device.allocate(pieces[0].start, pieces[0].data)
+  edit bytes = @device.bytes(chunk)
+  for piece in pieces[1..] {
+    bytes[piece.start..piece.start + piece.data.size].copy_from(piece.data)
+  }
+
+  edit target = @volumes[volume]
+  for run in target.discards.runs(index) { bytes[run.start..run.end].fill(0) }
+  target.chunks.insert(index, chunk)
 }
 
 fn Volume.check_range(self, offset: Int, length: Int) fails Problem {

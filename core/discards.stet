@@ -1,7 +1,7 @@
 // Remembers the discards that covered only part of one of a volume's chunks, and says when they add
 // up to the whole chunk. Positions count from the start of the chunk.
 
-import ./byte_set { ByteSet }
+import ./byte_set { ByteSet, Run }
 
 pub type Discards { by_chunk: Map<Int, ByteSet> }
 
@@ -50,6 +50,11 @@ pub fn Discards.record_write(edit self, index: Int, start: Int, end: Int) {
   edit set = @by_chunk.get(index) else return
   set.remove(start, end)
   if set.runs.is_empty() { @by_chunk.swap_remove(index) }
+}
+
+// The bytes of a chunk that have been discarded, and haven't been written since.
+pub fn Discards.runs(self, index: Int) -> [Run] {
+  if @by_chunk.get(index) is some(set) { set.runs } else { [] }
 }
 
 pub spec fn Discards.changed_only(self, index: Int, before: Discards) -> Bool {

@@ -4,11 +4,11 @@ test "a discarded chunk goes to another volume without its bytes" {
   var pool = Pool.new(6, 1)
   ann = pool.create_volume(60)
   bo = pool.create_volume(60)
-  pool.write(ann, 6, "secret")
+  expect pool.write(ann, 6, "secret") == :done
   chunk = pool.lookup(ann, 6)
   pool.discard(ann, 6, 6)
 
-  pool.write(bo, 2, "hi")
+  expect pool.write(bo, 2, "hi") == :done
   expect pool.lookup(bo, 0) == chunk
   expect pool.read(bo, 0, 6) == [0, 0, 'h', 'i', 0, 0]
   expect pool.read(ann, 6, 6) == [0; 6]
@@ -17,7 +17,7 @@ test "a discarded chunk goes to another volume without its bytes" {
 test "a discard frees the chunks that it covers, and zeros its ends" {
   var pool = Pool.new(4, 3)
   disk = pool.create_volume(12)
-  pool.write(disk, 0, "abcdefghijkl")
+  expect pool.write(disk, 0, "abcdefghijkl") == :done
   pool.discard(disk, 1, 10)
   expect pool.read(disk, 0, 12) == concat(["a", [0; 10], "l"])
   expect pool.usage().used == 2 and pool.lookup(disk, 4) is none
@@ -26,7 +26,7 @@ test "a discard frees the chunks that it covers, and zeros its ends" {
 test "partial discards add up, but a repeated one counts once" {
   var pool = Pool.new(4, 1)
   disk = pool.create_volume(4)
-  pool.write(disk, 0, "abcd")
+  expect pool.write(disk, 0, "abcd") == :done
   for offset in [0, 0, 1, 1] { pool.discard(disk, offset, 2) }
   expect pool.read(disk, 0, 4) == [0, 0, 0, 'd']
   pool.discard(disk, 3, 1)
@@ -36,9 +36,9 @@ test "partial discards add up, but a repeated one counts once" {
 test "a byte that's written again has to be discarded again" {
   var pool = Pool.new(4, 1)
   disk = pool.create_volume(4)
-  pool.write(disk, 0, "abcd")
+  expect pool.write(disk, 0, "abcd") == :done
   pool.discard(disk, 0, 2)
-  pool.write(disk, 1, "X")
+  expect pool.write(disk, 1, "X") == :done
   pool.discard(disk, 2, 2)
   expect pool.read(disk, 0, 4) == [0, 'X', 0, 0]
   pool.discard(disk, 1, 1)
@@ -48,7 +48,7 @@ test "a byte that's written again has to be discarded again" {
 test "discarding just what was written keeps the chunk" {
   var pool = Pool.new(4, 1)
   disk = pool.create_volume(4)
-  pool.write(disk, 0, "ab")
+  expect pool.write(disk, 0, "ab") == :done
   pool.discard(disk, 0, 2)
   expect pool.usage().used == 1
 }
@@ -56,7 +56,7 @@ test "discarding just what was written keeps the chunk" {
 test "a volume's short last chunk can be freed" {
   var pool = Pool.new(4, 1)
   disk = pool.create_volume(6)
-  pool.write(disk, 4, "ab")
+  expect pool.write(disk, 4, "ab") == :done
   pool.discard(disk, 4, 2)
   expect pool.usage().used == 0
 }
@@ -65,7 +65,7 @@ test "all of the largest volume is discarded at once" {
   size = Int.max_value()
   var pool = Pool.new(each(1, 7, 4096), 2)
   disk = pool.create_volume(size)
-  for offset in [0, size - 1] { pool.write(disk, offset, "x") }
+  for offset in [0, size - 1] { expect pool.write(disk, offset, "x") == :done }
   expect pool.discard(disk, 1, size) fails :outside_volume
   pool.discard(disk, 0, size)
   expect pool.usage().used == 0

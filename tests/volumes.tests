@@ -5,7 +5,7 @@ test "a volume gets a chunk only where it's written" {
   disk = pool.create_volume(1_000_000)
   expect pool.read(disk, 500, 3) == [0, 0, 0] and pool.usage().used == 0
 
-  pool.write(disk, 503, "hello")
+  expect pool.write(disk, 503, "hello") == :done
   expect pool.read(disk, 502, 7) == concat([[0], "hello", [0]])
   expect pool.usage() == Usage { capacity: 3, used: 2, reserved_unused: 0, available: 1 }
   expect pool.lookup(disk, 499) is none and pool.lookup(disk, 508) is none
@@ -16,8 +16,8 @@ test "volumes don't see each other's bytes" {
   var pool = Pool.new(4, 2)
   ann = pool.create_volume(100)
   bo = pool.create_volume(100)
-  pool.write(ann, 0, "ann")
-  pool.write(bo, 2, "bo")
+  expect pool.write(ann, 0, "ann") == :done
+  expect pool.write(bo, 2, "bo") == :done
   expect pool.read(ann, 0, 4) == concat(["ann", [0]])
   expect pool.read(bo, 0, 4) == concat([[0, 0], "bo"])
 }
@@ -25,7 +25,7 @@ test "volumes don't see each other's bytes" {
 test "a read clears the caller's buffer where there's no chunk" {
   var pool = Pool.new(2, 1), buffer = [u8(9); 6]
   disk = pool.create_volume(6)
-  pool.write(disk, 2, "hi")
+  expect pool.write(disk, 2, "hi") == :done
   pool.read_into(disk, 0, edit buffer)
   expect buffer == [0, 0, 'h', 'i', 0, 0]
 }
@@ -34,7 +34,7 @@ test "the last byte of the largest volume works" {
   size = Int.max_value()
   var pool = Pool.new(each(1, 7, 4096), 1 << 32)
   disk = pool.create_volume(size, reserved_chunks: 1 << 32)
-  pool.write(disk, size - 3, "end")
+  expect pool.write(disk, size - 3, "end") == :done
   expect pool.read(disk, size - 4, 4) == concat([[0], "end"])
 }
 
@@ -45,7 +45,7 @@ test "a range outside the volume is refused, and an empty one takes no chunk" {
   expect pool.read(disk, 1, each(-1, 10, Int.max_value())) fails :outside_volume
   expect pool.lookup(disk, 10) fails :outside_volume
   expect pool.write(VolumeId(7), 0, "a") fails :no_such_volume
-  pool.write(disk, 10, "")
+  expect pool.write(disk, 10, "") == :done
   expect pool.usage().used == 0
 }
 

@@ -1,0 +1,84 @@
+import thinpool { Pool, Ticket, VolumeId }
+
+fn write_that_waits(edit pool: Pool, volume: VolumeId, offset: Int, data: [u8]) -> Ticket {
+  :waiting(ticket) = pool.write(volume, offset, data) else panic("the write didn't wait")
+  ticket
+}
+
+fn written(edit pool: Pool) -> List<Ticket> {
+  finished = pool.take_finished()
+  expect finished.all(each => each.outcome == :written and not pool.is_waiting(each.ticket))
+  finished.map(each => each.ticket)
+}
+
+test "writes get new space in the order they came" {
+  var pool = Pool.new(4, 0)
+  ann = pool.create_volume(40)
+  bo = pool.create_volume(40)
+  first = write_that_waits(edit pool, bo, 20, "12345")
+  second = write_that_waits(edit pool, ann, 0, "a")
+  third = write_that_waits(edit pool, bo, 0, "b")
+  usage = pool.usage()
+  expect usage.waiting_writes == 3 and usage.waiting_bytes == 7 and usage.chunks_wanted == 4
+
+  pool.add_chunks(1)
+  expect written(edit pool).is_empty() and pool.is_waiting(first)
+  pool.add_chunks(2)
+  expect written(edit pool) == [first, second] and pool.read(bo, 20, 5) == "12345"
+  pool.discard(ann, 0, 4)
+  expect written(edit pool) == [third] and pool.read(bo, 0, 4) == ['b', 0, 0, 0]
+}
+
+test "overwrites and reserved writes go ahead while others wait" {
+  var pool = Pool.new(4, 2)
+  ann = pool.create_volume(40, reserved_chunks: 1)
+  bo = pool.create_volume(40)
+  expect pool.write(bo, 0, "old") == :done
+  ticket = write_that_waits(edit pool, bo, 4, "more")
+  expect pool.write(bo, 0, "new") == :done and pool.read(bo, 0, 3) == "new"
+  expect pool.write(ann, 8, "mine") == :done
+  expect pool.is_waiting(ticket)
+}
+
+test "a chunk freed within a reservation goes to its owner, even from the back of the line" {
+  var pool = Pool.new(4, 1)
+  ann = pool.create_volume(40, reserved_chunks: 1)
+  bo = pool.create_volume(40)
+  expect pool.write(ann, 0, "a") == :done
+  ahead = write_that_waits(edit pool, bo, 0, "b")
+  behind = write_that_waits(edit pool, ann, 4, "c")
+  pool.discard(ann, 0, 4)
+  expect written(edit pool) == [behind]
+  pool.discard(ann, 4, 4)
+  expect pool.is_waiting(ahead) and pool.usage().reserved_unused == 1
+}
+
+test "a waiting write doesn't undo a later overwrite" {
+  var pool = Pool.new(4, 1)
+  disk = pool.create_volume(8)
+  _ = write_that_waits(edit pool, disk, 0, "aaaaaaaa")
+  expect pool.write(disk, 0, "bb") == :done
+  _ = write_that_waits(edit pool, disk, 6, "cc")
+  pool.add_chunks(1)
+  expect written(edit pool).size == 2 and pool.read(disk, 0, 8) == "bbaaaacc"
+}
+
+test "a waiting write doesn't undo a later discard" {
+  var pool = Pool.new(4, 0)
+  disk = pool.create_volume(4)
+  _ = write_that_waits(edit pool, disk, 0, "aaaa")
+  pool.discard(disk, 1, 3)
+  _ = write_that_waits(edit pool, disk, 2, "b")
+  pool.add_chunks(1)
+  expect pool.read(disk, 0, 4) == ['a', 0, 'b', 0]
+}
+
+test "a waiting write whose chunk is all discarded finishes without space" {
+  var pool = Pool.new(4, 0)
+  disk = pool.create_volume(4)
+  ticket = write_that_waits(edit pool, disk, 0, "aaaa")
+  for offset in [0, 2] { pool.discard(disk, offset, 2) }
+  expect written(edit pool) == [ticket]
+  pool.add_chunks(1)
+  expect pool.usage().used == 0 and pool.read(disk, 0, 4) == [0; 4]
+}
