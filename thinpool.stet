@@ -111,6 +111,25 @@ pub fn Pool.create_volume(edit self, size: Int, reserved_chunks: Int = 0) -> Vol
   volume
 }
 
+// Changes a volume's guarantee. The chunks that it already has count toward the new one, and
+// lowering it takes none of them away.
+pub fn Pool.set_reservation(edit self, volume: VolumeId, chunks: Int) fails Problem {
+  @reserve(volume, @volume(volume).size, chunks)
+  @serve_backlog()
+}
+
+// Frees a volume's chunks and its reservation. Its waiting writes finish as :volume_deleted.
+pub fn Pool.delete_volume(edit self, volume: VolumeId) fails Problem {
+  deleted = @volumes.swap_remove(volume) else fail :no_such_volume
+  while @backlog.oldest_in(volume) is some(index) {
+    _ = @backlog.remove(volume, index, :volume_deleted)
+  }
+
+  deleted.chunks.each_chunk(chunk => @device.release(chunk))
+  @ledger.close(volume)
+  @serve_backlog()
+}
+
 // Stores every part of the data that has a chunk or can get one. If any is left, the pool keeps a
 // copy of it until there's space, and take_finished reports the ticket when all of it is stored.
 pub fn Pool.write(edit self, volume: VolumeId, offset: Int, data: [u8]) -> WriteStatus

@@ -62,6 +62,18 @@ pub fn ChunkMap.first_from(self, from: Key) -> (Key, u32)? {
   (next_leaf.keys[0], next_leaf.values[0])
 }
 
+// Visits every device chunk, in the order of their keys.
+pub fn ChunkMap.each_chunk(self, visit: fn(u32)) {
+  var level: List<u32> = [@root]
+  for _ in 0..@height {
+    level = level.flat_map(id => copy @nodes[id].values[..@nodes[id].count])
+  }
+
+  for id in level {
+    for chunk in @nodes[id].values[..@nodes[id].count] { visit(chunk) }
+  }
+}
+
 // Adds a key that isn't in the map. Full nodes are relieved on the way down, so that a split always
 // finds room in its parent.
 pub fn ChunkMap.insert(edit self, key: Key, chunk: u32) {

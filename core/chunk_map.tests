@@ -25,6 +25,11 @@ fn expect_same(map: ChunkMap, model: Map<Int, u32>) {
   entries = model.map((key, chunk) => (key, chunk)).sorted()
   expect map.checked_entries(map.root, map.height, 0, no_key) == entries
   expect map.entries_by_scan() == entries
+
+  var visited = List<u32>()
+  map.each_chunk(chunk => visited.push(chunk))
+  expect visited == entries.map(entry => entry.1)
+
   for key, chunk in model {
     expect map.get(key) == chunk
     expect map.get(key + 1) == model.get(key + 1)

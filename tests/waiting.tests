@@ -1,4 +1,4 @@
-import thinpool { Pool, Ticket, VolumeId }
+import thinpool { Finished, Pool, Ticket, VolumeId }
 
 fn write_that_waits(edit pool: Pool, volume: VolumeId, offset: Int, data: [u8]) -> Ticket {
   :waiting(ticket) = pool.write(volume, offset, data) else panic("the write didn't wait")
@@ -81,4 +81,36 @@ test "a waiting write whose chunk is all discarded finishes without space" {
   expect written(edit pool) == [ticket]
   pool.add_chunks(1)
   expect pool.usage().used == 0 and pool.read(disk, 0, 4) == [0; 4]
+}
+
+test "a reservation can't be raised past those who wait, and lowering it lets them go" {
+  var pool = Pool.new(4, 2)
+  ann = pool.create_volume(40, reserved_chunks: 2)
+  bo = pool.create_volume(40)
+  expect pool.write(ann, 0, "a") == :done
+  ticket = write_that_waits(edit pool, bo, 0, "b")
+  expect pool.set_reservation(bo, 1) fails :no_room_to_reserve
+  expect pool.create_volume(40, reserved_chunks: 1) fails :no_room_to_reserve
+
+  pool.set_reservation(ann, 0)
+  expect written(edit pool) == [ticket] and pool.volume_usage(ann).used == 1
+}
+
+test "deleting a volume ends its waiting writes, and gives its space to the others" {
+  var pool = Pool.new(6, 1)
+  ann = pool.create_volume(60, reserved_chunks: 1)
+  bo = pool.create_volume(60)
+  dropped = write_that_waits(edit pool, ann, 0, "secret and more")
+  kept = write_that_waits(edit pool, bo, 5, "b")
+  pool.delete_volume(ann)
+  expect pool.take_finished() == [
+    Finished { ticket: dropped, outcome: :volume_deleted },
+    Finished { ticket: kept, outcome: :written },
+  ]
+
+  expect pool.read(bo, 0, 6) == [0, 0, 0, 0, 0, 'b']
+  expect pool.create_volume(60) != ann
+  expect pool.read(ann, 0, 1) fails :no_such_volume
+  expect pool.delete_volume(ann) fails :no_such_volume
+  expect pool.set_reservation(ann, 0) fails :no_such_volume
 }
