@@ -30,6 +30,8 @@ pub fn Device.bytes(self, chunk: u32) -> edit [u8] {
 // Returns a chunk that isn't in use, with `data` at `offset` and zeros everywhere else. The device
 // has no end of its own, so the caller has to count chunks against the pool's capacity.
 pub fn Device.allocate(edit self, offset: Size, data: [u8]) -> u32 {
+  require offset + data.size <= @chunk_size
+
   chunk = @released.pop() else { @add_chunk() }
   initialize(edit @bytes(chunk), offset, data)
   chunk
