@@ -1,0 +1,211 @@
+// Compares the pool with a plain model that shares no code with it. The model keeps every byte of
+// every volume, and after each step it walks the whole line and serves whoever may have a chunk.
+
+import random
+import thinpool { Finished, Outcome, Pool, Problem, Ticket, Usage, VolumeId }
+
+type Chunk = absent | wanted | assigned
+
+// `bytes` is what the volume would hold if no write ever had to wait.
+data ModelVolume {
+  id: VolumeId,
+  reserved: Int,
+  bytes: List<u8>,
+  is_discarded: List<Bool>,
+  chunks: List<Chunk>,
+}
+
+data Place { slot: Int, index: Int }
+data WaitingWrite { ticket: Ticket, lacks: List<Place> }  // A place for each byte that waits.
+
+data Model {
+  chunk_size: Int,
+  capacity: Int,
+  volumes: List<ModelVolume?> = [none, none, none],
+  line: List<Place> = [],
+  waiting: List<WaitingWrite> = [],
+  finished: List<Finished> = [],
+}
+
+fn ModelVolume.used(self) -> Int { @chunks.count(chunk => chunk == :assigned) }
+
+fn Model.volume(self, slot: Int) -> edit ModelVolume { @volumes[slot] else panic("it's deleted") }
+
+fn Model.total(self, amount: fn(ModelVolume) -> Int) -> Int {
+  @volumes.sum(entry => if entry is some(volume) { amount(volume) } else { 0 })
+}
+
+// The free chunks, less those that are promised to any other volume.
+fn Model.room_for(self, id: VolumeId?) -> Int {
+  promised = @total(other => if other.id == id { 0 } else { max(other.reserved - other.used(), 0) })
+  @capacity - @total(volume => volume.used()) - promised
+}
+
+fn Model.stop_waiting(edit self, place: Place, outcome: Outcome) {
+  @line.retain(other => other != place)
+  for edit write in @waiting {
+    write.lacks.retain(other => other != place)
+    if write.lacks.is_empty() { @finished.push(Finished { ticket: write.ticket, outcome }) }
+  }
+
+  @waiting.retain(write => not write.lacks.is_empty())
+}
+
+fn Model.serve(edit self) {
+  for place in copy @line {
+    if @room_for(@volume(place.slot).id) > 0 {
+      @volume(place.slot).chunks[place.index] = :assigned
+      @stop_waiting(place, :written)
+    }
+  }
+}
+
+// Returns the place of each byte that has to wait.
+fn Model.write(edit self, slot: Int, offset: Int, data: [u8]) -> List<Place> {
+  var places = List<Place>()
+  for i, byte in data {
+    place = Place { slot, index: (offset + i) / @chunk_size }
+    if @volume(slot).chunks[place.index] == :absent {
+      @volume(slot).chunks[place.index] = :wanted
+      @volume(slot).is_discarded.chunk_up_to(place.index, @chunk_size).fill(false)
+      @line.push(place)
+      @serve()
+    }
+
+    @volume(slot).bytes[offset + i] = byte
+    @volume(slot).is_discarded[offset + i] = false
+    if @line.has(place) { places.push(place) }
+  }
+
+  places
+}
+
+fn Model.discard(edit self, slot: Int, start: Int, end: Int) {
+  @volume(slot).bytes[start..end].fill(0)
+  @volume(slot).is_discarded[start..end].fill(true)
+  for index in 0..@volume(slot).chunks.size {
+    if @volume(slot).is_discarded.chunk_up_to(index, @chunk_size).all(flag => flag) {
+      @volume(slot).chunks[index] = :absent
+      @stop_waiting(Place { slot, index }, :written)
+    }
+  }
+}
+
+fn Model.reservation_problem(self, id: VolumeId?, size: Int, used: Int, chunks: Int) -> Problem? {
+  if (chunks - 1) * @chunk_size >= size { return :reservation_exceeds_volume }
+  if chunks - used > @room_for(id) { :no_room_to_reserve } else { none }
+}
+
+fn create_volume(edit pool: Pool, edit model: Model, edit rng: random.Rng, slot: Int) {
+  size = rng.below(8 * model.chunk_size)
+  reserved = rng.below(4)
+  if model.reservation_problem(none, size, 0, reserved) is some(problem) {
+    expect problem_of(() => { _ = pool.create_volume(size, reserved) }) == problem
+    return
+  }
+
+  model.volumes[slot] = ModelVolume {
+    id: pool.create_volume(size, reserved),
+    reserved,
+    bytes: List.filled(size, u8(0)),
+    is_discarded: List.filled(size, false),
+    chunks: List.filled(size.ceil_div(model.chunk_size), Chunk.absent),
+  }
+}
+
+fn problem_of(call: fn() fails Problem) -> Problem? {
+  call() catch problem { return problem }
+  none
+}
+
+fn take_step(edit pool: Pool, edit model: Model, edit rng: random.Rng) {
+  slot = rng.below(model.volumes.size)
+  volume = model.volumes[slot] else return create_volume(edit pool, edit model, edit rng, slot)
+  size = volume.bytes.size
+  start = rng.below(size + 1)
+  longest = if rng.chance(0.3) { 5 * model.chunk_size } else { model.chunk_size }
+  end = min(size, start + rng.between(0, longest))
+  match rng.below(40) {
+    0 => {
+      pool.delete_volume(volume.id)
+      model.volumes[slot] = none
+      for index in 0..volume.chunks.size {
+        model.stop_waiting(Place { slot, index }, :volume_deleted)
+      }
+    }
+    1 => {
+      chunks = rng.below(3)
+      pool.add_chunks(chunks)
+      model.capacity += chunks
+    }
+    2..=5 => {
+      chunks = rng.below(5)
+      problem = model.reservation_problem(volume.id, size, volume.used(), chunks)
+      expect problem_of(() => pool.set_reservation(volume.id, chunks)) == problem
+      if problem is none { model.volume(slot).reserved = chunks }
+    }
+    6..=22 => {
+      pool.discard(volume.id, start, end - start)
+      model.discard(slot, start, end)
+    }
+    else => {
+      data = List.filled_by(end - start, _ => u8(1 + rng.below(255)))
+      lacks = model.write(slot, start, data)
+      status = pool.write(volume.id, start, data)
+      expect (status == :done) == lacks.is_empty()
+      if status is :waiting(ticket) { model.waiting.push(WaitingWrite { ticket, lacks }) }
+    }
+  }
+
+  model.serve()
+}
+
+fn expect_same(pool: Pool, model: Model) {
+  var device_chunks = Set<u32>()
+  for entry in model.volumes {
+    volume = entry else continue
+    usage = pool.volume_usage(volume.id)
+    expect usage.used == volume.used() and usage.reserved == volume.reserved
+    for at, byte in pool.read(volume.id, 0, volume.bytes.size) {
+      is_assigned = volume.chunks[at / model.chunk_size] == :assigned
+      expect byte == if is_assigned { volume.bytes[at] } else { 0 }
+    }
+
+    for index, state in volume.chunks {
+      found = pool.lookup(volume.id, index * model.chunk_size)
+      expect (found is not none) == (state == :assigned)
+      if found is some(chunk) { expect chunk < model.capacity and device_chunks.add(chunk) }
+    }
+  }
+
+  expect model.waiting.all(write => pool.is_waiting(write.ticket))
+  expect pool.usage() == Usage {
+    capacity: model.capacity,
+    used: device_chunks.size,
+    reserved_unused: model.total(volume => max(volume.reserved - volume.used(), 0)),
+    available: model.room_for(none),
+    waiting_writes: model.waiting.size,
+    waiting_bytes: model.waiting.sum(write => write.lacks.size),
+    chunks_wanted: model.line.size,
+  }
+}
+
+test "the pool agrees with a plain model" (seed: u32) {
+  var rng = random.new(seed)
+  var model = Model { chunk_size: 1 + rng.below(5), capacity: rng.below(7) }
+  var pool = Pool.new(model.chunk_size, model.capacity)
+  for _ in 0..150 {
+    take_step(edit pool, edit model, edit rng)
+    expect_same(pool, model)
+    if rng.chance(0.7) {
+      expect pool.take_finished() == model.finished.take().sorted_by(each => Int(each.ticket))
+    }
+  }
+
+  // With as much space as it asks for, nothing that was written is missing.
+  model.capacity += pool.usage().chunks_wanted
+  pool.add_chunks(pool.usage().chunks_wanted)
+  model.serve()
+  expect_same(pool, model)
+  expect model.waiting.is_empty()
+}
