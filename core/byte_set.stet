@@ -4,7 +4,7 @@ pub data Run { start: Int, end: Int }
 
 pub type ByteSet { pub readonly runs: List<Run> }
   // The runs are in order, and there's a gap between any two.
-  claim every run in @runs { run.start < run.end }
+  claim every run in @runs { 0 <= run.start < run.end }
   claim every i in 0..@runs.size {
     every j in i + 1..@runs.size { @runs[i].end < @runs[j].start }
   }
@@ -20,7 +20,7 @@ pub fn ByteSet.new() -> ByteSet {
 }
 
 pub fn ByteSet.add(edit self, start: Int, end: Int) {
-  require start < end
+  require 0 <= start < end
   claim every at: Int { @has(at) == ((old self).has(at) or start <= at < end) }
 
   // The runs in first..last overlap or touch the new one.
@@ -55,9 +55,13 @@ pub fn ByteSet.covers(self, size: Int) -> Bool {
   require size > 0
   claim result == every at in 0..size { @has(at) }
 
-  // If no one run has them all, then either byte 0 is missing, or the byte just after its run is.
-  prove every run in @runs { not @has(run.end) }
-  prove @has(0) == any run in @runs { run.start <= 0 < run.end }
+  first = @runs.first() else {
+    prove not @has(0)
+    return false
+  }
 
-  @runs.any(run => run.start <= 0 and size <= run.end)
+  // If the first run doesn't have them all, then it's missing byte 0 or the byte just after it.
+  prove @has(0) == (first.start == 0) and not @has(first.end)
+
+  first.start == 0 and size <= first.end
 }
