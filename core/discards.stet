@@ -54,6 +54,10 @@ pub fn Discards.record_write(edit self, index: Int, start: Int, end: Int) {
 
 // The bytes of a chunk that have been discarded, and haven't been written since.
 pub fn Discards.runs(self, index: Int) -> [Run] {
+  claim every at: Int {
+    @has(index, at) == any run in result { run.start <= at < run.end }
+  }
+
   if @by_chunk.get(index) is some(set) { set.runs } else { [] }
 }
 
