@@ -45,6 +45,7 @@ test "a range outside the volume is refused, and an empty one takes no chunk" {
   expect pool.read(disk, 1, each(-1, 10, Int.max_value())) fails :outside_volume
   expect pool.lookup(disk, 10) fails :outside_volume
   expect pool.write(VolumeId(7), 0, "a") fails :no_such_volume
+  expect pool.discard(VolumeId(7), 0, 1) fails :no_such_volume
   expect pool.write(disk, 10, "") == :done
   expect pool.usage().used == 0
 }
