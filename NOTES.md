@@ -8,8 +8,15 @@
 ## Rules that must always hold
 1. I read back what I last wrote, and zeros where I wrote nothing or discarded. I never see anyone else's bytes.
 2. Nobody else can use the space that's reserved for me, so a write within my reservation never waits.
-3. I lose a chunk only when I've discarded all of it, and then the pool does get it back.
+3. I lose a chunk only when I've discarded all of it or deleted my volume, and then the pool does get it back.
 4. Overwriting a chunk that I already have always works at once, however full the pool is.
 5. A write waits only while there's no space that it may use, and new space goes to whoever has waited longest.
-6. A write that waited is never lost, and never undoes a write or a discard that came after it.
+6. A write that waited is never lost unless I delete its volume, and never undoes a write or a discard that came after it.
 7. Lookups stay quick and the mapping stays small, whatever the order of writes and discards, and however many writes wait.
+
+## Other rules
+- A write that spans several chunks asks for them from its lowest offset up.
+- A write to a chunk that's already wanted shares that chunk's place in line, and takes no other.
+- A discard where there's no chunk, and no write waits, isn't remembered.
+- A reservation can't be more than the volume could ever use.
+- A write of zeros takes a chunk like any other. An empty write takes none.
