@@ -55,10 +55,7 @@ pub fn ByteSet.covers(self, size: Int) -> Bool {
   require size > 0
   claim result == every at in 0..size { @has(at) }
 
-  first = @runs.first() else {
-    prove not @has(0)
-    return false
-  }
+  first = @runs.first() else return false
 
   // If the first run doesn't have them all, then it's missing byte 0 or the byte just after it.
   prove @has(0) == (first.start == 0) and not @has(first.end)
