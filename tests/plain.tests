@@ -1,0 +1,266 @@
+// Compares the pool with a plain version, at the sizes of real chunks, and down to the numbers of
+// the device's chunks and the tickets. The plain version has a list of bytes for each chunk.
+
+import random
+import thinpool { Finished, Outcome, Pool, Ticket, VolumeId, WriteStatus }
+
+const page = 4096
+
+data Piece { ticket: Ticket, size: Int }
+
+// A chunk that has no number is waiting.
+data PlainChunk { bytes: List<u8>, discarded: List<u8>, number: u32? = none, pieces: List<Piece> }
+data PlainVolume { size: Int, reserved: Int, used: Int = 0, chunks: Map<Int, PlainChunk> = Map() }
+
+data PlainPool {
+  chunk_size: Int,
+  capacity: Int,
+  volumes: Map<VolumeId, PlainVolume> = Map(),
+  numbers_given: Int = 0,
+  released: List<u32> = [],
+  line: List<(VolumeId, Int)> = [],
+  tickets_given: Int = 0,
+  pieces_left: Map<Ticket, Int> = Map(),
+  waiting_bytes: Int = 0,
+  finished: List<Finished> = [],
+}
+
+fn PlainPool.available(self) -> Int {
+  @capacity - @volumes.map((_, volume) => max(volume.used, volume.reserved)).sum()
+}
+
+fn PlainPool.stop_waiting(edit self, id: VolumeId, index: Int, outcome: Outcome) {
+  @line.retain(place => place != (id, index))
+  for piece in @volumes[id].chunks[index].pieces.take() {
+    @waiting_bytes -= piece.size
+    @pieces_left[piece.ticket] -= 1
+    if @pieces_left[piece.ticket] == 0 {
+      @pieces_left.swap_remove(piece.ticket)
+      @finished.push(Finished { ticket: piece.ticket, outcome })
+    }
+  }
+}
+
+// The chunk that was released last is reused first.
+fn PlainPool.assign(edit self, id: VolumeId, index: Int) -> Bool {
+  if @volumes[id].used >= @volumes[id].reserved and @available() == 0 { return false }
+  if @released.is_empty() {
+    @released.push(u32(@numbers_given))
+    @numbers_given += 1
+  }
+
+  @volumes[id].chunks[index].number = @released.pop()
+  @volumes[id].used += 1
+  true
+}
+
+fn PlainPool.serve(edit self) {
+  for (id, index) in copy @line {
+    if @assign(id, index) { @stop_waiting(id, index, :written) }
+  }
+}
+
+fn PlainPool.drop_chunk(edit self, id: VolumeId, index: Int, outcome: Outcome) {
+  @stop_waiting(id, index, outcome)
+  if @volumes[id].chunks.swap_remove(index)?.number is some(number) {
+    @released.push(number)
+    @volumes[id].used -= 1
+  }
+}
+
+// The part of a range that's in a chunk, counted from the chunk's start. It may be empty.
+fn PlainPool.overlap(self, index: Int, offset: Int, length: Int) -> (Int, Int) {
+  start = offset - index * @chunk_size
+  (start.clamp(0, @chunk_size), (start + length).clamp(0, @chunk_size))
+}
+
+fn PlainPool.write(edit self, id: VolumeId, offset: Int, data: [u8]) -> WriteStatus {
+  ticket = Ticket(@tickets_given + 1)
+  var done = 0
+  while done < data.size {
+    index = (offset + done) / @chunk_size
+    if not @volumes[id].chunks.has(index) {
+      zeros = List.filled(@chunk_size, u8(0))
+      @volumes[id].chunks[index] = PlainChunk { bytes: zeros, discarded: zeros, pieces: [] }
+      if not @assign(id, index) { @line.push((id, index)) }
+    }
+
+    (start, end) = @overlap(index, offset, data.size)
+    edit chunk = @volumes[id].chunks[index]
+    chunk.bytes[start..end].copy_from(data[done..done + (end - start)])
+    chunk.discarded[start..end].fill(0)
+    if chunk.number is none {
+      chunk.pieces.push(Piece { ticket, size: end - start })
+      @pieces_left.increment(ticket)
+      @waiting_bytes += end - start
+    }
+
+    done += end - start
+  }
+
+  if not @pieces_left.has(ticket) { return :done }
+  @tickets_given += 1
+  :waiting(ticket)
+}
+
+fn PlainPool.discard(edit self, id: VolumeId, offset: Int, length: Int) {
+  for index in @volumes[id].chunks.keys().sorted() {
+    (start, end) = @overlap(index, offset, length)
+    usable = min(@chunk_size, @volumes[id].size - index * @chunk_size)
+    edit chunk = @volumes[id].chunks[index]
+    chunk.bytes[start..end].fill(0)
+    chunk.discarded[start..end].fill(1)
+    if chunk.discarded.find_or_end(0) >= usable { @drop_chunk(id, index, :written) }
+  }
+}
+
+fn PlainPool.delete_volume(edit self, id: VolumeId) {
+  for index in @volumes[id].chunks.keys().sorted() { @drop_chunk(id, index, :volume_deleted) }
+  @volumes.swap_remove(id)
+}
+
+fn PlainPool.read(self, id: VolumeId, offset: Int, length: Int) -> List<u8> {
+  var bytes = List<u8>()
+  while bytes.size < length {
+    index = (offset + bytes.size) / @chunk_size
+    (start, end) = @overlap(index, offset, length)
+    if @volumes[id].chunks.get(index) is some(chunk) and chunk.number is not none {
+      bytes.extend(chunk.bytes[start..end])
+    } else {
+      bytes.grow_by(end - start, 0)
+    }
+  }
+
+  bytes
+}
+
+// Both pools, and the choices that drive them. All requests go to the last `window` bytes of a
+// volume, so that they meet, and mostly fall on multiples of `unit`.
+type Trial {
+  pool: Pool,
+  plain: PlainPool,
+  rng: random.Rng,
+  noise: List<u8>,
+  unit: Int,
+  window: Int,
+}
+
+fn Trial.create_volume(edit self) {
+  chunks_before = @rng.choice([0, 0, (1 << 31) - 64, 1 << 31, 1 << 40]) else 0
+  size = chunks_before * @plain.chunk_size + @window - @rng.below(2) * @rng.below(@unit)
+  reserved = min(@rng.below(3), @plain.available())
+  @plain.volumes[@pool.create_volume(size, reserved)] = PlainVolume { size, reserved }
+}
+
+fn Trial.window_start(self, id: VolumeId) -> Int {
+  (@plain.volumes[id].size - @window).round_up(@plain.chunk_size)
+}
+
+fn Trial.nudge(edit self) -> Int {
+  if @rng.chance(0.1) { @rng.below(3) } else { 0 }
+}
+
+fn Trial.any_range(edit self, id: VolumeId) -> (Int, Int) {
+  size = @plain.volumes[id].size
+  start = min(@window_start(id) + @rng.below(@window / @unit) * @unit + @nudge(), size)
+  longest = @rng.choice([@unit, @plain.chunk_size, @plain.chunk_size, @window / 2]) else 0
+  (start, min(@rng.between(0, longest.ceil_div(@unit)) * @unit + @nudge(), size - start))
+}
+
+fn Trial.take_step(edit self) {
+  id = @rng.choice(@plain.volumes.keys()) else panic("there's no volume")
+  (offset, length) = @any_range(id)
+  match @rng.below(50) {
+    0 => {
+      @pool.delete_volume(id)
+      @plain.delete_volume(id)
+      @plain.serve()
+      @create_volume()
+    }
+    1..=2 => {
+      chunks = @rng.below(4)
+      @pool.add_chunks(chunks)
+      @plain.capacity += chunks
+    }
+    3..=4 => {
+      chunks = min(@rng.below(4), @plain.volumes[id].used + @plain.available())
+      @pool.set_reservation(id, chunks)
+      @plain.volumes[id].reserved = chunks
+    }
+    5..=12 => {
+      expect @pool.read(id, offset, length) == @plain.read(id, offset, length)
+    }
+    13..=29 => {
+      @pool.discard(id, offset, length)
+      @plain.discard(id, offset, length)
+    }
+    else => {
+      from = @rng.below(256)
+      data = @noise[from..from + length]
+      expect @pool.write(id, offset, data) == @plain.write(id, offset, data)
+    }
+  }
+
+  @plain.serve()
+}
+
+fn Trial.expect_same_usage(edit self) {
+  usage = @pool.usage()
+  expect usage.available == @plain.available() and usage.chunks_wanted == @plain.line.size
+  expect usage.waiting_writes == @plain.pieces_left.size
+  expect usage.waiting_bytes == @plain.waiting_bytes
+  expect @plain.pieces_left.all((ticket, _) => @pool.is_waiting(ticket))
+  expect @pool.take_finished() == @plain.finished.take().sorted_by(each => Int(each.ticket))
+}
+
+fn Trial.expect_same_chunks(self) {
+  for id, volume in @plain.volumes {
+    start = @window_start(id)
+    expect @pool.volume_usage(id).used == volume.used
+    expect @pool.read(id, start, volume.size - start) == @plain.read(id, start, volume.size - start)
+    for index in start / @plain.chunk_size..volume.size.ceil_div(@plain.chunk_size) {
+      expect @pool.lookup(id, index * @plain.chunk_size) == volume.chunks.get(index)?.number
+    }
+  }
+}
+
+data Shape { chunk_size: Int, unit: Int, chunks: Int }
+
+const shapes: List<Shape> = [
+  Shape { chunk_size: page, unit: page, chunks: 100 },
+  Shape { chunk_size: page, unit: 512, chunks: 6 },
+  Shape { chunk_size: 2 * page, unit: 512, chunks: 4 },
+  Shape { chunk_size: 3 * page, unit: page / 2, chunks: 4 },
+  Shape { chunk_size: 16 * page, unit: page, chunks: 4 },
+  Shape { chunk_size: 5000, unit: 1250, chunks: 6 },
+  Shape { chunk_size: 8, unit: 4, chunks: 150 },
+]
+
+test "the pool gives the plain version's answers" (seed: u32) {
+  var rng = random.new(seed)
+  shape = shapes[rng.below(shapes.size)]
+  capacity = rng.below(2 * shape.chunks)
+  window = shape.chunks * shape.chunk_size
+  var trial = Trial {
+    pool: Pool.new(shape.chunk_size, capacity),
+    plain: PlainPool { chunk_size: shape.chunk_size, capacity },
+    noise: rng.bytes(251).repeat(window / 251 + 2),
+    rng,
+    unit: shape.unit,
+    window,
+  }
+
+  for _ in 0..3 { trial.create_volume() }
+  for step in 0..120 {
+    trial.take_step()
+    trial.expect_same_usage()
+    if step % 40 == 20 { trial.expect_same_chunks() }
+  }
+
+  // This shows what the waiting writes held.
+  trial.pool.add_chunks(trial.plain.line.size)
+  trial.plain.capacity += trial.plain.line.size
+  trial.plain.serve()
+  trial.expect_same_usage()
+  trial.expect_same_chunks()
+}
