@@ -7,7 +7,7 @@
 pub module
 
 import ./core/backlog { Backlog, Piece }
-import ./core/chunk_map { ChunkMap }
+import ./core/chunk_maps { ChunkMap, ChunkMaps }
 import ./core/device { Device, max_chunks }
 import ./core/discards { Discards }
 import ./core/ledger { Ledger }
@@ -77,6 +77,7 @@ pub unique type Pool {
   pub readonly chunk_size: Size,
   device: Device,
   ledger: Ledger,
+  maps: ChunkMaps = ChunkMaps.new(),
   backlog: Backlog = Backlog.new(),
   volumes: Map<VolumeId, Volume> = Map(),
   volumes_created: Int = 0,
@@ -106,7 +107,8 @@ pub fn Pool.create_volume(edit self, size: Int, reserved_chunks: Int = 0) -> Vol
   if size < 0 { fail :negative_size }
   volume = VolumeId(@volumes_created)
   @reserve(volume, size, reserved_chunks)
-  @volumes[volume] = Volume { size, chunks: ChunkMap.new(), discards: Discards.new() }
+  chunks = @maps.add_map(size.ceil_div(@chunk_size))
+  @volumes[volume] = Volume { size, chunks, discards: Discards.new() }
   @volumes_created += 1
   volume
 }
@@ -120,12 +122,17 @@ pub fn Pool.set_reservation(edit self, volume: VolumeId, chunks: Int) fails Prob
 
 // Frees a volume's chunks and its reservation. Its waiting writes finish as :volume_deleted.
 pub fn Pool.delete_volume(edit self, volume: VolumeId) fails Problem {
-  deleted = @volumes.swap_remove(volume) else fail :no_such_volume
+  var deleted = @volumes.swap_remove(volume) else fail :no_such_volume
   while @backlog.oldest_in(volume) is some(index) {
     _ = @backlog.remove(volume, index, :volume_deleted)
   }
 
-  deleted.chunks.each_chunk(chunk => @device.release(chunk))
+  @maps.edit_range(edit deleted.chunks, 0, max(deleted.size - 1, 0) / @chunk_size, (_, chunk) => {
+    @device.release(chunk)
+    :remove
+  })
+
+  @maps.remove_map(deleted.chunks)
   @ledger.close(volume)
   @serve_backlog()
 }
@@ -141,10 +148,10 @@ pub fn Pool.write(edit self, volume: VolumeId, offset: Int, data: [u8]) -> Write
   for part in split(offset, data.size, @chunk_size) {
     bytes = data[part.done..part.done + part.size]
     target.discards.record_write(part.index, part.start, part.end())
-    if target.chunks.get(part.index) is some(chunk) {
+    if @maps.get(target.chunks, part.index) is some(chunk) {
       @device.bytes(chunk)[part.start..part.end()].copy_from(bytes)
     } else if @ledger.charge(volume) {
-      target.chunks.insert(part.index, @device.allocate(part.start, bytes))
+      @maps.insert(edit target.chunks, part.index, @device.allocate(part.start, bytes))
     } else {
       ticket = waiting else @backlog.new_ticket()
       waiting = ticket
@@ -169,20 +176,20 @@ pub fn Pool.discard(edit self, volume: VolumeId, offset: Int, length: Int) fails
 
   first = offset / @chunk_size
   last = (offset + length - 1) / @chunk_size
-  var from = first
-  while from <= last and target.chunks.first_from(from) is some((index, chunk)) and index <= last {
+  var chunks = target.chunks
+  @maps.edit_range(edit chunks, first, last, (index, chunk) => {
     part = part_at(index, offset, length, @chunk_size)
-    if target.record_discard(part, @chunk_size) {
-      target.chunks.remove(index)
-      @device.release(chunk)
-      @ledger.refund(volume)
-    } else {
+    if not target.record_discard(part, @chunk_size) {
       @device.bytes(chunk)[part.start..part.end()].fill(0)
+      return :keep
     }
 
-    from = index + 1
-  }
+    @device.release(chunk)
+    @ledger.refund(volume)
+    :remove
+  })
 
+  target.chunks = chunks
   if @backlog.chunk_count() == 0 { return }
 
   // A waiting chunk that's wholly discarded would be freed as soon as it was written, so it needs
@@ -215,7 +222,7 @@ pub fn Pool.read_into(self, volume: VolumeId, offset: Int, edit buffer: [u8]) fa
 
   for part in split(offset, buffer.size, @chunk_size) {
     edit out = buffer[part.done..part.done + part.size]
-    if source.chunks.get(part.index) is some(chunk) {
+    if @maps.get(source.chunks, part.index) is some(chunk) {
       out.copy_from(@device.bytes(chunk)[part.start..part.end()])
     } else {
       out.fill(0)
@@ -227,7 +234,7 @@ pub fn Pool.read_into(self, volume: VolumeId, offset: Int, edit buffer: [u8]) fa
 pub fn Pool.lookup(self, volume: VolumeId, offset: Int) -> u32? fails Problem {
   source = @volume(volume)
   source.check_range(offset, 1)
-  source.chunks.get(offset / @chunk_size)
+  @maps.get(source.chunks, offset / @chunk_size)
 }
 
 pub fn Pool.usage(self) -> Usage {
@@ -249,7 +256,7 @@ pub fn Pool.volume_usage(self, volume: VolumeId) -> VolumeUsage fails Problem {
     size: found.size,
     used: account.used,
     reserved: account.reserved,
-    mapping_bytes: found.chunks.byte_size(),
+    mapping_bytes: @maps.byte_size(found.chunks),
   }
 }
 
@@ -280,7 +287,7 @@ fn Pool.store_waiting(edit self, volume: VolumeId, index: Int) {
 
   edit target = @volumes[volume]
   for run in target.discards.runs(index) { bytes[run.start..run.end].fill(0) }
-  target.chunks.insert(index, chunk)
+  @maps.insert(edit target.chunks, index, chunk)
 }
 
 fn Volume.check_range(self, offset: Int, length: Int) fails Problem {

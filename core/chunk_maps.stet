@@ -1,0 +1,50 @@
+// The B-trees of all the volumes. A volume's tree has 32-bit keys if its indexes fit in them, which
+// halves the memory that a search has to fetch.
+
+import ./forest { Forest, Tree, Verdict }
+
+pub type ChunkMap { tree: Tree, is_wide: Bool }
+pub type ChunkMaps { narrow: Forest<u32>, wide: Forest<u64> }
+
+pub fn ChunkMaps.new() -> ChunkMaps { ChunkMaps { narrow: Forest.new(), wide: Forest.new() } }
+
+// Returns an empty map for the indexes below `chunk_count`.
+pub fn ChunkMaps.add_map(edit self, chunk_count: Int) -> ChunkMap {
+  is_wide = chunk_count > forest.narrow_index_limit
+  ChunkMap { tree: if is_wide { @wide.add_tree() } else { @narrow.add_tree() }, is_wide }
+}
+
+// The map has to be empty.
+pub fn ChunkMaps.remove_map(edit self, map: ChunkMap) {
+  if map.is_wide { @wide.remove_tree(map.tree) } else { @narrow.remove_tree(map.tree) }
+}
+
+pub fn ChunkMaps.byte_size(self, map: ChunkMap) -> Int {
+  if map.is_wide { @wide.byte_size(map.tree) } else { @narrow.byte_size(map.tree) }
+}
+
+pub inline fn ChunkMaps.get(self, map: ChunkMap, index: Int) -> u32? {
+  if map.is_wide { @wide.get(map.tree, index) } else { @narrow.get(map.tree, index) }
+}
+
+pub fn ChunkMaps.insert(edit self, edit map: ChunkMap, index: Int, chunk: u32) {
+  if map.is_wide {
+    @wide.insert(edit map.tree, index, chunk)
+  } else {
+    @narrow.insert(edit map.tree, index, chunk)
+  }
+}
+
+pub fn ChunkMaps.edit_range(
+  edit self,
+  edit map: ChunkMap,
+  first: Int,
+  last: Int,
+  visit: fn(Int, u32) -> Verdict,
+) {
+  if map.is_wide {
+    @wide.edit_range(edit map.tree, first, last, visit)
+  } else {
+    @narrow.edit_range(edit map.tree, first, last, visit)
+  }
+}

@@ -1,0 +1,324 @@
+// B+ trees that map the index of a chunk in a volume to its number on the device.
+//
+// All the trees keep their nodes in one list, which is large enough to get huge pages. Leaves and
+// branches have the same flat layout, in whole cache lines. A full node passes entries to a sibling
+// before it's split, which keeps nodes about 85% full under random writes, and almost completely
+// full under sequential ones.
+
+const fanout = 32
+
+// Every node but a root has at least this many entries. It's just under half, so that a node that
+// was just split isn't merged again by the next removal.
+const min_count = fanout / 2 - 1
+
+pub const narrow_index_limit = 0xffff_ffff
+
+// How an index is stored in a node.
+pub trait TreeKey: Ordered + Plain {
+  const bytes: Int
+  const padding: Self  // Fills a node's unused slots, so that a search needn't know the count.
+  const index_limit: Int
+
+  of_index(index: Int) -> Self
+  index(self) -> Int
+}
+
+pub u32 is TreeKey {
+  bytes = 4
+  padding = 0xffff_ffff
+  index_limit = narrow_index_limit
+
+  fn of_index(index: Int) -> u32 { u32(index) }
+  fn index(self) -> Int { Int(self) }
+}
+
+pub u64 is TreeKey {
+  bytes = 8
+  padding = 0xffff_ffff_ffff_ffff
+  index_limit = Int.max_value()
+
+  fn of_index(index: Int) -> u64 { u64(index) }
+  fn index(self) -> Int { Int(self) }
+}
+
+// In a leaf, the values are device chunks. In a branch they are children, and keys[i] is the lowest
+// key that child i may hold. A branch's first key is the one that its parent has for it, so entries
+// can move between sibling branches just as they do between leaves.
+type Node<K: TreeKey> { keys: [K; fanout], values: [u32; fanout] }
+
+// The height counts the levels above the leaves.
+pub type Tree { root: u32, height: u8, node_count: u32 }
+
+// Spare lists the nodes that aren't in any tree.
+pub type Forest<K: TreeKey> { nodes: List<Node<K>>, spare: List<u32> }
+
+// What to do with an entry that edit_range has visited.
+pub type Verdict = keep | remove | stop
+
+pub fn Forest.new() -> Forest<K> { Forest { nodes: [], spare: [] } }
+
+pub fn Forest.add_tree(edit self) -> Tree {
+  var tree = Tree { root: 0, height: 0, node_count: 0 }
+  tree.root = @add_node(edit tree)
+  tree
+}
+
+// Takes back the node of a tree that has no entries.
+pub fn Forest.remove_tree(edit self, tree: Tree) {
+  if @nodes[tree.root].count() > 0 { panic("a tree that had entries was removed") }
+  @spare.push(tree.root)
+}
+
+// The memory that a tree's nodes take.
+pub fn Forest.byte_size(self, tree: Tree) -> Int { Int(tree.node_count) * fanout * (K.bytes + 4) }
+
+pub inline fn Forest.get(self, tree: Tree, index: Int) -> u32? {
+  key = K.of_index(index)
+  var id = tree.root
+  for _ in 0..tree.height { id = @nodes[id].child_for(key) }
+
+  leaf = @nodes[id]
+  prefetch(leaf.values)
+  slot = leaf.rank(key) - 1
+  if slot >= 0 and leaf.keys[slot] == key { leaf.values[slot] } else { none }
+}
+
+// Adds an index that isn't in the tree. Full nodes are relieved on the way down, so that a split
+// always finds room in its parent.
+pub fn Forest.insert(edit self, edit tree: Tree, index: Int, chunk: u32) {
+  require index < K.index_limit
+
+  key = K.of_index(index)
+  if @nodes[tree.root].is_full() { @add_level(edit tree) }
+
+  var id = tree.root
+  for _ in 0..tree.height {
+    var slot = @nodes[id].rank(key) - 1
+    if @child(id, slot).is_full() {
+      @make_room(edit tree, id, slot)
+      slot = @nodes[id].rank(key) - 1
+    }
+
+    id = @nodes[id].values[slot]
+  }
+
+  edit leaf = @nodes[id]
+  slot = leaf.rank(key)
+  if slot > 0 and leaf.keys[slot - 1] == key { panic("a chunk was mapped twice") }
+  leaf.insert(slot, key, chunk)
+}
+
+// Visits the entries from `first` to `last`, both included, in order. It descends once for each
+// leaf, and removes a leaf's entries all at once.
+pub fn Forest.edit_range(
+  edit self,
+  edit tree: Tree,
+  first: Int,
+  last: Int,
+  visit: fn(Int, u32) -> Verdict,
+) {
+  require first <= last < K.index_limit
+
+  last_key = K.of_index(last)
+  var from = K.of_index(first), is_stopped = false
+  while from <= last_key and not is_stopped {
+    (id, end) = @leaf_and_end(tree, from)
+    edit leaf = @nodes[id]
+    prefetch(leaf.values)
+    var slot = leaf.count_below(from)
+    var kept = slot
+    while slot < fanout and leaf.keys[slot] <= last_key and not is_stopped {
+      verdict = visit(leaf.keys[slot].index(), leaf.values[slot])
+      is_stopped = verdict is :stop
+      leaf.keys[kept] = leaf.keys[slot]
+      leaf.values[kept] = leaf.values[slot]
+      if verdict is not :remove { kept += 1 }
+      slot += 1
+    }
+
+    if kept < slot {
+      leaf.close_gap(kept, slot - kept)
+      if leaf.count() < min_count { @refill(edit tree, from) }
+    }
+
+    from = end
+  }
+}
+
+// Returns the leaf that a key belongs in, and the lowest key that belongs in a later one.
+inline fn Forest.leaf_and_end(self, tree: Tree, key: K) -> (u32, K) {
+  var id = tree.root, end = K.padding
+  for _ in 0..tree.height {
+    branch = @nodes[id]
+    prefetch(branch.values)
+    rank = branch.rank(key)
+    if rank < fanout and branch.keys[rank] < end { end = branch.keys[rank] }
+    id = branch.values[rank - 1]
+  }
+
+  (id, end)
+}
+
+// Refills the thin leaf that a key belongs in. Thin branches are refilled on the way down, so that
+// a merge can always take an entry from its parent.
+fn Forest.refill(edit self, edit tree: Tree, key: K) {
+  var id = tree.root
+  for _ in 0..tree.height {
+    slot = @nodes[id].rank(key) - 1
+    if @child(id, slot).count() <= min_count { @merge_or_even_out(edit tree, id, max(slot - 1, 0)) }
+
+    id = @nodes[id].child_for(key)
+  }
+
+  if tree.height > 0 and @nodes[tree.root].count() == 1 { @drop_level(edit tree) }
+}
+
+fn Forest.add_level(edit self, edit tree: Tree) {
+  top = @add_node(edit tree)
+  @nodes[top].insert(0, K.of_index(0), tree.root)
+  tree.root = top
+  tree.height += 1
+}
+
+fn Forest.drop_level(edit self, edit tree: Tree) {
+  top = tree.root
+  tree.root = @nodes[top].values[0]
+  tree.height -= 1
+  @remove_node(edit tree, top)
+}
+
+fn Forest.add_node(edit self, edit tree: Tree) -> u32 {
+  tree.node_count += 1
+  if @spare.pop() is some(id) {
+    @nodes[id].keys.fill(K.padding)
+    return id
+  }
+
+  @nodes.push(Node { keys: [K.padding; fanout], values: [0; fanout] })
+  u32(@nodes.size - 1)
+}
+
+fn Forest.remove_node(edit self, edit tree: Tree, id: u32) {
+  tree.node_count -= 1
+  @spare.push(id)
+}
+
+fn Forest.child(self, parent: u32, slot: Int) -> read Node<K> {
+  @nodes[@nodes[parent].values[slot]]
+}
+
+// Relieves a full child. A sibling needs two vacant slots to help, since the new key may belong in
+// either of the pair.
+fn Forest.make_room(edit self, edit tree: Tree, parent: u32, slot: Int) {
+  if slot > 0 and @child(parent, slot - 1).count() <= fanout - 2 {
+    @even_out(parent, slot - 1)
+    return
+  }
+
+  if slot + 1 == @nodes[parent].count() or @child(parent, slot + 1).count() > fanout - 2 {
+    sibling = @add_node(edit tree)
+    key = @nodes[parent].keys[slot]  // It's put right when the two are evened out.
+    @nodes[parent].insert(slot + 1, key, sibling)
+  }
+
+  @even_out(parent, slot)
+}
+
+// Leaves at least min_count entries in whatever remains of the children at slot and slot + 1, and
+// more than that unless one was empty.
+fn Forest.merge_or_even_out(edit self, edit tree: Tree, parent: u32, slot: Int) {
+  total = @child(parent, slot).count() + @child(parent, slot + 1).count()
+  if total >= fanout { return @even_out(parent, slot) }
+
+  left_id = @nodes[parent].values[slot]
+  right_id = @nodes[parent].values[slot + 1]
+  @nodes.edit_two(left_id, right_id, (edit left, edit right) => {
+    left.move_boundary(edit right, total)
+  })
+
+  @nodes[parent].close_gap(slot + 1, 1)
+  @remove_node(edit tree, right_id)
+}
+
+// Shares entries equally between the children at slot and slot + 1.
+fn Forest.even_out(edit self, parent: u32, slot: Int) {
+  left_id = @nodes[parent].values[slot]
+  right_id = @nodes[parent].values[slot + 1]
+  @nodes.edit_two(left_id, right_id, (edit left, edit right) => {
+    left.move_boundary(edit right, (left.count() + right.count()) / 2)
+  })
+
+  @nodes[parent].keys[slot + 1] = @nodes[right_id].keys[0]
+}
+
+// Moves entries between a node and its neighbor to the right, until the node has `count` of them.
+fn Node.move_boundary(edit self, edit right: Node<K>, count: Int) {
+  had = @count()
+  if count < had {
+    right.open_gap(0, had - count)
+    right.copy_entries(0, self, count, had - count)
+    @close_gap(count, had - count)
+  } else {
+    @copy_entries(had, right, 0, count - had)
+    right.close_gap(0, count - had)
+  }
+}
+
+// Starts to fetch a node's values while its keys are searched, so that they miss the cache
+// together.
+inline fn prefetch(values: [u32; fanout]) {
+  for slot in 0..fanout by 16 { values.prefetch(slot) }
+}
+
+inline fn Node.child_for(self, key: K) -> u32 {
+  prefetch(@values)
+  @values[@rank(key) - 1]
+}
+
+// Counts the keys that are at most `key`, with vector compares and no branch to mispredict.
+inline fn Node.rank(self, key: K) -> Int {
+  var found: u32 = 0
+  for slot in 0..fanout {
+    found |= if @keys[slot] <= key { u32(1) << slot } else { 0 }
+  }
+
+  found.count_ones()
+}
+
+inline fn Node.count_below(self, key: K) -> Int {
+  var found: u32 = 0
+  for slot in 0..fanout {
+    found |= if @keys[slot] < key { u32(1) << slot } else { 0 }
+  }
+
+  found.count_ones()
+}
+
+fn Node.count(self) -> Int { @count_below(K.padding) }
+
+fn Node.is_full(self) -> Bool { @keys[fanout - 1] != K.padding }
+
+fn Node.insert(edit self, slot: Int, key: K, value: u32) {
+  @open_gap(slot, 1)
+  @keys[slot] = key
+  @values[slot] = value
+}
+
+fn Node.copy_entries(edit self, slot: Int, source: Node<K>, from: Int, count: Int) {
+  @keys[slot..slot + count].copy_from(source.keys[from..from + count])
+  @values[slot..slot + count].copy_from(source.values[from..from + count])
+}
+
+// Moves the entries from a slot to the end of the node, along with the padding after them.
+fn Node.shift(edit self, from: Int, to: Int) {
+  count = fanout - max(from, to)
+  @keys.copy_items(from, to, count)
+  @values.copy_items(from, to, count)
+}
+
+fn Node.open_gap(edit self, slot: Int, width: Int) { @shift(slot, slot + width) }
+
+fn Node.close_gap(edit self, slot: Int, width: Int) {
+  @shift(slot + width, slot)
+  @keys[fanout - width..].fill(K.padding)
+}

@@ -1,0 +1,158 @@
+import random
+
+// One tree, and a Map with the same entries.
+type Pair<K: TreeKey> { forest: Forest<K>, tree: Tree, model: Map<Int, u32> }
+
+fn Pair.new() -> Pair<K> {
+  var forest = Forest<K>.new()
+  tree = forest.add_tree()
+  Pair { forest, tree, model: Map() }
+}
+
+fn Pair.insert(edit self, index: Int, chunk: u32) {
+  @forest.insert(edit @tree, index, chunk)
+  @model[index] = chunk
+}
+
+fn Pair.get(self, index: Int) -> u32? { @forest.get(@tree, index) }
+
+fn Pair.remove(edit self, first: Int, last: Int) {
+  @forest.edit_range(edit @tree, first, last, (_, _) => :remove)
+  for index in first..=last { @model.swap_remove(index) }
+}
+
+// Checks the shape of a subtree whose keys belong in low..high, and lists its entries in order.
+fn Pair.checked_entries(self, id: u32, height: Int, low: K, high: K) -> List<(Int, u32)> {
+  node = @forest.nodes[id]
+  keys = node.keys[..node.count()]
+  expect id == @tree.root or keys.size >= min_count
+  expect keys.is_sorted() and keys.all(key => low <= key < high)
+  expect node.keys[keys.size..].all(key => key == K.padding)
+  if height == 0 {
+    return List.filled_by(keys.size, slot => (keys[slot].index(), node.values[slot]))
+  }
+
+  expect keys.size >= 2 and keys[0] == low
+  var entries = List<(Int, u32)>()
+  for slot, key in keys {
+    end = keys.get(slot + 1) else high
+    entries.append(@checked_entries(node.values[slot], height - 1, key, end))
+  }
+
+  entries
+}
+
+fn Pair.expect_same(edit self) {
+  entries = @model.map((index, chunk) => (index, chunk)).sorted()
+  expect @checked_entries(@tree.root, @tree.height, K.of_index(0), K.padding) == entries
+  expect @tree.node_count + @forest.spare.size == @forest.nodes.size
+
+  var visited = List<(Int, u32)>()
+  @forest.edit_range(edit @tree, 0, K.index_limit - 1, (index, chunk) => {
+    visited.push((index, chunk))
+    :keep
+  })
+
+  expect visited == entries
+  for index, chunk in @model {
+    expect @get(index) == chunk
+    expect @get(index + 1) == @model.get(index + 1)
+  }
+}
+
+type Order = ascending | descending | shuffled
+
+fn keys_in(order: Order, count: Int) -> List<Int> {
+  var keys = List.filled_by(count, i => 3 * i + 1), rng = random.new(count)
+  match order {
+    :ascending => {}
+    :descending => keys.reverse()
+    :shuffled => rng.shuffle(edit keys)
+  }
+
+  keys
+}
+
+fn filled(keys: [Int]) -> Pair<u32> {
+  var pair = Pair<u32>.new()
+  for chunk, key in keys { pair.insert(key, u32(chunk)) }
+  pair
+}
+
+test "every key is found, whatever order they came in" {
+  var pair = filled(keys_in(each(Order.all), each(0, 1, fanout, fanout + 1, 5000)))
+  pair.expect_same()
+  expect pair.get(0) is none
+}
+
+fn expect_extremes_fit<K: TreeKey>() {
+  var pair = Pair<K>.new()
+  highest = K.index_limit - 1
+  expect pair.get(highest) is none
+  pair.insert(highest, 0)
+  pair.insert(0, 0xffff_ffff)
+  expect pair.get(highest) == 0 and pair.get(0) == 0xffff_ffff
+}
+
+test "the lowest and highest keys and chunks fit" {
+  expect_extremes_fit<u32>()
+  expect_extremes_fit<u64>()
+}
+
+test "the tree is shallow and compact" {
+  order = each(Order.all)
+  pair = filled(keys_in(order, 20_000))
+  expect pair.tree.height == 2
+  expect pair.forest.byte_size(pair.tree) <= 20_000 * if order is :shuffled { 16 } else { 14 }
+}
+
+test "keys can be removed in any order, and their nodes are given back" {
+  keys = keys_in(each(Order.all), 3000)
+  var pair = filled(keys)
+  most_nodes = pair.forest.nodes.size
+  for done, key in keys_in(each(Order.all), 3000) {
+    pair.remove(key, key)
+    expect pair.get(key) is none
+    expect pair.tree.node_count <= 2 + pair.model.size / 12
+    if done % 500 == 0 { pair.expect_same() }
+  }
+
+  pair.expect_same()
+  expect pair.tree.height == 0
+
+  // Another tree can be built from them.
+  pair.forest.remove_tree(pair.tree)
+  pair.tree = pair.forest.add_tree()
+  for key in keys { pair.insert(key, 0) }
+  expect pair.forest.nodes.size == most_nodes
+}
+
+test "a visit of a range can stop partway, and remove only some entries" {
+  var pair = filled(keys_in(:shuffled, 2000))
+  pair.forest.edit_range(edit pair.tree, 100, 5000, (index, _) => {
+    if index == 4000 { :stop } else if index % 7 == 0 { :keep } else { :remove }
+  })
+
+  pair.model.retain((index, _) => not 100 <= index < 4000 or index % 7 == 0)
+  pair.expect_same()
+}
+
+fn grow_and_shrink<K: TreeKey>(seed: u8) {
+  var pair = Pair<K>.new(), rng = random.new(seed)
+  for density in [0.9, 0.3, 0.7, 0.02] {
+    for step in 0..3000 {
+      key = rng.below(1600)
+      if rng.chance(density) == pair.model.has(key) { continue }
+      if pair.model.has(key) { pair.remove(key, key) } else { pair.insert(key, u32(step)) }
+    }
+
+    pair.expect_same()
+    first = rng.below(1600)
+    pair.remove(first, first + rng.below(800))
+    pair.expect_same()
+  }
+}
+
+test "it agrees with a Map as it grows and shrinks" (seed: u8, is_wide: Bool) {
+  if is_wide { grow_and_shrink<u64>(seed) } else { grow_and_shrink<u32>(seed) }
+}
