@@ -149,7 +149,7 @@ pub fn Pool.write(edit self, volume: VolumeId, offset: Int, data: [u8]) -> Write
     bytes = data[part.done..part.done + part.size]
     target.discards.record_write(part.index, part.start, part.end())
     if @maps.get(target.chunks, part.index) is some(chunk) {
-      @device.bytes(chunk)[part.start..part.end()].copy_from(bytes)
+      @device.overwrite(chunk, part.start, bytes)
     } else if @ledger.charge(volume) {
       @maps.insert(edit target.chunks, part.index, @device.allocate(part.start, bytes))
     } else {

@@ -7,8 +7,9 @@ test "a reused chunk has nothing left of its old bytes" {
 }
 
 test "chunks don't overlap, within a slab or across slabs" {
+  slab_size = 4 << 20
   chunk_size = each(3, slab_size / 4, slab_size / 3, slab_size + 1)
-  var device = Device.new(chunk_size)
+  var device = Device.new(chunk_size, slab_size)
   chunks = List.filled_by(5, n => device.allocate(0, [u8(n)]))
   for n, chunk in chunks { device.bytes(chunk)[chunk_size - 1] = u8(100 + n) }
   for n, chunk in chunks {
