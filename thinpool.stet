@@ -8,10 +8,15 @@ pub module
 
 import ./core/backlog { Backlog, Piece }
 import ./core/chunk_maps { ChunkMap, ChunkMaps }
-import ./core/device { Device, max_chunks }
 import ./core/discards { Discards }
+import ./core/forest { Entry }
 import ./core/ledger { Ledger }
-import ./core/parts { Part, part_at, split }
+import ./core/numbers { Numbers }
+import ./core/parts { part_at, split }
+import ./core/store { Store, blank }
+
+// A chunk's number is a u32, which keeps the B-tree's entries small.
+const max_chunks = 1 << 32
 
 // A pool never gives out the same id twice. Use an id only with the pool that it came from.
 pub type VolumeId = ledger.VolumeId
@@ -66,7 +71,7 @@ pub data VolumeUsage {
   mapping_bytes: Int,  // The size of the volume's B-tree.
 }
 
-type Volume { size: Int, chunks: ChunkMap, discards: Discards }
+type Volume { size: Int, chunks: ChunkMap, discards: Discards, waiting_discards: Discards }
 
 // It's unique, so that a whole device is never copied by accident.
 //
@@ -75,7 +80,8 @@ type Volume { size: Int, chunks: ChunkMap, discards: Discards }
 // the line.
 pub unique type Pool {
   pub readonly chunk_size: Size,
-  device: Device,
+  store: Store,
+  chunk_numbers: Numbers = Numbers.new(),
   ledger: Ledger,
   maps: ChunkMaps = ChunkMaps.new(),
   backlog: Backlog = Backlog.new(),
@@ -87,7 +93,7 @@ pub fn Pool.new(chunk_size: Int, chunks: Int) -> Pool fails Problem {
   size = Size.of(chunk_size) else fail :bad_chunk_size
   if size == 0 { fail :bad_chunk_size }
 
-  var pool = Pool { chunk_size: size, device: Device.new(size), ledger: Ledger.new() }
+  var pool = Pool { chunk_size: size, store: Store.new(size), ledger: Ledger.new() }
   pool.add_chunks(chunks)
   pool
 }
@@ -108,7 +114,13 @@ pub fn Pool.create_volume(edit self, size: Int, reserved_chunks: Int = 0) -> Vol
   volume = VolumeId(@volumes_created)
   @reserve(volume, size, reserved_chunks)
   chunks = @maps.add_map(size.ceil_div(@chunk_size))
-  @volumes[volume] = Volume { size, chunks, discards: Discards.new() }
+  @volumes[volume] = Volume {
+    size,
+    chunks,
+    discards: Discards.new(),
+    waiting_discards: Discards.new(),
+  }
+
   @volumes_created += 1
   volume
 }
@@ -127,10 +139,16 @@ pub fn Pool.delete_volume(edit self, volume: VolumeId) fails Problem {
     _ = @backlog.remove(volume, index, :volume_deleted)
   }
 
-  @maps.edit_range(edit deleted.chunks, 0, max(deleted.size - 1, 0) / @chunk_size, (_, chunk) => {
-    @device.release(chunk)
-    :remove
-  })
+  @maps.edit_range(
+    edit deleted.chunks,
+    0,
+    max(deleted.size - 1, 0) / @chunk_size,
+    (index, edit entry) => {
+      _ = @store.discard(edit entry.contents, edit deleted.discards, index, 0, @chunk_size)
+      @chunk_numbers.release(entry.chunk)
+      :remove
+    },
+  )
 
   @maps.remove_map(deleted.chunks)
   @ledger.close(volume)
@@ -147,12 +165,14 @@ pub fn Pool.write(edit self, volume: VolumeId, offset: Int, data: [u8]) -> Write
   var waiting: Ticket? = none
   for part in split(offset, data.size, @chunk_size) {
     bytes = data[part.done..part.done + part.size]
-    target.discards.record_write(part.index, part.start, part.end())
-    if @maps.get(target.chunks, part.index) is some(chunk) {
-      @device.overwrite(chunk, part.start, bytes)
+    if edit @maps.contents(target.chunks, part.index) is some(contents) {
+      @store.write(edit contents, edit target.discards, part.index, part.start, bytes)
     } else if @ledger.charge(volume) {
-      @maps.insert(edit target.chunks, part.index, @device.allocate(part.start, bytes))
+      var entry = Entry { chunk: @chunk_numbers.take_next(), contents: blank }
+      @store.write(edit entry.contents, edit target.discards, part.index, part.start, bytes)
+      @maps.insert(edit target.chunks, part.index, entry)
     } else {
+      target.waiting_discards.record_write(part.index, part.start, part.end())
       ticket = waiting else @backlog.new_ticket()
       waiting = ticket
       @backlog.add(volume, part.index, Piece { ticket, start: part.start, data: copy bytes })
@@ -176,26 +196,24 @@ pub fn Pool.discard(edit self, volume: VolumeId, offset: Int, length: Int) fails
 
   first = offset / @chunk_size
   last = (offset + length - 1) / @chunk_size
-  var chunks = target.chunks
-  @maps.edit_range(edit chunks, first, last, (index, chunk) => {
-    part = part_at(index, offset, length, @chunk_size)
-    if not target.record_discard(part, @chunk_size) {
-      @device.bytes(chunk)[part.start..part.end()].fill(0)
+  @maps.edit_range(edit target.chunks, first, last, (index, edit entry) => {
+    (start, end) = discarded_part(index, offset, length, target.size, @chunk_size)
+    if not @store.discard(edit entry.contents, edit target.discards, index, start, end) {
       return :keep
     }
 
-    @device.release(chunk)
+    @chunk_numbers.release(entry.chunk)
     @ledger.refund(volume)
     :remove
   })
 
-  target.chunks = chunks
   if @backlog.chunk_count() == 0 { return }
 
   // A waiting chunk that's wholly discarded would be freed as soon as it was written, so it needs
   // no space. Any other has its discarded bytes cleared when it's assigned.
   for index in @backlog.indexes_in(volume, first, last) {
-    if target.record_discard(part_at(index, offset, length, @chunk_size), @chunk_size) {
+    (start, end) = discarded_part(index, offset, length, target.size, @chunk_size)
+    if target.waiting_discards.record_discard(index, start, end, @chunk_size) {
       _ = @backlog.remove(volume, index, :written)
     }
   }
@@ -221,12 +239,8 @@ pub fn Pool.read_into(self, volume: VolumeId, offset: Int, edit buffer: [u8]) fa
   source.check_range(offset, buffer.size)
 
   for part in split(offset, buffer.size, @chunk_size) {
-    edit out = buffer[part.done..part.done + part.size]
-    if @maps.get(source.chunks, part.index) is some(chunk) {
-      out.copy_from(@device.bytes(chunk)[part.start..part.end()])
-    } else {
-      out.fill(0)
-    }
+    contents = @maps.contents(source.chunks, part.index) else blank
+    @store.read(contents, part.start, edit buffer[part.done..part.done + part.size])
   }
 }
 
@@ -234,7 +248,7 @@ pub fn Pool.read_into(self, volume: VolumeId, offset: Int, edit buffer: [u8]) fa
 pub fn Pool.lookup(self, volume: VolumeId, offset: Int) -> u32? fails Problem {
   source = @volume(volume)
   source.check_range(offset, 1)
-  @maps.get(source.chunks, offset / @chunk_size)
+  @maps.chunk(source.chunks, offset / @chunk_size)
 }
 
 pub fn Pool.usage(self) -> Usage {
@@ -279,15 +293,18 @@ fn Pool.serve_backlog(edit self) {
 // Assigns a waiting chunk, which the volume has been charged for, and replays what was done to it.
 fn Pool.store_waiting(edit self, volume: VolumeId, index: Int) {
   pieces = @backlog.remove(volume, index, :written)
-  chunk = @device.allocate(pieces[0].start, pieces[0].data)
-  edit bytes = @device.bytes(chunk)
-  for piece in pieces[1..] {
-    bytes[piece.start..piece.start + piece.data.size].copy_from(piece.data)
+  edit target = @volumes[volume]
+  var entry = Entry { chunk: @chunk_numbers.take_next(), contents: blank }
+  for piece in pieces {
+    @store.write(edit entry.contents, edit target.discards, index, piece.start, piece.data)
   }
 
-  edit target = @volumes[volume]
-  for run in target.discards.runs(index) { bytes[run.start..run.end].fill(0) }
-  @maps.insert(edit target.chunks, index, chunk)
+  for run in target.waiting_discards.runs(index) {
+    _ = @store.discard(edit entry.contents, edit target.discards, index, run.start, run.end)
+  }
+
+  target.waiting_discards.record_write(index, 0, @chunk_size)
+  @maps.insert(edit target.chunks, index, entry)
 }
 
 fn Volume.check_range(self, offset: Int, length: Int) fails Problem {
@@ -296,9 +313,15 @@ fn Volume.check_range(self, offset: Int, length: Int) fails Problem {
   if offset < 0 or length < 0 or offset > @size or length > @size - offset { fail :outside_volume }
 }
 
-// Returns true if all of the part's chunk has now been discarded. The volume may end partway
-// through its last chunk, and nobody could discard the rest of that one.
-fn Volume.record_discard(edit self, part: Part, chunk_size: Int) -> Bool {
-  usable = min(chunk_size, @size - part.index * chunk_size)
-  @discards.record_discard(part.index, part.start, part.end(), usable)
+// Where a discard starts and ends in one chunk. A volume may end partway through its last chunk,
+// and nobody could discard the rest of that one, so the rest goes with the volume's last byte.
+fn discarded_part(
+  index: Int,
+  offset: Int,
+  length: Int,
+  volume_size: Int,
+  chunk_size: Int,
+) -> (Int, Int) {
+  part = part_at(index, offset, length, chunk_size)
+  (part.start, if offset + length == volume_size { chunk_size } else { part.end() })
 }

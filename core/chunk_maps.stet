@@ -1,7 +1,7 @@
 // The B-trees of all the volumes. A volume's tree has 32-bit keys if its indexes fit in them, which
 // halves the memory that a search has to fetch.
 
-import ./forest { Forest, Tree, Verdict }
+import ./forest { Entry, Forest, Tree, Verdict }
 
 pub type ChunkMap { tree: Tree, is_wide: Bool }
 pub type ChunkMaps { narrow: Forest<u32>, wide: Forest<u64> }
@@ -23,15 +23,19 @@ pub fn ChunkMaps.byte_size(self, map: ChunkMap) -> Int {
   if map.is_wide { @wide.byte_size(map.tree) } else { @narrow.byte_size(map.tree) }
 }
 
-pub inline fn ChunkMaps.get(self, map: ChunkMap, index: Int) -> u32? {
-  if map.is_wide { @wide.get(map.tree, index) } else { @narrow.get(map.tree, index) }
+pub inline fn ChunkMaps.chunk(self, map: ChunkMap, index: Int) -> u32? {
+  if map.is_wide { @wide.chunk(map.tree, index) } else { @narrow.chunk(map.tree, index) }
 }
 
-pub fn ChunkMaps.insert(edit self, edit map: ChunkMap, index: Int, chunk: u32) {
+pub inline fn ChunkMaps.contents(self, map: ChunkMap, index: Int) -> edit u32? {
+  if map.is_wide { @wide.contents(map.tree, index) } else { @narrow.contents(map.tree, index) }
+}
+
+pub fn ChunkMaps.insert(edit self, edit map: ChunkMap, index: Int, entry: Entry) {
   if map.is_wide {
-    @wide.insert(edit map.tree, index, chunk)
+    @wide.insert(edit map.tree, index, entry)
   } else {
-    @narrow.insert(edit map.tree, index, chunk)
+    @narrow.insert(edit map.tree, index, entry)
   }
 }
 
@@ -40,7 +44,7 @@ pub fn ChunkMaps.edit_range(
   edit map: ChunkMap,
   first: Int,
   last: Int,
-  visit: fn(Int, u32) -> Verdict,
+  visit: fn(Int, edit Entry) -> Verdict,
 ) {
   if map.is_wide {
     @wide.edit_range(edit map.tree, first, last, visit)

@@ -1,4 +1,4 @@
-test "a reused chunk has nothing left of its old bytes" {
+test "a reused page has nothing left of its old bytes" {
   var device = Device.new(6)
   first = device.allocate(0, "secret")
   device.release(first)
@@ -6,14 +6,14 @@ test "a reused chunk has nothing left of its old bytes" {
   expect device.bytes(first) == [0, 0, 'h', 'i', 0, 0]
 }
 
-test "chunks don't overlap, within a slab or across slabs" {
+test "pages don't overlap, within a slab or across slabs" {
   slab_size = 4 << 20
-  chunk_size = each(3, slab_size / 4, slab_size / 3, slab_size + 1)
-  var device = Device.new(chunk_size, slab_size)
-  chunks = List.filled_by(5, n => device.allocate(0, [u8(n)]))
-  for n, chunk in chunks { device.bytes(chunk)[chunk_size - 1] = u8(100 + n) }
-  for n, chunk in chunks {
-    bytes = device.bytes(chunk)
-    expect bytes.size == chunk_size and bytes[0] == n and bytes[chunk_size - 1] == 100 + n
+  page_size = each(3, slab_size / 4, slab_size / 3, slab_size + 1)
+  var device = Device.new(page_size, slab_size)
+  pages = List.filled_by(5, n => device.allocate(0, [u8(n)]))
+  for n, page in pages { device.bytes(page)[page_size - 1] = u8(100 + n) }
+  for n, page in pages {
+    bytes = device.bytes(page)
+    expect bytes.size == page_size and bytes[0] == n and bytes[page_size - 1] == 100 + n
   }
 }

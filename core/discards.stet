@@ -1,23 +1,31 @@
-// Remembers the discards that covered only part of one of a volume's chunks, and says when they add
-// up to the whole chunk. Positions count from the start of the chunk.
+// Remembers the discards that covered only part of one of a volume's pages, and says when they add
+// up to the whole page. Positions count from the start of the page.
 
 import ./byte_set { ByteSet, Run }
 
-pub type Discards { by_chunk: Map<Int, ByteSet> }
+pub type Discards { by_page: Map<Int, ByteSet> }
 
 // Whether a byte has been discarded, and hasn't been written since.
 pub spec fn Discards.has(self, index: Int, at: Int) -> Bool {
-  @by_chunk.get(index) is some(set) and set.has(at)
+  @by_page.get(index) is some(set) and set.has(at)
 }
 
 pub fn Discards.new() -> Discards {
   claim every index: Int, at: Int { not result.has(index, at) }
 
-  Discards { by_chunk: Map() }
+  Discards { by_page: Map() }
 }
 
-// Returns true if all `size` bytes of the chunk have now been discarded, and then forgets the
-// chunk.
+pub fn Discards.is_empty(self) -> Bool {
+  claim if result {
+    every index: Int, at: Int { not @has(index, at) }
+  }
+
+  @by_page.is_empty()
+}
+
+// Returns true if all `size` bytes of the page have now been discarded, and then forgets the
+// page.
 pub fn Discards.record_discard(edit self, index: Int, start: Int, end: Int, size: Int) -> Bool {
   require 0 <= start < end <= size
 
@@ -29,12 +37,12 @@ pub fn Discards.record_discard(edit self, index: Int, start: Int, end: Int, size
   claim @changed_only(index, old self)
 
   if start > 0 or end < size {
-    edit set = @by_chunk.get_or_insert(index, ByteSet.new())
+    edit set = @by_page.get_or_insert(index, ByteSet.new())
     set.add(start, end)
     if not set.covers(size) { return false }
   }
 
-  @by_chunk.swap_remove(index)
+  @by_page.swap_remove(index)
   true
 }
 
@@ -47,18 +55,18 @@ pub fn Discards.record_write(edit self, index: Int, start: Int, end: Int) {
 
   claim @changed_only(index, old self)
 
-  edit set = @by_chunk.get(index) else return
+  edit set = @by_page.get(index) else return
   set.remove(start, end)
-  if set.runs.is_empty() { @by_chunk.swap_remove(index) }
+  if set.runs.is_empty() { @by_page.swap_remove(index) }
 }
 
-// The bytes of a chunk that have been discarded, and haven't been written since.
+// The bytes of a page that have been discarded, and haven't been written since.
 pub fn Discards.runs(self, index: Int) -> [Run] {
   claim every at: Int {
     @has(index, at) == any run in result { run.start <= at < run.end }
   }
 
-  if @by_chunk.get(index) is some(set) { set.runs } else { [] }
+  if @by_page.get(index) is some(set) { set.runs } else { [] }
 }
 
 pub spec fn Discards.changed_only(self, index: Int, before: Discards) -> Bool {

@@ -1,4 +1,5 @@
-// B+ trees that map the index of a chunk in a volume to its number on the device.
+// B+ trees that map the index of a chunk in a volume to its number on the device, and its
+// contents.
 //
 // All the trees keep their nodes in one list, which is large enough to get huge pages. Leaves and
 // branches have the same flat layout, in whole cache lines. A full node passes entries to a sibling
@@ -41,10 +42,12 @@ pub u64 is TreeKey {
   fn index(self) -> Int { Int(self) }
 }
 
-// In a leaf, the values are device chunks. In a branch they are children, and keys[i] is the lowest
-// key that child i may hold. A branch's first key is the one that its parent has for it, so entries
-// can move between sibling branches just as they do between leaves.
-type Node<K: TreeKey> { keys: [K; fanout], values: [u32; fanout] }
+// In a leaf, the values are contents. A branch has children there, and no chunks, and keys[i] is
+// the lowest key that child i may hold. A branch's first key is the one that its parent has for it,
+// so entries can move between sibling branches just as they do between leaves.
+type Node<K: TreeKey> { keys: [K; fanout], values: [u32; fanout], chunks: [u32; fanout] }
+
+pub data Entry { chunk: u32, contents: u32 }
 
 // The height counts the levels above the leaves.
 pub type Tree { root: u32, height: u8, node_count: u32 }
@@ -70,22 +73,27 @@ pub fn Forest.remove_tree(edit self, tree: Tree) {
 }
 
 // The memory that a tree's nodes take.
-pub fn Forest.byte_size(self, tree: Tree) -> Int { Int(tree.node_count) * fanout * (K.bytes + 4) }
+pub fn Forest.byte_size(self, tree: Tree) -> Int {
+  Int(tree.node_count) * fanout * (K.bytes + 4 + 4)
+}
 
-pub inline fn Forest.get(self, tree: Tree, index: Int) -> u32? {
+pub inline fn Forest.chunk(self, tree: Tree, index: Int) -> u32? {
   key = K.of_index(index)
-  var id = tree.root
-  for _ in 0..tree.height { id = @nodes[id].child_for(key) }
+  leaf = @nodes[@leaf_for(tree, key)]
+  prefetch(leaf.chunks)
+  leaf.chunks[try leaf.find(key)]
+}
 
-  leaf = @nodes[id]
-  prefetch(leaf.values)
-  slot = leaf.rank(key) - 1
-  if slot >= 0 and leaf.keys[slot] == key { leaf.values[slot] } else { none }
+pub inline fn Forest.contents(self, tree: Tree, index: Int) -> edit u32? {
+  key = K.of_index(index)
+  id = @leaf_for(tree, key)
+  prefetch(@nodes[id].values)
+  if @nodes[id].find(key) is some(slot) { @nodes[id].values[slot] } else { none }
 }
 
 // Adds an index that isn't in the tree. Full nodes are relieved on the way down, so that a split
 // always finds room in its parent.
-pub fn Forest.insert(edit self, edit tree: Tree, index: Int, chunk: u32) {
+pub fn Forest.insert(edit self, edit tree: Tree, index: Int, entry: Entry) {
   require index < K.index_limit
 
   key = K.of_index(index)
@@ -105,7 +113,8 @@ pub fn Forest.insert(edit self, edit tree: Tree, index: Int, chunk: u32) {
   edit leaf = @nodes[id]
   slot = leaf.rank(key)
   if slot > 0 and leaf.keys[slot - 1] == key { panic("a chunk was mapped twice") }
-  leaf.insert(slot, key, chunk)
+  leaf.insert(slot, key, entry.contents)
+  leaf.chunks[slot] = entry.chunk
 }
 
 // Visits the entries from `first` to `last`, both included, in order. It descends once for each
@@ -115,7 +124,7 @@ pub fn Forest.edit_range(
   edit tree: Tree,
   first: Int,
   last: Int,
-  visit: fn(Int, u32) -> Verdict,
+  visit: fn(Int, edit Entry) -> Verdict,
 ) {
   require first <= last < K.index_limit
 
@@ -125,13 +134,16 @@ pub fn Forest.edit_range(
     (id, end) = @leaf_and_end(tree, from)
     edit leaf = @nodes[id]
     prefetch(leaf.values)
+    prefetch(leaf.chunks)
     var slot = leaf.count_below(from)
     var kept = slot
     while slot < fanout and leaf.keys[slot] <= last_key and not is_stopped {
-      verdict = visit(leaf.keys[slot].index(), leaf.values[slot])
+      var entry = Entry { chunk: leaf.chunks[slot], contents: leaf.values[slot] }
+      verdict = visit(leaf.keys[slot].index(), edit entry)
       is_stopped = verdict is :stop
       leaf.keys[kept] = leaf.keys[slot]
-      leaf.values[kept] = leaf.values[slot]
+      leaf.values[kept] = entry.contents
+      leaf.chunks[kept] = entry.chunk
       if verdict is not :remove { kept += 1 }
       slot += 1
     }
@@ -143,6 +155,12 @@ pub fn Forest.edit_range(
 
     from = end
   }
+}
+
+inline fn Forest.leaf_for(self, tree: Tree, key: K) -> u32 {
+  var id = tree.root
+  for _ in 0..tree.height { id = @nodes[id].child_for(key) }
+  id
 }
 
 // Returns the leaf that a key belongs in, and the lowest key that belongs in a later one.
@@ -194,7 +212,7 @@ fn Forest.add_node(edit self, edit tree: Tree) -> u32 {
     return id
   }
 
-  @nodes.push(Node { keys: [K.padding; fanout], values: [0; fanout] })
+  @nodes.push(Node { keys: [K.padding; fanout], values: [0; fanout], chunks: [0; fanout] })
   u32(@nodes.size - 1)
 }
 
@@ -275,6 +293,15 @@ inline fn Node.child_for(self, key: K) -> u32 {
   @values[@rank(key) - 1]
 }
 
+inline fn Node.find(self, key: K) -> Int? {
+  var found: u32 = 0
+  for slot in 0..fanout {
+    found |= if @keys[slot] == key { u32(1) << slot } else { 0 }
+  }
+
+  if found == 0 { none } else { found.trailing_zeros() }
+}
+
 // Counts the keys that are at most `key`, with vector compares and no branch to mispredict.
 inline fn Node.rank(self, key: K) -> Int {
   var found: u32 = 0
@@ -307,6 +334,7 @@ fn Node.insert(edit self, slot: Int, key: K, value: u32) {
 fn Node.copy_entries(edit self, slot: Int, source: Node<K>, from: Int, count: Int) {
   @keys[slot..slot + count].copy_from(source.keys[from..from + count])
   @values[slot..slot + count].copy_from(source.values[from..from + count])
+  @chunks[slot..slot + count].copy_from(source.chunks[from..from + count])
 }
 
 // Moves the entries from a slot to the end of the node, along with the padding after them.
@@ -314,6 +342,7 @@ fn Node.shift(edit self, from: Int, to: Int) {
   count = fanout - max(from, to)
   @keys.copy_items(from, to, count)
   @values.copy_items(from, to, count)
+  @chunks.copy_items(from, to, count)
 }
 
 fn Node.open_gap(edit self, slot: Int, width: Int) { @shift(slot, slot + width) }

@@ -10,14 +10,18 @@ fn Pair.new() -> Pair<K> {
 }
 
 fn Pair.insert(edit self, index: Int, chunk: u32) {
-  @forest.insert(edit @tree, index, chunk)
+  @forest.insert(edit @tree, index, Entry { chunk, contents: ~chunk })
   @model[index] = chunk
 }
 
-fn Pair.get(self, index: Int) -> u32? { @forest.get(@tree, index) }
+fn Pair.get(self, index: Int) -> u32? {
+  chunk = @forest.chunk(@tree, index)
+  expect @forest.contents(@tree, index) == chunk.map(number => ~number)
+  chunk
+}
 
 fn Pair.remove(edit self, first: Int, last: Int) {
-  @forest.edit_range(edit @tree, first, last, (_, _) => :remove)
+  @forest.edit_range(edit @tree, first, last, (_, edit _) => :remove)
   for index in first..=last { @model.swap_remove(index) }
 }
 
@@ -29,7 +33,7 @@ fn Pair.checked_entries(self, id: u32, height: Int, low: K, high: K) -> List<(In
   expect keys.is_sorted() and keys.all(key => low <= key < high)
   expect node.keys[keys.size..].all(key => key == K.padding)
   if height == 0 {
-    return List.filled_by(keys.size, slot => (keys[slot].index(), node.values[slot]))
+    return List.filled_by(keys.size, slot => (keys[slot].index(), node.chunks[slot]))
   }
 
   expect keys.size >= 2 and keys[0] == low
@@ -48,8 +52,8 @@ fn Pair.expect_same(edit self) {
   expect @tree.node_count + @forest.spare.size == @forest.nodes.size
 
   var visited = List<(Int, u32)>()
-  @forest.edit_range(edit @tree, 0, K.index_limit - 1, (index, chunk) => {
-    visited.push((index, chunk))
+  @forest.edit_range(edit @tree, 0, K.index_limit - 1, (index, edit entry) => {
+    visited.push((index, entry.chunk))
     :keep
   })
 
@@ -103,7 +107,7 @@ test "the tree is shallow and compact" {
   order = each(Order.all)
   pair = filled(keys_in(order, 20_000))
   expect pair.tree.height == 2
-  expect pair.forest.byte_size(pair.tree) <= 20_000 * if order is :shuffled { 16 } else { 14 }
+  expect pair.forest.byte_size(pair.tree) <= 20_000 * if order is :shuffled { 15 } else { 13 }
 }
 
 test "keys can be removed in any order, and their nodes are given back" {
@@ -129,7 +133,7 @@ test "keys can be removed in any order, and their nodes are given back" {
 
 test "a visit of a range can stop partway, and remove only some entries" {
   var pair = filled(keys_in(:shuffled, 2000))
-  pair.forest.edit_range(edit pair.tree, 100, 5000, (index, _) => {
+  pair.forest.edit_range(edit pair.tree, 100, 5000, (index, edit _) => {
     if index == 4000 { :stop } else if index % 7 == 0 { :keep } else { :remove }
   })
 
