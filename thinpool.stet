@@ -6,7 +6,7 @@
 
 pub module
 
-import ./core/backlog { Backlog, Piece }
+import ./core/backlog { Backlog, Scrap, Slot, Turn }
 import ./core/chunk_maps { ChunkMap, ChunkMaps }
 import ./core/discards { Discards }
 import ./core/forest { Entry }
@@ -71,7 +71,7 @@ pub data VolumeUsage {
   mapping_bytes: Int,  // The size of the volume's B-tree.
 }
 
-type Volume { size: Int, chunks: ChunkMap, discards: Discards, waiting_discards: Discards }
+type Volume { size: Int, chunks: ChunkMap, discards: Discards }
 
 // It's unique, so that a whole device is never copied by accident.
 //
@@ -84,7 +84,7 @@ pub unique type Pool {
   chunk_numbers: Numbers = Numbers.new(),
   ledger: Ledger,
   maps: ChunkMaps = ChunkMaps.new(),
-  backlog: Backlog = Backlog.new(),
+  backlog: Backlog,
   volumes: Map<VolumeId, Volume> = Map(),
   volumes_created: Int = 0,
 }
@@ -93,7 +93,13 @@ pub fn Pool.new(chunk_size: Int, chunks: Int) -> Pool fails Problem {
   size = Size.of(chunk_size) else fail :bad_chunk_size
   if size == 0 { fail :bad_chunk_size }
 
-  var pool = Pool { chunk_size: size, store: Store.new(size), ledger: Ledger.new() }
+  var pool = Pool {
+    chunk_size: size,
+    store: Store.new(size),
+    ledger: Ledger.new(),
+    backlog: Backlog.new(size),
+  }
+
   pool.add_chunks(chunks)
   pool
 }
@@ -114,13 +120,7 @@ pub fn Pool.create_volume(edit self, size: Int, reserved_chunks: Int = 0) -> Vol
   volume = VolumeId(@volumes_created)
   @reserve(volume, size, reserved_chunks)
   chunks = @maps.add_map(size.ceil_div(@chunk_size))
-  @volumes[volume] = Volume {
-    size,
-    chunks,
-    discards: Discards.new(),
-    waiting_discards: Discards.new(),
-  }
-
+  @volumes[volume] = Volume { size, chunks, discards: Discards.new() }
   @volumes_created += 1
   volume
 }
@@ -135,20 +135,17 @@ pub fn Pool.set_reservation(edit self, volume: VolumeId, chunks: Int) fails Prob
 // Frees a volume's chunks and its reservation. Its waiting writes finish as :volume_deleted.
 pub fn Pool.delete_volume(edit self, volume: VolumeId) fails Problem {
   var deleted = @volumes.swap_remove(volume) else fail :no_such_volume
-  while @backlog.oldest_in(volume) is some(index) {
-    _ = @backlog.remove(volume, index, :volume_deleted)
-  }
+  last = max(deleted.size - 1, 0) / @chunk_size
+  @maps.edit_range(edit deleted.chunks, 0, last, (index, edit entry) => {
+    _ = @store.discard(edit entry.contents, edit deleted.discards, index, 0, @chunk_size)
+    if entry.is_waiting {
+      @backlog.remove_chunk(entry.number, index, :volume_deleted)
+    } else {
+      @chunk_numbers.release(entry.number)
+    }
 
-  @maps.edit_range(
-    edit deleted.chunks,
-    0,
-    max(deleted.size - 1, 0) / @chunk_size,
-    (index, edit entry) => {
-      _ = @store.discard(edit entry.contents, edit deleted.discards, index, 0, @chunk_size)
-      @chunk_numbers.release(entry.chunk)
-      :remove
-    },
-  )
+    :remove
+  })
 
   @maps.remove_map(deleted.chunks)
   @ledger.close(volume)
@@ -162,24 +159,17 @@ pub fn Pool.write(edit self, volume: VolumeId, offset: Int, data: [u8]) -> Write
   edit target = @volumes.get(volume) else fail :no_such_volume
   target.check_range(offset, data.size)
 
-  var waiting: Ticket? = none
-  for part in split(offset, data.size, @chunk_size) {
-    bytes = data[part.done..part.done + part.size]
-    if edit @maps.contents(target.chunks, part.index) is some(contents) {
-      @store.write(edit contents, edit target.discards, part.index, part.start, bytes)
-    } else if @ledger.charge(volume) {
-      var entry = Entry { chunk: @chunk_numbers.take_next(), contents: blank }
-      @store.write(edit entry.contents, edit target.discards, part.index, part.start, bytes)
-      @maps.insert(edit target.chunks, part.index, entry)
-    } else {
-      target.waiting_discards.record_write(part.index, part.start, part.end())
-      ticket = waiting else @backlog.new_ticket()
-      waiting = ticket
-      @backlog.add(volume, part.index, Piece { ticket, start: part.start, data: copy bytes })
-    }
+  if data.is_empty() { return :done }
+
+  first = offset / @chunk_size
+  start = offset - first * @chunk_size
+  if data.size <= @chunk_size - start
+      and edit @maps.contents(target.chunks, first) is some(contents) {
+    @store.write(edit contents, edit target.discards, first, start, data)
+    return :done
   }
 
-  if waiting is some(ticket) { :waiting(ticket) } else { :done }
+  @write_chunks(volume, offset, data)
 }
 
 pub fn Pool.is_waiting(self, ticket: Ticket) -> Bool { @backlog.has(ticket) }
@@ -198,32 +188,29 @@ pub fn Pool.discard(edit self, volume: VolumeId, offset: Int, length: Int) fails
   last = (offset + length - 1) / @chunk_size
   @maps.edit_range(edit target.chunks, first, last, (index, edit entry) => {
     (start, end) = discarded_part(index, offset, length, target.size, @chunk_size)
+    if entry.is_waiting and end - start < @chunk_size {
+      store_scraps(edit @store, edit @backlog, edit entry, edit target.discards, index)
+    }
+
     if not @store.discard(edit entry.contents, edit target.discards, index, start, end) {
       return :keep
     }
 
-    @chunk_numbers.release(entry.chunk)
-    @ledger.refund(volume)
+    // A waiting chunk would be freed as soon as it was written, so it needs no space.
+    if entry.is_waiting {
+      @backlog.remove_chunk(entry.number, index, :written)
+    } else {
+      @chunk_numbers.release(entry.number)
+      @ledger.refund(volume)
+    }
+
     :remove
   })
-
-  if @backlog.chunk_count() == 0 { return }
-
-  // A waiting chunk that's wholly discarded would be freed as soon as it was written, so it needs
-  // no space. Any other has its discarded bytes cleared when it's assigned.
-  for index in @backlog.indexes_in(volume, first, last) {
-    (start, end) = discarded_part(index, offset, length, target.size, @chunk_size)
-    if target.waiting_discards.record_discard(index, start, end, @chunk_size) {
-      _ = @backlog.remove(volume, index, :written)
-    }
-  }
 
   @serve_backlog()
 
   // Chunks that went back to the volume's reservation are of no use to those ahead of it in line.
-  while @backlog.oldest_in(volume) is some(index) and @ledger.charge(volume) {
-    @store_waiting(volume, index)
-  }
+  while @backlog.oldest_in(volume) is some(turn) and @serve(turn) {}
 }
 
 pub fn Pool.read(self, volume: VolumeId, offset: Int, length: Int) -> List<u8> fails Problem {
@@ -248,7 +235,7 @@ pub fn Pool.read_into(self, volume: VolumeId, offset: Int, edit buffer: [u8]) fa
 pub fn Pool.lookup(self, volume: VolumeId, offset: Int) -> u32? fails Problem {
   source = @volume(volume)
   source.check_range(offset, 1)
-  @maps.chunk(source.chunks, offset / @chunk_size)
+  @maps.number(source.chunks, offset / @chunk_size)
 }
 
 pub fn Pool.usage(self) -> Usage {
@@ -259,7 +246,7 @@ pub fn Pool.usage(self) -> Usage {
     available: @ledger.shared,
     waiting_writes: @backlog.write_count(),
     waiting_bytes: @backlog.bytes,
-    chunks_wanted: @backlog.chunk_count(),
+    chunks_wanted: @backlog.chunk_count,
   }
 }
 
@@ -284,27 +271,86 @@ fn Pool.reserve(edit self, volume: VolumeId, volume_size: Int, chunks: Int) fail
   if chunks > @ledger.capacity or not @ledger.reserve(volume, chunks) { fail :no_room_to_reserve }
 }
 
-fn Pool.serve_backlog(edit self) {
-  while @backlog.oldest() is some((volume, index)) and @ledger.charge(volume) {
-    @store_waiting(volume, index)
-  }
+// Does any write that's inside its volume and isn't empty.
+fn Pool.write_chunks(edit self, volume: VolumeId, offset: Int, data: [u8]) -> WriteStatus {
+  edit target = @volumes[volume]
+  var waiter: Slot? = none
+  first = offset / @chunk_size
+  last = (offset + data.size - 1) / @chunk_size
+  @maps.fill_range(edit target.chunks, first, last, (index, found) => {
+    var entry = found else Entry { is_waiting: true, number: 0, contents: blank }
+    if found is none and @ledger.charge(volume) {
+      entry.is_waiting = false
+      entry.number = @chunk_numbers.take_next()
+    }
+
+    part = part_at(index, offset, data.size, @chunk_size)
+    bytes = data[part.done..part.done + part.size]
+    if entry.is_waiting {
+      slot = waiter else @backlog.add_write(volume, offset, data.size)
+      waiter = slot
+      if found is none {
+        entry.number = slot
+        @backlog.add_chunk(slot, index)
+      } else {
+        @backlog.join_chunk(entry.number, index, slot)
+      }
+
+      if entry.contents == blank and @store.is_scrap(part.size) {
+        @backlog.add_scrap(entry.number, index, Scrap { start: part.start, data: copy bytes })
+        return entry
+      }
+
+      if found is not none {
+        store_scraps(edit @store, edit @backlog, edit entry, edit target.discards, index)
+      }
+    }
+
+    @store.write(edit entry.contents, edit target.discards, index, part.start, bytes)
+    entry
+  })
+
+  if waiter is some(slot) { :waiting(@backlog.ticket(slot)) } else { :done }
 }
 
-// Assigns a waiting chunk, which the volume has been charged for, and replays what was done to it.
-fn Pool.store_waiting(edit self, volume: VolumeId, index: Int) {
-  pieces = @backlog.remove(volume, index, :written)
-  edit target = @volumes[volume]
-  var entry = Entry { chunk: @chunk_numbers.take_next(), contents: blank }
-  for piece in pieces {
-    @store.write(edit entry.contents, edit target.discards, index, piece.start, piece.data)
-  }
+fn Pool.serve_backlog(edit self) {
+  while @backlog.oldest() is some(turn) and @serve(turn) {}
+}
 
-  for run in target.waiting_discards.runs(index) {
-    _ = @store.discard(edit entry.contents, edit target.discards, index, run.start, run.end)
-  }
+// Assigns the chunks that a write owns, from the lowest up. Returns false if space ran out.
+fn Pool.serve(edit self, turn: Turn) -> Bool {
+  if not @ledger.has_room(turn.volume) { return false }
 
-  target.waiting_discards.record_write(index, 0, @chunk_size)
-  @maps.insert(edit target.chunks, index, entry)
+  edit target = @volumes[turn.volume]
+  var has_room = true
+  @maps.edit_range(edit target.chunks, turn.first, turn.last, (index, edit entry) => {
+    if not entry.is_waiting or entry.number != turn.slot { return :keep }
+    has_room = @ledger.charge(turn.volume)
+    if not has_room { return :stop }
+
+    store_scraps(edit @store, edit @backlog, edit entry, edit target.discards, index)
+    @backlog.serve_chunk(turn.slot, index)
+    entry.is_waiting = false
+    entry.number = @chunk_numbers.take_next()
+    :keep
+  })
+
+  has_room
+}
+
+// A waiting chunk that's had only small writes is blank, and they're kept as scraps. This has to
+// store them before anything else is done to its contents.
+inline fn store_scraps(
+  edit store: Store,
+  edit backlog: Backlog,
+  edit entry: Entry,
+  edit discards: Discards,
+  index: Int,
+) {
+  if entry.contents != blank { return }
+  for scrap in backlog.take_scraps(entry.number, index) {
+    store.write(edit entry.contents, edit discards, index, scrap.start, scrap.data)
+  }
 }
 
 fn Volume.check_range(self, offset: Int, length: Int) fails Problem {

@@ -23,19 +23,25 @@ pub fn ChunkMaps.byte_size(self, map: ChunkMap) -> Int {
   if map.is_wide { @wide.byte_size(map.tree) } else { @narrow.byte_size(map.tree) }
 }
 
-pub inline fn ChunkMaps.chunk(self, map: ChunkMap, index: Int) -> u32? {
-  if map.is_wide { @wide.chunk(map.tree, index) } else { @narrow.chunk(map.tree, index) }
+pub inline fn ChunkMaps.number(self, map: ChunkMap, index: Int) -> u32? {
+  if map.is_wide { @wide.number(map.tree, index) } else { @narrow.number(map.tree, index) }
 }
 
 pub inline fn ChunkMaps.contents(self, map: ChunkMap, index: Int) -> edit u32? {
   if map.is_wide { @wide.contents(map.tree, index) } else { @narrow.contents(map.tree, index) }
 }
 
-pub fn ChunkMaps.insert(edit self, edit map: ChunkMap, index: Int, entry: Entry) {
+pub fn ChunkMaps.fill_range(
+  edit self,
+  edit map: ChunkMap,
+  first: Int,
+  last: Int,
+  visit: fn(Int, Entry?) -> Entry,
+) {
   if map.is_wide {
-    @wide.insert(edit map.tree, index, entry)
+    @wide.fill_range(edit map.tree, first, last, visit)
   } else {
-    @narrow.insert(edit map.tree, index, entry)
+    @narrow.fill_range(edit map.tree, first, last, visit)
   }
 }
 

@@ -12,16 +12,18 @@ const fanout = 32
 // was just split isn't merged again by the next removal.
 const min_count = fanout / 2 - 1
 
-pub const narrow_index_limit = 0xffff_ffff
+pub const narrow_index_limit = 0x7fff_ffff
 
-// How an index is stored in a node.
+// How an index is stored in a node. The lowest bit says that the chunk is waiting, so a search for
+// a chunk that's assigned doesn't find it.
 pub trait TreeKey: Ordered + Plain {
   const bytes: Int
-  const padding: Self  // Fills a node's unused slots, so that a search needn't know the count.
-  const index_limit: Int
+  const padding: Self     // Fills a node's unused slots, so that a search needn't know the count.
+  const index_limit: Int  // This is the padding's index.
 
-  of_index(index: Int) -> Self
+  pack(index: Int, is_waiting: Bool) -> Self
   index(self) -> Int
+  is_waiting(self) -> Bool
 }
 
 pub u32 is TreeKey {
@@ -29,8 +31,9 @@ pub u32 is TreeKey {
   padding = 0xffff_ffff
   index_limit = narrow_index_limit
 
-  fn of_index(index: Int) -> u32 { u32(index) }
-  fn index(self) -> Int { Int(self) }
+  fn pack(index: Int, is_waiting: Bool) -> u32 { u32(2 * index + Int(is_waiting)) }
+  fn index(self) -> Int { Int(self >> 1) }
+  fn is_waiting(self) -> Bool { (self & 1) == 1 }
 }
 
 pub u64 is TreeKey {
@@ -38,16 +41,18 @@ pub u64 is TreeKey {
   padding = 0xffff_ffff_ffff_ffff
   index_limit = Int.max_value()
 
-  fn of_index(index: Int) -> u64 { u64(index) }
-  fn index(self) -> Int { Int(self) }
+  fn pack(index: Int, is_waiting: Bool) -> u64 { 2 * u64(index) + u64(Int(is_waiting)) }
+  fn index(self) -> Int { Int(self >> 1) }
+  fn is_waiting(self) -> Bool { (self & 1) == 1 }
 }
 
-// In a leaf, the values are contents. A branch has children there, and no chunks, and keys[i] is
+// In a leaf, the values are contents. A branch has children there, and no numbers, and keys[i] is
 // the lowest key that child i may hold. A branch's first key is the one that its parent has for it,
 // so entries can move between sibling branches just as they do between leaves.
-type Node<K: TreeKey> { keys: [K; fanout], values: [u32; fanout], chunks: [u32; fanout] }
+type Node<K: TreeKey> { keys: [K; fanout], values: [u32; fanout], numbers: [u32; fanout] }
 
-pub data Entry { chunk: u32, contents: u32 }
+// The number is that of the device's chunk, or if the chunk is waiting, that of its owner's slot.
+pub data Entry { is_waiting: Bool, number: u32, contents: u32 }
 
 // The height counts the levels above the leaves.
 pub type Tree { root: u32, height: u8, node_count: u32 }
@@ -77,44 +82,56 @@ pub fn Forest.byte_size(self, tree: Tree) -> Int {
   Int(tree.node_count) * fanout * (K.bytes + 4 + 4)
 }
 
-pub inline fn Forest.chunk(self, tree: Tree, index: Int) -> u32? {
-  key = K.of_index(index)
+// This and `contents` find only a chunk that's assigned.
+pub inline fn Forest.number(self, tree: Tree, index: Int) -> u32? {
+  key = lowest_key<K>(index)
   leaf = @nodes[@leaf_for(tree, key)]
-  prefetch(leaf.chunks)
-  leaf.chunks[try leaf.find(key)]
+  prefetch(leaf.numbers)
+  leaf.numbers[try leaf.find(key)]
 }
 
 pub inline fn Forest.contents(self, tree: Tree, index: Int) -> edit u32? {
-  key = K.of_index(index)
+  key = lowest_key<K>(index)
   id = @leaf_for(tree, key)
   prefetch(@nodes[id].values)
   if @nodes[id].find(key) is some(slot) { @nodes[id].values[slot] } else { none }
 }
 
-// Adds an index that isn't in the tree. Full nodes are relieved on the way down, so that a split
-// always finds room in its parent.
-pub fn Forest.insert(edit self, edit tree: Tree, index: Int, entry: Entry) {
-  require index < K.index_limit
+// Gives an entry to every index from `first` to `last`, both included, in order. `visit` gets the
+// one that's there, if any. It descends once for each leaf, and makes room for a run all at once.
+pub fn Forest.fill_range(
+  edit self,
+  edit tree: Tree,
+  first: Int,
+  last: Int,
+  visit: fn(Int, Entry?) -> Entry,
+) {
+  require first <= last < K.index_limit
 
-  key = K.of_index(index)
-  if @nodes[tree.root].is_full() { @add_level(edit tree) }
+  var index = first
+  while index <= last {
+    (id, end) = @leaf_and_end(tree, lowest_key(index))
+    edit leaf = @nodes[id]
+    leaf.prefetch_entries()
+    leaf_end = min(last + 1, end.index())
 
-  var id = tree.root
-  for _ in 0..tree.height {
-    var slot = @nodes[id].rank(key) - 1
-    if @child(id, slot).is_full() {
-      @make_room(edit tree, id, slot)
-      slot = @nodes[id].rank(key) - 1
+    // The `gap` slots from `slot` on are vacant.
+    var slot = leaf.count_below(lowest_key(index)), gap = 0
+    while index < leaf_end and slot < fanout {
+      if gap == 0 and leaf.keys[slot].index() != index {
+        gap = min(min(leaf.keys[slot].index(), leaf_end) - index, fanout - leaf.count())
+        if gap == 0 { break }
+        leaf.open_gap(slot, gap)
+      }
+
+      leaf.set_entry(slot, index, visit(index, if gap > 0 { none } else { leaf.entry(slot) }))
+      gap = max(gap - 1, 0)
+      slot += 1
+      index += 1
     }
 
-    id = @nodes[id].values[slot]
+    if index < leaf_end { @relieve(edit tree, lowest_key(index)) }
   }
-
-  edit leaf = @nodes[id]
-  slot = leaf.rank(key)
-  if slot > 0 and leaf.keys[slot - 1] == key { panic("a chunk was mapped twice") }
-  leaf.insert(slot, key, entry.contents)
-  leaf.chunks[slot] = entry.chunk
 }
 
 // Visits the entries from `first` to `last`, both included, in order. It descends once for each
@@ -128,32 +145,29 @@ pub fn Forest.edit_range(
 ) {
   require first <= last < K.index_limit
 
-  last_key = K.of_index(last)
-  var from = K.of_index(first), is_stopped = false
-  while from <= last_key and not is_stopped {
-    (id, end) = @leaf_and_end(tree, from)
+  var from = first, is_stopped = false
+  while from <= last and not is_stopped {
+    (id, end) = @leaf_and_end(tree, lowest_key(from))
     edit leaf = @nodes[id]
-    prefetch(leaf.values)
-    prefetch(leaf.chunks)
-    var slot = leaf.count_below(from)
+    leaf.prefetch_entries()
+    var slot = leaf.count_below(lowest_key(from))
     var kept = slot
-    while slot < fanout and leaf.keys[slot] <= last_key and not is_stopped {
-      var entry = Entry { chunk: leaf.chunks[slot], contents: leaf.values[slot] }
-      verdict = visit(leaf.keys[slot].index(), edit entry)
+    while slot < fanout and leaf.keys[slot].index() <= last and not is_stopped {
+      index = leaf.keys[slot].index()
+      var entry = leaf.entry(slot)
+      verdict = visit(index, edit entry)
       is_stopped = verdict is :stop
-      leaf.keys[kept] = leaf.keys[slot]
-      leaf.values[kept] = entry.contents
-      leaf.chunks[kept] = entry.chunk
+      leaf.set_entry(kept, index, entry)
       if verdict is not :remove { kept += 1 }
       slot += 1
     }
 
     if kept < slot {
       leaf.close_gap(kept, slot - kept)
-      if leaf.count() < min_count { @refill(edit tree, from) }
+      if leaf.count() < min_count { @refill(edit tree, lowest_key(from)) }
     }
 
-    from = end
+    from = end.index()
   }
 }
 
@@ -177,6 +191,19 @@ inline fn Forest.leaf_and_end(self, tree: Tree, key: K) -> (u32, K) {
   (id, end)
 }
 
+// Makes room in the full leaf that a key belongs in. Full branches are relieved on the way down, so
+// that a split always finds room in its parent.
+fn Forest.relieve(edit self, edit tree: Tree, key: K) {
+  if @nodes[tree.root].is_full() { @add_level(edit tree) }
+
+  var id = tree.root
+  for _ in 0..tree.height {
+    slot = @nodes[id].rank(key) - 1
+    if @child(id, slot).is_full() { @make_room(edit tree, id, slot) }
+    id = @nodes[id].child_for(key)
+  }
+}
+
 // Refills the thin leaf that a key belongs in. Thin branches are refilled on the way down, so that
 // a merge can always take an entry from its parent.
 fn Forest.refill(edit self, edit tree: Tree, key: K) {
@@ -193,7 +220,7 @@ fn Forest.refill(edit self, edit tree: Tree, key: K) {
 
 fn Forest.add_level(edit self, edit tree: Tree) {
   top = @add_node(edit tree)
-  @nodes[top].insert(0, K.of_index(0), tree.root)
+  @nodes[top].insert_child(0, lowest_key(0), tree.root)
   tree.root = top
   tree.height += 1
 }
@@ -212,7 +239,7 @@ fn Forest.add_node(edit self, edit tree: Tree) -> u32 {
     return id
   }
 
-  @nodes.push(Node { keys: [K.padding; fanout], values: [0; fanout], chunks: [0; fanout] })
+  @nodes.push(Node { keys: [K.padding; fanout], values: [0; fanout], numbers: [0; fanout] })
   u32(@nodes.size - 1)
 }
 
@@ -236,7 +263,7 @@ fn Forest.make_room(edit self, edit tree: Tree, parent: u32, slot: Int) {
   if slot + 1 == @nodes[parent].count() or @child(parent, slot + 1).count() > fanout - 2 {
     sibling = @add_node(edit tree)
     key = @nodes[parent].keys[slot]  // It's put right when the two are evened out.
-    @nodes[parent].insert(slot + 1, key, sibling)
+    @nodes[parent].insert_child(slot + 1, key, sibling)
   }
 
   @even_out(parent, slot)
@@ -266,7 +293,7 @@ fn Forest.even_out(edit self, parent: u32, slot: Int) {
     left.move_boundary(edit right, (left.count() + right.count()) / 2)
   })
 
-  @nodes[parent].keys[slot + 1] = @nodes[right_id].keys[0]
+  @nodes[parent].keys[slot + 1] = lowest_key(@nodes[right_id].keys[0].index())
 }
 
 // Moves entries between a node and its neighbor to the right, until the node has `count` of them.
@@ -282,10 +309,27 @@ fn Node.move_boundary(edit self, edit right: Node<K>, count: Int) {
   }
 }
 
+inline fn lowest_key<K: TreeKey>(index: Int) -> K { K.pack(index, false) }
+
 // Starts to fetch a node's values while its keys are searched, so that they miss the cache
 // together.
 inline fn prefetch(values: [u32; fanout]) {
   for slot in 0..fanout by 16 { values.prefetch(slot) }
+}
+
+inline fn Node.prefetch_entries(self) {
+  prefetch(@values)
+  prefetch(@numbers)
+}
+
+inline fn Node.entry(self, slot: Int) -> Entry {
+  Entry { is_waiting: @keys[slot].is_waiting(), number: @numbers[slot], contents: @values[slot] }
+}
+
+inline fn Node.set_entry(edit self, slot: Int, index: Int, entry: Entry) {
+  @keys[slot] = K.pack(index, entry.is_waiting)
+  @numbers[slot] = entry.number
+  @values[slot] = entry.contents
 }
 
 inline fn Node.child_for(self, key: K) -> u32 {
@@ -325,7 +369,7 @@ fn Node.count(self) -> Int { @count_below(K.padding) }
 
 fn Node.is_full(self) -> Bool { @keys[fanout - 1] != K.padding }
 
-fn Node.insert(edit self, slot: Int, key: K, value: u32) {
+fn Node.insert_child(edit self, slot: Int, key: K, value: u32) {
   @open_gap(slot, 1)
   @keys[slot] = key
   @values[slot] = value
@@ -334,7 +378,7 @@ fn Node.insert(edit self, slot: Int, key: K, value: u32) {
 fn Node.copy_entries(edit self, slot: Int, source: Node<K>, from: Int, count: Int) {
   @keys[slot..slot + count].copy_from(source.keys[from..from + count])
   @values[slot..slot + count].copy_from(source.values[from..from + count])
-  @chunks[slot..slot + count].copy_from(source.chunks[from..from + count])
+  @numbers[slot..slot + count].copy_from(source.numbers[from..from + count])
 }
 
 // Moves the entries from a slot to the end of the node, along with the padding after them.
@@ -342,7 +386,7 @@ fn Node.shift(edit self, from: Int, to: Int) {
   count = fanout - max(from, to)
   @keys.copy_items(from, to, count)
   @values.copy_items(from, to, count)
-  @chunks.copy_items(from, to, count)
+  @numbers.copy_items(from, to, count)
 }
 
 fn Node.open_gap(edit self, slot: Int, width: Int) { @shift(slot, slot + width) }

@@ -1,7 +1,7 @@
 import random
 
 // One tree, and a Map with the same entries.
-type Pair<K: TreeKey> { forest: Forest<K>, tree: Tree, model: Map<Int, u32> }
+type Pair<K: TreeKey> { forest: Forest<K>, tree: Tree, model: Map<Int, Entry> }
 
 fn Pair.new() -> Pair<K> {
   var forest = Forest<K>.new()
@@ -9,13 +9,21 @@ fn Pair.new() -> Pair<K> {
   Pair { forest, tree, model: Map() }
 }
 
-fn Pair.insert(edit self, index: Int, chunk: u32) {
-  @forest.insert(edit @tree, index, Entry { chunk, contents: ~chunk })
-  @model[index] = chunk
+// Gives each index in a range the same number, and has those with an odd one wait.
+fn Pair.fill(edit self, first: Int, last: Int, number: u32) {
+  @forest.fill_range(edit @tree, first, last, (index, found) => {
+    expect found == @model.get(index)
+    @model[index] = Entry { is_waiting: number % 2 == 1, number, contents: ~number }
+    @model[index]
+  })
+
+  expect @model.has(first) and @model.has(last)
 }
 
+fn Pair.insert(edit self, index: Int, number: u32) { @fill(index, index, number) }
+
 fn Pair.get(self, index: Int) -> u32? {
-  chunk = @forest.chunk(@tree, index)
+  chunk = @forest.number(@tree, index)
   expect @forest.contents(@tree, index) == chunk.map(number => ~number)
   chunk
 }
@@ -26,18 +34,18 @@ fn Pair.remove(edit self, first: Int, last: Int) {
 }
 
 // Checks the shape of a subtree whose keys belong in low..high, and lists its entries in order.
-fn Pair.checked_entries(self, id: u32, height: Int, low: K, high: K) -> List<(Int, u32)> {
+fn Pair.checked_entries(self, id: u32, height: Int, low: K, high: K) -> List<(Int, Entry)> {
   node = @forest.nodes[id]
   keys = node.keys[..node.count()]
   expect id == @tree.root or keys.size >= min_count
   expect keys.is_sorted() and keys.all(key => low <= key < high)
   expect node.keys[keys.size..].all(key => key == K.padding)
   if height == 0 {
-    return List.filled_by(keys.size, slot => (keys[slot].index(), node.chunks[slot]))
+    return List.filled_by(keys.size, slot => (keys[slot].index(), node.entry(slot)))
   }
 
-  expect keys.size >= 2 and keys[0] == low
-  var entries = List<(Int, u32)>()
+  expect keys.size >= 2 and keys[0] == low and not keys.any(key => key.is_waiting())
+  var entries = List<(Int, Entry)>()
   for slot, key in keys {
     end = keys.get(slot + 1) else high
     entries.append(@checked_entries(node.values[slot], height - 1, key, end))
@@ -47,21 +55,26 @@ fn Pair.checked_entries(self, id: u32, height: Int, low: K, high: K) -> List<(In
 }
 
 fn Pair.expect_same(edit self) {
-  entries = @model.map((index, chunk) => (index, chunk)).sorted()
-  expect @checked_entries(@tree.root, @tree.height, K.of_index(0), K.padding) == entries
+  entries = @model.map((index, entry) => (index, entry)).sorted_by(pair => pair.0)
+  expect @checked_entries(@tree.root, @tree.height, lowest_key(0), K.padding) == entries
   expect @tree.node_count + @forest.spare.size == @forest.nodes.size
 
-  var visited = List<(Int, u32)>()
+  var visited = List<(Int, Entry)>()
   @forest.edit_range(edit @tree, 0, K.index_limit - 1, (index, edit entry) => {
-    visited.push((index, entry.chunk))
+    visited.push((index, entry))
     :keep
   })
 
   expect visited == entries
-  for index, chunk in @model {
-    expect @get(index) == chunk
-    expect @get(index + 1) == @model.get(index + 1)
+  for index, _ in @model {
+    expect @get(index) == @assigned(index)
+    expect @get(index + 1) == @assigned(index + 1)
   }
+}
+
+fn Pair.assigned(self, index: Int) -> u32? {
+  entry = try @model.get(index)
+  if entry.is_waiting { none } else { entry.number }
 }
 
 type Order = ascending | descending | shuffled
@@ -94,7 +107,12 @@ fn expect_extremes_fit<K: TreeKey>() {
   highest = K.index_limit - 1
   expect pair.get(highest) is none
   pair.insert(highest, 0)
-  pair.insert(0, 0xffff_ffff)
+  pair.fill(0, 0, 0xffff_ffff)
+  pair.forest.edit_range(edit pair.tree, 0, 0, (_, edit entry) => {
+    entry.is_waiting = false
+    :keep
+  })
+
   expect pair.get(highest) == 0 and pair.get(0) == 0xffff_ffff
 }
 
@@ -153,6 +171,9 @@ fn grow_and_shrink<K: TreeKey>(seed: u8) {
     pair.expect_same()
     first = rng.below(1600)
     pair.remove(first, first + rng.below(800))
+    pair.expect_same()
+    from = rng.below(1600)
+    pair.fill(from, from + rng.below(200), u32(rng.below(100)))
     pair.expect_same()
   }
 }

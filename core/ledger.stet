@@ -63,6 +63,10 @@ pub fn Ledger.reserve(edit self, volume: VolumeId, chunks: Size) -> Bool {
   true
 }
 
+pub fn Ledger.has_room(self, volume: VolumeId) -> Bool {
+  @shared > 0 or @account(volume).unspent() > 0
+}
+
 // Counts one more chunk as the volume's, if it may have one.
 pub fn Ledger.charge(edit self, volume: VolumeId) -> Bool {
   spec before = (old self).account(volume)

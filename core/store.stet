@@ -37,6 +37,10 @@ pub fn Store.new(chunk_size: Size) -> Store {
   Store { device: Device.new(page_size), pages_per_chunk: chunk_size / page_size }
 }
 
+// Whether this many bytes would fill so little of a page and a table that, while they wait, they're
+// better kept by themselves.
+pub fn Store.is_scrap(self, size: Int) -> Bool { size < @device.page_size / 4 + @pages_per_chunk }
+
 // Reads from `start` bytes into a chunk.
 pub inline fn Store.read(self, contents: Contents, start: Int, edit out: [u8]) {
   if @pages_per_chunk == 1 or contents == blank { return @read_page(contents, start, edit out) }
@@ -82,6 +86,8 @@ pub fn Store.discard(
     discard_page(edit @device, edit contents, edit discards, index, start, end)
     return contents == discarded
   }
+
+  if contents == blank and end - start == @pages_per_chunk * usual_page_size { return true }
 
   table = @table_start(edit contents)
   edit pages = @tables[table..table + @pages_per_chunk]
