@@ -12,7 +12,7 @@ import ./core/discards { Discards }
 import ./core/forest { Entry }
 import ./core/ledger { Ledger }
 import ./core/numbers { Numbers }
-import ./core/parts { part_at, split }
+import ./core/parts { chunk_index, part_at, split }
 import ./core/store { Store, blank }
 
 // A chunk's number is a u32, which keeps the B-tree's entries small.
@@ -156,12 +156,12 @@ pub fn Pool.delete_volume(edit self, volume: VolumeId) fails Problem {
 // copy of it until there's space, and take_finished reports the ticket when all of it is stored.
 pub fn Pool.write(edit self, volume: VolumeId, offset: Int, data: [u8]) -> WriteStatus
     fails Problem {
-  edit target = @volumes.get(volume) else fail :no_such_volume
+  edit target = @volumes.value_at(@position_of(volume))
   target.check_range(offset, data.size)
 
   if data.is_empty() { return :done }
 
-  first = offset / @chunk_size
+  first = chunk_index(offset, @chunk_size)
   start = offset - first * @chunk_size
   if data.size <= @chunk_size - start
       and edit @maps.contents(target.chunks, first) is some(contents) {
@@ -180,12 +180,13 @@ pub fn Pool.take_finished(edit self) -> List<Finished> { @backlog.take_finished(
 // Makes a range read as zeros. A chunk goes back to the pool once all of it has been discarded, in
 // one call or in several. The time depends on the chunks that the range has, and not on its length.
 pub fn Pool.discard(edit self, volume: VolumeId, offset: Int, length: Int) fails Problem {
-  edit target = @volumes.get(volume) else fail :no_such_volume
+  edit target = @volumes.value_at(@position_of(volume))
   target.check_range(offset, length)
   if length == 0 { return }
 
-  first = offset / @chunk_size
-  last = (offset + length - 1) / @chunk_size
+  first = chunk_index(offset, @chunk_size)
+  last = chunk_index(offset + length - 1, @chunk_size)
+  var freed = 0
   @maps.edit_range(edit target.chunks, first, last, (index, edit entry) => {
     (start, end) = discarded_part(index, offset, length, target.size, @chunk_size)
     if entry.is_waiting and end - start < @chunk_size {
@@ -201,12 +202,14 @@ pub fn Pool.discard(edit self, volume: VolumeId, offset: Int, length: Int) fails
       @backlog.remove_chunk(entry.number, index, :written)
     } else {
       @chunk_numbers.release(entry.number)
-      @ledger.refund(volume)
+      freed += 1
     }
 
     :remove
   })
 
+  if freed == 0 { return }
+  @ledger.refund(volume, freed)
   @serve_backlog()
 
   // Chunks that went back to the volume's reservation are of no use to those ahead of it in line.
@@ -235,7 +238,7 @@ pub fn Pool.read_into(self, volume: VolumeId, offset: Int, edit buffer: [u8]) fa
 pub fn Pool.lookup(self, volume: VolumeId, offset: Int) -> u32? fails Problem {
   source = @volume(volume)
   source.check_range(offset, 1)
-  @maps.number(source.chunks, offset / @chunk_size)
+  @maps.number(source.chunks, chunk_index(offset, @chunk_size))
 }
 
 pub fn Pool.usage(self) -> Usage {
@@ -261,8 +264,16 @@ pub fn Pool.volume_usage(self, volume: VolumeId) -> VolumeUsage fails Problem {
   }
 }
 
-fn Pool.volume(self, volume: VolumeId) -> read Volume fails Problem {
-  @volumes.get(volume) else fail :no_such_volume
+inline fn Pool.volume(self, volume: VolumeId) -> read Volume fails Problem {
+  @volumes.value_at(@position_of(volume))
+}
+
+// A volume's position starts out as its id, unless some were deleted before it, so that's tried
+// before the id is hashed.
+inline fn Pool.position_of(self, volume: VolumeId) -> Int fails Problem {
+  guess = Int(volume)
+  if 0 <= guess < @volumes.size and @volumes.key_at(guess) == volume { return guess }
+  @volumes.position(volume) else fail :no_such_volume
 }
 
 fn Pool.reserve(edit self, volume: VolumeId, volume_size: Int, chunks: Int) fails Problem {
@@ -274,12 +285,14 @@ fn Pool.reserve(edit self, volume: VolumeId, volume_size: Int, chunks: Int) fail
 // Does any write that's inside its volume and isn't empty.
 fn Pool.write_chunks(edit self, volume: VolumeId, offset: Int, data: [u8]) -> WriteStatus {
   edit target = @volumes[volume]
-  var waiter: Slot? = none
-  first = offset / @chunk_size
-  last = (offset + data.size - 1) / @chunk_size
+  room = @ledger.room_for(volume)
+  var assigned = 0, waiter: Slot? = none
+  first = chunk_index(offset, @chunk_size)
+  last = chunk_index(offset + data.size - 1, @chunk_size)
   @maps.fill_range(edit target.chunks, first, last, (index, found) => {
     var entry = found else Entry { is_waiting: true, number: 0, contents: blank }
-    if found is none and @ledger.charge(volume) {
+    if found is none and assigned < room {
+      assigned += 1
       entry.is_waiting = false
       entry.number = @chunk_numbers.take_next()
     }
@@ -310,6 +323,7 @@ fn Pool.write_chunks(edit self, volume: VolumeId, offset: Int, data: [u8]) -> Wr
     entry
   })
 
+  if assigned > 0 { @ledger.charge(volume, assigned) }
   if waiter is some(slot) { :waiting(@backlog.ticket(slot)) } else { :done }
 }
 
@@ -317,25 +331,27 @@ fn Pool.serve_backlog(edit self) {
   while @backlog.oldest() is some(turn) and @serve(turn) {}
 }
 
-// Assigns the chunks that a write owns, from the lowest up. Returns false if space ran out.
+// Assigns the chunks that a write owns, from the lowest up, while there's room. Returns false if
+// there was none.
 fn Pool.serve(edit self, turn: Turn) -> Bool {
-  if not @ledger.has_room(turn.volume) { return false }
+  room = @ledger.room_for(turn.volume)
+  if room == 0 { return false }
 
   edit target = @volumes[turn.volume]
-  var has_room = true
+  var assigned = 0
   @maps.edit_range(edit target.chunks, turn.first, turn.last, (index, edit entry) => {
     if not entry.is_waiting or entry.number != turn.slot { return :keep }
-    has_room = @ledger.charge(turn.volume)
-    if not has_room { return :stop }
 
     store_scraps(edit @store, edit @backlog, edit entry, edit target.discards, index)
     @backlog.serve_chunk(turn.slot, index)
     entry.is_waiting = false
     entry.number = @chunk_numbers.take_next()
-    :keep
+    assigned += 1
+    if assigned == room { :stop } else { :keep }
   })
 
-  has_room
+  @ledger.charge(turn.volume, assigned)
+  true
 }
 
 // A waiting chunk that's had only small writes is blank, and they're kept as scraps. This has to

@@ -63,46 +63,46 @@ pub fn Ledger.reserve(edit self, volume: VolumeId, chunks: Size) -> Bool {
   true
 }
 
-pub fn Ledger.has_room(self, volume: VolumeId) -> Bool {
-  @shared > 0 or @account(volume).unspent() > 0
+// How many more chunks the volume may have.
+pub fn Ledger.room_for(self, volume: VolumeId) -> Int {
+  spec account = @account(volume)
+
+  claim result == max(account.reserved - account.used, 0) + @shared
+
+  @account(volume).unspent() + @shared
 }
 
-// Counts one more chunk as the volume's, if it may have one.
-pub fn Ledger.charge(edit self, volume: VolumeId) -> Bool {
+// Counts more chunks as the volume's. They come out of its reservation first.
+pub fn Ledger.charge(edit self, volume: VolumeId, chunks: Size) {
+  require chunks <= @room_for(volume)
   spec before = (old self).account(volume)
 
-  claim result == (before.used < before.reserved or old @shared > 0)
-  claim @account(volume)
-    == if result { Account { ..before, used: before.used + 1 } } else { before }
+  claim @account(volume) == Account { ..before, used: before.used + chunks }
+  claim @room_for(volume) == (old self).room_for(volume) - chunks
   claim @changed_only(volume, old self)
 
   // Nobody is left with a reservation that the free chunks can't cover.
   claim every _, account in @accounts { account.reserved - account.used <= @capacity - @used }
 
   account = @account(volume)
-  if account.unspent() == 0 {
-    if @shared == 0 { return false }
-    @shared -= 1
-  }
-
-  @accounts[volume] = Account { ..account, used: account.used + 1 }
-  @used += 1
-  true
+  @shared -= max(chunks - account.unspent(), 0)
+  @accounts[volume] = Account { ..account, used: account.used + chunks }
+  @used += chunks
 }
 
-// Takes back one of the volume's chunks. If it was within the reservation, it stays reserved.
-pub fn Ledger.refund(edit self, volume: VolumeId) {
-  require @account(volume).used > 0
+// Takes back some of the volume's chunks. Those that were within the reservation stay reserved.
+pub fn Ledger.refund(edit self, volume: VolumeId, chunks: Size) {
+  require 0 < chunks <= @account(volume).used
   spec before = (old self).account(volume)
 
-  claim @account(volume) == Account { ..before, used: before.used - 1 }
-  claim @shared == old @shared + if before.used > before.reserved { 1 } else { 0 }
+  claim @account(volume) == Account { ..before, used: before.used - chunks }
+  claim @shared == old @shared + min(chunks, max(before.used - before.reserved, 0))
   claim @changed_only(volume, old self)
 
   edit account = @accounts[volume]
-  if account.used > account.reserved { @shared += 1 }
-  account.used -= 1
-  @used -= 1
+  if account.used > account.reserved { @shared += min(chunks, account.used - account.reserved) }
+  account.used -= chunks
+  @used -= chunks
 }
 
 // Shares out all that the volume used or had reserved.

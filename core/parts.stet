@@ -6,6 +6,12 @@ pub data Part { index: Int, start: Int, size: Int, done: Int }
 
 pub fn Part.end(self) -> Int { @start + @size }
 
+// The index of the chunk that has a byte. A division would hold up the start of every search.
+pub inline fn chunk_index(offset: Int, chunk_size: Int) -> Int {
+  size = u64(chunk_size)
+  if size.is_power_of_two() { offset >> size.trailing_zeros() } else { offset / chunk_size }
+}
+
 // The part in one of the chunks that the request reaches.
 pub fn part_at(index: Int, offset: Int, length: Int, chunk_size: Int) -> Part {
   chunk_offset = index * chunk_size
@@ -19,7 +25,8 @@ pub type Parts { chunk_size: Int, length: Int, index: Int, start: Int, done: Int
 
 // Every part, in order.
 pub fn split(offset: Int, length: Int, chunk_size: Int) -> Parts {
-  Parts { chunk_size, length, index: offset / chunk_size, start: offset % chunk_size }
+  index = chunk_index(offset, chunk_size)
+  Parts { chunk_size, length, index, start: offset - index * chunk_size }
 }
 
 pub Parts is Iterator {
