@@ -142,10 +142,14 @@ inline fn write_page(
     discards.record_write(index, start, end)
   }
 
-  if has_data(page) {
-    device.overwrite(page, start, data)
-  } else {
+  if not has_data(page) {
     page = device.allocate(start, data)
+  } else if data.size == device.page_size {
+    // A free page can be fetched and filled while the old one's number is still on its way from
+    // memory, which an overwrite in place would have to wait for.
+    device.release(replace(edit page, device.allocate(0, data)))
+  } else {
+    device.overwrite(page, start, data)
   }
 }
 

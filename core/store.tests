@@ -28,6 +28,12 @@ test "only the pages that have data take memory" {
   expect chunk.store.device.pages_in_use() == 1 and chunk.read(3 * page - 1, 2) == [0, 0]
 }
 
+test "overwriting a whole page, again and again, keeps one page" {
+  var chunk = OneChunk { store: Store.new(each(page, 2 * page)) }
+  for byte in 1..5 { chunk.write(0, List.filled(page, u8(byte))) }
+  expect chunk.store.device.pages_in_use() == 1 and chunk.read(page - 2, 2) == [4, 4]
+}
+
 test "a write into a discarded page leaves the rest of it discarded" {
   var chunk = OneChunk { store: Store.new(2 * page) }
   expect not chunk.discard(0, page)
