@@ -1,7 +1,7 @@
 // Remembers the discards that covered only part of one of a volume's pages, and says when they add
 // up to the whole page. Positions count from the start of the page.
 
-import ./byte_set { ByteSet, Run }
+import ./byte_set { ByteSet }
 
 pub type Discards { by_page: Map<Int, ByteSet> }
 
@@ -58,15 +58,6 @@ pub fn Discards.record_write(edit self, index: Int, start: Int, end: Int) {
   edit set = @by_page.get(index) else return
   set.remove(start, end)
   if set.runs.is_empty() { @by_page.swap_remove(index) }
-}
-
-// The bytes of a page that have been discarded, and haven't been written since.
-pub fn Discards.runs(self, index: Int) -> [Run] {
-  claim every at: Int {
-    @has(index, at) == any run in result { run.start <= at < run.end }
-  }
-
-  if @by_page.get(index) is some(set) { set.runs } else { [] }
 }
 
 pub spec fn Discards.changed_only(self, index: Int, before: Discards) -> Bool {

@@ -128,6 +128,12 @@ test "the tree is shallow and compact" {
   expect pair.forest.byte_size(pair.tree) <= 20_000 * if order is :shuffled { 15 } else { 13 }
 }
 
+test "a tree with wide keys takes a third more" {
+  var pair = Pair<u64>.new()
+  for key in keys_in(:shuffled, 20_000) { pair.insert(key << 40, 0) }
+  expect pair.tree.height == 2 and pair.forest.byte_size(pair.tree) <= 20_000 * 20
+}
+
 test "keys can be removed in any order, and their nodes are given back" {
   keys = keys_in(each(Order.all), 3000)
   var pair = filled(keys)

@@ -24,6 +24,7 @@ pub type Contents = u32
 pub const blank: Contents = unwritten
 
 pub type Store {
+  pub readonly chunk_size: Size,
   device: Device,
   pages_per_chunk: Size,
   tables: List<u32> = [],  // Each is pages_per_chunk long.
@@ -34,8 +35,10 @@ pub fn Store.new(chunk_size: Size) -> Store {
   require chunk_size > 0
 
   page_size = if chunk_size % usual_page_size == 0 { usual_page_size } else { chunk_size }
-  Store { device: Device.new(page_size), pages_per_chunk: chunk_size / page_size }
+  Store { chunk_size, device: Device.new(page_size), pages_per_chunk: chunk_size / page_size }
 }
+
+pub fn Store.pages_in_use(self) -> Int { @device.pages_in_use() }
 
 // Whether this many bytes would fill so little of a page and a table that, while they wait, they're
 // better kept by themselves.
@@ -43,6 +46,8 @@ pub fn Store.is_scrap(self, size: Int) -> Bool { size < @device.page_size / 4 + 
 
 // Reads from `start` bytes into a chunk.
 pub inline fn Store.read(self, contents: Contents, start: Int, edit out: [u8]) {
+  require 0 <= start, out.size <= @chunk_size - start
+
   if @pages_per_chunk == 1 or contents == blank { return @read_page(contents, start, edit out) }
 
   for part in split(start, out.size, usual_page_size) {
@@ -60,6 +65,8 @@ pub fn Store.write(
   start: Int,
   data: [u8],
 ) {
+  require 0 <= start, 0 < data.size <= @chunk_size - start
+
   if @pages_per_chunk == 1 {
     return write_page(edit @device, edit contents, edit discards, index, start, data)
   }
@@ -82,12 +89,14 @@ pub fn Store.discard(
   start: Int,
   end: Int,
 ) -> Bool {
+  require 0 <= start < end <= @chunk_size
+
   if @pages_per_chunk == 1 {
     discard_page(edit @device, edit contents, edit discards, index, start, end)
     return contents == discarded
   }
 
-  if contents == blank and end - start == @pages_per_chunk * usual_page_size { return true }
+  if contents == blank and end - start == @chunk_size { return true }
 
   table = @table_start(edit contents)
   edit pages = @tables[table..table + @pages_per_chunk]

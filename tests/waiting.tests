@@ -114,3 +114,16 @@ test "deleting a volume ends its waiting writes, and gives its space to the othe
   expect pool.delete_volume(ann) fails :no_such_volume
   expect pool.set_reservation(ann, 0) fails :no_such_volume
 }
+
+test "the last chunk of a volume can wait, at each size where the B-tree's keys end" {
+  size = each((1 << 31) - 1, 1 << 31, (1 << 31) + 1, Int.max_value())
+  var pool = Pool.new(1, 0)
+  disk = pool.create_volume(size)
+  ticket = write_that_waits(edit pool, disk, size - 2, "ab")
+  expect pool.lookup(disk, size - 1) is none
+
+  pool.add_chunks(2)
+  expect written(edit pool) == [ticket] and pool.read(disk, size - 3, 3) == [0, 'a', 'b']
+  pool.discard(disk, 0, size)
+  expect pool.usage().used == 0
+}
