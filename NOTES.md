@@ -19,4 +19,5 @@
 - A write to a chunk that's already wanted shares that chunk's place in line, and takes no other.
 - A discard where there's no chunk, and no write waits, isn't remembered.
 - A reservation can't be more than the volume could ever use.
+- The chunk that was freed last is the next to be assigned, and a discard frees its chunks from the lowest offset up.
 - A write of zeros takes a chunk like any other. An empty write takes none.

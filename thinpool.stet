@@ -60,7 +60,7 @@ pub data Usage {
   reserved_unused: Int,  // Free chunks that are kept for the volumes that reserved them.
   available: Int,        // Free chunks that any volume may have.
   waiting_writes: Int = 0,
-  waiting_bytes: Int = 0,  // The data that's held in memory for those writes.
+  waiting_bytes: Int = 0,  // The bytes that those writes have yet to store.
   chunks_wanted: Int = 0,  // Adding this many chunks would finish them all.
 }
 

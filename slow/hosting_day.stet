@@ -2,8 +2,8 @@
 //
 //   stet build slow/hosting_day.stet -o tmp/day && tmp/day [CHUNK_SIZE]
 //
-// The tenants plan their calls a batch at a time, and only the calls themselves are timed. Every
-// answer goes into a checksum, and the program panics if that isn't what the first pool gave.
+// The tenants plan their calls a batch at a time, and only the calls themselves are timed. Their
+// answers go into a checksum, and the program panics if that isn't what the first pool gave.
 import random
 import thinpool { Pool, Ticket, VolumeId }
 
