@@ -59,7 +59,7 @@ slow/hosting_day.stet makes 20 million calls on 200 volumes, in a pool that grow
 
 | Chunks | Time in the pool | Before tuning | Peak memory | Before tuning |
 |-|-|-|-|-|
-| 4 KiB | 12 to 28 s | 43 to 71 s | 2,795 MiB | 2,930 MiB |
+| 4 KiB | 12 to 29 s | 43 to 71 s | 2,795 MiB | 2,930 MiB |
 | 64 KiB | 10 to 28 s | 32 to 60 s | 1,126 MiB | 2,664 MiB |
 
 More than half of that time goes to moving the data to and from main memory, and nearly all of the memory is the data, stored or waiting.
