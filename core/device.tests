@@ -6,6 +6,18 @@ test "a reused page has nothing left of its old bytes" {
   expect device.bytes(first) == [0, 0, 'h', 'i', 0, 0]
 }
 
+test "a reused page is cleared on both sides of its data, whatever its size" {
+  page_size = each(3, 4096, 8193, 10_000, (1 << 20) + 1)
+  offset = each(0, page_size / 2, page_size - 1)
+  var device = Device.new(page_size), expected = List.filled(page_size, u8(0))
+  first = device.allocate(0, List.filled(page_size, u8(0xff)))
+  device.release(first)
+  expect device.allocate(offset, "x") == first
+
+  expected[offset] = 'x'
+  expect device.bytes(first) == expected
+}
+
 test "pages don't overlap, within a slab or across slabs" {
   slab_size = 4 << 20
   page_size = each(3, slab_size / 4, slab_size / 3, slab_size + 1)

@@ -14,6 +14,30 @@ test "a discarded chunk goes to another volume without its bytes" {
   expect pool.read(ann, 6, 6) == [0; 6]
 }
 
+type Leaving = discarding | discarding_in_halves | deleting
+
+test "a chunk's last owner leaves no byte in it, at any chunk size, and however it left" {
+  size = each(2, 4096, 8192, 10_000, 65_536, 100_000, 1 << 20)
+  var pool = Pool.new(size, 1), expected = List.filled(size, u8(0))
+  ann = pool.create_volume(size)
+  bo = pool.create_volume(size)
+  expect pool.write(ann, 0, List.filled(size, u8(0xff))) == :done
+
+  // Bo's write either waits for the chunk, or comes once it's free.
+  offset = each(0, size / 2, size - 1)
+  waits = each(true, false)
+  if waits { expect pool.write(bo, offset, "x") is :waiting(_) }
+  match each(Leaving.all) {
+    :discarding => pool.discard(ann, 0, size)
+    :discarding_in_halves => for start in [size / 2, 0] { pool.discard(ann, start, size / 2) }
+    :deleting => pool.delete_volume(ann)
+  }
+
+  if not waits { expect pool.write(bo, offset, "x") == :done }
+  expected[offset] = 'x'
+  expect pool.read(bo, 0, size) == expected
+}
+
 test "a discard frees the chunks that it covers, and zeros its ends" {
   var pool = Pool.new(4, 3)
   disk = pool.create_volume(12)
