@@ -1,5 +1,64 @@
 // These look at the memory that a pool takes, which a caller can't see.
 
+import ./core/backlog { Wanted, audit_backlog }
+import ./core/chunk_maps { audit_maps }
+import ./core/ledger { volumes_in }
+import ./core/numbers { audit_numbers }
+import ./core/store { audit_discards, audit_store }
+
+// Checks that the pool's parts agree, and that every tree node, chunk, page, table and slot has
+// exactly one owner or is free. So nothing is shared, and nothing has leaked.
+pub fn audit(pool: Pool) {
+  var numbers = List<u32>(), contents = List<u32>(), wanted = List<Wanted>()
+  for position, entries in audit_maps(pool.maps, pool.volumes.map((_, volume) => volume.chunks)) {
+    id = pool.volumes.key_at(position)
+    assigned =
+      entries.filter_map(((_, entry)) => if entry.is_waiting { none } else { entry.number })
+    expect pool.ledger.account(id).used == assigned.size
+    numbers.append(assigned)
+    for (index, entry) in entries {
+      contents.push(entry.contents)
+      if entry.is_waiting {
+        wanted.push(Wanted { volume: id, index, owner: entry.number })
+      }
+    }
+
+    chunks = Map.of(entries, ((index, entry)) => (index, entry.contents))
+    audit_discards(pool.store, pool.volumes[id].discards, chunks)
+  }
+
+  audit_numbers(pool.chunk_numbers, numbers)
+  audit_store(pool.store, contents)
+  audit_backlog(pool.backlog, wanted)
+  expect volumes_in(pool.ledger) == Set.of(pool.volumes.keys())
+  expect wanted.all(chunk => pool.ledger.room_for(chunk.volume) == 0)
+}
+
+test "volumes that come and go leave nothing behind" {
+  chunk_size = each(8, 8192)
+  size = each(0, 200 * chunk_size, Int.max_value())
+  var pool = Pool.new(chunk_size, 100)
+  for _ in 0..3 {
+    disk = pool.create_volume(size, reserved_chunks: min(size, 2))
+    if size > 0 {
+      // Some chunks are assigned and some wait, and both kinds are partly discarded.
+      for index in 0..150 { _ = pool.write(disk, index * chunk_size, "a") }
+      for index in [0, 120] { pool.discard(disk, index * chunk_size + 1, 2) }
+      expect pool.write(disk, 140 * chunk_size, "joins") is :waiting(_)
+    }
+
+    audit(pool)
+    pool.delete_volume(disk)
+    audit(pool)
+  }
+}
+
+test "a volume that's refused takes nothing" {
+  var pool = Pool.new(4, 1)
+  expect pool.create_volume(40, reserved_chunks: 2) fails :no_room_to_reserve
+  audit(pool)
+}
+
 test "tiny writes take no pages while they wait, however large the chunks are" {
   chunk_size = each(4096, 65_536, 1 << 40, (1 << 40) + 1)
   var pool = Pool.new(chunk_size, 0)

@@ -1,3 +1,50 @@
+import ./numbers { audit_numbers }
+
+pub data Wanted { volume: VolumeId, index: Int, owner: Slot }
+
+// Checks that these are all the chunks that wait, and that the writes and lines agree with them.
+pub fn audit_backlog(backlog: Backlog, chunks: [Wanted]) {
+  var owned = Map<Slot, Int>(), lacked = Map<Slot, Int>(), extras_found = 0
+  for chunk in chunks {
+    turn = backlog.turn(chunk.owner)
+    expect turn.volume == chunk.volume and turn.first <= chunk.index <= turn.last
+    owned.increment(chunk.owner)
+    lacked.increment(chunk.owner)
+    extras = backlog.extras.get((chunk.owner, chunk.index)) else continue
+    expect backlog.writes[chunk.owner].has_extras
+    extras_found += 1
+    for joiner in extras.joiners { lacked.increment(joiner) }
+  }
+
+  expect backlog.chunk_count == chunks.size and backlog.extras.size == extras_found
+  audit_numbers(backlog.slots, lacked.keys())
+  expect backlog.tickets == Set.of(lacked.map((slot, _) => backlog.ticket(slot)))
+  for slot, count in lacked {
+    expect backlog.writes[slot].chunks_lacked == count
+    expect backlog.writes[slot].chunks_owned == (owned.get(slot) else 0)
+  }
+
+  owners = owned.keys().sorted_by(slot => Int(backlog.ticket(slot)))
+  expect backlog.slots_in(backlog.line, everyone) == owners
+  expect Set.of(backlog.volume_lines.keys()) == Set.of(chunks.map(chunk => chunk.volume))
+  for volume, line in backlog.volume_lines {
+    expect backlog.slots_in(line, own_volume)
+      == owners.filter(slot => backlog.writes[slot].volume == volume)
+  }
+}
+
+fn Backlog.slots_in(self, line: Line, which: Int) -> List<Slot> {
+  var slots = List<Slot>(), next = line.first
+  while next is some(slot) {
+    expect @writes[slot].links[which].ahead == slots.last()
+    slots.push(slot)
+    next = @writes[slot].links[which].behind
+  }
+
+  expect line.last == slots.last()
+  slots
+}
+
 const ann = VolumeId(1)
 const bo = VolumeId(2)
 

@@ -1,3 +1,7 @@
+import ./numbers { audit_numbers }
+
+pub fn audit_device(device: Device, held: [u32]) { audit_numbers(device.numbers, held) }
+
 test "a reused page has nothing left of its old bytes" {
   var device = Device.new(6)
   first = device.allocate(0, "secret")

@@ -1,5 +1,50 @@
 import random
 
+// Checks each tree's shape, and that each node is in just one of them or is spare. Returns each
+// one's entries, in order.
+pub fn audit_forest<K: TreeKey>(forest: Forest<K>, trees: [Tree]) -> List<List<(Int, Entry)>> {
+  var ids = copy forest.spare
+  entries = trees.map(tree => {
+    had = ids.size
+    found = forest.checked_entries(tree, tree.root, tree.height, lowest_key(0), K.padding, edit ids)
+    expect tree.node_count == ids.size - had
+    found
+  })
+
+  expect ids.sorted() == List.filled_by(forest.nodes.size, id => u32(id))
+  entries
+}
+
+// Checks the shape of a subtree whose keys belong in low..high, and adds its nodes to `ids`.
+fn Forest.checked_entries(
+  self,
+  tree: Tree,
+  id: u32,
+  height: Int,
+  low: K,
+  high: K,
+  edit ids: List<u32>,
+) -> List<(Int, Entry)> {
+  ids.push(id)
+  node = @nodes[id]
+  keys = node.keys[..node.count()]
+  expect id == tree.root or keys.size >= min_count
+  expect keys.is_sorted() and keys.all(key => low <= key < high)
+  expect node.keys[keys.size..].all(key => key == K.padding)
+  if height == 0 {
+    return List.filled_by(keys.size, slot => (keys[slot].index(), node.entry(slot)))
+  }
+
+  expect keys.size >= 2 and keys[0] == low and not keys.any(key => key.is_waiting())
+  var entries = List<(Int, Entry)>()
+  for slot, key in keys {
+    end = keys.get(slot + 1) else high
+    entries.append(@checked_entries(tree, node.values[slot], height - 1, key, end, edit ids))
+  }
+
+  entries
+}
+
 // One tree, and a Map with the same entries.
 type Pair<K: TreeKey> { forest: Forest<K>, tree: Tree, model: Map<Int, Entry> }
 
@@ -33,31 +78,9 @@ fn Pair.remove(edit self, first: Int, last: Int) {
   for index in first..=last { @model.swap_remove(index) }
 }
 
-// Checks the shape of a subtree whose keys belong in low..high, and lists its entries in order.
-fn Pair.checked_entries(self, id: u32, height: Int, low: K, high: K) -> List<(Int, Entry)> {
-  node = @forest.nodes[id]
-  keys = node.keys[..node.count()]
-  expect id == @tree.root or keys.size >= min_count
-  expect keys.is_sorted() and keys.all(key => low <= key < high)
-  expect node.keys[keys.size..].all(key => key == K.padding)
-  if height == 0 {
-    return List.filled_by(keys.size, slot => (keys[slot].index(), node.entry(slot)))
-  }
-
-  expect keys.size >= 2 and keys[0] == low and not keys.any(key => key.is_waiting())
-  var entries = List<(Int, Entry)>()
-  for slot, key in keys {
-    end = keys.get(slot + 1) else high
-    entries.append(@checked_entries(node.values[slot], height - 1, key, end))
-  }
-
-  entries
-}
-
 fn Pair.expect_same(edit self) {
   entries = @model.map((index, entry) => (index, entry)).sorted_by(pair => pair.0)
-  expect @checked_entries(@tree.root, @tree.height, lowest_key(0), K.padding) == entries
-  expect @tree.node_count + @forest.spare.size == @forest.nodes.size
+  expect audit_forest(@forest, [@tree]) == [entries]
 
   var visited = List<(Int, Entry)>()
   @forest.edit_range(edit @tree, 0, K.index_limit - 1, (index, edit entry) => {

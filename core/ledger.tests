@@ -1,3 +1,5 @@
+pub fn volumes_in(ledger: Ledger) -> Set<VolumeId> { Set.of(ledger.accounts.keys()) }
+
 const ann = VolumeId(1)
 const bo = VolumeId(2)
 

@@ -1,4 +1,42 @@
+import ./device { audit_device }
+import ./discards { audit_records }
+import ./numbers { audit_numbers }
+
 const page = usual_page_size
+
+// Checks that these are all the chunks that there are, and that no two share a table or a page.
+pub fn audit_store(store: Store, chunks: [Contents]) {
+  pages = chunks.flat_map(contents => store.checked_pages(contents))
+  audit_device(store.device, pages.filter(number => has_data(number)))
+  if store.pages_per_chunk == 1 { return }
+
+  audit_numbers(store.table_numbers, chunks.filter(contents => contents != blank))
+
+  // The spare tables have nothing in them.
+  expect store.tables.count(number => number != unwritten)
+    == pages.count(number => number != unwritten)
+}
+
+// Checks that a volume has a record only for pages of its chunks that are partly discarded.
+pub fn audit_discards(store: Store, discards: Discards, chunks: Map<Int, Contents>) {
+  for page_index in audit_records(discards, store.device.page_size) {
+    contents = chunks[page_index / store.pages_per_chunk]
+    expect store.checked_pages(contents)[page_index % store.pages_per_chunk] != discarded
+  }
+}
+
+fn Store.checked_pages(self, contents: Contents) -> List<u32> {
+  if contents == blank { return [unwritten] }
+  table = Int(contents) * @pages_per_chunk
+  pages: List<u32> = if @pages_per_chunk == 1 {
+    [contents]
+  } else {
+    copy @tables[table..table + @pages_per_chunk]
+  }
+
+  expect pages.any(number => number != discarded)
+  pages
+}
 
 // A store with one chunk in it.
 type OneChunk { store: Store, contents: Contents = blank, discards: Discards = Discards.new() }

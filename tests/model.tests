@@ -2,7 +2,7 @@
 // every volume, and after each step it walks the whole line and serves whoever may have a chunk.
 
 import random
-import thinpool { Finished, Outcome, Pool, Problem, Ticket, Usage, VolumeId }
+import thinpool { Finished, Outcome, Pool, Problem, Ticket, Usage, VolumeId, audit }
 
 type Chunk = absent | wanted | assigned
 
@@ -161,6 +161,7 @@ fn take_step(edit pool: Pool, edit model: Model, edit rng: random.Rng) {
 }
 
 fn expect_same(pool: Pool, model: Model) {
+  audit(pool)
   var device_chunks = Set<u32>()
   for entry in model.volumes {
     volume = entry else continue

@@ -2,7 +2,7 @@
 // the device's chunks and the tickets. The plain version has a list of bytes for each chunk.
 
 import random
-import thinpool { Finished, Outcome, Pool, Ticket, VolumeId, WriteStatus }
+import thinpool { Finished, Outcome, Pool, Ticket, VolumeId, WriteStatus, audit }
 
 const page = 4096
 
@@ -214,6 +214,7 @@ fn Trial.expect_same_usage(edit self) {
 }
 
 fn Trial.expect_same_chunks(self) {
+  audit(@pool)
   for id, volume in @plain.volumes {
     start = @window_start(id)
     expect @pool.volume_usage(id).used == volume.used
