@@ -1,7 +1,11 @@
 // Times a large pool through a whole life: filling, running dry, growing and emptying. It checks
-// the answers as it goes, and panics at a wrong one.
+// the answers as it goes, and panics at a wrong one, at slow lookups or at a large mapping.
 import random
 import thinpool { Pool, VolumeId }
+
+// A lookup costs one to three binary searches, as it does more besides. One that went through the
+// waiting writes would cost thousands.
+const most_lookup_cost = 12.0
 
 data Load { chunk_size: Int, volumes: Int, chunks: Int }
 
@@ -55,19 +59,47 @@ fn look_up(pool: Pool, targets: [Target]) {
   ensure(found == targets.size, "a chunk is missing")
 }
 
+// How long a lookup takes, in binary searches of a sorted list that has the same offsets. The two
+// take turns, and the middle round counts, so that a slow or busy machine makes little difference.
+fn lookup_cost(pool: Pool, targets: [Target], offsets: [Int]) -> F64 {
+  rounds = 41
+  size = 2000
+  costs = List.filled_by(rounds, round => {
+    batch = List.filled_by(size, n => targets[(round * size + n) % targets.size])
+    start = Clock.monotonic()
+    found = batch.count(target => pool.lookup(target.volume, target.offset) is not none)
+    middle = Clock.monotonic()
+    below = batch.sum(target => offsets.partition_point(offset => offset < target.offset))
+    end = Clock.monotonic()
+    ensure((found == 0 or found == size) and below > 0, "a lookup was wrong")
+    (middle - start).float_seconds() / (end - middle).float_seconds()
+  })
+
+  costs.sorted_by(cost => cost)[rounds / 2]
+}
+
+fn ensure_quick(name: Str, cost: F64) {
+  Console.print("  {name} costs {cost.to_fixed(2)} binary searches")
+  ensure(cost <= most_lookup_cost, "{name} is too slow")
+}
+
 fn run(load: Load) {
   Console.print("{load.chunks} chunks of {load.chunk_size} bytes, volumes: {load.volumes}")
   var pool = Pool.new(load.chunk_size, load.chunks)
   all = scatter(edit pool, load, load.chunks + load.chunks / 4)
   fit = all[..load.chunks]
   late = all[load.chunks..]
+  offsets = all.map(target => target.offset).sorted()
 
   timed("first write", fit.size, () => ensure(write_numbers(edit pool, fit, 0) == 0, "one waited"))
+  ensure_quick("a lookup", lookup_cost(pool, fit, offsets))
   timed("lookup", fit.size, () => look_up(pool, fit))
   timed("write that waits", late.size, () => {
     ensure(write_numbers(edit pool, late, fit.size) == late.size, "one didn't wait")
   })
 
+  ensure_quick("a lookup while writes wait", lookup_cost(pool, fit, offsets))
+  ensure_quick("a lookup of a chunk that waits", lookup_cost(pool, late, offsets))
   timed("lookup while writes wait", fit.size, () => look_up(pool, fit))
   timed("overwrite while writes wait", fit.size, () => {
     ensure(write_numbers(edit pool, fit, 0) == 0, "an overwrite waited")
@@ -89,6 +121,7 @@ fn run(load: Load) {
   ensure(pool.usage().used == 0, "a chunk wasn't freed")
   timed("first write, to a reused chunk", fit.size, () => { _ = write_numbers(edit pool, fit, 0) })
   Console.print("  the mapping took {(F64(mapping) / F64(all.size)).to_fixed(1)} bytes a chunk")
+  ensure(mapping <= 21 * all.size, "the mapping is too large")
 }
 
 // Large requests, and the smallest ones in their worst order.
