@@ -124,11 +124,7 @@ inline fn Store.table_start(edit self, edit contents: Contents) -> Int {
 }
 
 inline fn Store.read_page(self, page: u32, start: Int, edit out: [u8]) {
-  if has_data(page) {
-    out.copy_from(@device.bytes(page)[start..start + out.size])
-  } else {
-    out.fill(0)
-  }
+  if has_data(page) { @device.read(page, start, edit out) } else { out.fill(0) }
 }
 
 fn has_data(page: u32) -> Bool { page < page_limit }
@@ -178,7 +174,7 @@ inline fn discard_page(
     if has_data(page) { device.release(page) }
     page = discarded
   } else if has_data(page) {
-    device.bytes(page)[start..end].fill(0)
+    device.clear(page, start, end)
   }
 }
 
