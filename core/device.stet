@@ -38,7 +38,7 @@ pub fn Device.new(page_size: Size, slab_size: Size = default_slab_size) -> Devic
   Device { page_size, slab_shift: u64(slab_size / page_size / 2).bit_width() }
 }
 
-pub fn Device.bytes(self, page: u32) -> edit [u8] {
+fn Device.bytes(self, page: u32) -> edit [u8] {
   start = (Int(page) & ((1 << @slab_shift) - 1)) * @page_size
   @slabs[Int(page) >> @slab_shift][start..start + @page_size]
 }

@@ -30,6 +30,45 @@ pub type Store {
   tables: List<u32> = [],  // Each is pages_per_chunk long.
   table_numbers: Numbers = Numbers.new(),
 }
+  claim @pages_per_chunk > 0 and @chunk_size == @pages_per_chunk * @device.page_size
+  claim @pages_per_chunk == 1 or @device.page_size == usual_page_size
+
+// What a chunk holds, at a position that counts from its start.
+pub spec fn Store.byte(self, contents: Contents, at: Int) -> u8 {
+  page_byte(@device, @page(contents, @page_of(at)), @within_page(at))
+}
+
+// Whether a byte of a chunk has been discarded, and hasn't been written since.
+pub spec fn Store.is_discarded(
+  self,
+  contents: Contents,
+  discards: Discards,
+  index: Int,
+  at: Int,
+) -> Bool {
+  n = @page_of(at)
+  @page(contents, n) == discarded or discards.has(@place(index, n), @within_page(at))
+}
+
+spec fn Store.page_of(self, at: Int) -> Int {
+  if @pages_per_chunk == 1 { 0 } else { at / usual_page_size }
+}
+
+spec fn Store.within_page(self, at: Int) -> Int {
+  if @pages_per_chunk == 1 { at } else { at % usual_page_size }
+}
+
+// Where a table's page n is among all the tables', or a chunk's is among its volume's.
+spec fn Store.place(self, number: Int, n: Int) -> Int { number * @pages_per_chunk + n }
+
+spec fn Store.page(self, contents: Contents, n: Int) -> u32 {
+  if @pages_per_chunk == 1 or contents == blank { return contents }
+  @tables.get(@place(contents, n)) else unwritten
+}
+
+spec fn page_byte(device: Device, page: u32, at: Int) -> u8 {
+  if page < page_limit { device.byte(page, at) } else { 0 }
+}
 
 pub fn Store.new(chunk_size: Size) -> Store {
   require chunk_size > 0
@@ -47,10 +86,14 @@ pub fn Store.is_scrap(self, size: Int) -> Bool { size < @device.page_size / 4 + 
 // Reads from `start` bytes into a chunk.
 pub inline fn Store.read(self, contents: Contents, start: Int, edit out: [u8]) {
   require 0 <= start, out.size <= @chunk_size - start
+  claim every at in 0..out.size { out[at] == @byte(contents, start + at) }
 
   if @pages_per_chunk == 1 or contents == blank { return @read_page(contents, start, edit out) }
 
   for part in split(start, out.size, usual_page_size) {
+    invariant _rest.is_rest_of(start, out.size, usual_page_size)
+    invariant every at in 0.._rest.done { out[at] == @byte(contents, start + at) }
+
     page = @tables[Int(contents) * @pages_per_chunk + part.index]
     @read_page(page, part.start, edit out[part.done..part.done + part.size])
   }
@@ -124,10 +167,41 @@ inline fn Store.table_start(edit self, edit contents: Contents) -> Int {
 }
 
 inline fn Store.read_page(self, page: u32, start: Int, edit out: [u8]) {
+  claim every at in 0..out.size { out[at] == page_byte(@device, page, start + at) }
+
   if has_data(page) { @device.read(page, start, edit out) } else { out.fill(0) }
 }
 
 fn has_data(page: u32) -> Bool { page < page_limit }
+
+// A page that has data is in use. Its record of discards lists only bytes that are zero, and never
+// all of them, since the page's mark takes over then.
+spec fn is_sound_page(device: Device, page: u32, discards: Discards, index: Int) -> Bool {
+  device.numbers.is_sound()
+    and (page >= page_limit or device.numbers.is_in_use(page))
+    and (any at in 0..device.page_size { not discards.has(index, at) })
+    and every at: Int {
+      if discards.has(index, at) {
+        page != discarded and 0 <= at < device.page_size and page_byte(device, page, at) == 0
+      }
+    }
+}
+
+// One page may have been traded for a free one, or given up, and the others are as they were.
+spec fn moved_only(before: Device, old_page: u32, after: Device, page: u32) -> Bool {
+  (page == old_page or not before.numbers.is_in_use(page) or page >= page_limit)
+    and (every other: u32 {
+      if other < page_limit {
+        after.numbers.is_in_use(other)
+          == (other == page or (other != old_page and before.numbers.is_in_use(other)))
+      }
+    })
+    and every other: u32, at: Int {
+      if other != old_page and before.numbers.is_in_use(other) and 0 <= at < before.page_size {
+        after.byte(other, at) == before.byte(other, at)
+      }
+    }
+}
 
 inline fn write_page(
   edit device: Device,
@@ -137,6 +211,29 @@ inline fn write_page(
   start: Int,
   data: [u8],
 ) {
+  spec was_sound = is_sound_page(old device, old page, old discards, index)
+
+  proved require 0 <= start and 0 < data.size <= device.page_size - start
+  claim device.page_size == old device.page_size and discards.changed_only(index, old discards)
+  claim if was_sound {
+    is_sound_page(device, page, discards, index)
+      and page < page_limit
+      and moved_only(old device, old page, device, page)
+      and (every at in 0..device.page_size {
+        page_byte(device, page, at)
+          == if start <= at < start + data.size {
+            data[at - start]
+          } else {
+            page_byte(old device, old page, at)
+          }
+      })
+      and every at in 0..device.page_size {
+        discards.has(index, at)
+          == ((old page == discarded or (old discards).has(index, at))
+            and not start <= at < start + data.size)
+      }
+  }
+
   end = start + data.size
   if page == discarded {
     // What the write leaves of the page is still discarded.
@@ -166,6 +263,23 @@ inline fn discard_page(
   start: Int,
   end: Int,
 ) {
+  spec was_sound = is_sound_page(old device, old page, old discards, index)
+
+  proved require 0 <= start < end <= device.page_size
+  claim device.page_size == old device.page_size and discards.changed_only(index, old discards)
+  claim if was_sound {
+    is_sound_page(device, page, discards, index)
+      and moved_only(old device, old page, device, page)
+      and (every at in 0..device.page_size {
+        page_byte(device, page, at)
+          == if start <= at < end { 0 } else { page_byte(old device, old page, at) }
+      })
+      and every at in 0..device.page_size {
+        (page == discarded or discards.has(index, at))
+          == (old page == discarded or (old discards).has(index, at) or start <= at < end)
+      }
+  }
+
   if page == discarded { return }
 
   is_whole = end - start == device.page_size
