@@ -5,6 +5,8 @@
 // Whole pages are marked as discarded where their numbers would be, and a volume's Discards only
 // has the discards that cut through a page.
 
+part proofs/store
+
 import ./device { Device, page_limit }
 import ./discards { Discards }
 import ./numbers { Numbers }
@@ -72,6 +74,7 @@ spec fn page_byte(device: Device, page: u32, at: Int) -> u8 {
 
 pub fn Store.new(chunk_size: Size) -> Store {
   require chunk_size > 0
+  claim result.chunk_size == chunk_size and result.is_sound()
 
   page_size = if chunk_size % usual_page_size == 0 { usual_page_size } else { chunk_size }
   Store { chunk_size, device: Device.new(page_size), pages_per_chunk: chunk_size / page_size }
@@ -109,6 +112,35 @@ pub fn Store.write(
   data: [u8],
 ) {
   require 0 <= start, 0 < data.size <= @chunk_size - start
+  spec was = old self
+  spec was_sound = was.is_sound() and was.holds(old contents, old discards, index)
+
+  claim @chunk_size == was.chunk_size
+  claim if was_sound {
+    @is_sound() and @holds(contents, discards, index) and contents != blank
+  }
+
+  claim if was_sound {
+    every at in 0..@chunk_size {
+      @byte(contents, at)
+        == if start <= at < start + data.size {
+          data[at - start]
+        } else {
+          was.byte(old contents, at)
+        }
+    }
+  }
+
+  claim if was_sound {
+    every at in 0..@chunk_size {
+      @is_discarded(contents, discards, index, at)
+        == (was.is_discarded(old contents, old discards, index, at)
+          and not start <= at < start + data.size)
+    }
+  }
+
+  claim if was_sound { @changed_only(old contents, contents, was) }
+  claim @recorded_only(index, discards, old discards)
 
   if @pages_per_chunk == 1 {
     return write_page(edit @device, edit contents, edit discards, index, start, data)
@@ -116,10 +148,40 @@ pub fn Store.write(
 
   table = @table_start(edit contents)
   for part in split(start, data.size, usual_page_size) {
+    invariant _rest.is_rest_of(start, data.size, usual_page_size)
+    invariant @recorded_only(index, discards, old discards)
+    invariant if was_sound { @is_sound() and @holds(contents, discards, index) }
+    invariant if was_sound { @changed_only(old contents, contents, was) }
+    invariant if was_sound {
+      every at in 0..@chunk_size {
+        @byte(contents, at)
+          == if start <= at < start + _rest.done {
+            data[at - start]
+          } else {
+            was.byte(old contents, at)
+          }
+      }
+    }
+
+    invariant if was_sound {
+      every at in 0..@chunk_size {
+        @is_discarded(contents, discards, index, at)
+          == (was.is_discarded(old contents, old discards, index, at)
+            and not start <= at < start + _rest.done)
+      }
+    }
+
+    spec before = self
+    spec recorded = discards
+    proof if was_sound { page_is_sound(self, contents, discards, index, part.index) }
     edit page = @tables[table + part.index]
     bytes = data[part.done..part.done + part.size]
     page_index = index * @pages_per_chunk + part.index
     write_page(edit @device, edit page, edit discards, page_index, part.start, bytes)
+    proof if was_sound {
+      page_changed(before, self, contents, recorded, discards, index, part.index)
+      changes_add_up(was, before, self, old contents, contents)
+    }
   }
 }
 
@@ -157,6 +219,18 @@ pub fn Store.discard(
 
 // Returns where a chunk's table begins, and gives it one first if it's blank.
 inline fn Store.table_start(edit self, edit contents: Contents) -> Int {
+  spec was = old self
+
+  proved require @pages_per_chunk > 1
+  claim result == @place(contents, 0) and contents != blank
+  claim identical(@device, was.device) and @pages_per_chunk == was.pages_per_chunk
+  claim if was.is_sound() and was.has(old contents) {
+    @is_sound()
+      and @has(contents)
+      and @changed_only(old contents, contents, was)
+      and every n in 0..@pages_per_chunk { @page(contents, n) == was.page(old contents, n) }
+  }
+
   if contents == blank {
     contents = @table_numbers.take_next()
     if contents == blank { panic("out of memory: the store has no more tables") }
@@ -173,35 +247,6 @@ inline fn Store.read_page(self, page: u32, start: Int, edit out: [u8]) {
 }
 
 fn has_data(page: u32) -> Bool { page < page_limit }
-
-// A page that has data is in use. Its record of discards lists only bytes that are zero, and never
-// all of them, since the page's mark takes over then.
-spec fn is_sound_page(device: Device, page: u32, discards: Discards, index: Int) -> Bool {
-  device.numbers.is_sound()
-    and (page >= page_limit or device.numbers.is_in_use(page))
-    and (any at in 0..device.page_size { not discards.has(index, at) })
-    and every at: Int {
-      if discards.has(index, at) {
-        page != discarded and 0 <= at < device.page_size and page_byte(device, page, at) == 0
-      }
-    }
-}
-
-// One page may have been traded for a free one, or given up, and the others are as they were.
-spec fn moved_only(before: Device, old_page: u32, after: Device, page: u32) -> Bool {
-  (page == old_page or not before.numbers.is_in_use(page) or page >= page_limit)
-    and (every other: u32 {
-      if other < page_limit {
-        after.numbers.is_in_use(other)
-          == (other == page or (other != old_page and before.numbers.is_in_use(other)))
-      }
-    })
-    and every other: u32, at: Int {
-      if other != old_page and before.numbers.is_in_use(other) and 0 <= at < before.page_size {
-        after.byte(other, at) == before.byte(other, at)
-      }
-    }
-}
 
 inline fn write_page(
   edit device: Device,

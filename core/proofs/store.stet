@@ -1,0 +1,208 @@
+// What the store keeps true of its pages and tables, and the lemmas about that.
+
+part of store
+
+// Every page in a table is in use, and is in no other place. A spare table has nothing in it.
+pub spec fn Store.is_sound(self) -> Bool {
+  opaque
+
+  @device.numbers.is_sound()
+    and @table_numbers.is_sound()
+    and @table_numbers.touched <= blank
+    and @tables.size == @place(@table_numbers.touched, 0)
+    and (@pages_per_chunk > 1 or @table_numbers.touched == 0)
+    and (every page in @tables { page >= page_limit or @device.numbers.is_in_use(page) })
+    and (every j in 0..@tables.size {
+      every i in 0..j { @tables[i] >= page_limit or @tables[i] != @tables[j] }
+    })
+    and every table: Contents, n: Int {
+      if @pages_per_chunk > 1
+          and 0 <= n < @pages_per_chunk
+          and not @table_numbers.is_in_use(table) {
+        @page(table, n) == unwritten
+      }
+    }
+}
+
+// Whether the store has a chunk with these contents, and its volume's discards agree with it.
+pub spec fn Store.holds(self, contents: Contents, discards: Discards, index: Int) -> Bool {
+  opaque
+
+  @has(contents)
+    and (every n in 0..@pages_per_chunk {
+      agrees(@device, @page(contents, n), discards, @place(index, n))
+    })
+    and (contents != blank or @pages_per_chunk == 1 or @has_no_record(discards, index))
+}
+
+// No chunk but the one that had `old_contents` has changed, and it shares nothing with them.
+pub spec fn Store.changed_only(
+  self,
+  old_contents: Contents,
+  contents: Contents,
+  before: Store,
+) -> Bool {
+  opaque
+
+  @chunk_size == before.chunk_size
+    and @pages_per_chunk == before.pages_per_chunk
+    and @device.page_size == before.device.page_size
+    and (contents == old_contents or contents == blank or not before.has(contents))
+    and every other: Contents {
+      if other != old_contents and before.has(other) { @keeps(other, before) }
+    }
+}
+
+// The record of discards is the same for every chunk but the one at `index`.
+pub spec fn Store.recorded_only(self, index: Int, discards: Discards, before: Discards) -> Bool {
+  every page: Int, at: Int {
+    @place(index, 0) <= page < @place(index, @pages_per_chunk)
+      or discards.has(page, at) == before.has(page, at)
+  }
+}
+
+spec fn Store.keeps(self, contents: Contents, before: Store) -> Bool {
+  @has(contents) and every n in 0..@pages_per_chunk {
+    page = before.page(contents, n)
+    @page(contents, n) == page and keeps_page(@device, page, before.device)
+  }
+}
+
+spec fn keeps_page(device: Device, page: u32, before: Device) -> Bool {
+  page >= page_limit
+    or every at in 0..before.page_size { device.byte(page, at) == before.byte(page, at) }
+}
+
+spec fn Store.has(self, contents: Contents) -> Bool {
+  contents == blank
+    or contents < blank
+      and if @pages_per_chunk == 1 {
+        @device.numbers.is_in_use(contents)
+      } else {
+        @table_numbers.is_in_use(contents)
+      }
+}
+
+spec fn Store.has_no_record(self, discards: Discards, index: Int) -> Bool {
+  every n: Int, at: Int {
+    if 0 <= n < @pages_per_chunk { not discards.has(@place(index, n), at) }
+  }
+}
+
+// A page's record of discards lists only bytes that are zero, and never all of them, since the
+// page's mark takes over then.
+spec fn agrees(device: Device, page: u32, discards: Discards, index: Int) -> Bool {
+  opaque
+
+  (any at in 0..device.page_size { not discards.has(index, at) }) and every at: Int {
+    if discards.has(index, at) {
+      page != discarded and 0 <= at < device.page_size and page_byte(device, page, at) == 0
+    }
+  }
+}
+
+spec fn is_sound_page(device: Device, page: u32, discards: Discards, index: Int) -> Bool {
+  device.numbers.is_sound()
+    and (page >= page_limit or device.numbers.is_in_use(page))
+    and agrees(device, page, discards, index)
+}
+
+// One page may have been traded for a free one, or given up, and the others are as they were.
+spec fn moved_only(before: Device, old_page: u32, after: Device, page: u32) -> Bool {
+  (page == old_page or not before.numbers.is_in_use(page) or page >= page_limit)
+    and every other: u32 {
+      if other != old_page and other < page_limit and before.numbers.is_in_use(other) {
+        after.numbers.is_in_use(other) and keeps_page(after, other, before)
+      }
+    }
+}
+
+proof fn places_differ(store: Store, a: Int, m: Int, b: Int, n: Int) {
+  about store.place(a, m), store.place(b, n)
+  claim if a < b and 0 <= n and m < store.pages_per_chunk { store.place(a, m) < store.place(b, n) }
+}
+
+proof fn still_agrees(
+  before: Device,
+  after: Device,
+  page: u32,
+  was: Discards,
+  now: Discards,
+  index: Int,
+) {
+  require agrees(before, page, was, index), after.page_size == before.page_size
+  require keeps_page(after, page, before)
+  require every at: Int { now.has(index, at) == was.has(index, at) }
+  claim agrees(after, page, now, index)
+}
+
+proof fn page_is_sound(store: Store, contents: Contents, discards: Discards, index: Int, n: Int) {
+  require store.is_sound(), store.holds(contents, discards, index), 0 <= n < store.pages_per_chunk
+  claim is_sound_page(store.device, store.page(contents, n), discards, store.place(index, n))
+}
+
+// What a change to page n of a chunk's table means for the whole store.
+proof fn page_changed(
+  before: Store,
+  after: Store,
+  contents: Contents,
+  was: Discards,
+  now: Discards,
+  index: Int,
+  n: Int,
+) {
+  spec page = after.page(contents, n)
+
+  require before.is_sound(), before.holds(contents, was, index)
+  require before.pages_per_chunk > 1, contents != blank, 0 <= n < before.pages_per_chunk
+  require after.pages_per_chunk == before.pages_per_chunk,
+    after.table_numbers == before.table_numbers
+  require after.tables.size == before.tables.size
+  require every i in 0..after.tables.size {
+    i == before.place(contents, n) or after.tables[i] == before.tables[i]
+  }
+
+  require moved_only(before.device, before.page(contents, n), after.device, page)
+  require is_sound_page(after.device, page, now, before.place(index, n))
+  require now.changed_only(before.place(index, n), was)
+
+  claim after.is_sound()
+  claim after.holds(contents, now, index)
+  claim after.changed_only(contents, contents, before)
+  claim every at in 0..before.chunk_size {
+    if at / usual_page_size != n {
+      after.byte(contents, at) == before.byte(contents, at)
+        and after.is_discarded(contents, now, index, at)
+          == before.is_discarded(contents, was, index, at)
+    }
+  }
+
+  unfold before.is_sound()
+  unfold before.holds(contents, was, index)
+  prove every other: Contents, m: Int {
+    if 0 <= m < before.pages_per_chunk and (other != contents or m != n) {
+      after.page(other, m) == before.page(other, m)
+        and keeps_page(after.device, before.page(other, m), before.device)
+    }
+  }
+
+  prove every m in 0..before.pages_per_chunk {
+    if m != n {
+      agrees(after.device, after.page(contents, m), now, after.place(index, m))
+    }
+  } by {
+    still_agrees(
+      before.device,
+      after.device,
+      before.page(contents, m),
+      was,
+      now,
+      before.place(index, m),
+    )
+  }
+}
+
+proof fn changes_add_up(first: Store, second: Store, third: Store, a: Contents, b: Contents) {
+  require second.changed_only(a, b, first), third.changed_only(b, b, second), b != blank
+  claim third.changed_only(a, b, first)
+}
