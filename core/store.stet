@@ -195,6 +195,33 @@ pub fn Store.discard(
   end: Int,
 ) -> Bool {
   require 0 <= start < end <= @chunk_size
+  spec was = old self
+  spec was_sound = was.is_sound() and was.holds(old contents, old discards, index)
+
+  // A chunk goes exactly when every byte of it has been discarded, and not written since.
+  claim if was_sound {
+    result == every at in 0..@chunk_size {
+      start <= at < end or was.is_discarded(old contents, old discards, index, at)
+    }
+  }
+
+  claim if was_sound {
+    left = if result { blank } else { contents }
+    every at in 0..@chunk_size {
+      @byte(left, at) == (if start <= at < end { 0 } else { was.byte(old contents, at) })
+        and @is_discarded(left, discards, index, at)
+          == (not result
+            and (start <= at < end or was.is_discarded(old contents, old discards, index, at)))
+    }
+  }
+
+  claim if was_sound {
+    left = if result { blank } else { contents }
+    @is_sound() and @holds(left, discards, index) and @changed_only(old contents, left, was)
+  }
+
+  claim if was_sound and old contents != blank { contents != blank }
+  claim @chunk_size == was.chunk_size and @recorded_only(index, discards, old discards)
 
   if @pages_per_chunk == 1 {
     discard_page(edit @device, edit contents, edit discards, index, start, end)
@@ -204,17 +231,62 @@ pub fn Store.discard(
   if contents == blank and end - start == @chunk_size { return true }
 
   table = @table_start(edit contents)
-  edit pages = @tables[table..table + @pages_per_chunk]
   for part in split(start, end - start, usual_page_size) {
-    edit page = pages[part.index]
+    invariant _rest.is_rest_of(start, end - start, usual_page_size)
+    invariant @recorded_only(index, discards, old discards)
+    invariant if was_sound { @is_sound() and @holds(contents, discards, index) }
+    invariant if was_sound { @changed_only(old contents, contents, was) }
+    invariant if was_sound {
+      every at in 0..@chunk_size {
+        @byte(contents, at)
+          == if start <= at < start + _rest.done { 0 } else { was.byte(old contents, at) }
+      }
+    }
+
+    invariant if was_sound {
+      every at in 0..@chunk_size {
+        @is_discarded(contents, discards, index, at)
+          == (was.is_discarded(old contents, old discards, index, at)
+            or start <= at < start + _rest.done)
+      }
+    }
+
+    spec before = self
+    spec recorded = discards
+    proof if was_sound { page_is_sound(self, contents, discards, index, part.index) }
+    edit page = @tables[table + part.index]
     page_index = index * @pages_per_chunk + part.index
     discard_page(edit @device, edit page, edit discards, page_index, part.start, part.end())
+    proof if was_sound {
+      page_changed(before, self, contents, recorded, discards, index, part.index)
+      changes_add_up(was, before, self, old contents, contents)
+    }
   }
 
-  if not are_all_discarded(pages, start / usual_page_size) { return false }
-  pages.fill(unwritten)
-  @table_numbers.release(contents)
+  proof if was_sound { marks_decide(self, contents, discards, index) }
+  if not are_all_discarded(@tables[table..table + @pages_per_chunk], start / usual_page_size) {
+    return false
+  }
+
+  proof if was_sound { marks_leave_no_record(self, contents, discards, index) }
+  @release_table(contents)
+  proof if was_sound { blank_is_held(self, discards, index) }
   true
+}
+
+// Takes back the table of a chunk that has no pages left, and clears it for its next owner.
+inline fn Store.release_table(edit self, contents: Contents) {
+  spec was = old self
+
+  proved require @pages_per_chunk > 1 and contents != blank
+  claim @pages_per_chunk == was.pages_per_chunk and identical(@device, was.device)
+  claim if was.is_sound() and was.has(contents) {
+    @is_sound() and @changed_only(contents, blank, was)
+  }
+
+  table = Int(contents) * @pages_per_chunk
+  @tables[table..table + @pages_per_chunk].fill(unwritten)
+  @table_numbers.release(contents)
 }
 
 // Returns where a chunk's table begins, and gives it one first if it's blank.

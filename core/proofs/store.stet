@@ -206,3 +206,33 @@ proof fn changes_add_up(first: Store, second: Store, third: Store, a: Contents, 
   require second.changed_only(a, b, first), third.changed_only(b, b, second), b != blank
   claim third.changed_only(a, b, first)
 }
+
+// The marks of a chunk's pages say whether all of its bytes are discarded.
+proof fn marks_decide(store: Store, contents: Contents, discards: Discards, index: Int) {
+  require store.holds(contents, discards, index)
+  claim (every n in 0..store.pages_per_chunk { store.page(contents, n) == discarded })
+    == every at in 0..store.chunk_size { store.is_discarded(contents, discards, index, at) }
+
+  prove every n in 0..store.pages_per_chunk {
+    if store.page(contents, n) != discarded {
+      any at in 0..store.chunk_size { not store.is_discarded(contents, discards, index, at) }
+    }
+  } by {
+    prove agrees(store.device, store.page(contents, n), discards, store.place(index, n))
+    prove every at in 0..store.device.page_size {
+      store.is_discarded(contents, discards, index, n * usual_page_size + at)
+        == discards.has(store.place(index, n), at)
+    }
+  }
+}
+
+proof fn marks_leave_no_record(store: Store, contents: Contents, discards: Discards, index: Int) {
+  require store.holds(contents, discards, index)
+  require every n in 0..store.pages_per_chunk { store.page(contents, n) == discarded }
+  claim store.has_no_record(discards, index)
+}
+
+proof fn blank_is_held(store: Store, discards: Discards, index: Int) {
+  require store.has_no_record(discards, index)
+  claim store.holds(blank, discards, index)
+}
