@@ -163,10 +163,12 @@ pub fn Pool.write(edit self, volume: VolumeId, offset: Int, data: [u8]) -> Write
 
   first = chunk_index(offset, @chunk_size)
   start = offset - first * @chunk_size
-  if data.size <= @chunk_size - start
-      and edit @maps.contents(target.chunks, first) is some(contents) {
-    @store.write(edit contents, edit target.discards, first, start, data)
-    return :done
+  if data.size <= @chunk_size - start {
+    is_assigned = @maps.edit_contents(edit target.chunks, first, (edit contents) => {
+      @store.write(edit contents, edit target.discards, first, start, data)
+    })
+
+    if is_assigned { return :done }
   }
 
   @write_chunks(volume, offset, data)

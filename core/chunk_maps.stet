@@ -27,8 +27,21 @@ pub inline fn ChunkMaps.number(self, map: ChunkMap, index: Int) -> u32? {
   if map.is_wide { @wide.number(map.tree, index) } else { @narrow.number(map.tree, index) }
 }
 
-pub inline fn ChunkMaps.contents(self, map: ChunkMap, index: Int) -> edit u32? {
+pub inline fn ChunkMaps.contents(self, map: ChunkMap, index: Int) -> u32? {
   if map.is_wide { @wide.contents(map.tree, index) } else { @narrow.contents(map.tree, index) }
+}
+
+pub inline fn ChunkMaps.edit_contents(
+  edit self,
+  edit map: ChunkMap,
+  index: Int,
+  change: fn(edit u32),
+) -> Bool {
+  if map.is_wide {
+    @wide.edit_contents(edit map.tree, index, change)
+  } else {
+    @narrow.edit_contents(edit map.tree, index, change)
+  }
 }
 
 pub fn ChunkMaps.fill_range(

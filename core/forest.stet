@@ -6,6 +6,8 @@
 // before it's split, which keeps nodes about 85% full under random writes, and almost completely
 // full under sequential ones.
 
+part proofs/forest, proofs/node
+
 const fanout = 32
 
 // Every node but a root has at least this many entries. It's just under half, so that a node that
@@ -46,6 +48,9 @@ pub u64 is TreeKey {
   fn is_waiting(self) -> Bool { (self & 1) == 1 }
 }
 
+// A chunk's index, which can't be mistaken for the padding.
+pub type Key<K: TreeKey> = Int where 0 <= it < K.index_limit
+
 // In a leaf, the values are contents. A branch has children there, and no numbers, and keys[i] is
 // the lowest key that child i may hold. A branch's first key is the one that its parent has for it,
 // so entries can move between sibling branches just as they do between leaves.
@@ -55,7 +60,22 @@ type Node<K: TreeKey> { keys: [K; fanout], values: [u32; fanout], numbers: [u32;
 pub data Entry { is_waiting: Bool, number: u32, contents: u32 }
 
 // The height counts the levels above the leaves.
-pub type Tree { root: u32, height: u8, node_count: u32 }
+pub type Tree {
+  root: u32,
+  height: u8,
+  node_count: u32,
+  // What was put in it.
+  pub readonly entries: ProofOnly<SpecMap<Int, Entry>> = proof_only(SpecMap()),
+  spans: ProofOnly<SpecMap<u32, Span>> = proof_only(SpecMap()),  // Its nodes.
+}
+
+// A node's level above the leaves, and the indexes that belong in it.
+data Span { level: u8, low: Int, high: Int }
+
+// The entry for an index, unless its chunk is waiting.
+pub spec fn Tree.assigned(self, index: Int) -> Entry? {
+  if @entries.get(index) is some(entry) and not entry.is_waiting { entry } else { none }
+}
 
 // Spare lists the nodes that aren't in any tree.
 pub type Forest<K: TreeKey> { nodes: List<Node<K>>, spare: List<u32> }
@@ -66,6 +86,8 @@ pub type Verdict = keep | remove | stop
 pub fn Forest.new() -> Forest<K> { Forest { nodes: [], spare: [] } }
 
 pub fn Forest.add_tree(edit self) -> Tree {
+  claim result.entries.is_empty()
+
   var tree = Tree { root: 0, height: 0, node_count: 0 }
   tree.root = @add_node(edit tree)
   tree
@@ -73,6 +95,8 @@ pub fn Forest.add_tree(edit self) -> Tree {
 
 // Takes back the node of a tree that has no entries.
 pub fn Forest.remove_tree(edit self, tree: Tree) {
+  claim @spare.has(tree.root)
+
   if @nodes[tree.root].count() > 0 { panic("a tree that had entries was removed") }
   @spare.push(tree.root)
 }
@@ -83,18 +107,44 @@ pub fn Forest.byte_size(self, tree: Tree) -> Int {
 }
 
 // This and `contents` find only a chunk that's assigned.
-pub inline fn Forest.number(self, tree: Tree, index: Int) -> u32? {
+pub inline fn Forest.number(self, tree: Tree, index: Key<K>) -> u32? {
+  claim if @has(tree) { result == tree.assigned(index)?.number }
+
   key = lowest_key<K>(index)
-  leaf = @nodes[@leaf_for(tree, key)]
+  id = @leaf_for(tree, key)
+  proof if @has(tree) { leaf_finds(self, tree, id, key) }
+  leaf = @nodes[id]
   prefetch(leaf.numbers)
   leaf.numbers[try leaf.find(key)]
 }
 
-pub inline fn Forest.contents(self, tree: Tree, index: Int) -> edit u32? {
+pub inline fn Forest.contents(self, tree: Tree, index: Key<K>) -> u32? {
+  claim if @has(tree) { result == tree.assigned(index)?.contents }
+
   key = lowest_key<K>(index)
   id = @leaf_for(tree, key)
-  prefetch(@nodes[id].values)
-  if @nodes[id].find(key) is some(slot) { @nodes[id].values[slot] } else { none }
+  proof if @has(tree) { leaf_finds(self, tree, id, key) }
+  leaf = @nodes[id]
+  prefetch(leaf.values)
+  leaf.values[try leaf.find(key)]
+}
+
+// Lets `change` edit the contents of a chunk that's assigned. Returns false if there's none.
+pub inline fn Forest.edit_contents(
+  edit self,
+  edit tree: Tree,
+  index: Key<K>,
+  change: fn(edit u32),
+) -> Bool {
+  claim @nodes.size >= old @nodes.size
+
+  key = lowest_key<K>(index)
+  id = @leaf_for(tree, key)
+  edit leaf = @nodes[id]
+  prefetch(leaf.values)
+  slot = leaf.find(key) else return false
+  change(edit leaf.values[slot])
+  true
 }
 
 // Gives an entry to every index from `first` to `last`, both included, in order. `visit` gets the
@@ -107,6 +157,7 @@ pub fn Forest.fill_range(
   visit: fn(Int, Entry?) -> Entry,
 ) {
   require first <= last < K.index_limit
+  claim @nodes.size >= old @nodes.size
 
   var index = first
   while index <= last {
@@ -144,6 +195,7 @@ pub fn Forest.edit_range(
   visit: fn(Int, edit Entry) -> Verdict,
 ) {
   require first <= last < K.index_limit
+  claim @nodes.size >= old @nodes.size
 
   var from = first, is_stopped = false
   while from <= last and not is_stopped {
@@ -172,8 +224,22 @@ pub fn Forest.edit_range(
 }
 
 inline fn Forest.leaf_for(self, tree: Tree, key: K) -> u32 {
+  spec is_valid = @is_search_tree(tree) and key.index() < K.index_limit and not key.is_waiting()
+
+  claim if is_valid {
+    tree.leads_to(result, 0, key.index()) and result < @nodes.size
+  }
+
   var id = tree.root
-  for _ in 0..tree.height { id = @nodes[id].child_for(key) }
+  for _depth in 0..tree.height {
+    invariant if is_valid {
+      tree.leads_to(id, tree.height - _depth, key.index()) and id < @nodes.size
+    }
+
+    proof if is_valid { step_down(self, tree, id, tree.height - _depth, key) }
+    id = @nodes[id].child_for(key)
+  }
+
   id
 }
 
@@ -309,7 +375,13 @@ fn Node.move_boundary(edit self, edit right: Node<K>, count: Int) {
   }
 }
 
-inline fn lowest_key<K: TreeKey>(index: Int) -> K { K.pack(index, false) }
+inline fn lowest_key<K: TreeKey>(index: Key<K>) -> K { key_of(index, false) }
+
+inline fn key_of<K: TreeKey>(index: Key<K>, is_waiting: Bool) -> K {
+  claim result != K.padding and result.index() == index and result.is_waiting() == is_waiting
+
+  K.pack(index, is_waiting)
+}
 
 // Starts to fetch a node's values while its keys are searched, so that they miss the cache
 // together.
@@ -326,8 +398,8 @@ inline fn Node.entry(self, slot: Int) -> Entry {
   Entry { is_waiting: @keys[slot].is_waiting(), number: @numbers[slot], contents: @values[slot] }
 }
 
-inline fn Node.set_entry(edit self, slot: Int, index: Int, entry: Entry) {
-  @keys[slot] = K.pack(index, entry.is_waiting)
+inline fn Node.set_entry(edit self, slot: Int, index: Key<K>, entry: Entry) {
+  @keys[slot] = key_of(index, entry.is_waiting)
   @numbers[slot] = entry.number
   @values[slot] = entry.contents
 }
@@ -338,8 +410,16 @@ inline fn Node.child_for(self, key: K) -> u32 {
 }
 
 inline fn Node.find(self, key: K) -> Int? {
+  claim if result is some(slot) {
+    0 <= slot < fanout and @keys[slot] == key
+  } else {
+    not @keys.has(key)
+  }
+
   var found: u32 = 0
   for slot in 0..fanout {
+    invariant every bit in 0..fanout { has_bit(found, bit) == (bit < slot and @keys[bit] == key) }
+
     found |= if @keys[slot] == key { u32(1) << slot } else { 0 }
   }
 
@@ -348,24 +428,47 @@ inline fn Node.find(self, key: K) -> Int? {
 
 // Counts the keys that are at most `key`, with vector compares and no branch to mispredict.
 inline fn Node.rank(self, key: K) -> Int {
+  claim 0 <= result <= fanout
+  claim if @is_sorted() {
+    every slot in 0..fanout { (slot < result) == (@keys[slot] <= key) }
+  }
+
   var found: u32 = 0
   for slot in 0..fanout {
+    invariant every bit in 0..fanout { has_bit(found, bit) == (bit < slot and @keys[bit] <= key) }
+
     found |= if @keys[slot] <= key { u32(1) << slot } else { 0 }
   }
 
+  proof low_bits_are_counted(found)
   found.count_ones()
 }
 
 inline fn Node.count_below(self, key: K) -> Int {
+  claim 0 <= result <= fanout
+  claim if @is_sorted() {
+    every slot in 0..fanout { (slot < result) == (@keys[slot] < key) }
+  }
+
   var found: u32 = 0
   for slot in 0..fanout {
+    invariant every bit in 0..fanout { has_bit(found, bit) == (bit < slot and @keys[bit] < key) }
+
     found |= if @keys[slot] < key { u32(1) << slot } else { 0 }
   }
 
+  proof low_bits_are_counted(found)
   found.count_ones()
 }
 
-fn Node.count(self) -> Int { @count_below(K.padding) }
+fn Node.count(self) -> Int {
+  claim 0 <= result <= fanout
+  claim if @is_sorted() {
+    every slot in 0..fanout { (slot < result) == (@keys[slot] != K.padding) }
+  }
+
+  @count_below(K.padding)
+}
 
 fn Node.is_full(self) -> Bool { @keys[fanout - 1] != K.padding }
 
