@@ -347,7 +347,7 @@ fn Forest.merge_or_even_out(edit self, edit tree: Tree, parent: u32, slot: Int) 
     left.move_boundary(edit right, total)
   })
 
-  @nodes[parent].close_gap(slot + 1, 1)
+  @nodes[parent].remove_child(slot + 1)
   @remove_node(edit tree, right_id)
 }
 
@@ -359,11 +359,19 @@ fn Forest.even_out(edit self, parent: u32, slot: Int) {
     left.move_boundary(edit right, (left.count() + right.count()) / 2)
   })
 
-  @nodes[parent].keys[slot + 1] = lowest_key(@nodes[right_id].keys[0].index())
+  @nodes[parent].set_key(slot + 1, lowest_key(@nodes[right_id].keys[0].index()))
 }
 
 // Moves entries between a node and its neighbor to the right, until the node has `count` of them.
 fn Node.move_boundary(edit self, edit right: Node<K>, count: Int) {
+  spec total = (old self).count() + (old right).count()
+
+  proved require @precedes(right) and 0 <= count <= min(total, fanout) and total - count <= fanout
+  claim @precedes(right) and @count() == count and right.count() == total - count
+  claim every index: Int {
+    @get_with(right, index) == (old self).get_with(old right, index)
+  }
+
   had = @count()
   if count < had {
     right.open_gap(0, had - count)
@@ -373,6 +381,8 @@ fn Node.move_boundary(edit self, edit right: Node<K>, count: Int) {
     @copy_entries(had, right, 0, count - had)
     right.close_gap(0, count - had)
   }
+
+  proof boundary_moved(old self, old right, self, right, count)
 }
 
 inline fn lowest_key<K: TreeKey>(index: Key<K>) -> K { key_of(index, false) }
@@ -473,12 +483,69 @@ fn Node.count(self) -> Int {
 fn Node.is_full(self) -> Bool { @keys[fanout - 1] != K.padding }
 
 fn Node.insert_child(edit self, slot: Int, key: K, value: u32) {
+  proved require @is_sorted() and 0 <= slot <= @count() < fanout
+  proved require @may_have(slot - 1, key, slot)
+  claim @is_sorted() and @count() == (old self).count() + 1 and @links(key.index(), value)
+  claim every index: Int { index == key.index() or @get(index) == (old self).get(index) }
+
   @open_gap(slot, 1)
   @keys[slot] = key
   @values[slot] = value
+  prove @is_sorted() by { unfold (old self).is_sorted() }
+  proof {
+    count_is(self, (old self).count() + 1)
+    slots_moved(old self, 0, slot, self, 0)
+    slots_moved(old self, slot, (old self).count(), self, slot + 1)
+    slots_are_the_map(self)
+    slots_are_the_map(old self)
+  }
+}
+
+fn Node.remove_child(edit self, slot: Int) {
+  proved require @is_sorted() and 0 <= slot < @count()
+  claim @is_sorted() and @count() == (old self).count() - 1
+  claim every index: Int {
+    @get(index) == if index == (old @keys)[slot].index() { none } else { (old self).get(index) }
+  }
+
+  @close_gap(slot, 1)
+  prove @is_sorted() by { unfold (old self).is_sorted() }
+  proof {
+    count_is(self, (old self).count() - 1)
+    slots_moved(old self, 0, slot, self, 0)
+    slots_moved(old self, slot + 1, (old self).count(), self, slot)
+    slots_are_the_map(self)
+    slots_are_the_map(old self)
+  }
+}
+
+fn Node.set_key(edit self, slot: Int, key: K) {
+  proved require @is_sorted() and 0 <= slot < @count() and @may_have(slot - 1, key, slot + 1)
+  claim @is_sorted() and @count() == (old self).count() and @links(key.index(), (old @values)[slot])
+  claim every index: Int {
+    index == key.index()
+      or @get(index)
+        == if index == (old @keys)[slot].index() { none } else { (old self).get(index) }
+  }
+
+  @keys[slot] = key
+  prove @is_sorted() by { unfold (old self).is_sorted() }
+  proof {
+    count_is(self, (old self).count())
+    slots_are_the_map(self)
+    slots_are_the_map(old self)
+  }
 }
 
 fn Node.copy_entries(edit self, slot: Int, source: Node<K>, from: Int, count: Int) {
+  claim every at in 0..fanout {
+    if slot <= at < slot + count {
+      @matches(at, source, at - slot + from)
+    } else {
+      @matches(at, old self, at)
+    }
+  }
+
   @keys[slot..slot + count].copy_from(source.keys[from..from + count])
   @values[slot..slot + count].copy_from(source.values[from..from + count])
   @numbers[slot..slot + count].copy_from(source.numbers[from..from + count])
@@ -492,9 +559,25 @@ fn Node.shift(edit self, from: Int, to: Int) {
   @numbers.copy_items(from, to, count)
 }
 
-fn Node.open_gap(edit self, slot: Int, width: Int) { @shift(slot, slot + width) }
+fn Node.open_gap(edit self, slot: Int, width: Int) {
+  proved require width >= 0
+  claim every at in 0..fanout {
+    @matches(at, old self, if at < slot + width { at } else { at - width })
+  }
+
+  @shift(slot, slot + width)
+}
 
 fn Node.close_gap(edit self, slot: Int, width: Int) {
+  proved require width >= 0
+  claim every at in 0..fanout {
+    if at < fanout - width {
+      @matches(at, old self, if at < slot { at } else { at + width })
+    } else {
+      @keys[at] == K.padding
+    }
+  }
+
   @shift(slot + width, slot)
   @keys[fanout - width..].fill(K.padding)
 }

@@ -50,3 +50,127 @@ proof fn low_bits_are_counted(mask: u32) {
     every bit in 0..32 { has_bit(mask, bit) == (bit < mask.count_ones()) }
   } by bits
 }
+
+spec fn Node.links(self, index: Int, child: u32) -> Bool {
+  @get(index) is some(link) and not link.is_waiting and link.contents == child
+}
+
+// Whether a key for a child can go between the keys in two slots.
+spec fn Node.may_have(self, before: Int, key: K, after: Int) -> Bool {
+  key.index() < K.index_limit
+    and not key.is_waiting()
+    and (@keys.get(before) is not some(lower) or lower.index() < key.index())
+    and (@keys.get(after) is not some(higher) or key.index() < higher.index())
+}
+
+spec fn Node.precedes(self, right: Node<K>) -> Bool {
+  @is_sorted() and right.is_sorted() and every low: Int, high: Int {
+    if @has(low) and right.has(high) { low < high }
+  }
+}
+
+spec fn Node.get_with(self, right: Node<K>, index: Int) -> Entry? {
+  @get(index) else right.get(index)
+}
+
+// Whether a slot holds what's at a position of two nodes' entries, laid end to end.
+spec fn Node.matches_joined(self, slot: Int, left: Node<K>, right: Node<K>, at: Int) -> Bool {
+  if at < left.count() {
+    @matches(slot, left, at)
+  } else {
+    @matches(slot, right, at - left.count())
+  }
+}
+
+proof fn count_is<K: TreeKey>(node: Node<K>, count: Int) {
+  require node.is_sorted(), 0 <= count <= fanout
+  require count == 0 or node.keys[count - 1] != K.padding
+  require count == fanout or node.keys[count] == K.padding
+  claim node.count() == count
+}
+
+proof fn slots_moved<K: TreeKey>(source: Node<K>, start: Int, end: Int, target: Node<K>, to: Int) {
+  require source.is_sorted(), target.is_sorted(), 0 <= start, end <= source.count()
+  require every slot in start..end { target.matches(slot - start + to, source, slot) }
+  claim every slot in start..end { target.get(source.keys[slot].index()) == source.entry(slot) }
+
+  prove every slot in start..end {
+    target.get(source.keys[slot].index()) == source.entry(slot)
+  } by {
+    slot_is_found(target, slot - start + to)
+  }
+}
+
+proof fn boundary_moved<K: TreeKey>(
+  left: Node<K>,
+  right: Node<K>,
+  new_left: Node<K>,
+  new_right: Node<K>,
+  count: Int,
+) {
+  spec had = left.count()
+  spec total = had + right.count()
+
+  require left.precedes(right), 0 <= count <= min(total, fanout), total - count <= fanout
+  require every slot in 0..fanout {
+    if slot < count {
+      new_left.matches_joined(slot, left, right, slot)
+    } else {
+      new_left.keys[slot] == K.padding
+    }
+  }
+
+  require every slot in 0..fanout {
+    if slot < total - count {
+      new_right.matches_joined(slot, left, right, count + slot)
+    } else {
+      new_right.keys[slot] == K.padding
+    }
+  }
+
+  claim new_left.precedes(new_right)
+    and new_left.count() == count
+    and new_right.count() == total - count
+  claim every index: Int {
+    new_left.get_with(new_right, index) == left.get_with(right, index)
+  }
+
+  slots_are_the_map(left)
+  slots_are_the_map(right)
+  unfold left.is_sorted()
+  unfold right.is_sorted()
+  prove every i in 0..had {
+    every j in 0..right.count() { left.keys[i].index() < right.keys[j].index() }
+  }
+
+  prove new_left.is_sorted()
+  prove new_right.is_sorted()
+  count_is(new_left, count)
+  count_is(new_right, total - count)
+  prove every i in 0..count {
+    every j in 0..total - count { new_left.keys[i].index() < new_right.keys[j].index() }
+  }
+
+  slots_are_the_map(new_left)
+  slots_are_the_map(new_right)
+  prove new_left.precedes(new_right)
+  slots_moved(left, 0, min(had, count), new_left, 0)
+  slots_moved(left, count, had, new_right, 0)
+  slots_moved(right, 0, count - had, new_left, had)
+  slots_moved(right, max(count - had, 0), right.count(), new_right, max(had - count, 0))
+  prove every index: Int {
+    if left.has(index) { new_left.get_with(new_right, index) == left.get(index) }
+  }
+
+  prove every index: Int {
+    if right.has(index) { new_left.get_with(new_right, index) == right.get(index) }
+  }
+
+  prove every index: Int {
+    if new_left.has(index) { left.has(index) or right.has(index) }
+  }
+
+  prove every index: Int {
+    if new_right.has(index) { left.has(index) or right.has(index) }
+  }
+}
