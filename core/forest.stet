@@ -6,7 +6,7 @@
 // before it's split, which keeps nodes about 85% full under random writes, and almost completely
 // full under sequential ones.
 
-part proofs/forest, proofs/node
+part proofs/forest, proofs/node, proofs/reshaping
 
 const fanout = 32
 
@@ -63,7 +63,7 @@ pub data Entry { is_waiting: Bool, number: u32, contents: u32 }
 pub type Tree {
   root: u32,
   height: u8,
-  node_count: u32,
+  pub readonly node_count: u32,
   // What was put in it.
   pub readonly entries: ProofOnly<SpecMap<Int, Entry>> = proof_only(SpecMap()),
   spans: ProofOnly<SpecMap<u32, Span>> = proof_only(SpecMap()),  // Its nodes.
@@ -79,6 +79,13 @@ pub spec fn Tree.assigned(self, index: Int) -> Entry? {
 
 // Spare lists the nodes that aren't in any tree.
 pub type Forest<K: TreeKey> { nodes: List<Node<K>>, spare: List<u32> }
+  claim every id in @spare { id < @nodes.size }
+  claim every j in 0..@spare.size {
+    every i in 0..j { @spare[i] != @spare[j] }
+  }
+
+// The nodes that aren't spare.
+pub spec fn Forest.node_count(self) -> Int { @nodes.size - @spare.size }
 
 // What to do with an entry that edit_range has visited.
 pub type Verdict = keep | remove | stop
@@ -86,19 +93,33 @@ pub type Verdict = keep | remove | stop
 pub fn Forest.new() -> Forest<K> { Forest { nodes: [], spare: [] } }
 
 pub fn Forest.add_tree(edit self) -> Tree {
-  claim result.entries.is_empty()
+  claim @has(result) and result.entries.is_empty()
+  claim @node_count() == (old self).node_count() + result.node_count
+  claim every other: Tree {
+    if (old self).has(other) { @has(other) and other.is_apart(result) }
+  }
 
   var tree = Tree { root: 0, height: 0, node_count: 0 }
+  spec empty = tree
   tree.root = @add_node(edit tree)
+  tree.spans =
+    proof_only(tree.spans.with_entry(tree.root, Span { level: 0, low: 0, high: K.index_limit }))
+  proof others_are_kept(old self, empty, self, tree)
   tree
 }
 
 // Takes back the node of a tree that has no entries.
 pub fn Forest.remove_tree(edit self, tree: Tree) {
-  claim @spare.has(tree.root)
+  proved require @has(tree)
+  claim @node_count() == (old self).node_count() - tree.node_count
+  claim every other: Tree {
+    if (old self).has(other) and other.is_apart(tree) { @has(other) }
+  }
 
   if @nodes[tree.root].count() > 0 { panic("a tree that had entries was removed") }
+  proof leaf_is_alone(self, tree)
   @spare.push(tree.root)
+  proof others_are_kept(old self, tree, self, Tree { root: 0, height: 0, node_count: 0 })
 }
 
 // The memory that a tree's nodes take.
@@ -260,12 +281,26 @@ inline fn Forest.leaf_and_end(self, tree: Tree, key: K) -> (u32, K) {
 // Makes room in the full leaf that a key belongs in. Full branches are relieved on the way down, so
 // that a split always finds room in its parent.
 fn Forest.relieve(edit self, edit tree: Tree, key: K) {
+  proved require @has(tree) and key.index() < K.index_limit and not key.is_waiting()
+  claim @has(tree) and @is_reshaped(tree, old self, old tree)
+
   if @nodes[tree.root].is_full() { @add_level(edit tree) }
 
   var id = tree.root
-  for _ in 0..tree.height {
+  height = tree.height
+  for _depth in 0..height {
+    invariant @is_reshaped(tree, old self, old tree)
+      and @is_dense(tree, none)
+      and tree.height == height
+    invariant tree.leads_to(id, height - _depth, key.index()) and id < @nodes.size
+    invariant @count(id) < fanout
+    invariant @root_forks(tree)
+      or (_depth == 0 and @count(id) == 1 and @count(@nodes[id].values[0]) == fanout)
+
+    proof step_down(self, tree, id, height - _depth, key)
     slot = @nodes[id].rank(key) - 1
     if @child(id, slot).is_full() { @make_room(edit tree, id, slot) }
+    proof step_down(self, tree, id, height - _depth, key)
     id = @nodes[id].child_for(key)
   }
 }
@@ -273,32 +308,93 @@ fn Forest.relieve(edit self, edit tree: Tree, key: K) {
 // Refills the thin leaf that a key belongs in. Thin branches are refilled on the way down, so that
 // a merge can always take an entry from its parent.
 fn Forest.refill(edit self, edit tree: Tree, key: K) {
-  var id = tree.root
-  for _ in 0..tree.height {
-    slot = @nodes[id].rank(key) - 1
-    if @child(id, slot).count() <= min_count { @merge_or_even_out(edit tree, id, max(slot - 1, 0)) }
+  proved require @is_search_tree(tree) and @is_dense(tree, key.index()) and @root_forks(tree)
+  proved require key.index() < K.index_limit and not key.is_waiting()
+  claim @has(tree) and @is_reshaped(tree, old self, old tree)
 
+  var id = tree.root
+  height = tree.height
+  for _depth in 0..height {
+    invariant @is_reshaped(tree, old self, old tree)
+      and @is_dense(tree, key.index())
+      and tree.height == height
+    invariant tree.leads_to(id, height - _depth, key.index()) and id < @nodes.size
+    invariant if _depth == 0 {
+      id == tree.root and @root_forks(tree)
+    } else {
+      @count(tree.root) > 0 and @count(id) >= min_count + Int(_depth < height)
+    }
+
+    proof step_down(self, tree, id, height - _depth, key)
+    slot = @nodes[id].rank(key) - 1
+    if @child(id, slot).count() <= min_count {
+      spec first = max(slot - 1, 0)
+      proof {
+        siblings_meet(self, tree, id, first)
+        child_is_within(self, tree, id, first)
+        child_is_within(self, tree, id, first + 1)
+      }
+
+      prove @count(@child_id(id, first)) + @count(@child_id(id, first + 1))
+        >= min_count + Int(_depth + 1 < height)
+      spec left = @child_id(id, first)
+      spec right = @child_id(id, first + 1)
+      @merge_or_even_out(edit tree, id, max(slot - 1, 0))
+      prove every other: u32 {
+        if tree.leads_to(other, height - _depth - 1, key.index()) {
+          other == left or other == right
+        }
+      }
+    }
+
+    proof step_down(self, tree, id, height - _depth, key)
     id = @nodes[id].child_for(key)
   }
 
+  prove @is_dense(tree, none)
   if tree.height > 0 and @nodes[tree.root].count() == 1 { @drop_level(edit tree) }
 }
 
 fn Forest.add_level(edit self, edit tree: Tree) {
+  proved require @has(tree) and @count(tree.root) == fanout
+  claim @is_reshaped(tree, old self, old tree) and @is_dense(tree, none) and tree.height > 0
+  claim @count(tree.root) == 1 and @count(@nodes[tree.root].values[0]) == fanout
+
   top = @add_node(edit tree)
   @nodes[top].insert_child(0, lowest_key(0), tree.root)
   tree.root = top
   tree.height += 1
+  tree.spans =
+    proof_only(tree.spans.with_entry(top, Span { level: tree.height, low: 0, high: K.index_limit }))
+  proof level_added(old self, old tree, self, tree)
 }
 
 fn Forest.drop_level(edit self, edit tree: Tree) {
+  proved require @is_search_tree(tree)
+    and @is_dense(tree, none)
+    and tree.height > 0
+    and @count(tree.root) == 1
+  claim @is_reshaped(tree, old self, old tree) and @has(tree)
+
   top = tree.root
   tree.root = @nodes[top].values[0]
   tree.height -= 1
   @remove_node(edit tree, top)
+  proof level_dropped(old self, old tree, self, tree)
 }
 
+// Returns an empty node. The caller gives it a span.
 fn Forest.add_node(edit self, edit tree: Tree) -> u32 {
+  claim not (old self).is_in_use(result) and @node_count() == (old self).node_count() + 1
+  claim every id: u32 { @is_in_use(id) == ((old self).is_in_use(id) or id == result) }
+  claim every id: u32 {
+    if (old self).is_in_use(id) { @nodes[id] == (old @nodes)[id] }
+  }
+
+  claim @nodes[result].is_empty()
+  claim identical(tree, Tree { ..old tree, node_count: tree.node_count })
+    and tree.node_count == old tree.node_count + 1
+
   tree.node_count += 1
   if @spare.pop() is some(id) {
     @nodes[id].keys.fill(K.padding)
@@ -310,7 +406,10 @@ fn Forest.add_node(edit self, edit tree: Tree) -> u32 {
 }
 
 fn Forest.remove_node(edit self, edit tree: Tree, id: u32) {
+  proved require @is_in_use(id)
+
   tree.node_count -= 1
+  tree.spans = proof_only(tree.spans.without(id))
   @spare.push(id)
 }
 
@@ -321,45 +420,152 @@ fn Forest.child(self, parent: u32, slot: Int) -> read Node<K> {
 // Relieves a full child. A sibling needs two vacant slots to help, since the new key may belong in
 // either of the pair.
 fn Forest.make_room(edit self, edit tree: Tree, parent: u32, slot: Int) {
+  spec full = (old self).child_id(parent, slot)
+
+  proved require @is_branch(tree, parent) and @is_dense(tree, none)
+  proved require 0 <= slot < @count(parent) < fanout and @count(full) == fanout
+  claim @is_reshaped_below(parent, tree, old self, old tree) and @is_dense(tree, none)
+  claim @count(parent) >= max((old self).count(parent), 2)
+  claim every index: Int, id: u32 {
+    if (old tree).leads_to(full, tree.level_of(parent) - 1, index)
+        and tree.leads_to(id, tree.level_of(parent) - 1, index) {
+      @count(id) < fanout
+    }
+  }
+
   if slot > 0 and @child(parent, slot - 1).count() <= fanout - 2 {
-    @even_out(parent, slot - 1)
-    return
+    @even_out(edit tree, parent, slot - 1)
+  } else if slot + 1 < @nodes[parent].count() and @child(parent, slot + 1).count() <= fanout - 2 {
+    @even_out(edit tree, parent, slot)
+  } else {
+    @split(edit tree, parent, slot)
   }
-
-  if slot + 1 == @nodes[parent].count() or @child(parent, slot + 1).count() > fanout - 2 {
-    sibling = @add_node(edit tree)
-    key = @nodes[parent].keys[slot]  // It's put right when the two are evened out.
-    @nodes[parent].insert_child(slot + 1, key, sibling)
-  }
-
-  @even_out(parent, slot)
 }
 
 // Leaves at least min_count entries in whatever remains of the children at slot and slot + 1, and
 // more than that unless one was empty.
 fn Forest.merge_or_even_out(edit self, edit tree: Tree, parent: u32, slot: Int) {
+  spec left = (old self).child_id(parent, slot)
+  spec right = (old self).child_id(parent, slot + 1)
+
+  proved require @is_branch(tree, parent) and 0 <= slot < @count(parent) - 1
+  claim @is_recut(parent, left, right, tree, old self, old tree)
+  claim @count(parent) >= (old self).count(parent) - 1
+  claim if tree.spans.has(right) {
+    @count(left) > min_count and @count(right) > min_count
+  } else {
+    @count(left) == (old self).count(left) + (old self).count(right)
+  }
+
   total = @child(parent, slot).count() + @child(parent, slot + 1).count()
-  if total >= fanout { return @even_out(parent, slot) }
+  if total >= fanout { return @even_out(edit tree, parent, slot) }
+
+  proof {
+    siblings_meet(self, tree, parent, slot)
+    child_is_within(self, tree, parent, slot)
+    child_is_within(self, tree, parent, slot + 1)
+  }
 
   left_id = @nodes[parent].values[slot]
   right_id = @nodes[parent].values[slot + 1]
-  @nodes.edit_two(left_id, right_id, (edit left, edit right) => {
-    left.move_boundary(edit right, total)
+  @nodes.edit_two(left_id, right_id, (edit lower, edit higher) => {
+    lower.move_boundary(edit higher, total)
   })
 
+  proof slots_are_the_map(@nodes[right_id])
+  prove every index: Int { not @nodes[right_id].has(index) }
+  prove every index: Int {
+    @nodes[left_id].get(index) == (old @nodes)[left_id].get_with((old @nodes)[right_id], index)
+  }
+
   @nodes[parent].remove_child(slot + 1)
+  spec high = tree.spans[right_id].high
+  tree.spans = proof_only(tree.spans.with_entry(left_id, Span { ..tree.spans[left_id], high }))
   @remove_node(edit tree, right_id)
+  proof recut_is_sound(old self, old tree, self, tree, parent, left_id, right_id)
 }
 
 // Shares entries equally between the children at slot and slot + 1.
-fn Forest.even_out(edit self, parent: u32, slot: Int) {
+fn Forest.even_out(edit self, edit tree: Tree, parent: u32, slot: Int) {
+  spec left = (old self).child_id(parent, slot)
+  spec right = (old self).child_id(parent, slot + 1)
+  spec total = (old self).count(left) + (old self).count(right)
+
+  proved require @is_branch(tree, parent) and 0 <= slot < @count(parent) - 1 and total >= 2
+  claim @is_recut(parent, left, right, tree, old self, old tree) and tree.spans.has(right)
+  claim @count(parent) == (old self).count(parent)
+  claim @count(left) == total / 2 and @count(right) == total - total / 2
+
+  proof {
+    siblings_meet(self, tree, parent, slot)
+    child_is_within(self, tree, parent, slot)
+    child_is_within(self, tree, parent, slot + 1)
+  }
+
   left_id = @nodes[parent].values[slot]
   right_id = @nodes[parent].values[slot + 1]
+  boundary = @share(left_id, right_id)
+  @nodes[parent].set_key(slot + 1, boundary)
+  tree.spans =
+    proof_only(tree.recut(left_id, right_id, boundary.index(), tree.spans[right_id].high))
+  proof recut_is_sound(old self, old tree, self, tree, parent, left_id, right_id)
+}
+
+// Gives half of a full child's entries to a new sibling.
+fn Forest.split(edit self, edit tree: Tree, parent: u32, slot: Int) {
+  spec left = (old self).child_id(parent, slot)
+
+  proved require @is_branch(tree, parent)
+    and 0 <= slot < @count(parent) < fanout
+    and @count(left) == fanout
+  claim @count(parent) == (old self).count(parent) + 1
+  claim {
+    right = @child_id(parent, slot + 1)
+    @is_recut(parent, left, right, tree, old self, old tree)
+      and @count(left) == fanout / 2
+      and @count(right) == fanout / 2
+  }
+
+  proof child_is_within(self, tree, parent, slot)
+  left_id = @nodes[parent].values[slot]
+  right_id = @add_node(edit tree)
+  boundary = @share(left_id, right_id)
+  @nodes[parent].insert_child(slot + 1, boundary, right_id)
+  tree.spans = proof_only(tree.recut(left_id, right_id, boundary.index(), tree.spans[left_id].high))
+  proof recut_is_sound(old self, old tree, self, tree, parent, left_id, right_id)
+}
+
+// Shares entries equally between two neighbors, and returns the lowest key for the one on the
+// right.
+fn Forest.share(edit self, left_id: u32, right_id: u32) -> K {
+  spec was = old @nodes
+  spec total = (old self).count(left_id) + (old self).count(right_id)
+
+  proved require left_id < @nodes.size and right_id < @nodes.size
+  proved require @nodes[left_id].precedes(@nodes[right_id]) and total >= 2
+  claim @nodes.size == was.size and @spare == old @spare
+  claim every id in 0..was.size { id == left_id or id == right_id or @nodes[id] == was[id] }
+  claim @count(left_id) == total / 2 and @count(right_id) == total - total / 2
+  claim @nodes[left_id].is_sorted() and @nodes[right_id].is_sorted() and not result.is_waiting()
+  claim @nodes[right_id].has(result.index())
+    and @nodes[left_id].has(@nodes[left_id].keys[0].index())
+  claim every index: Int {
+    entry = was[left_id].get_with(was[right_id], index)
+    @nodes[left_id].get(index) == (if index < result.index() { entry } else { none })
+      and @nodes[right_id].get(index) == if index < result.index() { none } else { entry }
+  }
+
   @nodes.edit_two(left_id, right_id, (edit left, edit right) => {
     left.move_boundary(edit right, (left.count() + right.count()) / 2)
   })
 
-  @nodes[parent].set_key(slot + 1, lowest_key(@nodes[right_id].keys[0].index()))
+  proof {
+    slots_are_the_map(@nodes[left_id])
+    slots_are_the_map(@nodes[right_id])
+    unfold @nodes[right_id].is_sorted()
+  }
+
+  lowest_key(@nodes[right_id].keys[0].index())
 }
 
 // Moves entries between a node and its neighbor to the right, until the node has `count` of them.
@@ -480,9 +686,14 @@ fn Node.count(self) -> Int {
   @count_below(K.padding)
 }
 
-fn Node.is_full(self) -> Bool { @keys[fanout - 1] != K.padding }
+fn Node.is_full(self) -> Bool {
+  claim if @is_sorted() { result == (@count() == fanout) }
+
+  @keys[fanout - 1] != K.padding
+}
 
 fn Node.insert_child(edit self, slot: Int, key: K, value: u32) {
+  claim @values[slot] == value
   proved require @is_sorted() and 0 <= slot <= @count() < fanout
   proved require @may_have(slot - 1, key, slot)
   claim @is_sorted() and @count() == (old self).count() + 1 and @links(key.index(), value)

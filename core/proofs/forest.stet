@@ -8,6 +8,19 @@ pub spec fn Forest.has(self, tree: Tree) -> Bool {
   @is_search_tree(tree) and @is_dense(tree, none) and @root_forks(tree)
 }
 
+pub spec fn Tree.is_apart(self, other: Tree) -> Bool {
+  every id: u32 { not (@spans.has(id) and other.spans.has(id)) }
+}
+
+// The tree has taken only spare nodes, and has given back all those that it no longer has.
+spec fn Forest.changed_only(self, tree: Tree, before: Forest<K>, old_tree: Tree) -> Bool {
+  @node_count() - tree.node_count == before.node_count() - old_tree.node_count and every id: u32 {
+    if before.is_in_use(id) and not old_tree.spans.has(id) {
+      @is_in_use(id) and @nodes[id] == before.nodes[id] and not tree.spans.has(id)
+    }
+  }
+}
+
 spec fn Forest.is_search_tree(self, tree: Tree) -> Bool {
   opaque
 
@@ -24,6 +37,7 @@ spec fn Forest.is_search_tree(self, tree: Tree) -> Bool {
       }
     })
     and tree.has_no_overlap()
+    and tree.node_count == tree.spans.size()
 }
 
 spec fn Tree.has_no_overlap(self) -> Bool {
@@ -160,4 +174,28 @@ proof fn leaf_finds<K: TreeKey>(forest: Forest<K>, tree: Tree, id: u32, key: K) 
   node_fits(forest, tree, id)
   slots_are_the_map(node)
   prove node.get(key.index()) == tree.entries.get(key.index())
+}
+
+proof fn others_are_kept<K: TreeKey>(
+  before: Forest<K>,
+  old_tree: Tree,
+  after: Forest<K>,
+  tree: Tree,
+) {
+  require after.changed_only(tree, before, old_tree)
+  claim every other: Tree {
+    if before.has(other) and other.is_apart(old_tree) { after.has(other) and other.is_apart(tree) }
+  } by {
+    unfold before.is_search_tree(other)
+  }
+}
+
+// A leaf at the top is a tree's only node.
+proof fn leaf_is_alone<K: TreeKey>(forest: Forest<K>, tree: Tree) {
+  require forest.has(tree), forest.count(tree.root) == 0
+  claim tree.node_count == 1 and tree.spans.has(tree.root) and forest.is_in_use(tree.root)
+
+  unfold forest.is_search_tree(tree)
+  prove every id: u32 { not tree.spans.without(tree.root).has(id) }
+  prove tree.spans.without(tree.root).is_empty()
 }

@@ -174,3 +174,7 @@ proof fn boundary_moved<K: TreeKey>(
     if new_right.has(index) { left.has(index) or right.has(index) }
   }
 }
+
+spec fn Node.is_empty(self) -> Bool {
+  @is_sorted() and @count() == 0 and every index: Int { not @has(index) }
+}
