@@ -1,21 +1,89 @@
 // The B-trees of all the volumes. A volume's tree has 32-bit keys if its indexes fit in them, which
 // halves the memory that a search has to fetch.
 
-import ./forest { Entry, Forest, Tree, Verdict }
+import ./forest { Entry, Forest, Tree, Verdict, narrow_index_limit, others_are_kept }
 
 pub type ChunkMap { tree: Tree, is_wide: Bool }
 pub type ChunkMaps { narrow: Forest<u32>, wide: Forest<u64> }
+
+pub spec fn ChunkMap.entries(self) -> SpecMap<Int, Entry> { @tree.entries }
+
+pub spec fn ChunkMap.assigned(self, index: Int) -> Entry? { @tree.assigned(index) }
+
+pub spec fn ChunkMap.node_count(self) -> Int { @tree.node_count }
+
+// The index of the padding in its nodes. Every call has to prove that its indexes are below that.
+pub spec fn ChunkMap.index_limit(self) -> Int {
+  if @is_wide { Int.max_value() } else { narrow_index_limit }
+}
+
+pub spec fn ChunkMap.is_apart(self, other: ChunkMap) -> Bool {
+  @is_wide != other.is_wide or @tree.is_apart(other.tree)
+}
+
+pub spec fn ChunkMaps.has(self, map: ChunkMap) -> Bool {
+  if map.is_wide { @wide.has(map.tree) } else { @narrow.has(map.tree) }
+}
+
+pub spec fn ChunkMaps.node_count(self) -> Int { @narrow.node_count() + @wide.node_count() }
+
+// The map is still a B-tree, every other one is untouched, and no node has gone missing.
+pub spec fn ChunkMaps.is_edit_of(
+  self,
+  map: ChunkMap,
+  before: ChunkMaps,
+  old_map: ChunkMap,
+) -> Bool {
+  map.is_wide == old_map.is_wide
+    and if map.is_wide {
+      identical(@narrow, before.narrow) and @wide.is_edit_of(map.tree, before.wide, old_map.tree)
+    } else {
+      identical(@wide, before.wide) and @narrow.is_edit_of(map.tree, before.narrow, old_map.tree)
+    }
+}
+
+pub proof fn other_maps_are_kept(
+  before: ChunkMaps,
+  old_map: ChunkMap,
+  after: ChunkMaps,
+  map: ChunkMap,
+) {
+  require after.is_edit_of(map, before, old_map)
+  claim after.has(map) and map.index_limit() == old_map.index_limit()
+  claim after.node_count() - map.node_count() == before.node_count() - old_map.node_count()
+  claim every other: ChunkMap {
+    if before.has(other) and other.is_apart(old_map) { after.has(other) and other.is_apart(map) }
+  }
+
+  if map.is_wide {
+    others_are_kept(before.wide, old_map.tree, after.wide, map.tree)
+  } else {
+    others_are_kept(before.narrow, old_map.tree, after.narrow, map.tree)
+  }
+}
 
 pub fn ChunkMaps.new() -> ChunkMaps { ChunkMaps { narrow: Forest.new(), wide: Forest.new() } }
 
 // Returns an empty map for the indexes below `chunk_count`.
 pub fn ChunkMaps.add_map(edit self, chunk_count: Int) -> ChunkMap {
-  is_wide = chunk_count > forest.narrow_index_limit
+  claim @has(result) and result.entries().is_empty() and max(chunk_count, 1) <= result.index_limit()
+  claim @node_count() == (old self).node_count() + result.node_count()
+  claim every other: ChunkMap {
+    if (old self).has(other) { @has(other) and other.is_apart(result) }
+  }
+
+  is_wide = chunk_count > narrow_index_limit
   ChunkMap { tree: if is_wide { @wide.add_tree() } else { @narrow.add_tree() }, is_wide }
 }
 
 // The map has to be empty.
 pub fn ChunkMaps.remove_map(edit self, map: ChunkMap) {
+  proved require @has(map)
+  claim @node_count() == (old self).node_count() - map.node_count()
+  claim every other: ChunkMap {
+    if (old self).has(other) and other.is_apart(map) { @has(other) }
+  }
+
   if map.is_wide { @wide.remove_tree(map.tree) } else { @narrow.remove_tree(map.tree) }
 }
 
@@ -24,10 +92,16 @@ pub fn ChunkMaps.byte_size(self, map: ChunkMap) -> Int {
 }
 
 pub inline fn ChunkMaps.number(self, map: ChunkMap, index: Int) -> u32? {
+  proved require @has(map) and 0 <= index < map.index_limit()
+  claim result == map.assigned(index)?.number
+
   if map.is_wide { @wide.number(map.tree, index) } else { @narrow.number(map.tree, index) }
 }
 
 pub inline fn ChunkMaps.contents(self, map: ChunkMap, index: Int) -> u32? {
+  proved require @has(map) and 0 <= index < map.index_limit()
+  claim result == map.assigned(index)?.contents
+
   if map.is_wide { @wide.contents(map.tree, index) } else { @narrow.contents(map.tree, index) }
 }
 
@@ -37,6 +111,8 @@ pub inline fn ChunkMaps.edit_contents(
   index: Int,
   change: fn(edit u32),
 ) -> Bool {
+  proved require @has(map) and 0 <= index < map.index_limit()
+
   if map.is_wide {
     @wide.edit_contents(edit map.tree, index, change)
   } else {
@@ -51,6 +127,8 @@ pub fn ChunkMaps.fill_range(
   last: Int,
   visit: fn(Int, Entry?) -> Entry,
 ) {
+  proved require @has(map) and 0 <= first <= last < map.index_limit()
+
   if map.is_wide {
     @wide.fill_range(edit map.tree, first, last, visit)
   } else {
@@ -65,6 +143,8 @@ pub fn ChunkMaps.edit_range(
   last: Int,
   visit: fn(Int, edit Entry) -> Verdict,
 ) {
+  proved require @has(map) and 0 <= first <= last < map.index_limit()
+
   if map.is_wide {
     @wide.edit_range(edit map.tree, first, last, visit)
   } else {

@@ -6,7 +6,7 @@
 // before it's split, which keeps nodes about 85% full under random writes, and almost completely
 // full under sequential ones.
 
-part proofs/forest, proofs/node, proofs/reshaping
+part proofs/forest, proofs/leaves, proofs/node, proofs/reshaping
 
 const fanout = 32
 
@@ -157,14 +157,18 @@ pub inline fn Forest.edit_contents(
   index: Key<K>,
   change: fn(edit u32),
 ) -> Bool {
-  claim @nodes.size >= old @nodes.size
+  proved require @has(tree)
+  claim @is_edit_of(tree, old self, old tree) and result == ((old tree).assigned(index) is not none)
 
   key = lowest_key<K>(index)
   id = @leaf_for(tree, key)
+  proof leaf_finds(self, tree, id, key)
   edit leaf = @nodes[id]
   prefetch(leaf.values)
   slot = leaf.find(key) else return false
   change(edit leaf.values[slot])
+  tree.entries = proof_only(tree.entries.with_entry(index, leaf.entry(slot)))
+  proof contents_changed(old self, old tree, self, tree, id, key, slot)
   true
 }
 
@@ -173,16 +177,36 @@ pub inline fn Forest.edit_contents(
 pub fn Forest.fill_range(
   edit self,
   edit tree: Tree,
-  first: Int,
-  last: Int,
+  first: Key<K>,
+  last: Key<K>,
   visit: fn(Int, Entry?) -> Entry,
 ) {
-  require first <= last < K.index_limit
-  claim @nodes.size >= old @nodes.size
+  require first <= last
+  proved require @has(tree)
+  claim @is_edit_of(tree, old self, old tree)
+  claim every index: Int {
+    if first <= index <= last {
+      tree.entries.has(index)
+    } else {
+      tree.entries.get(index) == (old tree).entries.get(index)
+    }
+  }
 
-  var index = first
+  var index: Int = first
   while index <= last {
+    invariant @has(tree) and @changed_only(tree, old self, old tree) and first <= index <= last + 1
+    invariant every at: Int {
+      if first <= at < index {
+        tree.entries.has(at)
+      } else {
+        tree.entries.get(at) == (old tree).entries.get(at)
+      }
+    }
+
+    spec (before, old_tree, start) = (self, tree, index)
     (id, end) = @leaf_and_end(tree, lowest_key(index))
+    spec span = tree.spans[id]
+    proof leaf_opens(self, tree, id, lowest_key(index))
     edit leaf = @nodes[id]
     leaf.prefetch_entries()
     leaf_end = min(last + 1, end.index())
@@ -190,16 +214,45 @@ pub fn Forest.fill_range(
     // The `gap` slots from `slot` on are vacant.
     var slot = leaf.count_below(lowest_key(index)), gap = 0
     while index < leaf_end and slot < fanout {
+      invariant @edited_only(id, tree, before, old_tree)
+        and leaf.is_open(span, tree.entries, slot, slot + gap, index)
+      invariant first <= index and 0 <= gap and 0 <= slot and slot + gap <= fanout
+      invariant index + gap <= min(leaf.index_at(slot + gap), leaf_end)
+      invariant every at in slot + gap..before.count(id) { leaf.keys[at] != K.padding }
+      invariant every at: Int {
+        if first <= at < index {
+          tree.entries.has(at)
+        } else {
+          tree.entries.get(at) == (old tree).entries.get(at)
+        }
+      }
+
+      proof next_entry(leaf, span, tree.entries, slot, slot + gap, index)
       if gap == 0 and leaf.keys[slot].index() != index {
         gap = min(min(leaf.keys[slot].index(), leaf_end) - index, fanout - leaf.count())
         if gap == 0 { break }
+        spec closed = leaf
         leaf.open_gap(slot, gap)
+        proof gap_opened(closed, leaf, span, tree.entries, slot, gap, index)
       }
 
-      leaf.set_entry(slot, index, visit(index, if gap > 0 { none } else { leaf.entry(slot) }))
+      spec opened = leaf
+      entry = visit(index, if gap > 0 { none } else { leaf.entry(slot) })
+      leaf.set_entry(slot, index, entry)
+      proof entry_set(opened, leaf, span, tree.entries, slot, slot + gap, index, index, entry)
+      tree.entries = proof_only(tree.entries.with_entry(index, entry))
       gap = max(gap - 1, 0)
       slot += 1
       index += 1
+    }
+
+    proof {
+      next_entry(leaf, span, tree.entries, slot, slot, index)
+      prove leaf.count() >= before.count(id) by {
+        prove before.count(id) <= slot or leaf.keys[before.count(id) - 1] != K.padding
+      }
+
+      leaf_closes(before, old_tree, self, tree, id, start, slot, index)
     }
 
     if index < leaf_end { @relieve(edit tree, lowest_key(index)) }
@@ -211,36 +264,80 @@ pub fn Forest.fill_range(
 pub fn Forest.edit_range(
   edit self,
   edit tree: Tree,
-  first: Int,
-  last: Int,
+  first: Key<K>,
+  last: Key<K>,
   visit: fn(Int, edit Entry) -> Verdict,
 ) {
-  require first <= last < K.index_limit
-  claim @nodes.size >= old @nodes.size
+  require first <= last
+  proved require @has(tree)
+  claim @is_edit_of(tree, old self, old tree)
+  claim every index: Int {
+    (first <= index <= last and (old tree).entries.has(index))
+      or tree.entries.get(index) == (old tree).entries.get(index)
+  }
 
-  var from = first, is_stopped = false
-  while from <= last and not is_stopped {
-    (id, end) = @leaf_and_end(tree, lowest_key(from))
+  // A visitor's invariant can name its index only if nothing above the visit assigns to `index`.
+  var index: Int = first
+  while index <= last {
+    invariant @has(tree) and @changed_only(tree, old self, old tree) and first <= index
+    invariant tree.is_visited(first, min(index, last + 1), old tree)
+
+    spec (before, old_tree) = (self, tree)
+    key = lowest_key<K>(index)
+    (id, end) = @leaf_and_end(tree, key)
+    spec span = tree.spans[id]
+    proof leaf_opens(self, tree, id, key)
     edit leaf = @nodes[id]
     leaf.prefetch_entries()
-    var slot = leaf.count_below(lowest_key(from))
+    var slot = leaf.count_below(key), is_stopped = false
     var kept = slot
-    while slot < fanout and leaf.keys[slot].index() <= last and not is_stopped {
-      index = leaf.keys[slot].index()
-      var entry = leaf.entry(slot)
-      verdict = visit(index, edit entry)
-      is_stopped = verdict is :stop
-      leaf.set_entry(kept, index, entry)
-      if verdict is not :remove { kept += 1 }
-      slot += 1
+    leaf_end = min(last + 1, end.index())
+    while index < leaf_end {
+      invariant @edited_only(id, tree, before, old_tree)
+        and leaf.is_open(span, tree.entries, kept, slot, index)
+      invariant first <= index <= leaf_end and 0 <= kept <= slot <= fanout and not is_stopped
+      invariant kept < slot or every at in slot..before.count(id) { leaf.keys[at] != K.padding }
+      invariant tree.is_visited(first, index, old tree)
+
+      proof next_entry(leaf, span, tree.entries, kept, slot, index)
+      if leaf.index_at(slot) == index {
+        spec opened = leaf
+        var entry = leaf.entry(slot)
+        verdict = visit(index, edit entry)
+        leaf.set_entry(kept, index, entry)
+        if verdict is :remove {
+          proof entry_dropped(opened, leaf, span, tree.entries, kept, slot, index)
+          tree.entries = proof_only(tree.entries.without(index))
+        } else {
+          proof entry_set(opened, leaf, span, tree.entries, kept, slot, index, index, entry)
+          tree.entries = proof_only(tree.entries.with_entry(index, entry))
+          kept += 1
+        }
+
+        slot += 1
+        index += 1
+        is_stopped = verdict is :stop
+        if is_stopped { break }
+      }
+
+      proof skip_to_entry(leaf, span, tree.entries, kept, slot, index, leaf_end)
+      index = min(leaf.index_at(slot), leaf_end)
     }
 
+    proof next_entry(leaf, span, tree.entries, kept, slot, index)
     if kept < slot {
+      spec opened = leaf
       leaf.close_gap(kept, slot - kept)
-      if leaf.count() < min_count { @refill(edit tree, lowest_key(from)) }
+      proof gap_closed(opened, leaf, span, tree.entries, kept, slot, index)
     }
 
-    from = end.index()
+    prove if kept == slot {
+      before.count(id) <= slot or leaf.keys[before.count(id) - 1] != K.padding
+    }
+
+    proof leaf_closes(before, old_tree, self, tree, id, key.index(), kept, index)
+    if kept < slot and leaf.count() < min_count { @refill(edit tree, key) }
+    if is_stopped { break }
   }
 }
 
@@ -266,8 +363,21 @@ inline fn Forest.leaf_for(self, tree: Tree, key: K) -> u32 {
 
 // Returns the leaf that a key belongs in, and the lowest key that belongs in a later one.
 inline fn Forest.leaf_and_end(self, tree: Tree, key: K) -> (u32, K) {
+  proved require @is_search_tree(tree) and key.index() < K.index_limit and not key.is_waiting()
+  claim tree.leads_to(result.0, 0, key.index()) and result.0 < @nodes.size
+  claim result.1.index() == tree.spans[result.0].high
+
   var id = tree.root, end = K.padding
-  for _ in 0..tree.height {
+  for _depth in 0..tree.height {
+    invariant tree.leads_to(id, tree.height - _depth, key.index()) and id < @nodes.size
+    invariant end.index() == tree.spans[id].high
+
+    proof {
+      step_down(self, tree, id, tree.height - _depth, key)
+      node_fits(self, tree, id)
+      child_spans(self, tree, id, @nodes[id].rank(key) - 1)
+    }
+
     branch = @nodes[id]
     prefetch(branch.values)
     rank = branch.rank(key)
@@ -610,11 +720,17 @@ inline fn Node.prefetch_entries(self) {
   prefetch(@numbers)
 }
 
+// The index in a slot, which is the padding's if the slot is past the last entry.
+inline fn Node.index_at(self, slot: Int) -> Int { @keys.get(slot)?.index() else K.index_limit }
+
 inline fn Node.entry(self, slot: Int) -> Entry {
   Entry { is_waiting: @keys[slot].is_waiting(), number: @numbers[slot], contents: @values[slot] }
 }
 
 inline fn Node.set_entry(edit self, slot: Int, index: Key<K>, entry: Entry) {
+  claim @keys[slot].index() == index and @entry(slot) == entry
+  claim every at in 0..fanout { at == slot or @matches(at, old self, at) }
+
   @keys[slot] = key_of(index, entry.is_waiting)
   @numbers[slot] = entry.number
   @values[slot] = entry.contents

@@ -8,12 +8,17 @@ pub spec fn Forest.has(self, tree: Tree) -> Bool {
   @is_search_tree(tree) and @is_dense(tree, none) and @root_forks(tree)
 }
 
+// The forest still has the tree, and no other tree has been touched.
+pub spec fn Forest.is_edit_of(self, tree: Tree, before: Forest<K>, old_tree: Tree) -> Bool {
+  @has(tree) and @changed_only(tree, before, old_tree)
+}
+
 pub spec fn Tree.is_apart(self, other: Tree) -> Bool {
   every id: u32 { not (@spans.has(id) and other.spans.has(id)) }
 }
 
 // The tree has taken only spare nodes, and has given back all those that it no longer has.
-spec fn Forest.changed_only(self, tree: Tree, before: Forest<K>, old_tree: Tree) -> Bool {
+pub spec fn Forest.changed_only(self, tree: Tree, before: Forest<K>, old_tree: Tree) -> Bool {
   @node_count() - tree.node_count == before.node_count() - old_tree.node_count and every id: u32 {
     if before.is_in_use(id) and not old_tree.spans.has(id) {
       @is_in_use(id) and @nodes[id] == before.nodes[id] and not tree.spans.has(id)
@@ -176,7 +181,7 @@ proof fn leaf_finds<K: TreeKey>(forest: Forest<K>, tree: Tree, id: u32, key: K) 
   prove node.get(key.index()) == tree.entries.get(key.index())
 }
 
-proof fn others_are_kept<K: TreeKey>(
+pub proof fn others_are_kept<K: TreeKey>(
   before: Forest<K>,
   old_tree: Tree,
   after: Forest<K>,
