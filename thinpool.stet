@@ -6,8 +6,10 @@
 
 pub module
 
+part proofs/trees
+
 import ./core/backlog { Backlog, Scrap, Slot, Turn }
-import ./core/chunk_maps { ChunkMap, ChunkMaps }
+import ./core/chunk_maps { ChunkMap, ChunkMaps, other_maps_are_kept }
 import ./core/discards { Discards }
 import ./core/forest { Entry }
 import ./core/ledger { Ledger }
@@ -88,6 +90,11 @@ pub unique type Pool {
   volumes: Map<VolumeId, Volume> = Map(),
   volumes_created: Int = 0,
 }
+  claim @chunk_size > 0 and @store.chunk_size == @chunk_size
+  claim every id, volume in @volumes {
+    Int(id) < @volumes_created and volume.is_in_range(@chunk_size)
+  }
+  claim trees_are_sound(@maps, @volumes)
 
 pub fn Pool.new(chunk_size: Int, chunks: Int) -> Pool fails Problem {
   size = Size.of(chunk_size) else fail :bad_chunk_size
@@ -135,6 +142,8 @@ pub fn Pool.set_reservation(edit self, volume: VolumeId, chunks: Int) fails Prob
 // Frees a volume's chunks and its reservation. Its waiting writes finish as :volume_deleted.
 pub fn Pool.delete_volume(edit self, volume: VolumeId) fails Problem {
   var deleted = @volumes.swap_remove(volume) else fail :no_such_volume
+  proof tree_is_sound(old @maps, old @volumes, volume)
+  spec chunks = deleted.chunks
   last = max(deleted.size - 1, 0) / @chunk_size
   @maps.edit_range(edit deleted.chunks, 0, last, (index, edit entry) => {
     _ = @store.discard(edit entry.contents, edit deleted.discards, index, 0, @chunk_size)
@@ -147,6 +156,7 @@ pub fn Pool.delete_volume(edit self, volume: VolumeId) fails Problem {
     :remove
   })
 
+  proof other_maps_are_kept(old @maps, chunks, @maps, deleted.chunks)
   @maps.remove_map(deleted.chunks)
   @ledger.close(volume)
   @serve_backlog()
@@ -168,6 +178,7 @@ pub fn Pool.write(edit self, volume: VolumeId, offset: Int, data: [u8]) -> Write
       @store.write(edit contents, edit target.discards, first, start, data)
     })
 
+    proof other_maps_are_kept(old @maps, (old @volumes)[volume].chunks, @maps, target.chunks)
     if is_assigned { return :done }
   }
 
@@ -210,6 +221,7 @@ pub fn Pool.discard(edit self, volume: VolumeId, offset: Int, length: Int) fails
     :remove
   })
 
+  proof other_maps_are_kept(old @maps, (old @volumes)[volume].chunks, @maps, target.chunks)
   if freed == 0 { return }
   @ledger.refund(volume, freed)
   @serve_backlog()
@@ -231,6 +243,8 @@ pub fn Pool.read_into(self, volume: VolumeId, offset: Int, edit buffer: [u8]) fa
   source.check_range(offset, buffer.size)
 
   for part in split(offset, buffer.size, @chunk_size) {
+    invariant _rest.is_rest_of(offset, buffer.size, @chunk_size)
+
     contents = @maps.contents(source.chunks, part.index) else blank
     @store.read(contents, part.start, edit buffer[part.done..part.done + part.size])
   }
@@ -273,6 +287,11 @@ inline fn Pool.volume(self, volume: VolumeId) -> read Volume fails Problem {
 // A volume's position starts out as its id, unless some were deleted before it, so that's tried
 // before the id is hashed.
 inline fn Pool.position_of(self, volume: VolumeId) -> Int fails Problem {
+  claim succeeds == @volumes.has(volume)
+  claim if succeeds {
+    0 <= result < @volumes.size and @volumes.key_at(result) == volume
+  }
+
   guess = Int(volume)
   if 0 <= guess < @volumes.size and @volumes.key_at(guess) == volume { return guess }
   @volumes.position(volume) else fail :no_such_volume
@@ -286,6 +305,10 @@ fn Pool.reserve(edit self, volume: VolumeId, volume_size: Int, chunks: Int) fail
 
 // Does any write that's inside its volume and isn't empty.
 fn Pool.write_chunks(edit self, volume: VolumeId, offset: Int, data: [u8]) -> WriteStatus {
+  proved require @volumes.has(volume)
+    and 0 <= offset
+    and 0 < data.size <= @volumes[volume].size - offset
+
   edit target = @volumes[volume]
   room = @ledger.room_for(volume)
   var assigned = 0, waiter: Slot? = none
@@ -325,6 +348,7 @@ fn Pool.write_chunks(edit self, volume: VolumeId, offset: Int, data: [u8]) -> Wr
     entry
   })
 
+  proof other_maps_are_kept(old @maps, (old @volumes)[volume].chunks, @maps, target.chunks)
   if assigned > 0 { @ledger.charge(volume, assigned) }
   if waiter is some(slot) { :waiting(@backlog.ticket(slot)) } else { :done }
 }
@@ -336,9 +360,11 @@ fn Pool.serve_backlog(edit self) {
 // Assigns the chunks that a write owns, from the lowest up, while there's room. Returns false if
 // there was none.
 fn Pool.serve(edit self, turn: Turn) -> Bool {
+  require @volumes.has(turn.volume)
+    and 0 <= turn.first <= turn.last <= (@volumes[turn.volume].size - 1) / @chunk_size
+
   room = @ledger.room_for(turn.volume)
   if room == 0 { return false }
-
   edit target = @volumes[turn.volume]
   var assigned = 0
   @maps.edit_range(edit target.chunks, turn.first, turn.last, (index, edit entry) => {
@@ -352,6 +378,7 @@ fn Pool.serve(edit self, turn: Turn) -> Bool {
     if assigned == room { :stop } else { :keep }
   })
 
+  proof other_maps_are_kept(old @maps, (old @volumes)[turn.volume].chunks, @maps, target.chunks)
   @ledger.charge(turn.volume, assigned)
   true
 }

@@ -1,7 +1,7 @@
 // The B-trees of all the volumes. A volume's tree has 32-bit keys if its indexes fit in them, which
 // halves the memory that a search has to fetch.
 
-import ./forest { Entry, Forest, Tree, Verdict, narrow_index_limit, others_are_kept }
+import ./forest { Entry, Forest, Key, Tree, Verdict, narrow_index_limit, others_are_kept }
 
 pub type ChunkMap { tree: Tree, is_wide: Bool }
 pub type ChunkMaps { narrow: Forest<u32>, wide: Forest<u64> }
@@ -95,14 +95,22 @@ pub inline fn ChunkMaps.number(self, map: ChunkMap, index: Int) -> u32? {
   proved require @has(map) and 0 <= index < map.index_limit()
   claim result == map.assigned(index)?.number
 
-  if map.is_wide { @wide.number(map.tree, index) } else { @narrow.number(map.tree, index) }
+  if map.is_wide {
+    @wide.number(map.tree, Key<u64>(index))
+  } else {
+    @narrow.number(map.tree, Key<u32>(index))
+  }
 }
 
 pub inline fn ChunkMaps.contents(self, map: ChunkMap, index: Int) -> u32? {
   proved require @has(map) and 0 <= index < map.index_limit()
   claim result == map.assigned(index)?.contents
 
-  if map.is_wide { @wide.contents(map.tree, index) } else { @narrow.contents(map.tree, index) }
+  if map.is_wide {
+    @wide.contents(map.tree, Key<u64>(index))
+  } else {
+    @narrow.contents(map.tree, Key<u32>(index))
+  }
 }
 
 pub inline fn ChunkMaps.edit_contents(
