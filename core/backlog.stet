@@ -6,6 +6,8 @@
 // It has the place in line of the first write that wanted it, which is its owner. A later write to
 // it is a joiner. A write stays in line while it owns a chunk, and finishes when it lacks none.
 
+part proofs/line
+
 import ./ledger { VolumeId }
 import ./numbers { Numbers }
 import ./parts { part_at }
@@ -22,7 +24,12 @@ pub data Scrap { start: Int, data: List<u8> }
 
 // A write's neighbors in a line, or the ends of a line.
 data Links { ahead: Slot? = none, behind: Slot? = none }
-data Line { first: Slot? = none, last: Slot? = none }
+
+data Line {
+  first: Slot? = none,
+  last: Slot? = none,
+  members: ProofOnly<SpecSet<Slot>> = proof_only(SpecSet()),
+}
 
 // A write stands in two lines: everyone's, and its volume's.
 const everyone = 0
@@ -177,12 +184,36 @@ fn Backlog.leave_lines(edit self, slot: Slot) {
 }
 
 fn Line.push(edit self, edit writes: [Write], which: Int, slot: Slot) {
+  spec is_newest = slot < old writes.size and every other: Slot {
+    if (old @members).has(other) and other < old writes.size {
+      Int((old writes)[other].ticket) < Int((old writes)[slot].ticket)
+    }
+  }
+
+  claim every other: Slot {
+    @members.has(other) == ((old @members).has(other) or other == slot)
+  }
+
+  claim if (old self).is_sound(old writes, which) and is_newest {
+    @is_sound(writes, which) and (old self).relinked_only(slot, writes, old writes, which)
+  }
+
+  @members = proof_only(@members.with_key(slot))
   writes[slot].links[which] = Links { ahead: @last }
   if @last is some(last) { writes[last].links[which].behind = slot } else { @first = slot }
   @last = slot
 }
 
 fn Line.remove(edit self, edit writes: [Write], which: Int, slot: Slot) {
+  claim every other: Slot {
+    @members.has(other) == ((old @members).has(other) and other != slot)
+  }
+
+  claim if (old self).is_sound(old writes, which) and (old @members).has(slot) {
+    @is_sound(writes, which) and (old self).relinked_only(slot, writes, old writes, which)
+  }
+
+  @members = proof_only(@members.without(slot))
   Links { ahead, behind } = writes[slot].links[which]
   if ahead is some(other) { writes[other].links[which].behind = behind } else { @first = behind }
   if behind is some(other) { writes[other].links[which].ahead = ahead } else { @last = ahead }
