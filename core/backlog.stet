@@ -6,7 +6,7 @@
 // It has the place in line of the first write that wanted it, which is its owner. A later write to
 // it is a joiner. A write stays in line while it owns a chunk, and finishes when it lacks none.
 
-part proofs/line
+part proofs/backlog, proofs/line
 
 import ./ledger { VolumeId }
 import ./numbers { Numbers }
@@ -45,12 +45,15 @@ type Write {
   chunks_owned: Int = 0,
   has_extras: Bool = false,  // If not, none of its chunks has, which saves looking.
   links: [Links; 2] = [Links {}; 2],
+  // The indexes that the counts stand for.
+  lacked: ProofOnly<SpecSet<Int>> = proof_only(SpecSet()),
+  owned: ProofOnly<SpecSet<Int>> = proof_only(SpecSet()),
 }
 
 type Extras { joiners: List<Slot> = [], scraps: List<Scrap> = [] }
 
 pub type Backlog {
-  chunk_size: Size,
+  pub readonly chunk_size: Size,
   writes: List<Write> = [],
   slots: Numbers = Numbers.new(),
   line: Line = Line {},
@@ -58,15 +61,48 @@ pub type Backlog {
   extras: Map<(Slot, Int), Extras> = Map(),  // By a chunk's owner and index.
   tickets: Set<Ticket> = Set(),
   finished: List<Finished> = [],
-  tickets_given: Int = 0,
+  pub readonly tickets_given: Int = 0,
   pub readonly chunk_count: Int = 0,
   pub readonly bytes: Int = 0,
+  owners: ProofOnly<SpecMap<(VolumeId, Int), Slot>> = proof_only(SpecMap()),
+  holders: ProofOnly<SpecMap<Ticket, Slot>> = proof_only(SpecMap()),
+}
+  claim @chunk_size > 0
+
+// The write that first wanted a chunk, if the chunk is waiting.
+pub spec fn Backlog.owner(self, volume: VolumeId, index: Int) -> Slot? {
+  @owners.get((volume, index))
+}
+
+// A waiting chunk's place in line, which is its owner's ticket.
+pub spec fn Backlog.place(self, volume: VolumeId, index: Int) -> Int {
+  if @owner(volume, index) is some(slot) { @number(slot) } else { 0 }
+}
+
+pub spec fn Backlog.waits_for(self, ticket: Ticket, volume: VolumeId, index: Int) -> Bool {
+  @holders.get(ticket) is some(slot)
+    and @writes.get(slot) is some(write)
+    and write.volume == volume
+    and write.lacked.has(index)
+}
+
+pub spec fn Backlog.scraps(self, volume: VolumeId, index: Int) -> [Scrap] {
+  if @owner(volume, index) is some(slot) and @extras.get((slot, index)) is some(extras) {
+    extras.scraps
+  } else {
+    []
+  }
 }
 
 // A write that's in line, and the range of its volume's chunks that has those that it owns.
 pub data Turn { slot: Slot, volume: VolumeId, first: Int, last: Int }
 
-pub fn Backlog.new(chunk_size: Size) -> Backlog { Backlog { chunk_size } }
+pub fn Backlog.new(chunk_size: Size) -> Backlog {
+  proved require chunk_size > 0
+  claim result.is_sound()
+
+  Backlog { chunk_size }
+}
 
 pub fn Backlog.write_count(self) -> Int { @tickets.size }
 
@@ -76,6 +112,14 @@ pub fn Backlog.ticket(self, slot: Slot) -> Ticket { @writes[slot].ticket }
 
 // Gives a write its ticket. The caller then adds or joins each chunk that it lacks, in order.
 pub fn Backlog.add_write(edit self, volume: VolumeId, offset: Int, length: Int) -> Slot {
+  spec was = old self
+
+  proved require @is_sound() and @has_no_idle_write(none)
+  claim @is_sound() and @has_no_idle_write(result) and @tickets_given == was.tickets_given + 1
+  claim @is_adding(result, volume, 0, (offset + length - 1) / @chunk_size)
+    and @chunk_size == was.chunk_size
+  claim every id: VolumeId, index: Int { @keeps(id, index, was) }
+
   @tickets_given += 1
   ticket = Ticket(@tickets_given)
   _ = @tickets.add(ticket)
@@ -83,72 +127,230 @@ pub fn Backlog.add_write(edit self, volume: VolumeId, offset: Int, length: Int) 
   write = Write { ticket, volume, offset, length, next_index: 0 }
   slot = @slots.take_next()
   if slot == @writes.size { @writes.push(write) } else { @writes[slot] = write }
+  @holders = proof_only(@holders.with_entry(ticket, slot))
+  proof {
+    unfold was.writes_are_sound()
+    unfold was.chunks_are_sound()
+    prove slot == was.writes.size or was.writes[slot].lacked.is_empty()
+    prove slot == was.writes.size or was.writes[slot].owned.is_empty()
+    lines_are_kept(was, self)
+  }
+
   slot
 }
 
 // Makes the newest write the owner of a chunk that nobody wanted yet.
 pub fn Backlog.add_chunk(edit self, owner: Slot, index: Int) {
-  if @writes[owner].chunks_owned == 0 {
-    @writes[owner].next_index = index
-    @line.push(edit @writes, everyone, owner)
-    edit volume_line = @volume_lines.get_or_insert(@writes[owner].volume, Line {})
-    volume_line.push(edit @writes, own_volume, owner)
+  spec was = old self
+  spec volume = was.volume_of(owner)
+
+  proved require @is_sound() and @has_no_idle_write(owner) and @owner(volume, index) is none
+  proved require 0 <= index <= @last_index(owner)
+    and @is_adding(owner, volume, index, @last_index(owner))
+  claim @is_sound() and @added_piece(owner, index, was)
+  claim @owner(volume, index) == owner and @scraps(volume, index).is_empty()
+
+  proof {
+    unfold was.writes_are_sound()
+    unfold was.chunks_are_sound()
   }
 
-  @writes[owner].chunks_owned += 1
+  @enter_lines(owner)
+  spec lined = self
+  if @writes[owner].chunks_owned == 1 { @writes[owner].next_index = index }
   @chunk_count += 1
+  @writes[owner].owned = proof_only(@writes[owner].owned.with_key(index))
+  @owners = proof_only(@owners.with_entry((volume, index), owner))
   @add_piece(owner, index)
+  proof lines_are_kept(lined, self)
+  prove not was.writes[owner].lacked.has(index) and not was.writes[owner].owned.has(index)
+  prove @writes_are_sound()
+  prove if was.writes[owner].chunks_owned > 0 { was.writes[owner].next_index <= index } by {
+    prove was.writes[owner].lacked.has(was.writes[owner].owned.keys()[0])
+    prove was.owner(volume, was.writes[owner].owned.keys()[0]) == owner
+  }
+
+  prove @chunks_are_sound()
 }
 
 pub fn Backlog.join_chunk(edit self, owner: Slot, index: Int, joiner: Slot) {
+  spec was = old self
+  spec volume = was.volume_of(joiner)
+
+  proved require @is_sound() and @has_no_idle_write(joiner) and @owner(volume, index) == owner
+  proved require @is_adding(joiner, volume, index, @last_index(joiner))
+  claim @is_sound() and @added_piece(joiner, index, was)
+  claim @keeps_place(volume, index, was) and @scraps(volume, index) == was.scraps(volume, index)
+
+  proof {
+    unfold was.writes_are_sound()
+    unfold was.chunks_are_sound()
+  }
+
   @extras_of(owner, index).joiners.push(joiner)
   @add_piece(joiner, index)
+  proof lines_are_kept(was, self)
 }
 
 pub fn Backlog.add_scrap(edit self, owner: Slot, index: Int, take scrap: Scrap) {
+  spec was = old self
+  spec volume = was.volume_of(owner)
+
+  proved require @is_sound() and @owner(volume, index) == owner
+  claim @is_sound() and @changed_scraps(volume, index, was)
+  claim @scraps(volume, index) == was.scraps(volume, index) + [scrap]
+
+  proof {
+    unfold was.writes_are_sound()
+    unfold was.chunks_are_sound()
+  }
+
   @extras_of(owner, index).scraps.push(scrap)
+  proof lines_are_kept(was, self)
 }
 
 // Removes a chunk's scraps, and returns them oldest first.
 pub fn Backlog.take_scraps(edit self, owner: Slot, index: Int) -> List<Scrap> {
+  spec was = old self
+  spec volume = was.volume_of(owner)
+
+  proved require @is_sound() and @owner(volume, index) == owner
+  claim @is_sound() and @changed_scraps(volume, index, was)
+  claim result == was.scraps(volume, index) and @scraps(volume, index).is_empty()
+
+  proof {
+    unfold was.writes_are_sound()
+    unfold was.chunks_are_sound()
+    unfold was.lines_are_sound()
+  }
+
   if not @writes[owner].has_extras { return [] }
   if edit @extras.get((owner, index)) is some(extras) { extras.scraps.take() } else { [] }
 }
 
 // The write that has waited longest for a chunk of its own.
-pub fn Backlog.oldest(self) -> Turn? { @turn(try @line.first) }
+pub fn Backlog.oldest(self) -> Turn? {
+  proved require @is_sound()
+  claim if result is some(turn) { @is_turn(turn) }
+  claim every volume: VolumeId, index: Int {
+    if result is some(turn) {
+      @is_ahead(turn.slot, volume, index)
+    } else {
+      @owner(volume, index) is none
+    }
+  }
+
+  proof {
+    owners_are_in_line(self)
+    first_is_oldest(@line, @writes, everyone)
+  }
+
+  @turn(try @line.first)
+}
 
 pub fn Backlog.oldest_in(self, volume: VolumeId) -> Turn? {
+  proved require @is_sound()
+  claim if result is some(turn) { @is_turn(turn) and turn.volume == volume }
+  claim every index: Int {
+    if result is some(turn) {
+      @is_ahead(turn.slot, volume, index)
+    } else {
+      @owner(volume, index) is none
+    }
+  }
+
+  proof {
+    owners_are_in_line(self)
+    if @volume_lines.get(volume) is some(line) { first_is_oldest(line, @writes, own_volume) }
+  }
+
   if @chunk_count == 0 { return none }
   @turn(try @volume_lines.get(volume)?.first)
 }
 
 // Takes out the lowest chunk that a write owns, as it has been given space.
 pub fn Backlog.serve_chunk(edit self, owner: Slot, index: Int) {
-  @writes[owner].next_index = index + 1
+  spec was = old self
+  spec volume = was.volume_of(owner)
+
+  proved require @is_sound() and @has_no_idle_write(none) and @owner(volume, index) == owner
+  proved require every other: Int {
+    if @owner(volume, other) == owner { index <= other }
+  }
+
+  claim @removed_chunk(volume, index, was)
+
   @remove_chunk(owner, index, :written)
+  spec removed = self
+  @writes[owner].next_index = index + 1
+  proof {
+    unfold was.chunks_are_sound()
+    unfold removed.writes_are_sound()
+    unfold removed.chunks_are_sound()
+    lines_are_kept(removed, self)
+  }
 }
 
 // Takes out a chunk. A write that lacks no other finishes with the given outcome.
 pub fn Backlog.remove_chunk(edit self, owner: Slot, index: Int, outcome: Outcome) {
-  @chunk_count -= 1
-  @writes[owner].chunks_owned -= 1
-  if @writes[owner].chunks_owned == 0 { @leave_lines(owner) }
+  spec was = old self
+  spec volume = was.volume_of(owner)
 
-  if @writes[owner].has_extras and @extras.swap_remove((owner, index)) is some(extras) {
-    for joiner in extras.joiners { @remove_piece(joiner, index, outcome) }
+  proved require @is_sound() and @has_no_idle_write(none) and @owner(volume, index) == owner
+  claim @removed_chunk(volume, index, was) and @volume_of(owner) == volume
+
+  proof {
+    unfold was.writes_are_sound()
+    unfold was.chunks_are_sound()
+  }
+
+  @leave_lines(owner)
+  spec lined = self
+  @chunk_count -= 1
+  @writes[owner].owned = proof_only(@writes[owner].owned.without(index))
+  @owners = proof_only(@owners.without((volume, index)))
+  joiners = if @writes[owner].has_extras {
+    @extras.swap_remove((owner, index))?.joiners else []
+  } else {
+    []
+  }
+
+  spec start = self
+  prove joiners == was.joiners(owner, index)
+  for _done, joiner in joiners {
+    invariant @writes_are_sound()
+      and @has_no_idle_write(none)
+      and @dropped_pieces(joiners[.._done], index, start)
+
+    @remove_piece(joiner, index, outcome)
   }
 
   @remove_piece(owner, index, outcome)
+  prove @dropped_pieces(joiners + [owner], index, start)
+  proof chunk_removed(was, self, owner, index)
+  proof lines_are_kept(lined, self)
 }
 
 pub fn Backlog.take_finished(edit self) -> List<Finished> {
+  claim identical(self, Backlog { ..old self, finished: @finished }) and @finished.is_empty()
+  claim is_permutation(result, old @finished)
+  claim if (old self).is_sound() { @is_sound() }
+
   @finished.sort_by_int(finished => Int(finished.ticket))
   @finished.take()
 }
 
 fn Backlog.turn(self, slot: Slot) -> Turn {
+  proved require @is_sound() and @is_in_line(slot)
+  claim @is_turn(result) and result.slot == slot and result.volume == @volume_of(slot)
+
+  proof {
+    unfold @writes_are_sound()
+    unfold @chunks_are_sound()
+  }
+
   write = @writes[slot]
+  prove @owner(write.volume, write.owned.keys()[0]) == slot
   last = (write.offset + write.length - 1) / @chunk_size
   Turn { slot, volume: write.volume, first: write.next_index, last }
 }
@@ -161,26 +363,96 @@ fn Backlog.extras_of(edit self, owner: Slot, index: Int) -> edit Extras {
 inline fn Backlog.add_piece(edit self, slot: Slot, index: Int) {
   edit write = @writes[slot]
   write.chunks_lacked += 1
+  write.lacked = proof_only(write.lacked.with_key(index))
   @bytes += part_at(index, write.offset, write.length, @chunk_size).size
 }
 
 inline fn Backlog.remove_piece(edit self, slot: Slot, index: Int, outcome: Outcome) {
+  proved require @writes_are_sound()
+    and @has_no_idle_write(none)
+    and slot < @writes.size
+    and @writes[slot].lacked.has(index)
+  claim @writes_are_sound()
+    and @has_no_idle_write(none)
+    and @dropped_pieces([slot], index, old self)
+
+  proof unfold @writes_are_sound()
   edit write = @writes[slot]
   write.chunks_lacked -= 1
+  write.lacked = proof_only(write.lacked.without(index))
   @bytes -= part_at(index, write.offset, write.length, @chunk_size).size
   if write.chunks_lacked == 0 {
     @tickets.swap_remove(write.ticket)
+    @holders = proof_only(@holders.without(write.ticket))
     @finished.push(Finished { ticket: write.ticket, outcome })
     @slots.release(slot)
   }
 }
 
-fn Backlog.leave_lines(edit self, slot: Slot) {
+// Counts one more chunk as the newest write's own. With its first, it goes to the end of its lines.
+inline fn Backlog.enter_lines(edit self, slot: Slot) {
+  spec was = old self
+
+  proved require @is_sound()
+    and @slots.is_in_use(slot)
+    and @number(slot) == @tickets_given
+    and slot < @writes.size
+  claim @lines_are_sound() and @relined_only(slot, was)
+  claim @writes[slot].chunks_owned == was.writes[slot].chunks_owned + 1
+
+  proof {
+    owners_are_in_line(was)
+    unfold was.writes_are_sound()
+  }
+
+  if @writes[slot].chunks_owned > 0 {
+    @writes[slot].chunks_owned += 1
+    proof lines_are_kept(was, self)
+    return
+  }
+
+  @line.push(edit @writes, everyone, slot)
+  spec middle = @writes
+  edit volume_line = @volume_lines.get_or_insert(@writes[slot].volume, Line {})
+  proof line_is_kept(volume_line, was.writes, @writes, own_volume)
+  volume_line.push(edit @writes, own_volume, slot)
+  spec pushed = @writes
+  @writes[slot].chunks_owned += 1
+  proof {
+    line_is_kept(@line, middle, @writes, everyone)
+    line_is_kept(volume_line, pushed, @writes, own_volume)
+    lines_changed(was, self, slot, volume_line)
+  }
+}
+
+// Counts one less chunk as a write's own. With its last, it leaves its lines.
+inline fn Backlog.leave_lines(edit self, slot: Slot) {
+  spec was = old self
+
+  proved require @is_sound() and @is_in_line(slot)
+  claim @lines_are_sound() and @relined_only(slot, was)
+  claim @writes[slot].chunks_owned == was.writes[slot].chunks_owned - 1
+
+  proof owners_are_in_line(was)
+  @writes[slot].chunks_owned -= 1
+  if @writes[slot].chunks_owned > 0 {
+    proof lines_are_kept(was, self)
+    return
+  }
+
   volume = @writes[slot].volume
+  proof line_is_kept(@line, was.writes, @writes, everyone)
   @line.remove(edit @writes, everyone, slot)
+  spec middle = @writes
   edit volume_line = @volume_lines[volume]
+  proof line_is_kept(volume_line, was.writes, @writes, own_volume)
   volume_line.remove(edit @writes, own_volume, slot)
+  spec line = volume_line
   if volume_line.first is none { @volume_lines.swap_remove(volume) }
+  proof {
+    line_is_kept(@line, middle, @writes, everyone)
+    lines_changed(was, self, slot, line)
+  }
 }
 
 fn Line.push(edit self, edit writes: [Write], which: Int, slot: Slot) {
