@@ -8,14 +8,13 @@ pub module
 
 part proofs/trees
 
-import ./core/backlog { Backlog, Scrap, Slot, Turn }
+import ./core/backlog { Turn }
 import ./core/chunk_maps { ChunkMap, ChunkMaps, other_maps_are_kept }
+import ./core/chunks { Chunks, Request }
 import ./core/discards { Discards }
-import ./core/forest { Entry }
 import ./core/ledger { Ledger }
-import ./core/numbers { Numbers }
 import ./core/parts { chunk_index, part_at, split }
-import ./core/store { Store, blank }
+import ./core/store { blank }
 
 // A chunk's number is a u32, which keeps the B-tree's entries small.
 const max_chunks = 1 << 32
@@ -73,7 +72,7 @@ pub data VolumeUsage {
   mapping_bytes: Int,  // The size of the volume's B-tree.
 }
 
-type Volume { size: Int, chunks: ChunkMap, discards: Discards }
+type Volume { size: Int, map: ChunkMap, discards: Discards }
 
 // It's unique, so that a whole device is never copied by accident.
 //
@@ -82,15 +81,13 @@ type Volume { size: Int, chunks: ChunkMap, discards: Discards }
 // the line.
 pub unique type Pool {
   pub readonly chunk_size: Size,
-  store: Store,
-  chunk_numbers: Numbers = Numbers.new(),
+  chunks: Chunks,
   ledger: Ledger,
   maps: ChunkMaps = ChunkMaps.new(),
-  backlog: Backlog,
   volumes: Map<VolumeId, Volume> = Map(),
   volumes_created: Int = 0,
 }
-  claim @chunk_size > 0 and @store.chunk_size == @chunk_size
+  claim @chunk_size > 0 and @chunks.store.chunk_size == @chunk_size
   claim every id, volume in @volumes {
     Int(id) < @volumes_created and volume.is_in_range(@chunk_size)
   }
@@ -100,13 +97,7 @@ pub fn Pool.new(chunk_size: Int, chunks: Int) -> Pool fails Problem {
   size = Size.of(chunk_size) else fail :bad_chunk_size
   if size == 0 { fail :bad_chunk_size }
 
-  var pool = Pool {
-    chunk_size: size,
-    store: Store.new(size),
-    ledger: Ledger.new(),
-    backlog: Backlog.new(size),
-  }
-
+  var pool = Pool { chunk_size: size, chunks: Chunks.new(size), ledger: Ledger.new() }
   pool.add_chunks(chunks)
   pool
 }
@@ -126,8 +117,8 @@ pub fn Pool.create_volume(edit self, size: Int, reserved_chunks: Int = 0) -> Vol
   if size < 0 { fail :negative_size }
   volume = VolumeId(@volumes_created)
   @reserve(volume, size, reserved_chunks)
-  chunks = @maps.add_map(size.ceil_div(@chunk_size))
-  @volumes[volume] = Volume { size, chunks, discards: Discards.new() }
+  map = @maps.add_map(size.ceil_div(@chunk_size))
+  @volumes[volume] = Volume { size, map, discards: Discards.new() }
   @volumes_created += 1
   volume
 }
@@ -143,21 +134,15 @@ pub fn Pool.set_reservation(edit self, volume: VolumeId, chunks: Int) fails Prob
 pub fn Pool.delete_volume(edit self, volume: VolumeId) fails Problem {
   var deleted = @volumes.swap_remove(volume) else fail :no_such_volume
   proof tree_is_sound(old @maps, old @volumes, volume)
-  spec chunks = deleted.chunks
+  spec map = deleted.map
   last = max(deleted.size - 1, 0) / @chunk_size
-  @maps.edit_range(edit deleted.chunks, 0, last, (index, edit entry) => {
-    _ = @store.discard(edit entry.contents, edit deleted.discards, index, 0, @chunk_size)
-    if entry.is_waiting {
-      @backlog.remove_chunk(entry.number, index, :volume_deleted)
-    } else {
-      @chunk_numbers.release(entry.number)
-    }
-
+  @maps.edit_range(edit deleted.map, 0, last, (index, edit entry) => {
+    _ = @chunks.discard(edit entry, edit deleted.discards, index, 0, @chunk_size, :volume_deleted)
     :remove
   })
 
-  proof other_maps_are_kept(old @maps, chunks, @maps, deleted.chunks)
-  @maps.remove_map(deleted.chunks)
+  proof other_maps_are_kept(old @maps, map, @maps, deleted.map)
+  @maps.remove_map(deleted.map)
   @ledger.close(volume)
   @serve_backlog()
 }
@@ -174,21 +159,21 @@ pub fn Pool.write(edit self, volume: VolumeId, offset: Int, data: [u8]) -> Write
   first = chunk_index(offset, @chunk_size)
   start = offset - first * @chunk_size
   if data.size <= @chunk_size - start {
-    is_assigned = @maps.edit_contents(edit target.chunks, first, (edit contents) => {
-      @store.write(edit contents, edit target.discards, first, start, data)
+    is_assigned = @maps.edit_contents(edit target.map, first, (edit contents) => {
+      @chunks.overwrite(edit contents, edit target.discards, first, start, data)
     })
 
-    proof other_maps_are_kept(old @maps, (old @volumes)[volume].chunks, @maps, target.chunks)
+    proof other_maps_are_kept(old @maps, (old @volumes)[volume].map, @maps, target.map)
     if is_assigned { return :done }
   }
 
   @write_chunks(volume, offset, data)
 }
 
-pub fn Pool.is_waiting(self, ticket: Ticket) -> Bool { @backlog.has(ticket) }
+pub fn Pool.is_waiting(self, ticket: Ticket) -> Bool { @chunks.backlog.has(ticket) }
 
 // Returns the writes that have stopped waiting since the last call, oldest first.
-pub fn Pool.take_finished(edit self) -> List<Finished> { @backlog.take_finished() }
+pub fn Pool.take_finished(edit self) -> List<Finished> { @chunks.backlog.take_finished() }
 
 // Makes a range read as zeros. A chunk goes back to the pool once all of it has been discarded, in
 // one call or in several. The time depends on the chunks that the range has, and not on its length.
@@ -200,34 +185,23 @@ pub fn Pool.discard(edit self, volume: VolumeId, offset: Int, length: Int) fails
   first = chunk_index(offset, @chunk_size)
   last = chunk_index(offset + length - 1, @chunk_size)
   var freed = 0
-  @maps.edit_range(edit target.chunks, first, last, (index, edit entry) => {
+  @maps.edit_range(edit target.map, first, last, (index, edit entry) => {
     (start, end) = discarded_part(index, offset, length, target.size, @chunk_size)
-    if entry.is_waiting and end - start < @chunk_size {
-      store_scraps(edit @store, edit @backlog, edit entry, edit target.discards, index)
-    }
-
-    if not @store.discard(edit entry.contents, edit target.discards, index, start, end) {
+    if not @chunks.discard(edit entry, edit target.discards, index, start, end, :written) {
       return :keep
     }
 
-    // A waiting chunk would be freed as soon as it was written, so it needs no space.
-    if entry.is_waiting {
-      @backlog.remove_chunk(entry.number, index, :written)
-    } else {
-      @chunk_numbers.release(entry.number)
-      freed += 1
-    }
-
+    if not entry.is_waiting { freed += 1 }
     :remove
   })
 
-  proof other_maps_are_kept(old @maps, (old @volumes)[volume].chunks, @maps, target.chunks)
+  proof other_maps_are_kept(old @maps, (old @volumes)[volume].map, @maps, target.map)
   if freed == 0 { return }
   @ledger.refund(volume, freed)
   @serve_backlog()
 
   // Chunks that went back to the volume's reservation are of no use to those ahead of it in line.
-  while @backlog.oldest_in(volume) is some(turn) and @serve(turn) {}
+  while @chunks.backlog.oldest_in(volume) is some(turn) and @serve(turn) {}
 }
 
 pub fn Pool.read(self, volume: VolumeId, offset: Int, length: Int) -> List<u8> fails Problem {
@@ -245,8 +219,8 @@ pub fn Pool.read_into(self, volume: VolumeId, offset: Int, edit buffer: [u8]) fa
   for part in split(offset, buffer.size, @chunk_size) {
     invariant _rest.is_rest_of(offset, buffer.size, @chunk_size)
 
-    contents = @maps.contents(source.chunks, part.index) else blank
-    @store.read(contents, part.start, edit buffer[part.done..part.done + part.size])
+    contents = @maps.contents(source.map, part.index) else blank
+    @chunks.store.read(contents, part.start, edit buffer[part.done..part.done + part.size])
   }
 }
 
@@ -254,7 +228,7 @@ pub fn Pool.read_into(self, volume: VolumeId, offset: Int, edit buffer: [u8]) fa
 pub fn Pool.lookup(self, volume: VolumeId, offset: Int) -> u32? fails Problem {
   source = @volume(volume)
   source.check_range(offset, 1)
-  @maps.number(source.chunks, chunk_index(offset, @chunk_size))
+  @maps.number(source.map, chunk_index(offset, @chunk_size))
 }
 
 pub fn Pool.usage(self) -> Usage {
@@ -263,9 +237,9 @@ pub fn Pool.usage(self) -> Usage {
     used: @ledger.used,
     reserved_unused: @ledger.capacity - @ledger.used - @ledger.shared,
     available: @ledger.shared,
-    waiting_writes: @backlog.write_count(),
-    waiting_bytes: @backlog.bytes,
-    chunks_wanted: @backlog.chunk_count,
+    waiting_writes: @chunks.backlog.write_count(),
+    waiting_bytes: @chunks.backlog.bytes,
+    chunks_wanted: @chunks.backlog.chunk_count,
   }
 }
 
@@ -276,7 +250,7 @@ pub fn Pool.volume_usage(self, volume: VolumeId) -> VolumeUsage fails Problem {
     size: found.size,
     used: account.used,
     reserved: account.reserved,
-    mapping_bytes: @maps.byte_size(found.chunks),
+    mapping_bytes: @maps.byte_size(found.map),
   }
 }
 
@@ -310,51 +284,20 @@ fn Pool.write_chunks(edit self, volume: VolumeId, offset: Int, data: [u8]) -> Wr
     and 0 < data.size <= @volumes[volume].size - offset
 
   edit target = @volumes[volume]
-  room = @ledger.room_for(volume)
-  var assigned = 0, waiter: Slot? = none
+  var request = Request.new(volume, offset, @ledger.room_for(volume))
   first = chunk_index(offset, @chunk_size)
   last = chunk_index(offset + data.size - 1, @chunk_size)
-  @maps.fill_range(edit target.chunks, first, last, (index, found) => {
-    var entry = found else Entry { is_waiting: true, number: 0, contents: blank }
-    if found is none and assigned < room {
-      assigned += 1
-      entry.is_waiting = false
-      entry.number = @chunk_numbers.take_next()
-    }
-
-    part = part_at(index, offset, data.size, @chunk_size)
-    bytes = data[part.done..part.done + part.size]
-    if entry.is_waiting {
-      slot = waiter else @backlog.add_write(volume, offset, data.size)
-      waiter = slot
-      if found is none {
-        entry.number = slot
-        @backlog.add_chunk(slot, index)
-      } else {
-        @backlog.join_chunk(entry.number, index, slot)
-      }
-
-      if entry.contents == blank and @store.is_scrap(part.size) {
-        @backlog.add_scrap(entry.number, index, Scrap { start: part.start, data: copy bytes })
-        return entry
-      }
-
-      if found is not none {
-        store_scraps(edit @store, edit @backlog, edit entry, edit target.discards, index)
-      }
-    }
-
-    @store.write(edit entry.contents, edit target.discards, index, part.start, bytes)
-    entry
+  @maps.fill_range(edit target.map, first, last, (index, found) => {
+    @chunks.write(edit request, found, edit target.discards, index, data)
   })
 
-  proof other_maps_are_kept(old @maps, (old @volumes)[volume].chunks, @maps, target.chunks)
-  if assigned > 0 { @ledger.charge(volume, assigned) }
-  if waiter is some(slot) { :waiting(@backlog.ticket(slot)) } else { :done }
+  proof other_maps_are_kept(old @maps, (old @volumes)[volume].map, @maps, target.map)
+  if request.assigned > 0 { @ledger.charge(volume, request.assigned) }
+  if request.waiter is some(slot) { :waiting(@chunks.backlog.ticket(slot)) } else { :done }
 }
 
 fn Pool.serve_backlog(edit self) {
-  while @backlog.oldest() is some(turn) and @serve(turn) {}
+  while @chunks.backlog.oldest() is some(turn) and @serve(turn) {}
 }
 
 // Assigns the chunks that a write owns, from the lowest up, while there's room. Returns false if
@@ -367,35 +310,17 @@ fn Pool.serve(edit self, turn: Turn) -> Bool {
   if room == 0 { return false }
   edit target = @volumes[turn.volume]
   var assigned = 0
-  @maps.edit_range(edit target.chunks, turn.first, turn.last, (index, edit entry) => {
+  @maps.edit_range(edit target.map, turn.first, turn.last, (index, edit entry) => {
     if not entry.is_waiting or entry.number != turn.slot { return :keep }
 
-    store_scraps(edit @store, edit @backlog, edit entry, edit target.discards, index)
-    @backlog.serve_chunk(turn.slot, index)
-    entry.is_waiting = false
-    entry.number = @chunk_numbers.take_next()
+    @chunks.serve(edit entry, edit target.discards, index)
     assigned += 1
     if assigned == room { :stop } else { :keep }
   })
 
-  proof other_maps_are_kept(old @maps, (old @volumes)[turn.volume].chunks, @maps, target.chunks)
+  proof other_maps_are_kept(old @maps, (old @volumes)[turn.volume].map, @maps, target.map)
   @ledger.charge(turn.volume, assigned)
   true
-}
-
-// A waiting chunk that's had only small writes is blank, and they're kept as scraps. This has to
-// store them before anything else is done to its contents.
-inline fn store_scraps(
-  edit store: Store,
-  edit backlog: Backlog,
-  edit entry: Entry,
-  edit discards: Discards,
-  index: Int,
-) {
-  if entry.contents != blank { return }
-  for scrap in backlog.take_scraps(entry.number, index) {
-    store.write(edit entry.contents, edit discards, index, scrap.start, scrap.data)
-  }
 }
 
 fn Volume.check_range(self, offset: Int, length: Int) fails Problem {

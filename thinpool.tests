@@ -10,7 +10,7 @@ import ./core/store { audit_discards, audit_store }
 // exactly one owner or is free. So nothing is shared, and nothing has leaked.
 pub fn audit(pool: Pool) {
   var numbers = List<u32>(), contents = List<u32>(), wanted = List<Wanted>()
-  for position, entries in audit_maps(pool.maps, pool.volumes.map((_, volume) => volume.chunks)) {
+  for position, entries in audit_maps(pool.maps, pool.volumes.map((_, volume) => volume.map)) {
     id = pool.volumes.key_at(position)
     assigned =
       entries.filter_map(((_, entry)) => if entry.is_waiting { none } else { entry.number })
@@ -24,12 +24,12 @@ pub fn audit(pool: Pool) {
     }
 
     chunks = Map.of(entries, ((index, entry)) => (index, entry.contents))
-    audit_discards(pool.store, pool.volumes[id].discards, chunks)
+    audit_discards(pool.chunks.store, pool.volumes[id].discards, chunks)
   }
 
-  audit_numbers(pool.chunk_numbers, numbers)
-  audit_store(pool.store, contents)
-  audit_backlog(pool.backlog, wanted)
+  audit_numbers(pool.chunks.numbers, numbers)
+  audit_store(pool.chunks.store, contents)
+  audit_backlog(pool.chunks.backlog, wanted)
   expect volumes_in(pool.ledger) == Set.of(pool.volumes.keys())
   expect wanted.all(chunk => pool.ledger.room_for(chunk.volume) == 0)
 }
@@ -67,10 +67,10 @@ test "tiny writes take no pages while they wait, however large the chunks are" {
     expect pool.write(disk, n / 2 * chunk_size + n, "tiny") is :waiting(_)
   }
 
-  expect pool.store.pages_in_use() == 0
+  expect pool.chunks.store.pages_in_use() == 0
 
   pool.discard(disk, 0, 50 * chunk_size)
-  expect pool.take_finished().size == 100 and pool.store.pages_in_use() == 0
+  expect pool.take_finished().size == 100 and pool.chunks.store.pages_in_use() == 0
 }
 
 test "a waiting write's pages are kept when it's served, and all go with its volume" {
@@ -80,12 +80,12 @@ test "a waiting write's pages are kept when it's served, and all go with its vol
     expect pool.write(disk, 60 << 10, List.filled(8192, u8(1))) is :waiting(_)
   }
 
-  expect pool.store.pages_in_use() == 2
+  expect pool.chunks.store.pages_in_use() == 2
 
   pool.add_chunks(1)
   pool.discard(disk, 64 << 10, 1)
-  expect pool.store.pages_in_use() == 2 and pool.usage().chunks_wanted == 1
+  expect pool.chunks.store.pages_in_use() == 2 and pool.usage().chunks_wanted == 1
 
   pool.delete_volume(disk)
-  expect pool.store.pages_in_use() == 0 and pool.usage().waiting_bytes == 0
+  expect pool.chunks.store.pages_in_use() == 0 and pool.usage().waiting_bytes == 0
 }
