@@ -137,7 +137,15 @@ pub fn Pool.delete_volume(edit self, volume: VolumeId) fails Problem {
   spec map = deleted.map
   last = max(deleted.size - 1, 0) / @chunk_size
   @maps.edit_range(edit deleted.map, 0, last, (index, edit entry) => {
-    _ = @chunks.discard(edit entry, edit deleted.discards, index, 0, @chunk_size, :volume_deleted)
+    _ = @chunks.discard(
+      volume,
+      edit entry,
+      edit deleted.discards,
+      index,
+      0,
+      @chunk_size,
+      :volume_deleted,
+    )
     :remove
   })
 
@@ -173,7 +181,7 @@ pub fn Pool.write(edit self, volume: VolumeId, offset: Int, data: [u8]) -> Write
 pub fn Pool.is_waiting(self, ticket: Ticket) -> Bool { @chunks.backlog.has(ticket) }
 
 // Returns the writes that have stopped waiting since the last call, oldest first.
-pub fn Pool.take_finished(edit self) -> List<Finished> { @chunks.backlog.take_finished() }
+pub fn Pool.take_finished(edit self) -> List<Finished> { @chunks.take_finished() }
 
 // Makes a range read as zeros. A chunk goes back to the pool once all of it has been discarded, in
 // one call or in several. The time depends on the chunks that the range has, and not on its length.
@@ -187,7 +195,7 @@ pub fn Pool.discard(edit self, volume: VolumeId, offset: Int, length: Int) fails
   var freed = 0
   @maps.edit_range(edit target.map, first, last, (index, edit entry) => {
     (start, end) = discarded_part(index, offset, length, target.size, @chunk_size)
-    if not @chunks.discard(edit entry, edit target.discards, index, start, end, :written) {
+    if not @chunks.discard(volume, edit entry, edit target.discards, index, start, end, :written) {
       return :keep
     }
 
@@ -313,7 +321,7 @@ fn Pool.serve(edit self, turn: Turn) -> Bool {
   @maps.edit_range(edit target.map, turn.first, turn.last, (index, edit entry) => {
     if not entry.is_waiting or entry.number != turn.slot { return :keep }
 
-    @chunks.serve(edit entry, edit target.discards, index)
+    @chunks.serve(turn.volume, edit entry, edit target.discards, index)
     assigned += 1
     if assigned == room { :stop } else { :keep }
   })

@@ -110,6 +110,39 @@ pub fn Backlog.has(self, ticket: Ticket) -> Bool { @tickets.has(ticket) }
 
 pub fn Backlog.ticket(self, slot: Slot) -> Ticket { @writes[slot].ticket }
 
+// Has a write wait for one more chunk, and returns the chunk's owner. It gives the write a slot if
+// it has none yet, and makes it the owner unless there is one.
+pub inline fn Backlog.wait(
+  edit self,
+  edit waiter: Slot?,
+  volume: VolumeId,
+  offset: Int,
+  length: Int,
+  index: Int,
+  owner: Slot?,
+) -> Slot {
+  spec was = old self
+  spec last = (offset + length - 1) / was.chunk_size
+
+  proved require @is_sound()
+    and @has_no_idle_write(none)
+    and @owner(volume, index) == owner
+    and 0 <= index <= last
+  proved require if waiter is some(slot) { @is_adding(slot, volume, index, last) }
+  claim @is_sound()
+    and @has_no_idle_write(none)
+    and @joined(waiter, volume, index, last, was, old waiter)
+  claim @owner(volume, index) == result and @scraps(volume, index) == was.scraps(volume, index)
+  claim every id: VolumeId, other: Int {
+    (id == volume and other == index) or @keeps(id, other, was)
+  }
+
+  slot = waiter else @add_write(volume, offset, length)
+  waiter = slot
+  if owner is some(first) { @join_chunk(first, index, slot) } else { @add_chunk(slot, index) }
+  owner else slot
+}
+
 // Gives a write its ticket. The caller then adds or joins each chunk that it lacks, in order.
 pub fn Backlog.add_write(edit self, volume: VolumeId, offset: Int, length: Int) -> Slot {
   spec was = old self

@@ -1,15 +1,85 @@
 // What a write, a discard or new space does to one chunk: to its bytes, its number on the device
 // and its place in line. The caller has the chunk's entry, and its volume's record of discards.
 
-import ./backlog { Backlog, Outcome, Scrap, Slot }
+part proofs/chunks
+
+import ./backlog { Backlog, Finished, Outcome, Scrap, Slot }
 import ./discards { Discards }
 import ./forest { Entry }
 import ./ledger { VolumeId }
 import ./numbers { Numbers }
 import ./parts { part_at }
-import ./store { Contents, Store, blank }
+import ./store {
+  Contents, Store, blank, changes_add_up, nothing_changed, other_contents_are_kept,
+  other_record_is_kept,
+}
 
-pub type Chunks { pub readonly store: Store, pub readonly numbers: Numbers, pub backlog: Backlog }
+pub type Chunks {
+  pub readonly store: Store,
+  pub readonly numbers: Numbers,
+  pub readonly backlog: Backlog,
+}
+  claim @backlog.chunk_size == @store.chunk_size
+
+// One of a volume's chunks, which has no entry unless it's assigned or waiting.
+pub spec data Chunk { volume: VolumeId, index: Int, entry: Entry?, discards: Discards }
+
+pub spec fn Chunk.contents(self) -> Contents { @entry?.contents else blank }
+
+// Its number on the device, if it's assigned.
+pub spec fn Chunk.number(self) -> u32? {
+  if @entry is some(entry) and not entry.is_waiting { entry.number } else { none }
+}
+
+// The write that wanted it first, if it's waiting.
+pub spec fn Chunk.owner(self) -> Slot? {
+  if @entry is some(entry) and entry.is_waiting { entry.number } else { none }
+}
+
+// What a chunk holds, or will hold once it's assigned.
+pub spec fn Chunks.byte(self, chunk: Chunk, at: Int) -> u8 {
+  if chunk.contents() == blank {
+    scrap_byte(@scraps(chunk), at)
+  } else {
+    @store.byte(chunk.contents(), at)
+  }
+}
+
+pub spec fn Chunks.is_discarded(self, chunk: Chunk, at: Int) -> Bool {
+  @store.is_discarded(chunk.contents(), chunk.discards, chunk.index, at)
+}
+
+pub spec fn Chunks.keeps_bytes(self, chunk: Chunk, before: Chunks, old_chunk: Chunk) -> Bool {
+  @wrote(chunk, 0, [], before, old_chunk)
+}
+
+// The chunk has `data` at `start`, where it's no longer discarded, and is otherwise as it was.
+pub spec fn Chunks.wrote(
+  self,
+  chunk: Chunk,
+  start: Int,
+  data: [u8],
+  before: Chunks,
+  old_chunk: Chunk,
+) -> Bool {
+  every at in 0..before.store.chunk_size {
+    if start <= at < start + data.size {
+      @byte(chunk, at) == data[at - start] and not @is_discarded(chunk, at)
+    } else {
+      @byte(chunk, at) == before.byte(old_chunk, at)
+        and @is_discarded(chunk, at) == before.is_discarded(old_chunk, at)
+    }
+  }
+}
+
+spec fn Chunks.scraps(self, chunk: Chunk) -> [Scrap] { @backlog.scraps(chunk.volume, chunk.index) }
+
+// The latest scrap that has a byte decides it.
+spec fn scrap_byte(scraps: [Scrap], at: Int) -> u8 {
+  scrap = scraps.last() else return 0
+  if scrap.start <= at < scrap.start + scrap.data.size { return scrap.data[at - scrap.start] }
+  scrap_byte(scraps[..scraps.size - 1], at)
+}
 
 // A write on its way through its chunks, of which it may assign itself `room`.
 pub type Request {
@@ -19,6 +89,7 @@ pub type Request {
   pub readonly assigned: Size = 0,
   pub readonly waiter: Slot? = none,  // Where it is in the backlog, once some of it has to wait.
 }
+  claim @assigned <= @room
 
 pub fn Request.new(volume: VolumeId, offset: Int, room: Size) -> Request {
   Request { volume, offset, room }
@@ -26,9 +97,12 @@ pub fn Request.new(volume: VolumeId, offset: Int, room: Size) -> Request {
 
 pub fn Chunks.new(chunk_size: Size) -> Chunks {
   proved require chunk_size > 0
+  claim result.is_sound()
 
   Chunks { store: Store.new(chunk_size), numbers: Numbers.new(), backlog: Backlog.new(chunk_size) }
 }
+
+pub fn Chunks.take_finished(edit self) -> List<Finished> { @backlog.take_finished() }
 
 // Writes to a chunk that's assigned.
 pub inline fn Chunks.overwrite(
@@ -51,6 +125,37 @@ pub inline fn Chunks.write(
   index: Int,
   data: [u8],
 ) -> Entry {
+  spec was = old self
+  spec volume = old request.volume
+  spec old_chunk = Chunk { volume, index, entry: found, discards: old discards }
+  spec start = old request.offset - index * was.store.chunk_size
+  spec last = (old request.offset + data.size - 1) / was.store.chunk_size
+
+  proved require @is_sound() and @holds(old_chunk)
+  proved require request.offset >= 0
+    and data.size > 0
+    and request.offset / @store.chunk_size <= index <= last
+  proved require if request.waiter is some(slot) { @backlog.is_adding(slot, volume, index, last) }
+  claim @changed_only(Chunk { volume, index, entry: result, discards }, was, old_chunk)
+  claim @wrote(Chunk { volume, index, entry: result, discards }, start, data, was, old_chunk)
+
+  // It gets a number only if it had no entry and there's room, and then the request counts it.
+  claim if found is some(entry) {
+    result.is_waiting == entry.is_waiting and result.number == entry.number
+  } else {
+    result.is_waiting == (old request.assigned == request.room)
+  }
+
+  claim request.assigned == old request.assigned + Int(found is none and not result.is_waiting)
+  claim request.volume == volume
+    and request.offset == old request.offset
+    and request.room == old request.room
+  claim if result.is_waiting {
+    @backlog.joined(request.waiter, volume, index, last, was.backlog, old request.waiter)
+  } else {
+    request.waiter == old request.waiter and identical(@backlog, was.backlog)
+  }
+
   var entry = found else Entry { is_waiting: true, number: 0, contents: blank }
   if found is none and request.assigned < request.room {
     request.assigned += 1
@@ -60,25 +165,20 @@ pub inline fn Chunks.write(
 
   part = part_at(index, request.offset, data.size, @store.chunk_size)
   bytes = data[part.done..part.done + part.size]
-  if entry.is_waiting {
-    slot = request.waiter else @backlog.add_write(request.volume, request.offset, data.size)
-    request.waiter = slot
-    if found is none {
-      entry.number = slot
-      @backlog.add_chunk(slot, index)
-    } else {
-      @backlog.join_chunk(entry.number, index, slot)
-    }
-
-    if entry.contents == blank and @store.is_scrap(part.size) {
-      @backlog.add_scrap(entry.number, index, Scrap { start: part.start, data: copy bytes })
-      return entry
-    }
-
-    if found is not none { @store_scraps(edit entry, edit discards, index) }
+  if not entry.is_waiting {
+    @store.write(edit entry.contents, edit discards, index, part.start, bytes)
+    return entry
   }
 
-  @store.write(edit entry.contents, edit discards, index, part.start, bytes)
+  entry.number = @backlog.wait(
+    edit request.waiter,
+    request.volume,
+    request.offset,
+    data.size,
+    index,
+    found?.number,
+  )
+  @write_waiting(request.volume, edit entry, edit discards, index, part.start, bytes)
   entry
 }
 
@@ -86,6 +186,7 @@ pub inline fn Chunks.write(
 // that waited just for this chunk finishes with the given outcome.
 pub inline fn Chunks.discard(
   edit self,
+  volume: VolumeId,
   edit entry: Entry,
   edit discards: Discards,
   index: Int,
@@ -93,11 +194,41 @@ pub inline fn Chunks.discard(
   end: Int,
   outcome: Outcome,
 ) -> Bool {
-  if entry.is_waiting and end - start < @store.chunk_size {
-    @store_scraps(edit entry, edit discards, index)
+  spec was = old self
+  spec old_chunk = Chunk { volume, index, entry: old entry, discards: old discards }
+
+  proved require @is_sound() and @holds(old_chunk)
+  claim result
+    == every at in 0..was.store.chunk_size { start <= at < end or was.is_discarded(old_chunk, at) }
+  claim {
+    chunk = Chunk { volume, index, entry: if result { none } else { entry }, discards }
+    @changed_only(chunk, was, old_chunk) and every at in 0..was.store.chunk_size {
+      @byte(chunk, at) == (if start <= at < end { 0 } else { was.byte(old_chunk, at) })
+        and @is_discarded(chunk, at)
+          == (not result and (start <= at < end or was.is_discarded(old_chunk, at)))
+    }
   }
 
-  if not @store.discard(edit entry.contents, edit discards, index, start, end) { return false }
+  claim entry.is_waiting == old entry.is_waiting and entry.number == old entry.number
+  claim result or @backlog.keeps_turn(volume, index, was.backlog)
+  claim @backlog.tickets_given == was.backlog.tickets_given
+
+  proof nothing_changed(@store, entry.contents)
+  if entry.is_waiting and end - start < @store.chunk_size {
+    @store_scraps(volume, edit entry, edit discards, index)
+  }
+
+  spec (stored, contents) = (@store, entry.contents)
+  is_gone = @store.discard(edit entry.contents, edit discards, index, start, end)
+  proof changes_add_up(
+    was.store,
+    stored,
+    @store,
+    old entry.contents,
+    contents,
+    if is_gone { blank } else { entry.contents },
+  )
+  if not is_gone { return false }
 
   // A waiting chunk would be freed as soon as it was written, so it needs no space.
   if entry.is_waiting {
@@ -110,18 +241,96 @@ pub inline fn Chunks.discard(
 }
 
 // Assigns the lowest chunk that a waiting write owns.
-pub inline fn Chunks.serve(edit self, edit entry: Entry, edit discards: Discards, index: Int) {
-  @store_scraps(edit entry, edit discards, index)
+pub inline fn Chunks.serve(
+  edit self,
+  volume: VolumeId,
+  edit entry: Entry,
+  edit discards: Discards,
+  index: Int,
+) {
+  spec was = old self
+  spec old_chunk = Chunk { volume, index, entry: old entry, discards: old discards }
+
+  proved require @is_sound() and @holds(old_chunk) and entry.is_waiting
+  proved require every other: Int {
+    if @backlog.owner(volume, other) == entry.number { index <= other }
+  }
+
+  claim @changed_only(Chunk { volume, index, entry, discards }, was, old_chunk)
+    and not entry.is_waiting
+  claim @keeps_bytes(Chunk { volume, index, entry, discards }, was, old_chunk)
+  claim @backlog.tickets_given == was.backlog.tickets_given
+
+  @store_scraps(volume, edit entry, edit discards, index)
   @backlog.serve_chunk(entry.number, index)
   entry.is_waiting = false
   entry.number = @numbers.take_next()
 }
 
+// Keeps a write to a waiting chunk, as a scrap if it can.
+inline fn Chunks.write_waiting(
+  edit self,
+  volume: VolumeId,
+  edit entry: Entry,
+  edit discards: Discards,
+  index: Int,
+  start: Int,
+  data: [u8],
+) {
+  spec was = old self
+  spec old_chunk = Chunk { volume, index, entry: old entry, discards: old discards }
+
+  proved require @is_sound() and @holds_waiting(old_chunk)
+  claim @changed_bytes(Chunk { volume, index, entry, discards }, was, old_chunk)
+  claim @wrote(Chunk { volume, index, entry, discards }, start, data, was, old_chunk)
+  claim entry.contents != blank or not @backlog.scraps(volume, index).is_empty()
+
+  if entry.contents == blank and @store.is_scrap(data.size) {
+    proof nothing_changed(@store, blank)
+    return @backlog.add_scrap(entry.number, index, Scrap { start, data: copy data })
+  }
+
+  @store_scraps(volume, edit entry, edit discards, index)
+  spec (stored, contents) = (@store, entry.contents)
+  @store.write(edit entry.contents, edit discards, index, start, data)
+  proof changes_add_up(was.store, stored, @store, old entry.contents, contents, entry.contents)
+}
+
 // A waiting chunk that's had only small writes is blank, and they're kept as scraps. This has to
 // store them before anything else is done to its contents.
-inline fn Chunks.store_scraps(edit self, edit entry: Entry, edit discards: Discards, index: Int) {
+inline fn Chunks.store_scraps(
+  edit self,
+  volume: VolumeId,
+  edit entry: Entry,
+  edit discards: Discards,
+  index: Int,
+) {
+  spec was = old self
+  spec old_chunk = Chunk { volume, index, entry: old entry, discards: old discards }
+
+  proved require @is_sound() and @holds_waiting(old_chunk)
+  claim @changed_bytes(Chunk { volume, index, entry, discards }, was, old_chunk)
+  claim @keeps_bytes(Chunk { volume, index, entry, discards }, was, old_chunk)
+  claim @backlog.scraps(volume, index).is_empty()
+    and (entry.contents != blank
+      or (old entry.contents == blank and was.scraps(old_chunk).is_empty()))
+
+  proof nothing_changed(@store, entry.contents)
   if entry.contents != blank { return }
-  for scrap in @backlog.take_scraps(entry.number, index) {
+  scraps = @backlog.take_scraps(entry.number, index)
+  for _done, scrap in scraps {
+    invariant @store.is_sound()
+      and @store.holds(entry.contents, discards, index)
+      and (entry.contents == blank) == (_done == 0)
+    invariant @store.changed_only(blank, entry.contents, was.store)
+      and @store.recorded_only(index, discards, old discards)
+    invariant every at in 0..@store.chunk_size {
+      @store.byte(entry.contents, at) == scrap_byte(scraps[.._done], at)
+        and not @store.is_discarded(entry.contents, discards, index, at)
+    }
+
+    spec (stored, contents) = (@store, entry.contents)
     @store.write(edit entry.contents, edit discards, index, scrap.start, scrap.data)
+    proof changes_add_up(was.store, stored, @store, blank, contents, entry.contents)
   }
 }

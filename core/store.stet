@@ -180,7 +180,7 @@ pub fn Store.write(
     write_page(edit @device, edit page, edit discards, page_index, part.start, bytes)
     proof if was_sound {
       page_changed(before, self, contents, recorded, discards, index, part.index)
-      changes_add_up(was, before, self, old contents, contents)
+      changes_add_up(was, before, self, old contents, contents, contents)
     }
   }
 }
@@ -259,7 +259,7 @@ pub fn Store.discard(
     discard_page(edit @device, edit page, edit discards, page_index, part.start, part.end())
     proof if was_sound {
       page_changed(before, self, contents, recorded, discards, index, part.index)
-      changes_add_up(was, before, self, old contents, contents)
+      changes_add_up(was, before, self, old contents, contents, contents)
     }
   }
 

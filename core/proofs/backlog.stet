@@ -37,11 +37,14 @@ pub spec fn Backlog.changed_only(self, volume: VolumeId, index: Int, before: Bac
 }
 
 pub spec fn Backlog.keeps(self, volume: VolumeId, index: Int, before: Backlog) -> Bool {
-  @keeps_place(volume, index, before)
-    and @scraps(volume, index) == before.scraps(volume, index)
-    and every ticket: Ticket {
-      @waits_for(ticket, volume, index) == before.waits_for(ticket, volume, index)
-    }
+  @keeps_turn(volume, index, before) and @scraps(volume, index) == before.scraps(volume, index)
+}
+
+// The same writes wait for a chunk, and it has the same place in line.
+pub spec fn Backlog.keeps_turn(self, volume: VolumeId, index: Int, before: Backlog) -> Bool {
+  @keeps_place(volume, index, before) and every ticket: Ticket {
+    @waits_for(ticket, volume, index) == before.waits_for(ticket, volume, index)
+  }
 }
 
 pub spec fn Backlog.keeps_place(self, volume: VolumeId, index: Int, before: Backlog) -> Bool {
@@ -53,10 +56,7 @@ pub spec fn Backlog.keeps_place(self, volume: VolumeId, index: Int, before: Back
 // Only one chunk's scraps have changed.
 pub spec fn Backlog.changed_scraps(self, volume: VolumeId, index: Int, before: Backlog) -> Bool {
   @changed_only(volume, index, before)
-    and @keeps_place(volume, index, before)
-    and (every ticket: Ticket {
-      @waits_for(ticket, volume, index) == before.waits_for(ticket, volume, index)
-    })
+    and @keeps_turn(volume, index, before)
     and identical(self, Backlog { ..before, writes: @writes, extras: @extras })
     and @writes.size == before.writes.size
     and every slot in 0..@writes.size {
@@ -76,6 +76,30 @@ pub spec fn Backlog.added_piece(self, slot: Slot, index: Int, before: Backlog) -
     and every ticket: Ticket {
       @waits_for(ticket, volume, index)
         == (Int(ticket) == @tickets_given or before.waits_for(ticket, volume, index))
+    }
+}
+
+// The newest write now waits for the chunk too. That keeps its place in line, or takes the last.
+pub spec fn Backlog.joined(
+  self,
+  waiter: Slot?,
+  volume: VolumeId,
+  index: Int,
+  last: Int,
+  before: Backlog,
+  old_waiter: Slot?,
+) -> Bool {
+  waiter is some(slot)
+    and @is_adding(slot, volume, index + 1, last)
+    and @tickets_given == before.tickets_given + Int(old_waiter is none)
+    and (every ticket: Ticket {
+      @waits_for(ticket, volume, index)
+        == (Int(ticket) == @tickets_given or before.waits_for(ticket, volume, index))
+    })
+    and if before.owner(volume, index) is none {
+      @place(volume, index) == @tickets_given and @reach(volume, index) == last
+    } else {
+      @keeps_place(volume, index, before)
     }
 }
 
@@ -458,5 +482,12 @@ proof fn waits_by_slot(backlog: Backlog) {
     if backlog.holders.get(ticket) is some(slot) {
       slot < backlog.writes.size and backlog.writes[slot].ticket == ticket
     }
+  }
+}
+
+pub proof fn owner_is_of_its_volume(backlog: Backlog, volume: VolumeId, index: Int) {
+  about backlog.owner(volume, index)
+  claim if backlog.chunks_are_sound() and backlog.owner(volume, index) is some(slot) {
+    backlog.volume_of(slot) == volume
   }
 }

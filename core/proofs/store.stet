@@ -202,9 +202,99 @@ proof fn page_changed(
   }
 }
 
-proof fn changes_add_up(first: Store, second: Store, third: Store, a: Contents, b: Contents) {
-  require second.changed_only(a, b, first), third.changed_only(b, b, second), b != blank
-  claim third.changed_only(a, b, first)
+pub proof fn nothing_changed(store: Store, contents: Contents) {
+  claim store.changed_only(contents, contents, store)
+}
+
+pub proof fn changes_add_up(
+  first: Store,
+  second: Store,
+  third: Store,
+  a: Contents,
+  b: Contents,
+  c: Contents,
+) {
+  require second.changed_only(a, b, first), third.changed_only(b, c, second)
+  claim third.changed_only(a, c, first)
+}
+
+pub proof fn other_contents_are_kept(
+  before: Store,
+  after: Store,
+  a: Contents,
+  b: Contents,
+  other: Contents,
+  discards: Discards,
+  index: Int,
+) {
+  require after.changed_only(a, b, before),
+    before.holds(other, discards, index),
+    other == blank or other != a
+  claim after.holds(other, discards, index) and (other == blank or other != b)
+  claim every at in 0..before.chunk_size {
+    after.byte(other, at) == before.byte(other, at)
+      and after.is_discarded(other, discards, index, at)
+        == before.is_discarded(other, discards, index, at)
+  }
+
+  unfold after.changed_only(a, b, before)
+  unfold before.holds(other, discards, index)
+  prove after.keeps(other, before)
+  prove every n in 0..before.pages_per_chunk {
+    agrees(after.device, after.page(other, n), discards, after.place(index, n))
+  } by {
+    still_agrees(
+      before.device,
+      after.device,
+      before.page(other, n),
+      discards,
+      discards,
+      before.place(index, n),
+    )
+  }
+}
+
+pub proof fn other_record_is_kept(
+  store: Store,
+  changed: Int,
+  was: Discards,
+  now: Discards,
+  contents: Contents,
+  index: Int,
+) {
+  require store.recorded_only(changed, now, was),
+    store.holds(contents, was, index),
+    index != changed
+  claim store.holds(contents, now, index)
+  claim every at in 0..store.chunk_size {
+    store.is_discarded(contents, now, index, at) == store.is_discarded(contents, was, index, at)
+  }
+
+  unfold store.holds(contents, was, index)
+  prove every n in 0..store.pages_per_chunk {
+    every at: Int {
+      now.has(store.place(index, n), at) == was.has(store.place(index, n), at)
+    }
+  }
+
+  prove every n in 0..store.pages_per_chunk {
+    agrees(store.device, store.page(contents, n), now, store.place(index, n))
+  } by {
+    still_agrees(
+      store.device,
+      store.device,
+      store.page(contents, n),
+      was,
+      now,
+      store.place(index, n),
+    )
+  }
+}
+
+pub proof fn new_volume_is_blank(store: Store, discards: Discards, index: Int) {
+  require every page: Int, at: Int { not discards.has(page, at) }
+  claim store.holds(blank, discards, index)
+  claim every at: Int { not store.is_discarded(blank, discards, index, at) }
 }
 
 // The marks of a chunk's pages say whether all of its bytes are discarded.
