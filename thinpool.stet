@@ -6,15 +6,16 @@
 
 pub module
 
-part proofs/trees
+part core/volume, proofs/state, proofs/trees, proofs/visits
 
-import ./core/backlog { Turn }
+import ./core/backlog { Slot, Turn }
 import ./core/chunk_maps { ChunkMap, ChunkMaps, other_maps_are_kept }
-import ./core/chunks { Chunks, Request }
+import ./core/chunks { Chunk, Chunks, Request, chunk_is_kept, other_is_kept }
 import ./core/discards { Discards }
+import ./core/forest { Entry }
 import ./core/ledger { Ledger }
 import ./core/parts { chunk_index, part_at, split }
-import ./core/store { blank }
+import ./core/store { blank, new_volume_is_blank }
 
 // A chunk's number is a u32, which keeps the B-tree's entries small.
 const max_chunks = 1 << 32
@@ -72,8 +73,6 @@ pub data VolumeUsage {
   mapping_bytes: Int,  // The size of the volume's B-tree.
 }
 
-type Volume { size: Int, map: ChunkMap, discards: Discards }
-
 // It's unique, so that a whole device is never copied by accident.
 //
 // Between calls, a volume that has a chunk in the backlog can't be charged for one. So whatever
@@ -92,12 +91,18 @@ pub unique type Pool {
     Int(id) < @volumes_created and volume.is_in_range(@chunk_size)
   }
   claim trees_are_sound(@maps, @volumes)
+  claim State { chunks: @chunks, volumes: @volumes }.is_sound()
+
+  // The ledger counts exactly the chunks that are assigned, and their numbers are on the device.
+  claim every id: VolumeId { @ledger.account(id).used == assigned_in(@volumes, id) }
+  claim @ledger.used == @chunks.numbers.in_use() and @chunks.numbers.touched <= @ledger.capacity
 
 pub fn Pool.new(chunk_size: Int, chunks: Int) -> Pool fails Problem {
   size = Size.of(chunk_size) else fail :bad_chunk_size
   if size == 0 { fail :bad_chunk_size }
 
   var pool = Pool { chunk_size: size, chunks: Chunks.new(size), ledger: Ledger.new() }
+  proof new_pool_is_sound(pool.state())
   pool.add_chunks(chunks)
   pool
 }
@@ -120,6 +125,7 @@ pub fn Pool.create_volume(edit self, size: Int, reserved_chunks: Int = 0) -> Vol
   map = @maps.add_map(size.ceil_div(@chunk_size))
   @volumes[volume] = Volume { size, map, discards: Discards.new() }
   @volumes_created += 1
+  proof volume_comes_or_goes(@chunks, old @volumes, @volumes, volume)
   volume
 }
 
@@ -132,26 +138,20 @@ pub fn Pool.set_reservation(edit self, volume: VolumeId, chunks: Int) fails Prob
 
 // Frees a volume's chunks and its reservation. Its waiting writes finish as :volume_deleted.
 pub fn Pool.delete_volume(edit self, volume: VolumeId) fails Problem {
-  var deleted = @volumes.swap_remove(volume) else fail :no_such_volume
-  proof tree_is_sound(old @maps, old @volumes, volume)
-  spec map = deleted.map
-  last = max(deleted.size - 1, 0) / @chunk_size
-  @maps.edit_range(edit deleted.map, 0, last, (index, edit entry) => {
-    _ = @chunks.discard(
-      volume,
-      edit entry,
-      edit deleted.discards,
-      index,
-      0,
-      @chunk_size,
-      :volume_deleted,
-    )
-    :remove
-  })
+  size = @volume(volume).size
+  if size > 0 { _ = @discard_chunks(volume, 0, size, :volume_deleted) }
 
-  proof other_maps_are_kept(old @maps, map, @maps, deleted.map)
-  @maps.remove_map(deleted.map)
+  spec (emptied, maps) = (@volumes, @maps)
+  proof tree_is_sound(@maps, @volumes, volume)
+  proof none_is_assigned(@volumes[volume].map.entries())
+  @maps.remove_map(@volumes[volume].map)
+  @volumes.swap_remove(volume)
   @ledger.close(volume)
+  proof {
+    tree_is_removed(maps, emptied, @maps, @volumes, volume)
+    volume_comes_or_goes(@chunks, emptied, @volumes, volume)
+  }
+
   @serve_backlog()
 }
 
@@ -159,21 +159,13 @@ pub fn Pool.delete_volume(edit self, volume: VolumeId) fails Problem {
 // copy of it until there's space, and take_finished reports the ticket when all of it is stored.
 pub fn Pool.write(edit self, volume: VolumeId, offset: Int, data: [u8]) -> WriteStatus
     fails Problem {
-  edit target = @volumes.value_at(@position_of(volume))
-  target.check_range(offset, data.size)
-
+  position = @position_of(volume)
+  @volumes.value_at(position).check_range(offset, data.size)
   if data.is_empty() { return :done }
 
   first = chunk_index(offset, @chunk_size)
   start = offset - first * @chunk_size
-  if data.size <= @chunk_size - start {
-    is_assigned = @maps.edit_contents(edit target.map, first, (edit contents) => {
-      @chunks.overwrite(edit contents, edit target.discards, first, start, data)
-    })
-
-    proof other_maps_are_kept(old @maps, (old @volumes)[volume].map, @maps, target.map)
-    if is_assigned { return :done }
-  }
+  if data.size <= @chunk_size - start and @overwrite(position, first, start, data) { return :done }
 
   @write_chunks(volume, offset, data)
 }
@@ -181,31 +173,19 @@ pub fn Pool.write(edit self, volume: VolumeId, offset: Int, data: [u8]) -> Write
 pub fn Pool.is_waiting(self, ticket: Ticket) -> Bool { @chunks.backlog.has(ticket) }
 
 // Returns the writes that have stopped waiting since the last call, oldest first.
-pub fn Pool.take_finished(edit self) -> List<Finished> { @chunks.take_finished() }
+pub fn Pool.take_finished(edit self) -> List<Finished> {
+  proof line_matches_entries(@state())
+  finished = @chunks.take_finished()
+  proof only_reported(old @chunks, @chunks, @volumes)
+  finished
+}
 
 // Makes a range read as zeros. A chunk goes back to the pool once all of it has been discarded, in
 // one call or in several. The time depends on the chunks that the range has, and not on its length.
 pub fn Pool.discard(edit self, volume: VolumeId, offset: Int, length: Int) fails Problem {
-  edit target = @volumes.value_at(@position_of(volume))
-  target.check_range(offset, length)
-  if length == 0 { return }
+  @volume(volume).check_range(offset, length)
+  if length == 0 or @discard_chunks(volume, offset, length, :written) == 0 { return }
 
-  first = chunk_index(offset, @chunk_size)
-  last = chunk_index(offset + length - 1, @chunk_size)
-  var freed = 0
-  @maps.edit_range(edit target.map, first, last, (index, edit entry) => {
-    (start, end) = discarded_part(index, offset, length, target.size, @chunk_size)
-    if not @chunks.discard(volume, edit entry, edit target.discards, index, start, end, :written) {
-      return :keep
-    }
-
-    if not entry.is_waiting { freed += 1 }
-    :remove
-  })
-
-  proof other_maps_are_kept(old @maps, (old @volumes)[volume].map, @maps, target.map)
-  if freed == 0 { return }
-  @ledger.refund(volume, freed)
   @serve_backlog()
 
   // Chunks that went back to the volume's reservation are of no use to those ahead of it in line.
@@ -285,23 +265,74 @@ fn Pool.reserve(edit self, volume: VolumeId, volume_size: Int, chunks: Int) fail
   if chunks > @ledger.capacity or not @ledger.reserve(volume, chunks) { fail :no_room_to_reserve }
 }
 
+// Does a write that's inside one chunk, if that's assigned. It's by far the commonest kind.
+inline fn Pool.overwrite(edit self, position: Int, index: Int, start: Int, data: [u8]) -> Bool {
+  spec volume = (old @volumes).key_at(position)
+
+  proved require 0 <= position < @volumes.size and 0 <= index and 0 <= start and data.size > 0
+  proved require index * @chunk_size + start + data.size <= @volumes[volume].size
+  claim @keeps_volumes(old self)
+
+  spec before = @opened(volume)
+  proof volume_opens(self, volume)
+  edit target = @volumes.value_at(position)
+  is_done = target.overwrite(edit @maps, edit @chunks, index, start, data, proof_only(before))
+  proof volume_closes(old self, volume, target, @maps, @chunks, @volumes)
+  is_done
+}
+
 // Does any write that's inside its volume and isn't empty.
 fn Pool.write_chunks(edit self, volume: VolumeId, offset: Int, data: [u8]) -> WriteStatus {
   proved require @volumes.has(volume)
     and 0 <= offset
     and 0 < data.size <= @volumes[volume].size - offset
+  claim @keeps_volumes(old self)
 
-  edit target = @volumes[volume]
+  spec start = @opened(volume)
+  proof volume_opens(self, volume)
   var request = Request.new(volume, offset, @ledger.room_for(volume))
-  first = chunk_index(offset, @chunk_size)
-  last = chunk_index(offset + data.size - 1, @chunk_size)
-  @maps.fill_range(edit target.map, first, last, (index, found) => {
-    @chunks.write(edit request, found, edit target.discards, index, data)
-  })
+  edit target = @volumes[volume]
+  target.write(edit @maps, edit @chunks, edit request, data, proof_only(start))
+  proof {
+    unfold start.with_volume(@chunks, target)
+      .has_written(start, request, data, (offset + data.size - 1) / @chunk_size + 1)
+    volume_closes(old self, volume, target, @maps, @chunks, @volumes)
+  }
 
-  proof other_maps_are_kept(old @maps, (old @volumes)[volume].map, @maps, target.map)
   if request.assigned > 0 { @ledger.charge(volume, request.assigned) }
   if request.waiter is some(slot) { :waiting(@chunks.backlog.ticket(slot)) } else { :done }
+}
+
+// Does any discard that's inside its volume and isn't empty. Returns how many chunks that freed,
+// which the caller has to offer to the backlog.
+fn Pool.discard_chunks(
+  edit self,
+  volume: VolumeId,
+  offset: Int,
+  length: Int,
+  outcome: Outcome,
+) -> Int {
+  proved require @volumes.has(volume)
+    and 0 <= offset
+    and 0 < length <= @volumes[volume].size - offset
+  claim @keeps_volumes(old self)
+  claim if length == (old @volumes)[volume].size {
+    every index: Int { not @volumes[volume].map.entries().has(index) }
+  }
+
+  spec start = @opened(volume)
+  proof volume_opens(self, volume)
+  edit target = @volumes[volume]
+  freed =
+    target.discard(edit @maps, edit @chunks, volume, offset, length, outcome, proof_only(start))
+  proof {
+    unfold start.with_volume(@chunks, target)
+      .has_discarded(start, offset, offset + length, (offset + length - 1) / @chunk_size + 1)
+    volume_closes(old self, volume, target, @maps, @chunks, @volumes)
+  }
+
+  if freed > 0 { @ledger.refund(volume, freed) }
+  freed
 }
 
 fn Pool.serve_backlog(edit self) {
@@ -311,41 +342,23 @@ fn Pool.serve_backlog(edit self) {
 // Assigns the chunks that a write owns, from the lowest up, while there's room. Returns false if
 // there was none.
 fn Pool.serve(edit self, turn: Turn) -> Bool {
-  require @volumes.has(turn.volume)
-    and 0 <= turn.first <= turn.last <= (@volumes[turn.volume].size - 1) / @chunk_size
+  proved require @chunks.backlog.is_turn(turn)
+  claim @keeps_volumes(old self)
 
   room = @ledger.room_for(turn.volume)
   if room == 0 { return false }
+
+  proof line_matches_entries(@state())
+  prove @volumes.has(turn.volume)
+  spec start = @opened(turn.volume)
+  proof volume_opens(self, turn.volume)
   edit target = @volumes[turn.volume]
-  var assigned = 0
-  @maps.edit_range(edit target.map, turn.first, turn.last, (index, edit entry) => {
-    if not entry.is_waiting or entry.number != turn.slot { return :keep }
+  assigned = target.serve(edit @maps, edit @chunks, turn, room, proof_only(start))
+  proof {
+    unfold start.with_volume(@chunks, target).has_served_some(start, turn.slot)
+    volume_closes(old self, turn.volume, target, @maps, @chunks, @volumes)
+  }
 
-    @chunks.serve(turn.volume, edit entry, edit target.discards, index)
-    assigned += 1
-    if assigned == room { :stop } else { :keep }
-  })
-
-  proof other_maps_are_kept(old @maps, (old @volumes)[turn.volume].map, @maps, target.map)
   @ledger.charge(turn.volume, assigned)
   true
-}
-
-fn Volume.check_range(self, offset: Int, length: Int) fails Problem {
-  claim succeeds == (0 <= offset and 0 <= length and offset + length <= @size)
-
-  if offset < 0 or length < 0 or offset > @size or length > @size - offset { fail :outside_volume }
-}
-
-// Where a discard starts and ends in one chunk. A volume may end partway through its last chunk,
-// and nobody could discard the rest of that one, so the rest goes with the volume's last byte.
-fn discarded_part(
-  index: Int,
-  offset: Int,
-  length: Int,
-  volume_size: Int,
-  chunk_size: Int,
-) -> (Int, Int) {
-  part = part_at(index, offset, length, chunk_size)
-  (part.start, if offset + length == volume_size { chunk_size } else { part.end() })
 }

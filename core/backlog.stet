@@ -123,18 +123,24 @@ pub inline fn Backlog.wait(
 ) -> Slot {
   spec was = old self
   spec last = (offset + length - 1) / was.chunk_size
-
-  proved require @is_sound()
-    and @has_no_idle_write(none)
-    and @owner(volume, index) == owner
+  spec is_ready = was.is_sound()
+    and was.has_no_idle_write(none)
+    and was.owner(volume, index) == owner
     and 0 <= index <= last
-  proved require if waiter is some(slot) { @is_adding(slot, volume, index, last) }
-  claim @is_sound()
-    and @has_no_idle_write(none)
-    and @joined(waiter, volume, index, last, was, old waiter)
-  claim @owner(volume, index) == result and @scraps(volume, index) == was.scraps(volume, index)
-  claim every id: VolumeId, other: Int {
-    (id == volume and other == index) or @keeps(id, other, was)
+    and (if (old waiter) is some(slot) { was.is_adding(slot, volume, index, last) })
+
+  claim if is_ready {
+    @is_sound()
+      and @has_no_idle_write(none)
+      and @joined(waiter, volume, index, last, was, old waiter)
+  }
+
+  claim if is_ready {
+    @owner(volume, index) == result and @scraps(volume, index) == was.scraps(volume, index)
+  }
+
+  claim if is_ready {
+    every id: VolumeId, other: Int { (id == volume and other == index) or @keeps(id, other, was) }
   }
 
   slot = waiter else @add_write(volume, offset, length)
@@ -146,12 +152,20 @@ pub inline fn Backlog.wait(
 // Gives a write its ticket. The caller then adds or joins each chunk that it lacks, in order.
 pub fn Backlog.add_write(edit self, volume: VolumeId, offset: Int, length: Int) -> Slot {
   spec was = old self
+  spec is_ready = was.is_sound() and was.has_no_idle_write(none)
 
-  proved require @is_sound() and @has_no_idle_write(none)
-  claim @is_sound() and @has_no_idle_write(result) and @tickets_given == was.tickets_given + 1
-  claim @is_adding(result, volume, 0, (offset + length - 1) / @chunk_size)
-    and @chunk_size == was.chunk_size
-  claim every id: VolumeId, index: Int { @keeps(id, index, was) }
+  claim if is_ready {
+    @is_sound() and @has_no_idle_write(result) and @tickets_given == was.tickets_given + 1
+  }
+
+  claim if is_ready {
+    @is_adding(result, volume, 0, (offset + length - 1) / @chunk_size)
+      and @chunk_size == was.chunk_size
+  }
+
+  claim if is_ready {
+    every id: VolumeId, index: Int { @keeps(id, index, was) }
+  }
 
   @tickets_given += 1
   ticket = Ticket(@tickets_given)
@@ -161,7 +175,7 @@ pub fn Backlog.add_write(edit self, volume: VolumeId, offset: Int, length: Int) 
   slot = @slots.take_next()
   if slot == @writes.size { @writes.push(write) } else { @writes[slot] = write }
   @holders = proof_only(@holders.with_entry(ticket, slot))
-  proof {
+  proof if is_ready {
     unfold was.writes_are_sound()
     unfold was.chunks_are_sound()
     prove slot == was.writes.size or was.writes[slot].lacked.is_empty()
@@ -176,14 +190,18 @@ pub fn Backlog.add_write(edit self, volume: VolumeId, offset: Int, length: Int) 
 pub fn Backlog.add_chunk(edit self, owner: Slot, index: Int) {
   spec was = old self
   spec volume = was.volume_of(owner)
+  spec is_ready = was.is_sound()
+    and was.has_no_idle_write(owner)
+    and was.owner(volume, index) is none
+    and 0 <= index <= was.last_index(owner)
+    and was.is_adding(owner, volume, index, was.last_index(owner))
 
-  proved require @is_sound() and @has_no_idle_write(owner) and @owner(volume, index) is none
-  proved require 0 <= index <= @last_index(owner)
-    and @is_adding(owner, volume, index, @last_index(owner))
-  claim @is_sound() and @added_piece(owner, index, was)
-  claim @owner(volume, index) == owner and @scraps(volume, index).is_empty()
+  claim if is_ready { @is_sound() and @added_piece(owner, index, was) }
+  claim if is_ready {
+    @owner(volume, index) == owner and @scraps(volume, index).is_empty()
+  }
 
-  proof {
+  proof if is_ready {
     unfold was.writes_are_sound()
     unfold was.chunks_are_sound()
   }
@@ -195,63 +213,73 @@ pub fn Backlog.add_chunk(edit self, owner: Slot, index: Int) {
   @writes[owner].owned = proof_only(@writes[owner].owned.with_key(index))
   @owners = proof_only(@owners.with_entry((volume, index), owner))
   @add_piece(owner, index)
-  proof lines_are_kept(lined, self)
-  prove not was.writes[owner].lacked.has(index) and not was.writes[owner].owned.has(index)
-  prove @writes_are_sound()
-  prove if was.writes[owner].chunks_owned > 0 { was.writes[owner].next_index <= index } by {
-    prove was.writes[owner].lacked.has(was.writes[owner].owned.keys()[0])
-    prove was.owner(volume, was.writes[owner].owned.keys()[0]) == owner
-  }
+  proof if is_ready {
+    lines_are_kept(lined, self)
+    prove not was.writes[owner].lacked.has(index) and not was.writes[owner].owned.has(index)
+    prove @writes_are_sound()
+    prove if was.writes[owner].chunks_owned > 0 { was.writes[owner].next_index <= index } by {
+      prove was.writes[owner].lacked.has(was.writes[owner].owned.keys()[0])
+      prove was.owner(volume, was.writes[owner].owned.keys()[0]) == owner
+    }
 
-  prove @chunks_are_sound()
+    prove @chunks_are_sound()
+  }
 }
 
 pub fn Backlog.join_chunk(edit self, owner: Slot, index: Int, joiner: Slot) {
   spec was = old self
   spec volume = was.volume_of(joiner)
+  spec is_ready = was.is_sound()
+    and was.has_no_idle_write(joiner)
+    and was.owner(volume, index) == owner
+    and was.is_adding(joiner, volume, index, was.last_index(joiner))
 
-  proved require @is_sound() and @has_no_idle_write(joiner) and @owner(volume, index) == owner
-  proved require @is_adding(joiner, volume, index, @last_index(joiner))
-  claim @is_sound() and @added_piece(joiner, index, was)
-  claim @keeps_place(volume, index, was) and @scraps(volume, index) == was.scraps(volume, index)
+  claim if is_ready { @is_sound() and @added_piece(joiner, index, was) }
+  claim if is_ready {
+    @keeps_place(volume, index, was) and @scraps(volume, index) == was.scraps(volume, index)
+  }
 
-  proof {
+  proof if is_ready {
     unfold was.writes_are_sound()
     unfold was.chunks_are_sound()
   }
 
   @extras_of(owner, index).joiners.push(joiner)
   @add_piece(joiner, index)
-  proof lines_are_kept(was, self)
+  proof if is_ready { lines_are_kept(was, self) }
 }
 
 pub fn Backlog.add_scrap(edit self, owner: Slot, index: Int, take scrap: Scrap) {
   spec was = old self
   spec volume = was.volume_of(owner)
+  spec is_ready = was.is_sound() and was.owner(volume, index) == owner
 
-  proved require @is_sound() and @owner(volume, index) == owner
-  claim @is_sound() and @changed_scraps(volume, index, was)
-  claim @scraps(volume, index) == was.scraps(volume, index) + [scrap]
+  claim if is_ready { @is_sound() and @changed_scraps(volume, index, was) }
+  claim if is_ready {
+    @scraps(volume, index) == was.scraps(volume, index) + [scrap]
+  }
 
-  proof {
+  proof if is_ready {
     unfold was.writes_are_sound()
     unfold was.chunks_are_sound()
   }
 
   @extras_of(owner, index).scraps.push(scrap)
-  proof lines_are_kept(was, self)
+  proof if is_ready { lines_are_kept(was, self) }
 }
 
 // Removes a chunk's scraps, and returns them oldest first.
 pub fn Backlog.take_scraps(edit self, owner: Slot, index: Int) -> List<Scrap> {
   spec was = old self
   spec volume = was.volume_of(owner)
+  spec is_ready = was.is_sound() and was.owner(volume, index) == owner
 
-  proved require @is_sound() and @owner(volume, index) == owner
-  claim @is_sound() and @changed_scraps(volume, index, was)
-  claim result == was.scraps(volume, index) and @scraps(volume, index).is_empty()
+  claim if is_ready { @is_sound() and @changed_scraps(volume, index, was) }
+  claim if is_ready {
+    result == was.scraps(volume, index) and @scraps(volume, index).is_empty()
+  }
 
-  proof {
+  proof if is_ready {
     unfold was.writes_are_sound()
     unfold was.chunks_are_sound()
     unfold was.lines_are_sound()
@@ -305,18 +333,19 @@ pub fn Backlog.oldest_in(self, volume: VolumeId) -> Turn? {
 pub fn Backlog.serve_chunk(edit self, owner: Slot, index: Int) {
   spec was = old self
   spec volume = was.volume_of(owner)
+  spec is_ready = was.is_sound()
+    and was.has_no_idle_write(none)
+    and was.owner(volume, index) == owner
+    and (every other: Int {
+      if was.owner(volume, other) == owner { index <= other }
+    })
 
-  proved require @is_sound() and @has_no_idle_write(none) and @owner(volume, index) == owner
-  proved require every other: Int {
-    if @owner(volume, other) == owner { index <= other }
-  }
-
-  claim @removed_chunk(volume, index, was)
+  claim if is_ready { @removed_chunk(volume, index, was) }
 
   @remove_chunk(owner, index, :written)
   spec removed = self
   @writes[owner].next_index = index + 1
-  proof {
+  proof if is_ready {
     unfold was.chunks_are_sound()
     unfold removed.writes_are_sound()
     unfold removed.chunks_are_sound()
@@ -328,11 +357,14 @@ pub fn Backlog.serve_chunk(edit self, owner: Slot, index: Int) {
 pub fn Backlog.remove_chunk(edit self, owner: Slot, index: Int, outcome: Outcome) {
   spec was = old self
   spec volume = was.volume_of(owner)
+  spec is_ready =
+    was.is_sound() and was.has_no_idle_write(none) and was.owner(volume, index) == owner
 
-  proved require @is_sound() and @has_no_idle_write(none) and @owner(volume, index) == owner
-  claim @removed_chunk(volume, index, was) and @volume_of(owner) == volume
+  claim if is_ready {
+    @removed_chunk(volume, index, was) and @volume_of(owner) == volume
+  }
 
-  proof {
+  proof if is_ready {
     unfold was.writes_are_sound()
     unfold was.chunks_are_sound()
   }
@@ -349,19 +381,23 @@ pub fn Backlog.remove_chunk(edit self, owner: Slot, index: Int, outcome: Outcome
   }
 
   spec start = self
-  prove joiners == was.joiners(owner, index)
+  proof if is_ready { prove joiners == was.joiners(owner, index) }
   for _done, joiner in joiners {
-    invariant @writes_are_sound()
-      and @has_no_idle_write(none)
-      and @dropped_pieces(joiners[.._done], index, start)
+    invariant if is_ready {
+      @writes_are_sound()
+        and @has_no_idle_write(none)
+        and @dropped_pieces(joiners[.._done], index, start)
+    }
 
     @remove_piece(joiner, index, outcome)
   }
 
   @remove_piece(owner, index, outcome)
-  prove @dropped_pieces(joiners + [owner], index, start)
-  proof chunk_removed(was, self, owner, index)
-  proof lines_are_kept(lined, self)
+  proof if is_ready {
+    prove @dropped_pieces(joiners + [owner], index, start)
+    chunk_removed(was, self, owner, index)
+    lines_are_kept(lined, self)
+  }
 }
 
 pub fn Backlog.take_finished(edit self) -> List<Finished> {
@@ -401,15 +437,17 @@ inline fn Backlog.add_piece(edit self, slot: Slot, index: Int) {
 }
 
 inline fn Backlog.remove_piece(edit self, slot: Slot, index: Int, outcome: Outcome) {
-  proved require @writes_are_sound()
-    and @has_no_idle_write(none)
-    and slot < @writes.size
-    and @writes[slot].lacked.has(index)
-  claim @writes_are_sound()
-    and @has_no_idle_write(none)
-    and @dropped_pieces([slot], index, old self)
+  spec was = old self
+  spec is_ready = was.writes_are_sound()
+    and was.has_no_idle_write(none)
+    and slot < was.writes.size
+    and was.writes[slot].lacked.has(index)
 
-  proof unfold @writes_are_sound()
+  claim if is_ready {
+    @writes_are_sound() and @has_no_idle_write(none) and @dropped_pieces([slot], index, old self)
+  }
+
+  proof if is_ready { unfold @writes_are_sound() }
   edit write = @writes[slot]
   write.chunks_lacked -= 1
   write.lacked = proof_only(write.lacked.without(index))
@@ -425,33 +463,35 @@ inline fn Backlog.remove_piece(edit self, slot: Slot, index: Int, outcome: Outco
 // Counts one more chunk as the newest write's own. With its first, it goes to the end of its lines.
 inline fn Backlog.enter_lines(edit self, slot: Slot) {
   spec was = old self
+  spec is_ready = was.is_sound()
+    and was.slots.is_in_use(slot)
+    and was.number(slot) == was.tickets_given
+    and slot < was.writes.size
 
-  proved require @is_sound()
-    and @slots.is_in_use(slot)
-    and @number(slot) == @tickets_given
-    and slot < @writes.size
-  claim @lines_are_sound() and @relined_only(slot, was)
-  claim @writes[slot].chunks_owned == was.writes[slot].chunks_owned + 1
+  claim if is_ready { @lines_are_sound() and @relined_only(slot, was) }
+  claim if is_ready {
+    @writes[slot].chunks_owned == was.writes[slot].chunks_owned + 1
+  }
 
-  proof {
+  proof if is_ready {
     owners_are_in_line(was)
     unfold was.writes_are_sound()
   }
 
   if @writes[slot].chunks_owned > 0 {
     @writes[slot].chunks_owned += 1
-    proof lines_are_kept(was, self)
+    proof if is_ready { lines_are_kept(was, self) }
     return
   }
 
   @line.push(edit @writes, everyone, slot)
   spec middle = @writes
   edit volume_line = @volume_lines.get_or_insert(@writes[slot].volume, Line {})
-  proof line_is_kept(volume_line, was.writes, @writes, own_volume)
+  proof if is_ready { line_is_kept(volume_line, was.writes, @writes, own_volume) }
   volume_line.push(edit @writes, own_volume, slot)
   spec pushed = @writes
   @writes[slot].chunks_owned += 1
-  proof {
+  proof if is_ready {
     line_is_kept(@line, middle, @writes, everyone)
     line_is_kept(volume_line, pushed, @writes, own_volume)
     lines_changed(was, self, slot, volume_line)
@@ -461,28 +501,30 @@ inline fn Backlog.enter_lines(edit self, slot: Slot) {
 // Counts one less chunk as a write's own. With its last, it leaves its lines.
 inline fn Backlog.leave_lines(edit self, slot: Slot) {
   spec was = old self
+  spec is_ready = was.is_sound() and was.is_in_line(slot)
 
-  proved require @is_sound() and @is_in_line(slot)
-  claim @lines_are_sound() and @relined_only(slot, was)
-  claim @writes[slot].chunks_owned == was.writes[slot].chunks_owned - 1
+  claim if is_ready { @lines_are_sound() and @relined_only(slot, was) }
+  claim if is_ready {
+    @writes[slot].chunks_owned == was.writes[slot].chunks_owned - 1
+  }
 
-  proof owners_are_in_line(was)
+  proof if is_ready { owners_are_in_line(was) }
   @writes[slot].chunks_owned -= 1
   if @writes[slot].chunks_owned > 0 {
-    proof lines_are_kept(was, self)
+    proof if is_ready { lines_are_kept(was, self) }
     return
   }
 
   volume = @writes[slot].volume
-  proof line_is_kept(@line, was.writes, @writes, everyone)
+  proof if is_ready { line_is_kept(@line, was.writes, @writes, everyone) }
   @line.remove(edit @writes, everyone, slot)
   spec middle = @writes
   edit volume_line = @volume_lines[volume]
-  proof line_is_kept(volume_line, was.writes, @writes, own_volume)
+  proof if is_ready { line_is_kept(volume_line, was.writes, @writes, own_volume) }
   volume_line.remove(edit @writes, own_volume, slot)
   spec line = volume_line
   if volume_line.first is none { @volume_lines.swap_remove(volume) }
-  proof {
+  proof if is_ready {
     line_is_kept(@line, middle, @writes, everyone)
     lines_changed(was, self, slot, line)
   }

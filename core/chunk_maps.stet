@@ -18,10 +18,14 @@ pub spec fn ChunkMap.index_limit(self) -> Int {
 }
 
 pub spec fn ChunkMap.is_apart(self, other: ChunkMap) -> Bool {
+  opaque
+
   @is_wide != other.is_wide or @tree.is_apart(other.tree)
 }
 
 pub spec fn ChunkMaps.has(self, map: ChunkMap) -> Bool {
+  opaque
+
   if map.is_wide { @wide.has(map.tree) } else { @narrow.has(map.tree) }
 }
 

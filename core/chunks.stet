@@ -38,6 +38,8 @@ pub spec fn Chunk.owner(self) -> Slot? {
 
 // What a chunk holds, or will hold once it's assigned.
 pub spec fn Chunks.byte(self, chunk: Chunk, at: Int) -> u8 {
+  opaque
+
   if chunk.contents() == blank {
     scrap_byte(@scraps(chunk), at)
   } else {
@@ -46,6 +48,8 @@ pub spec fn Chunks.byte(self, chunk: Chunk, at: Int) -> u8 {
 }
 
 pub spec fn Chunks.is_discarded(self, chunk: Chunk, at: Int) -> Bool {
+  opaque
+
   @store.is_discarded(chunk.contents(), chunk.discards, chunk.index, at)
 }
 
@@ -70,6 +74,57 @@ pub spec fn Chunks.wrote(
         and @is_discarded(chunk, at) == before.is_discarded(old_chunk, at)
     }
   }
+}
+
+// The bytes in start..end are discarded and zero, and the rest are as they were. The chunk is gone
+// exactly if that leaves no byte that isn't discarded.
+pub spec fn Chunks.discarded(
+  self,
+  chunk: Chunk,
+  start: Int,
+  end: Int,
+  before: Chunks,
+  old_chunk: Chunk,
+) -> Bool {
+  size = before.store.chunk_size
+  is_gone = chunk.entry is none
+  is_gone == (every at in 0..size { start <= at < end or before.is_discarded(old_chunk, at) })
+    and (is_gone
+      or (chunk.number() == old_chunk.number()
+        and @backlog.keeps_turn(chunk.volume, chunk.index, before.backlog)))
+    and @backlog.tickets_given == before.backlog.tickets_given
+    and @numbers.touched == before.numbers.touched
+    and every at in 0..size {
+      @byte(chunk, at) == (if start <= at < end { 0 } else { before.byte(old_chunk, at) })
+        and @is_discarded(chunk, at)
+          == (not is_gone and (start <= at < end or before.is_discarded(old_chunk, at)))
+    }
+}
+
+// A request gives a chunk a number only if it had no entry and there's room, and then counts it.
+// The request waits for any chunk that has no number.
+pub spec fn Chunks.placed(
+  self,
+  chunk: Chunk,
+  request: Request,
+  length: Int,
+  before: Chunks,
+  old_chunk: Chunk,
+  was: Request,
+) -> Bool {
+  takes_one = old_chunk.entry is none and was.assigned < was.room
+  last = (was.offset + length - 1) / before.backlog.chunk_size
+  chunk.entry is not none
+    and (if takes_one { chunk.number() is not none } else { chunk.number() == old_chunk.number() })
+    and request.assigned == was.assigned + Int(takes_one)
+    and request.volume == was.volume
+    and request.offset == was.offset
+    and request.room == was.room
+    and if chunk.owner() is none {
+      request.waiter == was.waiter and identical(@backlog, before.backlog)
+    } else {
+      @backlog.joined(request.waiter, chunk.volume, chunk.index, last, before.backlog, was.waiter)
+    }
 }
 
 spec fn Chunks.scraps(self, chunk: Chunk) -> [Scrap] { @backlog.scraps(chunk.volume, chunk.index) }
@@ -102,7 +157,15 @@ pub fn Chunks.new(chunk_size: Size) -> Chunks {
   Chunks { store: Store.new(chunk_size), numbers: Numbers.new(), backlog: Backlog.new(chunk_size) }
 }
 
-pub fn Chunks.take_finished(edit self) -> List<Finished> { @backlog.take_finished() }
+pub fn Chunks.take_finished(edit self) -> List<Finished> {
+  spec was = old self
+
+  claim identical(@store, was.store) and identical(@numbers, was.numbers)
+  claim @backlog.tickets_given == was.backlog.tickets_given and (@is_sound() or not was.is_sound())
+  claim every volume: VolumeId, index: Int { @backlog.keeps(volume, index, was.backlog) }
+
+  @backlog.take_finished()
+}
 
 // Writes to a chunk that's assigned.
 pub inline fn Chunks.overwrite(
@@ -113,6 +176,18 @@ pub inline fn Chunks.overwrite(
   start: Int,
   data: [u8],
 ) {
+  claim every volume: VolumeId, number: u32 {
+    old_chunk = Chunk {
+      volume,
+      index,
+      entry: Entry { is_waiting: false, number, contents: old contents },
+      discards: old discards,
+    }
+
+    chunk = Chunk { volume, index, entry: Entry { is_waiting: false, number, contents }, discards }
+    @overwrote(chunk, start, data, old self, old_chunk)
+  }
+
   @store.write(edit contents, edit discards, index, start, data)
 }
 
@@ -130,30 +205,30 @@ pub inline fn Chunks.write(
   spec old_chunk = Chunk { volume, index, entry: found, discards: old discards }
   spec start = old request.offset - index * was.store.chunk_size
   spec last = (old request.offset + data.size - 1) / was.store.chunk_size
-
-  proved require @is_sound() and @holds(old_chunk)
-  proved require request.offset >= 0
+  spec is_ready = was.is_sound()
+    and was.holds(old_chunk)
+    and (old request).offset >= 0
     and data.size > 0
-    and request.offset / @store.chunk_size <= index <= last
-  proved require if request.waiter is some(slot) { @backlog.is_adding(slot, volume, index, last) }
-  claim @changed_only(Chunk { volume, index, entry: result, discards }, was, old_chunk)
-  claim @wrote(Chunk { volume, index, entry: result, discards }, start, data, was, old_chunk)
+    and (old request).offset / was.store.chunk_size <= index <= last
+    and (if (old request).waiter is some(slot) { was.backlog.is_adding(slot, volume, index, last) })
 
-  // It gets a number only if it had no entry and there's room, and then the request counts it.
-  claim if found is some(entry) {
-    result.is_waiting == entry.is_waiting and result.number == entry.number
-  } else {
-    result.is_waiting == (old request.assigned == request.room)
+  claim if is_ready {
+    @changed_only(Chunk { volume, index, entry: result, discards }, was, old_chunk)
   }
 
-  claim request.assigned == old request.assigned + Int(found is none and not result.is_waiting)
-  claim request.volume == volume
-    and request.offset == old request.offset
-    and request.room == old request.room
-  claim if result.is_waiting {
-    @backlog.joined(request.waiter, volume, index, last, was.backlog, old request.waiter)
-  } else {
-    request.waiter == old request.waiter and identical(@backlog, was.backlog)
+  claim if is_ready {
+    @wrote(Chunk { volume, index, entry: result, discards }, start, data, was, old_chunk)
+  }
+
+  claim if is_ready {
+    @placed(
+      Chunk { volume, index, entry: result, discards },
+      request,
+      data.size,
+      was,
+      old_chunk,
+      old request,
+    )
   }
 
   var entry = found else Entry { is_waiting: true, number: 0, contents: blank }
@@ -196,38 +271,43 @@ pub inline fn Chunks.discard(
 ) -> Bool {
   spec was = old self
   spec old_chunk = Chunk { volume, index, entry: old entry, discards: old discards }
+  spec is_ready = was.is_sound() and was.holds(old_chunk)
 
-  proved require @is_sound() and @holds(old_chunk)
-  claim result
-    == every at in 0..was.store.chunk_size { start <= at < end or was.is_discarded(old_chunk, at) }
-  claim {
+  claim if is_ready {
     chunk = Chunk { volume, index, entry: if result { none } else { entry }, discards }
-    @changed_only(chunk, was, old_chunk) and every at in 0..was.store.chunk_size {
-      @byte(chunk, at) == (if start <= at < end { 0 } else { was.byte(old_chunk, at) })
-        and @is_discarded(chunk, at)
-          == (not result and (start <= at < end or was.is_discarded(old_chunk, at)))
-    }
+    @changed_only(chunk, was, old_chunk) and @discarded(chunk, start, end, was, old_chunk)
   }
 
-  claim entry.is_waiting == old entry.is_waiting and entry.number == old entry.number
-  claim result or @backlog.keeps_turn(volume, index, was.backlog)
-  claim @backlog.tickets_given == was.backlog.tickets_given
+  claim if is_ready { entry.is_waiting == old entry.is_waiting }
+  claim if is_ready {
+    @numbers.in_use() == was.numbers.in_use() - Int(result and not entry.is_waiting)
+  }
 
-  proof nothing_changed(@store, entry.contents)
+  proof if is_ready { nothing_changed(@store, entry.contents) }
   if entry.is_waiting and end - start < @store.chunk_size {
     @store_scraps(volume, edit entry, edit discards, index)
   }
 
-  spec (stored, contents) = (@store, entry.contents)
+  spec (stored, contents, recorded) = (@store, entry.contents, discards)
   is_gone = @store.discard(edit entry.contents, edit discards, index, start, end)
-  proof changes_add_up(
-    was.store,
-    stored,
-    @store,
-    old entry.contents,
-    contents,
-    if is_gone { blank } else { entry.contents },
-  )
+  proof if is_ready {
+    changes_add_up(
+      was.store,
+      stored,
+      @store,
+      old entry.contents,
+      contents,
+      if is_gone { blank } else { entry.contents },
+    )
+  }
+
+  proof if is_ready {
+    prove every at in 0..was.store.chunk_size {
+      stored.is_discarded(contents, recorded, index, at) == was.is_discarded(old_chunk, at)
+        and (start <= at < end or stored.byte(contents, at) == was.byte(old_chunk, at))
+    }
+  }
+
   if not is_gone { return false }
 
   // A waiting chunk would be freed as soon as it was written, so it needs no space.
@@ -235,6 +315,16 @@ pub inline fn Chunks.discard(
     @backlog.remove_chunk(entry.number, index, outcome)
   } else {
     @numbers.release(entry.number)
+  }
+
+  proof if is_ready {
+    gone = Chunk { volume, index, entry: none, discards }
+    prove @scraps(gone).is_empty()
+    prove every at in 0..was.store.chunk_size {
+      @byte(gone, at) == 0 and not @is_discarded(gone, at)
+    }
+
+    prove every at in 0..was.store.chunk_size { start <= at < end or was.byte(old_chunk, at) == 0 }
   }
 
   true
@@ -250,16 +340,22 @@ pub inline fn Chunks.serve(
 ) {
   spec was = old self
   spec old_chunk = Chunk { volume, index, entry: old entry, discards: old discards }
+  spec is_ready = was.is_sound()
+    and was.holds(old_chunk)
+    and (old entry).is_waiting
+    and (every other: Int {
+      if was.backlog.owner(volume, other) == (old entry).number { index <= other }
+    })
 
-  proved require @is_sound() and @holds(old_chunk) and entry.is_waiting
-  proved require every other: Int {
-    if @backlog.owner(volume, other) == entry.number { index <= other }
+  claim if is_ready {
+    @changed_only(Chunk { volume, index, entry, discards }, was, old_chunk) and not entry.is_waiting
   }
 
-  claim @changed_only(Chunk { volume, index, entry, discards }, was, old_chunk)
-    and not entry.is_waiting
-  claim @keeps_bytes(Chunk { volume, index, entry, discards }, was, old_chunk)
-  claim @backlog.tickets_given == was.backlog.tickets_given
+  claim if is_ready {
+    @keeps_bytes(Chunk { volume, index, entry, discards }, was, old_chunk)
+  }
+
+  claim if is_ready { @backlog.tickets_given == was.backlog.tickets_given }
 
   @store_scraps(volume, edit entry, edit discards, index)
   @backlog.serve_chunk(entry.number, index)
@@ -279,21 +375,31 @@ inline fn Chunks.write_waiting(
 ) {
   spec was = old self
   spec old_chunk = Chunk { volume, index, entry: old entry, discards: old discards }
+  spec is_ready = was.is_sound() and was.holds_waiting(old_chunk)
 
-  proved require @is_sound() and @holds_waiting(old_chunk)
-  claim @changed_bytes(Chunk { volume, index, entry, discards }, was, old_chunk)
-  claim @wrote(Chunk { volume, index, entry, discards }, start, data, was, old_chunk)
-  claim entry.contents != blank or not @backlog.scraps(volume, index).is_empty()
+  claim if is_ready {
+    @changed_bytes(Chunk { volume, index, entry, discards }, was, old_chunk)
+  }
+
+  claim if is_ready {
+    @wrote(Chunk { volume, index, entry, discards }, start, data, was, old_chunk)
+  }
+
+  claim if is_ready {
+    entry.contents != blank or not @backlog.scraps(volume, index).is_empty()
+  }
 
   if entry.contents == blank and @store.is_scrap(data.size) {
-    proof nothing_changed(@store, blank)
+    proof if is_ready { nothing_changed(@store, blank) }
     return @backlog.add_scrap(entry.number, index, Scrap { start, data: copy data })
   }
 
   @store_scraps(volume, edit entry, edit discards, index)
   spec (stored, contents) = (@store, entry.contents)
   @store.write(edit entry.contents, edit discards, index, start, data)
-  proof changes_add_up(was.store, stored, @store, old entry.contents, contents, entry.contents)
+  proof if is_ready {
+    changes_add_up(was.store, stored, @store, old entry.contents, contents, entry.contents)
+  }
 }
 
 // A waiting chunk that's had only small writes is blank, and they're kept as scraps. This has to
@@ -307,30 +413,48 @@ inline fn Chunks.store_scraps(
 ) {
   spec was = old self
   spec old_chunk = Chunk { volume, index, entry: old entry, discards: old discards }
+  spec is_ready = was.is_sound() and was.holds_waiting(old_chunk)
 
-  proved require @is_sound() and @holds_waiting(old_chunk)
-  claim @changed_bytes(Chunk { volume, index, entry, discards }, was, old_chunk)
-  claim @keeps_bytes(Chunk { volume, index, entry, discards }, was, old_chunk)
-  claim @backlog.scraps(volume, index).is_empty()
-    and (entry.contents != blank
-      or (old entry.contents == blank and was.scraps(old_chunk).is_empty()))
+  claim if is_ready {
+    @changed_bytes(Chunk { volume, index, entry, discards }, was, old_chunk)
+  }
 
-  proof nothing_changed(@store, entry.contents)
+  claim if is_ready {
+    @keeps_bytes(Chunk { volume, index, entry, discards }, was, old_chunk)
+  }
+
+  claim if is_ready {
+    @backlog.scraps(volume, index).is_empty()
+      and (entry.contents != blank
+        or (old entry.contents == blank and was.scraps(old_chunk).is_empty()))
+  }
+
+  proof if is_ready { nothing_changed(@store, entry.contents) }
   if entry.contents != blank { return }
   scraps = @backlog.take_scraps(entry.number, index)
   for _done, scrap in scraps {
-    invariant @store.is_sound()
-      and @store.holds(entry.contents, discards, index)
-      and (entry.contents == blank) == (_done == 0)
-    invariant @store.changed_only(blank, entry.contents, was.store)
-      and @store.recorded_only(index, discards, old discards)
-    invariant every at in 0..@store.chunk_size {
-      @store.byte(entry.contents, at) == scrap_byte(scraps[.._done], at)
-        and not @store.is_discarded(entry.contents, discards, index, at)
+    invariant if is_ready {
+      @store.is_sound()
+        and @store.holds(entry.contents, discards, index)
+        and (entry.contents == blank) == (_done == 0)
+    }
+
+    invariant if is_ready {
+      @store.changed_only(blank, entry.contents, was.store)
+        and @store.recorded_only(index, discards, old discards)
+    }
+
+    invariant if is_ready {
+      every at in 0..@store.chunk_size {
+        @store.byte(entry.contents, at) == scrap_byte(scraps[.._done], at)
+          and not @store.is_discarded(entry.contents, discards, index, at)
+      }
     }
 
     spec (stored, contents) = (@store, entry.contents)
     @store.write(edit entry.contents, edit discards, index, scrap.start, scrap.data)
-    proof changes_add_up(was.store, stored, @store, blank, contents, entry.contents)
+    proof if is_ready {
+      changes_add_up(was.store, stored, @store, blank, contents, entry.contents)
+    }
   }
 }

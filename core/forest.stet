@@ -159,6 +159,7 @@ pub inline fn Forest.edit_contents(
 ) -> Bool {
   proved require @has(tree)
   claim @is_edit_of(tree, old self, old tree) and result == ((old tree).assigned(index) is not none)
+  claim tree.assigned(index)?.number == (old tree).assigned(index)?.number
   claim every other: Int {
     (result and other == index) or tree.entries.get(other) == (old tree).entries.get(other)
   }

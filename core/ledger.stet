@@ -68,6 +68,7 @@ pub fn Ledger.room_for(self, volume: VolumeId) -> Int {
   spec account = @account(volume)
 
   claim result == max(account.reserved - account.used, 0) + @shared
+  claim result <= @capacity - @used
 
   @account(volume).unspent() + @shared
 }
@@ -75,10 +76,12 @@ pub fn Ledger.room_for(self, volume: VolumeId) -> Int {
 // Counts more chunks as the volume's. They come out of its reservation first.
 pub fn Ledger.charge(edit self, volume: VolumeId, chunks: Size) {
   require chunks <= @room_for(volume)
+  proved require chunks <= @room_for(volume)
   spec before = (old self).account(volume)
 
   claim @account(volume) == Account { ..before, used: before.used + chunks }
   claim @room_for(volume) == (old self).room_for(volume) - chunks
+  claim @used == old @used + chunks and @shared == old @shared - max(chunks - before.unspent(), 0)
   claim @changed_only(volume, old self)
 
   // Nobody is left with a reservation that the free chunks can't cover.
@@ -93,9 +96,11 @@ pub fn Ledger.charge(edit self, volume: VolumeId, chunks: Size) {
 // Takes back some of the volume's chunks. Those that were within the reservation stay reserved.
 pub fn Ledger.refund(edit self, volume: VolumeId, chunks: Size) {
   require 0 < chunks <= @account(volume).used
+  proved require 0 < chunks <= @account(volume).used
   spec before = (old self).account(volume)
 
   claim @account(volume) == Account { ..before, used: before.used - chunks }
+  claim @used == old @used - chunks
   claim @shared == old @shared + min(chunks, max(before.used - before.reserved, 0))
   claim @changed_only(volume, old self)
 

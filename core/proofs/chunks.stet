@@ -11,6 +11,8 @@ pub spec fn Chunks.is_sound(self) -> Bool {
 
 // The store, the numbers and the backlog all agree with a chunk's entry.
 pub spec fn Chunks.holds(self, chunk: Chunk) -> Bool {
+  opaque
+
   @store.holds(chunk.contents(), chunk.discards, chunk.index)
     and @backlog.owner(chunk.volume, chunk.index) == chunk.owner()
     and (chunk.number() is not some(number) or @numbers.is_in_use(number))
@@ -117,4 +119,27 @@ pub proof fn other_is_kept(
       other.index,
     )
   }
+}
+
+pub proof fn chunk_is_kept(before: Chunks, after: Chunks, chunk: Chunk) {
+  require identical(after.store, before.store), identical(after.numbers, before.numbers)
+  require after.backlog.keeps(chunk.volume, chunk.index, before.backlog), before.holds(chunk)
+  claim after.holds(chunk) and after.keeps_bytes(chunk, before, chunk)
+}
+
+pub spec fn Chunks.overwrote(
+  self,
+  chunk: Chunk,
+  start: Int,
+  data: [u8],
+  before: Chunks,
+  old_chunk: Chunk,
+) -> Bool {
+  opaque
+
+  identical(@backlog, before.backlog)
+    and identical(@numbers, before.numbers)
+    and if before.is_sound() and before.holds(old_chunk) {
+      @changed_only(chunk, before, old_chunk) and @wrote(chunk, start, data, before, old_chunk)
+    }
 }
