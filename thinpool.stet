@@ -6,9 +6,9 @@
 
 pub module
 
-part core/volume, proofs/state, proofs/trees, proofs/visits
+part terms, core/volume, proofs/calls, proofs/state, proofs/trees, proofs/visits
 
-import ./core/backlog { Slot, Turn }
+import ./core/backlog { Slot, Turn, waits_while_it_lacks }
 import ./core/chunk_maps { ChunkMap, ChunkMaps, other_maps_are_kept }
 import ./core/chunks { Chunk, Chunks, Request, chunk_is_kept, other_is_kept }
 import ./core/discards { Discards }
@@ -159,6 +159,33 @@ pub fn Pool.delete_volume(edit self, volume: VolumeId) fails Problem {
 // copy of it until there's space, and take_finished reports the ticket when all of it is stored.
 pub fn Pool.write(edit self, volume: VolumeId, offset: Int, data: [u8]) -> WriteStatus
     fails Problem {
+  spec was = old self
+
+  claim succeeds == was.has_range(volume, offset, data.size)
+  claim if succeeds {
+    @wrote(volume, offset, data, was) and @placed(volume, offset, data.size, result, was)
+  } else {
+    identical(self, was)
+  }
+
+  claim @keeps_volumes(was) and @keeps_reservations(was)
+  claim if was.is_settled() { @is_settled() }
+
+  // Overwriting always works at once.
+  claim if succeeds and every index: Int {
+    not was.reaches(offset, data.size, index) or was.number(volume, index) is not none
+  } {
+    result is :done
+  }
+
+  // So does a write that a reservation covers, whatever the other volumes have done.
+  claim if succeeds
+      and was.is_settled()
+      and (offset + data.size - 1) / @chunk_size - offset / @chunk_size
+        < was.reserved(volume) - was.used(volume) {
+    result is :done
+  }
+
   position = @position_of(volume)
   @volumes.value_at(position).check_range(offset, data.size)
   if data.is_empty() { return :done }
@@ -170,7 +197,16 @@ pub fn Pool.write(edit self, volume: VolumeId, offset: Int, data: [u8]) -> Write
   @write_chunks(volume, offset, data)
 }
 
-pub fn Pool.is_waiting(self, ticket: Ticket) -> Bool { @chunks.backlog.has(ticket) }
+pub fn Pool.is_waiting(self, ticket: Ticket) -> Bool {
+  claim result == any volume: VolumeId, index: Int { @waits_for(ticket, volume, index) }
+
+  proof {
+    line_matches_entries(@state())
+    waits_while_it_lacks(@chunks.backlog, ticket)
+  }
+
+  @chunks.backlog.has(ticket)
+}
 
 // Returns the writes that have stopped waiting since the last call, oldest first.
 pub fn Pool.take_finished(edit self) -> List<Finished> {
@@ -193,6 +229,12 @@ pub fn Pool.discard(edit self, volume: VolumeId, offset: Int, length: Int) fails
 }
 
 pub fn Pool.read(self, volume: VolumeId, offset: Int, length: Int) -> List<u8> fails Problem {
+  claim succeeds == @has_range(volume, offset, length)
+  claim if succeeds {
+    result.size == length
+      and every at in 0..length { result[at] == @visible_byte(volume, offset + at) }
+  }
+
   @volume(volume).check_range(offset, length)
   var buffer = List.filled(length, u8(0))
   @read_into(volume, offset, edit buffer)
@@ -201,12 +243,21 @@ pub fn Pool.read(self, volume: VolumeId, offset: Int, length: Int) -> List<u8> f
 
 // Reads enough to fill the buffer, without allocating.
 pub fn Pool.read_into(self, volume: VolumeId, offset: Int, edit buffer: [u8]) fails Problem {
+  claim succeeds == @has_range(volume, offset, buffer.size)
+  claim if succeeds {
+    every at in 0..buffer.size { buffer[at] == @visible_byte(volume, offset + at) }
+  } else {
+    buffer == old buffer
+  }
+
   source = @volume(volume)
   source.check_range(offset, buffer.size)
 
   for part in split(offset, buffer.size, @chunk_size) {
     invariant _rest.is_rest_of(offset, buffer.size, @chunk_size)
+    invariant every at in 0.._rest.done { buffer[at] == @visible_byte(volume, offset + at) }
 
+    proof chunk_is_visible(self, volume, part.index)
     contents = @maps.contents(source.map, part.index) else blank
     @chunks.store.read(contents, part.start, edit buffer[part.done..part.done + part.size])
   }
@@ -214,6 +265,9 @@ pub fn Pool.read_into(self, volume: VolumeId, offset: Int, edit buffer: [u8]) fa
 
 // Returns the number of the device's chunk that holds a byte, or none if it has no chunk.
 pub fn Pool.lookup(self, volume: VolumeId, offset: Int) -> u32? fails Problem {
+  claim succeeds == @has_range(volume, offset, 1)
+  claim if succeeds { result == @number(volume, offset / @chunk_size) }
+
   source = @volume(volume)
   source.check_range(offset, 1)
   @maps.number(source.map, chunk_index(offset, @chunk_size))
@@ -269,15 +323,34 @@ fn Pool.reserve(edit self, volume: VolumeId, volume_size: Int, chunks: Int) fail
 inline fn Pool.overwrite(edit self, position: Int, index: Int, start: Int, data: [u8]) -> Bool {
   spec volume = (old @volumes).key_at(position)
 
-  proved require 0 <= position < @volumes.size and 0 <= index and 0 <= start and data.size > 0
+  proved require 0 <= position < @volumes.size
+    and 0 <= index
+    and 0 <= start
+    and 0 < data.size <= @chunk_size - start
   proved require index * @chunk_size + start + data.size <= @volumes[volume].size
-  claim @keeps_volumes(old self)
+  claim @keeps_volumes(old self) and identical(@ledger, old @ledger)
+  claim if result {
+    offset = index * @chunk_size + start
+    @wrote(volume, offset, data, old self) and @placed(volume, offset, data.size, :done, old self)
+  } else {
+    @keeps_chunks(old self)
+  }
 
   spec before = @opened(volume)
   proof volume_opens(self, volume)
   edit target = @volumes.value_at(position)
   is_done = target.overwrite(edit @maps, edit @chunks, index, start, data, proof_only(before))
   proof volume_closes(old self, volume, target, @maps, @chunks, @volumes)
+  proof overwrite_ends(
+    old self,
+    self,
+    before.with_volume(@chunks, @volumes[volume]),
+    volume,
+    index,
+    start,
+    data,
+    is_done,
+  )
   is_done
 }
 
@@ -286,7 +359,15 @@ fn Pool.write_chunks(edit self, volume: VolumeId, offset: Int, data: [u8]) -> Wr
   proved require @volumes.has(volume)
     and 0 <= offset
     and 0 < data.size <= @volumes[volume].size - offset
-  claim @keeps_volumes(old self)
+  claim @keeps_volumes(old self) and @keeps_reservations(old self)
+  claim @wrote(volume, offset, data, old self)
+    and @placed(volume, offset, data.size, result, old self)
+  claim if (old self).is_settled() { @is_settled() }
+  claim if (old self).is_settled()
+      and (offset + data.size - 1) / @chunk_size - offset / @chunk_size
+        < (old @ledger).room_for(volume) {
+    result is :done
+  }
 
   spec start = @opened(volume)
   proof volume_opens(self, volume)
@@ -300,6 +381,7 @@ fn Pool.write_chunks(edit self, volume: VolumeId, offset: Int, data: [u8]) -> Wr
   }
 
   if request.assigned > 0 { @ledger.charge(volume, request.assigned) }
+  proof write_ends(old self, self, start.with_volume(@chunks, @volumes[volume]), request, data)
   if request.waiter is some(slot) { :waiting(@chunks.backlog.ticket(slot)) } else { :done }
 }
 

@@ -49,12 +49,6 @@ spec fn Volume.is_edit_of(
   @size == before.size and @is_in_range(chunk_size) and maps.is_edit_of(@map, old_maps, before.map)
 }
 
-// The same volumes exist, with the same sizes.
-spec fn Pool.keeps_volumes(self, before: Pool) -> Bool {
-  @chunk_size == before.chunk_size
-    and every id: VolumeId { @volumes.get(id)?.size == before.volumes.get(id)?.size }
-}
-
 proof fn volume_opens(pool: Pool, id: VolumeId) {
   require pool.volumes.has(id)
   claim pool.opened(id).is_at(pool.volumes[id], pool.maps, pool.chunks)

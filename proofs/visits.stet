@@ -19,7 +19,7 @@ spec fn State.has_written(self, start: State, request: Request, data: [u8], next
       == start.chunks.backlog.tickets_given + Int(request.waiter is not none)
     and (request.waiter is not none)
       == (any index in first..next { @chunk(request.volume, index).owner() is not none })
-    and request.assigned <= next - first
+    and request.assigned + Int(request.waiter is not none) <= next - first
     and every volume: VolumeId, index: Int {
       if volume == request.volume and first <= index < next {
         @is_written(index, start, request, data)

@@ -1,0 +1,124 @@
+// From what a visit of a volume's chunks did, to what the pool's calls claim.
+
+part of thinpool
+
+// `now` is this pool, with one volume still open.
+spec fn Pool.closes(self, now: State) -> Bool {
+  identical(now.chunks, @chunks) and every volume: VolumeId, index: Int {
+    identical(@state().chunk(volume, index), now.chunk(volume, index))
+  }
+}
+
+// A chunk that a volume neither has nor wants is all zeros, and nothing waits for it.
+proof fn absent_is_empty(pool: Pool) {
+  claim every volume: VolumeId, index: Int, at: Int {
+    if not pool.has_chunk(volume, index) and 0 <= at < pool.chunk_size {
+      pool.byte(volume, index, at) == 0 and not pool.is_discarded(volume, index, at)
+    }
+  }
+
+  claim every ticket: Ticket, volume: VolumeId, index: Int {
+    pool.is_wanted(volume, index) or not pool.chunks.backlog.waits_for(ticket, volume, index)
+  } by {
+    waits_while_it_lacks(pool.chunks.backlog, ticket)
+  }
+
+  line_matches_entries(pool.state())
+  unfold pool.state().is_sound()
+}
+
+proof fn chunk_is_visible(pool: Pool, volume: VolumeId, index: Int) {
+  spec contents = pool.volumes[volume].map.assigned(index)?.contents else blank
+
+  require pool.volumes.has(volume), 0 <= index <= Int.max_value()
+
+  claim every offset: Int {
+    at = offset - index * pool.chunk_size
+    if 0 <= at < pool.chunk_size {
+      pool.visible_byte(volume, offset) == pool.chunks.store.byte(contents, at)
+    }
+  } by {
+    prove offset / pool.chunk_size == index
+  }
+
+  chunk_is_sound(pool.state(), volume, index)
+}
+
+// A chunk that a range doesn't reach has none of its bytes.
+proof fn out_of_reach(pool: Pool, offset: Int, length: Int) {
+  require offset >= 0
+  claim every index: Int {
+    pool.reaches(offset, length, index)
+      == (length > 0
+        and index * pool.chunk_size < offset + length
+        and offset < index * pool.chunk_size + pool.chunk_size)
+  }
+}
+
+proof fn overwrite_ends(
+  was: Pool,
+  pool: Pool,
+  now: State,
+  volume: VolumeId,
+  index: Int,
+  start: Int,
+  data: [u8],
+  is_done: Bool,
+) {
+  spec offset = index * was.chunk_size + start
+
+  require was.volumes.has(volume), pool.closes(now), pool.chunk_size == was.chunk_size
+  require 0 <= index <= Int.max_value(), 0 <= start, 0 < data.size <= was.chunk_size - start
+  require if is_done {
+    now.has_overwritten(was.opened(volume), index, start, data)
+  } else {
+    identical(now, was.opened(volume))
+  }
+
+  claim if is_done {
+    pool.wrote(volume, offset, data, was) and pool.placed(volume, offset, data.size, :done, was)
+  } else {
+    pool.keeps_chunks(was)
+  }
+
+  volume_opens(was, volume)
+  prove offset / was.chunk_size == index and (offset + data.size - 1) / was.chunk_size == index
+  out_of_reach(was, offset, data.size)
+}
+
+proof fn write_ends(was: Pool, pool: Pool, now: State, request: Request, data: [u8]) {
+  spec (volume, offset) = (request.volume, request.offset)
+  spec start = was.opened(volume)
+  spec last = (offset + data.size - 1) / was.chunk_size
+
+  require was.has_range(volume, offset, data.size),
+    data.size > 0,
+    pool.closes(now),
+    pool.chunk_size == was.chunk_size
+  require now.has_written(start, request, data, last + 1)
+
+  claim pool.wrote(volume, offset, data, was)
+  claim if request.waiter is some(slot) {
+    pool.placed(volume, offset, data.size, :waiting(pool.chunks.backlog.ticket(slot)), was)
+  } else {
+    pool.placed(volume, offset, data.size, :done, was)
+  }
+
+  claim every id: VolumeId, index: Int {
+    if pool.is_wanted(id, index) and not was.is_wanted(id, index) {
+      id == volume and request.assigned == request.room
+    }
+  }
+
+  volume_opens(was, volume)
+  absent_is_empty(was)
+  out_of_reach(was, offset, data.size)
+  unfold now.has_written(start, request, data, last + 1)
+  prove every id: VolumeId, index: Int {
+    if id == volume and was.reaches(offset, data.size, index) {
+      pool.joined(id, index, was)
+    } else {
+      pool.keeps_place(id, index, was)
+    }
+  }
+}

@@ -1,0 +1,173 @@
+// The terms that the pool's claims use. A byte's position is its chunk's index in the volume, and
+// how far into that chunk it is.
+
+part of thinpool
+
+// Whether a volume exists, and a range is inside it.
+pub spec fn Pool.has_range(self, volume: VolumeId, offset: Int, length: Int) -> Bool {
+  @volumes.get(volume) is some(found)
+    and 0 <= offset
+    and 0 <= length
+    and offset + length <= found.size
+}
+
+pub spec fn Pool.has_byte(self, volume: VolumeId, index: Int, at: Int) -> Bool {
+  0 <= at < @chunk_size and @has_range(volume, index * @chunk_size + at, 1)
+}
+
+// Whether a range has any byte of a chunk.
+pub spec fn Pool.reaches(self, offset: Int, length: Int, index: Int) -> Bool {
+  length > 0 and offset / @chunk_size <= index <= (offset + length - 1) / @chunk_size
+}
+
+// The device's chunk that a volume has at an index.
+pub spec fn Pool.number(self, volume: VolumeId, index: Int) -> u32? {
+  @state().chunk(volume, index).number()
+}
+
+// Whether a chunk has been written to, and is waiting for space.
+pub spec fn Pool.is_wanted(self, volume: VolumeId, index: Int) -> Bool {
+  @state().chunk(volume, index).owner() is not none
+}
+
+pub spec fn Pool.has_chunk(self, volume: VolumeId, index: Int) -> Bool {
+  @number(volume, index) is not none or @is_wanted(volume, index)
+}
+
+// A wanted chunk's place in line, which is the ticket of the first write that wanted it.
+pub spec fn Pool.place(self, volume: VolumeId, index: Int) -> Int {
+  @chunks.backlog.place(volume, index)
+}
+
+pub spec fn Pool.waits_for(self, ticket: Ticket, volume: VolumeId, index: Int) -> Bool {
+  @is_wanted(volume, index) and @chunks.backlog.waits_for(ticket, volume, index)
+}
+
+pub spec fn Pool.last_ticket(self) -> Int { @chunks.backlog.tickets_given }
+
+// What a byte holds, or will hold once its chunk is assigned.
+pub spec fn Pool.byte(self, volume: VolumeId, index: Int, at: Int) -> u8 {
+  @chunks.byte(@state().chunk(volume, index), at)
+}
+
+// What a read gives for the byte at an offset.
+pub spec fn Pool.visible_byte(self, volume: VolumeId, offset: Int) -> u8 {
+  index = offset / @chunk_size
+  if @number(volume, index) is none {
+    0
+  } else {
+    @byte(volume, index, offset - index * @chunk_size)
+  }
+}
+
+// Whether a byte of a chunk that the volume has, or wants, has been discarded and not written
+// since.
+pub spec fn Pool.is_discarded(self, volume: VolumeId, index: Int, at: Int) -> Bool {
+  @chunks.is_discarded(@state().chunk(volume, index), at)
+}
+
+// How many chunks a volume has, and how many it has reserved.
+pub spec fn Pool.used(self, volume: VolumeId) -> Int { @ledger.account(volume).used }
+
+pub spec fn Pool.reserved(self, volume: VolumeId) -> Int { @ledger.account(volume).reserved }
+
+// The same volumes exist, with the same sizes.
+pub spec fn Pool.keeps_volumes(self, before: Pool) -> Bool {
+  @chunk_size == before.chunk_size
+    and every id: VolumeId { @volumes.get(id)?.size == before.volumes.get(id)?.size }
+}
+
+pub spec fn Pool.keeps_reservations(self, before: Pool) -> Bool {
+  every id: VolumeId { @reserved(id) == before.reserved(id) }
+}
+
+pub spec fn Pool.keeps_bytes(self, volume: VolumeId, index: Int, before: Pool) -> Bool {
+  every at in 0..before.chunk_size {
+    @byte(volume, index, at) == before.byte(volume, index, at)
+      and @is_discarded(volume, index, at) == before.is_discarded(volume, index, at)
+  }
+}
+
+// A chunk has the same number, or the same place in line with the same writes waiting for it.
+pub spec fn Pool.keeps_place(self, volume: VolumeId, index: Int, before: Pool) -> Bool {
+  @number(volume, index) == before.number(volume, index)
+    and @is_wanted(volume, index) == before.is_wanted(volume, index)
+    and if @is_wanted(volume, index) {
+      @place(volume, index) == before.place(volume, index) and every ticket: Ticket {
+        @waits_for(ticket, volume, index) == before.waits_for(ticket, volume, index)
+      }
+    }
+}
+
+pub spec fn Pool.keeps_chunks(self, before: Pool) -> Bool {
+  @last_ticket() == before.last_ticket() and every volume: VolumeId, index: Int {
+    @keeps_bytes(volume, index, before) and @keeps_place(volume, index, before)
+  }
+}
+
+// A chunk that was wanted has been assigned.
+pub spec fn Pool.served(self, volume: VolumeId, index: Int, before: Pool) -> Bool {
+  before.is_wanted(volume, index) and @number(volume, index) is not none
+}
+
+// The data is in the volume at the offset, where it's no longer discarded. No other byte of any
+// volume has changed.
+pub spec fn Pool.wrote(self, volume: VolumeId, offset: Int, data: [u8], before: Pool) -> Bool {
+  every id: VolumeId, index: Int, at: Int {
+    position = index * before.chunk_size + at - offset
+    if 0 <= at < before.chunk_size {
+      if id == volume and 0 <= position < data.size {
+        @byte(id, index, at) == data[position] and not @is_discarded(id, index, at)
+      } else {
+        @byte(id, index, at) == before.byte(id, index, at)
+          and @is_discarded(id, index, at) == before.is_discarded(id, index, at)
+      }
+    }
+  }
+}
+
+// Each chunk that a write reaches is assigned or wanted. It's done if none is wanted, and otherwise
+// it has the next ticket, and waits for those. No chunk has lost its number or its place in line.
+pub spec fn Pool.placed(
+  self,
+  volume: VolumeId,
+  offset: Int,
+  length: Int,
+  status: WriteStatus,
+  before: Pool,
+) -> Bool {
+  (status is :done) == (every index: Int {
+    not (before.reaches(offset, length, index) and @is_wanted(volume, index))
+  })
+    and @last_ticket() == before.last_ticket() + Int(status is not :done)
+    and (status is not :waiting(ticket) or Int(ticket) == @last_ticket())
+    and every id: VolumeId, index: Int {
+      if id == volume and before.reaches(offset, length, index) {
+        @joined(id, index, before)
+      } else {
+        @keeps_place(id, index, before)
+      }
+    }
+}
+
+spec fn Pool.joined(self, volume: VolumeId, index: Int, before: Pool) -> Bool {
+  next = before.last_ticket() + 1
+  @has_chunk(volume, index)
+    and (not before.has_chunk(volume, index)
+      or @number(volume, index) == before.number(volume, index))
+    and if @is_wanted(volume, index) {
+      @place(volume, index)
+          == (if before.is_wanted(volume, index) { before.place(volume, index) } else { next })
+        and every ticket: Ticket {
+          @waits_for(ticket, volume, index)
+            == (Int(ticket) == next or before.waits_for(ticket, volume, index))
+        }
+    }
+}
+
+// No chunk is wanted while there's space that its volume may use.
+pub spec fn Pool.is_settled(self) -> Bool {
+  every volume: VolumeId, index: Int {
+    if @is_wanted(volume, index) { @ledger.room_for(volume) == 0 }
+  }
+}
