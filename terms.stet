@@ -77,6 +77,10 @@ pub spec fn Pool.keeps_volumes(self, before: Pool) -> Bool {
     and every id: VolumeId { @volumes.get(id)?.size == before.volumes.get(id)?.size }
 }
 
+pub spec fn Pool.keeps_volume(self, id: VolumeId, before: Pool) -> Bool {
+  @volumes.get(id)?.size == before.volumes.get(id)?.size and @reserved(id) == before.reserved(id)
+}
+
 pub spec fn Pool.keeps_reservations(self, before: Pool) -> Bool {
   every id: VolumeId { @reserved(id) == before.reserved(id) }
 }
@@ -103,6 +107,17 @@ pub spec fn Pool.keeps_chunks(self, before: Pool) -> Bool {
   @last_ticket() == before.last_ticket() and every volume: VolumeId, index: Int {
     @keeps_bytes(volume, index, before) and @keeps_place(volume, index, before)
   }
+}
+
+// Every volume but this one has the same size, reservation, chunks and bytes.
+pub spec fn Pool.keeps_others(self, volume: VolumeId, before: Pool) -> Bool {
+  @chunk_size == before.chunk_size
+    and (every id: VolumeId { id == volume or @keeps_volume(id, before) })
+    and every id: VolumeId, index: Int {
+      id == volume
+        or (@has_chunk(id, index) == before.has_chunk(id, index)
+          and @keeps_bytes(id, index, before))
+    }
 }
 
 // A chunk that was wanted has been assigned.
@@ -163,6 +178,61 @@ spec fn Pool.joined(self, volume: VolumeId, index: Int, before: Pool) -> Bool {
             == (Int(ticket) == next or before.waits_for(ticket, volume, index))
         }
     }
+}
+
+// A range is zeros and discarded, and no other byte of any volume has changed. A volume has lost a
+// chunk exactly if that left every byte of it discarded.
+pub spec fn Pool.discarded(self, volume: VolumeId, offset: Int, length: Int, before: Pool) -> Bool {
+  (every id: VolumeId, index: Int, at: Int {
+    is_in_range = id == volume and 0 <= index * before.chunk_size + at - offset < length
+    if before.has_byte(id, index, at) {
+      @byte(id, index, at) == (if is_in_range { 0 } else { before.byte(id, index, at) })
+        and @is_discarded(id, index, at)
+          == (@has_chunk(id, index) and (is_in_range or before.is_discarded(id, index, at)))
+    }
+  })
+    and every id: VolumeId, index: Int {
+      @has_chunk(id, index)
+        == (before.has_chunk(id, index)
+          and not (id == volume and before.is_emptied(volume, offset, length, index)))
+    }
+}
+
+// Whether a discard reaches a chunk, and has every byte of it that isn't discarded already.
+pub spec fn Pool.is_emptied(self, volume: VolumeId, offset: Int, length: Int, index: Int) -> Bool {
+  @reaches(offset, length, index) and every at: Int {
+    if @has_byte(volume, index, at) {
+      0 <= index * @chunk_size + at - offset < length or @is_discarded(volume, index, at)
+    }
+  }
+}
+
+// Every chunk that's left has kept its place, or was wanted and has been assigned.
+pub spec fn Pool.keeps_or_serves(self, before: Pool) -> Bool {
+  @last_ticket() == before.last_ticket() and every volume: VolumeId, index: Int {
+    if @has_chunk(volume, index) {
+      @keeps_place(volume, index, before) or @served(volume, index, before)
+    }
+  }
+}
+
+// Some wanted chunks may have been assigned, and that's all.
+pub spec fn Pool.only_served(self, before: Pool) -> Bool {
+  @keeps_volumes(before) and @keeps_or_serves(before) and every volume: VolumeId, index: Int {
+    @keeps_bytes(volume, index, before)
+      and @has_chunk(volume, index) == before.has_chunk(volume, index)
+  }
+}
+
+// No chunk has been served while one that's ahead of it in line still waits. The exception is the
+// volume `freer`, which may pass other volumes as long as it stays within its reservation.
+pub spec fn Pool.served_in_order(self, before: Pool, freer: VolumeId?) -> Bool {
+  every volume: VolumeId, index: Int, other: VolumeId, at: Int {
+    if @served(volume, index, before) and @is_wanted(other, at) {
+      before.place(volume, index) <= before.place(other, at)
+        or (freer == volume and other != volume and @used(volume) <= @reserved(volume))
+    }
+  }
 }
 
 // No chunk is wanted while there's space that its volume may use.

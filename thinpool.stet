@@ -95,9 +95,19 @@ pub unique type Pool {
 
   // The ledger counts exactly the chunks that are assigned, and their numbers are on the device.
   claim every id: VolumeId { @ledger.account(id).used == assigned_in(@volumes, id) }
+  claim every id: VolumeId { @volumes.has(id) or @ledger.account(id).reserved == 0 }
   claim @ledger.used == @chunks.numbers.in_use() and @chunks.numbers.touched <= @ledger.capacity
 
+  // A write waits only while there's no space that it may use. A new pool is settled.
+  claim every pub method {
+    if (old self).is_settled() { @is_settled() }
+  }
+
 pub fn Pool.new(chunk_size: Int, chunks: Int) -> Pool fails Problem {
+  claim if succeeds {
+    result.is_settled() and result.chunk_size == chunk_size and result.usage().capacity == chunks
+  }
+
   size = Size.of(chunk_size) else fail :bad_chunk_size
   if size == 0 { fail :bad_chunk_size }
 
@@ -109,6 +119,17 @@ pub fn Pool.new(chunk_size: Int, chunks: Int) -> Pool fails Problem {
 
 // Makes the device larger, and gives the new chunks to the writes that have waited longest.
 pub fn Pool.add_chunks(edit self, chunks: Int) fails Problem {
+  spec was = old self
+
+  claim succeeds == (0 <= chunks <= max_chunks - was.ledger.capacity)
+  claim if succeeds {
+    @ledger.capacity == was.ledger.capacity + chunks
+  } else {
+    identical(self, was)
+  }
+
+  claim @only_served(was) and @served_in_order(was, none) and @keeps_reservations(was)
+
   if chunks < 0 { fail :negative_size }
   if chunks > max_chunks - @ledger.capacity { fail :too_many_chunks }
   @ledger.grow(chunks)
@@ -119,9 +140,23 @@ pub fn Pool.add_chunks(edit self, chunks: Int) fails Problem {
 // `reserved_chunks` chunks that it writes are guaranteed, wherever in the volume they are.
 pub fn Pool.create_volume(edit self, size: Int, reserved_chunks: Int = 0) -> VolumeId
     fails Problem {
+  spec was = old self
+
+  claim if succeeds {
+    not was.has_range(result, 0, 0)
+      and @volumes.get(result)?.size == size
+      and @reserved(result) == reserved_chunks
+      and (every offset: Int { @visible_byte(result, offset) == 0 })
+      and every other: VolumeId { other == result or @keeps_volume(other, was) }
+  } else {
+    identical(self, was)
+  }
+
+  claim @keeps_chunks(was)
+
   if size < 0 { fail :negative_size }
   volume = VolumeId(@volumes_created)
-  @reserve(volume, size, reserved_chunks)
+  reserve(edit @ledger, volume, reserved_chunks, size.ceil_div(@chunk_size))
   map = @maps.add_map(size.ceil_div(@chunk_size))
   @volumes[volume] = Volume { size, map, discards: Discards.new() }
   @volumes_created += 1
@@ -132,27 +167,39 @@ pub fn Pool.create_volume(edit self, size: Int, reserved_chunks: Int = 0) -> Vol
 // Changes a volume's guarantee. The chunks that it already has count toward the new one, and
 // lowering it takes none of them away.
 pub fn Pool.set_reservation(edit self, volume: VolumeId, chunks: Int) fails Problem {
-  @reserve(volume, @volume(volume).size, chunks)
+  spec was = old self
+
+  claim if succeeds { @reserved(volume) == chunks } else { identical(self, was) }
+  claim every other: VolumeId { other == volume or @keeps_volume(other, was) }
+  claim @only_served(was) and @served_in_order(was, none)
+
+  most = @volume(volume).size.ceil_div(@chunk_size)
+  reserve(edit @ledger, volume, chunks, most)
   @serve_backlog()
 }
 
 // Frees a volume's chunks and its reservation. Its waiting writes finish as :volume_deleted.
 pub fn Pool.delete_volume(edit self, volume: VolumeId) fails Problem {
-  size = @volume(volume).size
-  if size > 0 { _ = @discard_chunks(volume, 0, size, :volume_deleted) }
+  spec was = old self
 
-  spec (emptied, maps) = (@volumes, @maps)
-  proof tree_is_sound(@maps, @volumes, volume)
-  proof none_is_assigned(@volumes[volume].map.entries())
-  @maps.remove_map(@volumes[volume].map)
-  @volumes.swap_remove(volume)
-  @ledger.close(volume)
-  proof {
-    tree_is_removed(maps, emptied, @maps, @volumes, volume)
-    volume_comes_or_goes(@chunks, emptied, @volumes, volume)
+  claim succeeds == was.has_range(volume, 0, 0)
+  claim if succeeds {
+    not @has_range(volume, 0, 0) and @used(volume) == 0 and @reserved(volume) == 0
+  } else {
+    identical(self, was)
   }
 
+  claim @keeps_others(volume, was) and @keeps_or_serves(was) and @served_in_order(was, none)
+
+  size = @volume(volume).size
+  if size > 0 { _ = @discard_chunks(volume, 0, size, :volume_deleted) }
+  spec emptied = self
+  @remove_volume(volume)
+  spec removed = self
+  prove removed.keeps_places(was)
+  prove removed.keeps_others(volume, was)
   @serve_backlog()
+  proof order_is_kept(was, removed, self, none)
 }
 
 // Stores every part of the data that has a chunk or can get one. If any is left, the pool keeps a
@@ -169,7 +216,6 @@ pub fn Pool.write(edit self, volume: VolumeId, offset: Int, data: [u8]) -> Write
   }
 
   claim @keeps_volumes(was) and @keeps_reservations(was)
-  claim if was.is_settled() { @is_settled() }
 
   // Overwriting always works at once.
   claim if succeeds and every index: Int {
@@ -210,6 +256,8 @@ pub fn Pool.is_waiting(self, ticket: Ticket) -> Bool {
 
 // Returns the writes that have stopped waiting since the last call, oldest first.
 pub fn Pool.take_finished(edit self) -> List<Finished> {
+  claim @keeps_chunks(old self) and @keeps_volumes(old self) and identical(@ledger, old @ledger)
+
   proof line_matches_entries(@state())
   finished = @chunks.take_finished()
   proof only_reported(old @chunks, @chunks, @volumes)
@@ -219,13 +267,23 @@ pub fn Pool.take_finished(edit self) -> List<Finished> {
 // Makes a range read as zeros. A chunk goes back to the pool once all of it has been discarded, in
 // one call or in several. The time depends on the chunks that the range has, and not on its length.
 pub fn Pool.discard(edit self, volume: VolumeId, offset: Int, length: Int) fails Problem {
+  spec was = old self
+
+  claim succeeds == was.has_range(volume, offset, length)
+  claim if succeeds { @discarded(volume, offset, length, was) } else { identical(self, was) }
+  claim @keeps_or_serves(was) and @served_in_order(was, volume)
+  claim @keeps_volumes(was) and @keeps_reservations(was)
+
   @volume(volume).check_range(offset, length)
+  proof absent_is_empty(self)
   if length == 0 or @discard_chunks(volume, offset, length, :written) == 0 { return }
 
-  @serve_backlog()
-
-  // Chunks that went back to the volume's reservation are of no use to those ahead of it in line.
-  while @chunks.backlog.oldest_in(volume) is some(turn) and @serve(turn) {}
+  spec freed = self
+  @serve_after_discard(volume)
+  proof {
+    discard_then_serving(was, freed, self, volume, offset, length)
+    order_is_kept(was, freed, self, volume)
+  }
 }
 
 pub fn Pool.read(self, volume: VolumeId, offset: Int, length: Int) -> List<u8> fails Problem {
@@ -313,10 +371,37 @@ inline fn Pool.position_of(self, volume: VolumeId) -> Int fails Problem {
   @volumes.position(volume) else fail :no_such_volume
 }
 
-fn Pool.reserve(edit self, volume: VolumeId, volume_size: Int, chunks: Int) fails Problem {
+// `most` is how many chunks the volume could ever use.
+fn reserve(edit ledger: Ledger, volume: VolumeId, chunks: Int, most: Int) fails Problem {
   if chunks < 0 { fail :negative_size }
-  if chunks > volume_size.ceil_div(@chunk_size) { fail :reservation_exceeds_volume }
-  if chunks > @ledger.capacity or not @ledger.reserve(volume, chunks) { fail :no_room_to_reserve }
+  if chunks > most { fail :reservation_exceeds_volume }
+  if chunks > ledger.capacity or not ledger.reserve(volume, chunks) { fail :no_room_to_reserve }
+}
+
+// Frees a volume's tree, which is empty, and its reservation.
+fn Pool.remove_volume(edit self, volume: VolumeId) {
+  spec was = old self
+
+  proved require @volumes.has(volume) and every index: Int { not @has_chunk(volume, index) }
+  claim not @volumes.has(volume) and @keeps_places(was) and @keeps_others(volume, was)
+  claim @ledger.changed_only(volume, was.ledger)
+
+  prove every index: Int { not @volumes[volume].map.entries().has(index) } by {
+    prove not @has_chunk(volume, index)
+  }
+
+  proof {
+    tree_is_sound(@maps, @volumes, volume)
+    none_is_assigned(@volumes[volume].map.entries())
+  }
+
+  @maps.remove_map(@volumes[volume].map)
+  @volumes.swap_remove(volume)
+  @ledger.close(volume)
+  proof {
+    tree_is_removed(was.maps, was.volumes, @maps, @volumes, volume)
+    volume_comes_or_goes(@chunks, was.volumes, @volumes, volume)
+  }
 }
 
 // Does a write that's inside one chunk, if that's assigned. It's by far the commonest kind.
@@ -398,8 +483,17 @@ fn Pool.discard_chunks(
     and 0 <= offset
     and 0 < length <= @volumes[volume].size - offset
   claim @keeps_volumes(old self)
+  claim @discarded(volume, offset, length, old self) and @keeps_places(old self)
+  claim if result == 0 {
+    identical(@ledger, old @ledger)
+  } else {
+    @ledger.changed_only(volume, old @ledger)
+  }
+
+  claim @keeps_reservations(old self)
+  claim @keeps_others(volume, old self)
   claim if length == (old @volumes)[volume].size {
-    every index: Int { not @volumes[volume].map.entries().has(index) }
+    every index: Int { not @has_chunk(volume, index) }
   }
 
   spec start = @opened(volume)
@@ -414,18 +508,83 @@ fn Pool.discard_chunks(
   }
 
   if freed > 0 { @ledger.refund(volume, freed) }
+  proof discard_ends(
+    old self,
+    self,
+    start.with_volume(@chunks, @volumes[volume]),
+    volume,
+    offset,
+    length,
+  )
   freed
 }
 
 fn Pool.serve_backlog(edit self) {
-  while @chunks.backlog.oldest() is some(turn) and @serve(turn) {}
+  spec was = old self
+
+  claim @only_served(was) and @only_charged(was) and @served_in_order(was, none)
+  claim @has_no_shared_space_to_give()
+
+  proof line_matches_entries(@state())
+  while @chunks.backlog.oldest() is some(turn) {
+    invariant @chunks.is_sound()
+      and @only_served(was)
+      and @only_charged(was)
+      and @served_in_order(was, none)
+
+    spec before = self
+    proof line_matches_entries(@state())
+    if not @serve(turn) { return }
+    proof {
+      serving_adds_up(was, before, self)
+      line_matches_entries(@state())
+    }
+  }
+
+  proof line_matches_entries(@state())
+}
+
+// Chunks that went back to a volume's reservation are of no use to those ahead of it in line.
+fn Pool.serve_after_discard(edit self, volume: VolumeId) {
+  spec was = old self
+
+  claim @only_served(was) and @only_charged(was) and @served_in_order(was, volume)
+  claim if was.waits_for_shared_space(volume) { @is_settled() }
+
+  @serve_backlog()
+  proof line_matches_entries(@state())
+  while @chunks.backlog.oldest_in(volume) is some(turn) {
+    invariant @chunks.is_sound()
+      and @only_served(was)
+      and @only_charged(was)
+      and @served_in_order(was, volume)
+    invariant @has_no_shared_space_to_give()
+
+    spec before = self
+    proof line_matches_entries(@state())
+    if not @serve(turn) { return }
+    proof {
+      serving_adds_up(was, before, self)
+      line_matches_entries(@state())
+    }
+  }
+
+  proof line_matches_entries(@state())
 }
 
 // Assigns the chunks that a write owns, from the lowest up, while there's room. Returns false if
 // there was none.
 fn Pool.serve(edit self, turn: Turn) -> Bool {
   proved require @chunks.backlog.is_turn(turn)
-  claim @keeps_volumes(old self)
+  claim result == ((old @ledger).room_for(turn.volume) > 0)
+  claim if result {
+    @served_turn(turn, old self) and @only_charged(old self)
+  } else {
+    identical(self, old self)
+  }
+
+  claim @ledger.changed_only(turn.volume, old @ledger)
+  claim @used(turn.volume) - (old self).used(turn.volume) <= (old @ledger).room_for(turn.volume)
 
   room = @ledger.room_for(turn.volume)
   if room == 0 { return false }
@@ -442,5 +601,6 @@ fn Pool.serve(edit self, turn: Turn) -> Bool {
   }
 
   @ledger.charge(turn.volume, assigned)
+  proof serve_ends(old self, self, start.with_volume(@chunks, @volumes[turn.volume]), turn)
   true
 }

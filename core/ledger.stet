@@ -51,6 +51,8 @@ pub fn Ledger.reserve(edit self, volume: VolumeId, chunks: Size) -> Bool {
   spec before = (old self).account(volume)
 
   claim result == (chunks <= max(before.reserved, before.used) + old @shared)
+  claim @used == old @used
+    and @shared == old @shared + before.unspent() - @account(volume).unspent()
   claim @account(volume) == if result { Account { ..before, reserved: chunks } } else { before }
   claim @changed_only(volume, old self)
 
@@ -116,6 +118,7 @@ pub fn Ledger.close(edit self, volume: VolumeId) {
 
   claim @account(volume) == Account { reserved: 0, used: 0 }
   claim @shared == old @shared + max(before.reserved, before.used)
+  claim @used == old @used - before.used
   claim @changed_only(volume, old self)
 
   account = @accounts.swap_remove(volume) else return

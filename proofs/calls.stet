@@ -122,3 +122,106 @@ proof fn write_ends(was: Pool, pool: Pool, now: State, request: Request, data: [
     }
   }
 }
+
+proof fn discard_ends(
+  was: Pool,
+  pool: Pool,
+  now: State,
+  volume: VolumeId,
+  offset: Int,
+  length: Int,
+) {
+  spec start = was.opened(volume)
+  spec next = (offset + length - 1) / was.chunk_size + 1
+
+  require was.has_range(volume, offset, length),
+    length > 0,
+    pool.closes(now),
+    pool.chunk_size == was.chunk_size
+  require now.has_discarded(start, offset, offset + length, next)
+
+  claim pool.discarded(volume, offset, length, was) and pool.keeps_places(was)
+
+  volume_opens(was, volume)
+  absent_is_empty(was)
+  absent_is_empty(pool)
+  out_of_reach(was, offset, length)
+  unfold now.has_discarded(start, offset, offset + length, next)
+  prove pool.keeps_places(was)
+  prove every id: VolumeId, index: Int {
+    pool.has_chunk(id, index)
+      == (was.has_chunk(id, index)
+        and not (id == volume and was.is_emptied(volume, offset, length, index)))
+  }
+}
+
+// Every chunk that's left has kept its place.
+spec fn Pool.keeps_places(self, before: Pool) -> Bool {
+  @last_ticket() == before.last_ticket() and every volume: VolumeId, index: Int {
+    if @has_chunk(volume, index) { @keeps_place(volume, index, before) }
+  }
+}
+
+// Only the chunks that one write owns have been served.
+spec fn Pool.served_turn(self, turn: Turn, before: Pool) -> Bool {
+  @only_served(before) and every volume: VolumeId, index: Int {
+    if @served(volume, index, before) {
+      volume == turn.volume
+        and before.place(volume, index) == before.chunks.backlog.number(turn.slot)
+    }
+  }
+}
+
+proof fn serve_ends(was: Pool, pool: Pool, now: State, turn: Turn) {
+  require was.volumes.has(turn.volume), pool.closes(now), pool.keeps_volumes(was)
+  require now.has_served_some(was.opened(turn.volume), turn.slot)
+  claim pool.served_turn(turn, was)
+
+  volume_opens(was, turn.volume)
+  line_matches_entries(was.state())
+  unfold now.has_served_some(was.opened(turn.volume), turn.slot)
+}
+
+proof fn serving_adds_up(first: Pool, second: Pool, third: Pool) {
+  require second.only_served(first), third.only_served(second)
+  claim third.only_served(first)
+}
+
+// The volumes that wait have spent their reservations, except perhaps `freer`.
+spec fn Pool.waits_for_shared_space(self, freer: VolumeId?) -> Bool {
+  every volume: VolumeId, index: Int {
+    if @is_wanted(volume, index) and freer != volume { @used(volume) >= @reserved(volume) }
+  }
+}
+
+spec fn Pool.has_no_shared_space_to_give(self) -> Bool {
+  @ledger.shared == 0 or every volume: VolumeId, index: Int { not @is_wanted(volume, index) }
+}
+
+// Serving has taken space and given none back.
+spec fn Pool.only_charged(self, before: Pool) -> Bool {
+  @keeps_reservations(before)
+    and @ledger.capacity == before.ledger.capacity
+    and @ledger.shared <= before.ledger.shared
+    and every volume: VolumeId { @used(volume) >= before.used(volume) }
+}
+
+proof fn discard_then_serving(
+  was: Pool,
+  middle: Pool,
+  pool: Pool,
+  volume: VolumeId,
+  offset: Int,
+  length: Int,
+) {
+  require middle.discarded(volume, offset, length, was),
+    middle.keeps_places(was),
+    middle.keeps_volumes(was)
+  require pool.only_served(middle)
+  claim pool.discarded(volume, offset, length, was) and pool.keeps_or_serves(was)
+}
+
+proof fn order_is_kept(was: Pool, middle: Pool, pool: Pool, freer: VolumeId?) {
+  require middle.keeps_places(was), pool.only_served(middle), pool.served_in_order(middle, freer)
+  claim pool.served_in_order(was, freer) and pool.keeps_or_serves(was)
+}
