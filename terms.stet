@@ -71,6 +71,13 @@ pub spec fn Pool.used(self, volume: VolumeId) -> Int { @ledger.account(volume).u
 
 pub spec fn Pool.reserved(self, volume: VolumeId) -> Int { @ledger.account(volume).reserved }
 
+// A reservation can be no more than its volume could use, and what it adds has to be unreserved.
+pub spec fn Pool.may_reserve(self, volume: VolumeId, size: Int, chunks: Int) -> Bool {
+  0 <= chunks
+    and (chunks - 1) * @chunk_size < size
+    and chunks <= max(@reserved(volume), @used(volume)) + @ledger.shared
+}
+
 // The same volumes exist, with the same sizes.
 pub spec fn Pool.keeps_volumes(self, before: Pool) -> Bool {
   @chunk_size == before.chunk_size
@@ -240,4 +247,20 @@ pub spec fn Pool.is_settled(self) -> Bool {
   every volume: VolumeId, index: Int {
     if @is_wanted(volume, index) { @ledger.room_for(volume) == 0 }
   }
+}
+
+// Each of the device's chunks has at most one owner.
+pub proof fn no_chunk_is_shared(
+  pool: Pool,
+  volume: VolumeId,
+  index: Int,
+  other: VolumeId,
+  at: Int,
+) {
+  claim if pool.number(volume, index) is some(number) {
+    number < pool.ledger.capacity
+      and (pool.number(other, at) != number or (other == volume and at == index))
+  }
+
+  unfold pool.state().is_sound()
 }

@@ -8,6 +8,7 @@ pub module
 
 part terms, core/volume, proofs/calls, proofs/state, proofs/trees, proofs/visits
 
+import cost
 import ./core/backlog { Slot, Turn, waits_while_it_lacks }
 import ./core/chunk_maps { ChunkMap, ChunkMaps, other_maps_are_kept }
 import ./core/chunks { Chunk, Chunks, Request, chunk_is_kept, other_is_kept }
@@ -142,11 +143,14 @@ pub fn Pool.create_volume(edit self, size: Int, reserved_chunks: Int = 0) -> Vol
     fails Problem {
   spec was = old self
 
+  claim succeeds
+    == (size >= 0 and was.may_reserve(VolumeId(was.volumes_created), size, reserved_chunks))
   claim if succeeds {
     not was.has_range(result, 0, 0)
       and @volumes.get(result)?.size == size
       and @reserved(result) == reserved_chunks
-      and (every offset: Int { @visible_byte(result, offset) == 0 })
+      and (every index: Int { not @has_chunk(result, index) })
+      and (every index: Int, at: Int { not 0 <= at < @chunk_size or @byte(result, index, at) == 0 })
       and every other: VolumeId { other == result or @keeps_volume(other, was) }
   } else {
     identical(self, was)
@@ -161,6 +165,7 @@ pub fn Pool.create_volume(edit self, size: Int, reserved_chunks: Int = 0) -> Vol
   @volumes[volume] = Volume { size, map, discards: Discards.new() }
   @volumes_created += 1
   proof volume_comes_or_goes(@chunks, old @volumes, @volumes, volume)
+  proof absent_is_empty(self)
   volume
 }
 
@@ -169,6 +174,8 @@ pub fn Pool.create_volume(edit self, size: Int, reserved_chunks: Int = 0) -> Vol
 pub fn Pool.set_reservation(edit self, volume: VolumeId, chunks: Int) fails Problem {
   spec was = old self
 
+  claim succeeds
+    == (was.volumes.get(volume) is some(found) and was.may_reserve(volume, found.size, chunks))
   claim if succeeds { @reserved(volume) == chunks } else { identical(self, was) }
   claim every other: VolumeId { other == volume or @keeps_volume(other, was) }
   claim @only_served(was) and @served_in_order(was, none)
@@ -193,7 +200,6 @@ pub fn Pool.delete_volume(edit self, volume: VolumeId) fails Problem {
 
   size = @volume(volume).size
   if size > 0 { _ = @discard_chunks(volume, 0, size, :volume_deleted) }
-  spec emptied = self
   @remove_volume(volume)
   spec removed = self
   prove removed.keeps_places(was)
@@ -216,6 +222,7 @@ pub fn Pool.write(edit self, volume: VolumeId, offset: Int, data: [u8]) -> Write
   }
 
   claim @keeps_volumes(was) and @keeps_reservations(was)
+  claim every other: VolumeId { other == volume or @used(other) == was.used(other) }
 
   // Overwriting always works at once.
   claim if succeeds and every index: Int {
@@ -323,6 +330,9 @@ pub fn Pool.read_into(self, volume: VolumeId, offset: Int, edit buffer: [u8]) fa
 
 // Returns the number of the device's chunk that holds a byte, or none if it has no chunk.
 pub fn Pool.lookup(self, volume: VolumeId, offset: Int) -> u32? fails Problem {
+  // However many chunks there are, and however many writes wait, it visits one node on each level.
+  claim cost.steps() <= 40_000
+
   claim succeeds == @has_range(volume, offset, 1)
   claim if succeeds { result == @number(volume, offset / @chunk_size) }
 
@@ -447,6 +457,7 @@ fn Pool.write_chunks(edit self, volume: VolumeId, offset: Int, data: [u8]) -> Wr
   claim @keeps_volumes(old self) and @keeps_reservations(old self)
   claim @wrote(volume, offset, data, old self)
     and @placed(volume, offset, data.size, result, old self)
+  claim @ledger.changed_only(volume, old @ledger)
   claim if (old self).is_settled() { @is_settled() }
   claim if (old self).is_settled()
       and (offset + data.size - 1) / @chunk_size - offset / @chunk_size

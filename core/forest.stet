@@ -728,6 +728,9 @@ inline fn Node.prefetch_entries(self) {
 inline fn Node.index_at(self, slot: Int) -> Int { @keys.get(slot)?.index() else K.index_limit }
 
 inline fn Node.entry(self, slot: Int) -> Entry {
+  require 0 <= slot < fanout
+  claim never panics
+
   Entry { is_waiting: @keys[slot].is_waiting(), number: @numbers[slot], contents: @values[slot] }
 }
 

@@ -10,7 +10,7 @@ spec fn Pool.closes(self, now: State) -> Bool {
 }
 
 // A chunk that a volume neither has nor wants is all zeros, and nothing waits for it.
-proof fn absent_is_empty(pool: Pool) {
+pub proof fn absent_is_empty(pool: Pool) {
   claim every volume: VolumeId, index: Int, at: Int {
     if not pool.has_chunk(volume, index) and 0 <= at < pool.chunk_size {
       pool.byte(volume, index, at) == 0 and not pool.is_discarded(volume, index, at)
