@@ -265,7 +265,6 @@ pub fn Pool.is_waiting(self, ticket: Ticket) -> Bool {
 pub fn Pool.take_finished(edit self) -> List<Finished> {
   claim @keeps_chunks(old self) and @keeps_volumes(old self) and identical(@ledger, old @ledger)
 
-  proof line_matches_entries(@state())
   finished = @chunks.take_finished()
   proof only_reported(old @chunks, @chunks, @volumes)
   finished
@@ -287,10 +286,7 @@ pub fn Pool.discard(edit self, volume: VolumeId, offset: Int, length: Int) fails
 
   spec freed = self
   @serve_after_discard(volume)
-  proof {
-    discard_then_serving(was, freed, self, volume, offset, length)
-    order_is_kept(was, freed, self, volume)
-  }
+  proof { order_is_kept(was, freed, self, volume) }
 }
 
 pub fn Pool.read(self, volume: VolumeId, offset: Int, length: Int) -> List<u8> fails Problem {
@@ -471,8 +467,6 @@ fn Pool.write_chunks(edit self, volume: VolumeId, offset: Int, data: [u8]) -> Wr
   edit target = @volumes[volume]
   target.write(edit @maps, edit @chunks, edit request, data, proof_only(start))
   proof {
-    unfold start.with_volume(@chunks, target)
-      .has_written(start, request, data, (offset + data.size - 1) / @chunk_size + 1)
     volume_closes(old self, volume, target, @maps, @chunks, @volumes)
   }
 
@@ -536,7 +530,6 @@ fn Pool.serve_backlog(edit self) {
   claim @only_served(was) and @only_charged(was) and @served_in_order(was, none)
   claim @has_no_shared_space_to_give()
 
-  proof line_matches_entries(@state())
   while @chunks.backlog.oldest() is some(turn) {
     invariant @chunks.is_sound()
       and @only_served(was)
@@ -546,10 +539,7 @@ fn Pool.serve_backlog(edit self) {
     spec before = self
     proof line_matches_entries(@state())
     if not @serve(turn) { return }
-    proof {
-      serving_adds_up(was, before, self)
-      line_matches_entries(@state())
-    }
+    proof { serving_adds_up(was, before, self) }
   }
 
   proof line_matches_entries(@state())
@@ -563,7 +553,6 @@ fn Pool.serve_after_discard(edit self, volume: VolumeId) {
   claim if was.waits_for_shared_space(volume) { @is_settled() }
 
   @serve_backlog()
-  proof line_matches_entries(@state())
   while @chunks.backlog.oldest_in(volume) is some(turn) {
     invariant @chunks.is_sound()
       and @only_served(was)
@@ -574,10 +563,7 @@ fn Pool.serve_after_discard(edit self, volume: VolumeId) {
     spec before = self
     proof line_matches_entries(@state())
     if not @serve(turn) { return }
-    proof {
-      serving_adds_up(was, before, self)
-      line_matches_entries(@state())
-    }
+    proof { serving_adds_up(was, before, self) }
   }
 
   proof line_matches_entries(@state())
@@ -601,7 +587,6 @@ fn Pool.serve(edit self, turn: Turn) -> Bool {
   if room == 0 { return false }
 
   proof line_matches_entries(@state())
-  prove @volumes.has(turn.volume)
   spec start = @opened(turn.volume)
   proof volume_opens(self, turn.volume)
   edit target = @volumes[turn.volume]

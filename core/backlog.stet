@@ -301,10 +301,7 @@ pub fn Backlog.oldest(self) -> Turn? {
     }
   }
 
-  proof {
-    owners_are_in_line(self)
-    first_is_oldest(@line, @writes, everyone)
-  }
+  proof { owners_are_in_line(self) }
 
   @turn(try @line.first)
 }
@@ -413,11 +410,6 @@ fn Backlog.turn(self, slot: Slot) -> Turn {
   proved require @is_sound() and @is_in_line(slot)
   claim @is_turn(result) and result.slot == slot and result.volume == @volume_of(slot)
 
-  proof {
-    unfold @writes_are_sound()
-    unfold @chunks_are_sound()
-  }
-
   write = @writes[slot]
   prove @owner(write.volume, write.owned.keys()[0]) == slot
   last = (write.offset + write.length - 1) / @chunk_size
@@ -447,7 +439,6 @@ inline fn Backlog.remove_piece(edit self, slot: Slot, index: Int, outcome: Outco
     @writes_are_sound() and @has_no_idle_write(none) and @dropped_pieces([slot], index, old self)
   }
 
-  proof if is_ready { unfold @writes_are_sound() }
   edit write = @writes[slot]
   write.chunks_lacked -= 1
   write.lacked = proof_only(write.lacked.without(index))

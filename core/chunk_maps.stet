@@ -59,6 +59,7 @@ pub proof fn other_maps_are_kept(
     if before.has(other) and other.is_apart(old_map) { after.has(other) and other.is_apart(map) }
   }
 
+  // Only the forest that has the map has changed.
   if map.is_wide {
     others_are_kept(before.wide, old_map.tree, after.wide, map.tree)
   } else {

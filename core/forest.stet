@@ -100,11 +100,9 @@ pub fn Forest.add_tree(edit self) -> Tree {
   }
 
   var tree = Tree { root: 0, height: 0, node_count: 0 }
-  spec empty = tree
   tree.root = @add_node(edit tree)
   tree.spans =
     proof_only(tree.spans.with_entry(tree.root, Span { level: 0, low: 0, high: K.index_limit }))
-  proof others_are_kept(old self, empty, self, tree)
   tree
 }
 
@@ -119,7 +117,6 @@ pub fn Forest.remove_tree(edit self, tree: Tree) {
   if @nodes[tree.root].count() > 0 { panic("a tree that had entries was removed") }
   proof leaf_is_alone(self, tree)
   @spare.push(tree.root)
-  proof others_are_kept(old self, tree, self, Tree { root: 0, height: 0, node_count: 0 })
 }
 
 // The memory that a tree's nodes take.
@@ -354,6 +351,7 @@ inline fn Forest.leaf_for(self, tree: Tree, key: K) -> u32 {
 
   var id = tree.root
   for _depth in 0..tree.height {
+    // The key belongs in this node.
     invariant if is_valid {
       tree.leads_to(id, tree.height - _depth, key.index()) and id < @nodes.size
     }
@@ -374,11 +372,12 @@ inline fn Forest.leaf_and_end(self, tree: Tree, key: K) -> (u32, K) {
   var id = tree.root, end = K.padding
   for _depth in 0..tree.height {
     invariant tree.leads_to(id, tree.height - _depth, key.index()) and id < @nodes.size
+
+    // `end` is where this node's span ends.
     invariant end.index() == tree.spans[id].high
 
     proof {
       step_down(self, tree, id, tree.height - _depth, key)
-      node_fits(self, tree, id)
       child_spans(self, tree, id, @nodes[id].rank(key) - 1)
     }
 
@@ -432,6 +431,8 @@ fn Forest.refill(edit self, edit tree: Tree, key: K) {
     invariant @is_reshaped(tree, old self, old tree)
       and @is_dense(tree, key.index())
       and tree.height == height
+
+    // The key belongs in this node, which can spare an entry for a merge below it.
     invariant tree.leads_to(id, height - _depth, key.index()) and id < @nodes.size
     invariant if _depth == 0 {
       id == tree.root and @root_forks(tree)
@@ -451,14 +452,7 @@ fn Forest.refill(edit self, edit tree: Tree, key: K) {
 
       prove @count(@child_id(id, first)) + @count(@child_id(id, first + 1))
         >= min_count + Int(_depth + 1 < height)
-      spec left = @child_id(id, first)
-      spec right = @child_id(id, first + 1)
       @merge_or_even_out(edit tree, id, max(slot - 1, 0))
-      prove every other: u32 {
-        if tree.leads_to(other, height - _depth - 1, key.index()) {
-          other == left or other == right
-        }
-      }
     }
 
     proof step_down(self, tree, id, height - _depth, key)
@@ -586,7 +580,6 @@ fn Forest.merge_or_even_out(edit self, edit tree: Tree, parent: u32, slot: Int) 
     lower.move_boundary(edit higher, total)
   })
 
-  proof slots_are_the_map(@nodes[right_id])
   prove every index: Int { not @nodes[right_id].has(index) }
   prove every index: Int {
     @nodes[left_id].get(index) == (old @nodes)[left_id].get_with((old @nodes)[right_id], index)
@@ -676,7 +669,6 @@ fn Forest.share(edit self, left_id: u32, right_id: u32) -> K {
   proof {
     slots_are_the_map(@nodes[left_id])
     slots_are_the_map(@nodes[right_id])
-    unfold @nodes[right_id].is_sorted()
   }
 
   lowest_key(@nodes[right_id].keys[0].index())
@@ -825,13 +817,8 @@ fn Node.insert_child(edit self, slot: Int, key: K, value: u32) {
   @open_gap(slot, 1)
   @keys[slot] = key
   @values[slot] = value
-  prove @is_sorted() by { unfold (old self).is_sorted() }
   proof {
-    count_is(self, (old self).count() + 1)
-    slots_moved(old self, 0, slot, self, 0)
     slots_moved(old self, slot, (old self).count(), self, slot + 1)
-    slots_are_the_map(self)
-    slots_are_the_map(old self)
   }
 }
 
@@ -843,13 +830,10 @@ fn Node.remove_child(edit self, slot: Int) {
   }
 
   @close_gap(slot, 1)
-  prove @is_sorted() by { unfold (old self).is_sorted() }
+  prove @is_sorted()
   proof {
     count_is(self, (old self).count() - 1)
-    slots_moved(old self, 0, slot, self, 0)
     slots_moved(old self, slot + 1, (old self).count(), self, slot)
-    slots_are_the_map(self)
-    slots_are_the_map(old self)
   }
 }
 
@@ -863,12 +847,6 @@ fn Node.set_key(edit self, slot: Int, key: K) {
   }
 
   @keys[slot] = key
-  prove @is_sorted() by { unfold (old self).is_sorted() }
-  proof {
-    count_is(self, (old self).count())
-    slots_are_the_map(self)
-    slots_are_the_map(old self)
-  }
 }
 
 fn Node.copy_entries(edit self, slot: Int, source: Node<K>, from: Int, count: Int) {

@@ -149,9 +149,6 @@ pub fn Store.write(
   table = @table_start(edit contents)
   for part in split(start, data.size, usual_page_size) {
     invariant _rest.is_rest_of(start, data.size, usual_page_size)
-    invariant @recorded_only(index, discards, old discards)
-    invariant if was_sound { @is_sound() and @holds(contents, discards, index) }
-    invariant if was_sound { @changed_only(old contents, contents, was) }
     invariant if was_sound {
       every at in 0..@chunk_size {
         @byte(contents, at)
@@ -233,7 +230,6 @@ pub fn Store.discard(
   table = @table_start(edit contents)
   for part in split(start, end - start, usual_page_size) {
     invariant _rest.is_rest_of(start, end - start, usual_page_size)
-    invariant @recorded_only(index, discards, old discards)
     invariant if was_sound { @is_sound() and @holds(contents, discards, index) }
     invariant if was_sound { @changed_only(old contents, contents, was) }
     invariant if was_sound {
@@ -253,7 +249,6 @@ pub fn Store.discard(
 
     spec before = self
     spec recorded = discards
-    proof if was_sound { page_is_sound(self, contents, discards, index, part.index) }
     edit page = @tables[table + part.index]
     page_index = index * @pages_per_chunk + part.index
     discard_page(edit @device, edit page, edit discards, page_index, part.start, part.end())

@@ -151,12 +151,8 @@ inline fn Volume.serve(
   claim start.with_volume(chunks, self).has_served_some(start, turn.slot)
   claim 0 <= result == chunks.numbers.in_use() - start.chunks.numbers.in_use() and result <= room
 
-  proof {
-    line_matches_entries(start)
-    serving_starts(start, turn.volume, turn.slot, turn.first)
-  }
+  proof { line_matches_entries(start) }
 
-  prove 0 <= turn.first <= turn.last < @map.index_limit()
   var assigned = 0
   spec var next = turn.first
   maps.edit_range(edit @map, turn.first, turn.last, (index, edit entry) => {

@@ -19,12 +19,9 @@ pub proof fn absent_is_empty(pool: Pool) {
 
   claim every ticket: Ticket, volume: VolumeId, index: Int {
     pool.is_wanted(volume, index) or not pool.chunks.backlog.waits_for(ticket, volume, index)
-  } by {
-    waits_while_it_lacks(pool.chunks.backlog, ticket)
   }
 
   line_matches_entries(pool.state())
-  unfold pool.state().is_sound()
 }
 
 proof fn chunk_is_visible(pool: Pool, volume: VolumeId, index: Int) {
@@ -204,21 +201,6 @@ spec fn Pool.only_charged(self, before: Pool) -> Bool {
     and @ledger.capacity == before.ledger.capacity
     and @ledger.shared <= before.ledger.shared
     and every volume: VolumeId { @used(volume) >= before.used(volume) }
-}
-
-proof fn discard_then_serving(
-  was: Pool,
-  middle: Pool,
-  pool: Pool,
-  volume: VolumeId,
-  offset: Int,
-  length: Int,
-) {
-  require middle.discarded(volume, offset, length, was),
-    middle.keeps_places(was),
-    middle.keeps_volumes(was)
-  require pool.only_served(middle)
-  claim pool.discarded(volume, offset, length, was) and pool.keeps_or_serves(was)
 }
 
 proof fn order_is_kept(was: Pool, middle: Pool, pool: Pool, freer: VolumeId?) {

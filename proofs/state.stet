@@ -261,8 +261,6 @@ proof fn only_reported(old_chunks: Chunks, chunks: Chunks, volumes: Map<VolumeId
 proof fn none_is_assigned(entries: SpecMap<Int, Entry>) {
   require every index: Int { not entries.has(index) }
   claim assigned_count(entries) == 0
-
-  prove entries.size() == 0 or entries.has(entries.keys()[0])
 }
 
 proof fn entry_is_kept(entries: SpecMap<Int, Entry>, index: Int) {

@@ -56,7 +56,6 @@ proof fn volume_opens(pool: Pool, id: VolumeId) {
     identical(pool.opened(id).chunk(volume, index), pool.state().chunk(volume, index))
   }
 
-  tree_is_sound(pool.maps, pool.volumes, id)
   regrouped(pool.state(), pool.opened(id))
 }
 
@@ -113,6 +112,4 @@ proof fn tree_is_removed(
   }
 
   claim trees_are_sound(maps, volumes)
-
-  unfold trees_are_sound(old_maps, before)
 }

@@ -73,9 +73,6 @@ proof fn write_is_ready(start: State, now: State, request: Request, data: [u8], 
       (request.offset + data.size - 1) / start.chunk_size(),
     )
   }
-
-  unfold now.has_written(start, request, data, index)
-  chunk_is_sound(now, request.volume, index)
 }
 
 proof fn write_goes_on(
@@ -199,9 +196,6 @@ proof fn discard_is_ready(
   claim now.chunks.is_sound()
     and now.chunks.holds(now.chunk(volume, index))
     and now.chunk_size() == start.chunk_size()
-
-  unfold now.has_discarded(start, offset, end, next)
-  chunk_is_sound(now, volume, index)
 }
 
 proof fn discard_goes_on(
@@ -293,15 +287,6 @@ spec fn State.has_served(self, start: State, slot: Slot, next: Int) -> Bool {
     }
 }
 
-proof fn serving_starts(start: State, volume: VolumeId, slot: Slot, first: Int) {
-  require start.is_sound(), start.open == volume
-  require every index: Int {
-    if start.chunk(volume, index).owner() == slot { first <= index }
-  }
-
-  claim start.has_served(start, slot, first)
-}
-
 proof fn serving_is_ready(
   start: State,
   now: State,
@@ -317,8 +302,6 @@ proof fn serving_is_ready(
     if now.chunks.backlog.owner(volume, other) == slot { index <= other }
   }
 
-  unfold now.has_served(start, slot, next)
-  chunk_is_sound(now, volume, index)
   line_matches_entries(now)
 }
 
@@ -383,8 +366,6 @@ proof fn discard_skips(start: State, now: State, offset: Int, end: Int, next: In
   require now.has_discarded(start, offset, end, next), next <= later, start.open is not none
   require every index in next..later { not now.entries.has(index) }
   claim now.has_discarded(start, offset, end, later)
-
-  unfold now.has_discarded(start, offset, end, next)
 }
 
 // One of the open volume's chunks, which is assigned, has been written to.

@@ -343,8 +343,6 @@ proof fn lines_are_kept(before: Backlog, after: Backlog) {
   require before.lines_are_sound(), after.keeps_lines(before)
   claim after.lines_are_sound()
 
-  unfold before.lines_are_sound()
-  line_is_kept(before.line, before.writes, after.writes, everyone)
   prove every volume: VolumeId {
     if before.volume_lines.has(volume) {
       before.volume_lines[volume].is_sound(after.writes, own_volume)
@@ -383,7 +381,6 @@ proof fn lines_changed(before: Backlog, after: Backlog, slot: Slot, line: Line) 
   claim after.lines_are_sound()
 
   unfold before.lines_are_sound()
-  first_is_oldest(line, after.writes, own_volume)
   prove every id: VolumeId {
     if id != volume and before.volume_lines.has(id) {
       before.volume_lines[id].is_sound(after.writes, own_volume)
@@ -405,7 +402,6 @@ pub proof fn waits_while_it_lacks(backlog: Backlog, ticket: Ticket) {
   }
 
   unfold backlog.writes_are_sound()
-  unfold backlog.chunks_are_sound()
   if backlog.holders.get(ticket) is some(slot) {
     write = backlog.writes[slot]
     prove backlog.waits_for(ticket, write.volume, write.lacked.keys()[0])

@@ -139,11 +139,6 @@ proof fn child_spans<K: TreeKey>(forest: Forest<K>, tree: Tree, id: u32, slot: I
 
   node_fits(forest, tree, id)
   slots_are_the_map(node)
-  unfold node.fits(span, tree)
-  unfold node.is_sorted()
-  prove tree.has_no_overlap()
-  node_fits(forest, tree, node.values[slot])
-  if slot + 1 < node.count() { node_fits(forest, tree, node.values[slot + 1]) }
 }
 
 // One step of a search goes to the child that the key belongs in.
@@ -156,10 +151,7 @@ proof fn step_down<K: TreeKey>(forest: Forest<K>, tree: Tree, id: u32, level: In
   claim 0 < node.rank(key) <= node.count()
   claim tree.leads_to(node.values[node.rank(key) - 1], level - 1, key.index())
 
-  node_fits(forest, tree, id)
   slots_are_the_map(node)
-  prove node.has(tree.spans[id].low)
-  child_spans(forest, tree, id, 0)
   child_spans(forest, tree, id, node.rank(key) - 1)
 }
 
@@ -177,8 +169,6 @@ proof fn leaf_finds<K: TreeKey>(forest: Forest<K>, tree: Tree, id: u32, key: K) 
   }
 
   node_fits(forest, tree, id)
-  slots_are_the_map(node)
-  prove node.get(key.index()) == tree.entries.get(key.index())
 }
 
 pub proof fn others_are_kept<K: TreeKey>(
@@ -190,8 +180,6 @@ pub proof fn others_are_kept<K: TreeKey>(
   require after.changed_only(tree, before, old_tree)
   claim every other: Tree {
     if before.has(other) and other.is_apart(old_tree) { after.has(other) and other.is_apart(tree) }
-  } by {
-    unfold before.is_search_tree(other)
   }
 }
 
@@ -199,8 +187,4 @@ pub proof fn others_are_kept<K: TreeKey>(
 proof fn leaf_is_alone<K: TreeKey>(forest: Forest<K>, tree: Tree) {
   require forest.has(tree), forest.count(tree.root) == 0
   claim tree.node_count == 1 and tree.spans.has(tree.root) and forest.is_in_use(tree.root)
-
-  unfold forest.is_search_tree(tree)
-  prove every id: u32 { not tree.spans.without(tree.root).has(id) }
-  prove tree.spans.without(tree.root).is_empty()
 }

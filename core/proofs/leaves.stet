@@ -61,9 +61,6 @@ proof fn leaf_opens<K: TreeKey>(forest: Forest<K>, tree: Tree, id: u32, key: K) 
   claim leaf.is_sorted() and leaf.is_open(tree.spans[id], tree.entries, slot, slot, key.index())
 
   node_fits(forest, tree, id)
-  slots_are_the_map(leaf)
-  unfold leaf.fits(tree.spans[id], tree)
-  unfold leaf.is_sorted()
 }
 
 // The slot after the hole has the next entry.
@@ -120,8 +117,6 @@ proof fn gap_opened<K: TreeKey>(
 
   claim after.is_open(span, entries, slot, slot + gap, index)
 
-  next_entry(before, span, entries, slot, slot, index)
-  unfold before.is_open(span, entries, slot, slot, index)
   prove every at in slot..before.count() { after.keys[at + gap] == before.keys[at] }
 }
 
@@ -146,8 +141,6 @@ proof fn entry_set<K: TreeKey>(
   require every at in 0..fanout { at == hole or after.matches(at, before, at) }
 
   claim after.is_open(span, entries.with_entry(index, entry), hole + 1, new_end, index + 1)
-
-  unfold before.is_open(span, entries, hole, end, from)
 }
 
 // The entry after the hole joins it.
@@ -166,8 +159,6 @@ proof fn entry_dropped<K: TreeKey>(
   require every at in 0..fanout { at == hole or after.matches(at, before, at) }
 
   claim after.is_open(span, entries.without(index), hole, end + 1, index + 1)
-
-  unfold before.is_open(span, entries, hole, end, from)
 }
 
 proof fn gap_closed<K: TreeKey>(
@@ -192,7 +183,6 @@ proof fn gap_closed<K: TreeKey>(
 
   claim after.is_open(span, entries, hole, hole, index)
 
-  unfold before.is_open(span, entries, hole, end, index)
   prove every at in end..fanout { after.keys[at - gap] == before.keys[at] }
 }
 
@@ -217,15 +207,7 @@ proof fn leaf_closes<K: TreeKey>(
   claim after.changed_only(tree, before, old_tree) and leaf.is_sorted()
   claim if leaf.count() >= min(before.count(id), min_count) { after.is_dense(tree, none) }
 
-  next_entry(leaf, span, tree.entries, slot, slot, index)
-  slots_are_the_map(leaf)
-  prove leaf.fits(span, tree) by { unfold leaf.is_open(span, tree.entries, slot, slot, index) }
-  unfold before.is_search_tree(old_tree)
-  prove every other: u32 {
-    if other != id and tree.spans.has(other) { before.nodes[other].fits(tree.spans[other], tree) }
-  } by {
-    unfold before.nodes[other].fits(tree.spans[other], old_tree)
-  }
+  prove leaf.fits(span, tree)
 }
 
 proof fn contents_changed<K: TreeKey>(
@@ -252,19 +234,6 @@ proof fn contents_changed<K: TreeKey>(
   claim after.is_edit_of(tree, before, old_tree)
 
   node_fits(before, old_tree, id)
-  leaf_opens(before, old_tree, id, key)
-  prove was.count_below(key) == slot by { unfold was.is_sorted() }
-  entry_set(
-    was,
-    leaf,
-    old_tree.spans[id],
-    old_tree.entries,
-    slot,
-    slot,
-    index,
-    index,
-    leaf.entry(slot),
-  )
   leaf_closes(before, old_tree, after, tree, id, index, slot + 1, index + 1)
 }
 

@@ -91,8 +91,6 @@ spec fn Line.sees_same(self, writes: [Write], before: [Write], which: Int) -> Bo
 proof fn line_is_kept(line: Line, before: [Write], writes: [Write], which: Int) {
   require line.is_sound(before, which), line.sees_same(writes, before, which)
   claim line.is_sound(writes, which)
-
-  unfold line.is_sound(before, which)
 }
 
 proof fn first_is_oldest(line: Line, writes: [Write], which: Int) {

@@ -30,11 +30,6 @@ spec fn Node.matches(self, slot: Int, other: Node<K>, from: Int) -> Bool {
     and @numbers[slot] == other.numbers[from]
 }
 
-proof fn slot_is_found<K: TreeKey>(node: Node<K>, slot: Int) {
-  require node.is_sorted(), 0 <= slot < fanout, node.keys[slot] != K.padding
-  claim node.get(node.keys[slot].index()) == node.entry(slot)
-}
-
 proof fn slots_are_the_map<K: TreeKey>(node: Node<K>) {
   require node.is_sorted()
   claim every slot in 0..node.count() { node.get(node.keys[slot].index()) == node.entry(slot) }
@@ -93,12 +88,6 @@ proof fn slots_moved<K: TreeKey>(source: Node<K>, start: Int, end: Int, target: 
   require source.is_sorted(), target.is_sorted(), 0 <= start, end <= source.count()
   require every slot in start..end { target.matches(slot - start + to, source, slot) }
   claim every slot in start..end { target.get(source.keys[slot].index()) == source.entry(slot) }
-
-  prove every slot in start..end {
-    target.get(source.keys[slot].index()) == source.entry(slot)
-  } by {
-    slot_is_found(target, slot - start + to)
-  }
 }
 
 proof fn boundary_moved<K: TreeKey>(
@@ -137,14 +126,10 @@ proof fn boundary_moved<K: TreeKey>(
 
   slots_are_the_map(left)
   slots_are_the_map(right)
-  unfold left.is_sorted()
-  unfold right.is_sorted()
   prove every i in 0..had {
     every j in 0..right.count() { left.keys[i].index() < right.keys[j].index() }
   }
 
-  prove new_left.is_sorted()
-  prove new_right.is_sorted()
   count_is(new_left, count)
   count_is(new_right, total - count)
   prove every i in 0..count {
@@ -153,26 +138,9 @@ proof fn boundary_moved<K: TreeKey>(
 
   slots_are_the_map(new_left)
   slots_are_the_map(new_right)
-  prove new_left.precedes(new_right)
   slots_moved(left, 0, min(had, count), new_left, 0)
   slots_moved(left, count, had, new_right, 0)
-  slots_moved(right, 0, count - had, new_left, had)
   slots_moved(right, max(count - had, 0), right.count(), new_right, max(had - count, 0))
-  prove every index: Int {
-    if left.has(index) { new_left.get_with(new_right, index) == left.get(index) }
-  }
-
-  prove every index: Int {
-    if right.has(index) { new_left.get_with(new_right, index) == right.get(index) }
-  }
-
-  prove every index: Int {
-    if new_left.has(index) { left.has(index) or right.has(index) }
-  }
-
-  prove every index: Int {
-    if new_right.has(index) { left.has(index) or right.has(index) }
-  }
 }
 
 spec fn Node.is_empty(self) -> Bool {

@@ -97,10 +97,7 @@ proof fn child_is_within<K: TreeKey>(forest: Forest<K>, tree: Tree, parent: u32,
     if forest.nodes[id].has(index) { tree.spans[id].has(index) }
   }
 
-  node_fits(forest, tree, parent)
   child_spans(forest, tree, parent, slot)
-  node_fits(forest, tree, id)
-  slot_is_found(node, slot)
 }
 
 proof fn siblings_meet<K: TreeKey>(forest: Forest<K>, tree: Tree, parent: u32, slot: Int) {
@@ -198,18 +195,12 @@ proof fn recut_is_sound<K: TreeKey>(
   claim after.is_recut(parent, left, right, tree, before, old_tree)
 
   unfold before.is_search_tree(old_tree)
-  unfold before.nodes[parent].fits(old_tree.spans[parent], old_tree)
-  unfold before.nodes[left].fits(old_tree.spans[left], old_tree)
   prove old_tree.level_of(parent) == level + 1
   prove if old_tree.spans.get(right) is some(span) {
     span.level == level and span.low == old_cut and old_cut < high
   }
 
-  prove tree.has_no_overlap()
   prove after.nodes[parent].fits(tree.spans[parent], tree)
-  if old_tree.spans.has(right) {
-    unfold before.nodes[right].fits(old_tree.spans[right], old_tree)
-  }
 
   prove after.nodes[left].fits(tree.spans[left], tree)
   prove if cut < high { after.nodes[right].fits(tree.spans[right], tree) }
@@ -217,8 +208,6 @@ proof fn recut_is_sound<K: TreeKey>(
     if tree.spans.has(id) and id != parent and id != left and id != right {
       before.nodes[id].fits(old_tree.spans[id], tree)
     }
-  } by {
-    unfold before.nodes[id].fits(old_tree.spans[id], old_tree)
   }
 
   prove after.is_search_tree(tree)
@@ -250,15 +239,6 @@ proof fn level_added<K: TreeKey>(before: Forest<K>, old_tree: Tree, after: Fores
   claim after.is_search_tree(tree)
     and after.is_dense(tree, none)
     and before.is_in_use(old_tree.root)
-
-  unfold before.is_search_tree(old_tree)
-  prove every id: u32 {
-    if old_tree.spans.has(id) { before.nodes[id].fits(old_tree.spans[id], tree) }
-  } by {
-    unfold before.nodes[id].fits(old_tree.spans[id], old_tree)
-  }
-
-  prove after.nodes[top].fits(tree.spans[top], tree)
 }
 
 proof fn level_dropped<K: TreeKey>(
@@ -277,14 +257,8 @@ proof fn level_dropped<K: TreeKey>(
 
   claim after.has(tree) and after.is_reshaped(tree, before, old_tree)
 
-  unfold before.is_search_tree(old_tree)
   child_spans(before, old_tree, top, 0)
   prove every id: u32 {
     if tree.spans.has(id) { before.nodes[id].fits(old_tree.spans[id], tree) }
-  } by {
-    unfold before.nodes[id].fits(old_tree.spans[id], old_tree)
   }
-
-  prove after.is_search_tree(tree)
-  prove after.is_dense(tree, none)
 }

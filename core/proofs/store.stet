@@ -177,8 +177,6 @@ proof fn page_changed(
     }
   }
 
-  unfold before.is_sound()
-  unfold before.holds(contents, was, index)
   prove every other: Contents, m: Int {
     if 0 <= m < before.pages_per_chunk and (other != contents or m != n) {
       after.page(other, m) == before.page(other, m)
@@ -237,21 +235,7 @@ pub proof fn other_contents_are_kept(
         == before.is_discarded(other, discards, index, at)
   }
 
-  unfold after.changed_only(a, b, before)
   unfold before.holds(other, discards, index)
-  prove after.keeps(other, before)
-  prove every n in 0..before.pages_per_chunk {
-    agrees(after.device, after.page(other, n), discards, after.place(index, n))
-  } by {
-    still_agrees(
-      before.device,
-      after.device,
-      before.page(other, n),
-      discards,
-      discards,
-      before.place(index, n),
-    )
-  }
 }
 
 pub proof fn other_record_is_kept(
@@ -268,26 +252,6 @@ pub proof fn other_record_is_kept(
   claim store.holds(contents, now, index)
   claim every at in 0..store.chunk_size {
     store.is_discarded(contents, now, index, at) == store.is_discarded(contents, was, index, at)
-  }
-
-  unfold store.holds(contents, was, index)
-  prove every n in 0..store.pages_per_chunk {
-    every at: Int {
-      now.has(store.place(index, n), at) == was.has(store.place(index, n), at)
-    }
-  }
-
-  prove every n in 0..store.pages_per_chunk {
-    agrees(store.device, store.page(contents, n), now, store.place(index, n))
-  } by {
-    still_agrees(
-      store.device,
-      store.device,
-      store.page(contents, n),
-      was,
-      now,
-      store.place(index, n),
-    )
   }
 }
 
