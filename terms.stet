@@ -45,6 +45,9 @@ pub spec fn Pool.waits_for(self, ticket: Ticket, volume: VolumeId, index: Int) -
 
 pub spec fn Pool.last_ticket(self) -> Int { @chunks.backlog.tickets_given }
 
+// All that take_finished has returned so far.
+pub spec fn Pool.reported(self) -> [Finished] { @chunks.backlog.reported }
+
 // What a byte holds, or will hold once its chunk is assigned.
 pub spec fn Pool.byte(self, volume: VolumeId, index: Int, at: Int) -> u8 {
   @chunks.byte(@state().chunk(volume, index), at)

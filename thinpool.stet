@@ -103,8 +103,10 @@ pub unique type Pool {
   claim every pub method {
     if (old self).is_settled() { @is_settled() }
   }
+  claim every pub method except [take_finished] { @reported() == (old self).reported() }
 
 pub fn Pool.new(chunk_size: Int, chunks: Int) -> Pool fails Problem {
+  claim if succeeds { result.reported().is_empty() }
   claim if succeeds {
     result.is_settled() and result.chunk_size == chunk_size and result.usage().capacity == chunks
   }
@@ -263,8 +265,11 @@ pub fn Pool.is_waiting(self, ticket: Ticket) -> Bool {
 
 // Returns the writes that have stopped waiting since the last call, oldest first.
 pub fn Pool.take_finished(edit self) -> List<Finished> {
+  // With the earlier calls, it has returned each write that has stopped waiting exactly once.
+  claim @reported() == (old self).reported() + result and @chunks.backlog.has_reported_all()
   claim @keeps_chunks(old self) and @keeps_volumes(old self) and identical(@ledger, old @ledger)
 
+  proof line_matches_entries(@state())
   finished = @chunks.take_finished()
   proof only_reported(old @chunks, @chunks, @volumes)
   finished

@@ -66,6 +66,8 @@ pub type Backlog {
   pub readonly bytes: Int = 0,
   owners: ProofOnly<SpecMap<(VolumeId, Int), Slot>> = proof_only(SpecMap()),
   holders: ProofOnly<SpecMap<Ticket, Slot>> = proof_only(SpecMap()),
+  // All that take_finished has returned.
+  pub readonly reported: ProofOnly<List<Finished>> = proof_only([]),
 }
   claim @chunk_size > 0
 
@@ -84,6 +86,19 @@ pub spec fn Backlog.waits_for(self, ticket: Ticket, volume: VolumeId, index: Int
     and @writes.get(slot) is some(write)
     and write.volume == volume
     and write.lacked.has(index)
+}
+
+// Each write that has stopped waiting has been reported exactly once, and no other has.
+pub spec fn Backlog.has_reported_all(self) -> Bool {
+  every ticket: Ticket { times_in(@reported, ticket) == Int(@has_ended(ticket)) }
+}
+
+spec fn Backlog.has_ended(self, ticket: Ticket) -> Bool {
+  0 < Int(ticket) <= @tickets_given and not @tickets.has(ticket)
+}
+
+spec fn times_in(reports: [Finished], ticket: Ticket) -> Int {
+  reports.count(report => report.ticket == ticket)
 }
 
 pub spec fn Backlog.scraps(self, volume: VolumeId, index: Int) -> [Scrap] {
@@ -181,6 +196,10 @@ pub fn Backlog.add_write(edit self, volume: VolumeId, offset: Int, length: Int) 
     prove slot == was.writes.size or was.writes[slot].lacked.is_empty()
     prove slot == was.writes.size or was.writes[slot].owned.is_empty()
     lines_are_kept(was, self)
+    prove not was.holders.has(ticket) and not was.tickets.has(ticket)
+    prove every other: Ticket { @has_ended(other) == was.has_ended(other) }
+    prove @writes_are_sound()
+    prove @chunks_are_sound()
   }
 
   slot
@@ -398,12 +417,26 @@ pub fn Backlog.remove_chunk(edit self, owner: Slot, index: Int, outcome: Outcome
 }
 
 pub fn Backlog.take_finished(edit self) -> List<Finished> {
-  claim identical(self, Backlog { ..old self, finished: @finished }) and @finished.is_empty()
-  claim is_permutation(result, old @finished)
-  claim if (old self).is_sound() { @is_sound() }
+  spec was = old self
+
+  claim identical(self, Backlog { ..was, finished: @finished, reported: @reported })
+  claim @reported == was.reported + result
+  claim if was.is_sound() { @is_sound() and @has_reported_all() }
 
   @finished.sort_by_int(finished => Int(finished.ticket))
-  @finished.take()
+  prove every ticket: Ticket {
+    times_in(@finished, ticket) == times_in(was.finished, ticket)
+  }
+
+  @reported = proof_only(@reported + @finished)
+  taken = @finished.take()
+  proof if was.is_sound() {
+    unfold was.writes_are_sound()
+    unfold was.chunks_are_sound()
+    lines_are_kept(was, self)
+  }
+
+  taken
 }
 
 fn Backlog.turn(self, slot: Slot) -> Turn {
@@ -517,6 +550,10 @@ inline fn Backlog.leave_lines(edit self, slot: Slot) {
   if volume_line.first is none { @volume_lines.swap_remove(volume) }
   proof if is_ready {
     line_is_kept(@line, middle, @writes, everyone)
+    prove every other in 0..@writes.size {
+      middle[other].links[own_volume] == was.writes[other].links[own_volume]
+    }
+
     lines_changed(was, self, slot, line)
   }
 }

@@ -160,6 +160,8 @@ pub fn Chunks.new(chunk_size: Size) -> Chunks {
 pub fn Chunks.take_finished(edit self) -> List<Finished> {
   spec was = old self
 
+  claim @backlog.reported == was.backlog.reported + result
+  claim if was.is_sound() { @backlog.has_reported_all() }
   claim identical(@store, was.store) and identical(@numbers, was.numbers)
   claim @backlog.tickets_given == was.backlog.tickets_given and (@is_sound() or not was.is_sound())
   claim every volume: VolumeId, index: Int { @backlog.keeps(volume, index, was.backlog) }

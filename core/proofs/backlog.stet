@@ -180,13 +180,16 @@ spec fn Backlog.joiners(self, owner: Slot, index: Int) -> [Slot] {
   if @extras.get((owner, index)) is some(extras) { extras.joiners } else { [] }
 }
 
-// Each ticket has a slot to itself, and each write's counts are right.
+// Each ticket has a slot to itself until it's finished, just once. Each write's counts are right.
 spec fn Backlog.writes_are_sound(self) -> Bool {
   opaque
 
   @slots.is_sound()
     and @slots.touched == @writes.size
     and @tickets_given >= 0
+    and (every ticket: Ticket {
+      times_in(@reported, ticket) + times_in(@finished, ticket) == Int(@has_ended(ticket))
+    })
     and (every slot: Slot {
       if slot < @writes.size {
         write = @writes[slot]
@@ -204,7 +207,7 @@ spec fn Backlog.writes_are_sound(self) -> Bool {
         and if @holders.get(ticket) is some(slot) {
           @slots.is_in_use(slot)
             and @writes[slot].ticket == ticket
-            and Int(ticket) <= @tickets_given
+            and 0 < Int(ticket) <= @tickets_given
         }
     }
 }
