@@ -70,11 +70,27 @@ More than half of that time goes to moving the data to and from main memory, and
 - **Small discards.** A discard of part of a page, or a write after one, takes time in proportion to the separate discarded stretches in that page. Discarding every other byte of a 64 KiB chunk, and then the rest, took about 0.4 µs a byte.
 
 ## What's proved
-These are proved of the parts in core/ that make each decision:
-- **Reservations.** The count of free chunks always covers every unused reservation at once. A volume has room for exactly its unused reservation plus the free chunks that nobody has reserved, and charging it for some of those leaves every other volume's counts as they were. That it's charged for no more is checked on every call.
-- **Old bytes.** The routine that prepares a newly assigned page leaves only the new data and zeros in it.
-- **Discards.** The record of discards within a page says that the page is all discarded exactly when every byte of it has been recorded as discarded, and not as written since. The test of a chunk's table of pages passes exactly when every page is marked as discarded. Keeping those marks is only tested.
+These are proved of the pool's public calls, for every pool and all arguments, through the B-trees, the pages and the line of waiting writes. The numbers are those of the rules in NOTES.md.
 
-And a range is accepted exactly when it's inside its volume.
+1. **Your bytes.** A write changes just its own bytes, and a discard zeros just its own. No other call changes a byte of a volume that still exists, and a new volume is all zeros. A read returns those bytes, or zeros where there's no assigned chunk. No two chunks share a number on the device, a page or a table of pages.
+2. **Reservations.** The ledger counts exactly the chunks that are assigned, and the free chunks always cover every unused reservation at once. No volume is charged for more than its room. A write never waits if its volume's unused reservation covers every chunk that it reaches.
+3. **Freeing.** A discard takes away a chunk that it reaches exactly when every byte of the volume in that chunk has then been discarded, and not written since. Only deleting the volume takes one otherwise. Either way, the pool then counts it as free.
+4. **Overwrites.** A write to chunks that are all assigned returns `:done`.
+5. **Order.** After every call, a chunk waits only if its volume has no room. No chunk is given space while an older write's chunk still waits, except that a volume that discards may pass other volumes within its own reservation.
+6. **Waiting writes.** A write's bytes count from the moment of its call, and giving it space changes none, so it can't undo a later write or discard. Its ticket waits exactly until each chunk that it lacks is assigned, wholly discarded or deleted. `take_finished` then returns it exactly once.
+7. **The mapping.** Each B-tree finds exactly what was put in it, and no index is mistaken for its padding. Its leaves are all on one level, and every node but its root has at least 15 of its 32 slots in use. Every node is in one volume's tree or is spare. A lookup's steps have a fixed limit, which is too loose to say that it's quick.
 
-The rest is only tested: the B-trees, the handing out of chunks and pages, the order of waiting writes, that overwrites always work, and that the pool calls those proved parts at the right times and with the right ranges. tests/model.tests compares the whole pool with a model of every byte after each of many random steps by three volumes. tests/plain.tests compares it with a plain version at real chunk sizes, down to the numbers of chunks and tickets. test/scale.stet checks pools of a million chunks, and slow/hosting_day.stet checks a checksum of the day's answers against the first pool's. Indexes and arithmetic that the compiler can't prove safe are checked at run time.
+Creating or deleting a volume, reserving, adding chunks, writing, discarding, reading and looking up are each refused exactly when their arguments call for it, and a refusal changes nothing.
+
+The claims are at the top of each call in thinpool.stet, and terms.stet defines their words. proved.stet has five rules about harm that make the real calls, such as that a write reads back and never shows up in another volume. The rest of the proof is in core/, core/proofs/ and proofs/.
+
+**Where the proofs stop.** They're about calls that return. It isn't proved that a call ends or that it doesn't panic, so that part of "overwriting always works" is only tested. Indexes and arithmetic that the compiler can't prove safe are checked at run time, as is the limit on pages.
+
+These are only tested:
+- Time, and the mapping's size in bytes. test/scale.stet runs pools of a million chunks. It fails if a lookup costs more than 12 binary searches of a sorted list, whether or not writes wait, or if the mapping takes more than 21 bytes a chunk.
+- That every page, table and record of discards that's no longer needed is given back.
+- A finished ticket's outcome, and the order in which `take_finished` lists them.
+- Which `Problem` a refusal has, which arguments `Pool.new` refuses, and what `usage` and `volume_usage` report.
+- Which free chunk is assigned next, and the order of the chunks within one write.
+
+tests/model.tests compares the whole pool with a model of every byte after each of many random steps by three volumes. tests/plain.tests compares it with a plain version at real chunk sizes, down to the numbers of chunks and tickets. Both also audit the pool's insides, for anything that has leaked or has two owners. slow/hosting_day.stet checks a checksum of the day's answers against the first pool's.

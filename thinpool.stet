@@ -331,7 +331,8 @@ pub fn Pool.read_into(self, volume: VolumeId, offset: Int, edit buffer: [u8]) fa
 
 // Returns the number of the device's chunk that holds a byte, or none if it has no chunk.
 pub fn Pool.lookup(self, volume: VolumeId, offset: Int) -> u32? fails Problem {
-  // However many chunks there are, and however many writes wait, it visits one node on each level.
+  // The limit doesn't depend on how many writes wait. It allows for a tree of 255 levels, which is
+  // far more than any has, so test/scale.stet checks the real time.
   claim cost.steps() <= 40_000
 
   claim succeeds == @has_range(volume, offset, 1)

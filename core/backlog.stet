@@ -5,6 +5,9 @@
 //
 // It has the place in line of the first write that wanted it, which is its owner. A later write to
 // it is a joiner. A write stays in line while it owns a chunk, and finishes when it lacks none.
+//
+// What a tree's visitor calls can't have a `proved require`, since the tree is proved for any
+// visitor. So such a call's claims depend on `is_ready`, which the pool's own proof has to show.
 
 part proofs/backlog, proofs/line
 

@@ -1,5 +1,7 @@
 // What a write, a discard or new space does to one chunk: to its bytes, its number on the device
 // and its place in line. The caller has the chunk's entry, and its volume's record of discards.
+//
+// As in the backlog, `is_ready` is what a call needs for its claims to hold.
 
 part proofs/chunks
 
