@@ -78,7 +78,7 @@ These are proved of the pool's public calls, for every pool and all arguments, t
 4. **Overwrites.** A write to chunks that are all assigned returns `:done`.
 5. **Order.** After every call, a chunk waits only if its volume has no room. No chunk is given space while an older write's chunk still waits, except that a volume that discards may pass other volumes within its own reservation.
 6. **Waiting writes.** A write's bytes count from the moment of its call, and giving it space changes none, so it can't undo a later write or discard. Its ticket waits exactly until each chunk that it lacks is assigned, wholly discarded or deleted. `take_finished` then returns it exactly once.
-7. **The mapping.** Each B-tree finds exactly what was put in it, and no index is mistaken for its padding. Its leaves are all on one level, and every node but its root has at least 15 of its 32 slots in use. Every node is in one volume's tree or is spare. A lookup's steps have a fixed limit, which is too loose to say that it's quick.
+7. **The mapping.** Each B-tree finds exactly what was put in it, and no index is mistaken for its padding. Its leaves are all on one level, and every node but its root has at least 15 of its 32 slots in use. Every node is in one volume's tree or is spare.
 
 Creating or deleting a volume, reserving, adding chunks, writing, discarding, reading and looking up are each refused exactly when their arguments call for it, and a refusal changes nothing.
 

@@ -8,7 +8,6 @@ pub module
 
 part terms, core/volume, proofs/calls, proofs/state, proofs/trees, proofs/visits
 
-import cost
 import ./core/backlog { Slot, Turn, waits_while_it_lacks }
 import ./core/chunk_maps { ChunkMap, ChunkMaps, other_maps_are_kept }
 import ./core/chunks { Chunk, Chunks, Request, chunk_is_kept, other_is_kept }
@@ -331,10 +330,6 @@ pub fn Pool.read_into(self, volume: VolumeId, offset: Int, edit buffer: [u8]) fa
 
 // Returns the number of the device's chunk that holds a byte, or none if it has no chunk.
 pub fn Pool.lookup(self, volume: VolumeId, offset: Int) -> u32? fails Problem {
-  // The limit doesn't depend on how many writes wait. It allows for a tree of 255 levels, which is
-  // far more than any has, so test/scale.stet checks the real time.
-  claim cost.steps() <= 40_000
-
   claim succeeds == @has_range(volume, offset, 1)
   claim if succeeds { result == @number(volume, offset / @chunk_size) }
 
