@@ -76,7 +76,7 @@ These are proved of the pool's public calls, for every pool and all arguments, t
 2. **Reservations.** The ledger counts exactly the chunks that are assigned, and the free chunks always cover every unused reservation at once. No volume is charged for more than its room. A write never waits if its volume's unused reservation covers every chunk that it reaches.
 3. **Freeing.** A discard takes away a chunk that it reaches exactly when every byte of the volume in that chunk has then been discarded, and not written since. Only deleting the volume takes one otherwise. Either way, the pool then counts it as free.
 4. **Overwrites.** A write to chunks that are all assigned returns `:done`.
-5. **Order.** After every call, a chunk waits only if its volume has no room. No chunk is given space while an older write's chunk still waits, except that a volume that discards may pass other volumes within its own reservation.
+5. **Order.** After every call, a chunk waits only if its volume has no room. No waiting chunk is given space while one that an older write wanted first still waits, except that a volume that discards may pass other volumes within its own reservation.
 6. **Waiting writes.** A write's bytes count from the moment of its call, and giving it space changes none, so it can't undo a later write or discard. Its ticket waits exactly until each chunk that it lacks is assigned, wholly discarded or deleted. `take_finished` then returns it exactly once.
 7. **The mapping.** Each B-tree finds exactly what was put in it, and no index is mistaken for its padding. Its leaves are all on one level, and every node but its root has at least 15 of its 32 slots in use. Every node is in one volume's tree or is spare.
 
