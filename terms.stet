@@ -11,6 +11,11 @@ pub spec fn Pool.has_range(self, volume: VolumeId, offset: Int, length: Int) -> 
     and offset + length <= found.size
 }
 
+// Whether an id is one that the pool has gone past, and that no volume has.
+pub spec fn Pool.has_deleted(self, volume: VolumeId) -> Bool {
+  Int(volume) < @volumes_created and not @has_range(volume, 0, 0)
+}
+
 pub spec fn Pool.has_byte(self, volume: VolumeId, index: Int, at: Int) -> Bool {
   0 <= at < @chunk_size and @has_range(volume, index * @chunk_size + at, 1)
 }

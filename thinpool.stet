@@ -104,6 +104,13 @@ pub unique type Pool {
   }
   claim every pub method except [take_finished] { @reported() == (old self).reported() }
 
+  // A deleted volume's id never comes back, so it can't reach anyone else's volume.
+  claim every pub method {
+    every id: VolumeId {
+      if (old self).has_deleted(id) { @has_deleted(id) }
+    }
+  }
+
 pub fn Pool.new(chunk_size: Int, chunks: Int) -> Pool fails Problem {
   claim if succeeds { result.reported().is_empty() }
   claim if succeeds {
@@ -192,7 +199,7 @@ pub fn Pool.delete_volume(edit self, volume: VolumeId) fails Problem {
 
   claim succeeds == was.has_range(volume, 0, 0)
   claim if succeeds {
-    not @has_range(volume, 0, 0) and @used(volume) == 0 and @reserved(volume) == 0
+    @has_deleted(volume) and @used(volume) == 0 and @reserved(volume) == 0
   } else {
     identical(self, was)
   }

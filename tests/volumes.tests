@@ -62,3 +62,20 @@ test "impossible sizes are refused" {
   expect pool.create_volume(Int.max_value(), each(3, 1 << 60)) fails :no_room_to_reserve
   expect pool.usage() == Usage { capacity: 2, used: 0, reserved_unused: 0, available: 2 }
 }
+
+test "a deleted volume's id never reaches a later volume" (picks: List<u8>) {
+  var pool = Pool.new(4, 0), live = List<VolumeId>(), deleted = Set<VolumeId>()
+  for pick in picks {
+    if pick % 2 == 0 or live.is_empty() {
+      disk = pool.create_volume(4)
+      expect not deleted.has(disk) and not live.has(disk)
+      live.push(disk)
+    } else {
+      disk = live.remove(Int(pick / 2) % live.size)
+      pool.delete_volume(disk)
+      deleted.add(disk)
+    }
+  }
+
+  for disk in deleted { expect pool.read(disk, 0, 1) fails :no_such_volume }
+}
