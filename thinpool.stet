@@ -104,6 +104,10 @@ pub unique type Pool {
   }
   claim every pub method except [take_finished] { @reported() == (old self).reported() }
 
+  // The pool never makes room by growing the device unasked, or loses any of it.
+  claim every pub method except [add_chunks] { @ledger.capacity == old @ledger.capacity }
+  claim every pub method { @chunk_size == old @chunk_size }
+
   // A deleted volume's id never comes back, so it can't reach anyone else's volume.
   claim every pub method {
     every id: VolumeId {
@@ -112,6 +116,7 @@ pub unique type Pool {
   }
 
 pub fn Pool.new(chunk_size: Int, chunks: Int) -> Pool fails Problem {
+  claim succeeds == (1 <= chunk_size <= 1 << 56 and 0 <= chunks <= 1 << 32)
   claim if succeeds { result.reported().is_empty() }
   claim if succeeds {
     result.is_settled() and result.chunk_size == chunk_size and result.usage().capacity == chunks
@@ -130,7 +135,7 @@ pub fn Pool.new(chunk_size: Int, chunks: Int) -> Pool fails Problem {
 pub fn Pool.add_chunks(edit self, chunks: Int) fails Problem {
   spec was = old self
 
-  claim succeeds == (0 <= chunks <= max_chunks - was.ledger.capacity)
+  claim succeeds == (0 <= chunks <= (1 << 32) - was.ledger.capacity)
   claim if succeeds {
     @ledger.capacity == was.ledger.capacity + chunks
   } else {
@@ -346,6 +351,13 @@ pub fn Pool.lookup(self, volume: VolumeId, offset: Int) -> u32? fails Problem {
 }
 
 pub fn Pool.usage(self) -> Usage {
+  // Each chunk is counted once, and any volume may have those that are called available.
+  claim result.capacity == @ledger.capacity and result.used == @chunks.numbers.in_use()
+  claim result.capacity == result.used + result.reserved_unused + result.available
+  claim every volume: VolumeId {
+    @ledger.room_for(volume) == result.available + max(@reserved(volume) - @used(volume), 0)
+  }
+
   Usage {
     capacity: @ledger.capacity,
     used: @ledger.used,
@@ -358,6 +370,13 @@ pub fn Pool.usage(self) -> Usage {
 }
 
 pub fn Pool.volume_usage(self, volume: VolumeId) -> VolumeUsage fails Problem {
+  claim succeeds == @has_range(volume, 0, 0)
+  claim if succeeds {
+    @volumes.get(volume)?.size == result.size
+      and result.used == assigned_in(@volumes, volume)
+      and result.reserved == @reserved(volume)
+  }
+
   found = @volume(volume)
   account = @ledger.account(volume)
   VolumeUsage {
