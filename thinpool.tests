@@ -73,6 +73,18 @@ test "tiny writes take no pages while they wait, however large the chunks are" {
   expect pool.take_finished().size == 100 and pool.chunks.store.pages_in_use() == 0
 }
 
+test "discarding part of a chunk takes no page for the tiny write that waits for it" {
+  chunk_size = each(4096, 65_536, 1_000_000)
+  var pool = Pool.new(chunk_size, 0)
+  disk = pool.create_volume(chunk_size)
+  expect pool.write(disk, 0, "tiny") is :waiting(_)
+  pool.discard(disk, 3, each(1, chunk_size - 3))
+  expect pool.chunks.store.pages_in_use() == 0
+
+  pool.add_chunks(1)
+  expect pool.read(disk, 0, 4) == concat(["tin", [0]])
+}
+
 test "a waiting write's pages are kept when it's served, and all go with its volume" {
   var pool = Pool.new(each(4096, 65_536), 0)
   disk = pool.create_volume(1 << 30)
