@@ -1,10 +1,11 @@
 // These look at the memory that a pool takes, which a caller can't see.
 
+import random
 import ./core/backlog { Wanted, audit_backlog }
 import ./core/chunk_maps { audit_maps }
 import ./core/ledger { volumes_in }
 import ./core/numbers { audit_numbers }
-import ./core/store { audit_discards, audit_store }
+import ./core/store { audit_discards, audit_store, bytes_in_use }
 
 // Checks that the pool's parts agree, and that every tree node, chunk, page, table and slot has
 // exactly one owner or is free. So nothing is shared, and nothing has leaked.
@@ -83,6 +84,27 @@ test "discarding part of a chunk takes no page for the tiny write that waits for
 
   pool.add_chunks(1)
   expect pool.read(disk, 0, 4) == concat(["tin", [0]])
+}
+
+test "a dry pool's memory goes by what it's asked, and not by its chunks' size" (seed: u32) {
+  var rng = random.new(seed), allowed = 0
+  chunk_size = (1 << rng.between(8, 26)) + rng.below(2)
+  var pool = Pool.new(chunk_size, 0)
+  size = 4 * chunk_size
+  disk = pool.create_volume(size)
+  for _ in 0..40 {
+    offset = rng.below(size)
+    if rng.chance(0.5) {
+      length = min(1 << rng.below(13), size - offset)
+      expect pool.write(disk, offset, List.filled(length, u8(1))) is :waiting(_)
+      allowed += 5 * length + 2 * 4096  // It may reach into a page at each end.
+    } else {
+      pool.discard(disk, offset, min(1 << rng.below(28), size - offset))
+      allowed += 128
+    }
+
+    expect bytes_in_use(pool.chunks.store) <= allowed
+  }
 }
 
 test "a waiting write's pages are kept when it's served, and all go with its volume" {

@@ -25,6 +25,12 @@ pub fn audit_discards(store: Store, discards: Discards, chunks: Map<Int, Content
   }
 }
 
+// The memory of the pages and tables that chunks have.
+pub fn bytes_in_use(store: Store) -> Int {
+  store.pages_in_use() * store.device.page_size
+    + store.table_numbers.in_use() * store.pages_per_chunk * 4
+}
+
 fn Store.checked_pages(self, contents: Contents) -> List<u32> {
   if contents == blank { return [unwritten] }
   table = Int(contents) * @pages_per_chunk
