@@ -14,6 +14,7 @@ part proofs/backlog, proofs/line
 import ./ledger { VolumeId }
 import ./numbers { Numbers }
 import ./parts { part_at }
+import ./scraps { Scraps }
 
 pub type Ticket = distinct Int
 pub type Outcome = written | volume_deleted
@@ -21,9 +22,6 @@ pub data Finished { ticket: Ticket, outcome: Outcome }
 
 // Where a waiting write is kept. It's reused once the write has finished.
 pub type Slot = u32
-
-// The bytes of a write that's too small to be given a page while it waits.
-pub data Scrap { start: Int, data: List<u8> }
 
 // A write's neighbors in a line, or the ends of a line.
 data Links { ahead: Slot? = none, behind: Slot? = none }
@@ -53,7 +51,7 @@ type Write {
   owned: ProofOnly<SpecSet<Int>> = proof_only(SpecSet()),
 }
 
-type Extras { joiners: List<Slot> = [], scraps: List<Scrap> = [] }
+type Extras { joiners: List<Slot> = [], scraps: Scraps = Scraps.new() }
 
 pub type Backlog {
   pub readonly chunk_size: Size,
@@ -104,11 +102,11 @@ spec fn times_in(reports: [Finished], ticket: Ticket) -> Int {
   reports.count(report => report.ticket == ticket)
 }
 
-pub spec fn Backlog.scraps(self, volume: VolumeId, index: Int) -> [Scrap] {
+pub spec fn Backlog.scraps(self, volume: VolumeId, index: Int) -> Scraps {
   if @owner(volume, index) is some(slot) and @extras.get((slot, index)) is some(extras) {
     extras.scraps
   } else {
-    []
+    Scraps.new()
   }
 }
 
@@ -154,7 +152,7 @@ pub inline fn Backlog.wait(
   }
 
   claim if is_ready {
-    @owner(volume, index) == result and @scraps(volume, index) == was.scraps(volume, index)
+    @owner(volume, index) == result and identical(@scraps(volume, index), was.scraps(volume, index))
   }
 
   claim if is_ready {
@@ -258,7 +256,8 @@ pub fn Backlog.join_chunk(edit self, owner: Slot, index: Int, joiner: Slot) {
 
   claim if is_ready { @is_sound() and @added_piece(joiner, index, was) }
   claim if is_ready {
-    @keeps_place(volume, index, was) and @scraps(volume, index) == was.scraps(volume, index)
+    @keeps_place(volume, index, was)
+      and identical(@scraps(volume, index), was.scraps(volume, index))
   }
 
   proof if is_ready {
@@ -271,34 +270,31 @@ pub fn Backlog.join_chunk(edit self, owner: Slot, index: Int, joiner: Slot) {
   proof if is_ready { lines_are_kept(was, self) }
 }
 
-pub fn Backlog.add_scrap(edit self, owner: Slot, index: Int, take scrap: Scrap) {
+pub fn Backlog.put_scraps(edit self, owner: Slot, index: Int, take scraps: Scraps) {
   spec was = old self
   spec volume = was.volume_of(owner)
   spec is_ready = was.is_sound() and was.owner(volume, index) == owner
 
   claim if is_ready { @is_sound() and @changed_scraps(volume, index, was) }
-  claim if is_ready {
-    @scraps(volume, index) == was.scraps(volume, index) + [scrap]
-  }
+  claim if is_ready { identical(@scraps(volume, index), scraps) }
 
   proof if is_ready {
     unfold was.writes_are_sound()
     unfold was.chunks_are_sound()
   }
 
-  @extras_of(owner, index).scraps.push(scrap)
+  @extras_of(owner, index).scraps = scraps
   proof if is_ready { lines_are_kept(was, self) }
 }
 
-// Removes a chunk's scraps, and returns them oldest first.
-pub fn Backlog.take_scraps(edit self, owner: Slot, index: Int) -> List<Scrap> {
+pub fn Backlog.take_scraps(edit self, owner: Slot, index: Int) -> Scraps {
   spec was = old self
   spec volume = was.volume_of(owner)
   spec is_ready = was.is_sound() and was.owner(volume, index) == owner
 
   claim if is_ready { @is_sound() and @changed_scraps(volume, index, was) }
   claim if is_ready {
-    result == was.scraps(volume, index) and @scraps(volume, index).is_empty()
+    identical(result, was.scraps(volume, index)) and @scraps(volume, index).is_empty()
   }
 
   proof if is_ready {
@@ -307,8 +303,9 @@ pub fn Backlog.take_scraps(edit self, owner: Slot, index: Int) -> List<Scrap> {
     unfold was.lines_are_sound()
   }
 
-  if not @writes[owner].has_extras { return [] }
-  if edit @extras.get((owner, index)) is some(extras) { extras.scraps.take() } else { [] }
+  if not @writes[owner].has_extras { return Scraps.new() }
+  edit extras = @extras.get((owner, index)) else return Scraps.new()
+  replace(edit extras.scraps, Scraps.new())
 }
 
 // The write that has waited longest for a chunk of its own.

@@ -91,7 +91,9 @@ test "writes that come and go behind one that's stuck take no more room" {
   stuck = backlog.add_owner(ann, 0)
   for _ in 0..100 {
     slot = backlog.add_owner(bo, 5)
-    backlog.add_scrap(slot, 5, Scrap { start: 0, data: [1] })
+    var kept = Scraps.new()
+    kept.write(0, [1])
+    backlog.put_scraps(slot, 5, kept)
     backlog.remove_chunk(slot, 5, :written)
   }
 

@@ -5,12 +5,13 @@
 
 part proofs/chunks
 
-import ./backlog { Backlog, Finished, Outcome, Scrap, Slot }
+import ./backlog { Backlog, Finished, Outcome, Slot }
 import ./discards { Discards }
 import ./forest { Entry }
 import ./ledger { VolumeId }
 import ./numbers { Numbers }
 import ./parts { part_at }
+import ./scraps { Scraps }
 import ./store {
   Contents, Store, blank, changes_add_up, nothing_changed, other_contents_are_kept,
   other_record_is_kept,
@@ -43,7 +44,7 @@ pub spec fn Chunks.byte(self, chunk: Chunk, at: Int) -> u8 {
   opaque
 
   if chunk.contents() == blank {
-    scrap_byte(@scraps(chunk), at)
+    @scraps(chunk).byte(at)
   } else {
     @store.byte(chunk.contents(), at)
   }
@@ -52,7 +53,11 @@ pub spec fn Chunks.byte(self, chunk: Chunk, at: Int) -> u8 {
 pub spec fn Chunks.is_discarded(self, chunk: Chunk, at: Int) -> Bool {
   opaque
 
-  @store.is_discarded(chunk.contents(), chunk.discards, chunk.index, at)
+  if chunk.contents() == blank {
+    @scraps(chunk).is_discarded(at)
+  } else {
+    @store.is_discarded(chunk.contents(), chunk.discards, chunk.index, at)
+  }
 }
 
 pub spec fn Chunks.keeps_bytes(self, chunk: Chunk, before: Chunks, old_chunk: Chunk) -> Bool {
@@ -129,14 +134,7 @@ pub spec fn Chunks.placed(
     }
 }
 
-spec fn Chunks.scraps(self, chunk: Chunk) -> [Scrap] { @backlog.scraps(chunk.volume, chunk.index) }
-
-// The latest scrap that has a byte decides it.
-spec fn scrap_byte(scraps: [Scrap], at: Int) -> u8 {
-  scrap = scraps.last() else return 0
-  if scrap.start <= at < scrap.start + scrap.data.size { return scrap.data[at - scrap.start] }
-  scrap_byte(scraps[..scraps.size - 1], at)
-}
+spec fn Chunks.scraps(self, chunk: Chunk) -> Scraps { @backlog.scraps(chunk.volume, chunk.index) }
 
 // A write on its way through its chunks, of which it may assign itself `room`.
 pub type Request {
@@ -287,29 +285,17 @@ pub inline fn Chunks.discard(
     @numbers.in_use() == was.numbers.in_use() - Int(result and not entry.is_waiting)
   }
 
-  proof if is_ready { nothing_changed(@store, entry.contents) }
-  if entry.is_waiting and end - start < @store.chunk_size {
-    @store_scraps(volume, edit entry, edit discards, index)
-  }
-
-  spec (stored, contents, recorded) = (@store, entry.contents, discards)
-  is_gone = @store.discard(edit entry.contents, edit discards, index, start, end)
-  proof if is_ready {
-    changes_add_up(
-      was.store,
-      stored,
-      @store,
-      old entry.contents,
-      contents,
-      if is_gone { blank } else { entry.contents },
-    )
-  }
-
-  proof if is_ready {
-    prove every at in 0..was.store.chunk_size {
-      stored.is_discarded(contents, recorded, index, at) == was.is_discarded(old_chunk, at)
-        and (start <= at < end or stored.byte(contents, at) == was.byte(old_chunk, at))
+  is_gone = if entry.contents == blank {
+    proof if is_ready { nothing_changed(@store, blank) }
+    var scraps = @backlog.take_scraps(entry.number, index)
+    is_all = scraps.discard(start, end, @store.chunk_size)
+    if not is_all {
+      @keep_scraps(volume, edit entry, edit discards, index, scraps)
     }
+
+    is_all
+  } else {
+    @store.discard(edit entry.contents, edit discards, index, start, end)
   }
 
   if not is_gone { return false }
@@ -394,8 +380,9 @@ inline fn Chunks.write_waiting(
   }
 
   if entry.contents == blank and @store.is_scrap(data.size) {
-    proof if is_ready { nothing_changed(@store, blank) }
-    return @backlog.add_scrap(entry.number, index, Scrap { start, data: copy data })
+    var scraps = @backlog.take_scraps(entry.number, index)
+    scraps.write(start, data)
+    return @keep_scraps(volume, edit entry, edit discards, index, scraps)
   }
 
   @store_scraps(volume, edit entry, edit discards, index)
@@ -406,8 +393,50 @@ inline fn Chunks.write_waiting(
   }
 }
 
-// A waiting chunk that's had only small writes is blank, and they're kept as scraps. This has to
-// store them before anything else is done to its contents.
+// Gives a blank chunk back the scraps that were taken from it. They're stored once their record of
+// discards is large, since each change to a long record is slow.
+inline fn Chunks.keep_scraps(
+  edit self,
+  volume: VolumeId,
+  edit entry: Entry,
+  edit discards: Discards,
+  index: Int,
+  take scraps: Scraps,
+) {
+  spec was = old self
+  spec old_chunk = Chunk { volume, index, entry: old entry, discards: old discards }
+  spec is_ready = was.is_sound()
+    and was.holds_waiting(old_chunk)
+    and old_chunk.contents() == blank
+    and was.scraps(old_chunk).is_empty()
+    and not (old scraps).is_empty()
+
+  claim if is_ready {
+    @changed_bytes(Chunk { volume, index, entry, discards }, was, old_chunk)
+  }
+
+  claim if is_ready {
+    chunk = Chunk { volume, index, entry, discards }
+    every at in 0..was.store.chunk_size {
+      @byte(chunk, at) == (old scraps).byte(at)
+        and @is_discarded(chunk, at) == (old scraps).is_discarded(at)
+    }
+  }
+
+  claim if is_ready {
+    entry.contents != blank or not @backlog.scraps(volume, index).is_empty()
+  }
+
+  if @store.is_scrap(scraps.record_size()) {
+    proof if is_ready { nothing_changed(@store, blank) }
+    @backlog.put_scraps(entry.number, index, scraps)
+  } else {
+    entry.contents = scraps.store_in(edit @store, edit discards, index)
+  }
+}
+
+// A waiting chunk that's had only small writes and discards is blank, and they're kept as scraps.
+// This has to store them before anything else is done to its contents.
 inline fn Chunks.store_scraps(
   edit self,
   volume: VolumeId,
@@ -436,29 +465,5 @@ inline fn Chunks.store_scraps(
   proof if is_ready { nothing_changed(@store, entry.contents) }
   if entry.contents != blank { return }
   scraps = @backlog.take_scraps(entry.number, index)
-  for _done, scrap in scraps {
-    invariant if is_ready {
-      @store.is_sound()
-        and @store.holds(entry.contents, discards, index)
-        and (entry.contents == blank) == (_done == 0)
-    }
-
-    invariant if is_ready {
-      @store.changed_only(blank, entry.contents, was.store)
-        and @store.recorded_only(index, discards, old discards)
-    }
-
-    invariant if is_ready {
-      every at in 0..@store.chunk_size {
-        @store.byte(entry.contents, at) == scrap_byte(scraps[.._done], at)
-          and not @store.is_discarded(entry.contents, discards, index, at)
-      }
-    }
-
-    spec (stored, contents) = (@store, entry.contents)
-    @store.write(edit entry.contents, edit discards, index, scrap.start, scrap.data)
-    proof if is_ready {
-      changes_add_up(was.store, stored, @store, blank, contents, entry.contents)
-    }
-  }
+  entry.contents = scraps.store_in(edit @store, edit discards, index)
 }

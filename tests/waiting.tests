@@ -127,3 +127,33 @@ test "the last chunk of a volume can wait, at each size where the B-tree's keys 
   pool.discard(disk, 0, size)
   expect pool.usage().used == 0
 }
+
+test "a waiting chunk remembers each of many small discards, before and after it's assigned" {
+  size = each(4096, 5000, 3 * 4096)
+  var pool = Pool.new(size, 0), expected = List.filled(size, u8(0))
+  disk = pool.create_volume(size)
+  offsets = List.filled_by(each(1, 20, 200), n => n * (size / 200))
+  for offset in offsets { _ = write_that_waits(edit pool, disk, offset, "abcd") }
+  for offset in offsets {
+    pool.discard(disk, offset + 1, 10)
+    _ = write_that_waits(edit pool, disk, offset + 2, "X")
+    expected[offset..offset + 3].copy_from(['a', 0, 'X'])
+  }
+
+  is_assigned = each(true, false)
+  if is_assigned {
+    pool.add_chunks(1)
+    expect pool.read(disk, 0, size) == expected
+  }
+
+  // This discards just the bytes that are left, and the chunk goes with the last one.
+  for n, offset in offsets {
+    pool.discard(disk, offset + 11, (offsets.get(n + 1) else size) - offset - 11)
+    pool.discard(disk, offset, 1)
+    expect pool.usage().used == Int(is_assigned)
+    expect pool.usage().chunks_wanted == Int(not is_assigned)
+    pool.discard(disk, offset + 2, 1)
+  }
+
+  expect pool.usage().used == 0 and written(edit pool).size == 2 * offsets.size
+}

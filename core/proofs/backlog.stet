@@ -37,7 +37,8 @@ pub spec fn Backlog.changed_only(self, volume: VolumeId, index: Int, before: Bac
 }
 
 pub spec fn Backlog.keeps(self, volume: VolumeId, index: Int, before: Backlog) -> Bool {
-  @keeps_turn(volume, index, before) and @scraps(volume, index) == before.scraps(volume, index)
+  @keeps_turn(volume, index, before)
+    and identical(@scraps(volume, index), before.scraps(volume, index))
 }
 
 // The same writes wait for a chunk, and it has the same place in line.
@@ -460,7 +461,7 @@ proof fn chunk_removed(before: Backlog, after: Backlog, owner: Slot, index: Int)
   prove every id: VolumeId, other: Int {
     (id == volume and other == index)
       or (after.keeps_place(id, other, before)
-        and after.scraps(id, other) == before.scraps(id, other))
+        and identical(after.scraps(id, other), before.scraps(id, other)))
   } by {
     unfold before.chunks_are_sound()
   }

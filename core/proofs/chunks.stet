@@ -17,8 +17,13 @@ pub spec fn Chunks.holds(self, chunk: Chunk) -> Bool {
     and @backlog.owner(chunk.volume, chunk.index) == chunk.owner()
     and (chunk.number() is not some(number) or @numbers.is_in_use(number))
     and @scraps(chunk).is_empty() == (chunk.entry is none or chunk.contents() != blank)
-    and (chunk.contents() != blank
-      or every at in 0..@store.chunk_size { not @is_discarded(chunk, at) })
+    and (chunk.contents() != blank or @has_stored_no_discard(chunk))
+}
+
+spec fn Chunks.has_stored_no_discard(self, chunk: Chunk) -> Bool {
+  every at in 0..@store.chunk_size {
+    not @store.is_discarded(blank, chunk.discards, chunk.index, at)
+  }
 }
 
 // It's like `holds`, but a write that has just wanted the chunk may not have left its bytes yet.
@@ -27,7 +32,7 @@ spec fn Chunks.holds_waiting(self, chunk: Chunk) -> Bool {
     and chunk.owner() is some(owner)
     and @backlog.owner(chunk.volume, chunk.index) == owner
     and if chunk.contents() == blank {
-      every at in 0..@store.chunk_size { not @is_discarded(chunk, at) }
+      @has_stored_no_discard(chunk)
     } else {
       @scraps(chunk).is_empty()
     }
