@@ -5,7 +5,7 @@
 // Whole pages are marked as discarded where their numbers would be, and a volume's Discards only
 // has the discards that cut through a page.
 
-part proofs/store
+part proofs/counts, proofs/store
 
 import ./device { Device, page_limit }
 import ./discards { Discards }
@@ -29,7 +29,8 @@ pub type Store {
   pub readonly chunk_size: Size,
   device: Device,
   pages_per_chunk: Size,
-  tables: List<u32> = [],  // Each is pages_per_chunk long.
+  tables: List<u32> = [],            // Each is pages_per_chunk long.
+  discarded_counts: List<Int> = [],  // How many of each table's pages are marked as discarded.
   table_numbers: Numbers = Numbers.new(),
 }
   claim @pages_per_chunk > 0 and @chunk_size == @pages_per_chunk * @device.page_size
@@ -172,6 +173,7 @@ pub fn Store.write(
     spec recorded = discards
     proof if was_sound { page_is_sound(self, contents, discards, index, part.index) }
     edit page = @tables[table + part.index]
+    if page == discarded { @discarded_counts[contents] -= 1 }
     bytes = data[part.done..part.done + part.size]
     page_index = index * @pages_per_chunk + part.index
     write_page(edit @device, edit page, edit discards, page_index, part.start, bytes)
@@ -251,17 +253,21 @@ pub fn Store.discard(
     spec recorded = discards
     edit page = @tables[table + part.index]
     page_index = index * @pages_per_chunk + part.index
+    was_discarded = page == discarded
     discard_page(edit @device, edit page, edit discards, page_index, part.start, part.end())
+    if page == discarded and not was_discarded { @discarded_counts[contents] += 1 }
     proof if was_sound {
       page_changed(before, self, contents, recorded, discards, index, part.index)
       changes_add_up(was, before, self, old contents, contents, contents)
     }
   }
 
-  proof if was_sound { marks_decide(self, contents, discards, index) }
-  if not are_all_discarded(@tables[table..table + @pages_per_chunk], start / usual_page_size) {
-    return false
+  proof if was_sound {
+    marks_decide(self, contents, discards, index)
+    count_decides(self, contents)
   }
+
+  if @discarded_counts[contents] < @pages_per_chunk { return false }
 
   proof if was_sound { marks_leave_no_record(self, contents, discards, index) }
   @release_table(contents)
@@ -281,7 +287,9 @@ inline fn Store.release_table(edit self, contents: Contents) {
 
   table = Int(contents) * @pages_per_chunk
   @tables[table..table + @pages_per_chunk].fill(unwritten)
+  @discarded_counts[contents] = 0
   @table_numbers.release(contents)
+  proof if was.is_sound() { table_cleared(was, self, contents) }
 }
 
 // Returns where a chunk's table begins, and gives it one first if it's blank.
@@ -302,6 +310,8 @@ inline fn Store.table_start(edit self, edit contents: Contents) -> Int {
     contents = @table_numbers.take_next()
     if contents == blank { panic("out of memory: the store has no more tables") }
     @tables.grow_to(@table_numbers.touched * @pages_per_chunk, unwritten)
+    @discarded_counts.grow_to(@table_numbers.touched, 0)
+    proof if was.is_sound() { mark_changed(was, self, contents, 0) }
   }
 
   Int(contents) * @pages_per_chunk
@@ -402,15 +412,4 @@ inline fn discard_page(
   } else if has_data(page) {
     device.clear(page, start, end)
   }
-}
-
-// It looks outward from the latest discard. So discarding a huge chunk a page at a time, in either
-// direction, doesn't go over the same pages again and again.
-fn are_all_discarded(pages: [u32], latest: Size) -> Bool {
-  require latest <= pages.size
-  claim result == every page in pages { page == discarded }
-
-  if latest > 0 and pages[latest - 1] != discarded { return false }
-  if pages[latest..].any(page => page != discarded) { return false }
-  pages[..latest].all(page => page == discarded)
 }

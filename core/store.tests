@@ -12,6 +12,9 @@ pub fn audit_store(store: Store, chunks: [Contents]) {
 
   audit_numbers(store.table_numbers, chunks.filter(contents => contents != blank))
 
+  expect store.discarded_counts == store.tables.chunks(store.pages_per_chunk)
+    .map(table => table.count(number => number == discarded))
+
   // The spare tables have nothing in them.
   expect store.tables.count(number => number != unwritten)
     == pages.count(number => number != unwritten)

@@ -10,6 +10,8 @@ pub spec fn Store.is_sound(self) -> Bool {
     and @table_numbers.is_sound()
     and @table_numbers.touched <= blank
     and @tables.size == @place(@table_numbers.touched, 0)
+    and @discarded_counts.size == @table_numbers.touched
+    and (@pages_per_chunk == 1 or @counts_are_right())
     and (@pages_per_chunk > 1 or @table_numbers.touched == 0)
     and (every page in @tables { page >= page_limit or @device.numbers.is_in_use(page) })
     and (every j in 0..@tables.size {
@@ -162,6 +164,8 @@ proof fn page_changed(
     i == before.place(contents, n) or after.tables[i] == before.tables[i]
   }
 
+  require after.discarded_counts.size == before.discarded_counts.size
+  require after.recounted(contents, n, before)
   require moved_only(before.device, before.page(contents, n), after.device, page)
   require is_sound_page(after.device, page, now, before.place(index, n))
   require now.changed_only(before.place(index, n), was)
@@ -184,6 +188,7 @@ proof fn page_changed(
     }
   }
 
+  mark_changed(before, after, contents, n)
   prove every m in 0..before.pages_per_chunk {
     if m != n {
       agrees(after.device, after.page(contents, m), now, after.place(index, m))
