@@ -1,12 +1,14 @@
 # Notes
 
 ## Open questions
-- **Does a byte that was never written count as discarded?** SPEC.md says that a chunk returns "only when all of it has been discarded". We take that literally: every byte has to be discarded after the chunk is assigned, in one call or in several. So writing 10 bytes and discarding those 10 keeps the chunk.
+- **Does a byte that was never written count as discarded?** SPEC.md says that a chunk returns "only when all of it has been discarded". We take that literally: every byte has to be discarded after the chunk is assigned, in one call or in several. So writing 10 bytes and discarding those 10 keeps the chunk, and a tenant that discards just the blocks that it wrote never frees a chunk that it only partly filled. The alternative is to free a chunk once it has no written byte left.
 - **Is a write that spans several chunks all or nothing?** We say no, as on a real disk. Its parts in assigned chunks are stored at once, since overwriting "always works", and only the other parts wait.
 - **Does "in order" hold back a write that its volume's reservation covers?** We say no, or the reservation wouldn't be a guarantee. The order decides who gets space that nobody has reserved.
+- **Which chunk sizes should be allowed?** We accept 1 to 2^56 bytes. But the first write to a huge chunk runs out of memory, even within a reservation, and a large chunk whose size isn't a multiple of 4 KiB takes quadratic time to discard in scattered small pieces. The alternatives are to refuse such sizes, or for the second, to cut those chunks into pages too, which wastes part of the last page.
+- **Should the data that waits have a limit?** We set none, since SPEC.md says that writes wait. So one tenant can fill the host's memory, which stops every volume. The alternative is to refuse writes beyond a limit that the host sets.
 
 ## Rules that must always hold
-1. I read back what I last wrote, and zeros where I wrote nothing or discarded. I never see anyone else's bytes.
+1. I read back what I last wrote, once it has a chunk, and zeros where I wrote nothing or discarded. I never see anyone else's bytes.
 2. Nobody else can use the space that's reserved for me, so a write within my reservation never waits.
 3. I lose a chunk only when I've discarded all of it or deleted my volume, and then the pool does get it back.
 4. Overwriting a chunk that I already have always works at once, however full the pool is.

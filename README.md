@@ -34,14 +34,14 @@ Offsets, lengths and sizes are in bytes, and needn't be aligned. Capacity and re
 
 | Call | What it does |
 |-|-|
-| `Pool.new(chunk_size, chunks)` | Makes a pool of up to 2^32 chunks. It takes memory only for the pages that are written. |
+| `Pool.new(chunk_size, chunks)` | Makes a pool of up to 2^32 chunks. It takes memory only as chunks are written (see Pages, below). |
 | `add_chunks(chunks)` | Makes the pool larger. |
 | `create_volume(size, reserved_chunks)` | Makes a volume of any size, which reads as zeros. A reservation needs that many free, unreserved chunks. |
 | `set_reservation(volume, chunks)` | Changes a reservation. The chunks that the volume has count toward it. |
 | `delete_volume(volume)` | Frees its chunks and its reservation. Its waiting writes finish as `:volume_deleted`. |
 | `write(volume, offset, data)` | Returns `:done`, or `:waiting(ticket)`. |
 | `take_finished()`, `is_waiting(ticket)` | Say which writes have stopped waiting. |
-| `read(volume, offset, length)`, `read_into(volume, offset, edit buffer)` | Read what's stored. They never wait. |
+| `read(volume, offset, length)`, `read_into(volume, offset, edit buffer)` | Read what's stored. They never wait. `read` takes memory for the whole length, even where there's no chunk, so limit a length that a tenant gives you. |
 | `discard(volume, offset, length)` | Makes a range read as zeros, and frees each chunk whose bytes have all been discarded, in one call or in several. |
 | `lookup(volume, offset)` | Returns the number of the device's chunk that holds a byte, or none. |
 | `usage()`, `volume_usage(volume)` | Report the space that's used, reserved and waited for. |
@@ -50,7 +50,7 @@ Offsets, lengths and sizes are in bytes, and needn't be aligned. Capacity and re
 - No call blocks. A write stores at once each part that has a chunk or may take one, and the pool keeps a copy of the rest. Until those parts are stored, they read as zeros.
 - Space that's added, or freed by a discard, a deletion or a lower reservation, goes to the oldest waiting write during that same call. A chunk that's freed within a reservation stays with its volume.
 - Later writes and discards win over a write that's still waiting. If a chunk that it waits for is wholly discarded, it no longer needs that chunk, and can finish as `:written` without it.
-- Nothing limits the data that waits, so watch `usage().waiting_bytes` and slow your writers down. That data is kept in whole pages, as it will be once it's stored, unless a chunk has had only writes of less than about a quarter of a page. Finished tickets are kept until you take them.
+- Nothing limits the data that waits, so watch `usage().waiting_bytes` and `waiting_writes`, and slow your writers down. That data is kept in whole pages, as it will be once it's stored, unless a chunk has had only writes of less than about a quarter of a page. Discards don't change that, until the record of them is that large itself. Finished tickets are kept until you take them.
 
 A `Pool` has one owner. To use it from several tasks, put it behind a `shared port`, as tests/tenants.tests does.
 
@@ -64,33 +64,34 @@ slow/hosting_day.stet makes 20 million calls on 200 volumes, in a pool that grow
 
 More than half of that time goes to moving the data to and from main memory, and nearly all of the memory is the data, stored or waiting.
 
-- **Pages.** A chunk whose size is a multiple of 4 KiB is kept as pages of that size, and only those that have data take memory. Any other chunk is one page, which a first write has to clear. Memory that's freed is reused by the pool, and isn't given back to the system. The device has room for 2^32 - 2 pages, stored or waiting, which is 16 TiB of the usual ones. Beyond that it panics, as it would if memory ran out.
-- **The mapping.** Each volume has its own B-tree, which takes about 15 bytes a chunk, or 20 if the volume has room for 2^31 chunks or more. A chunk of several pages also has 4 bytes for each, which `mapping_bytes` leaves out. Chunks that wait are in the tree too. With a million chunks assigned, a random lookup took 200 to 400 ns, and usually as long with 250,000 writes waiting. test/scale.stet prints such times.
+- **Pages.** A chunk whose size is a multiple of 4 KiB is kept as pages of that size, and only those that have data take memory. Any other chunk is one page, which a first write has to clear. So a first write of one byte takes a page and a table of 1/1024 of the chunk, or else the whole chunk, and the program stops if there's no memory for that. Memory that's freed is reused by the pool, and isn't given back to the system. The device has room for 2^32 - 2 pages, stored or waiting, which is 16 TiB of the usual ones. Beyond that it panics, as it would if memory ran out.
+- **The mapping.** Each volume has its own B-tree, which takes about 15 bytes a chunk, or 20 if the volume has room for 2^31 chunks or more. Discards can leave it at nearly twice that. A chunk of several pages also has 4 bytes for each, which `mapping_bytes` leaves out. Chunks that wait are in the tree too. With a million chunks assigned, a random lookup took 200 to 400 ns, and usually as long with 250,000 writes waiting. test/scale.stet prints such times.
 - **Waiting.** A write that waits is copied once, and giving it space moves no data, unless it was tiny.
-- **Small discards.** A discard of part of a page, or a write after one, takes time in proportion to the separate discarded stretches in that page. Discarding every other byte of a 64 KiB chunk, and then the rest, took about 0.4 µs a byte.
+- **Small discards.** A discard of part of a page, or a write after one, takes time in proportion to the separate discarded stretches in that page. Discarding every other byte of a 64 KiB chunk, and then the rest, took about 0.4 µs a byte. A larger chunk costs no more if its size is a multiple of 4 KiB. Avoid other large sizes, since such a chunk is one page: one of 500,000 bytes took 50 µs a byte.
 
 ## What's proved
 These are proved of the pool's public calls, for every pool and all arguments, through the B-trees, the pages and the line of waiting writes. The numbers are those of the rules in NOTES.md.
 
-1. **Your bytes.** A write changes just its own bytes, and a discard zeros just its own. No other call changes a byte of a volume that still exists, and a new volume is all zeros. A read returns those bytes, or zeros where there's no assigned chunk. No two chunks share a number on the device, a page or a table of pages.
-2. **Reservations.** The ledger counts exactly the chunks that are assigned, and the free chunks always cover every unused reservation at once. No volume is charged for more than its room. A write never waits if its volume's unused reservation covers every chunk that it reaches.
+1. **Your bytes.** A write changes just its own bytes, and a discard zeros just its own. No other call changes a byte of a volume that still exists, and a new volume is all zeros. A read returns those bytes, or zeros where there's no assigned chunk. No two chunks share a number on the device, a page or a table of pages. A deleted volume's id is never given out again.
+2. **Reservations.** The ledger counts exactly the chunks that are assigned, and the free chunks always cover every unused reservation at once. No volume is charged for more than its room, and only `add_chunks` changes the device's size. A write never waits if its volume's unused reservation covers every chunk that it reaches.
 3. **Freeing.** A discard takes away a chunk that it reaches exactly when every byte of the volume in that chunk has then been discarded, and not written since. Only deleting the volume takes one otherwise. Either way, the pool then counts it as free.
 4. **Overwrites.** A write to chunks that are all assigned returns `:done`.
 5. **Order.** After every call, a chunk waits only if its volume has no room. No waiting chunk is given space while one that an older write wanted first still waits, except that a volume that discards may pass other volumes within its own reservation.
 6. **Waiting writes.** A write's bytes count from the moment of its call, and giving it space changes none, so it can't undo a later write or discard. Its ticket waits exactly until each chunk that it lacks is assigned, wholly discarded or deleted. `take_finished` then returns it exactly once.
-7. **The mapping.** Each B-tree finds exactly what was put in it, and no index is mistaken for its padding. Its leaves are all on one level, and every node but its root has at least 15 of its 32 slots in use. Every node is in one volume's tree or is spare.
+7. **The mapping.** Each B-tree finds exactly what was put in it, and no index is mistaken for its padding. Its leaves are all on one level, and every node but its root has at least `min_count` of its slots in use. That's the code's own constant, 15 of 32, so it's only tested that this is compact. Every node is in one volume's tree or is spare.
 
-Creating or deleting a volume, reserving, adding chunks, writing, discarding, reading and looking up are each refused exactly when their arguments call for it, and a refusal changes nothing.
+Making a pool, creating or deleting a volume, reserving, adding chunks, writing, discarding, reading and looking up are each refused exactly when their arguments call for it, and a refusal changes nothing. `usage` and `volume_usage` report the true counts of chunks that are used, reserved and available.
 
 The claims are at the top of each call in thinpool.stet, and terms.stet defines their words. proved.stet has five rules about harm that make the real calls, such as that a write reads back and never shows up in another volume. The rest of the proof is in core/, core/proofs/ and proofs/.
 
 **Where the proofs stop.** They're about calls that return. It isn't proved that a call ends or that it doesn't panic, so that part of "overwriting always works" is only tested. Indexes and arithmetic that the compiler can't prove safe are checked at run time, as is the limit on pages.
 
 These are only tested:
-- Time, and the mapping's size in bytes. test/scale.stet runs pools of a million chunks. It fails if a lookup costs more than 12 binary searches of a sorted list, whether or not writes wait, or if the mapping takes more than 21 bytes a chunk.
+- Time, and the mapping's size in bytes. test/scale.stet runs pools of a million chunks. It fails if a lookup costs more than 12 binary searches of a sorted list, whether or not writes wait, or if the mapping takes more than 21 bytes a chunk after random writes. test/large_chunks.stet checks that small requests stay cheap in large chunks of whole pages.
+- That the pages and tables of waiting chunks are in proportion to the requests.
 - That every page, table and record of discards that's no longer needed is given back.
 - A finished ticket's outcome, and the order in which `take_finished` lists them.
-- Which `Problem` a refusal has, which arguments `Pool.new` refuses, and what `usage` and `volume_usage` report.
+- Which `Problem` a refusal has, and what `usage` says of the writes that wait.
 - Which free chunk is assigned next, and the order of the chunks within one write.
 
 tests/model.tests compares the whole pool with a model of every byte after each of many random steps by three volumes. tests/plain.tests compares it with a plain version at real chunk sizes, down to the numbers of chunks and tickets. Both also audit the pool's insides, for anything that has leaked or has two owners. slow/hosting_day.stet checks a checksum of the day's answers against the first pool's.
