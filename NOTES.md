@@ -1,11 +1,7 @@
 # Notes
 
 ## Open questions
-- **Does a byte that was never written count as discarded?** SPEC.md says that a chunk returns "only when all of it has been discarded". We take that literally: every byte has to be discarded after the chunk is assigned, in one call or in several. So writing 10 bytes and discarding those 10 keeps the chunk, and a tenant that discards just the blocks that it wrote never frees a chunk that it only partly filled. The alternative is to free a chunk once it has no written byte left.
-- **Is a write that spans several chunks all or nothing?** We say no, as on a real disk. Its parts in assigned chunks are stored at once, since overwriting "always works", and only the other parts wait.
-- **Does "in order" hold back a write that its volume's reservation covers?** We say no, or the reservation wouldn't be a guarantee. The order decides who gets space that nobody has reserved.
 - **Which chunk sizes should be allowed?** We accept 1 to 2^56 bytes. But the first write to a huge chunk runs out of memory, even within a reservation, and a large chunk whose size isn't a multiple of 4 KiB takes quadratic time to discard in scattered small pieces. The alternatives are to refuse such sizes, or for the second, to cut those chunks into pages too, which wastes part of the last page.
-- **Should the data that waits have a limit?** We set none, since SPEC.md says that writes wait. So one tenant can fill the host's memory, which stops every volume. The alternative is to refuse writes beyond a limit that the host sets.
 
 ## Rules that must always hold
 1. I read back what I last wrote, once it has a chunk, and zeros where I wrote nothing or discarded. I never see anyone else's bytes.
@@ -17,6 +13,10 @@
 7. Lookups stay quick and the mapping stays small, whatever the order of writes and discards, and however many writes wait.
 
 ## Other rules
+- A byte that was never written doesn't count as discarded. A chunk is freed only when every byte of the volume in it has been discarded, so writing 10 bytes of a larger chunk and discarding those 10 keeps it.
+- A write that spans several chunks isn't all or nothing. Its parts that have a chunk, or may take one, are stored at once, and only the others wait.
+- A write that its volume's reservation covers passes those that wait. The order decides who gets space that nobody has reserved.
+- The data that waits has no limit. The host sees every write that waits, and it's the host's job to hold its writers back.
 - A write that spans several chunks asks for them from its lowest offset up.
 - A write to a chunk that's already wanted shares that chunk's place in line, and takes no other.
 - A discard where there's no chunk, and no write waits, isn't remembered.
