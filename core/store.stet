@@ -36,6 +36,9 @@ pub type Store {
   claim @pages_per_chunk > 0 and @chunk_size == @pages_per_chunk * @device.page_size
   claim @pages_per_chunk == 1 or @device.page_size == usual_page_size
 
+  // A small write may take a whole page and a whole table, so neither is large.
+  claim @device.page_size <= 4096 and 4 * @pages_per_chunk <= 1 << 20
+
 // What a chunk holds, at a position that counts from its start.
 pub spec fn Store.byte(self, contents: Contents, at: Int) -> u8 {
   page_byte(@device, @page(contents, @page_of(at)), @within_page(at))
