@@ -1,7 +1,7 @@
 # Notes
 
 ## Open questions
-- **Which chunk sizes should be allowed?** We accept 1 to 2^56 bytes. But the first write to a huge chunk runs out of memory, even within a reservation, and a large chunk whose size isn't a multiple of 4 KiB takes quadratic time to discard in scattered small pieces. The alternatives are to refuse such sizes, or for the second, to cut those chunks into pages too, which wastes part of the last page.
+None.
 
 ## Rules that must always hold
 1. I read back what I last wrote, once it has a chunk, and zeros where I wrote nothing or discarded. I never see anyone else's bytes.
@@ -11,6 +11,7 @@
 5. A write waits only while there's no space that it may use, and new space goes to whoever has waited longest.
 6. A write that waited is never lost unless I delete its volume, and never undoes a write or a discard that came after it.
 7. Lookups stay quick and the mapping stays small, whatever the order of writes and discards, and however many writes wait.
+8. In any pool that I was allowed to make, a small write or discard stays cheap in time and memory, whatever the order of the requests.
 
 ## Other rules
 - A byte that was never written doesn't count as discarded. A chunk is freed only when every byte of the volume in it has been discarded, so writing 10 bytes of a larger chunk and discarding those 10 keeps it.
@@ -20,6 +21,7 @@
 - A write that spans several chunks asks for them from its lowest offset up.
 - A write to a chunk that's already wanted shares that chunk's place in line, and takes no other.
 - A discard where there's no chunk, and no write waits, isn't remembered.
+- `bad_chunk_size` comes before any Problem about the number of chunks.
 - A reservation can't be more than the volume could ever use.
 - The chunk that was freed last is the next to be assigned, and a discard frees its chunks from the lowest offset up.
 - A write of zeros takes a chunk like any other. An empty write takes none.

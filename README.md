@@ -34,7 +34,7 @@ Offsets, lengths and sizes are in bytes, and needn't be aligned. Capacity and re
 
 | Call | What it does |
 |-|-|
-| `Pool.new(chunk_size, chunks)` | Makes a pool of up to 2^32 chunks. It takes memory only as chunks are written (see Pages, below). |
+| `Pool.new(chunk_size, chunks)` | Makes a pool of up to 2^32 chunks. A chunk has from 1 to 4,096 bytes, or a multiple of 4,096 up to 2^30 (1 GiB), and any other size fails with `bad_chunk_size`. The pool takes memory only as chunks are written (see Pages, below). |
 | `add_chunks(chunks)` | Makes the pool larger. |
 | `create_volume(size, reserved_chunks)` | Makes a volume of any size, which reads as zeros. A reservation needs that many free, unreserved chunks. |
 | `set_reservation(volume, chunks)` | Changes a reservation. The chunks that the volume has count toward it. |
@@ -64,10 +64,10 @@ slow/hosting_day.stet makes 20 million calls on 200 volumes, in a pool that grow
 
 More than half of that time goes to moving the data to and from main memory, and nearly all of the memory is the data, stored or waiting.
 
-- **Pages.** A chunk whose size is a multiple of 4 KiB is kept as pages of that size, and only those that have data take memory. Any other chunk is one page, which a first write has to clear. So a first write of one byte takes a page and a table of 1/1024 of the chunk, or else the whole chunk, and the program stops if there's no memory for that. Memory that's freed is reused by the pool, and isn't given back to the system. The device has room for 2^32 - 2 pages, stored or waiting, which is 16 TiB of the usual ones. Beyond that it panics, as it would if memory ran out.
+- **Pages.** A chunk of up to 4 KiB is one page. A larger one is kept as pages of that size, and only those that have data take memory. So a first write of one byte takes at most a page and a table of 1/1024 of the chunk, which is 1 MiB for the largest. Memory that's freed is reused by the pool, and isn't given back to the system. The device has room for 2^32 - 2 pages, stored or waiting, which is 16 TiB of the usual ones. Beyond that it panics, as it would if memory ran out.
 - **The mapping.** Each volume has its own B-tree, which takes about 15 bytes a chunk, or 20 if the volume has room for 2^31 chunks or more. Discards can leave it at nearly twice that. A chunk of several pages also has 4 bytes for each, which `mapping_bytes` leaves out. Chunks that wait are in the tree too. With a million chunks assigned, a random lookup took 200 to 400 ns, and usually as long with 250,000 writes waiting. test/scale.stet prints such times.
 - **Waiting.** A write that waits is copied once, and giving it space moves no data, unless it was tiny.
-- **Small discards.** A discard of part of a page, or a write after one, takes time in proportion to the separate discarded stretches in that page. Discarding every other byte of a 64 KiB chunk, and then the rest, took about 0.4 µs a byte. A larger chunk costs no more if its size is a multiple of 4 KiB. Avoid other large sizes, since such a chunk is one page: one of 500,000 bytes took 50 µs a byte.
+- **Small discards.** A discard of part of a page, or a write after one, takes time in proportion to the separate discarded stretches in that page. Discarding every other byte of a 64 KiB chunk, and then the rest, took about 0.4 µs a byte. A larger chunk costs no more.
 
 ## What's proved
 These are proved of the pool's public calls, for every pool and all arguments, through the B-trees, the pages and the line of waiting writes. The numbers are those of the rules in NOTES.md.
@@ -79,6 +79,7 @@ These are proved of the pool's public calls, for every pool and all arguments, t
 5. **Order.** After every call, a chunk waits only if its volume has no room. No waiting chunk is given space while one that an older write wanted first still waits, except that a volume that discards may pass other volumes within its own reservation.
 6. **Waiting writes.** A write's bytes count from the moment of its call, and giving it space changes none, so it can't undo a later write or discard. Its ticket waits exactly until each chunk that it lacks is assigned, wholly discarded or deleted. `take_finished` then returns it exactly once.
 7. **The mapping.** Each B-tree finds exactly what was put in it, and no index is mistaken for its padding. Its leaves are all on one level, and every node but its root has at least `min_count` of its slots in use. That's the code's own constant, 15 of 32, so it's only tested that this is compact. Every node is in one volume's tree or is spare.
+8. **Small requests.** No pool has a page of more than 4 KiB, or a table of more than 1 MiB. How many of them a request takes, and how long it takes, are only tested.
 
 Making a pool, creating or deleting a volume, reserving, adding chunks, writing, discarding, reading and looking up are each refused exactly when their arguments call for it, and a refusal changes nothing. `usage` and `volume_usage` report the true counts of chunks that are used, reserved and available.
 
@@ -87,7 +88,7 @@ The claims are at the top of each call in thinpool.stet, and terms.stet defines 
 **Where the proofs stop.** They're about calls that return. It isn't proved that a call ends or that it doesn't panic, so that part of "overwriting always works" is only tested. Indexes and arithmetic that the compiler can't prove safe are checked at run time, as is the limit on pages.
 
 These are only tested:
-- Time, and the mapping's size in bytes. test/scale.stet runs pools of a million chunks. It fails if a lookup costs more than 12 binary searches of a sorted list, whether or not writes wait, or if the mapping takes more than 21 bytes a chunk after random writes. test/large_chunks.stet checks that small requests stay cheap in large chunks of whole pages.
+- Time, and the mapping's size in bytes. test/scale.stet runs pools of a million chunks. It fails if a lookup costs more than 12 binary searches of a sorted list, whether or not writes wait, or if the mapping takes more than 21 bytes a chunk after random writes. test/large_chunks.stet checks that small requests stay cheap in large chunks.
 - That the pages and tables of waiting chunks are in proportion to the requests.
 - That every page, table and record of discards that's no longer needed is given back.
 - A finished ticket's outcome, and the order in which `take_finished` lists them.

@@ -15,7 +15,7 @@ import ./core/discards { Discards }
 import ./core/forest { Entry }
 import ./core/ledger { Ledger }
 import ./core/parts { chunk_index, part_at, split }
-import ./core/store { blank, new_volume_is_blank }
+import ./core/store { ChunkSize, blank, new_volume_is_blank }
 
 // A chunk's number is a u32, which keeps the B-tree's entries small.
 const max_chunks = 1 << 32
@@ -45,7 +45,7 @@ pub type Problem =
 Problem is Shown {
   fn text(self) -> Text {
     match self {
-      :bad_chunk_size => "a chunk needs from 1 to 2^56 bytes"
+      :bad_chunk_size => "a chunk needs from 1 to 4,096 bytes, or a multiple of 4,096 up to 2^30"
       :negative_size => "a size or a number of chunks is negative"
       :too_many_chunks => "a pool holds at most 2^32 chunks"
       :no_such_volume => "there is no such volume"
@@ -115,16 +115,17 @@ pub unique type Pool {
     }
   }
 
+// A chunk has from 1 to 4,096 bytes, or a multiple of 4,096 up to 2^30.
 pub fn Pool.new(chunk_size: Int, chunks: Int) -> Pool fails Problem {
-  claim succeeds == (1 <= chunk_size <= 1 << 56 and 0 <= chunks <= 1 << 32)
+  spec is_whole_pages = 0 < chunk_size <= 1 << 30 and chunk_size % 4096 == 0
+
+  claim succeeds == ((1 <= chunk_size <= 4096 or is_whole_pages) and 0 <= chunks <= 1 << 32)
   claim if succeeds { result.reported().is_empty() }
   claim if succeeds {
     result.is_settled() and result.chunk_size == chunk_size and result.usage().capacity == chunks
   }
 
-  size = Size.of(chunk_size) else fail :bad_chunk_size
-  if size == 0 { fail :bad_chunk_size }
-
+  size = ChunkSize.of(chunk_size) else fail :bad_chunk_size
   var pool = Pool { chunk_size: size, chunks: Chunks.new(size), ledger: Ledger.new() }
   proof new_pool_is_sound(pool.state())
   pool.add_chunks(chunks)

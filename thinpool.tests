@@ -61,7 +61,7 @@ test "a volume that's refused takes nothing" {
 }
 
 test "tiny writes take no pages while they wait, however large the chunks are" {
-  chunk_size = each(4096, 65_536, 1 << 40, (1 << 40) + 1)
+  chunk_size = each(4095, 4096, 65_536, (1 << 30) - 4096, 1 << 30)
   var pool = Pool.new(chunk_size, 0)
   disk = pool.create_volume(Int.max_value())
   for n in 0..100 {
@@ -75,7 +75,7 @@ test "tiny writes take no pages while they wait, however large the chunks are" {
 }
 
 test "discarding part of a chunk takes no page for the tiny write that waits for it" {
-  chunk_size = each(4096, 65_536, 1_000_000)
+  chunk_size = each(4095, 4096, 65_536, 1_003_520)
   var pool = Pool.new(chunk_size, 0)
   disk = pool.create_volume(chunk_size)
   expect pool.write(disk, 0, "tiny") is :waiting(_)
@@ -88,7 +88,8 @@ test "discarding part of a chunk takes no page for the tiny write that waits for
 
 test "a dry pool's memory goes by what it's asked, and not by its chunks' size" (seed: u32) {
   var rng = random.new(seed), allowed = 0
-  chunk_size = (1 << rng.between(8, 26)) + rng.below(2)
+  power = 1 << rng.between(8, 30)
+  chunk_size = power - rng.below(2) * if power > 4096 { 4096 } else { 1 }
   var pool = Pool.new(chunk_size, 0)
   size = 4 * chunk_size
   disk = pool.create_volume(size)
@@ -99,7 +100,7 @@ test "a dry pool's memory goes by what it's asked, and not by its chunks' size" 
       expect pool.write(disk, offset, List.filled(length, u8(1))) is :waiting(_)
       allowed += 5 * length + 2 * 4096  // It may reach into a page at each end.
     } else {
-      pool.discard(disk, offset, min(1 << rng.below(28), size - offset))
+      pool.discard(disk, offset, min(1 << rng.below(32), size - offset))
       allowed += 128
     }
 

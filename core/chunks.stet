@@ -13,7 +13,7 @@ import ./numbers { Numbers }
 import ./parts { part_at }
 import ./scraps { Scraps }
 import ./store {
-  Contents, Store, blank, changes_add_up, nothing_changed, other_contents_are_kept,
+  ChunkSize, Contents, Store, blank, changes_add_up, nothing_changed, other_contents_are_kept,
   other_record_is_kept,
 }
 
@@ -150,8 +150,7 @@ pub fn Request.new(volume: VolumeId, offset: Int, room: Size) -> Request {
   Request { volume, offset, room }
 }
 
-pub fn Chunks.new(chunk_size: Size) -> Chunks {
-  proved require chunk_size > 0
+pub fn Chunks.new(chunk_size: ChunkSize) -> Chunks {
   claim result.is_sound()
 
   Chunks { store: Store.new(chunk_size), numbers: Numbers.new(), backlog: Backlog.new(chunk_size) }

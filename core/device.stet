@@ -118,7 +118,7 @@ fn Device.add_page(edit self) {
 
 // Stores miss the cache almost one at a time, so it's quicker to ask for their lines first.
 inline fn prefetch(bytes: [u8]) {
-  for at in 0..min(bytes.size, 4096) by 64 { bytes.prefetch(at) }
+  for at in 0..bytes.size by 64 { bytes.prefetch(at) }
 }
 
 // Clears only what the data won't cover, so a write of a whole page pays nothing for it.

@@ -11,7 +11,7 @@ test "a reused page has nothing left of its old bytes" {
 }
 
 test "a reused page is cleared on both sides of its data, whatever its size" {
-  page_size = each(3, 4096, 8193, 10_000, (1 << 20) + 1)
+  page_size = each(3, 65, 1000, 4095, 4096)
   offset = each(0, page_size / 2, page_size - 1)
   var device = Device.new(page_size), expected = List.filled(page_size, u8(0))
   first = device.allocate(0, List.filled(page_size, u8(0xff)))
@@ -23,7 +23,7 @@ test "a reused page is cleared on both sides of its data, whatever its size" {
 }
 
 test "pages don't overlap, within a slab or across slabs" {
-  slab_size = 4 << 20
+  slab_size = 2048
   page_size = each(3, slab_size / 4, slab_size / 3, slab_size + 1)
   var device = Device.new(page_size, slab_size)
   pages = List.filled_by(5, n => device.allocate(0, [u8(n)]))

@@ -1,7 +1,7 @@
 // Holds the bytes of chunks, in the device's pages.
 //
-// A chunk whose size is a multiple of 4 KiB is cut into pages of that size, and any other is one
-// page. Only a page that has data takes memory, so a small first write needn't clear a large chunk.
+// A chunk of up to 4 KiB is one page, and a larger one is cut into pages of that size. Only a page
+// that has data takes memory, so a small first write needn't clear a large chunk.
 // Whole pages are marked as discarded where their numbers would be, and a volume's Discards only
 // has the discards that cut through a page.
 
@@ -13,6 +13,9 @@ import ./numbers { Numbers }
 import ./parts { split }
 
 const usual_page_size = 4096
+
+pub type ChunkSize = Int
+  where 1 <= it <= 1 << 30 and (it <= usual_page_size or it % usual_page_size == 0)
 
 // What stands in place of the number of a page that has no data, and reads as zeros.
 const unwritten: u32 = page_limit
@@ -76,11 +79,10 @@ spec fn page_byte(device: Device, page: u32, at: Int) -> u8 {
   if page < page_limit { device.byte(page, at) } else { 0 }
 }
 
-pub fn Store.new(chunk_size: Size) -> Store {
-  require chunk_size > 0
+pub fn Store.new(chunk_size: ChunkSize) -> Store {
   claim result.chunk_size == chunk_size and result.is_sound()
 
-  page_size = if chunk_size % usual_page_size == 0 { usual_page_size } else { chunk_size }
+  page_size = min(chunk_size, usual_page_size)
   Store { chunk_size, device: Device.new(page_size), pages_per_chunk: chunk_size / page_size }
 }
 

@@ -92,7 +92,7 @@ test "a write into a discarded page leaves the rest of it discarded" {
 }
 
 test "a chunk that's all discarded leaves nothing behind" {
-  size = each(7, page, page + 1, 3 * page)
+  size = each(7, page - 1, page, 3 * page)
   var chunk = OneChunk { store: Store.new(size) }
   chunk.write(0, List.filled(size, u8(1)))
   expect not chunk.discard(1, 2) and chunk.discard(0, size)

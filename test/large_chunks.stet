@@ -10,16 +10,11 @@ const most_slowdown = 8.0
 // A volume that's discarded a unit at a time.
 data Load { size: Int, unit: Int }
 
-const paged_loads: List<Load> = [
+const loads: List<Load> = [
   Load { size: 256 << 20, unit: 4096 },
   Load { size: 1 << 18, unit: 1 },
-]
-
-// These chunks are one page each, and are still too slow, which is an open question in NOTES.md.
-// The argument `unpaged` runs them.
-const unpaged_loads: List<Load> = [
-  Load { size: 50_000_000, unit: 500 },
-  Load { size: 150_000, unit: 1 },
+  Load { size: 51_200_000, unit: 500 },
+  Load { size: 151_552, unit: 1 },
 ]
 
 // An alternating order has every other unit, and then the rest.
@@ -73,7 +68,6 @@ fn slowdown(load: Load, units: [Int]) -> F64 {
 }
 
 fn main() {
-  loads = if Env.args().any(arg => arg == "unpaged") { unpaged_loads } else { paged_loads }
   var worst = 0.0
   for load in loads {
     for order in Order.all {

@@ -17,7 +17,7 @@ test "a discarded chunk goes to another volume without its bytes" {
 type Leaving = discarding | discarding_in_halves | deleting
 
 test "a chunk's last owner leaves no byte in it, at any chunk size, and however it left" {
-  size = each(2, 4096, 8192, 10_000, 65_536, 100_000, 1 << 20)
+  size = each(2, 4094, 4096, 8192, 12_288, 65_536, 102_400, 1 << 20)
   var pool = Pool.new(size, 1), expected = List.filled(size, u8(0))
   ann = pool.create_volume(size)
   bo = pool.create_volume(size)

@@ -233,8 +233,8 @@ const shapes: List<Shape> = [
   Shape { chunk_size: 2 * page, unit: 512, chunks: 4 },
   Shape { chunk_size: 3 * page, unit: page / 2, chunks: 4 },
   Shape { chunk_size: 16 * page, unit: page, chunks: 4 },
-  Shape { chunk_size: 5000, unit: 1250, chunks: 6 },
-  Shape { chunk_size: 10_000, unit: 1000, chunks: 4 },
+  Shape { chunk_size: 4095, unit: 1365, chunks: 6 },
+  Shape { chunk_size: 4000, unit: 400, chunks: 4 },
   Shape { chunk_size: 8, unit: 4, chunks: 150 },
 ]
 

@@ -129,7 +129,7 @@ test "the last chunk of a volume can wait, at each size where the B-tree's keys 
 }
 
 test "a waiting chunk remembers each of many small discards, before and after it's assigned" {
-  size = each(4096, 5000, 3 * 4096)
+  size = each(4095, 4096, 3 * 4096)
   var pool = Pool.new(size, 0), expected = List.filled(size, u8(0))
   disk = pool.create_volume(size)
   offsets = List.filled_by(each(1, 20, 200), n => n * (size / 200))
