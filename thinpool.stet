@@ -41,6 +41,7 @@ pub type Problem =
   | outside_volume
   | reservation_exceeds_volume
   | no_room_to_reserve
+  | read_too_long
 
 Problem is Shown {
   fn text(self) -> Text {
@@ -52,6 +53,7 @@ Problem is Shown {
       :outside_volume => "the range isn't inside the volume"
       :reservation_exceeds_volume => "the reservation is more than the volume could use"
       :no_room_to_reserve => "the pool has too few unreserved chunks for the reservation"
+      :read_too_long => "a read returns at most 2^30 bytes"
     }
   }
 }

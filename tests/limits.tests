@@ -1,4 +1,4 @@
-import thinpool { Pool }
+import thinpool { Pool, Problem, VolumeId }
 
 test "a chunk may be up to a page, or whole pages up to 1 GiB" {
   size = each(1, 7, 4095, 4096, 8192, 12_288, 503_808, 1 << 30)
@@ -26,4 +26,34 @@ test "the largest chunk can be reserved, written and freed" {
   expect pool.read(disk, size - 2, 3) == [0, 'A', 0]
   pool.discard(disk, 0, size)
   expect pool.usage().used == 0
+}
+
+fn huge_volume(edit pool: Pool) -> VolumeId {
+  disk = pool.create_volume(1 << 50)
+  expect pool.write(disk, 0, "hello") == :done
+  disk
+}
+
+test "a read of more than 1 GiB is refused, and changes nothing" {
+  var pool = Pool.new(65_536, 1)
+  disk = huge_volume(edit pool)
+  usage = pool.usage()
+  expect pool.read(disk, 0, each(1 << 50, (1 << 30) + 1)) fails :read_too_long
+  expect pool.read(disk, 0, 5) == "hello".bytes and pool.usage() == usage
+}
+
+test "a read's volume and range are checked before its length, and a discard may be any length" {
+  var pool = Pool.new(65_536, 1)
+  disk = huge_volume(edit pool)
+  expect pool.read(disk, 1, 1 << 50) fails :outside_volume
+  pool.discard(disk, 0, 1 << 50)
+  expect pool.usage().used == 0
+  pool.delete_volume(disk)
+  expect pool.read(disk, 0, 1 << 50) fails :no_such_volume
+}
+
+test "a refusal's text gives its limit" {
+  expect "{Problem.bad_chunk_size}"
+    == "a chunk needs from 1 to 4,096 bytes, or a multiple of 4,096 up to 2^30"
+  expect "{Problem.read_too_long}" == "a read returns at most 2^30 bytes"
 }
