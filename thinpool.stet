@@ -315,6 +315,9 @@ pub fn Pool.read(self, volume: VolumeId, offset: Int, length: Int) -> List<u8> f
       and every at in 0..length { result[at] == @visible_byte(volume, offset + at) }
   }
 
+  // No length that a tenant asks for gets an answer of more than 1 GiB.
+  claim if succeeds { result.size <= 1 << 30 }
+
   @volume(volume).check_range(offset, length)
   var buffer = List.filled(length, u8(0))
   @read_into(volume, offset, edit buffer)
