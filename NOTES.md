@@ -12,6 +12,7 @@ None.
 6. A write that waited is never lost unless I delete its volume, and never undoes a write or a discard that came after it.
 7. Lookups stay quick and the mapping stays small, whatever the order of writes and discards, and however many writes wait.
 8. In any pool that I was allowed to make, a small write or discard stays cheap in time and memory, whatever the order of the requests.
+9. No length that a tenant asks to read makes the pool take more than 1 GiB for the answer, and a refusal changes nothing.
 
 ## Other rules
 - A byte that was never written doesn't count as discarded. A chunk is freed only when every byte of the volume in it has been discarded, so writing 10 bytes of a larger chunk and discarding those 10 keeps it.
@@ -22,6 +23,7 @@ None.
 - A write to a chunk that's already wanted shares that chunk's place in line, and takes no other.
 - A discard where there's no chunk, and no write waits, isn't remembered.
 - `bad_chunk_size` comes before any Problem about the number of chunks.
+- A `read` checks for `no_such_volume` first, then `outside_volume`, and then `read_too_long`.
 - A reservation can't be more than the volume could ever use.
 - The chunk that was freed last is the next to be assigned, and a discard frees its chunks from the lowest offset up.
 - A write of zeros takes a chunk like any other. An empty write takes none.

@@ -41,7 +41,7 @@ Offsets, lengths and sizes are in bytes, and needn't be aligned. Capacity and re
 | `delete_volume(volume)` | Frees its chunks and its reservation. Its waiting writes finish as `:volume_deleted`. |
 | `write(volume, offset, data)` | Returns `:done`, or `:waiting(ticket)`. |
 | `take_finished()`, `is_waiting(ticket)` | Say which writes have stopped waiting. |
-| `read(volume, offset, length)`, `read_into(volume, offset, edit buffer)` | Read what's stored. They never wait. `read` takes memory for the whole length, even where there's no chunk, so limit a length that a tenant gives you. |
+| `read(volume, offset, length)`, `read_into(volume, offset, edit buffer)` | Read what's stored. They never wait. `read` takes memory for the whole length, even where there's no chunk, so a length of more than 2^30 bytes (1 GiB) fails with `read_too_long`, before it takes any. `read_into`, `write` and `discard` have no limit on length. |
 | `discard(volume, offset, length)` | Makes a range read as zeros, and frees each chunk whose bytes have all been discarded, in one call or in several. |
 | `lookup(volume, offset)` | Returns the number of the device's chunk that holds a byte, or none. |
 | `usage()`, `volume_usage(volume)` | Report the space that's used, reserved and waited for. |
@@ -80,6 +80,7 @@ These are proved of the pool's public calls, for every pool and all arguments, t
 6. **Waiting writes.** A write's bytes count from the moment of its call, and giving it space changes none, so it can't undo a later write or discard. Its ticket waits exactly until each chunk that it lacks is assigned, wholly discarded or deleted. `take_finished` then returns it exactly once.
 7. **The mapping.** Each B-tree finds exactly what was put in it, and no index is mistaken for its padding. Its leaves are all on one level, and every node but its root has at least `min_count` of its slots in use. That's the code's own constant, 15 of 32, so it's only tested that this is compact. Every node is in one volume's tree or is spare.
 8. **Small requests.** No pool has a page of more than 4 KiB, or a table of more than 1 MiB. How many of them a request takes, and how long it takes, are only tested.
+9. **Long reads.** `read` never returns more than 1 GiB.
 
 Making a pool, creating or deleting a volume, reserving, adding chunks, writing, discarding, reading and looking up are each refused exactly when their arguments call for it, and a refusal changes nothing. `usage` and `volume_usage` report the true counts of chunks that are used, reserved and available.
 
@@ -89,6 +90,7 @@ The claims are at the top of each call in thinpool.stet, and terms.stet defines 
 
 These are only tested:
 - Time, and the mapping's size in bytes. test/scale.stet runs pools of a million chunks. It fails if a lookup costs more than 12 binary searches of a sorted list, whether or not writes wait, or if the mapping takes more than 21 bytes a chunk after random writes. test/large_chunks.stet checks that small requests stay cheap in large chunks.
+- That `read` takes no memory but its answer, and none if it's refused. test/limits.stet measures that at the longest read.
 - That the pages and tables of waiting chunks are in proportion to the requests.
 - That every page, table and record of discards that's no longer needed is given back.
 - A finished ticket's outcome, and the order in which `take_finished` lists them.

@@ -3,12 +3,17 @@
 
 import ./thinpool { Pool, Problem, VolumeId, absent_is_empty }
 
-// A write that's done reads back.
+// A write that's done reads back, even if it's too long for `read`.
 pub fn reads_back(edit pool: Pool, volume: VolumeId, offset: Int, data: [u8]) -> Bool
     fails Problem {
   claim if succeeds { result }
 
-  pool.write(volume, offset, data) is not :done or pool.read(volume, offset, data.size) == data
+  if pool.write(volume, offset, data) is not :done { return true }
+  if data.size <= 1 << 30 { return pool.read(volume, offset, data.size) == data }
+
+  var buffer = List.filled(data.size, u8(0))
+  pool.read_into(volume, offset, edit buffer)
+  buffer == data
 }
 
 // Nothing that one volume writes shows up in another.

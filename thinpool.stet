@@ -20,6 +20,9 @@ import ./core/store { ChunkSize, blank, new_volume_is_blank }
 // A chunk's number is a u32, which keeps the B-tree's entries small.
 const max_chunks = 1 << 32
 
+// A read takes memory for its whole length, even where there's no chunk.
+const max_read_length = 1 << 30
+
 // A pool never gives out the same id twice. Use an id only with the pool that it came from.
 pub type VolumeId = ledger.VolumeId
 
@@ -308,8 +311,9 @@ pub fn Pool.discard(edit self, volume: VolumeId, offset: Int, length: Int) fails
   proof { order_is_kept(was, freed, self, volume) }
 }
 
+// Reads up to 2^30 bytes. read_into has no such limit.
 pub fn Pool.read(self, volume: VolumeId, offset: Int, length: Int) -> List<u8> fails Problem {
-  claim succeeds == @has_range(volume, offset, length)
+  claim succeeds == (@has_range(volume, offset, length) and length <= 1 << 30)
   claim if succeeds {
     result.size == length
       and every at in 0..length { result[at] == @visible_byte(volume, offset + at) }
@@ -319,6 +323,7 @@ pub fn Pool.read(self, volume: VolumeId, offset: Int, length: Int) -> List<u8> f
   claim if succeeds { result.size <= 1 << 30 }
 
   @volume(volume).check_range(offset, length)
+  if length > max_read_length { fail :read_too_long }
   var buffer = List.filled(length, u8(0))
   @read_into(volume, offset, edit buffer)
   buffer
