@@ -26,6 +26,24 @@ fn discard_odd_chunks_by_bytes() {
   ensure(time < 5s, "small discards are too slow")
 }
 
+// Nearly all of this volume's chunk is past its end.
+fn discard_a_short_volume() {
+  start = Clock.monotonic()
+  var pool = Pool.new(gib, 1)
+  disk = pool.create_volume(10)
+  for _ in 0..2000 {
+    _ = pool.write(disk, 0, "x")
+    pool.discard(disk, 9, 1)
+    ensure(pool.usage().used == 1, "a short chunk was freed too soon")
+    pool.discard(disk, 0, 9)
+    ensure(pool.usage().used == 0, "a short chunk wasn't freed")
+  }
+
+  time = Clock.monotonic() - start
+  Console.print("writing and discarding a short volume 2,000 times took {time}")
+  ensure(time < 500ms, "discarding a volume's last byte is too slow")
+}
+
 fn peak_memory() -> Int {
   :ok(_, _, bytes) = Process.resource_usage() else panic("memory can't be measured")
   bytes
@@ -61,5 +79,6 @@ fn read_the_most() {
 
 fn main() {
   discard_odd_chunks_by_bytes()
+  discard_a_short_volume()
   read_the_most()
 }
