@@ -60,6 +60,17 @@ pub spec fn Chunks.is_discarded(self, chunk: Chunk, at: Int) -> Bool {
   }
 }
 
+// Nothing has been done to a chunk from `extent` on.
+pub spec fn Chunks.ends_by(self, chunk: Chunk, extent: Int) -> Bool {
+  opaque
+
+  if chunk.contents() == blank {
+    @scraps(chunk).ends_by(extent)
+  } else {
+    @store.ends_by(chunk.contents(), chunk.discards, chunk.index, extent)
+  }
+}
+
 pub spec fn Chunks.keeps_bytes(self, chunk: Chunk, before: Chunks, old_chunk: Chunk) -> Bool {
   @wrote(chunk, 0, [], before, old_chunk)
 }
@@ -73,29 +84,37 @@ pub spec fn Chunks.wrote(
   before: Chunks,
   old_chunk: Chunk,
 ) -> Bool {
-  every at in 0..before.store.chunk_size {
-    if start <= at < start + data.size {
-      @byte(chunk, at) == data[at - start] and not @is_discarded(chunk, at)
-    } else {
-      @byte(chunk, at) == before.byte(old_chunk, at)
-        and @is_discarded(chunk, at) == before.is_discarded(old_chunk, at)
+  end = min(start + data.size, before.store.chunk_size)
+  (every extent: Int {
+    if before.ends_by(old_chunk, extent) and 0 <= extent and end <= extent {
+      @ends_by(chunk, extent)
     }
-  }
+  })
+    and every at in 0..before.store.chunk_size {
+      if start <= at < start + data.size {
+        @byte(chunk, at) == data[at - start] and not @is_discarded(chunk, at)
+      } else {
+        @byte(chunk, at) == before.byte(old_chunk, at)
+          and @is_discarded(chunk, at) == before.is_discarded(old_chunk, at)
+      }
+    }
 }
 
 // The bytes in start..end are discarded and zero, and the rest are as they were. The chunk is gone
-// exactly if that leaves no byte that isn't discarded.
+// exactly if that leaves no byte of its extent that isn't discarded.
 pub spec fn Chunks.discarded(
   self,
   chunk: Chunk,
   start: Int,
   end: Int,
+  extent: Int,
   before: Chunks,
   old_chunk: Chunk,
 ) -> Bool {
   size = before.store.chunk_size
   is_gone = chunk.entry is none
-  is_gone == (every at in 0..size { start <= at < end or before.is_discarded(old_chunk, at) })
+  is_gone == (every at in 0..extent { start <= at < end or before.is_discarded(old_chunk, at) })
+    and @ends_by(chunk, extent)
     and (is_gone
       or (chunk.number() == old_chunk.number()
         and @backlog.keeps_turn(chunk.volume, chunk.index, before.backlog)))
@@ -258,8 +277,8 @@ pub inline fn Chunks.write(
   entry
 }
 
-// Returns true if all of the chunk has now been discarded, and then its entry has to go. Any write
-// that waited just for this chunk finishes with the given outcome.
+// Returns true if all of the chunk's extent has now been discarded, and then its entry has to go.
+// Any write that waited just for this chunk finishes with the given outcome.
 pub inline fn Chunks.discard(
   edit self,
   volume: VolumeId,
@@ -268,15 +287,19 @@ pub inline fn Chunks.discard(
   index: Int,
   start: Int,
   end: Int,
+  extent: Int,
   outcome: Outcome,
 ) -> Bool {
   spec was = old self
   spec old_chunk = Chunk { volume, index, entry: old entry, discards: old discards }
-  spec is_ready = was.is_sound() and was.holds(old_chunk)
+  spec is_ready = was.is_sound()
+    and was.holds(old_chunk)
+    and was.store.is_extent(extent)
+    and was.ends_by(old_chunk, extent)
 
   claim if is_ready {
     chunk = Chunk { volume, index, entry: if result { none } else { entry }, discards }
-    @changed_only(chunk, was, old_chunk) and @discarded(chunk, start, end, was, old_chunk)
+    @changed_only(chunk, was, old_chunk) and @discarded(chunk, start, end, extent, was, old_chunk)
   }
 
   claim if is_ready { entry.is_waiting == old entry.is_waiting }
@@ -287,14 +310,27 @@ pub inline fn Chunks.discard(
   is_gone = if entry.contents == blank {
     proof if is_ready { nothing_changed(@store, blank) }
     var scraps = @backlog.take_scraps(entry.number, index)
-    is_all = scraps.discard(start, end, @store.chunk_size)
+    is_all = scraps.discard(start, end, extent)
     if not is_all {
       @keep_scraps(volume, edit entry, edit discards, index, scraps)
     }
 
     is_all
   } else {
-    @store.discard(edit entry.contents, edit discards, index, start, end)
+    @store.discard(edit entry.contents, edit discards, index, start, end, extent)
+  }
+
+  proof if is_ready {
+    prove is_gone == every at in 0..extent { start <= at < end or was.is_discarded(old_chunk, at) }
+  }
+
+  proof if is_ready and not is_gone {
+    kept = Chunk { volume, index, entry, discards }
+    prove @ends_by(kept, extent)
+    prove every at in 0..was.store.chunk_size {
+      @byte(kept, at) == (if start <= at < end { 0 } else { was.byte(old_chunk, at) })
+        and @is_discarded(kept, at) == (start <= at < end or was.is_discarded(old_chunk, at))
+    }
   }
 
   if not is_gone { return false }
@@ -309,6 +345,7 @@ pub inline fn Chunks.discard(
   proof if is_ready {
     gone = Chunk { volume, index, entry: none, discards }
     prove @scraps(gone).is_empty()
+    prove @ends_by(gone, extent)
     prove every at in 0..was.store.chunk_size {
       @byte(gone, at) == 0 and not @is_discarded(gone, at)
     }
@@ -364,7 +401,8 @@ inline fn Chunks.write_waiting(
 ) {
   spec was = old self
   spec old_chunk = Chunk { volume, index, entry: old entry, discards: old discards }
-  spec is_ready = was.is_sound() and was.holds_waiting(old_chunk)
+  spec is_ready =
+    was.is_sound() and was.holds_waiting(old_chunk) and start + data.size <= was.store.chunk_size
 
   claim if is_ready {
     @changed_bytes(Chunk { volume, index, entry, discards }, was, old_chunk)
@@ -419,6 +457,12 @@ inline fn Chunks.keep_scraps(
     every at in 0..was.store.chunk_size {
       @byte(chunk, at) == (old scraps).byte(at)
         and @is_discarded(chunk, at) == (old scraps).is_discarded(at)
+    }
+  }
+
+  claim if is_ready {
+    every extent: Int {
+      if (old scraps).ends_by(extent) { @ends_by(Chunk { volume, index, entry, discards }, extent) }
     }
   }
 

@@ -19,8 +19,23 @@ pub spec fn Scraps.byte(self, at: Int) -> u8 {
 
 pub spec fn Scraps.is_discarded(self, at: Int) -> Bool { @discarded.has(at) }
 
+// Nothing has been written or discarded from `extent` on.
+pub spec fn Scraps.ends_by(self, extent: Int) -> Bool {
+  (every scrap in @writes { scrap.start + scrap.data.size <= extent })
+    and every at: Int { at < extent or not @is_discarded(at) }
+}
+
+// A chunk in the store has used no page that's past all of the scraps.
+pub spec fn Scraps.spans(self, store: Store, contents: Contents) -> Bool {
+  every extent: Int {
+    if @ends_by(extent) { store.is_unwritten_from(contents, extent) }
+  }
+}
+
 // The latest write that has a byte decides it.
 spec fn written_byte(writes: [Scrap], at: Int) -> u8 {
+  claim result == 0 or any each in writes { at < each.start + each.data.size }
+
   scrap = writes.last() else return 0
   if scrap.start <= at < scrap.start + scrap.data.size { return scrap.data[at - scrap.start] }
   written_byte(writes[..writes.size - 1], at)
@@ -36,6 +51,10 @@ pub fn Scraps.record_size(self) -> Int { @discarded.runs.size * bytes_per_run }
 pub fn Scraps.write(edit self, start: Int, data: [u8]) {
   require data.size > 0
   claim not @is_empty()
+  claim every extent: Int {
+    if (old self).ends_by(extent) and start + data.size <= extent { @ends_by(extent) }
+  }
+
   claim every at: Int {
     if start <= at < start + data.size {
       @byte(at) == data[at - start] and not @is_discarded(at)
@@ -52,6 +71,7 @@ pub fn Scraps.write(edit self, start: Int, data: [u8]) {
 pub fn Scraps.discard(edit self, start: Int, end: Int, size: Int) -> Bool {
   require 0 <= start < end <= size, not @is_empty()
   claim not @is_empty()
+  claim if (old self).ends_by(size) { @ends_by(size) }
   claim result == every at in 0..size { start <= at < end or (old self).is_discarded(at) }
   claim every at: Int {
     @byte(at) == (if start <= at < end { 0 } else { (old self).byte(at) })
@@ -85,10 +105,13 @@ pub fn Scraps.store_in(self, edit store: Store, edit discards: Discards, index: 
     }
   }
 
+  claim if is_ready { @spans(store, result) }
+
   proof if is_ready { nothing_changed(store, blank) }
   var contents = blank
   for _done, scrap in @writes {
     invariant store.chunk_size == was.chunk_size
+    invariant if is_ready { @spans(store, contents) }
     invariant if is_ready {
       store.is_sound()
         and store.holds(contents, discards, index)
@@ -114,6 +137,7 @@ pub fn Scraps.store_in(self, edit store: Store, edit discards: Discards, index: 
 
   for _done, run in @discarded.runs {
     invariant store.chunk_size == was.chunk_size
+    invariant if is_ready { @spans(store, contents) }
     invariant if is_ready {
       store.is_sound()
         and store.holds(contents, discards, index)
@@ -135,7 +159,8 @@ pub fn Scraps.store_in(self, edit store: Store, edit discards: Discards, index: 
     }
 
     spec (before, earlier) = (store, contents)
-    if store.discard(edit contents, edit discards, index, run.start, run.end) {
+    prove @is_discarded(run.end - 1)
+    if store.discard(edit contents, edit discards, index, run.start, run.end, store.chunk_size) {
       panic("a chunk that was all discarded was kept")
     }
 

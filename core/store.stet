@@ -59,6 +59,42 @@ pub spec fn Store.is_discarded(
   @page(contents, n) == discarded or discards.has(@place(index, n), @within_page(at))
 }
 
+// From `extent` on, nothing has been done to any page of a chunk, and no byte is discarded.
+pub spec fn Store.ends_by(
+  self,
+  contents: Contents,
+  discards: Discards,
+  index: Int,
+  extent: Int,
+) -> Bool {
+  @is_unwritten_from(contents, extent) and every at in 0..@chunk_size {
+    at < extent or not @is_discarded(contents, discards, index, at)
+  }
+}
+
+pub spec fn Store.is_unwritten_from(self, contents: Contents, extent: Int) -> Bool {
+  every n in 0..@pages_per_chunk {
+    n * usual_page_size < extent or @page(contents, n) == unwritten
+  }
+}
+
+// A chunk has the same pages as before, from `end` on.
+pub spec fn Store.spares_from(
+  self,
+  contents: Contents,
+  end: Int,
+  before: Store,
+  old_contents: Contents,
+) -> Bool {
+  every n in 0..@pages_per_chunk {
+    n * usual_page_size < end or @page(contents, n) == before.page(old_contents, n)
+  }
+}
+
+pub spec fn Store.is_extent(self, extent: Int) -> Bool {
+  extent == @chunk_size or (extent < @chunk_size and extent % usual_page_size == 0)
+}
+
 spec fn Store.page_of(self, at: Int) -> Int {
   if @pages_per_chunk == 1 { 0 } else { at / usual_page_size }
 }
@@ -91,6 +127,12 @@ pub fn Store.pages_in_use(self) -> Int { @device.pages_in_use() }
 // Whether this many bytes would fill so little of a page and a table that, while they wait, they're
 // better kept by themselves.
 pub fn Store.is_scrap(self, size: Int) -> Bool { size < @device.page_size / 4 + @pages_per_chunk }
+
+// A chunk's extent is the part of it whose pages have any of its volume. That's all of it, unless
+// the volume ends there. `size` is how much of the volume is left at the chunk's start.
+pub inline fn Store.extent(self, size: Int) -> Int {
+  min(min(size, @chunk_size).round_up(usual_page_size), @chunk_size)
+}
 
 // Reads from `start` bytes into a chunk.
 pub inline fn Store.read(self, contents: Contents, start: Int, edit out: [u8]) {
@@ -146,6 +188,7 @@ pub fn Store.write(
   }
 
   claim if was_sound { @changed_only(old contents, contents, was) }
+  claim if was_sound { @spares_from(contents, start + data.size, was, old contents) }
   claim @recorded_only(index, discards, old discards)
 
   if @pages_per_chunk == 1 {
@@ -155,6 +198,7 @@ pub fn Store.write(
   table = @table_start(edit contents)
   for part in split(start, data.size, usual_page_size) {
     invariant _rest.is_rest_of(start, data.size, usual_page_size)
+    invariant if was_sound { @spares_from(contents, start + data.size, was, old contents) }
     invariant if was_sound {
       every at in 0..@chunk_size {
         @byte(contents, at)
@@ -189,7 +233,8 @@ pub fn Store.write(
   }
 }
 
-// Returns true if all of the chunk has now been discarded, and then it has no contents any more.
+// Returns true if all of the chunk's extent has now been discarded, and then it has no contents any
+// more.
 pub fn Store.discard(
   edit self,
   edit contents: Contents,
@@ -197,14 +242,18 @@ pub fn Store.discard(
   index: Int,
   start: Int,
   end: Int,
+  extent: Int,
 ) -> Bool {
-  require 0 <= start < end <= @chunk_size
+  require 0 <= start < end <= extent <= @chunk_size
   spec was = old self
-  spec was_sound = was.is_sound() and was.holds(old contents, old discards, index)
+  spec was_sound = was.is_sound()
+    and was.holds(old contents, old discards, index)
+    and was.is_extent(extent)
+    and was.ends_by(old contents, old discards, index, extent)
 
-  // A chunk goes exactly when every byte of it has been discarded, and not written since.
+  // A chunk goes exactly when every byte of its extent has been discarded, and not written since.
   claim if was_sound {
-    result == every at in 0..@chunk_size {
+    result == every at in 0..extent {
       start <= at < end or was.is_discarded(old contents, old discards, index, at)
     }
   }
@@ -224,6 +273,10 @@ pub fn Store.discard(
     @is_sound() and @holds(left, discards, index) and @changed_only(old contents, left, was)
   }
 
+  claim if was_sound and not result {
+    @is_unwritten_from(contents, extent) and @spares_from(contents, end, was, old contents)
+  }
+
   claim if was_sound and old contents != blank { contents != blank }
   claim @chunk_size == was.chunk_size and @recorded_only(index, discards, old discards)
 
@@ -232,11 +285,12 @@ pub fn Store.discard(
     return contents == discarded
   }
 
-  if contents == blank and end - start == @chunk_size { return true }
+  if contents == blank and end - start == extent { return true }
 
   table = @table_start(edit contents)
   for part in split(start, end - start, usual_page_size) {
     invariant _rest.is_rest_of(start, end - start, usual_page_size)
+    invariant if was_sound { @spares_from(contents, end, was, old contents) }
     invariant if was_sound { @is_sound() and @holds(contents, discards, index) }
     invariant if was_sound { @changed_only(old contents, contents, was) }
     invariant if was_sound {
@@ -267,34 +321,39 @@ pub fn Store.discard(
     }
   }
 
+  pages = extent / usual_page_size
   proof if was_sound {
-    marks_decide(self, contents, discards, index)
-    count_decides(self, contents)
+    prove @ends_by(contents, discards, index, extent)
+    marks_decide(self, contents, discards, index, pages)
+    count_decides(self, contents, pages)
   }
 
-  if @discarded_counts[contents] < @pages_per_chunk { return false }
+  if @discarded_counts[contents] < pages { return false }
 
-  proof if was_sound { marks_leave_no_record(self, contents, discards, index) }
-  @release_table(contents)
+  proof if was_sound {
+    marks_leave_no_record(self, contents, discards, index, pages)
+  }
+
+  @release_table(contents, pages)
   proof if was_sound { blank_is_held(self, discards, index) }
   true
 }
 
-// Takes back the table of a chunk that has no pages left, and clears it for its next owner.
-inline fn Store.release_table(edit self, contents: Contents) {
+// Takes back the table of a chunk that has no pages left, and clears it for its next owner. Only
+// its first `pages` have been marked.
+inline fn Store.release_table(edit self, contents: Contents, pages: Int) {
   spec was = old self
+  spec is_ready = was.is_sound() and was.is_unwritten_from(contents, pages * usual_page_size)
 
-  proved require @pages_per_chunk > 1 and contents != blank
+  proved require @pages_per_chunk > 1 and contents != blank and pages <= @pages_per_chunk
   claim @pages_per_chunk == was.pages_per_chunk and identical(@device, was.device)
-  claim if was.is_sound() and was.has(contents) {
-    @is_sound() and @changed_only(contents, blank, was)
-  }
+  claim if is_ready and was.has(contents) { @is_sound() and @changed_only(contents, blank, was) }
 
   table = Int(contents) * @pages_per_chunk
-  @tables[table..table + @pages_per_chunk].fill(unwritten)
+  @tables[table..table + pages].fill(unwritten)
   @discarded_counts[contents] = 0
   @table_numbers.release(contents)
-  proof if was.is_sound() { table_cleared(was, self, contents) }
+  proof if is_ready { table_cleared(was, self, contents) }
 }
 
 // Returns where a chunk's table begins, and gives it one first if it's blank.

@@ -57,7 +57,7 @@ fn OneChunk.write(edit self, start: Int, data: [u8]) {
 }
 
 fn OneChunk.discard(edit self, start: Int, end: Int) -> Bool {
-  @store.discard(edit @contents, edit @discards, 5, start, end)
+  @store.discard(edit @contents, edit @discards, 5, start, end, @store.chunk_size)
 }
 
 fn OneChunk.read(self, start: Int, length: Int) -> List<u8> {

@@ -113,8 +113,10 @@ inline fn Volume.discard(
     })
 
     proof discard_is_ready(start, before, id, offset, end, next, index)
-    (from, to) = discarded_part(index, offset, length, @size, chunk_size)
-    is_gone = chunks.discard(id, edit entry, edit @discards, index, from, to, outcome)
+    extent = chunks.store.extent(@size - index * chunk_size)
+    prove extent == start.extent(id, index) and chunks.store.is_extent(extent)
+    (from, to) = discarded_part(index, offset, length, @size, chunk_size, extent)
+    is_gone = chunks.discard(id, edit entry, edit @discards, index, from, to, extent, outcome)
     spec after =
       start.with_volume(chunks, self).with_entry(index, if is_gone { none } else { entry })
     prove identical(after.chunk(id, index), Chunk {
@@ -125,7 +127,14 @@ inline fn Volume.discard(
     })
 
     prove chunks.changed_only(after.chunk(id, index), before.chunks, before.chunk(id, index))
-    prove chunks.discarded(after.chunk(id, index), from, to, before.chunks, before.chunk(id, index))
+    prove chunks.discarded(
+      after.chunk(id, index),
+      from,
+      to,
+      extent,
+      before.chunks,
+      before.chunk(id, index),
+    )
     proof discard_goes_on(start, before, after, id, offset, end, next, index)
     spec next = index + 1
     if is_gone and not entry.is_waiting { freed += 1 }
@@ -186,7 +195,7 @@ fn Volume.check_range(self, offset: Int, length: Int) fails Problem {
   if offset < 0 or length < 0 or offset > @size or length > @size - offset { fail :outside_volume }
 }
 
-// Where a discard starts and ends in one chunk. A volume may end partway through its last chunk,
+// Where a discard starts and ends in one chunk. A volume may end partway through its last page,
 // and nobody could discard the rest of that one, so the rest goes with the volume's last byte.
 fn discarded_part(
   index: Int,
@@ -194,6 +203,7 @@ fn discarded_part(
   length: Int,
   volume_size: Int,
   chunk_size: Int,
+  extent: Int,
 ) -> (Int, Int) {
   spec base = index * chunk_size
 
@@ -201,12 +211,12 @@ fn discarded_part(
     result.0 == max(offset - base, 0)
       and result.1
         == if offset + length == volume_size {
-          chunk_size
+          extent
         } else {
           min(offset + length - base, chunk_size)
         }
   }
 
   part = part_at(index, offset, length, chunk_size)
-  (part.start, if offset + length == volume_size { chunk_size } else { part.end() })
+  (part.start, if offset + length == volume_size { extent } else { part.end() })
 }

@@ -69,14 +69,20 @@ spec fn State.is_sound(self) -> Bool {
     }
 }
 
-// No waiting write goes past its volume's end. What's past the end of a short last chunk counts as
-// discarded whenever the volume's last byte does.
+// How much of a chunk is in pages that have any of its volume.
+spec fn State.extent(self, volume: VolumeId, index: Int) -> Int {
+  min((max(@size(volume) - index * @chunk_size(), 0) + 4095) / 4096 * 4096, @chunk_size())
+}
+
+// No waiting write goes past its volume's end. The rest of the volume's last page counts as
+// discarded whenever its last byte does, and nothing is done to the pages after that.
 spec fn State.fits(self, volume: VolumeId, index: Int) -> Bool {
   chunk = @chunk(volume, index)
   end = @size(volume) - index * @chunk_size()
   @chunks.backlog.reach(volume, index) <= max(@size(volume) - 1, 0) / @chunk_size()
+    and @chunks.ends_by(chunk, @extent(volume, index))
     and if 0 < end < @chunk_size() and @chunks.is_discarded(chunk, end - 1) {
-      every at in end..@chunk_size() { @chunks.is_discarded(chunk, at) }
+      every at in end..@extent(volume, index) { @chunks.is_discarded(chunk, at) }
     }
 }
 

@@ -115,6 +115,9 @@ proof fn write_goes_on(
     if not (id == volume and was.offset / start.chunk_size() <= other <= index) {
       after.keeps(id, other, start)
     }
+  } by {
+    prove before.keeps(id, other, start)
+    prove after.keeps(id, other, before)
   }
 
   prove every other: Int {
@@ -195,6 +198,7 @@ proof fn discard_is_ready(
   require now.has_discarded(start, offset, end, next), 0 <= index <= Int.max_value()
   claim now.chunks.is_sound()
     and now.chunks.holds(now.chunk(volume, index))
+    and now.chunks.ends_by(now.chunk(volume, index), start.extent(volume, index))
     and now.chunk_size() == start.chunk_size()
 }
 
@@ -210,11 +214,8 @@ proof fn discard_goes_on(
 ) {
   spec (old_chunk, chunk) = (before.chunk(volume, index), after.chunk(volume, index))
   spec base = index * start.chunk_size()
-  spec to = if end == start.size(volume) {
-    start.chunk_size()
-  } else {
-    min(end - base, start.chunk_size())
-  }
+  spec extent = start.extent(volume, index)
+  spec to = if end == start.size(volume) { extent } else { min(end - base, start.chunk_size()) }
 
   require before.has_discarded(start, offset, end, next),
     start.open == volume,
@@ -227,7 +228,7 @@ proof fn discard_goes_on(
     identical(after.volumes, before.volumes),
     identical(after.entries, before.with_entry(index, chunk.entry).entries)
   require after.chunks.changed_only(chunk, before.chunks, old_chunk)
-  require after.chunks.discarded(chunk, max(offset - base, 0), to, before.chunks, old_chunk)
+  require after.chunks.discarded(chunk, max(offset - base, 0), to, extent, before.chunks, old_chunk)
 
   claim after.has_discarded(start, offset, end, index + 1)
 

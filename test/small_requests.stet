@@ -6,7 +6,7 @@ import thinpool { Pool }
 const page = 4096
 const repeats = 100
 
-// They cost up to about twice the usual ones. Going over the largest table costs 30 times or more.
+// They cost up to 3 times the usual ones. Going over the largest table costs 30 times or more.
 const most_slowdown = 8.0
 
 data Request { is_write: Bool, offset: Int, length: Int }

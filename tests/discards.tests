@@ -1,4 +1,4 @@
-import thinpool { Pool }
+import thinpool { Pool, audit }
 
 test "a discarded chunk goes to another volume without its bytes" {
   var pool = Pool.new(6, 1)
@@ -83,6 +83,28 @@ test "a volume's short last chunk can be freed" {
   expect pool.write(disk, 4, "ab") == :done
   pool.discard(disk, 4, 2)
   expect pool.usage().used == 0
+}
+
+test "a short last chunk goes with its last byte, and leaves no discard to its next owner" {
+  chunk_size = 65_536
+  size = each(2, 4095, 4096, 4097, 20_000, chunk_size - 1)
+  var pool = Pool.new(chunk_size, each(0, 1))
+  ann = pool.create_volume(size)
+  _ = pool.write(ann, 0, List.filled(each(1, size), u8(0xff)))
+  pool.discard(ann, 1, size - 1)
+  _ = pool.write(ann, size - 1, "x")
+  pool.discard(ann, 0, 1)
+  pool.add_chunks(each(0, 1))
+  expect pool.usage().used + pool.usage().chunks_wanted == 1
+  pool.discard(ann, size - 1, 1)
+  expect pool.usage().used + pool.usage().chunks_wanted == 0
+  audit(pool)
+
+  pool.add_chunks(1)
+  bo = pool.create_volume(chunk_size)
+  expect pool.write(bo, 0, "x") == :done
+  pool.discard(bo, 0, chunk_size - 1)
+  expect pool.usage().used == 1
 }
 
 test "all of the largest volume is discarded at once" {

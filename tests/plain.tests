@@ -147,7 +147,8 @@ type Trial {
 
 fn Trial.create_volume(edit self) {
   chunks_before = @rng.choice([0, 0, (1 << 31) - 64, 1 << 31, 1 << 40]) else 0
-  size = chunks_before * @plain.chunk_size + @window - @rng.below(2) * @rng.below(@unit)
+  short_by = @rng.below(@rng.choice([1, @unit, @plain.chunk_size]) else 1)
+  size = chunks_before * @plain.chunk_size + @window - short_by
   reserved = min(@rng.below(3), @plain.available())
   @plain.volumes[@pool.create_volume(size, reserved)] = PlainVolume { size, reserved }
 }

@@ -35,6 +35,13 @@ proof fn marks_are_bounded(store: Store, table: Contents, end: Int) {
   if end > 0 { marks_are_bounded(store, table, end - 1) }
 }
 
+proof fn marks_end_at(store: Store, table: Contents, pages: Int, end: Int) {
+  require 0 <= pages <= end, every n in pages..end { store.page(table, n) != discarded }
+  claim store.marks_below(table, end) == store.marks_below(table, pages)
+
+  if end > pages { marks_end_at(store, table, pages, end - 1) }
+}
+
 proof fn marks_differ_at(before: Store, after: Store, table: Contents, n: Int, end: Int) {
   require every m in 0..end { m == n or after.page(table, m) == before.page(table, m) }
   claim after.marks_below(table, end) - before.marks_below(table, end)
@@ -87,12 +94,14 @@ proof fn table_cleared(before: Store, after: Store, table: Contents) {
   }
 }
 
-proof fn count_decides(store: Store, table: Contents) {
-  require store.is_sound(), store.pages_per_chunk > 1
-  claim (store.kept_count(table) >= store.pages_per_chunk)
-    == every n in 0..store.pages_per_chunk { store.page(table, n) == discarded }
+proof fn count_decides(store: Store, table: Contents, pages: Int) {
+  require store.is_sound(), store.pages_per_chunk > 1, 0 <= pages <= store.pages_per_chunk
+  require store.is_unwritten_from(table, pages * usual_page_size)
+  claim (store.kept_count(table) >= pages)
+    == every n in 0..pages { store.page(table, n) == discarded }
 
   unfold store.is_sound()
   unfold store.counts_are_right()
-  marks_are_bounded(store, table, store.pages_per_chunk)
+  marks_end_at(store, table, pages, store.pages_per_chunk)
+  marks_are_bounded(store, table, pages)
 }

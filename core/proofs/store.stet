@@ -234,6 +234,7 @@ pub proof fn other_contents_are_kept(
     before.holds(other, discards, index),
     other == blank or other != a
   claim after.holds(other, discards, index) and (other == blank or other != b)
+  claim after.spares_from(other, 0, before, other)
   claim every at in 0..before.chunk_size {
     after.byte(other, at) == before.byte(other, at)
       and after.is_discarded(other, discards, index, at)
@@ -266,15 +267,26 @@ pub proof fn new_volume_is_blank(store: Store, discards: Discards, index: Int) {
   claim every at: Int { not store.is_discarded(blank, discards, index, at) }
 }
 
-// The marks of a chunk's pages say whether all of its bytes are discarded.
-proof fn marks_decide(store: Store, contents: Contents, discards: Discards, index: Int) {
-  require store.holds(contents, discards, index)
-  claim (every n in 0..store.pages_per_chunk { store.page(contents, n) == discarded })
-    == every at in 0..store.chunk_size { store.is_discarded(contents, discards, index, at) }
+// The marks of a chunk's first pages say whether all of their bytes are discarded.
+proof fn marks_decide(
+  store: Store,
+  contents: Contents,
+  discards: Discards,
+  index: Int,
+  pages: Int,
+) {
+  spec extent = pages * usual_page_size
 
-  prove every n in 0..store.pages_per_chunk {
+  require store.holds(contents, discards, index),
+    store.pages_per_chunk > 1,
+    pages <= store.pages_per_chunk
+
+  claim (every n in 0..pages { store.page(contents, n) == discarded })
+    == every at in 0..extent { store.is_discarded(contents, discards, index, at) }
+
+  prove every n in 0..pages {
     if store.page(contents, n) != discarded {
-      any at in 0..store.chunk_size { not store.is_discarded(contents, discards, index, at) }
+      any at in 0..extent { not store.is_discarded(contents, discards, index, at) }
     }
   } by {
     prove agrees(store.device, store.page(contents, n), discards, store.place(index, n))
@@ -285,10 +297,26 @@ proof fn marks_decide(store: Store, contents: Contents, discards: Discards, inde
   }
 }
 
-proof fn marks_leave_no_record(store: Store, contents: Contents, discards: Discards, index: Int) {
-  require store.holds(contents, discards, index)
-  require every n in 0..store.pages_per_chunk { store.page(contents, n) == discarded }
+proof fn marks_leave_no_record(
+  store: Store,
+  contents: Contents,
+  discards: Discards,
+  index: Int,
+  pages: Int,
+) {
+  require store.holds(contents, discards, index), store.pages_per_chunk > 1
+  require every n in 0..pages { store.page(contents, n) == discarded }
+  require store.ends_by(contents, discards, index, pages * usual_page_size)
   claim store.has_no_record(discards, index)
+
+  prove every n: Int, at: Int {
+    if 0 <= n < store.pages_per_chunk { not discards.has(store.place(index, n), at) }
+  } by {
+    prove agrees(store.device, store.page(contents, n), discards, store.place(index, n))
+    prove if pages <= n and 0 <= at < usual_page_size {
+      not store.is_discarded(contents, discards, index, n * usual_page_size + at)
+    }
+  }
 }
 
 proof fn blank_is_held(store: Store, discards: Discards, index: Int) {
