@@ -64,10 +64,10 @@ slow/hosting_day.stet makes 20 million calls on 200 volumes, in a pool that grow
 
 More than half of that time goes to moving the data to and from main memory, and nearly all of the memory is the data, stored or waiting.
 
-- **Pages.** A chunk of up to 4 KiB is one page. A larger one is kept as pages of that size, and only those that have data take memory. So a first write of one byte takes at most a page and a table of 1/1024 of the chunk, which is 1 MiB for the largest. Memory that's freed is reused by the pool, and isn't given back to the system. The device has room for 2^32 - 2 pages, stored or waiting, which is 16 TiB of the usual ones. Beyond that it panics, as it would if memory ran out.
+- **Pages.** A chunk of up to 4 KiB is one page. A larger one is kept as pages of that size, and only those that have data take memory. So a first write of one byte takes at most a page and a table of 1/1024 of the chunk, which for the largest is 1 MiB and took about 0.3 ms. Memory that's freed is reused by the pool, and isn't given back to the system. The device has room for 2^32 - 2 pages, stored or waiting, which is 16 TiB of the usual ones. Beyond that it panics, as it would if memory ran out.
 - **The mapping.** Each volume has its own B-tree, which takes about 15 bytes a chunk, or 20 if the volume has room for 2^31 chunks or more. Discards can leave it at nearly twice that. A chunk of several pages also has 4 bytes for each, which `mapping_bytes` leaves out. Chunks that wait are in the tree too. With a million chunks assigned, a random lookup took 200 to 400 ns, and usually as long with 250,000 writes waiting. test/scale.stet prints such times.
 - **Waiting.** A write that waits is copied once, and giving it space moves no data, unless it was tiny.
-- **Small discards.** A discard of part of a page, or a write after one, takes time in proportion to the separate discarded stretches in that page. Discarding every other byte of a 64 KiB chunk, and then the rest, took about 0.4 µs a byte. A larger chunk costs no more.
+- **Small discards.** A discard of part of a page, or a write after one, takes time in proportion to the separate discarded stretches in that page. Discarding every other byte of a 64 KiB chunk, and then the rest, took about 0.4 µs a byte. A larger chunk costs no more once it's assigned, wherever its volume ends. One that waits with only tiny writes has a single record of up to about 16,000 stretches, and the worst order then took about 9 µs a call, with chunks of 1 GiB.
 
 ## What's proved
 These are proved of the pool's public calls, for every pool and all arguments, through the B-trees, the pages and the line of waiting writes. The numbers are those of the rules in NOTES.md.
@@ -89,9 +89,9 @@ The claims are at the top of each call in thinpool.stet, and terms.stet defines 
 **Where the proofs stop.** They're about calls that return. It isn't proved that a call ends or that it doesn't panic, so that part of "overwriting always works" is only tested. Indexes and arithmetic that the compiler can't prove safe are checked at run time, as is the limit on pages.
 
 These are only tested:
-- Time, and the mapping's size in bytes. test/scale.stet runs pools of a million chunks. It fails if a lookup costs more than 12 binary searches of a sorted list, whether or not writes wait, or if the mapping takes more than 21 bytes a chunk after random writes. test/large_chunks.stet checks that small requests stay cheap in large chunks.
+- Time, and the mapping's size in bytes. test/scale.stet runs pools of a million chunks. It fails if a lookup costs more than 12 binary searches of a sorted list, whether or not writes wait, or if the mapping takes more than 21 bytes a chunk after random writes. test/large_chunks.stet checks that small requests stay cheap in large chunks, in six orders, and test/small_requests.stet does so in 2,000 random pools and volumes.
 - That `read` takes no memory but its answer, and none if it's refused. test/limits.stet measures that at the longest read.
-- That the pages and tables of waiting chunks are in proportion to the requests.
+- That the pages and tables of waiting chunks are in proportion to the requests, and that otherwise a request of one byte takes at most a page and a table.
 - That every page, table and record of discards that's no longer needed is given back.
 - A finished ticket's outcome, and the order in which `take_finished` lists them.
 - Which `Problem` a refusal has, and what `usage` says of the writes that wait.

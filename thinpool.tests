@@ -108,6 +108,23 @@ test "a dry pool's memory goes by what it's asked, and not by its chunks' size" 
   }
 }
 
+test "a request of one byte takes at most a page, and a table if it's its chunk's first" (
+  seed: u32,
+) {
+  var rng = random.new(seed)
+  chunk_size = rng.choice([rng.between(1, 4096), rng.between(1, 1 << 18) * 4096, 1 << 30]) else 1
+  var pool = Pool.new(chunk_size, 4)
+  size = rng.between(1, 4 * chunk_size)
+  disk = pool.create_volume(size)
+  for _ in 0..40 {
+    offset = rng.choice([0, rng.below(size), size - 1]) else 0
+    table = if pool.lookup(disk, offset) is none { chunk_size / 1024 } else { 0 }
+    allowed = bytes_in_use(pool.chunks.store) + 4096 + table
+    if rng.chance(0.5) { _ = pool.write(disk, offset, "x") } else { pool.discard(disk, offset, 1) }
+    expect bytes_in_use(pool.chunks.store) <= allowed
+  }
+}
+
 test "a waiting write's pages are kept when it's served, and all go with its volume" {
   var pool = Pool.new(each(4096, 65_536), 0)
   disk = pool.create_volume(1 << 30)
