@@ -286,7 +286,6 @@ pub fn Pool.take_finished(edit self) -> List<Finished> {
   claim @reported() == (old self).reported() + result and @chunks.backlog.has_reported_all()
   claim @keeps_chunks(old self) and @keeps_volumes(old self) and identical(@ledger, old @ledger)
 
-  proof line_matches_entries(@state())
   finished = @chunks.take_finished()
   proof only_reported(old @chunks, @chunks, @volumes)
   finished

@@ -221,11 +221,6 @@ pub fn Backlog.add_chunk(edit self, owner: Slot, index: Int) {
     @owner(volume, index) == owner and @scraps(volume, index).is_empty()
   }
 
-  proof if is_ready {
-    unfold was.writes_are_sound()
-    unfold was.chunks_are_sound()
-  }
-
   @enter_lines(owner)
   spec lined = self
   if @writes[owner].chunks_owned == 1 { @writes[owner].next_index = index }
@@ -235,8 +230,6 @@ pub fn Backlog.add_chunk(edit self, owner: Slot, index: Int) {
   @add_piece(owner, index)
   proof if is_ready {
     lines_are_kept(lined, self)
-    prove not was.writes[owner].lacked.has(index) and not was.writes[owner].owned.has(index)
-    prove @writes_are_sound()
     prove if was.writes[owner].chunks_owned > 0 { was.writes[owner].next_index <= index } by {
       prove was.writes[owner].lacked.has(was.writes[owner].owned.keys()[0])
       prove was.owner(volume, was.writes[owner].owned.keys()[0]) == owner
@@ -424,17 +417,9 @@ pub fn Backlog.take_finished(edit self) -> List<Finished> {
   claim if was.is_sound() { @is_sound() and @has_reported_all() }
 
   @finished.sort_by_int(finished => Int(finished.ticket))
-  prove every ticket: Ticket {
-    times_in(@finished, ticket) == times_in(was.finished, ticket)
-  }
 
   @reported = proof_only(@reported + @finished)
   taken = @finished.take()
-  proof if was.is_sound() {
-    unfold was.writes_are_sound()
-    unfold was.chunks_are_sound()
-    lines_are_kept(was, self)
-  }
 
   taken
 }

@@ -471,7 +471,6 @@ inline fn Chunks.keep_scraps(
   }
 
   if @store.is_scrap(scraps.record_size()) {
-    proof if is_ready { nothing_changed(@store, blank) }
     @backlog.put_scraps(entry.number, index, scraps)
   } else {
     entry.contents = scraps.store_in(edit @store, edit discards, index)

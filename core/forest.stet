@@ -115,7 +115,6 @@ pub fn Forest.remove_tree(edit self, tree: Tree) {
   }
 
   if @nodes[tree.root].count() > 0 { panic("a tree that had entries was removed") }
-  proof leaf_is_alone(self, tree)
   @spare.push(tree.root)
 }
 
@@ -371,8 +370,6 @@ inline fn Forest.leaf_and_end(self, tree: Tree, key: K) -> (u32, K) {
 
   var id = tree.root, end = K.padding
   for _depth in 0..tree.height {
-    invariant tree.leads_to(id, tree.height - _depth, key.index()) and id < @nodes.size
-
     // `end` is where this node's span ends.
     invariant end.index() == tree.spans[id].high
 
@@ -832,7 +829,6 @@ fn Node.remove_child(edit self, slot: Int) {
   @close_gap(slot, 1)
   prove @is_sorted()
   proof {
-    count_is(self, (old self).count() - 1)
     slots_moved(old self, slot + 1, (old self).count(), self, slot)
   }
 }

@@ -107,10 +107,8 @@ pub fn Scraps.store_in(self, edit store: Store, edit discards: Discards, index: 
 
   claim if is_ready { @spans(store, result) }
 
-  proof if is_ready { nothing_changed(store, blank) }
   var contents = blank
   for _done, scrap in @writes {
-    invariant store.chunk_size == was.chunk_size
     invariant if is_ready { @spans(store, contents) }
     invariant if is_ready {
       store.is_sound()
@@ -130,23 +128,16 @@ pub fn Scraps.store_in(self, edit store: Store, edit discards: Discards, index: 
       }
     }
 
-    spec (before, earlier) = (store, contents)
     store.write(edit contents, edit discards, index, scrap.start, scrap.data)
-    proof if is_ready { changes_add_up(was, before, store, blank, earlier, contents) }
   }
 
   for _done, run in @discarded.runs {
-    invariant store.chunk_size == was.chunk_size
+    // Like the writes, the discards touch no page that's past the volume's end.
     invariant if is_ready { @spans(store, contents) }
     invariant if is_ready {
       store.is_sound()
         and store.holds(contents, discards, index)
         and (contents == blank) == @is_empty()
-    }
-
-    invariant if is_ready {
-      store.changed_only(blank, contents, was)
-        and store.recorded_only(index, discards, old discards)
     }
 
     invariant if is_ready {

@@ -198,7 +198,6 @@ pub fn Store.write(
   table = @table_start(edit contents)
   for part in split(start, data.size, usual_page_size) {
     invariant _rest.is_rest_of(start, data.size, usual_page_size)
-    invariant if was_sound { @spares_from(contents, start + data.size, was, old contents) }
     invariant if was_sound {
       every at in 0..@chunk_size {
         @byte(contents, at)
@@ -323,7 +322,6 @@ pub fn Store.discard(
 
   pages = extent / usual_page_size
   proof if was_sound {
-    prove @ends_by(contents, discards, index, extent)
     marks_decide(self, contents, discards, index, pages)
     count_decides(self, contents, pages)
   }

@@ -63,8 +63,6 @@ proof fn mark_changed(before: Store, after: Store, table: Contents, n: Int) {
 
   claim after.counts_are_right()
 
-  unfold before.is_sound()
-  unfold before.counts_are_right()
   prove every other: Contents { after.kept_count(other) == after.marks_below(other, size) } by {
     marks_differ_at(before, after, other, n, size)
   }
@@ -88,10 +86,6 @@ proof fn table_cleared(before: Store, after: Store, table: Contents) {
 
   unfold before.is_sound()
   unfold before.counts_are_right()
-  marks_are_bounded(after, table, size)
-  prove every other: Contents { after.kept_count(other) == after.marks_below(other, size) } by {
-    if other != table { marks_differ_at(before, after, other, 0, size) }
-  }
 }
 
 proof fn count_decides(store: Store, table: Contents, pages: Int) {
@@ -100,8 +94,6 @@ proof fn count_decides(store: Store, table: Contents, pages: Int) {
   claim (store.kept_count(table) >= pages)
     == every n in 0..pages { store.page(table, n) == discarded }
 
-  unfold store.is_sound()
-  unfold store.counts_are_right()
   marks_end_at(store, table, pages, store.pages_per_chunk)
   marks_are_bounded(store, table, pages)
 }

@@ -152,7 +152,6 @@ proof fn step_down<K: TreeKey>(forest: Forest<K>, tree: Tree, id: u32, level: In
   claim tree.leads_to(node.values[node.rank(key) - 1], level - 1, key.index())
 
   slots_are_the_map(node)
-  child_spans(forest, tree, id, node.rank(key) - 1)
 }
 
 // A leaf has a key exactly if the tree has it.
@@ -181,10 +180,4 @@ pub proof fn others_are_kept<K: TreeKey>(
   claim every other: Tree {
     if before.has(other) and other.is_apart(old_tree) { after.has(other) and other.is_apart(tree) }
   }
-}
-
-// A leaf at the top is a tree's only node.
-proof fn leaf_is_alone<K: TreeKey>(forest: Forest<K>, tree: Tree) {
-  require forest.has(tree), forest.count(tree.root) == 0
-  claim tree.node_count == 1 and tree.spans.has(tree.root) and forest.is_in_use(tree.root)
 }

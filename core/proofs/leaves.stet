@@ -206,8 +206,6 @@ proof fn leaf_closes<K: TreeKey>(
   claim after.is_search_tree(tree) and after.is_dense(tree, start) and after.root_forks(tree)
   claim after.changed_only(tree, before, old_tree) and leaf.is_sorted()
   claim if leaf.count() >= min(before.count(id), min_count) { after.is_dense(tree, none) }
-
-  prove leaf.fits(span, tree)
 }
 
 proof fn contents_changed<K: TreeKey>(

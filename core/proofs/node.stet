@@ -139,7 +139,6 @@ proof fn boundary_moved<K: TreeKey>(
   slots_are_the_map(new_left)
   slots_are_the_map(new_right)
   slots_moved(left, 0, min(had, count), new_left, 0)
-  slots_moved(left, count, had, new_right, 0)
   slots_moved(right, max(count - had, 0), right.count(), new_right, max(had - count, 0))
 }
 

@@ -258,7 +258,4 @@ proof fn level_dropped<K: TreeKey>(
   claim after.has(tree) and after.is_reshaped(tree, before, old_tree)
 
   child_spans(before, old_tree, top, 0)
-  prove every id: u32 {
-    if tree.spans.has(id) { before.nodes[id].fits(old_tree.spans[id], tree) }
-  }
 }

@@ -181,13 +181,6 @@ proof fn page_changed(
     }
   }
 
-  prove every other: Contents, m: Int {
-    if 0 <= m < before.pages_per_chunk and (other != contents or m != n) {
-      after.page(other, m) == before.page(other, m)
-        and keeps_page(after.device, before.page(other, m), before.device)
-    }
-  }
-
   mark_changed(before, after, contents, n)
   prove every m in 0..before.pages_per_chunk {
     if m != n {
@@ -240,8 +233,6 @@ pub proof fn other_contents_are_kept(
       and after.is_discarded(other, discards, index, at)
         == before.is_discarded(other, discards, index, at)
   }
-
-  unfold before.holds(other, discards, index)
 }
 
 pub proof fn other_record_is_kept(
@@ -289,7 +280,6 @@ proof fn marks_decide(
       any at in 0..extent { not store.is_discarded(contents, discards, index, at) }
     }
   } by {
-    prove agrees(store.device, store.page(contents, n), discards, store.place(index, n))
     prove every at in 0..store.device.page_size {
       store.is_discarded(contents, discards, index, n * usual_page_size + at)
         == discards.has(store.place(index, n), at)
@@ -312,7 +302,6 @@ proof fn marks_leave_no_record(
   prove every n: Int, at: Int {
     if 0 <= n < store.pages_per_chunk { not discards.has(store.place(index, n), at) }
   } by {
-    prove agrees(store.device, store.page(contents, n), discards, store.place(index, n))
     prove if pages <= n and 0 <= at < usual_page_size {
       not store.is_discarded(contents, discards, index, n * usual_page_size + at)
     }
