@@ -4,15 +4,18 @@
 None.
 
 ## Rules that must always hold
-1. I read back what I last wrote, once it has a chunk, and zeros where I wrote nothing or discarded. I never see anyone else's bytes.
+1. I read back what I last wrote, once it has a chunk, and zeros where I discarded. Where I did neither, I read zeros, or my image's bytes if my volume is a clone. I never see anyone else's bytes.
 2. Nobody else can use the space that's reserved for me, so a write within my reservation never waits.
 3. I lose a chunk only when I've discarded all of it or deleted my volume, and then the pool does get it back.
-4. Overwriting a chunk that I already have always works at once, however full the pool is.
+4. Overwriting a chunk that I already have always works at once, however full the pool is, unless I've sealed my volume.
 5. A write waits only while there's no space that it may use, and new space goes to whoever has waited longest.
 6. A write that waited is never lost unless I delete its volume, and never undoes a write or a discard that came after it.
 7. Lookups stay quick and the mapping stays small, whatever the order of writes and discards, and however many writes wait.
 8. In any pool that I was allowed to make, a small write or discard stays cheap in time and memory, whatever the order of the requests.
 9. No length that a tenant asks to read makes the pool take more than 1 GiB for the answer, and a refusal changes nothing.
+10. An image never changes, and is there for as long as it has a clone. Nothing done to one clone shows in another.
+11. Apart from writes that still wait, my clone always reads exactly as a full private copy of the image would. The image's bytes never come back where I've discarded.
+12. Rules 2 to 9 hold for a clone too, and the only chunks that count as mine are its own. Making a clone or discarding in one takes no chunk.
 
 ## Other rules
 - A byte that was never written doesn't count as discarded. A chunk is freed only when every byte of the volume in it has been discarded, so writing 10 bytes of a larger chunk and discarding those 10 keeps it.
@@ -21,9 +24,13 @@ None.
 - The data that waits has no limit. The host sees every write that waits, and it's the host's job to hold its writers back.
 - A write that spans several chunks asks for them from its lowest offset up.
 - A write to a chunk that's already wanted shares that chunk's place in line, and takes no other.
-- A discard where there's no chunk, and no write waits, isn't remembered.
+- A discard where there's no chunk, and no write waits, doesn't count toward freeing a chunk that's taken later. In a clone, it still hides the image's bytes for good.
 - `bad_chunk_size` comes before any Problem about the number of chunks.
 - A `read` checks for `no_such_volume` first, then `outside_volume`, and then `read_too_long`.
 - A reservation can't be more than the volume could ever use.
 - The chunk that was freed last is the next to be assigned, and a discard frees its chunks from the lowest offset up.
 - A write of zeros takes a chunk like any other. An empty write takes none.
+- `no_such_volume` comes before `read_only`.
+- A clone's reservation is limited by its whole size, since it may come to own every chunk.
+- A write to a clone takes a chunk even if the image has the same bytes there.
+- A byte's source goes by chunks, so it can be `own` or `image` where the byte reads as zero, and `own` where the clone hasn't changed it.
