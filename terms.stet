@@ -16,6 +16,8 @@ pub spec fn Pool.has_deleted(self, volume: VolumeId) -> Bool {
   Int(volume) < @volumes_created and not @has_range(volume, 0, 0)
 }
 
+pub spec fn Pool.is_image(self, volume: VolumeId) -> Bool { @volumes.get(volume)?.kind == :image }
+
 pub spec fn Pool.has_byte(self, volume: VolumeId, index: Int, at: Int) -> Bool {
   0 <= at < @chunk_size and @has_range(volume, index * @chunk_size + at, 1)
 }

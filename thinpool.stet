@@ -45,6 +45,8 @@ pub type Problem =
   | reservation_exceeds_volume
   | no_room_to_reserve
   | read_too_long
+  | writes_waiting
+  | read_only
 
 Problem is Shown {
   fn text(self) -> Text {
@@ -57,6 +59,8 @@ Problem is Shown {
       :reservation_exceeds_volume => "the reservation is more than the volume could use"
       :no_room_to_reserve => "the pool has too few unreserved chunks for the reservation"
       :read_too_long => "a read returns at most 2^30 bytes"
+      :writes_waiting => "a write to the volume is still waiting"
+      :read_only => "an image can't be changed"
     }
   }
 }
@@ -76,6 +80,7 @@ pub data VolumeUsage {
   used: Int,
   reserved: Int,
   mapping_bytes: Int,  // The size of the volume's B-tree.
+  is_image: Bool = false,
 }
 
 // It's unique, so that a whole device is never copied by accident.
@@ -188,17 +193,29 @@ pub fn Pool.create_volume(edit self, size: Int, reserved_chunks: Int = 0) -> Vol
   volume
 }
 
+// Makes a volume an image, which can never be changed again. It keeps its chunks, and the rest of
+// its reservation goes to the writes that have waited longest.
+pub fn Pool.seal(edit self, volume: VolumeId) fails Problem {
+  if @volume(volume).kind == :image { return }
+  if @chunks.backlog.oldest_in(volume) is not none { fail :writes_waiting }
+  @set_reservation(volume, 0)
+  @volumes[volume].kind = :image
+}
+
 // Changes a volume's guarantee. The chunks that it already has count toward the new one, and
 // lowering it takes none of them away.
 pub fn Pool.set_reservation(edit self, volume: VolumeId, chunks: Int) fails Problem {
   spec was = old self
 
   claim succeeds
-    == (was.volumes.get(volume) is some(found) and was.may_reserve(volume, found.size, chunks))
+    == (was.volumes.get(volume) is some(found)
+      and not was.is_image(volume)
+      and was.may_reserve(volume, found.size, chunks))
   claim if succeeds { @reserved(volume) == chunks } else { identical(self, was) }
   claim every other: VolumeId { other == volume or @keeps_volume(other, was) }
   claim @only_served(was) and @served_in_order(was, none)
 
+  @volume(volume).check_writable()
   most = @volume(volume).size.ceil_div(@chunk_size)
   reserve(edit @ledger, volume, chunks, most)
   @serve_backlog()
@@ -233,7 +250,7 @@ pub fn Pool.write(edit self, volume: VolumeId, offset: Int, data: [u8]) -> Write
     fails Problem {
   spec was = old self
 
-  claim succeeds == was.has_range(volume, offset, data.size)
+  claim succeeds == (was.has_range(volume, offset, data.size) and not was.is_image(volume))
   claim if succeeds {
     @wrote(volume, offset, data, was) and @placed(volume, offset, data.size, result, was)
   } else {
@@ -259,6 +276,7 @@ pub fn Pool.write(edit self, volume: VolumeId, offset: Int, data: [u8]) -> Write
   }
 
   position = @position_of(volume)
+  @volumes.value_at(position).check_writable()
   @volumes.value_at(position).check_range(offset, data.size)
   if data.is_empty() { return :done }
 
@@ -296,12 +314,14 @@ pub fn Pool.take_finished(edit self) -> List<Finished> {
 pub fn Pool.discard(edit self, volume: VolumeId, offset: Int, length: Int) fails Problem {
   spec was = old self
 
-  claim succeeds == was.has_range(volume, offset, length)
+  claim succeeds == (was.has_range(volume, offset, length) and not was.is_image(volume))
   claim if succeeds { @discarded(volume, offset, length, was) } else { identical(self, was) }
   claim @keeps_or_serves(was) and @served_in_order(was, volume)
   claim @keeps_volumes(was) and @keeps_reservations(was)
 
-  @volume(volume).check_range(offset, length)
+  target = @volume(volume)
+  target.check_writable()
+  target.check_range(offset, length)
   proof absent_is_empty(self)
   if length == 0 or @discard_chunks(volume, offset, length, :written) == 0 { return }
 
@@ -394,6 +414,7 @@ pub fn Pool.volume_usage(self, volume: VolumeId) -> VolumeUsage fails Problem {
     used: account.used,
     reserved: account.reserved,
     mapping_bytes: @maps.byte_size(found.map),
+    is_image: found.kind == :image,
   }
 }
 

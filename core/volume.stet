@@ -3,7 +3,8 @@
 
 part of thinpool
 
-type Volume { size: Int, map: ChunkMap, discards: Discards }
+type Kind = ordinary | image
+type Volume { size: Int, map: ChunkMap, discards: Discards, kind: Kind = :ordinary }
 
 // Returns false if the chunk isn't assigned.
 inline fn Volume.overwrite(
@@ -193,6 +194,10 @@ fn Volume.check_range(self, offset: Int, length: Int) fails Problem {
   claim succeeds == (0 <= offset and 0 <= length and offset + length <= @size)
 
   if offset < 0 or length < 0 or offset > @size or length > @size - offset { fail :outside_volume }
+}
+
+fn Volume.check_writable(self) fails Problem {
+  if @kind == :image { fail :read_only }
 }
 
 // Where a discard starts and ends in one chunk. A volume may end partway through its last page,
