@@ -118,6 +118,17 @@ pub inline fn ChunkMaps.contents(self, map: ChunkMap, index: Int) -> u32? {
   }
 }
 
+pub fn ChunkMaps.has_any(self, map: ChunkMap, first: Int, last: Int) -> Bool {
+  proved require @has(map) and 0 <= first <= last < map.index_limit()
+  claim result == any index in first..last + 1 { map.entries().has(index) }
+
+  if map.is_wide {
+    @wide.has_any(map.tree, first, last)
+  } else {
+    @narrow.has_any(map.tree, first, last)
+  }
+}
+
 pub inline fn ChunkMaps.edit_contents(
   edit self,
   edit map: ChunkMap,

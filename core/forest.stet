@@ -146,6 +146,24 @@ pub inline fn Forest.contents(self, tree: Tree, index: Key<K>) -> u32? {
   leaf.values[try leaf.find(key)]
 }
 
+// Whether there's an entry from `first` to `last`, both included.
+pub fn Forest.has_any(self, tree: Tree, first: Key<K>, last: Key<K>) -> Bool {
+  proved require @has(tree)
+  claim result == any index in first..last + 1 { tree.entries.has(index) }
+
+  var index: Int = first
+  while index <= last {
+    key = lowest_key<K>(index)
+    (id, end) = @leaf_and_end(tree, key)
+    leaf = @nodes[id]
+    slot = leaf.count_below(key)
+    if leaf.index_at(slot) <= last { return true }
+    index = end.index()
+  }
+
+  false
+}
+
 // Lets `change` edit the contents of a chunk that's assigned. Returns false if there's none.
 pub inline fn Forest.edit_contents(
   edit self,
