@@ -6,16 +6,18 @@
 
 pub module
 
-part terms, core/volume, proofs/calls, proofs/state, proofs/trees, proofs/visits
+part terms, core/inherited, core/volume, proofs/calls, proofs/state, proofs/trees, proofs/visits
 
 import ./core/backlog { Slot, Turn, waits_while_it_lacks }
 import ./core/chunk_maps { ChunkMap, ChunkMaps, other_maps_are_kept }
 import ./core/chunks { Chunk, Chunks, Request, chunk_is_kept, other_is_kept }
+import ./core/clones { Clones }
 import ./core/discards { Discards }
 import ./core/forest { Entry }
 import ./core/ledger { Ledger }
 import ./core/parts { chunk_index, part_at, split }
-import ./core/store { ChunkSize, blank, new_volume_is_blank }
+import ./core/range_set { RangeSet }
+import ./core/store { ChunkSize, Contents, Store, blank, new_volume_is_blank }
 
 // A chunk's number is a u32, which keeps the B-tree's entries small.
 const max_chunks = 1 << 32
@@ -47,6 +49,10 @@ pub type Problem =
   | read_too_long
   | writes_waiting
   | read_only
+  | is_a_clone
+  | not_an_image
+  | smaller_than_image
+  | image_in_use
 
 Problem is Shown {
   fn text(self) -> Text {
@@ -61,6 +67,10 @@ Problem is Shown {
       :read_too_long => "a read returns at most 2^30 bytes"
       :writes_waiting => "a write to the volume is still waiting"
       :read_only => "an image can't be changed"
+      :is_a_clone => "a clone can't become an image"
+      :not_an_image => "only an image can be cloned"
+      :smaller_than_image => "a clone can't be smaller than its image"
+      :image_in_use => "the image still has a clone"
     }
   }
 }
@@ -81,6 +91,8 @@ pub data VolumeUsage {
   reserved: Int,
   mapping_bytes: Int,  // The size of the volume's B-tree.
   is_image: Bool = false,
+  clones: Int = 0,
+  clone_of: VolumeId? = none,
 }
 
 // It's unique, so that a whole device is never copied by accident.
@@ -95,6 +107,7 @@ pub unique type Pool {
   maps: ChunkMaps = ChunkMaps.new(),
   volumes: Map<VolumeId, Volume> = Map(),
   volumes_created: Int = 0,
+  clones: Clones = Clones.new(),
 }
   claim @chunk_size > 0 and @chunks.store.chunk_size == @chunk_size
   claim every id, volume in @volumes {
@@ -196,10 +209,31 @@ pub fn Pool.create_volume(edit self, size: Int, reserved_chunks: Int = 0) -> Vol
 // Makes a volume an image, which can never be changed again. It keeps its chunks, and the rest of
 // its reservation goes to the writes that have waited longest.
 pub fn Pool.seal(edit self, volume: VolumeId) fails Problem {
-  if @volume(volume).kind == :image { return }
+  match @volume(volume).kind {
+    :ordinary => {}
+    :image => return
+    :clone => fail :is_a_clone
+  }
+
   if @chunks.backlog.oldest_in(volume) is not none { fail :writes_waiting }
   @set_reservation(volume, 0)
   @volumes[volume].kind = :image
+}
+
+// Creates a volume that starts with an image's bytes, and zeros after them. It takes no chunk until
+// it's written, and only its own chunks count toward its reservation.
+pub fn Pool.create_clone(
+  edit self,
+  image: VolumeId,
+  size: Int,
+  reserved_chunks: Int = 0,
+) -> VolumeId fails Problem {
+  if @volume(image).kind != :image { fail :not_an_image }
+  if size < @volume(image).size { fail :smaller_than_image }
+  volume = @create_volume(size, reserved_chunks)
+  @volumes[volume].kind = :clone
+  @clones.add(volume, image)
+  volume
 }
 
 // Changes a volume's guarantee. The chunks that it already has count toward the new one, and
@@ -221,7 +255,8 @@ pub fn Pool.set_reservation(edit self, volume: VolumeId, chunks: Int) fails Prob
   @serve_backlog()
 }
 
-// Frees a volume's chunks and its reservation. Its waiting writes finish as :volume_deleted.
+// Frees a volume's chunks and its reservation. Its waiting writes finish as :volume_deleted. An
+// image can't be deleted while it has a clone.
 pub fn Pool.delete_volume(edit self, volume: VolumeId) fails Problem {
   spec was = old self
 
@@ -235,6 +270,7 @@ pub fn Pool.delete_volume(edit self, volume: VolumeId) fails Problem {
   claim @keeps_others(volume, was) and @keeps_or_serves(was) and @served_in_order(was, none)
 
   size = @volume(volume).size
+  if @clones.count(volume) > 0 { fail :image_in_use }
   if size > 0 { _ = @discard_chunks(volume, 0, size, :volume_deleted) }
   @remove_volume(volume)
   spec removed = self
@@ -276,9 +312,13 @@ pub fn Pool.write(edit self, volume: VolumeId, offset: Int, data: [u8]) -> Write
   }
 
   position = @position_of(volume)
-  @volumes.value_at(position).check_writable()
-  @volumes.value_at(position).check_range(offset, data.size)
+  target = @volumes.value_at(position)
+  target.check_writable()
+  target.check_range(offset, data.size)
   if data.is_empty() { return :done }
+  if target.kind == :clone and @reaches_image(volume, offset, data.size) {
+    @clones.record_write(volume, offset, offset + data.size)
+  }
 
   first = chunk_index(offset, @chunk_size)
   start = offset - first * @chunk_size
@@ -323,7 +363,12 @@ pub fn Pool.discard(edit self, volume: VolumeId, offset: Int, length: Int) fails
   target.check_writable()
   target.check_range(offset, length)
   proof absent_is_empty(self)
-  if length == 0 or @discard_chunks(volume, offset, length, :written) == 0 { return }
+  if length == 0 { return }
+  if target.kind == :clone and @reaches_image(volume, offset, length) {
+    @clones.record_discard(volume, offset, offset + length)
+  }
+
+  if @discard_chunks(volume, offset, length, :written) == 0 { return }
 
   spec freed = self
   @serve_after_discard(volume)
@@ -368,6 +413,8 @@ pub fn Pool.read_into(self, volume: VolumeId, offset: Int, edit buffer: [u8]) fa
     contents = @maps.contents(source.map, part.index) else blank
     @chunks.store.read(contents, part.start, edit buffer[part.done..part.done + part.size])
   }
+
+  if source.kind == :clone { @read_inherited(volume, offset, edit buffer) }
 }
 
 // Returns the number of the device's chunk that holds a byte, or none if it has no chunk.
@@ -415,6 +462,8 @@ pub fn Pool.volume_usage(self, volume: VolumeId) -> VolumeUsage fails Problem {
     reserved: account.reserved,
     mapping_bytes: @maps.byte_size(found.map),
     is_image: found.kind == :image,
+    clones: @clones.count(volume),
+    clone_of: @clones.image_of(volume),
   }
 }
 
@@ -462,6 +511,7 @@ fn Pool.remove_volume(edit self, volume: VolumeId) {
   @maps.remove_map(@volumes[volume].map)
   @volumes.swap_remove(volume)
   @ledger.close(volume)
+  @clones.remove(volume)
   proof {
     tree_is_removed(was.maps, was.volumes, @maps, @volumes, volume)
     volume_comes_or_goes(@chunks, was.volumes, @volumes, volume)

@@ -3,6 +3,7 @@
 import random
 import ./core/backlog { Wanted, audit_backlog }
 import ./core/chunk_maps { audit_maps }
+import ./core/clones { audit_clones }
 import ./core/ledger { volumes_in }
 import ./core/numbers { audit_numbers }
 import ./core/store { audit_discards, audit_store, bytes_in_use }
@@ -33,6 +34,11 @@ pub fn audit(pool: Pool) {
   audit_backlog(pool.chunks.backlog, wanted)
   expect volumes_in(pool.ledger) == Set.of(pool.volumes.keys())
   expect wanted.all(chunk => pool.ledger.room_for(chunk.volume) == 0)
+
+  clones = pool.volumes.keys().filter(id => pool.volumes[id].kind == :clone)
+  images = Map.of(clones, id => (id, pool.clones.get(id).image))
+  audit_clones(pool.clones, images)
+  expect images.all((_, image) => pool.volumes[image].kind == :image)
 }
 
 test "volumes that come and go leave nothing behind" {
@@ -140,4 +146,20 @@ test "a waiting write's pages are kept when it's served, and all go with its vol
 
   pool.delete_volume(disk)
   expect pool.chunks.store.pages_in_use() == 0 and pool.usage().waiting_bytes == 0
+}
+
+test "a clone keeps no record of requests where its image has no chunk" {
+  var pool = Pool.new(4, 10)
+  image = pool.create_volume(102)
+  for offset in [0, 100] { _ = pool.write(image, offset, "a") }
+  pool.seal(image)
+  clone = pool.create_clone(image, 200)
+  for offset in [4, 50, 90, 102, 190] {
+    _ = pool.write(clone, offset, "b")
+    pool.discard(clone, offset, 10)
+  }
+
+  record = pool.clones.get(clone)
+  expect record.changed.next_run(0) is none and record.discarded.next_run(0) is none
+  audit(pool)
 }

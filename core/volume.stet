@@ -3,7 +3,7 @@
 
 part of thinpool
 
-type Kind = ordinary | image
+type Kind = ordinary | image | clone
 type Volume { size: Int, map: ChunkMap, discards: Discards, kind: Kind = :ordinary }
 
 // Returns false if the chunk isn't assigned.

@@ -1,0 +1,54 @@
+// Finds the bytes that a clone gets from its image.
+
+part of thinpool
+
+// Whether a clone's image has a chunk for any byte of a range. If not, a request there needn't be
+// recorded, so a clone's record is limited by its image's chunks.
+fn Pool.reaches_image(self, volume: VolumeId, offset: Int, length: Int) -> Bool {
+  image = @volumes[@clones.get(volume).image]
+  end = min(offset + length, image.size)
+  offset < end
+    and @maps.has_any(
+      image.map,
+      chunk_index(offset, @chunk_size),
+      chunk_index(end - 1, @chunk_size),
+    )
+}
+
+// The buffer has a clone's own bytes. This adds the image's, wherever they show through.
+fn Pool.read_inherited(self, volume: VolumeId, offset: Int, edit buffer: [u8]) {
+  clone = @clones.get(volume)
+  own = @volumes[volume]
+  image = @volumes[clone.image]
+  if offset >= image.size { return }
+
+  length = min(buffer.size, image.size - offset)
+  for part in split(offset, length, @chunk_size) {
+    contents = @maps.contents(image.map, part.index) else continue
+
+    // A write hides the image only once it has a chunk.
+    hidden = if @maps.number(own.map, part.index) is none { clone.discarded } else { clone.changed }
+    edit out = buffer[part.done..part.done + part.size]
+    read_around(@chunks.store, contents, part.start, hidden, offset + part.done, edit out)
+  }
+}
+
+// Reads from `start` bytes into a chunk, which is `offset` in its volume, but leaves `out` as it is
+// at the offsets that are hidden.
+fn read_around(
+  store: Store,
+  contents: Contents,
+  start: Int,
+  hidden: RangeSet,
+  offset: Int,
+  edit out: [u8],
+) {
+  var done = 0
+  while done < out.size {
+    run = hidden.next_run(offset + done)
+      else return store.read(contents, start + done, edit out[done..])
+    gap_end = min(run.start - offset, out.size)
+    if done < gap_end { store.read(contents, start + done, edit out[done..gap_end]) }
+    done = run.end - offset
+  }
+}
