@@ -38,6 +38,9 @@ pub type WriteStatus = done | waiting(Ticket)
 pub type Finished = backlog.Finished
 pub type Outcome = backlog.Outcome
 
+// Where a byte comes from, with the number of the device's chunk.
+pub type Source = own(u32) | image(u32) | hole
+
 pub type Problem =
   | bad_chunk_size
   | negative_size
@@ -417,7 +420,8 @@ pub fn Pool.read_into(self, volume: VolumeId, offset: Int, edit buffer: [u8]) fa
   if source.kind == :clone { @read_inherited(volume, offset, edit buffer) }
 }
 
-// Returns the number of the device's chunk that holds a byte, or none if it has no chunk.
+// Returns the number of the device's chunk that holds a byte, or none if the volume has no chunk of
+// its own there.
 pub fn Pool.lookup(self, volume: VolumeId, offset: Int) -> u32? fails Problem {
   claim succeeds == @has_range(volume, offset, 1)
   claim if succeeds { result == @number(volume, offset / @chunk_size) }
@@ -425,6 +429,13 @@ pub fn Pool.lookup(self, volume: VolumeId, offset: Int) -> u32? fails Problem {
   source = @volume(volume)
   source.check_range(offset, 1)
   @maps.number(source.map, chunk_index(offset, @chunk_size))
+}
+
+// Like lookup, but it also finds the image's chunk for a byte that a clone has never discarded. A
+// hole reads as zero, so a backup can skip it.
+pub fn Pool.source(self, volume: VolumeId, offset: Int) -> Source fails Problem {
+  if @lookup(volume, offset) is some(number) { return :own(number) }
+  if @inherited_chunk(volume, offset) is some(number) { :image(number) } else { :hole }
 }
 
 pub fn Pool.usage(self) -> Usage {

@@ -15,6 +15,13 @@ fn Pool.reaches_image(self, volume: VolumeId, offset: Int, length: Int) -> Bool 
     )
 }
 
+// The image's chunk for a byte, if the volume is a clone that has never discarded that byte.
+fn Pool.inherited_chunk(self, volume: VolumeId, offset: Int) -> u32? {
+  image = @volumes[try @clones.image_of(volume)]
+  if offset >= image.size or @clones.get(volume).discarded.contains(offset) { return none }
+  @maps.number(image.map, chunk_index(offset, @chunk_size))
+}
+
 // The buffer has a clone's own bytes. This adds the image's, wherever they show through.
 fn Pool.read_inherited(self, volume: VolumeId, offset: Int, edit buffer: [u8]) {
   clone = @clones.get(volume)

@@ -41,6 +41,12 @@ pub fn RangeSet.add(edit self, start: Int, end: Int) {
   _ = @starts_by_end.put(merged.end, merged.start)
 }
 
+pub fn RangeSet.contains(self, offset: Int) -> Bool {
+  claim result == @has(offset)
+
+  @next_run(offset) is some(run) and run.start <= offset
+}
+
 // The run that has an offset, or else the first one after it.
 pub fn RangeSet.next_run(self, offset: Int) -> Run? {
   run = try @starts_by_end.iter().greater_than(offset).next()

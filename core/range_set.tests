@@ -17,6 +17,7 @@ test "it agrees with a flag for each byte" (ranges: List<(Position, Length)>) {
     set.add(start, start + length)
     flags[start..start + length].fill(true)
     for at in 0..flags.size {
+      expect set.contains(at) == flags[at]
       if set.next_run(at) is some(run) {
         expect flags[at..].find(true) == max(run.start - at, 0) and at < run.end
         expect flags[run.start..].find(false) == run.end - run.start

@@ -88,6 +88,22 @@ test "a waiting write doesn't bring the image back where it was discarded" {
   expect_x(pool, "....EFGH", chunks: 0)
 }
 
+test "a byte's source is the volume's own chunk, its image's, or a hole" {
+  var pool = usual_start()
+  expect pool.write(x, 5, "x") == :done
+  expect pool.source(x, 0) == :image(0) and pool.source(x, 9) == :image(2)
+  expect pool.source(x, 4) == :own(3) and pool.source(image, 0) == :own(0)
+  expect pool.source(x, 10) == :hole and pool.source(x, 12) == :hole
+  expect pool.source(x, each(-1, 16)) fails :outside_volume
+  expect pool.source(VolumeId(9), 0) fails :no_such_volume
+}
+
+test "a byte that a clone has discarded is a hole" {
+  var pool = usual_start()
+  pool.discard(x, 1, 2)
+  expect pool.source(x, 1) == :hole and pool.source(x, 3) == :image(0)
+}
+
 test "a clone reserves as any new volume does" {
   var pool = Pool.new(4, 3)
   a = pool.create_volume(12, reserved_chunks: 3)
