@@ -2,17 +2,24 @@
 // every volume, and after each step it walks the whole line and serves whoever may have a chunk.
 
 import random
-import thinpool { Finished, Outcome, Pool, Problem, Ticket, Usage, VolumeId, audit }
+import thinpool { Finished, Outcome, Pool, Problem, Source, Ticket, Usage, VolumeId, audit }
 
 type Chunk = absent | wanted | assigned
 
-// `bytes` is what the volume would hold if no write ever had to wait.
+// A byte that a clone got from one of its image's chunks, and has never discarded.
+data Inherited { byte: u8, chunk: u32 }
+
+// `bytes` is what the volume would hold if no write ever had to wait. A clone's starts as a full
+// copy of its image's.
 data ModelVolume {
   id: VolumeId,
   reserved: Int,
   bytes: List<u8>,
   is_discarded: List<Bool>,
   chunks: List<Chunk>,
+  inherited: List<Inherited?>,
+  is_image: Bool = false,
+  clone_of: VolumeId? = none,
 }
 
 data Place { slot: Int, index: Int }
@@ -34,6 +41,8 @@ fn Model.volume(self, slot: Int) -> edit ModelVolume { @volumes[slot] else panic
 fn Model.total(self, amount: fn(ModelVolume) -> Int) -> Int {
   @volumes.sum(entry => if entry is some(volume) { amount(volume) } else { 0 })
 }
+
+fn Model.clones(self, id: VolumeId) -> Int { @total(other => Int(other.clone_of == id)) }
 
 // The free chunks, less those that are promised to any other volume.
 fn Model.room_for(self, id: VolumeId?) -> Int {
@@ -83,6 +92,7 @@ fn Model.write(edit self, slot: Int, offset: Int, data: [u8]) -> List<Place> {
 fn Model.discard(edit self, slot: Int, start: Int, end: Int) {
   @volume(slot).bytes[start..end].fill(0)
   @volume(slot).is_discarded[start..end].fill(true)
+  @volume(slot).inherited[start..end].fill(none)
   for index in 0..@volume(slot).chunks.size {
     if @volume(slot).is_discarded.chunk_up_to(index, @chunk_size).all(flag => flag) {
       @volume(slot).chunks[index] = :absent
@@ -104,12 +114,55 @@ fn create_volume(edit pool: Pool, edit model: Model, edit rng: random.Rng, slot:
     return
   }
 
-  model.volumes[slot] = ModelVolume {
-    id: pool.create_volume(size, reserved),
+  model.add_volume(slot, pool.create_volume(size, reserved), size, reserved)
+}
+
+fn create_clone(edit pool: Pool, edit model: Model, edit rng: random.Rng, slot: Int) {
+  image = model.volumes[rng.below(2)] else return
+  size = image.bytes.size + rng.between(-1, 2 * model.chunk_size)
+  reserved = rng.below(3)
+  problem: Problem? = if not image.is_image {
+    :not_an_image
+  } else if size < image.bytes.size {
+    :smaller_than_image
+  } else {
+    model.reservation_problem(none, size, 0, reserved)
+  }
+
+  if problem is not none {
+    expect problem_of(() => { _ = pool.create_clone(image.id, size, reserved) }) == problem
+    return
+  }
+
+  model.add_volume(slot, pool.create_clone(image.id, size, reserved), size, reserved)
+  edit clone = model.volume(slot)
+  clone.clone_of = image.id
+  for at, byte in image.bytes {
+    clone.bytes[at] = byte
+    clone.inherited[at] = pool.lookup(image.id, at).map(chunk => Inherited { byte, chunk })
+  }
+}
+
+fn seal(edit pool: Pool, edit volume: ModelVolume) {
+  if volume.clone_of is not none {
+    expect pool.seal(volume.id) fails :is_a_clone
+  } else if volume.chunks.has(:wanted) {
+    expect pool.seal(volume.id) fails :writes_waiting
+  } else {
+    pool.seal(volume.id)
+    volume.is_image = true
+    volume.reserved = 0
+  }
+}
+
+fn Model.add_volume(edit self, slot: Int, id: VolumeId, size: Int, reserved: Int) {
+  @volumes[slot] = ModelVolume {
+    id,
     reserved,
     bytes: List.filled(size, u8(0)),
     is_discarded: List.filled(size, false),
-    chunks: List.filled(size.ceil_div(model.chunk_size), Chunk.absent),
+    chunks: List.filled(size.ceil_div(@chunk_size), Chunk.absent),
+    inherited: List.filled(size, none),
   }
 }
 
@@ -126,6 +179,7 @@ fn take_step(edit pool: Pool, edit model: Model, edit rng: random.Rng) {
   longest = if rng.chance(0.3) { 5 * model.chunk_size } else { model.chunk_size }
   end = min(size, start + rng.between(0, longest))
   match rng.below(40) {
+    0 if model.clones(volume.id) > 0 => { expect pool.delete_volume(volume.id) fails :image_in_use }
     0 => {
       pool.delete_volume(volume.id)
       model.volumes[slot] = none
@@ -137,6 +191,11 @@ fn take_step(edit pool: Pool, edit model: Model, edit rng: random.Rng) {
       chunks = rng.below(3)
       pool.add_chunks(chunks)
       model.capacity += chunks
+    }
+    _ if volume.is_image => {
+      expect pool.set_reservation(volume.id, rng.below(5)) fails :read_only
+      expect pool.discard(volume.id, start, end - start) fails :read_only
+      expect pool.write(volume.id, start, rng.bytes(end - start)) fails :read_only
     }
     2..=5 => {
       chunks = rng.below(5)
@@ -160,6 +219,18 @@ fn take_step(edit pool: Pool, edit model: Model, edit rng: random.Rng) {
   model.serve()
 }
 
+// The first two slots tend to hold images, and the others their clones.
+fn take_image_step(edit pool: Pool, edit model: Model, edit rng: random.Rng) {
+  slot = rng.below(model.volumes.size)
+  if model.volumes[slot] is none {
+    create_clone(edit pool, edit model, edit rng, slot)
+  } else if slot < 2 or model.volume(slot).clone_of is not none {
+    seal(edit pool, edit model.volume(slot))
+  }
+
+  model.serve()
+}
+
 fn expect_same(pool: Pool, model: Model) {
   audit(pool)
   var device_chunks = Set<u32>()
@@ -167,9 +238,14 @@ fn expect_same(pool: Pool, model: Model) {
     volume = entry else continue
     usage = pool.volume_usage(volume.id)
     expect usage.used == volume.used() and usage.reserved == volume.reserved
+    expect usage.is_image == volume.is_image and usage.clone_of == volume.clone_of
+    expect usage.clones == model.clones(volume.id)
     for at, byte in pool.read(volume.id, 0, volume.bytes.size) {
       is_assigned = volume.chunks[at / model.chunk_size] == :assigned
-      expect byte == if is_assigned { volume.bytes[at] } else { 0 }
+      expect byte == if is_assigned { volume.bytes[at] } else { volume.inherited[at]?.byte else 0 }
+      own = pool.lookup(volume.id, at).map(chunk => Source.own(chunk))
+      shared = volume.inherited[at].map(found => Source.image(found.chunk))
+      expect pool.source(volume.id, at) == (own else shared else :hole)
     }
 
     for index, state in volume.chunks {
@@ -203,7 +279,32 @@ test "the pool agrees with a plain model" (seed: u32) {
     }
   }
 
-  // With as much space as it asks for, nothing that was written is missing.
+  expect_nothing_missing(edit pool, edit model)
+}
+
+test "clones agree with full copies of their images" (seed: u32) {
+  var rng = random.new(seed)
+  var model = Model { chunk_size: 1 + rng.below(5), capacity: rng.below(16), volumes: [none, none] }
+  var pool = Pool.new(model.chunk_size, model.capacity)
+  for _ in 0..30 { take_step(edit pool, edit model, edit rng) }
+
+  model.volumes.grow_by(3, none)
+  for step in 0..150 {
+    if step < 20 or rng.chance(0.2) {
+      take_image_step(edit pool, edit model, edit rng)
+    } else {
+      take_step(edit pool, edit model, edit rng)
+    }
+
+    expect_same(pool, model)
+    expect pool.take_finished() == model.finished.take().sorted_by(each => Int(each.ticket))
+  }
+
+  expect_nothing_missing(edit pool, edit model)
+}
+
+// With as much space as it asks for, nothing that was written is missing.
+fn expect_nothing_missing(edit pool: Pool, edit model: Model) {
   model.capacity += pool.usage().chunks_wanted
   pool.add_chunks(pool.usage().chunks_wanted)
   model.serve()
