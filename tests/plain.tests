@@ -10,7 +10,14 @@ data Piece { ticket: Ticket, size: Int }
 
 // A chunk that has no number is waiting.
 data PlainChunk { bytes: List<u8>, discarded: List<u8>, number: u32? = none, pieces: List<Piece> }
-data PlainVolume { size: Int, reserved: Int, used: Int = 0, chunks: Map<Int, PlainChunk> = Map() }
+
+data PlainVolume {
+  size: Int,
+  reserved: Int,
+  used: Int = 0,
+  chunks: Map<Int, PlainChunk> = Map(),
+  copied: Map<Int, List<u8>> = Map(),  // A clone's copy of its image, less what it has discarded.
+}
 
 data PlainPool {
   chunk_size: Int,
@@ -81,7 +88,8 @@ fn PlainPool.write(edit self, id: VolumeId, offset: Int, data: [u8]) -> WriteSta
     index = (offset + done) / @chunk_size
     if not @volumes[id].chunks.has(index) {
       zeros = List.filled(@chunk_size, u8(0))
-      @volumes[id].chunks[index] = PlainChunk { bytes: zeros, discarded: zeros, pieces: [] }
+      bytes = @volumes[id].copied.get(index) else zeros
+      @volumes[id].chunks[index] = PlainChunk { bytes, discarded: zeros, pieces: [] }
       if not @assign(id, index) { @line.push((id, index)) }
     }
 
@@ -104,6 +112,11 @@ fn PlainPool.write(edit self, id: VolumeId, offset: Int, data: [u8]) -> WriteSta
 }
 
 fn PlainPool.discard(edit self, id: VolumeId, offset: Int, length: Int) {
+  for index in @volumes[id].copied.keys() {
+    (start, end) = @overlap(index, offset, length)
+    @volumes[id].copied[index][start..end].fill(0)
+  }
+
   for index in @volumes[id].chunks.keys().sorted() {
     (start, end) = @overlap(index, offset, length)
     usable = min(@chunk_size, @volumes[id].size - index * @chunk_size)
@@ -126,6 +139,8 @@ fn PlainPool.read(self, id: VolumeId, offset: Int, length: Int) -> List<u8> {
     (start, end) = @overlap(index, offset, length)
     if @volumes[id].chunks.get(index) is some(chunk) and chunk.number is not none {
       bytes.extend(chunk.bytes[start..end])
+    } else if @volumes[id].copied.get(index) is some(copied) {
+      bytes.extend(copied[start..end])
     } else {
       bytes.grow_by(end - start, 0)
     }
@@ -143,6 +158,7 @@ type Trial {
   noise: List<u8>,
   unit: Int,
   window: Int,
+  images: Set<VolumeId> = Set(),
 }
 
 fn Trial.create_volume(edit self) {
@@ -151,6 +167,29 @@ fn Trial.create_volume(edit self) {
   size = chunks_before * @plain.chunk_size + @window - short_by
   reserved = min(@rng.below(3), @plain.available())
   @plain.volumes[@pool.create_volume(size, reserved)] = PlainVolume { size, reserved }
+}
+
+// Seals a volume, once its writes have the space that they wait for, and makes two clones of it.
+fn Trial.seal_and_clone(edit self, id: VolumeId) {
+  @add_wanted_chunks()
+  @pool.seal(id)
+  @plain.volumes[id].reserved = 0
+  @images.add(id)
+  size = @plain.volumes[id].size
+  copied = Map.of_pairs(@plain.volumes[id].chunks.map((index, chunk) => (index, chunk.bytes)))
+  for clone_size in [size, size.round_up(@plain.chunk_size)] {
+    @plain.volumes[@pool.create_clone(id, clone_size)] = PlainVolume {
+      size: clone_size,
+      reserved: 0,
+      copied,
+    }
+  }
+}
+
+fn Trial.add_wanted_chunks(edit self) {
+  @pool.add_chunks(@plain.line.size)
+  @plain.capacity += @plain.line.size
+  @plain.serve()
 }
 
 fn Trial.window_start(self, id: VolumeId) -> Int {
@@ -169,7 +208,8 @@ fn Trial.any_range(edit self, id: VolumeId) -> (Int, Int) {
 }
 
 fn Trial.take_step(edit self) {
-  id = @rng.choice(@plain.volumes.keys()) else panic("there's no volume")
+  writable = @plain.volumes.keys().filter(id => not @images.has(id))
+  id = @rng.choice(writable) else panic("there's no volume")
   (offset, length) = @any_range(id)
   match @rng.below(50) {
     0 => {
@@ -239,7 +279,11 @@ const shapes: List<Shape> = [
   Shape { chunk_size: 8, unit: 4, chunks: 150 },
 ]
 
-test "the pool gives the plain version's answers" (seed: u32) {
+test "the pool gives the plain version's answers" (seed: u32) { run_trial(seed, has_clones: false) }
+
+test "clones give the plain version's answers" (seed: u32) { run_trial(seed, has_clones: true) }
+
+fn run_trial(seed: u32, has_clones: Bool) {
   var rng = random.new(seed)
   shape = shapes[rng.below(shapes.size)]
   capacity = rng.below(2 * shape.chunks)
@@ -255,15 +299,14 @@ test "the pool gives the plain version's answers" (seed: u32) {
 
   for _ in 0..3 { trial.create_volume() }
   for step in 0..120 {
+    if has_clones and step == 40 { trial.seal_and_clone(trial.plain.volumes.key_at(0)) }
     trial.take_step()
     trial.expect_same_usage()
     if step % 40 == 20 { trial.expect_same_chunks() }
   }
 
   // This shows what the waiting writes held.
-  trial.pool.add_chunks(trial.plain.line.size)
-  trial.plain.capacity += trial.plain.line.size
-  trial.plain.serve()
+  trial.add_wanted_chunks()
   trial.expect_same_usage()
   trial.expect_same_chunks()
 }
