@@ -1,7 +1,8 @@
 // Checks that small writes and discards are cheap in any pool. It draws a pool, a volume and a few
-// requests, and times those again and again, as a tenant could send them.
+// requests, and times those again and again, as a tenant could send them, to an ordinary volume
+// and to a clone.
 import random
-import thinpool { Pool }
+import thinpool { Pool, VolumeId }
 
 const page = 4096
 const repeats = 100
@@ -45,10 +46,27 @@ fn any_trial(edit rng: random.Rng) -> Trial {
   Trial { chunk_size, chunks: rng.below(4), volume_size, requests }
 }
 
+// Its image has data wherever the requests go.
+fn create_clone(edit pool: Pool, trial: Trial) -> VolumeId {
+  image = pool.create_volume(trial.volume_size)
+  for request in trial.requests {
+    _ = pool.write(image, request.offset, List.filled(request.length, u8(7)))
+  }
+
+  pool.add_chunks(pool.usage().used + pool.usage().chunks_wanted)
+  pool.seal(image)
+  pool.create_clone(image, trial.volume_size)
+}
+
 // The best round counts, which leaves out a busy machine, and the taking of new memory.
-fn seconds_per_request(trial: Trial) -> F64 {
+fn seconds_per_request(trial: Trial, is_clone: Bool) -> F64 {
   var pool = Pool.new(trial.chunk_size, trial.chunks), best = 1h
-  disk = pool.create_volume(trial.volume_size)
+  disk = if is_clone {
+    create_clone(edit pool, trial)
+  } else {
+    pool.create_volume(trial.volume_size)
+  }
+
   data = [u8(1); page]
   for _ in 0..5 {
     start = Clock.monotonic()
@@ -68,11 +86,11 @@ fn seconds_per_request(trial: Trial) -> F64 {
   best.float_seconds() / F64(repeats * trial.requests.size)
 }
 
-fn main() {
+fn run_trials(is_clone: Bool) {
   var rng = random.new(1), worst = 0.0
   for _ in 0..2000 {
     trial = any_trial(edit rng)
-    times = seconds_per_request(trial) / seconds_per_request(usual)
+    times = seconds_per_request(trial, is_clone) / seconds_per_request(usual, is_clone)
     if times > most_slowdown {
       Console.print("{times.to_fixed(0)} times as long as usual: {trial}")
       panic("small requests are too slow")
@@ -82,4 +100,9 @@ fn main() {
   }
 
   Console.print("the slowest took {worst.to_fixed(1)} times as long as usual")
+}
+
+fn main() {
+  run_trials(is_clone: false)
+  run_trials(is_clone: true)
 }
