@@ -1,7 +1,7 @@
 // What must never happen to a volume's owner, in terms of the pool's real calls. Nothing calls
 // these functions. They're proved for every pool.
 
-import ./thinpool { Pool, Problem, VolumeId, absent_is_empty }
+import ./thinpool { Pool, Problem, VolumeId, clone_shows, discard_shows, write_shows }
 
 // A write that's done reads back, even if it's too long for `read`.
 pub fn reads_back(edit pool: Pool, volume: VolumeId, offset: Int, data: [u8]) -> Bool
@@ -9,6 +9,10 @@ pub fn reads_back(edit pool: Pool, volume: VolumeId, offset: Int, data: [u8]) ->
   claim if succeeds { result }
 
   if pool.write(volume, offset, data) is not :done { return true }
+  prove every at in 0..data.size { pool.visible_byte(volume, offset + at) == data[at] } by {
+    write_shows(old pool, pool, volume, offset, data, :done, volume, offset + at)
+  }
+
   if data.size <= 1 << 30 { return pool.read(volume, offset, data.size) == data }
 
   var buffer = List.filled(data.size, u8(0))
@@ -16,7 +20,7 @@ pub fn reads_back(edit pool: Pool, volume: VolumeId, offset: Int, data: [u8]) ->
   buffer == data
 }
 
-// Nothing that one volume writes shows up in another.
+// Nothing that one volume writes shows up in another, even if they're clones of one image.
 pub fn is_private(
   edit pool: Pool,
   mine: VolumeId,
@@ -28,7 +32,8 @@ pub fn is_private(
   claim if succeeds and mine != theirs { result }
 
   before = pool.read(mine, at, 1)
-  _ = pool.write(theirs, offset, data)
+  _status = pool.write(theirs, offset, data)
+  proof write_shows(old pool, pool, theirs, offset, data, _status, mine, at)
   pool.read(mine, at, 1) == before
 }
 
@@ -43,18 +48,18 @@ pub fn inherits_nothing(edit pool: Pool, size: Int, offset: Int, data: [u8], at:
 }
 
 // A discard never takes a byte that's outside its range, as it would by freeing a chunk too soon.
+// But the space that it frees may go to a clone's waiting write, which then replaces the image's
+// byte.
 pub fn spares_the_rest(edit pool: Pool, volume: VolumeId, offset: Int, length: Int, at: Int) -> Bool
     fails Problem {
-  claim if succeeds and not offset <= at < offset + length { result }
+  claim if succeeds and not offset <= at < offset + length {
+    result
+      or (pool.image_of(volume) is not none and pool.served(volume, at / pool.chunk_size, old pool))
+  }
 
   before = pool.read(volume, at, 1)[0]
   pool.discard(volume, offset, length)
-  proof absent_is_empty(pool)
-  spec index = at / pool.chunk_size
-  prove (old pool).has_byte(volume, index, at - index * pool.chunk_size)
-  prove offset <= at < offset + length
-    or pool.byte(volume, index, at - index * pool.chunk_size)
-      == (old pool).byte(volume, index, at - index * pool.chunk_size)
+  proof discard_shows(old pool, pool, volume, offset, length, volume, at)
   before == 0 or pool.read(volume, at, 1)[0] == before
 }
 
@@ -78,4 +83,41 @@ pub fn is_reserved(
 
   _ = pool.write(theirs, offset, data)
   pool.write(mine, at, [1]) is :done
+}
+
+// A new clone reads as its image does, and as zeros after that.
+pub fn starts_as_a_copy(edit pool: Pool, image: VolumeId, size: Int, at: Int) -> Bool
+    fails Problem {
+  claim if succeeds { result }
+
+  expected = if at < pool.volume_usage(image).size { pool.read(image, at, 1)[0] } else { 0 }
+  clone = pool.create_clone(image, size)
+  proof clone_shows(old pool, pool, image, clone, at)
+  pool.read(clone, at, 1)[0] == expected
+}
+
+// A discarded byte stays zero when its chunk is taken again, even if an image has data there.
+pub fn stays_discarded(
+  edit pool: Pool,
+  volume: VolumeId,
+  start: Int,
+  length: Int,
+  at: Int,
+  offset: Int,
+  data: [u8],
+) -> Bool fails Problem {
+  claim if succeeds and start <= at < start + length and not offset <= at < offset + data.size {
+    result
+  }
+
+  pool.discard(volume, start, length)
+  spec discarded = pool
+  _status = pool.write(volume, offset, data)
+  byte = pool.read(volume, at, 1)[0]
+  proof {
+    discard_shows(old pool, discarded, volume, start, length, volume, at)
+    write_shows(discarded, pool, volume, offset, data, _status, volume, at)
+  }
+
+  byte == 0
 }

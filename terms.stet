@@ -18,6 +18,9 @@ pub spec fn Pool.has_deleted(self, volume: VolumeId) -> Bool {
 
 pub spec fn Pool.is_image(self, volume: VolumeId) -> Bool { @volumes.get(volume)?.kind == :image }
 
+// The image that a volume is a clone of.
+pub spec fn Pool.image_of(self, volume: VolumeId) -> VolumeId? { @clones.image_of(volume) }
+
 pub spec fn Pool.has_byte(self, volume: VolumeId, index: Int, at: Int) -> Bool {
   0 <= at < @chunk_size and @has_range(volume, index * @chunk_size + at, 1)
 }
@@ -55,13 +58,50 @@ pub spec fn Pool.last_ticket(self) -> Int { @chunks.backlog.tickets_given }
 // All that take_finished has returned so far.
 pub spec fn Pool.reported(self) -> [Finished] { @chunks.backlog.reported }
 
-// What a byte holds, or will hold once its chunk is assigned.
+// What a byte of a volume's own holds, or will hold once its chunk is assigned.
 pub spec fn Pool.byte(self, volume: VolumeId, index: Int, at: Int) -> u8 {
   @chunks.byte(@state().chunk(volume, index), at)
 }
 
-// What a read gives for the byte at an offset.
+// What a volume holds at an offset, counting the writes that still wait.
+pub spec fn Pool.content(self, volume: VolumeId, offset: Int) -> u8 {
+  index = offset / @chunk_size
+  if not @clones.has_changed(volume, offset) and @image_byte(volume, offset) is some(byte) {
+    byte
+  } else {
+    @byte(volume, index, offset - index * @chunk_size)
+  }
+}
+
+// What a read gives for the byte at an offset. In a clone, a discard hides the image at once, and a
+// write does once it has a chunk.
 pub spec fn Pool.visible_byte(self, volume: VolumeId, offset: Int) -> u8 {
+  is_hidden = if @number(volume, offset / @chunk_size) is none {
+    @clones.has_discarded(volume, offset)
+  } else {
+    @clones.has_changed(volume, offset)
+  }
+
+  if not is_hidden and @image_byte(volume, offset) is some(byte) {
+    byte
+  } else {
+    @stored_byte(volume, offset)
+  }
+}
+
+// The device's chunk that a clone's image has for an offset.
+pub spec fn Pool.image_chunk(self, volume: VolumeId, offset: Int) -> u32? {
+  image = try @image_of(volume)
+  if @has_range(image, offset, 1) { @number(image, offset / @chunk_size) } else { none }
+}
+
+pub spec fn Pool.image_byte(self, volume: VolumeId, offset: Int) -> u8? {
+  image = try @image_of(volume)
+  if @image_chunk(volume, offset) is none { none } else { @stored_byte(image, offset) }
+}
+
+// What a volume's own assigned chunks have at an offset.
+pub spec fn Pool.stored_byte(self, volume: VolumeId, offset: Int) -> u8 {
   index = offset / @chunk_size
   if @number(volume, index) is none {
     0
@@ -88,14 +128,21 @@ pub spec fn Pool.may_reserve(self, volume: VolumeId, size: Int, chunks: Int) -> 
     and chunks <= max(@reserved(volume), @used(volume)) + @ledger.shared
 }
 
-// The same volumes exist, with the same sizes.
+// The same volumes exist, with the same sizes, kinds and images.
 pub spec fn Pool.keeps_volumes(self, before: Pool) -> Bool {
-  @chunk_size == before.chunk_size
-    and every id: VolumeId { @volumes.get(id)?.size == before.volumes.get(id)?.size }
+  @chunk_size == before.chunk_size and every id: VolumeId { @keeps_shape(id, before) }
+}
+
+pub spec fn Pool.keeps_shape(self, id: VolumeId, before: Pool) -> Bool {
+  @volumes.get(id)?.size == before.volumes.get(id)?.size
+    and @volumes.get(id)?.kind == before.volumes.get(id)?.kind
+    and @image_of(id) == before.image_of(id)
 }
 
 pub spec fn Pool.keeps_volume(self, id: VolumeId, before: Pool) -> Bool {
-  @volumes.get(id)?.size == before.volumes.get(id)?.size and @reserved(id) == before.reserved(id)
+  @keeps_shape(id, before)
+    and @clones.keeps(id, before.clones)
+    and @reserved(id) == before.reserved(id)
 }
 
 pub spec fn Pool.keeps_reservations(self, before: Pool) -> Bool {
@@ -154,6 +201,26 @@ pub spec fn Pool.wrote(self, volume: VolumeId, offset: Int, data: [u8], before: 
         @byte(id, index, at) == before.byte(id, index, at)
           and @is_discarded(id, index, at) == before.is_discarded(id, index, at)
       }
+    }
+  }
+}
+
+// Wherever an image has a chunk, its clones' records have gained this write or discard, and no
+// more.
+pub spec fn Pool.recorded(
+  self,
+  volume: VolumeId,
+  offset: Int,
+  length: Int,
+  is_discard: Bool,
+  before: Pool,
+) -> Bool {
+  every id: VolumeId, at: Int {
+    is_new = id == volume and offset <= at < offset + length
+    if before.image_chunk(id, at) is not none {
+      @clones.has_changed(id, at) == (before.clones.has_changed(id, at) or is_new)
+        and @clones.has_discarded(id, at)
+          == (before.clones.has_discarded(id, at) or (is_new and is_discard))
     }
   }
 }
@@ -235,7 +302,12 @@ pub spec fn Pool.keeps_or_serves(self, before: Pool) -> Bool {
 
 // Some wanted chunks may have been assigned, and that's all.
 pub spec fn Pool.only_served(self, before: Pool) -> Bool {
-  @keeps_volumes(before) and @keeps_or_serves(before) and every volume: VolumeId, index: Int {
+  @keeps_volumes(before) and identical(@clones, before.clones) and @keeps_or_serves_all(before)
+}
+
+// No chunk has come or gone, or changed its bytes.
+pub spec fn Pool.keeps_or_serves_all(self, before: Pool) -> Bool {
+  @keeps_or_serves(before) and every volume: VolumeId, index: Int {
     @keeps_bytes(volume, index, before)
       and @has_chunk(volume, index) == before.has_chunk(volume, index)
   }

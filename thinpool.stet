@@ -6,7 +6,14 @@
 
 pub module
 
-part terms, core/inherited, core/volume, proofs/calls, proofs/state, proofs/trees, proofs/visits
+part terms
+part core/inherited
+part core/volume
+part proofs/calls
+part proofs/clones
+part proofs/state
+part proofs/trees
+part proofs/visits
 
 import ./core/backlog { Slot, Turn, waits_while_it_lacks }
 import ./core/chunk_maps { ChunkMap, ChunkMaps, other_maps_are_kept }
@@ -124,6 +131,21 @@ pub unique type Pool {
   claim every id: VolumeId { @volumes.has(id) or @ledger.account(id).reserved == 0 }
   claim @ledger.used == @chunks.numbers.in_use() and @chunks.numbers.touched <= @ledger.capacity
 
+  // A clone's image is there for as long as the clone is.
+  claim every id: VolumeId {
+    (@volumes.get(id)?.kind == :clone) == (@clones.image_of(id) is not none)
+  }
+  claim every id: VolumeId {
+    if @clones.image_of(id) is some(image) { @volumes.get(image)?.kind == :image }
+  }
+
+  // No write waits for an image, so new space can't change one.
+  claim every id: VolumeId, index: Int {
+    if @volumes.get(id)?.kind == :image {
+      State { chunks: @chunks, volumes: @volumes }.chunk(id, index).owner() is none
+    }
+  }
+
   // A write waits only while there's no space that it may use. A new pool is settled.
   claim every pub method {
     if (old self).is_settled() { @is_settled() }
@@ -188,6 +210,7 @@ pub fn Pool.create_volume(edit self, size: Int, reserved_chunks: Int = 0) -> Vol
   claim if succeeds {
     not was.has_range(result, 0, 0)
       and @volumes.get(result)?.size == size
+      and @volumes.get(result)?.kind == :ordinary
       and @reserved(result) == reserved_chunks
       and (every index: Int { not @has_chunk(result, index) })
       and (every index: Int, at: Int { not 0 <= at < @chunk_size or @byte(result, index, at) == 0 })
@@ -212,15 +235,37 @@ pub fn Pool.create_volume(edit self, size: Int, reserved_chunks: Int = 0) -> Vol
 // Makes a volume an image, which can never be changed again. It keeps its chunks, and the rest of
 // its reservation goes to the writes that have waited longest.
 pub fn Pool.seal(edit self, volume: VolumeId) fails Problem {
+  spec was = old self
+
+  claim succeeds
+    == (was.has_range(volume, 0, 0)
+      and was.image_of(volume) is none
+      and every index: Int { not was.is_wanted(volume, index) })
+  claim if succeeds {
+    @is_image(volume) and @volumes.get(volume)?.size == was.volumes.get(volume)?.size
+  }
+
+  claim if succeeds and not was.is_image(volume) {
+    @reserved(volume) == 0
+  } else {
+    identical(self, was)
+  }
+
+  claim every other: VolumeId { other == volume or @keeps_volume(other, was) }
+  claim @keeps_or_serves_all(was) and @served_in_order(was, none)
+
   match @volume(volume).kind {
     :ordinary => {}
     :image => return
     :clone => fail :is_a_clone
   }
 
+  proof line_matches_entries(@state())
   if @chunks.backlog.oldest_in(volume) is not none { fail :writes_waiting }
   @set_reservation(volume, 0)
+  spec served = self
   @volumes[volume].kind = :image
+  proof kind_changes(served, @volumes, volume, :image)
 }
 
 // Creates a volume that starts with an image's bytes, and zeros after them. It takes no chunk until
@@ -231,10 +276,32 @@ pub fn Pool.create_clone(
   size: Int,
   reserved_chunks: Int = 0,
 ) -> VolumeId fails Problem {
+  spec was = old self
+
+  claim succeeds
+    == (was.is_image(image)
+      and was.volumes[image].size <= size
+      and was.may_reserve(VolumeId(was.volumes_created), size, reserved_chunks))
+  claim if succeeds {
+    not was.has_range(result, 0, 0)
+      and @volumes.get(result)?.size == size
+      and @image_of(result) == image
+      and @reserved(result) == reserved_chunks
+      and (every index: Int { not @has_chunk(result, index) })
+      and (every at: Int { not @clones.has_changed(result, at) })
+      and every other: VolumeId { other == result or @keeps_volume(other, was) }
+  } else {
+    identical(self, was)
+  }
+
+  claim @keeps_chunks(was)
+
   if @volume(image).kind != :image { fail :not_an_image }
   if size < @volume(image).size { fail :smaller_than_image }
   volume = @create_volume(size, reserved_chunks)
+  spec created = self
   @volumes[volume].kind = :clone
+  proof kind_changes(created, @volumes, volume, :clone)
   @clones.add(volume, image)
   volume
 }
@@ -263,7 +330,7 @@ pub fn Pool.set_reservation(edit self, volume: VolumeId, chunks: Int) fails Prob
 pub fn Pool.delete_volume(edit self, volume: VolumeId) fails Problem {
   spec was = old self
 
-  claim succeeds == was.has_range(volume, 0, 0)
+  claim succeeds == (was.has_range(volume, 0, 0) and not was.clones.is_in_use(volume))
   claim if succeeds {
     @has_deleted(volume) and @used(volume) == 0 and @reserved(volume) == 0
   } else {
@@ -297,6 +364,7 @@ pub fn Pool.write(edit self, volume: VolumeId, offset: Int, data: [u8]) -> Write
   }
 
   claim @keeps_volumes(was) and @keeps_reservations(was)
+  claim if succeeds { @recorded(volume, offset, data.size, false, was) }
   claim every other: VolumeId { other == volume or @used(other) == was.used(other) }
 
   // Overwriting always works at once.
@@ -346,6 +414,7 @@ pub fn Pool.take_finished(edit self) -> List<Finished> {
   // With the earlier calls, it has returned each write that has stopped waiting exactly once.
   claim @reported() == (old self).reported() + result and @chunks.backlog.has_reported_all()
   claim @keeps_chunks(old self) and @keeps_volumes(old self) and identical(@ledger, old @ledger)
+  claim identical(@clones, old @clones)
 
   finished = @chunks.take_finished()
   proof only_reported(old @chunks, @chunks, @volumes)
@@ -359,6 +428,7 @@ pub fn Pool.discard(edit self, volume: VolumeId, offset: Int, length: Int) fails
 
   claim succeeds == (was.has_range(volume, offset, length) and not was.is_image(volume))
   claim if succeeds { @discarded(volume, offset, length, was) } else { identical(self, was) }
+  claim if succeeds { @recorded(volume, offset, length, true, was) }
   claim @keeps_or_serves(was) and @served_in_order(was, volume)
   claim @keeps_volumes(was) and @keeps_reservations(was)
 
@@ -410,7 +480,7 @@ pub fn Pool.read_into(self, volume: VolumeId, offset: Int, edit buffer: [u8]) fa
 
   for part in split(offset, buffer.size, @chunk_size) {
     invariant _rest.is_rest_of(offset, buffer.size, @chunk_size)
-    invariant every at in 0.._rest.done { buffer[at] == @visible_byte(volume, offset + at) }
+    invariant every at in 0.._rest.done { buffer[at] == @stored_byte(volume, offset + at) }
 
     proof chunk_is_visible(self, volume, part.index)
     contents = @maps.contents(source.map, part.index) else blank
@@ -434,6 +504,21 @@ pub fn Pool.lookup(self, volume: VolumeId, offset: Int) -> u32? fails Problem {
 // Like lookup, but it also finds the image's chunk for a byte that a clone has never discarded. A
 // hole reads as zero, so a backup can skip it.
 pub fn Pool.source(self, volume: VolumeId, offset: Int) -> Source fails Problem {
+  claim succeeds == @has_range(volume, offset, 1)
+  claim if succeeds {
+    if @number(volume, offset / @chunk_size) is some(own) {
+      result == :own(own)
+    } else if @image_chunk(volume, offset) is some(shared)
+        and not @clones.has_discarded(volume, offset) {
+      result == :image(shared)
+    } else {
+      result == :hole
+    }
+  }
+
+  // A backup that skips holes misses nothing.
+  claim if succeeds and result == :hole { @visible_byte(volume, offset) == 0 }
+
   if @lookup(volume, offset) is some(number) { return :own(number) }
   if @inherited_chunk(volume, offset) is some(number) { :image(number) } else { :hole }
 }
@@ -463,6 +548,9 @@ pub fn Pool.volume_usage(self, volume: VolumeId) -> VolumeUsage fails Problem {
     @volumes.get(volume)?.size == result.size
       and result.used == assigned_in(@volumes, volume)
       and result.reserved == @reserved(volume)
+      and result.is_image == @is_image(volume)
+      and result.clones == @clones.count(volume)
+      and result.clone_of == @image_of(volume)
   }
 
   found = @volume(volume)
@@ -507,6 +595,7 @@ fn Pool.remove_volume(edit self, volume: VolumeId) {
   spec was = old self
 
   proved require @volumes.has(volume) and every index: Int { not @has_chunk(volume, index) }
+  proved require not @clones.is_in_use(volume)
   claim not @volumes.has(volume) and @keeps_places(was) and @keeps_others(volume, was)
   claim @ledger.changed_only(volume, was.ledger)
 
@@ -569,6 +658,7 @@ fn Pool.write_chunks(edit self, volume: VolumeId, offset: Int, data: [u8]) -> Wr
   proved require @volumes.has(volume)
     and 0 <= offset
     and 0 < data.size <= @volumes[volume].size - offset
+  proved require not @is_image(volume)
   claim @keeps_volumes(old self) and @keeps_reservations(old self)
   claim @wrote(volume, offset, data, old self)
     and @placed(volume, offset, data.size, result, old self)
@@ -628,6 +718,13 @@ fn Pool.discard_chunks(
   proof {
     unfold start.with_volume(@chunks, target)
       .has_discarded(start, offset, offset + length, (offset + length - 1) / @chunk_size + 1)
+    discard_wants_nothing(
+      start,
+      start.with_volume(@chunks, target),
+      offset,
+      offset + length,
+      (offset + length - 1) / @chunk_size + 1,
+    )
     volume_closes(old self, volume, target, @maps, @chunks, @volumes)
   }
 

@@ -123,9 +123,9 @@ pub fn ChunkMaps.has_any(self, map: ChunkMap, first: Int, last: Int) -> Bool {
   claim result == any index in first..last + 1 { map.entries().has(index) }
 
   if map.is_wide {
-    @wide.has_any(map.tree, first, last)
+    @wide.has_any(map.tree, Key<u64>(first), Key<u64>(last))
   } else {
-    @narrow.has_any(map.tree, first, last)
+    @narrow.has_any(map.tree, Key<u32>(first), Key<u32>(last))
   }
 }
 

@@ -153,10 +153,18 @@ pub fn Forest.has_any(self, tree: Tree, first: Key<K>, last: Key<K>) -> Bool {
 
   var index: Int = first
   while index <= last {
+    invariant first <= index
+      and every at in first..min(index, last + 1) { not tree.entries.has(at) }
+
     key = lowest_key<K>(index)
     (id, end) = @leaf_and_end(tree, key)
     leaf = @nodes[id]
     slot = leaf.count_below(key)
+    proof {
+      leaf_opens(self, tree, id, key)
+      next_entry(leaf, tree.spans[id], tree.entries, slot, slot, index)
+    }
+
     if leaf.index_at(slot) <= last { return true }
     index = end.index()
   }

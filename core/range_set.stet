@@ -9,8 +9,13 @@ pub type RangeSet { starts_by_end: SortedMap<Int, Int> }
 
   // No run is empty, and there's a gap between any two.
   claim every end: Int {
-    if @starts_by_end.get(end) is some(start) {
-      0 <= start < end and every other in start..end { not @starts_by_end.has(other) }
+    if @starts_by_end.get(end) is some(start) { 0 <= start < end }
+  }
+  claim every end: Int, later: Int {
+    if end < later
+        and @starts_by_end.get(end) is not none
+        and @starts_by_end.get(later) is some(start) {
+      end < start
     }
   }
 
@@ -33,12 +38,35 @@ pub fn RangeSet.add(edit self, start: Int, end: Int) {
   // It takes in each run that overlaps or touches it.
   var merged = Run { start, end }
   while @next_run(start - 1) is some(run) and run.start <= merged.end {
+    invariant 0 <= merged.start <= start and end <= merged.end
+    invariant every other in merged.start..start { @starts_by_end.get(other) is none }
+    invariant every at: Int {
+      (@has(at) or merged.start <= at < merged.end) == ((old self).has(at) or start <= at < end)
+    }
+
     if run.start <= merged.start and merged.end <= run.end { return }
     merged = Run { start: min(merged.start, run.start), end: max(merged.end, run.end) }
+    spec before = self
     _ = @starts_by_end.remove(run.end)
+    prove every other: Int {
+      @starts_by_end.get(other)
+        == if other == run.end { none } else { before.starts_by_end.get(other) }
+    }
+
+    prove every at: Int { before.has(at) == (@has(at) or run.start <= at < run.end) }
   }
 
+  spec rest = self
+  prove @starts_by_end.get(merged.end) is none
   _ = @starts_by_end.put(merged.end, merged.start)
+  prove @starts_by_end.get(merged.end) == merged.start
+  prove every other: Int {
+    other == merged.end or @starts_by_end.get(other) == rest.starts_by_end.get(other)
+  }
+
+  prove every at: Int {
+    @has(at) == (rest.has(at) or merged.start <= at < merged.end)
+  }
 }
 
 pub fn RangeSet.contains(self, offset: Int) -> Bool {
@@ -49,6 +77,35 @@ pub fn RangeSet.contains(self, offset: Int) -> Bool {
 
 // The run that has an offset, or else the first one after it.
 pub fn RangeSet.next_run(self, offset: Int) -> Run? {
+  claim if result is some(run) {
+    offset < run.end and @starts_by_end.get(run.end) == run.start
+  }
+
+  claim every end: Int {
+    if offset < end and @starts_by_end.get(end) is some(start) {
+      result is some(run) and run.end <= end and run.start <= start
+    }
+  }
+
+  claim every at: Int {
+    if offset <= at {
+      if result is some(run) {
+        run.end <= at or @has(at) == (run.start <= at)
+      } else {
+        not @has(at)
+      }
+    }
+  }
+
   run = try @starts_by_end.iter().greater_than(offset).next()
+  prove @starts_by_end.get(run.key) == run.value and run.value < run.key
+  prove every end: Int {
+    if offset < end and @starts_by_end.get(end) is not none { run.key <= end }
+  }
+
+  prove every end: Int {
+    if run.key < end and @starts_by_end.get(end) is some(start) { run.key < start }
+  }
+
   Run { start: run.value, end: run.key }
 }

@@ -32,7 +32,8 @@ proof fn chunk_is_visible(pool: Pool, volume: VolumeId, index: Int) {
   claim every offset: Int {
     at = offset - index * pool.chunk_size
     if 0 <= at < pool.chunk_size {
-      pool.visible_byte(volume, offset) == pool.chunks.store.byte(contents, at)
+      offset / pool.chunk_size == index
+        and pool.stored_byte(volume, offset) == pool.chunks.store.byte(contents, at)
     }
   } by {
     prove offset / pool.chunk_size == index
@@ -171,7 +172,8 @@ spec fn Pool.served_turn(self, turn: Turn, before: Pool) -> Bool {
 
 proof fn serve_ends(was: Pool, pool: Pool, now: State, turn: Turn) {
   require was.volumes.has(turn.volume), pool.closes(now), pool.keeps_volumes(was)
-  require now.has_served_some(was.opened(turn.volume), turn.slot)
+  require now.has_served_some(was.opened(turn.volume), turn.slot),
+    identical(pool.clones, was.clones)
   claim pool.served_turn(turn, was)
 
   volume_opens(was, turn.volume)

@@ -46,7 +46,10 @@ spec fn Volume.is_edit_of(
   old_maps: ChunkMaps,
   chunk_size: Int,
 ) -> Bool {
-  @size == before.size and @is_in_range(chunk_size) and maps.is_edit_of(@map, old_maps, before.map)
+  @size == before.size
+    and @kind == before.kind
+    and @is_in_range(chunk_size)
+    and maps.is_edit_of(@map, old_maps, before.map)
 }
 
 proof fn volume_opens(pool: Pool, id: VolumeId) {
@@ -112,4 +115,26 @@ proof fn tree_is_removed(
   }
 
   claim trees_are_sound(maps, volumes)
+}
+
+// A volume's kind has no bearing on its tree or its chunks.
+proof fn kind_changes(pool: Pool, volumes: Map<VolumeId, Volume>, id: VolumeId, kind: Kind) {
+  require pool.volumes.has(id), node_total(volumes) == node_total(pool.volumes)
+  require every other: VolumeId {
+    identical(
+      volumes.get(other),
+      if other == id { Volume { ..pool.volumes[id], kind } } else { pool.volumes.get(other) },
+    )
+  }
+
+  claim trees_are_sound(pool.maps, volumes) and State { chunks: pool.chunks, volumes }.is_sound()
+  claim every other: VolumeId, index: Int {
+    identical(
+      State { chunks: pool.chunks, volumes }.chunk(other, index),
+      pool.state().chunk(other, index),
+    )
+  }
+
+  unfold trees_are_sound(pool.maps, pool.volumes)
+  regrouped(pool.state(), State { chunks: pool.chunks, volumes })
 }

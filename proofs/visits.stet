@@ -363,6 +363,15 @@ proof fn serving_ends(start: State, now: State, slot: Slot, next: Int) {
   claim now.has_served_some(start, slot)
 }
 
+proof fn discard_wants_nothing(start: State, now: State, offset: Int, end: Int, next: Int) {
+  require now.has_discarded(start, offset, end, next)
+  claim every volume: VolumeId, index: Int {
+    if start.chunk(volume, index).owner() is none { now.chunk(volume, index).owner() is none }
+  }
+
+  unfold now.has_discarded(start, offset, end, next)
+}
+
 proof fn discard_skips(start: State, now: State, offset: Int, end: Int, next: Int, later: Int) {
   require now.has_discarded(start, offset, end, next), next <= later, start.open is not none
   require every index in next..later { not now.entries.has(index) }
