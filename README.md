@@ -109,19 +109,18 @@ These are proved of the pool's public calls, for every pool and all arguments, t
 7. **The mapping.** Each B-tree finds exactly what was put in it, and no index is mistaken for its padding. Its leaves are all on one level, and every node but its root has at least `min_count` of its slots in use. That's the code's own constant, 15 of 32, so it's only tested that this is compact. Every node is in one volume's tree or is spare.
 8. **Small requests.** No pool has a page of more than 4 KiB, or a table of more than 1 MiB. How many of them a request takes, and how long it takes, are only tested.
 9. **Long reads.** `read` never returns more than 1 GiB.
-10. **Images.** An image refuses every write and discard, no write waits for one, and it's there for as long as it has a clone. No write or discard changes what another volume holds.
-11. **Clones.** A clone starts with its image's bytes and no chunk. A write or a discard changes just its own range of what the clone holds. A read returns that where the clone has a chunk, and elsewhere the image's bytes that it has never discarded. `source` gives the answer described above, and a hole reads as zero.
+10. **Images.** An image refuses every write and discard, no write waits for one, and it's there for as long as it has a clone. Until it's deleted, it reads the same after any series of calls.
+11. **Clones.** A clone starts with its image's bytes and no chunk. After any series of calls on any volumes, it reads as a full private copy of the image would, except in a chunk that waits. There it reads the image's bytes that it has never discarded, and otherwise zeros. `source` gives the answer described above, and a hole reads as zero.
 12. **Clones' other promises.** Rules 2 to 9 are proved for every kind of volume.
 
 Making a pool, creating, sealing, cloning or deleting a volume, reserving, adding chunks, writing, discarding, reading and looking up are each refused exactly when their arguments call for it, and a refusal changes nothing. `usage` and `volume_usage` report the true counts of chunks that are used, reserved and available.
 
-The claims are at the top of each call in thinpool.stet, and terms.stet defines their words. proved.stet has seven rules about harm that make the real calls, such as that a write reads back and never shows up in another volume. The rest of the proof is in core/, core/proofs/ and proofs/.
+The claims are at the top of each call in thinpool.stet, and terms.stet defines their words. proved.stet has nine rules about harm that make the real calls, such as that a write reads back and never shows up in another volume. The rest of the proof is in core/, core/proofs/ and proofs/.
 
 **Where the proofs stop.** They're about calls that return. It isn't proved that a call ends or that it doesn't panic, so that part of "overwriting always works" is only tested. Indexes and arithmetic that the compiler can't prove safe are checked at run time, as is the limit on pages.
 
 These are only tested:
 - Time, and the mapping's size in bytes. test/scale.stet runs pools of a million chunks. It fails if a lookup costs more than 12 binary searches of a sorted list, whether or not writes wait, or if the mapping takes more than 21 bytes a chunk after random writes. test/large_chunks.stet checks that small requests stay cheap in large chunks, in six orders, and test/small_requests.stet does so in 2,000 random pools and volumes, and as many clones. test/clones.stet measures 10,000 clones, first writes to chunks of 1 GiB, and scattered small requests.
-- That a clone also reads as what it holds where it neither has nor wants a chunk, so that it reads as a full copy after any series of calls.
 - That `read` takes no memory but its answer, and none if it's refused. test/limits.stet measures that at the longest read.
 - That the pages and tables of waiting chunks are in proportion to the requests, and that otherwise a request of one byte takes at most a page and a table.
 - That every page, table and record of discards that's no longer needed is given back.

@@ -1,7 +1,10 @@
 // What must never happen to a volume's owner, in terms of the pool's real calls. Nothing calls
 // these functions. They're proved for every pool.
 
-import ./thinpool { Pool, Problem, VolumeId, clone_shows, discard_shows, write_shows }
+import ./thinpool {
+  Pool, Problem, VolumeId, clone_shows, discard_holds, discard_shows, held_is_visible, image_holds,
+  new_clone_holds, still_holds, write_holds, write_shows,
+}
 
 // A write that's done reads back, even if it's too long for `read`.
 pub fn reads_back(edit pool: Pool, volume: VolumeId, offset: Int, data: [u8]) -> Bool
@@ -120,4 +123,100 @@ pub fn stays_discarded(
   }
 
   byte == 0
+}
+
+// Every call that can change a pool.
+pub type Call =
+  | add_chunks(Int)
+  | create_volume(Int, Int)
+  | seal(VolumeId)
+  | create_clone(VolumeId, Int, Int)
+  | set_reservation(VolumeId, Int)
+  | delete_volume(VolumeId)
+  | write(VolumeId, Int, List<u8>)
+  | discard(VolumeId, Int, Int)
+  | take_finished
+
+// Whatever anyone does, a clone reads as a full private copy would, except in a chunk that waits.
+pub fn is_a_full_copy(
+  edit pool: Pool,
+  image: VolumeId,
+  size: Int,
+  calls: [Call],
+  at: Int,
+) -> (VolumeId, Bool) fails Problem {
+  claim if succeeds { result.1 or pool.is_wanted(result.0, at / pool.chunk_size) }
+
+  var expected = if at < pool.volume_usage(image).size { pool.read(image, at, 1)[0] } else { 0 }
+  clone = pool.create_clone(image, size)
+  if at >= size { fail :outside_volume }
+  proof {
+    clone_shows(old pool, pool, image, clone, at)
+    new_clone_holds(pool, clone, at)
+  }
+
+  for call in calls {
+    invariant pool.holds(clone, at, expected)
+
+    expected = follow(edit pool, call, clone, at, expected)
+  }
+
+  proof held_is_visible(pool, clone, at, expected)
+  (clone, pool.read(clone, at, 1)[0] == expected)
+}
+
+// Whatever anyone does, short of deleting it, an image reads as it did.
+pub fn never_changes(edit pool: Pool, image: VolumeId, calls: [Call], at: Int) -> Bool
+    fails Problem {
+  claim if succeeds { result }
+
+  if not pool.volume_usage(image).is_image { fail :not_an_image }
+  before = pool.read(image, at, 1)[0]
+  proof image_holds(pool, image, at)
+  for call in calls {
+    invariant pool.is_image(image) and pool.holds(image, at, before)
+
+    _ = follow(edit pool, call, image, at, before)
+  }
+
+  proof {
+    held_is_visible(pool, image, at, before)
+    image_holds(pool, image, at)
+  }
+
+  pool.read(image, at, 1)[0] == before
+}
+
+// Makes a call, unless it would delete my volume. Returns what a private copy of one of my bytes
+// would then hold.
+fn follow(edit pool: Pool, call: Call, mine: VolumeId, at: Int, byte: u8) -> u8 fails Problem {
+  spec was = old pool
+
+  proved require pool.holds(mine, at, byte)
+  claim if succeeds { pool.holds(mine, at, result) }
+  claim if succeeds and was.is_image(mine) { pool.is_image(mine) and result == byte }
+
+  prove pool.has_range(mine, at, 1)
+  match call {
+    :write(volume, offset, data) => {
+      _status = pool.write(volume, offset, data)
+      proof write_holds(was, pool, volume, offset, data, _status, mine, at, byte)
+      return if volume == mine and 0 <= at - offset < data.size { data[at - offset] } else { byte }
+    }
+    :discard(volume, offset, length) => {
+      pool.discard(volume, offset, length)
+      proof discard_holds(was, pool, volume, offset, length, mine, at, byte)
+      return if volume == mine and 0 <= at - offset < length { 0 } else { byte }
+    }
+    :add_chunks(chunks) => pool.add_chunks(chunks)
+    :create_volume(size, reserved) => { _ = pool.create_volume(size, reserved) }
+    :seal(volume) => pool.seal(volume)
+    :create_clone(image, size, reserved) => { _ = pool.create_clone(image, size, reserved) }
+    :set_reservation(volume, chunks) => pool.set_reservation(volume, chunks)
+    :delete_volume(volume) => if volume != mine { pool.delete_volume(volume) }
+    :take_finished => { _ = pool.take_finished() }
+  }
+
+  proof still_holds(was, pool, mine, at, byte)
+  byte
 }

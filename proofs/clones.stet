@@ -84,3 +84,126 @@ pub proof fn clone_shows(was: Pool, pool: Pool, image: VolumeId, clone: VolumeId
   absent_is_empty(pool)
   prove if at >= 0 { 0 <= at - index * was.chunk_size < was.chunk_size }
 }
+
+// A volume holds a byte, and a clone's record agrees with its chunks there. So a write that hides
+// the image still has its chunk, and the chunk can't be freed without a discard of that byte.
+pub spec fn Pool.holds(self, volume: VolumeId, at: Int, byte: u8) -> Bool {
+  opaque
+
+  index = at / @chunk_size
+  @has_range(volume, at, 1)
+    and @content(volume, at) == byte
+    and if @image_chunk(volume, at) is not none and not @clones.has_discarded(volume, at) {
+      not @is_discarded(volume, index, at - index * @chunk_size)
+        and (@has_chunk(volume, index) or not @clones.has_changed(volume, at))
+    }
+}
+
+pub proof fn held_is_visible(pool: Pool, id: VolumeId, at: Int, byte: u8) {
+  require pool.holds(id, at, byte)
+  claim pool.is_wanted(id, at / pool.chunk_size) or pool.visible_byte(id, at) == byte
+
+  unfold pool.holds(id, at, byte)
+  absent_is_empty(pool)
+  prove 0 <= at - at / pool.chunk_size * pool.chunk_size < pool.chunk_size
+}
+
+pub proof fn image_holds(pool: Pool, image: VolumeId, at: Int) {
+  require pool.is_image(image), pool.has_range(image, at, 1)
+  claim pool.holds(image, at, pool.visible_byte(image, at))
+  claim not pool.is_wanted(image, at / pool.chunk_size)
+
+  absent_is_empty(pool)
+  prove 0 <= at - at / pool.chunk_size * pool.chunk_size < pool.chunk_size
+}
+
+pub proof fn new_clone_holds(pool: Pool, clone: VolumeId, at: Int) {
+  require pool.has_range(clone, at, 1), not pool.clones.has_changed(clone, at)
+  require not pool.has_chunk(clone, at / pool.chunk_size)
+  claim pool.holds(clone, at, pool.content(clone, at))
+
+  absent_is_empty(pool)
+  prove 0 <= at - at / pool.chunk_size * pool.chunk_size < pool.chunk_size
+}
+
+pub proof fn write_holds(
+  was: Pool,
+  pool: Pool,
+  volume: VolumeId,
+  offset: Int,
+  data: [u8],
+  status: WriteStatus,
+  id: VolumeId,
+  at: Int,
+  byte: u8,
+) {
+  spec index = at / was.chunk_size
+  spec is_written = id == volume and offset <= at < offset + data.size
+
+  require offset >= 0, was.holds(id, at, byte), not was.is_image(volume), pool.keeps_volumes(was)
+  require pool.wrote(volume, offset, data, was), pool.placed(volume, offset, data.size, status, was)
+  require pool.recorded(volume, offset, data.size, false, was)
+
+  claim pool.holds(id, at, if is_written { data[at - offset] } else { byte })
+
+  unfold was.holds(id, at, byte)
+  write_shows(was, pool, volume, offset, data, status, id, at)
+  prove 0 <= at - index * was.chunk_size < was.chunk_size
+  prove if is_written { was.reaches(offset, data.size, index) }
+  prove if is_written or was.has_chunk(id, index) { pool.has_chunk(id, index) }
+  prove pool.is_discarded(id, index, at - index * was.chunk_size)
+    == (not is_written and was.is_discarded(id, index, at - index * was.chunk_size))
+}
+
+pub proof fn discard_holds(
+  was: Pool,
+  pool: Pool,
+  volume: VolumeId,
+  offset: Int,
+  length: Int,
+  id: VolumeId,
+  at: Int,
+  byte: u8,
+) {
+  spec index = at / was.chunk_size
+  spec is_discarded = id == volume and offset <= at < offset + length
+
+  require was.holds(id, at, byte), not was.is_image(volume), pool.keeps_volumes(was)
+  require pool.discarded(volume, offset, length, was), pool.keeps_or_serves(was)
+  require pool.recorded(volume, offset, length, true, was)
+
+  claim pool.holds(id, at, if is_discarded { 0 } else { byte })
+
+  unfold was.holds(id, at, byte)
+  discard_shows(was, pool, volume, offset, length, id, at)
+  prove was.has_byte(id, index, at - index * was.chunk_size)
+  prove if not is_discarded and not was.is_discarded(id, index, at - index * was.chunk_size) {
+    pool.has_chunk(id, index) == was.has_chunk(id, index)
+      and not pool.is_discarded(id, index, at - index * was.chunk_size)
+  }
+}
+
+// Any other call keeps a volume's record and bytes, and its image's.
+pub proof fn still_holds(was: Pool, pool: Pool, id: VolumeId, at: Int, byte: u8) {
+  spec index = at / was.chunk_size
+
+  require was.holds(id, at, byte), pool.chunk_size == was.chunk_size, pool.keeps_or_serves(was)
+  require pool.volumes.get(id)?.size == was.volumes.get(id)?.size, pool.clones.keeps(id, was.clones)
+  require pool.keeps_bytes(id, index, was), pool.has_chunk(id, index) == was.has_chunk(id, index)
+  require if was.image_of(id) is some(image) {
+    pool.volumes.get(image)?.size == was.volumes.get(image)?.size
+      and pool.keeps_bytes(image, index, was)
+      and pool.has_chunk(image, index) == was.has_chunk(image, index)
+  }
+
+  claim pool.holds(id, at, byte)
+
+  unfold was.holds(id, at, byte)
+  prove 0 <= at - index * was.chunk_size < was.chunk_size
+  if was.image_of(id) is some(image) {
+    prove not was.is_wanted(image, index)
+    prove pool.number(image, index) == was.number(image, index)
+  }
+
+  prove pool.image_byte(id, at) == was.image_byte(id, at)
+}
