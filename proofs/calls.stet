@@ -82,6 +82,15 @@ proof fn overwrite_ends(
   volume_opens(was, volume)
   prove offset / was.chunk_size == index and (offset + data.size - 1) / was.chunk_size == index
   out_of_reach(was, offset, data.size)
+  if is_done {
+    prove every id: VolumeId, other: Int { pool.keeps_place(id, other, was) }
+    prove every id: VolumeId, other: Int {
+      (id == volume and other == index) or pool.keeps_bytes(id, other, was)
+    }
+
+    prove pool.placed(volume, offset, data.size, :done, was)
+    prove pool.wrote(volume, offset, data, was)
+  }
 }
 
 proof fn write_ends(was: Pool, pool: Pool, now: State, request: Request, data: [u8]) {

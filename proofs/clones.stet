@@ -34,6 +34,17 @@ pub proof fn write_shows(
   if was.image_of(id) is some(image) {
     prove image != volume and pool.keeps_place(image, index, was)
   }
+
+  prove pool.image_byte(id, at) == was.image_byte(id, at)
+  prove pool.number(id, index) == was.number(id, index)
+    or (id == volume and not was.has_chunk(id, index))
+  prove is_written or pool.stored_byte(id, at) == was.stored_byte(id, at)
+  prove if not is_written and was.image_byte(id, at) is not none {
+    pool.clones.has_changed(id, at) == was.clones.has_changed(id, at)
+      and pool.clones.has_discarded(id, at) == was.clones.has_discarded(id, at)
+  }
+
+  prove was.clones.has_changed(id, at) or not was.clones.has_discarded(id, at)
 }
 
 pub proof fn discard_shows(

@@ -336,6 +336,30 @@ proof fn serving_goes_on(
   prove after.fits(volume, index)
   chunk_changed(before, after, volume, index)
   prove before.keeps(volume, index, start)
+  bytes_are_kept(start, before, after, volume, index)
+  prove every id: VolumeId, other: Int {
+    if id == volume and other < index and start.chunk(id, other).owner() == slot {
+      after.chunk(id, other).number() is not none and after.keeps_bytes(id, other, start)
+    }
+  } by {
+    prove other < next
+    bytes_are_kept(start, before, after, id, other)
+  }
+
+  prove every id: VolumeId, other: Int {
+    if not (id == volume and other <= index and start.chunk(id, other).owner() == slot) {
+      after.keeps(id, other, start)
+    }
+  } by {
+    prove before.keeps(id, other, start)
+    prove after.keeps(id, other, before)
+  }
+}
+
+proof fn bytes_are_kept(first: State, second: State, third: State, volume: VolumeId, index: Int) {
+  require second.keeps_bytes(volume, index, first), third.keeps_bytes(volume, index, second)
+  require second.chunk_size() == first.chunk_size()
+  claim third.keeps_bytes(volume, index, first)
 }
 
 spec fn is_owned(entry: Entry?, slot: Slot) -> Bool {
