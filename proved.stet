@@ -156,6 +156,7 @@ pub fn is_a_full_copy(
   }
 
   for call in calls {
+    // The clone has the copy's byte after every call, even while that can't be read yet.
     invariant pool.holds(clone, at, expected)
 
     expected = follow(edit pool, call, clone, at, expected)
@@ -179,10 +180,7 @@ pub fn never_changes(edit pool: Pool, image: VolumeId, calls: [Call], at: Int) -
     _ = follow(edit pool, call, image, at, before)
   }
 
-  proof {
-    held_is_visible(pool, image, at, before)
-    image_holds(pool, image, at)
-  }
+  proof { image_holds(pool, image, at) }
 
   pool.read(image, at, 1)[0] == before
 }

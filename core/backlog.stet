@@ -231,7 +231,6 @@ pub fn Backlog.add_chunk(edit self, owner: Slot, index: Int) {
   proof if is_ready {
     lines_are_kept(lined, self)
     prove if was.writes[owner].chunks_owned > 0 { was.writes[owner].next_index <= index } by {
-      prove was.writes[owner].lacked.has(was.writes[owner].owned.keys()[0])
       prove was.owner(volume, was.writes[owner].owned.keys()[0]) == owner
     }
 

@@ -160,10 +160,7 @@ pub fn Forest.has_any(self, tree: Tree, first: Key<K>, last: Key<K>) -> Bool {
     (id, end) = @leaf_and_end(tree, key)
     leaf = @nodes[id]
     slot = leaf.count_below(key)
-    proof {
-      leaf_opens(self, tree, id, key)
-      next_entry(leaf, tree.spans[id], tree.entries, slot, slot, index)
-    }
+    proof { leaf_opens(self, tree, id, key) }
 
     if leaf.index_at(slot) <= last { return true }
     index = end.index()

@@ -56,17 +56,8 @@ pub fn RangeSet.add(edit self, start: Int, end: Int) {
     prove every at: Int { before.has(at) == (@has(at) or run.start <= at < run.end) }
   }
 
-  spec rest = self
-  prove @starts_by_end.get(merged.end) is none
   _ = @starts_by_end.put(merged.end, merged.start)
   prove @starts_by_end.get(merged.end) == merged.start
-  prove every other: Int {
-    other == merged.end or @starts_by_end.get(other) == rest.starts_by_end.get(other)
-  }
-
-  prove every at: Int {
-    @has(at) == (rest.has(at) or merged.start <= at < merged.end)
-  }
 }
 
 pub fn RangeSet.contains(self, offset: Int) -> Bool {
@@ -98,14 +89,5 @@ pub fn RangeSet.next_run(self, offset: Int) -> Run? {
   }
 
   run = try @starts_by_end.iter().greater_than(offset).next()
-  prove @starts_by_end.get(run.key) == run.value and run.value < run.key
-  prove every end: Int {
-    if offset < end and @starts_by_end.get(end) is not none { run.key <= end }
-  }
-
-  prove every end: Int {
-    if run.key < end and @starts_by_end.get(end) is some(start) { run.key < start }
-  }
-
   Run { start: run.value, end: run.key }
 }

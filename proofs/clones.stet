@@ -35,14 +35,8 @@ pub proof fn write_shows(
     prove image != volume and pool.keeps_place(image, index, was)
   }
 
-  prove pool.image_byte(id, at) == was.image_byte(id, at)
   prove pool.number(id, index) == was.number(id, index)
     or (id == volume and not was.has_chunk(id, index))
-  prove is_written or pool.stored_byte(id, at) == was.stored_byte(id, at)
-  prove if not is_written and was.image_byte(id, at) is not none {
-    pool.clones.has_changed(id, at) == was.clones.has_changed(id, at)
-      and pool.clones.has_discarded(id, at) == was.clones.has_discarded(id, at)
-  }
 
   prove was.clones.has_changed(id, at) or not was.clones.has_discarded(id, at)
 }
@@ -114,9 +108,7 @@ pub proof fn held_is_visible(pool: Pool, id: VolumeId, at: Int, byte: u8) {
   require pool.holds(id, at, byte)
   claim pool.is_wanted(id, at / pool.chunk_size) or pool.visible_byte(id, at) == byte
 
-  unfold pool.holds(id, at, byte)
   absent_is_empty(pool)
-  prove 0 <= at - at / pool.chunk_size * pool.chunk_size < pool.chunk_size
 }
 
 pub proof fn image_holds(pool: Pool, image: VolumeId, at: Int) {
@@ -125,7 +117,6 @@ pub proof fn image_holds(pool: Pool, image: VolumeId, at: Int) {
   claim not pool.is_wanted(image, at / pool.chunk_size)
 
   absent_is_empty(pool)
-  prove 0 <= at - at / pool.chunk_size * pool.chunk_size < pool.chunk_size
 }
 
 pub proof fn new_clone_holds(pool: Pool, clone: VolumeId, at: Int) {
@@ -134,7 +125,6 @@ pub proof fn new_clone_holds(pool: Pool, clone: VolumeId, at: Int) {
   claim pool.holds(clone, at, pool.content(clone, at))
 
   absent_is_empty(pool)
-  prove 0 <= at - at / pool.chunk_size * pool.chunk_size < pool.chunk_size
 }
 
 pub proof fn write_holds(
@@ -157,13 +147,8 @@ pub proof fn write_holds(
 
   claim pool.holds(id, at, if is_written { data[at - offset] } else { byte })
 
-  unfold was.holds(id, at, byte)
   write_shows(was, pool, volume, offset, data, status, id, at)
-  prove 0 <= at - index * was.chunk_size < was.chunk_size
-  prove if is_written { was.reaches(offset, data.size, index) }
   prove if is_written or was.has_chunk(id, index) { pool.has_chunk(id, index) }
-  prove pool.is_discarded(id, index, at - index * was.chunk_size)
-    == (not is_written and was.is_discarded(id, index, at - index * was.chunk_size))
 }
 
 pub proof fn discard_holds(
@@ -176,7 +161,6 @@ pub proof fn discard_holds(
   at: Int,
   byte: u8,
 ) {
-  spec index = at / was.chunk_size
   spec is_discarded = id == volume and offset <= at < offset + length
 
   require was.holds(id, at, byte), not was.is_image(volume), pool.keeps_volumes(was)
@@ -187,11 +171,6 @@ pub proof fn discard_holds(
 
   unfold was.holds(id, at, byte)
   discard_shows(was, pool, volume, offset, length, id, at)
-  prove was.has_byte(id, index, at - index * was.chunk_size)
-  prove if not is_discarded and not was.is_discarded(id, index, at - index * was.chunk_size) {
-    pool.has_chunk(id, index) == was.has_chunk(id, index)
-      and not pool.is_discarded(id, index, at - index * was.chunk_size)
-  }
 }
 
 // Any other call keeps a volume's record and bytes, and its image's.
@@ -210,11 +189,8 @@ pub proof fn still_holds(was: Pool, pool: Pool, id: VolumeId, at: Int, byte: u8)
   claim pool.holds(id, at, byte)
 
   unfold was.holds(id, at, byte)
-  prove 0 <= at - index * was.chunk_size < was.chunk_size
   if was.image_of(id) is some(image) {
     prove not was.is_wanted(image, index)
     prove pool.number(image, index) == was.number(image, index)
   }
-
-  prove pool.image_byte(id, at) == was.image_byte(id, at)
 }

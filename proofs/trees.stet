@@ -135,6 +135,5 @@ proof fn kind_changes(pool: Pool, volumes: Map<VolumeId, Volume>, id: VolumeId, 
     )
   }
 
-  unfold trees_are_sound(pool.maps, pool.volumes)
   regrouped(pool.state(), State { chunks: pool.chunks, volumes })
 }

@@ -392,8 +392,6 @@ proof fn discard_wants_nothing(start: State, now: State, offset: Int, end: Int, 
   claim every volume: VolumeId, index: Int {
     if start.chunk(volume, index).owner() is none { now.chunk(volume, index).owner() is none }
   }
-
-  unfold now.has_discarded(start, offset, end, next)
 }
 
 proof fn discard_skips(start: State, now: State, offset: Int, end: Int, next: Int, later: Int) {

@@ -24,17 +24,6 @@ spec fn Store.recounted(self, table: Contents, n: Int, before: Store) -> Bool {
   }
 }
 
-proof fn marks_are_bounded(store: Store, table: Contents, end: Int) {
-  require end >= 0
-  claim 0 <= store.marks_below(table, end) <= end
-  claim (store.marks_below(table, end) == end)
-    == every n in 0..end { store.page(table, n) == discarded }
-  claim (store.marks_below(table, end) == 0)
-    == every n in 0..end { store.page(table, n) != discarded }
-
-  if end > 0 { marks_are_bounded(store, table, end - 1) }
-}
-
 proof fn marks_end_at(store: Store, table: Contents, pages: Int, end: Int) {
   require 0 <= pages <= end, every n in pages..end { store.page(table, n) != discarded }
   claim store.marks_below(table, end) == store.marks_below(table, pages)
@@ -95,5 +84,4 @@ proof fn count_decides(store: Store, table: Contents, pages: Int) {
     == every n in 0..pages { store.page(table, n) == discarded }
 
   marks_end_at(store, table, pages, store.pages_per_chunk)
-  marks_are_bounded(store, table, pages)
 }
