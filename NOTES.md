@@ -1,21 +1,23 @@
 # Notes
 
 ## Open questions
-None.
+- What should a shrink do to a write that still waits past the new end? The ticket gives up "what's stored" there, and lists no refusal for this. For now the shrink counts as a later discard of that part, so the result is the same as if the write hadn't had to wait: the write keeps its bytes before the end, and finishes as `written` once it lacks no chunk. If that counts as losing it (rule 6), the shrink could fail with `writes_waiting` instead.
 
 ## Rules that must always hold
-1. I read back what I last wrote, once it has a chunk, and zeros where I discarded. Where I did neither, I read zeros, or my image's bytes if my volume is a clone. I never see anyone else's bytes.
+1. I read back what I last wrote, once it has a chunk, and zeros where I discarded or where my volume grew. Elsewhere, I read zeros, or my image's bytes if my volume is a clone. I never see anyone else's bytes.
 2. Nobody else can use the space that's reserved for me, so a write within my reservation never waits.
-3. I lose a chunk only when I've discarded all of it or deleted my volume, and then the pool does get it back.
+3. I lose a chunk only when I've discarded all of it that's inside my volume, shrunk the volume to end before it or deleted the volume, and then the pool does get it back.
 4. Overwriting a chunk that I already have always works at once, however full the pool is, unless I've sealed my volume.
 5. A write waits only while there's no space that it may use, and new space goes to whoever has waited longest.
-6. A write that waited is never lost unless I delete its volume, and never undoes a write or a discard that came after it.
+6. A write that waited is never lost unless I delete its volume, and never undoes a write, a discard or a shrink that came after it.
 7. Lookups stay quick and the mapping stays small, whatever the order of writes and discards, and however many writes wait.
 8. In any pool that I was allowed to make, a small write or discard stays cheap in time and memory, whatever the order of the requests.
 9. No length that a tenant asks to read makes the pool take more than 1 GiB for the answer, and a refusal changes nothing.
 10. An image never changes, and is there for as long as it has a clone. Nothing done to one clone shows in another.
 11. Apart from writes that still wait, my clone always reads exactly as a full private copy of the image would. The image's bytes never come back where I've discarded.
 12. Rules 2 to 9 hold for a clone too, and the only chunks that count as mine are its own. Making a clone or discarding in one takes no chunk.
+13. Resizing never changes the data that I keep, or anyone else's.
+14. A disk of any size can be resized without the pool having room for a copy. The time may depend on the chunks that it has, but not on either size.
 
 ## Other rules
 - A byte that was never written doesn't count as discarded. A chunk is freed only when every byte of the volume in it has been discarded, so writing 10 bytes of a larger chunk and discarding those 10 keeps it.
@@ -34,3 +36,6 @@ None.
 - A clone's reservation is limited by its whole size, since it may come to own every chunk.
 - A write to a clone takes a chunk even if the image has the same bytes there.
 - A byte's source goes by chunks, so it can be `own` or `image` where the byte reads as zero, and `own` where the clone hasn't changed it.
+- The bytes that a volume gains by growing don't count as discarded, even if it had them before and they were discarded then.
+- A shrink also frees the chunk that the new end falls in, if every byte that the volume keeps there has been discarded.
+- As after a discard, a write that waits for the chunk that a new end falls in goes on waiting, and `waiting_bytes` still counts its bytes in that chunk, even if they're all past the end.
