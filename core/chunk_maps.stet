@@ -81,6 +81,33 @@ pub fn ChunkMaps.add_map(edit self, chunk_count: Int) -> ChunkMap {
   ChunkMap { tree: if is_wide { @wide.add_tree() } else { @narrow.add_tree() }, is_wide }
 }
 
+// Makes a map fit the indexes below `chunk_count`. If its keys are too narrow for those, its
+// entries move to a new tree.
+pub fn ChunkMaps.extend_map(edit self, edit map: ChunkMap, chunk_count: Int) {
+  proved require @has(map)
+  claim @has(map) and max(chunk_count, (old map).index_limit()) <= map.index_limit()
+  claim every index in 0..(old map).index_limit() {
+    map.entries().get(index) == (old map).entries().get(index)
+  }
+
+  claim @node_count() - map.node_count() == (old self).node_count() - (old map).node_count()
+  claim every other: ChunkMap {
+    if (old self).has(other) and other.is_apart(old map) { @has(other) and other.is_apart(map) }
+  }
+
+  if chunk_count <= narrow_index_limit or map.is_wide { return }
+
+  var tree = @wide.add_tree(), next = 0
+  while @narrow.first_from(map.tree, next) is some((index, entry)) {
+    @wide.fill_range(edit tree, index, index, (_, _) => entry)
+    next = index + 1
+  }
+
+  @narrow.edit_range(edit map.tree, 0, narrow_index_limit - 1, (_, edit _) => :remove)
+  @narrow.remove_tree(map.tree)
+  map = ChunkMap { tree, is_wide: true }
+}
+
 // The map has to be empty.
 pub fn ChunkMaps.remove_map(edit self, map: ChunkMap) {
   proved require @has(map)

@@ -169,6 +169,30 @@ pub fn Forest.has_any(self, tree: Tree, first: Key<K>, last: Key<K>) -> Bool {
   false
 }
 
+// The first entry from an index on, and its own index.
+pub fn Forest.first_from(self, tree: Tree, first: Size) -> (Int, Entry)? {
+  proved require @has(tree)
+  claim if result is some((index, entry)) {
+    first <= index < K.index_limit and tree.entries.get(index) == entry
+  }
+
+  claim every at in first..(result?.0 else K.index_limit) { not tree.entries.has(at) }
+
+  var index: Int = first
+  while index < K.index_limit {
+    invariant first <= index and every at in first..index { not tree.entries.has(at) }
+
+    key = lowest_key<K>(index)
+    (id, end) = @leaf_and_end(tree, key)
+    leaf = @nodes[id]
+    slot = leaf.count_below(key)
+    if leaf.index_at(slot) < K.index_limit { return (leaf.index_at(slot), leaf.entry(slot)) }
+    index = end.index()
+  }
+
+  none
+}
+
 // Lets `change` edit the contents of a chunk that's assigned. Returns false if there's none.
 pub inline fn Forest.edit_contents(
   edit self,
