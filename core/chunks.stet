@@ -1,5 +1,6 @@
-// What a write, a discard or new space does to one chunk: to its bytes, its number on the device
-// and its place in line. The caller has the chunk's entry, and its volume's record of discards.
+// What a write, a discard, a new end or new space does to one chunk: to its bytes, its number on
+// the device and its place in line. The caller has the chunk's entry, and its volume's record of
+// discards.
 //
 // As in the backlog, `is_ready` is what a call needs for its claims to hold.
 
@@ -124,6 +125,20 @@ pub spec fn Chunks.discarded(
       @byte(chunk, at) == (if start <= at < end { 0 } else { before.byte(old_chunk, at) })
         and @is_discarded(chunk, at)
           == (not is_gone and (start <= at < end or before.is_discarded(old_chunk, at)))
+    }
+}
+
+// A chunk has kept its place and its first `size` bytes, and nothing has been done to the rest.
+pub spec fn Chunks.is_cut(self, chunk: Chunk, size: Int, before: Chunks, old_chunk: Chunk) -> Bool {
+  chunk.number() == old_chunk.number()
+    and chunk.owner() == old_chunk.owner()
+    and @backlog.keeps_turn(chunk.volume, chunk.index, before.backlog)
+    and @backlog.tickets_given == before.backlog.tickets_given
+    and identical(@numbers, before.numbers)
+    and (every extent: Int { extent < size or @ends_by(chunk, extent) })
+    and every at in 0..before.store.chunk_size {
+      @byte(chunk, at) == (if at < size { before.byte(old_chunk, at) } else { 0 })
+        and @is_discarded(chunk, at) == (at < size and before.is_discarded(old_chunk, at))
     }
 }
 
@@ -354,6 +369,37 @@ pub inline fn Chunks.discard(
   }
 
   true
+}
+
+// Forgets all that was done to a chunk from `start` on.
+pub fn Chunks.cut(
+  edit self,
+  volume: VolumeId,
+  edit entry: Entry,
+  edit discards: Discards,
+  index: Int,
+  start: Int,
+  extent: Int,
+) {
+  spec was = old self
+  spec old_chunk = Chunk { volume, index, entry: old entry, discards: old discards }
+  spec is_ready = was.is_sound()
+    and was.holds(old_chunk)
+    and was.store.is_extent(extent)
+    and was.ends_by(old_chunk, extent)
+
+  claim if is_ready {
+    chunk = Chunk { volume, index, entry, discards }
+    @changed_only(chunk, was, old_chunk) and @is_cut(chunk, start, was, old_chunk)
+  }
+
+  if entry.contents == blank {
+    var scraps = @backlog.take_scraps(entry.number, index)
+    scraps.cut(start, extent)
+    @backlog.put_scraps(entry.number, index, scraps)
+  } else {
+    @store.cut(edit entry.contents, edit discards, index, start, extent)
+  }
 }
 
 // Assigns the lowest chunk that a waiting write owns.

@@ -82,6 +82,29 @@ pub fn Scraps.discard(edit self, start: Int, end: Int, size: Int) -> Bool {
   @discarded.covers(size)
 }
 
+// Forgets all that was done from `start` on, in a chunk of `size` bytes.
+pub fn Scraps.cut(edit self, start: Int, size: Int) {
+  require 0 < start <= size, not @is_empty()
+  claim not @is_empty()
+  claim if (old self).ends_by(size) { @ends_by(start) }
+  claim every at in 0..size {
+    @byte(at) == (if at < start { (old self).byte(at) } else { 0 })
+      and @is_discarded(at) == (at < start and (old self).is_discarded(at))
+  }
+
+  var kept = List<Scrap>()
+  for scrap in @writes {
+    if scrap.start < start {
+      kept.push(Scrap { ..scrap, data: copy scrap.data.first_items(start - scrap.start) })
+    }
+  }
+
+  // The chunk still waits, so it needs a write, and one of a zero changes nothing.
+  if kept.is_empty() { kept.push(Scrap { start: 0, data: [0] }) }
+  @writes = kept
+  if start < size { @discarded.remove(start, size) }
+}
+
 // Does it all to the store's chunk at `index`, which is blank, and returns that chunk's contents.
 pub fn Scraps.store_in(self, edit store: Store, edit discards: Discards, index: Int) -> Contents {
   spec was = old store

@@ -337,6 +337,54 @@ pub fn Store.discard(
   true
 }
 
+// Forgets all that was done to a chunk from `start` on, so those bytes are zeros that don't count
+// as discarded. The chunk can't be blank.
+pub fn Store.cut(
+  edit self,
+  edit contents: Contents,
+  edit discards: Discards,
+  index: Int,
+  start: Int,
+  extent: Int,
+) {
+  require 0 < start <= extent <= @chunk_size, contents != blank
+  spec was = old self
+  spec was_sound = was.is_sound()
+    and was.holds(old contents, old discards, index)
+    and was.is_extent(extent)
+    and was.ends_by(old contents, old discards, index, extent)
+
+  claim if was_sound {
+    every at in 0..@chunk_size {
+      @byte(contents, at) == (if at < start { was.byte(old contents, at) } else { 0 })
+        and @is_discarded(contents, discards, index, at)
+          == (at < start and was.is_discarded(old contents, old discards, index, at))
+    }
+  }
+
+  claim if was_sound {
+    @is_unwritten_from(contents, start) and contents == old contents
+  }
+
+  claim if was_sound {
+    @is_sound() and @holds(contents, discards, index) and @changed_only(contents, contents, was)
+  }
+
+  claim @chunk_size == was.chunk_size and @recorded_only(index, discards, old discards)
+
+  if start == extent { return }
+  if @pages_per_chunk == 1 {
+    return cut_page(edit @device, edit contents, edit discards, index, start)
+  }
+
+  for part in split(start, extent - start, usual_page_size) {
+    edit page = @tables[Int(contents) * @pages_per_chunk + part.index]
+    if page == discarded { @discarded_counts[contents] -= 1 }
+    page_index = index * @pages_per_chunk + part.index
+    cut_page(edit @device, edit page, edit discards, page_index, part.start)
+  }
+}
+
 // Takes back the table of a chunk that has no pages left, and clears it for its next owner. Only
 // its first `pages` have been marked.
 inline fn Store.release_table(edit self, contents: Contents, pages: Int) {
@@ -473,5 +521,36 @@ inline fn discard_page(
     page = discarded
   } else if has_data(page) {
     device.clear(page, start, end)
+  }
+}
+
+fn cut_page(edit device: Device, edit page: u32, edit discards: Discards, index: Int, start: Int) {
+  spec was_sound = is_sound_page(old device, old page, old discards, index)
+
+  proved require 0 <= start < device.page_size
+  claim device.page_size == old device.page_size and discards.changed_only(index, old discards)
+  claim page == if start == 0 or old page == discarded { unwritten } else { old page }
+  claim if was_sound {
+    is_sound_page(device, page, discards, index)
+      and moved_only(old device, old page, device, page)
+      and every at in 0..device.page_size {
+        page_byte(device, page, at)
+            == (if at < start { page_byte(old device, old page, at) } else { 0 })
+          and discards.has(index, at)
+            == (at < start and (old page == discarded or (old discards).has(index, at)))
+      }
+  }
+
+  size = device.page_size
+  discards.record_write(index, start, size)
+  if start == 0 {
+    if has_data(page) { device.release(page) }
+    page = unwritten
+  } else if page == discarded {
+    // What's left of the page is still discarded.
+    _ = discards.record_discard(index, 0, start, size)
+    page = unwritten
+  } else if has_data(page) {
+    device.clear(page, start, size)
   }
 }

@@ -60,6 +60,10 @@ fn OneChunk.discard(edit self, start: Int, end: Int) -> Bool {
   @store.discard(edit @contents, edit @discards, 5, start, end, @store.chunk_size)
 }
 
+fn OneChunk.cut(edit self, start: Int) {
+  @store.cut(edit @contents, edit @discards, 5, start, @store.chunk_size)
+}
+
 fn OneChunk.read(self, start: Int, length: Int) -> List<u8> {
   var out = List.filled(length, u8(9))
   @store.read(@contents, start, edit out)
@@ -98,4 +102,26 @@ test "a chunk that's all discarded leaves nothing behind" {
   expect not chunk.discard(1, 2) and chunk.discard(0, size)
   expect chunk.store.pages_in_use() == 0 and chunk.store.table_numbers.in_use() == 0
   expect chunk.discards.is_empty() and chunk.store.tables.all(number => number == unwritten)
+}
+
+test "what's cut from a chunk is zeros that don't count as discarded" {
+  size = each(7, page, 3 * page)
+  start = each(2, size / 3, size - 1)
+  var chunk = OneChunk { store: Store.new(size) }
+  chunk.write(0, List.filled(size, u8(1)))
+  if each(true, false) { expect not chunk.discard(start, size) }
+  chunk.cut(start)
+  expect chunk.read(0, size) == List.filled_by(size, at => u8(Int(at < start)))
+  expect chunk.store.pages_in_use() == start.ceil_div(page) and chunk.discards.is_empty()
+  audit_store(chunk.store, [chunk.contents])
+
+  expect not chunk.discard(0, size - 1) and chunk.discard(size - 1, size)
+}
+
+test "what's left of a discarded page is still discarded after a cut" {
+  var chunk = OneChunk { store: Store.new(2 * page) }
+  chunk.write(0, "a")
+  expect not chunk.discard(1, 2 * page)
+  chunk.cut(page + 10)
+  expect not chunk.discard(0, 1) and chunk.discard(page + 10, 2 * page)
 }
