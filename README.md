@@ -40,6 +40,7 @@ Offsets, lengths and sizes are in bytes, and needn't be aligned. Capacity and re
 | `seal(volume)` | Makes a volume an image, for good, and ends its reservation. It fails with `is_a_clone`, or with `writes_waiting` while a write to it waits. |
 | `create_clone(image, size, reserved_chunks)` | Makes a volume that starts with an image's bytes, and zeros after them. It fails with `not_an_image` or `smaller_than_image`, and then as `create_volume` can. |
 | `set_reservation(volume, chunks)` | Changes a reservation. The chunks that the volume has count toward it. |
+| `resize(volume, size)` | Gives a volume any new size, and keeps its id, its reservation and its image. Growing takes no chunk, and adds zeros. Shrinking gives up what's past the new end, as a discard of it would. It fails with `read_only`, `negative_size`, `smaller_than_image` or `reservation_exceeds_volume`, in that order. |
 | `delete_volume(volume)` | Frees its chunks and its reservation. Its waiting writes finish as `:volume_deleted`. An image that has a clone fails with `image_in_use`. |
 | `write(volume, offset, data)` | Returns `:done`, or `:waiting(ticket)`. |
 | `take_finished()`, `is_waiting(ticket)` | Say which writes have stopped waiting. |
@@ -69,7 +70,7 @@ fn main() {
 }
 ```
 
-- Any write, discard or change of reservation on an image fails with `read_only`.
+- Any write, discard, resize or change of reservation on an image fails with `read_only`.
 - A clone takes, waits for and frees its own chunks just as any volume does, and only those count toward its reservation.
 - A discard in a clone takes no chunk and never waits. The image's bytes never come back there.
 

@@ -325,6 +325,26 @@ pub fn Pool.set_reservation(edit self, volume: VolumeId, chunks: Int) fails Prob
   @serve_backlog()
 }
 
+// Gives a volume a new size. Growing takes no chunk, and adds zeros. Shrinking discards all that's
+// past the new end, even if it still waits. The time depends on the chunks that the volume has, and
+// not on either size.
+pub fn Pool.resize(edit self, volume: VolumeId, size: Int) fails Problem {
+  old_size = @volume(volume).size
+  @volume(volume).check_writable()
+  if size == old_size { return }
+  if size < 0 { fail :negative_size }
+  if @clones.image_of(volume) is some(image) and size < @volumes[image].size {
+    fail :smaller_than_image
+  }
+
+  if @ledger.account(volume).reserved > size.ceil_div(@chunk_size) {
+    fail :reservation_exceeds_volume
+  }
+
+  if size < old_size { @discard(volume, size, old_size - size) }
+  @move_end(volume, size)
+}
+
 // Frees a volume's chunks and its reservation. Its waiting writes finish as :volume_deleted. An
 // image can't be deleted while it has a clone.
 pub fn Pool.delete_volume(edit self, volume: VolumeId) fails Problem {
@@ -738,6 +758,14 @@ fn Pool.discard_chunks(
     length,
   )
   freed
+}
+
+// Sets a volume's size. Any bytes that it loses have been discarded.
+fn Pool.move_end(edit self, volume: VolumeId, size: Int) {
+  edit target = @volumes[volume]
+  if min(size, target.size) > 0 { target.cut_for(edit @maps, edit @chunks, volume, size) }
+  @maps.extend_map(edit target.map, size.ceil_div(@chunk_size))
+  target.size = size
 }
 
 fn Pool.serve_backlog(edit self) {

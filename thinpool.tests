@@ -92,6 +92,15 @@ test "discarding part of a chunk takes no page for the tiny write that waits for
   expect pool.read(disk, 0, 4) == concat(["tin", [0]])
 }
 
+test "resizing takes no page for the tiny write that waits at a volume's end" {
+  chunk_size = each(4096, 65_536, 1 << 30)
+  var pool = Pool.new(chunk_size, 0)
+  disk = pool.create_volume(chunk_size - 1)
+  expect pool.write(disk, each(0, chunk_size - 5), "tiny") is :waiting(_)
+  for size in [chunk_size, 3, 100, 2, 2 * chunk_size] { pool.resize(disk, size) }
+  expect bytes_in_use(pool.chunks.store) == 0 and pool.usage().chunks_wanted == 1
+}
+
 test "a dry pool's memory goes by what it's asked, and not by its chunks' size" (seed: u32) {
   var rng = random.new(seed), allowed = 0
   power = 1 << rng.between(8, 30)

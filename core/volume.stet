@@ -146,6 +146,21 @@ inline fn Volume.discard(
   freed
 }
 
+// Gets the last chunk that the volume keeps ready for a new size. The rest of its last page may
+// count as discarded, which mustn't go for bytes that it gains, and the pages after that must be
+// untouched.
+fn Volume.cut_for(edit self, edit maps: ChunkMaps, edit chunks: Chunks, id: VolumeId, size: Int) {
+  chunk_size = chunks.store.chunk_size
+  last = chunk_index(min(size, @size) - 1, chunk_size)
+  base = last * chunk_size
+  extent = chunks.store.extent(@size - base)
+  from = if size > @size { min(@size - base, chunk_size) } else { chunks.store.extent(size - base) }
+  maps.edit_range(edit @map, last, last, (index, edit entry) => {
+    chunks.cut(id, edit entry, edit @discards, index, from, extent)
+    :keep
+  })
+}
+
 // Assigns up to `room` of the chunks that a write owns, from the lowest up. Returns how many.
 inline fn Volume.serve(
   edit self,
