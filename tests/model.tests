@@ -93,12 +93,35 @@ fn Model.discard(edit self, slot: Int, start: Int, end: Int) {
   @volume(slot).bytes[start..end].fill(0)
   @volume(slot).is_discarded[start..end].fill(true)
   @volume(slot).inherited[start..end].fill(none)
+  @free_discarded(slot)
+}
+
+fn Model.free_discarded(edit self, slot: Int) {
   for index in 0..@volume(slot).chunks.size {
     if @volume(slot).is_discarded.chunk_up_to(index, @chunk_size).all(flag => flag) {
       @volume(slot).chunks[index] = :absent
       @stop_waiting(Place { slot, index }, :written)
     }
   }
+}
+
+fn Model.resize(edit self, slot: Int, size: Int) {
+  chunks = size.ceil_div(@chunk_size)
+  for index in chunks..@volume(slot).chunks.size { @stop_waiting(Place { slot, index }, :written) }
+
+  edit volume = @volume(slot)
+  fit(edit volume.bytes, size, 0)
+  fit(edit volume.is_discarded, size, false)
+  fit(edit volume.inherited, size, none)
+  fit(edit volume.chunks, chunks, :absent)
+  @free_discarded(slot)
+}
+
+fn fit<T: Plain>(edit items: List<T>, size: Int, filler: T) {
+  from filler
+
+  items.truncate(size)
+  items.grow_to(size, filler)
 }
 
 fn Model.reservation_problem(self, id: VolumeId?, size: Int, used: Int, chunks: Int) -> Problem? {
@@ -231,12 +254,36 @@ fn take_image_step(edit pool: Pool, edit model: Model, edit rng: random.Rng) {
   model.serve()
 }
 
+fn take_resize_step(edit pool: Pool, edit model: Model, edit rng: random.Rng) {
+  slot = rng.below(model.volumes.size)
+  volume = model.volumes[slot] else return
+  reach = if rng.chance(0.3) { 4 * model.chunk_size } else { model.chunk_size }
+  size = volume.bytes.size + rng.between(-reach, reach)
+  image_size = model.total(other => if other.id == volume.clone_of { other.bytes.size } else { 0 })
+  problem: Problem? = if volume.is_image {
+    :read_only
+  } else if size < 0 {
+    :negative_size
+  } else if size < image_size {
+    :smaller_than_image
+  } else if (volume.reserved - 1) * model.chunk_size >= size {
+    :reservation_exceeds_volume
+  } else {
+    none
+  }
+
+  expect problem_of(() => pool.resize(volume.id, size)) == problem
+  if problem is none { model.resize(slot, size) }
+  model.serve()
+}
+
 fn expect_same(pool: Pool, model: Model) {
   audit(pool)
   var device_chunks = Set<u32>()
   for entry in model.volumes {
     volume = entry else continue
     usage = pool.volume_usage(volume.id)
+    expect usage.size == volume.bytes.size
     expect usage.used == volume.used() and usage.reserved == volume.reserved
     expect usage.is_image == volume.is_image and usage.clone_of == volume.clone_of
     expect usage.clones == model.clones(volume.id)
@@ -292,6 +339,27 @@ test "clones agree with full copies of their images" (seed: u32) {
   for step in 0..150 {
     if step < 20 or rng.chance(0.2) {
       take_image_step(edit pool, edit model, edit rng)
+    } else {
+      take_step(edit pool, edit model, edit rng)
+    }
+
+    expect_same(pool, model)
+    expect pool.take_finished() == model.finished.take().sorted_by(each => Int(each.ticket))
+  }
+
+  expect_nothing_missing(edit pool, edit model)
+}
+
+test "volumes and clones agree with the model while they're resized" (seed: u32) {
+  var rng = random.new(seed)
+  var model = Model { chunk_size: 1 + rng.below(5), capacity: rng.below(12) }
+  var pool = Pool.new(model.chunk_size, model.capacity)
+  for step in 0..200 {
+    if step == 80 { model.volumes.grow_by(2, none) }
+    if 80 <= step < 100 {
+      take_image_step(edit pool, edit model, edit rng)
+    } else if rng.chance(0.3) {
+      take_resize_step(edit pool, edit model, edit rng)
     } else {
       take_step(edit pool, edit model, edit rng)
     }

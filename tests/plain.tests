@@ -13,6 +13,7 @@ data PlainChunk { bytes: List<u8>, discarded: List<u8>, number: u32? = none, pie
 
 data PlainVolume {
   size: Int,
+  window_start: Int,
   reserved: Int,
   used: Int = 0,
   chunks: Map<Int, PlainChunk> = Map(),
@@ -127,6 +128,18 @@ fn PlainPool.discard(edit self, id: VolumeId, offset: Int, length: Int) {
   }
 }
 
+fn PlainPool.resize(edit self, id: VolumeId, size: Int) {
+  kept = min(size, @volumes[id].size)
+  @volumes[id].size = size
+  for index in @volumes[id].chunks.keys().sorted() {
+    (_, end) = @overlap(index, 0, kept)
+    edit chunk = @volumes[id].chunks[index]
+    chunk.bytes[end..].fill(0)
+    chunk.discarded[end..].fill(0)
+    if chunk.discarded.find_or_end(0) >= end { @drop_chunk(id, index, :written) }
+  }
+}
+
 fn PlainPool.delete_volume(edit self, id: VolumeId) {
   for index in @volumes[id].chunks.keys().sorted() { @drop_chunk(id, index, :volume_deleted) }
   @volumes.swap_remove(id)
@@ -149,8 +162,8 @@ fn PlainPool.read(self, id: VolumeId, offset: Int, length: Int) -> List<u8> {
   bytes
 }
 
-// Both pools, and the choices that drive them. All requests go to the last `window` bytes of a
-// volume, so that they meet, and mostly fall on multiples of `unit`.
+// Both pools, and the choices that drive them. All requests go to a `window` of bytes that a
+// volume ends in, so that they meet, and mostly fall on multiples of `unit`.
 type Trial {
   pool: Pool,
   plain: PlainPool,
@@ -164,9 +177,10 @@ type Trial {
 fn Trial.create_volume(edit self) {
   chunks_before = @rng.choice([0, 0, (1 << 31) - 64, 1 << 31, 1 << 40]) else 0
   short_by = @rng.below(@rng.choice([1, @unit, @plain.chunk_size]) else 1)
-  size = chunks_before * @plain.chunk_size + @window - short_by
+  window_start = chunks_before * @plain.chunk_size
+  size = window_start + @window - short_by
   reserved = min(@rng.below(3), @plain.available())
-  @plain.volumes[@pool.create_volume(size, reserved)] = PlainVolume { size, reserved }
+  @plain.volumes[@pool.create_volume(size, reserved)] = PlainVolume { size, window_start, reserved }
 }
 
 // Seals a volume, once its writes have the space that they wait for, and makes two clones of it.
@@ -180,6 +194,7 @@ fn Trial.seal_and_clone(edit self, id: VolumeId) {
   for clone_size in [size, size.round_up(@plain.chunk_size)] {
     @plain.volumes[@pool.create_clone(id, clone_size)] = PlainVolume {
       size: clone_size,
+      window_start: @window_start(id),
       reserved: 0,
       copied,
     }
@@ -192,9 +207,7 @@ fn Trial.add_wanted_chunks(edit self) {
   @plain.serve()
 }
 
-fn Trial.window_start(self, id: VolumeId) -> Int {
-  (@plain.volumes[id].size - @window).round_up(@plain.chunk_size)
-}
+fn Trial.window_start(self, id: VolumeId) -> Int { @plain.volumes[id].window_start }
 
 fn Trial.nudge(edit self) -> Int {
   if @rng.chance(0.1) { @rng.below(3) } else { 0 }
@@ -207,9 +220,26 @@ fn Trial.any_range(edit self, id: VolumeId) -> (Int, Int) {
   (start, min(@rng.between(0, longest.ceil_div(@unit)) * @unit + @nudge(), size - start))
 }
 
-fn Trial.take_step(edit self) {
+fn Trial.any_writable(edit self) -> VolumeId {
   writable = @plain.volumes.keys().filter(id => not @images.has(id))
-  id = @rng.choice(writable) else panic("there's no volume")
+  @rng.choice(writable) else panic("there's no volume")
+}
+
+// Moves a volume's end within its window, and sometimes by way of the largest size.
+fn Trial.resize(edit self) {
+  id = @any_writable()
+  image_size = @pool.volume_usage(id).clone_of.map(image => @plain.volumes[image].size) else 0
+  least = max(image_size, (@plain.volumes[id].reserved - 1) * @plain.chunk_size + 1)
+  size = max(@window_start(id) + @rng.between(0, @window / @unit) * @unit + @nudge(), least)
+  for next in if @rng.chance(0.1) { [Int.max_value(), size] } else { [size, size] } {
+    @pool.resize(id, next)
+    @plain.resize(id, next)
+    @plain.serve()
+  }
+}
+
+fn Trial.take_step(edit self) {
+  id = @any_writable()
   (offset, length) = @any_range(id)
   match @rng.below(50) {
     0 => {
@@ -224,7 +254,8 @@ fn Trial.take_step(edit self) {
       @plain.capacity += chunks
     }
     3..=4 => {
-      chunks = min(@rng.below(4), @plain.volumes[id].used + @plain.available())
+      most = @plain.volumes[id].size.ceil_div(@plain.chunk_size)
+      chunks = min(@rng.below(4), min(most, @plain.volumes[id].used + @plain.available()))
       @pool.set_reservation(id, chunks)
       @plain.volumes[id].reserved = chunks
     }
@@ -283,7 +314,11 @@ test "the pool gives the plain version's answers" (seed: u32) { run_trial(seed, 
 
 test "clones give the plain version's answers" (seed: u32) { run_trial(seed, has_clones: true) }
 
-fn run_trial(seed: u32, has_clones: Bool) {
+test "volumes that are resized give the plain version's answers" (seed: u32) {
+  run_trial(seed, has_clones: seed % 2 == 0, resizes: true)
+}
+
+fn run_trial(seed: u32, has_clones: Bool, resizes: Bool = false) {
   var rng = random.new(seed)
   shape = shapes[rng.below(shapes.size)]
   capacity = rng.below(2 * shape.chunks)
@@ -300,6 +335,7 @@ fn run_trial(seed: u32, has_clones: Bool) {
   for _ in 0..3 { trial.create_volume() }
   for step in 0..120 {
     if has_clones and step == 40 { trial.seal_and_clone(trial.plain.volumes.key_at(0)) }
+    if resizes and step % 3 == 0 { trial.resize() }
     trial.take_step()
     trial.expect_same_usage()
     if step % 40 == 20 { trial.expect_same_chunks() }

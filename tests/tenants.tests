@@ -1,7 +1,7 @@
 import tasks
 import thinpool { Pool, Problem, Ticket, VolumeId, WriteStatus }
 
-shared port Storage = Host { create, clone, write, is_waiting, read, discard }
+shared port Storage = Host { create, clone, write, is_waiting, read, discard, resize }
 
 type Host { pool: Pool }
 
@@ -21,16 +21,22 @@ fn Host.read(self, volume: VolumeId) -> List<u8> fails Problem { @pool.read(volu
 
 fn Host.discard(edit self, volume: VolumeId) fails Problem { @pool.discard(volume, 0, 40) }
 
+fn Host.resize(edit self, volume: VolumeId, size: Int) fails Problem { @pool.resize(volume, size) }
+
 // Writes, and returns what it reads back before it gives up its chunk.
 fn take_turn(volume: VolumeId, data: [u8]) -> List<u8> {
+  bytes = write_and_read(volume, data)
+  Storage.discard(volume)
+  bytes
+}
+
+fn write_and_read(volume: VolumeId, data: [u8]) -> List<u8> {
   if Storage.write(volume, data) is :waiting(ticket) {
     while Storage.is_waiting(ticket) { _ = tasks.sleep(1ms) }
   }
 
   _ = tasks.sleep(5ms)
-  bytes = Storage.read(volume)
-  Storage.discard(volume)
-  bytes
+  Storage.read(volume)
 }
 
 test "three tasks take turns with one chunk, and each sees only its own bytes"
@@ -58,4 +64,19 @@ test "three tasks clone one image, and each sees only that and its own bytes"
   }))
 
   expect seen == ["aaaa", "bbYZ", "cXYZ"]
+}
+
+test "three tasks pass one chunk on by shrinking, and each keeps only its own bytes"
+    with Storage = Host { pool: Pool.new(4, 1) } {
+  seen = simulate(only: [], () => tasks.map(["aaaa", "bbb", "cc"], data => {
+    volume = Storage.create()
+    _ = write_and_read(volume, data)
+    Storage.resize(volume, 1)
+    Storage.resize(volume, 1 << 50)
+    bytes = Storage.read(volume)
+    Storage.resize(volume, 0)
+    bytes
+  }))
+
+  expect seen == ["a", "b", "c"].map(first => concat([first, [0, 0, 0]]))
 }
