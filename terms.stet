@@ -11,6 +11,8 @@ pub spec fn Pool.has_range(self, volume: VolumeId, offset: Int, length: Int) -> 
     and offset + length <= found.size
 }
 
+pub spec fn Pool.size_of(self, volume: VolumeId) -> Int { size_in(@volumes, volume) }
+
 // Whether an id is one that the pool has gone past, and that no volume has.
 pub spec fn Pool.has_deleted(self, volume: VolumeId) -> Bool {
   Int(volume) < @volumes_created and not @has_range(volume, 0, 0)
@@ -126,6 +128,23 @@ pub spec fn Pool.may_reserve(self, volume: VolumeId, size: Int, chunks: Int) -> 
   0 <= chunks
     and (chunks - 1) * @chunk_size < size
     and chunks <= max(@reserved(volume), @used(volume)) + @ledger.shared
+}
+
+// A volume has to be large enough for its image, and to use all of its reservation.
+pub spec fn Pool.may_have_size(self, volume: VolumeId, size: Int) -> Bool {
+  size >= 0
+    and (@image_of(volume) is not some(image) or @size_of(image) <= size)
+    and (@reserved(volume) - 1) * @chunk_size < size
+}
+
+// One volume has this size. Otherwise the same volumes exist, with the same sizes, kinds and
+// images.
+pub spec fn Pool.has_size(self, volume: VolumeId, size: Int, before: Pool) -> Bool {
+  @chunk_size == before.chunk_size
+    and @volumes.get(volume)?.size == size
+    and @volumes.get(volume)?.kind == before.volumes.get(volume)?.kind
+    and @image_of(volume) == before.image_of(volume)
+    and every id: VolumeId { id == volume or @keeps_shape(id, before) }
 }
 
 // The same volumes exist, with the same sizes, kinds and images.
@@ -279,6 +298,26 @@ pub spec fn Pool.discarded(self, volume: VolumeId, offset: Int, length: Int, bef
       @has_chunk(id, index)
         == (before.has_chunk(id, index)
           and not (id == volume and before.is_emptied(volume, offset, length, index)))
+    }
+}
+
+// Each byte that a volume has kept is as it was, and any that it has gained is a zero that isn't
+// discarded. It has lost just the chunks that a discard of all that's past its new end would take.
+pub spec fn Pool.resized(self, volume: VolumeId, before: Pool) -> Bool {
+  size = @size_of(volume)
+  (every id: VolumeId, index: Int, at: Int {
+    is_kept = before.has_byte(id, index, at)
+    if @has_byte(id, index, at) {
+      @byte(id, index, at) == (if is_kept { before.byte(id, index, at) } else { 0 })
+        and @is_discarded(id, index, at)
+          == (is_kept and @has_chunk(id, index) and before.is_discarded(id, index, at))
+    }
+  })
+    and every id: VolumeId, index: Int {
+      @has_chunk(id, index)
+        == (before.has_chunk(id, index)
+          and not (id == volume
+            and before.is_emptied(volume, size, before.size_of(volume) - size, index)))
     }
 }
 

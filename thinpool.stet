@@ -11,13 +11,14 @@ part core/inherited
 part core/volume
 part proofs/calls
 part proofs/clones
+part proofs/resizing
 part proofs/state
 part proofs/trees
 part proofs/visits
 
 import ./core/backlog { Slot, Turn, waits_while_it_lacks }
 import ./core/chunk_maps { ChunkMap, ChunkMaps, other_maps_are_kept }
-import ./core/chunks { Chunk, Chunks, Request, chunk_is_kept, other_is_kept }
+import ./core/chunks { Chunk, Chunks, Request, absent_is_untouched, chunk_is_kept, other_is_kept }
 import ./core/clones { Clones }
 import ./core/discards { Discards }
 import ./core/forest { Entry }
@@ -139,6 +140,11 @@ pub unique type Pool {
     if @clones.image_of(id) is some(image) { @volumes.get(image)?.kind == :image }
   }
 
+  // A clone is never smaller than its image, so the image can't show in what it gains by growing.
+  claim every id: VolumeId {
+    if @clones.image_of(id) is some(image) { size_in(@volumes, image) <= size_in(@volumes, id) }
+  }
+
   // No write waits for an image, so new space can't change one.
   claim every id: VolumeId, index: Int {
     if @volumes.get(id)?.kind == :image {
@@ -227,6 +233,7 @@ pub fn Pool.create_volume(edit self, size: Int, reserved_chunks: Int = 0) -> Vol
   map = @maps.add_map(size.ceil_div(@chunk_size))
   @volumes[volume] = Volume { size, map, discards: Discards.new() }
   @volumes_created += 1
+  proof tree_is_put(was.maps, was.volumes, @maps, @volumes, volume)
   proof volume_comes_or_goes(@chunks, old @volumes, @volumes, volume)
   proof absent_is_empty(self)
   volume
@@ -329,6 +336,23 @@ pub fn Pool.set_reservation(edit self, volume: VolumeId, chunks: Int) fails Prob
 // past the new end, even if it still waits. The time depends on the chunks that the volume has, and
 // not on either size.
 pub fn Pool.resize(edit self, volume: VolumeId, size: Int) fails Problem {
+  spec was = old self
+
+  claim succeeds
+    == (was.has_range(volume, 0, 0)
+      and not was.is_image(volume)
+      and (size == was.size_of(volume) or was.may_have_size(volume, size)))
+  claim if succeeds and size != was.size_of(volume) {
+    @has_size(volume, size, was) and @resized(volume, was) and @recorded(volume, 0, 0, false, was)
+  } else {
+    identical(self, was)
+  }
+
+  claim @keeps_or_serves(was) and @served_in_order(was, volume) and @keeps_reservations(was)
+
+  // Growing takes no chunk.
+  claim if size >= was.size_of(volume) { identical(@ledger, was.ledger) and @keeps_places(was) }
+
   old_size = @volume(volume).size
   @volume(volume).check_writable()
   if size == old_size { return }
@@ -342,7 +366,10 @@ pub fn Pool.resize(edit self, volume: VolumeId, size: Int) fails Problem {
   }
 
   if size < old_size { @discard(volume, size, old_size - size) }
+  spec trimmed = self
+  proof tail_is_gone(was, self, volume, size)
   @move_end(volume, size)
+  proof resize_ends(was, trimmed, self, volume, size)
 }
 
 // Frees a volume's chunks and its reservation. Its waiting writes finish as :volume_deleted. An
@@ -762,10 +789,29 @@ fn Pool.discard_chunks(
 
 // Sets a volume's size. Any bytes that it loses have been discarded.
 fn Pool.move_end(edit self, volume: VolumeId, size: Int) {
+  spec was = old self
+
+  proved require @volumes.has(volume) and not @is_image(volume) and size != @size_of(volume)
+  proved require size >= 0 and @has_given_up(volume, size)
+  proved require @image_of(volume) is not some(image) or @size_of(image) <= size
+  claim @has_size(volume, size, was) and @moved_end(was)
+  claim identical(@ledger, was.ledger) and identical(@clones, was.clones)
+
+  spec start = @opened(volume)
+  proof volume_opens(self, volume)
   edit target = @volumes[volume]
-  if min(size, target.size) > 0 { target.cut_for(edit @maps, edit @chunks, volume, size) }
+  target.cut_for(edit @maps, edit @chunks, volume, size, proof_only(start))
+  spec now = start.with_volume(@chunks, target)
+  proof other_maps_are_kept(was.maps, was.volumes[volume].map, @maps, target.map)
   @maps.extend_map(edit target.map, size.ceil_div(@chunk_size))
   target.size = size
+  proof {
+    same_entries_count_alike(target.map.entries(), now.entries)
+    tree_is_put(was.maps, was.volumes, @maps, @volumes, volume)
+    end_moves(was, now, State { chunks: @chunks, volumes: @volumes }, volume, size)
+  }
+
+  proof move_ends(was, now, self, volume, size)
 }
 
 fn Pool.serve_backlog(edit self) {

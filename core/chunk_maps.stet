@@ -85,11 +85,12 @@ pub fn ChunkMaps.add_map(edit self, chunk_count: Int) -> ChunkMap {
 // entries move to a new tree.
 pub fn ChunkMaps.extend_map(edit self, edit map: ChunkMap, chunk_count: Int) {
   proved require @has(map)
-  claim @has(map) and max(chunk_count, (old map).index_limit()) <= map.index_limit()
-  claim every index in 0..(old map).index_limit() {
-    map.entries().get(index) == (old map).entries().get(index)
+  proved require every index: Int {
+    if map.entries().has(index) { 0 <= index < map.index_limit() }
   }
 
+  claim @has(map) and max(chunk_count, (old map).index_limit()) <= map.index_limit()
+  claim every index: Int { map.entries().get(index) == (old map).entries().get(index) }
   claim @node_count() - map.node_count() == (old self).node_count() - (old map).node_count()
   claim every other: ChunkMap {
     if (old self).has(other) and other.is_apart(old map) { @has(other) and other.is_apart(map) }
@@ -98,12 +99,22 @@ pub fn ChunkMaps.extend_map(edit self, edit map: ChunkMap, chunk_count: Int) {
   if chunk_count <= narrow_index_limit or map.is_wide { return }
 
   var tree = @wide.add_tree(), next = 0
+  spec (started, empty) = (@wide, tree)
   while @narrow.first_from(map.tree, next) is some((index, entry)) {
-    @wide.fill_range(edit tree, index, index, (_, _) => entry)
+    invariant @wide.has(tree) and @wide.changed_only(tree, started, empty) and next >= 0
+    invariant every at: Int {
+      tree.entries.get(at) == if at < next { map.entries().get(at) } else { none }
+    }
+
+    @wide.put(edit tree, index, entry)
     next = index + 1
   }
 
+  proof others_are_kept(started, empty, @wide, tree)
+  prove every at: Int { tree.entries.get(at) == map.entries().get(at) }
+
   @narrow.edit_range(edit map.tree, 0, narrow_index_limit - 1, (_, edit _) => :remove)
+  proof others_are_kept(old @narrow, (old map).tree, @narrow, map.tree)
   @narrow.remove_tree(map.tree)
   map = ChunkMap { tree, is_wide: true }
 }

@@ -130,8 +130,7 @@ pub spec fn Chunks.discarded(
 
 // A chunk has kept its place and its first `size` bytes, and nothing has been done to the rest.
 pub spec fn Chunks.is_cut(self, chunk: Chunk, size: Int, before: Chunks, old_chunk: Chunk) -> Bool {
-  chunk.number() == old_chunk.number()
-    and chunk.owner() == old_chunk.owner()
+  chunk.entry == old_chunk.entry
     and @backlog.keeps_turn(chunk.volume, chunk.index, before.backlog)
     and @backlog.tickets_given == before.backlog.tickets_given
     and identical(@numbers, before.numbers)
@@ -394,6 +393,7 @@ pub fn Chunks.cut(
   }
 
   if entry.contents == blank {
+    proof if is_ready { nothing_changed(@store, blank) }
     var scraps = @backlog.take_scraps(entry.number, index)
     scraps.cut(start, extent)
     @backlog.put_scraps(entry.number, index, scraps)

@@ -186,6 +186,11 @@ pub fn Forest.first_from(self, tree: Tree, first: Size) -> (Int, Entry)? {
     (id, end) = @leaf_and_end(tree, key)
     leaf = @nodes[id]
     slot = leaf.count_below(key)
+    proof {
+      leaf_opens(self, tree, id, key)
+      next_entry(leaf, tree.spans[id], tree.entries, slot, slot, index)
+    }
+
     if leaf.index_at(slot) < K.index_limit { return (leaf.index_at(slot), leaf.entry(slot)) }
     index = end.index()
   }
@@ -304,6 +309,20 @@ pub fn Forest.fill_range(
 
     if index < leaf_end { @relieve(edit tree, lowest_key(index)) }
   }
+}
+
+pub fn Forest.put(edit self, edit tree: Tree, index: Key<K>, entry: Entry) {
+  proved require @has(tree)
+  claim @is_edit_of(tree, old self, old tree)
+  claim every other: Int {
+    tree.entries.get(other) == if other == index { entry } else { (old tree).entries.get(other) }
+  }
+
+  @fill_range(edit tree, index, index, (_at, _) => {
+    invariant _at <= index or tree.entries.get(index) == entry
+
+    entry
+  })
 }
 
 // Visits the entries from `first` to `last`, both included, in order. It descends once for each

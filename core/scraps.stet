@@ -87,13 +87,18 @@ pub fn Scraps.cut(edit self, start: Int, size: Int) {
   require 0 < start <= size, not @is_empty()
   claim not @is_empty()
   claim if (old self).ends_by(size) { @ends_by(start) }
-  claim every at in 0..size {
+  claim every at: Int {
     @byte(at) == (if at < start { (old self).byte(at) } else { 0 })
-      and @is_discarded(at) == (at < start and (old self).is_discarded(at))
+      and @is_discarded(at) == ((old self).is_discarded(at) and not start <= at < size)
   }
 
   var kept = List<Scrap>()
-  for scrap in @writes {
+  for _done, scrap in @writes {
+    invariant every each in kept { each.start + each.data.size <= start }
+    invariant every at: Int {
+      written_byte(kept, at) == if at < start { written_byte(@writes[.._done], at) } else { 0 }
+    }
+
     if scrap.start < start {
       kept.push(Scrap { ..scrap, data: copy scrap.data.first_items(start - scrap.start) })
     }

@@ -372,16 +372,50 @@ pub fn Store.cut(
 
   claim @chunk_size == was.chunk_size and @recorded_only(index, discards, old discards)
 
+  proof nothing_changed(self, contents)
   if start == extent { return }
   if @pages_per_chunk == 1 {
     return cut_page(edit @device, edit contents, edit discards, index, start)
   }
 
   for part in split(start, extent - start, usual_page_size) {
+    invariant _rest.is_rest_of(start, extent - start, usual_page_size)
+    invariant if was_sound { @is_sound() and @holds(contents, discards, index) }
+    invariant if was_sound { @changed_only(contents, contents, was) }
+    invariant if was_sound {
+      every n in 0..@pages_per_chunk {
+        if start <= n * usual_page_size < start + _rest.done or extent <= n * usual_page_size {
+          @page(contents, n) == unwritten
+        }
+      }
+    }
+
+    invariant if was_sound {
+      every at in 0..@chunk_size {
+        @byte(contents, at)
+          == if start <= at < start + _rest.done { 0 } else { was.byte(contents, at) }
+      }
+    }
+
+    invariant if was_sound {
+      every at in 0..@chunk_size {
+        @is_discarded(contents, discards, index, at)
+          == (was.is_discarded(contents, old discards, index, at)
+            and not start <= at < start + _rest.done)
+      }
+    }
+
+    spec before = self
+    spec recorded = discards
+    proof if was_sound { page_is_sound(self, contents, discards, index, part.index) }
     edit page = @tables[Int(contents) * @pages_per_chunk + part.index]
     if page == discarded { @discarded_counts[contents] -= 1 }
     page_index = index * @pages_per_chunk + part.index
     cut_page(edit @device, edit page, edit discards, page_index, part.start)
+    proof if was_sound {
+      page_changed(before, self, contents, recorded, discards, index, part.index)
+      changes_add_up(was, before, self, contents, contents, contents)
+    }
   }
 }
 

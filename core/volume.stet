@@ -26,12 +26,31 @@ inline fn Volume.overwrite(
     identical(start.with_volume(chunks, self), start)
   }
 
+  prove start.is_sound()
   is_done = maps.edit_contents(edit @map, index, (edit contents) => {
     chunks.overwrite(edit contents, edit @discards, index, offset, data)
   })
 
   proof if is_done {
-    overwritten(start, start.with_volume(chunks, self), index, offset, data)
+    spec now = start.with_volume(chunks, self)
+    spec id = start.open else VolumeId(0)
+    spec (old_chunk, chunk) = (start.chunk(id, index), now.chunk(id, index))
+    spec entry = Entry {
+      is_waiting: false,
+      number: chunk.number() else 0,
+      contents: chunk.contents(),
+    }
+
+    prove identical(chunk, Chunk { volume: id, index, entry, discards: @discards })
+    prove identical(old_chunk, Chunk {
+      volume: id,
+      index,
+      entry: Entry { ..entry, contents: old_chunk.contents() },
+      discards: old @discards,
+    })
+
+    prove chunks.overwrote(chunk, offset, data, start.chunks, old_chunk)
+    overwritten(start, now, index, offset, data)
   }
 
   is_done
@@ -149,14 +168,45 @@ inline fn Volume.discard(
 // Gets the last chunk that the volume keeps ready for a new size. The rest of its last page may
 // count as discarded, which mustn't go for bytes that it gains, and the pages after that must be
 // untouched.
-fn Volume.cut_for(edit self, edit maps: ChunkMaps, edit chunks: Chunks, id: VolumeId, size: Int) {
+fn Volume.cut_for(
+  edit self,
+  edit maps: ChunkMaps,
+  edit chunks: Chunks,
+  id: VolumeId,
+  size: Int,
+  start: ProofOnly<State>,
+) {
+  proved require start.is_at(self, maps, chunks) and start.open == id and size >= 0
+  claim @is_edit_of(old self, maps, old maps, start.chunk_size())
+  claim start.with_volume(chunks, self).is_cut_for(start, id, size)
+
+  prove start.is_sound()
+  proof cut_starts(start, id, size)
+  if min(size, @size) == 0 { return }
+
   chunk_size = chunks.store.chunk_size
   last = chunk_index(min(size, @size) - 1, chunk_size)
   base = last * chunk_size
   extent = chunks.store.extent(@size - base)
   from = if size > @size { min(@size - base, chunk_size) } else { chunks.store.extent(size - base) }
+  prove last == start.last_kept(id, size)
+  prove extent == start.extent(id, last) and chunks.store.is_extent(extent)
+  prove from == start.cut_point(id, size)
+  spec var is_done = false
   maps.edit_range(edit @map, last, last, (index, edit entry) => {
+    invariant if is_done {
+      start.with_volume(chunks, self).is_cut_for(start, id, size) and last < index
+    } else {
+      identical(start.with_volume(chunks, self), start)
+        and (index <= last or not start.entries.has(last))
+    }
+
+    prove index == last
+      and identical(start.chunk(id, index), Chunk { volume: id, index, entry, discards: @discards })
+    proof chunk_is_sound(start, id, index)
     chunks.cut(id, edit entry, edit @discards, index, from, extent)
+    proof cut_is_done(start, start.with_volume(chunks, self).with_entry(index, entry), id, size)
+    spec is_done = true
     :keep
   })
 }

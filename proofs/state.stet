@@ -24,6 +24,10 @@ spec fn assigned_in(volumes: Map<VolumeId, Volume>, id: VolumeId) -> Int {
   if volumes.get(id) is some(volume) { assigned_count(volume.map.entries()) } else { 0 }
 }
 
+spec fn size_in(volumes: Map<VolumeId, Volume>, id: VolumeId) -> Int {
+  volumes.get(id)?.size else 0
+}
+
 spec fn State.with_volume(self, chunks: Chunks, volume: Volume) -> State {
   State { ..self, chunks, entries: volume.map.entries(), discards: volume.discards }
 }
@@ -52,7 +56,11 @@ spec fn State.chunk(self, volume: VolumeId, index: Int) -> Chunk {
   Chunk { volume, index, entry: found.map.entries().get(index), discards: found.discards }
 }
 
-spec fn State.size(self, volume: VolumeId) -> Int { @volumes.get(volume)?.size else 0 }
+spec fn State.size(self, volume: VolumeId) -> Int { size_in(@volumes, volume) }
+
+spec fn State.index_limit(self, volume: VolumeId) -> Int {
+  @volumes.get(volume)?.map.index_limit() else 0
+}
 
 spec fn State.chunk_size(self) -> Int { @chunks.backlog.chunk_size }
 
@@ -74,12 +82,13 @@ spec fn State.extent(self, volume: VolumeId, index: Int) -> Int {
   min((max(@size(volume) - index * @chunk_size(), 0) + 4095) / 4096 * 4096, @chunk_size())
 }
 
-// No waiting write goes past its volume's end. The rest of the volume's last page counts as
-// discarded whenever its last byte does, and nothing is done to the pages after that.
+// No waiting write goes past what its volume's tree can hold, though the volume may have shrunk.
+// The rest of the volume's last page counts as discarded whenever its last byte does, and nothing
+// is done to the pages after that.
 spec fn State.fits(self, volume: VolumeId, index: Int) -> Bool {
   chunk = @chunk(volume, index)
   end = @size(volume) - index * @chunk_size()
-  @chunks.backlog.reach(volume, index) <= max(@size(volume) - 1, 0) / @chunk_size()
+  @chunks.backlog.reach(volume, index) < @index_limit(volume)
     and @chunks.ends_by(chunk, @extent(volume, index))
     and if 0 < end < @chunk_size() and @chunks.is_discarded(chunk, end - 1) {
       every at in end..@extent(volume, index) { @chunks.is_discarded(chunk, at) }
@@ -126,8 +135,7 @@ proof fn line_matches_entries(state: State) {
   claim state.chunks.is_sound()
   claim every volume: VolumeId, index: Int {
     state.chunks.backlog.owner(volume, index) == state.chunk(volume, index).owner()
-      and state.chunks.backlog.reach(volume, index)
-        <= max(state.size(volume) - 1, 0) / state.chunk_size()
+      and state.chunks.backlog.reach(volume, index) < state.index_limit(volume)
   }
 }
 
@@ -139,6 +147,18 @@ proof fn count_changes(entries: SpecMap<Int, Entry>, index: Int, entry: Entry?) 
   claim assigned_count(entries.without(index)) == others
   claim if entry is some(new) {
     assigned_count(entries.with_entry(index, new)) == others + Int(not new.is_waiting)
+  }
+}
+
+proof fn same_entries_count_alike(a: SpecMap<Int, Entry>, b: SpecMap<Int, Entry>) {
+  require every index: Int { a.get(index) == b.get(index) }
+  claim assigned_count(a) == assigned_count(b)
+  decreases a.size()
+
+  if a.keys().first() is some(index) {
+    same_entries_count_alike(a.without(index), b.without(index))
+  } else {
+    none_is_assigned(b)
   }
 }
 
@@ -186,7 +206,9 @@ proof fn regrouped(before: State, after: State) {
   require every volume: VolumeId, index: Int {
     chunk = after.chunk(volume, index)
     old_chunk = before.chunk(volume, index)
-    (identical(chunk, old_chunk) and after.size(volume) == before.size(volume))
+    (identical(chunk, old_chunk)
+        and after.size(volume) == before.size(volume)
+        and after.index_limit(volume) == before.index_limit(volume))
       or (chunk.entry is none
         and old_chunk.entry is none
         and every page: Int, at: Int { not chunk.discards.has(page, at) })

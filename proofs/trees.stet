@@ -35,6 +35,7 @@ spec fn State.is_at(self, volume: Volume, maps: ChunkMaps, chunks: Chunks) -> Bo
     and identical(self, @with_volume(chunks, volume))
     and @open is some(id)
     and @size(id) == volume.size
+    and @index_limit(id) == volume.map.index_limit()
     and maps.has(volume.map)
     and volume.is_in_range(@chunk_size())
 }
@@ -112,6 +113,29 @@ proof fn tree_is_removed(
   require node_total(volumes) - maps.node_count() == node_total(before) - old_maps.node_count()
   require every other: ChunkMap {
     if old_maps.has(other) and other.is_apart(before[id].map) { maps.has(other) }
+  }
+
+  claim trees_are_sound(maps, volumes)
+}
+
+// A volume has a tree that's apart from all the others, whether or not it had one before.
+proof fn tree_is_put(
+  old_maps: ChunkMaps,
+  before: Map<VolumeId, Volume>,
+  maps: ChunkMaps,
+  volumes: Map<VolumeId, Volume>,
+  id: VolumeId,
+) {
+  require trees_are_sound(old_maps, before), volumes.has(id), maps.has(volumes[id].map)
+  require every other: VolumeId {
+    other == id or identical(volumes.get(other), before.get(other))
+  }
+
+  require node_total(volumes) - maps.node_count() == node_total(before) - old_maps.node_count()
+  require every other: ChunkMap {
+    if old_maps.has(other) and (before.get(id) is not some(was) or other.is_apart(was.map)) {
+      maps.has(other) and other.is_apart(volumes[id].map)
+    }
   }
 
   claim trees_are_sound(maps, volumes)

@@ -90,6 +90,7 @@ proof fn write_goes_on(
   require before.has_written(start, was, data, index),
     0 <= index <= Int.max_value(),
     was.offset + data.size <= start.size(volume)
+  require (was.offset + data.size - 1) / start.chunk_size() < start.index_limit(volume)
   require after.open == volume,
     identical(after.volumes, before.volumes),
     identical(after.entries, before.with_entry(index, chunk.entry).entries)

@@ -132,6 +132,12 @@ pub proof fn chunk_is_kept(before: Chunks, after: Chunks, chunk: Chunk) {
   claim after.holds(chunk) and after.keeps_bytes(chunk, before, chunk)
 }
 
+pub proof fn absent_is_untouched(chunks: Chunks, chunk: Chunk, extent: Int) {
+  require chunks.holds(chunk), chunk.entry is none
+  claim chunks.ends_by(chunk, extent)
+  claim every at in 0..chunks.store.chunk_size { not chunks.is_discarded(chunk, at) }
+}
+
 pub spec fn Chunks.overwrote(
   self,
   chunk: Chunk,
