@@ -3,7 +3,7 @@
 
 import ./thinpool {
   Pool, Problem, VolumeId, clone_shows, discard_holds, discard_shows, held_is_visible, image_holds,
-  new_clone_holds, still_holds, write_holds, write_shows,
+  new_clone_holds, resize_holds, resize_shows, still_holds, write_holds, write_shows,
 }
 
 // A write that's done reads back, even if it's too long for `read`.
@@ -125,6 +125,55 @@ pub fn stays_discarded(
   byte == 0
 }
 
+// Resizing any volume changes no byte that I keep. But the space that it frees may go to my waiting
+// write, which then shows.
+pub fn survives_resizing(
+  edit pool: Pool,
+  mine: VolumeId,
+  at: Int,
+  volume: VolumeId,
+  size: Int,
+) -> Bool fails Problem {
+  claim if succeeds { result or pool.served(mine, at / pool.chunk_size, old pool) }
+
+  before = pool.read(mine, at, 1)[0]
+  pool.resize(volume, size)
+  after = pool.read(mine, at, 1)[0]
+  proof resize_shows(old pool, pool, volume, size, mine, at)
+
+  // That a clone's zeros stay depends on its history, so is_a_full_copy covers those.
+  after == before or (before == 0 and pool.volume_usage(mine).clone_of is not none)
+}
+
+// What a shrink gave up doesn't come back when the volume grows, even if it was still waiting.
+pub fn grows_by_zeros(
+  edit pool: Pool,
+  volume: VolumeId,
+  small: Int,
+  large: Int,
+  chunks: Int,
+  at: Int,
+) -> Bool fails Problem {
+  claim if succeeds and at >= small { result }
+
+  pool.resize(volume, small)
+  spec shrunk = pool
+  pool.resize(volume, large)
+  spec grown = pool
+  pool.add_chunks(chunks)
+  byte = pool.read(volume, at, 1)[0]
+  proof if at >= small {
+    resize_shows(shrunk, grown, volume, large, volume, at)
+    prove grown.image_of(volume) == shrunk.image_of(volume)
+      and pool.image_of(volume) == grown.image_of(volume)
+    prove pool.image_of(volume) is not some(image) or pool.size_of(image) <= small
+    prove pool.image_chunk(volume, at) is none
+    prove pool.keeps_bytes(volume, at / pool.chunk_size, grown)
+  }
+
+  byte == 0
+}
+
 // Every call that can change a pool.
 pub type Call =
   | add_chunks(Int)
@@ -132,6 +181,7 @@ pub type Call =
   | seal(VolumeId)
   | create_clone(VolumeId, Int, Int)
   | set_reservation(VolumeId, Int)
+  | resize(VolumeId, Int)
   | delete_volume(VolumeId)
   | write(VolumeId, Int, List<u8>)
   | discard(VolumeId, Int, Int)
@@ -149,21 +199,22 @@ pub fn is_a_full_copy(
 
   var expected = if at < pool.volume_usage(image).size { pool.read(image, at, 1)[0] } else { 0 }
   clone = pool.create_clone(image, size)
-  if at >= size { fail :outside_volume }
-  proof {
+  if at < 0 { fail :outside_volume }
+  proof if at < size {
     clone_shows(old pool, pool, image, clone, at)
     new_clone_holds(pool, clone, at)
   }
 
   for call in calls {
     // The clone has the copy's byte after every call, even while that can't be read yet.
-    invariant pool.holds(clone, at, expected)
+    invariant tracks(pool, clone, at, expected)
 
     expected = follow(edit pool, call, clone, at, expected)
   }
 
+  byte = pool.read(clone, at, 1)[0]
   proof held_is_visible(pool, clone, at, expected)
-  (clone, pool.read(clone, at, 1)[0] == expected)
+  (clone, byte == expected)
 }
 
 // Whatever anyone does, short of deleting it, an image reads as it did.
@@ -175,7 +226,9 @@ pub fn never_changes(edit pool: Pool, image: VolumeId, calls: [Call], at: Int) -
   before = pool.read(image, at, 1)[0]
   proof image_holds(pool, image, at)
   for call in calls {
-    invariant pool.is_image(image) and pool.holds(image, at, before)
+    invariant pool.is_image(image)
+      and pool.has_range(image, at, 1)
+      and tracks(pool, image, at, before)
 
     _ = follow(edit pool, call, image, at, before)
   }
@@ -185,26 +238,46 @@ pub fn never_changes(edit pool: Pool, image: VolumeId, calls: [Call], at: Int) -
   pool.read(image, at, 1)[0] == before
 }
 
+// A volume holds a byte, or else it ends before that byte, which will be a zero if it grows.
+spec fn tracks(pool: Pool, volume: VolumeId, at: Int, byte: u8) -> Bool {
+  pool.has_range(volume, 0, 0)
+    and at >= 0
+    and if at < pool.size_of(volume) { pool.holds(volume, at, byte) } else { byte == 0 }
+}
+
 // Makes a call, unless it would delete my volume. Returns what a private copy of one of my bytes
 // would then hold.
 fn follow(edit pool: Pool, call: Call, mine: VolumeId, at: Int, byte: u8) -> u8 fails Problem {
   spec was = old pool
+  spec is_inside = at < was.size_of(mine)
 
-  proved require pool.holds(mine, at, byte)
-  claim if succeeds { pool.holds(mine, at, result) }
-  claim if succeeds and was.is_image(mine) { pool.is_image(mine) and result == byte }
+  proved require tracks(pool, mine, at, byte)
+  claim if succeeds { tracks(pool, mine, at, result) }
+  claim if succeeds and was.is_image(mine) {
+    pool.is_image(mine) and pool.size_of(mine) == was.size_of(mine) and result == byte
+  }
 
-  prove pool.has_range(mine, at, 1)
   match call {
     :write(volume, offset, data) => {
       _status = pool.write(volume, offset, data)
-      proof write_holds(was, pool, volume, offset, data, _status, mine, at, byte)
+      proof if is_inside {
+        write_holds(was, pool, volume, offset, data, _status, mine, at, byte)
+      }
+
       return if volume == mine and 0 <= at - offset < data.size { data[at - offset] } else { byte }
     }
     :discard(volume, offset, length) => {
       pool.discard(volume, offset, length)
-      proof discard_holds(was, pool, volume, offset, length, mine, at, byte)
+      proof if is_inside {
+        discard_holds(was, pool, volume, offset, length, mine, at, byte)
+      }
+
       return if volume == mine and 0 <= at - offset < length { 0 } else { byte }
+    }
+    :resize(volume, size) => {
+      pool.resize(volume, size)
+      proof if at < pool.size_of(mine) { resize_holds(was, pool, volume, size, mine, at, byte) }
+      return if volume == mine and at >= size { 0 } else { byte }
     }
     :add_chunks(chunks) => pool.add_chunks(chunks)
     :create_volume(size, reserved) => { _ = pool.create_volume(size, reserved) }
@@ -215,6 +288,6 @@ fn follow(edit pool: Pool, call: Call, mine: VolumeId, at: Int, byte: u8) -> u8 
     :take_finished => { _ = pool.take_finished() }
   }
 
-  proof still_holds(was, pool, mine, at, byte)
+  proof if is_inside { still_holds(was, pool, mine, at, byte) }
   byte
 }

@@ -74,6 +74,50 @@ pub proof fn discard_shows(
   }
 }
 
+// All that a resize which succeeds claims of the pool's bytes.
+pub spec fn Pool.follows_resize(self, volume: VolumeId, size: Int, before: Pool) -> Bool {
+  identical(self, before)
+    or (not before.is_image(volume)
+      and @has_size(volume, size, before)
+      and @resized(volume, before)
+      and @recorded(volume, 0, 0, false, before)
+      and @keeps_or_serves(before))
+}
+
+pub proof fn resize_shows(
+  was: Pool,
+  pool: Pool,
+  volume: VolumeId,
+  size: Int,
+  id: VolumeId,
+  at: Int,
+) {
+  spec index = at / was.chunk_size
+
+  require pool.has_range(id, at, 1), pool.follows_resize(volume, size, was)
+
+  claim pool.image_chunk(id, at) == was.image_chunk(id, at)
+    and pool.image_byte(id, at) == was.image_byte(id, at)
+  claim if was.has_range(id, at, 1) {
+    pool.content(id, at) == was.content(id, at)
+      and (pool.served(id, index, was)
+        or (was.image_of(id) is not none and was.visible_byte(id, at) == 0)
+        or pool.visible_byte(id, at) == was.visible_byte(id, at))
+  } else {
+    pool.image_chunk(id, at) is none and pool.content(id, at) == 0
+  }
+
+  prove pool.has_byte(id, index, at - index * was.chunk_size)
+  prove was.has_range(id, at, 1) == was.has_byte(id, index, at - index * was.chunk_size)
+  absent_is_empty(pool)
+  if was.image_of(id) is some(image) and not identical(pool, was) {
+    prove image != volume and not was.is_wanted(image, index)
+    prove pool.number(image, index) == was.number(image, index)
+    prove was.has_range(image, at, 1) == was.has_byte(image, index, at - index * was.chunk_size)
+    prove was.has_range(image, at, 1) == pool.has_byte(image, index, at - index * was.chunk_size)
+  }
+}
+
 pub proof fn clone_shows(was: Pool, pool: Pool, image: VolumeId, clone: VolumeId, at: Int) {
   spec index = at / was.chunk_size
   spec copied = if was.has_range(image, at, 1) { was.visible_byte(image, at) } else { 0 }
@@ -171,6 +215,28 @@ pub proof fn discard_holds(
 
   unfold was.holds(id, at, byte)
   discard_shows(was, pool, volume, offset, length, id, at)
+}
+
+pub proof fn resize_holds(
+  was: Pool,
+  pool: Pool,
+  volume: VolumeId,
+  size: Int,
+  id: VolumeId,
+  at: Int,
+  byte: u8,
+) {
+  spec index = at / was.chunk_size
+
+  require pool.has_range(id, at, 1), pool.follows_resize(volume, size, was)
+  require if was.has_range(id, at, 1) { was.holds(id, at, byte) } else { byte == 0 }
+
+  claim pool.holds(id, at, byte)
+
+  unfold was.holds(id, at, byte)
+  resize_shows(was, pool, volume, size, id, at)
+  prove pool.has_byte(id, index, at - index * was.chunk_size)
+  prove was.has_range(id, at, 1) == was.has_byte(id, index, at - index * was.chunk_size)
 }
 
 // Any other call keeps a volume's record and bytes, and its image's.
