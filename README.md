@@ -1,5 +1,5 @@
 # thinpool
-A storage pool that promises its volumes more room than it has. A volume gets a chunk of the simulated, in-memory device when that part of it is first written, and gives it back when all of it is discarded. Volumes can reserve chunks. When the pool runs dry, writes wait in order until there's space. Many volumes can start as clones of one shared image.
+A storage pool that promises its volumes more room than it has. A volume gets a chunk of the simulated, in-memory device when that part of it is first written, and gives it back when all of it is discarded. Volumes can reserve chunks, and can grow and shrink. When the pool runs dry, writes wait in order until there's space. Many volumes can start as clones of one shared image.
 
 Add it to your project with `stet add PATH/TO/THIS/FOLDER local/thinpool`.
 
@@ -74,9 +74,14 @@ fn main() {
 - A clone takes, waits for and frees its own chunks just as any volume does, and only those count toward its reservation.
 - A discard in a clone takes no chunk and never waits. The image's bytes never come back there.
 
+## Resizing
+- Growing works however full the pool is. What a shrink gave up never comes back, and the added bytes don't count as discarded.
+- A shrink frees each chunk that's wholly past the new end, and the one that the end falls in if all that's left of it has been discarded.
+- A shrink wins over a write that still waits past the new end, as a later discard does. The write keeps its bytes before the end, and finishes as `:written` once it lacks no chunk.
+
 ## When the pool runs dry
 - No call blocks. A write stores at once each part that has a chunk or may take one, and the pool keeps a copy of the rest. Until those parts are stored, they read as zeros, or in a clone as the image's bytes that it hasn't discarded.
-- Space that's added, or freed by a discard, a deletion or a lower reservation, goes to the oldest waiting write during that same call. A chunk that's freed within a reservation stays with its volume.
+- Space that's added, or freed by a discard, a shrink, a deletion or a lower reservation, goes to the oldest waiting write during that same call. A chunk that's freed within a reservation stays with its volume.
 - Later writes and discards win over a write that's still waiting. If a chunk that it waits for is wholly discarded, it no longer needs that chunk, and can finish as `:written` without it.
 - Nothing limits the data that waits, so watch `usage().waiting_bytes` and `waiting_writes`, and slow your writers down. That data is kept in whole pages, as it will be once it's stored, unless a chunk has had only writes of less than about a quarter of a page. Discards don't change that, until the record of them is that large itself. Finished tickets are kept until you take them.
 
@@ -93,35 +98,38 @@ slow/hosting_day.stet makes 20 million calls on 200 volumes, in a pool that grow
 More than half of that time goes to moving the data to and from main memory, and nearly all of the memory is the data, stored or waiting.
 
 - **Pages.** A chunk of up to 4 KiB is one page. A larger one is kept as pages of that size, and only those that have data take memory. So a first write of one byte takes at most a page and a table of 1/1024 of the chunk, which for the largest is 1 MiB and took about 0.3 ms. Memory that's freed is reused by the pool, and isn't given back to the system. The device has room for 2^32 - 2 pages, stored or waiting, which is 16 TiB of the usual ones. Beyond that it panics, as it would if memory ran out.
-- **The mapping.** Each volume has its own B-tree, which takes about 15 bytes a chunk, or 20 if the volume has room for 2^31 chunks or more. Discards can leave it at nearly twice that. A chunk of several pages also has 4 bytes for each, which `mapping_bytes` leaves out. Chunks that wait are in the tree too. With a million chunks assigned, a random lookup took 200 to 400 ns, and usually as long with 250,000 writes waiting. test/scale.stet prints such times.
+- **The mapping.** Each volume has its own B-tree, which takes about 15 bytes a chunk, or 20 if the volume has ever had room for 2^31 chunks or more. Discards can leave it at nearly twice that. A chunk of several pages also has 4 bytes for each, which `mapping_bytes` leaves out. Chunks that wait are in the tree too. With a million chunks assigned, a random lookup took 200 to 400 ns, and usually as long with 250,000 writes waiting. test/scale.stet prints such times.
 - **Waiting.** A write that waits is copied once, and giving it space moves no data, unless it was tiny.
 - **Small discards.** A discard of part of a page, or a write after one, takes time in proportion to the separate discarded stretches in that page. Discarding every other byte of a 64 KiB chunk, and then the rest, took about 0.4 µs a byte. A larger chunk costs no more once it's assigned, wherever its volume ends. One that waits with only tiny writes has a single record of up to about 16,000 stretches, and the worst order then took about 9 µs a call, with chunks of 1 GiB.
 - **Clones.** Nothing is copied from an image, even by a chunk's first write. A clone keeps a sorted record of the stretches that it has written or discarded where its image has chunks, and a read takes the rest from the image, with one search for each stretch in its range. Each separate stretch takes 16 to 32 bytes, or twice that if it was discarded, which `mapping_bytes` leaves out. Stretches merge when they touch, so a request that covers many pays once to remove each. With 131,072 of them, a request of one byte took 0.3 to 1.2 µs. test/clones.stet prints such times.
+- **Resizing.** No data is copied. A shrink costs what a discard of the rest would, and then either kind of resize goes over the last chunk that's kept: its pages from the end on, or the tiny writes that wait for it. Giving up nearly all of a chunk of 1 GiB took about 5 ms. The first time that a volume grows to 2^31 chunks or more, its B-tree is rebuilt, which took 0.3 s for a million chunks. test/resizing.stet prints such times.
 
 ## What's proved
 These are proved of the pool's public calls, for every pool and all arguments, through the B-trees, the pages and the line of waiting writes. The numbers are those of the rules in NOTES.md.
 
-1. **Your bytes.** A write changes just its own bytes, and a discard zeros just its own. No other call changes a byte of a volume that still exists, and a new volume is all zeros, unless it's a clone. A read returns those bytes, or zeros where there's no assigned chunk, except where a clone's image shows (11). No two chunks share a number on the device, a page or a table of pages. A deleted volume's id is never given out again.
+1. **Your bytes.** A write changes just its own bytes, and a discard zeros just its own. No other call changes a byte that's still in a volume, and a new volume is all zeros, unless it's a clone. A read returns those bytes, or zeros where there's no assigned chunk, except where a clone's image shows (11). No two chunks share a number on the device, a page or a table of pages. A deleted volume's id is never given out again.
 2. **Reservations.** The ledger counts exactly the chunks that are assigned, and the free chunks always cover every unused reservation at once. No volume is charged for more than its room, and only `add_chunks` changes the device's size. A write never waits if its volume's unused reservation covers every chunk that it reaches.
-3. **Freeing.** A discard takes away a chunk that it reaches exactly when every byte of the volume in that chunk has then been discarded, and not written since. Only deleting the volume takes one otherwise. Either way, the pool then counts it as free.
+3. **Freeing.** A discard takes away a chunk that it reaches exactly when every byte of the volume in that chunk has then been discarded, and not written since. Only shrinking or deleting the volume takes one otherwise. In each case, the pool then counts it as free.
 4. **Overwrites.** Except on an image, a write to chunks that are all assigned returns `:done`.
-5. **Order.** After every call, a chunk waits only if its volume has no room. No waiting chunk is given space while one that an older write wanted first still waits, except that a volume that discards may pass other volumes within its own reservation.
-6. **Waiting writes.** A write's bytes count from the moment of its call, and giving it space changes none, so it can't undo a later write or discard. Its ticket waits exactly until each chunk that it lacks is assigned, wholly discarded or deleted. `take_finished` then returns it exactly once.
+5. **Order.** After every call, a chunk waits only if its volume has no room. No waiting chunk is given space while one that an older write wanted first still waits, except that a volume that discards or shrinks may pass other volumes within its own reservation.
+6. **Waiting writes.** A write's bytes count from the moment of its call, and giving it space changes none, so it can't undo a later write or discard. Its ticket waits exactly until each chunk that it lacks is assigned, wholly discarded, freed by a shrink or deleted. `take_finished` then returns it exactly once.
 7. **The mapping.** Each B-tree finds exactly what was put in it, and no index is mistaken for its padding. Its leaves are all on one level, and every node but its root has at least `min_count` of its slots in use. That's the code's own constant, 15 of 32, so it's only tested that this is compact. Every node is in one volume's tree or is spare.
 8. **Small requests.** No pool has a page of more than 4 KiB, or a table of more than 1 MiB. How many of them a request takes, and how long it takes, are only tested.
 9. **Long reads.** `read` never returns more than 1 GiB.
-10. **Images.** An image refuses every write and discard, no write waits for one, and it's there for as long as it has a clone. Until it's deleted, it reads the same after any series of calls.
-11. **Clones.** A clone starts with its image's bytes and no chunk. After any series of calls on any volumes, it reads as a full private copy of the image would, except in a chunk that waits. There it reads the image's bytes that it has never discarded, and otherwise zeros. `source` gives the answer described above, and a hole reads as zero.
+10. **Images.** An image refuses every write, discard and resize, no write waits for one, and it's there for as long as it has a clone. Until it's deleted, it reads the same after any series of calls.
+11. **Clones.** A clone starts with its image's bytes and no chunk. After any series of calls on any volumes, resizes included, it reads as a full private copy of the image would, except in a chunk that waits. There it reads the image's bytes that it has never discarded, and otherwise zeros. `source` gives the answer described above, and a hole reads as zero.
 12. **Clones' other promises.** Rules 2 to 9 are proved for every kind of volume.
+13. **Resizing.** A resize changes one volume's size, and no reservation. Every byte that any volume keeps is as it was, and those that are added are zeros. A shrink takes just the chunks that a discard of the rest would.
+14. **Room to resize.** Whether a resize is refused doesn't depend on the free space, and growing takes no chunk. Its time and memory are only tested.
 
-Making a pool, creating, sealing, cloning or deleting a volume, reserving, adding chunks, writing, discarding, reading and looking up are each refused exactly when their arguments call for it, and a refusal changes nothing. `usage` and `volume_usage` report the true counts of chunks that are used, reserved and available.
+Making a pool, creating, sealing, cloning, resizing or deleting a volume, reserving, adding chunks, writing, discarding, reading and looking up are each refused exactly when their arguments call for it, and a refusal changes nothing. `usage` and `volume_usage` report the true counts of chunks that are used, reserved and available.
 
-The claims are at the top of each call in thinpool.stet, and terms.stet defines their words. proved.stet has nine rules about harm that make the real calls, such as that a write reads back and never shows up in another volume. The rest of the proof is in core/, core/proofs/ and proofs/.
+The claims are at the top of each call in thinpool.stet, and terms.stet defines their words. proved.stet has eleven rules about harm that make the real calls, such as that a write reads back and never shows up in another volume. The rest of the proof is in core/, core/proofs/ and proofs/.
 
 **Where the proofs stop.** They're about calls that return. It isn't proved that a call ends or that it doesn't panic, so that part of "overwriting always works" is only tested. Indexes and arithmetic that the compiler can't prove safe are checked at run time, as is the limit on pages.
 
 These are only tested:
-- Time, and the mapping's size in bytes. test/scale.stet runs pools of a million chunks. It fails if a lookup costs more than 12 binary searches of a sorted list, whether or not writes wait, or if the mapping takes more than 21 bytes a chunk after random writes. test/large_chunks.stet checks that small requests stay cheap in large chunks, in six orders, and test/small_requests.stet does so in 2,000 random pools and volumes, and as many clones. test/clones.stet measures 10,000 clones, first writes to chunks of 1 GiB, and scattered small requests.
+- Time, and the mapping's size in bytes. test/scale.stet runs pools of a million chunks. It fails if a lookup costs more than 12 binary searches of a sorted list, whether or not writes wait, or if the mapping takes more than 21 bytes a chunk after random writes. test/large_chunks.stet checks that small requests stay cheap in large chunks, in six orders, and test/small_requests.stet does so in 2,000 random pools and volumes, and as many clones. test/clones.stet measures 10,000 clones, first writes to chunks of 1 GiB, and scattered small requests. test/resizing.stet resizes between one byte and 2^63 - 1, and with a million chunks.
 - That `read` takes no memory but its answer, and none if it's refused. test/limits.stet measures that at the longest read.
 - That the pages and tables of waiting chunks are in proportion to the requests, and that otherwise a request of one byte takes at most a page and a table.
 - That every page, table and record of discards that's no longer needed is given back.
@@ -129,4 +137,4 @@ These are only tested:
 - Which `Problem` a refusal has, and what `usage` says of the writes that wait.
 - Which free chunk is assigned next, and the order of the chunks within one write.
 
-tests/model.tests compares the whole pool with a model of every byte after each of many random steps by three volumes, or by five with images and clones, where the model's clone is a full copy. tests/plain.tests compares it with a plain version at real chunk sizes, down to the numbers of chunks and tickets. Both also audit the pool's insides, for anything that has leaked or has two owners. slow/hosting_day.stet checks a checksum of the day's answers against the first pool's.
+tests/model.tests compares the whole pool with a model of every byte after each of many random steps by three volumes, or by five with images and clones, where the model's clone is a full copy, both with and without resizes. tests/plain.tests compares it with a plain version at real chunk sizes, down to the numbers of chunks and tickets. Both also audit the pool's insides, for anything that has leaked or has two owners. slow/hosting_day.stet checks a checksum of the day's answers against the first pool's.
