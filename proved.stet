@@ -158,15 +158,15 @@ pub fn grows_by_zeros(
 
   pool.resize(volume, small)
   spec shrunk = pool
+  prove shrunk.image_of(volume) is not some(image) or shrunk.size_of(image) <= small
   pool.resize(volume, large)
   spec grown = pool
+  prove grown.image_of(volume) is not some(image) or grown.size_of(image) <= small
   pool.add_chunks(chunks)
+  prove pool.image_of(volume) is not some(image) or pool.size_of(image) <= small
   byte = pool.read(volume, at, 1)[0]
   proof if at >= small {
     resize_shows(shrunk, grown, volume, large, volume, at)
-    prove grown.image_of(volume) == shrunk.image_of(volume)
-      and pool.image_of(volume) == grown.image_of(volume)
-    prove pool.image_of(volume) is not some(image) or pool.size_of(image) <= small
     prove pool.image_chunk(volume, at) is none
     prove pool.keeps_bytes(volume, at / pool.chunk_size, grown)
   }

@@ -101,7 +101,6 @@ pub fn ChunkMaps.extend_map(edit self, edit map: ChunkMap, chunk_count: Int) {
   var tree = @wide.add_tree(), next = 0
   spec (started, empty) = (@wide, tree)
   while @narrow.first_from(map.tree, next) is some((index, entry)) {
-    invariant @wide.has(tree) and @wide.changed_only(tree, started, empty) and next >= 0
     invariant every at: Int {
       tree.entries.get(at) == if at < next { map.entries().get(at) } else { none }
     }
@@ -111,7 +110,6 @@ pub fn ChunkMaps.extend_map(edit self, edit map: ChunkMap, chunk_count: Int) {
   }
 
   proof others_are_kept(started, empty, @wide, tree)
-  prove every at: Int { tree.entries.get(at) == map.entries().get(at) }
 
   @narrow.edit_range(edit map.tree, 0, narrow_index_limit - 1, (_, edit _) => :remove)
   proof others_are_kept(old @narrow, (old map).tree, @narrow, map.tree)

@@ -186,10 +186,7 @@ pub fn Forest.first_from(self, tree: Tree, first: Size) -> (Int, Entry)? {
     (id, end) = @leaf_and_end(tree, key)
     leaf = @nodes[id]
     slot = leaf.count_below(key)
-    proof {
-      leaf_opens(self, tree, id, key)
-      next_entry(leaf, tree.spans[id], tree.entries, slot, slot, index)
-    }
+    proof { leaf_opens(self, tree, id, key) }
 
     if leaf.index_at(slot) < K.index_limit { return (leaf.index_at(slot), leaf.entry(slot)) }
     index = end.index()
@@ -318,11 +315,7 @@ pub fn Forest.put(edit self, edit tree: Tree, index: Key<K>, entry: Entry) {
     tree.entries.get(other) == if other == index { entry } else { (old tree).entries.get(other) }
   }
 
-  @fill_range(edit tree, index, index, (_at, _) => {
-    invariant _at <= index or tree.entries.get(index) == entry
-
-    entry
-  })
+  @fill_range(edit tree, index, index, (_, _) => entry)
 }
 
 // Visits the entries from `first` to `last`, both included, in order. It descends once for each

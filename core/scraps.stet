@@ -94,7 +94,6 @@ pub fn Scraps.cut(edit self, start: Int, size: Int) {
 
   var kept = List<Scrap>()
   for _done, scrap in @writes {
-    invariant every each in kept { each.start + each.data.size <= start }
     invariant every at: Int {
       written_byte(kept, at) == if at < start { written_byte(@writes[.._done], at) } else { 0 }
     }

@@ -372,7 +372,6 @@ pub fn Store.cut(
 
   claim @chunk_size == was.chunk_size and @recorded_only(index, discards, old discards)
 
-  proof nothing_changed(self, contents)
   if start == extent { return }
   if @pages_per_chunk == 1 {
     return cut_page(edit @device, edit contents, edit discards, index, start)
@@ -380,6 +379,8 @@ pub fn Store.cut(
 
   for part in split(start, extent - start, usual_page_size) {
     invariant _rest.is_rest_of(start, extent - start, usual_page_size)
+
+    // The store is sound after each page, and no other chunk has been touched.
     invariant if was_sound { @is_sound() and @holds(contents, discards, index) }
     invariant if was_sound { @changed_only(contents, contents, was) }
     invariant if was_sound {

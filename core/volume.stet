@@ -26,7 +26,6 @@ inline fn Volume.overwrite(
     identical(start.with_volume(chunks, self), start)
   }
 
-  prove start.is_sound()
   is_done = maps.edit_contents(edit @map, index, (edit contents) => {
     chunks.overwrite(edit contents, edit @discards, index, offset, data)
   })

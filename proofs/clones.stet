@@ -37,8 +37,6 @@ pub proof fn write_shows(
 
   prove pool.number(id, index) == was.number(id, index)
     or (id == volume and not was.has_chunk(id, index))
-
-  prove was.clones.has_changed(id, at) or not was.clones.has_discarded(id, at)
 }
 
 pub proof fn discard_shows(
@@ -213,7 +211,6 @@ pub proof fn discard_holds(
 
   claim pool.holds(id, at, if is_discarded { 0 } else { byte })
 
-  unfold was.holds(id, at, byte)
   discard_shows(was, pool, volume, offset, length, id, at)
 }
 
@@ -233,7 +230,6 @@ pub proof fn resize_holds(
 
   claim pool.holds(id, at, byte)
 
-  unfold was.holds(id, at, byte)
   resize_shows(was, pool, volume, size, id, at)
   prove pool.has_byte(id, index, at - index * was.chunk_size)
   prove was.has_range(id, at, 1) == was.has_byte(id, index, at - index * was.chunk_size)

@@ -47,8 +47,6 @@ proof fn cut_starts(start: State, volume: VolumeId, size: Int) {
   claim if size == 0 or not start.entries.has(start.last_kept(volume, size)) {
     start.is_cut_for(start, volume, size)
   }
-
-  unfold start.is_sound()
 }
 
 proof fn cut_is_done(before: State, after: State, volume: VolumeId, size: Int) {
@@ -67,7 +65,6 @@ proof fn cut_is_done(before: State, after: State, volume: VolumeId, size: Int) {
   claim after.is_cut_for(before, volume, size)
 
   entry_is_kept(before.entries, index)
-  unfold before.is_sound()
   prove every id: VolumeId, other: Int {
     if id != volume or other != index {
       after.chunks.holds(after.chunk(id, other)) and after.keeps(id, other, before)
@@ -200,6 +197,15 @@ proof fn chunk_still_fits(
       if size < start.size(id) {
         prove every at in end..min(start.size(id) - index * was.chunk_size, was.chunk_size) {
           was.is_discarded(id, index, at)
+        }
+
+        // The old end's own page was discarded along with the last byte.
+        spec old_end = start.size(id) - index * was.chunk_size
+        prove after.extent(id, index) <= start.extent(id, index)
+        prove if old_end < was.chunk_size {
+          start.chunks.is_discarded(start.chunk(id, index), old_end - 1)
+        } by {
+          prove was.is_discarded(id, index, old_end - 1)
         }
 
         prove every at in end..after.extent(id, index) {

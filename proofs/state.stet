@@ -157,8 +157,6 @@ proof fn same_entries_count_alike(a: SpecMap<Int, Entry>, b: SpecMap<Int, Entry>
 
   if a.keys().first() is some(index) {
     same_entries_count_alike(a.without(index), b.without(index))
-  } else {
-    none_is_assigned(b)
   }
 }
 
