@@ -105,22 +105,24 @@ More than half of that time goes to moving the data to and from main memory, and
 - **Resizing.** No data is copied. A shrink costs what a discard of the rest would, and then either kind of resize goes over the last chunk that's kept: its pages from the end on, or the tiny writes that wait for it. Giving up nearly all of a chunk of 1 GiB took about 5 ms. The first time that a volume grows to 2^31 chunks or more, its B-tree is rebuilt, which took 0.3 s for a million chunks. test/resizing.stet prints such times.
 
 ## What's proved
-These are proved of the pool's public calls, for every pool and all arguments, through the B-trees, the pages and the line of waiting writes. The numbers are those of the rules in NOTES.md.
+These are proved of the pool's public calls, for every pool and all arguments. Each is the proved part of the rule with that number in NOTES.md. No rule's promise about time, or about the memory that a call takes, is proved.
 
-1. **Your bytes.** A write changes just its own bytes, and a discard zeros just its own. No other call changes a byte that's still in a volume, and a new volume is all zeros, unless it's a clone. A read returns those bytes, or zeros where there's no assigned chunk, except where a clone's image shows (11). No two chunks share a number on the device, a page or a table of pages. A deleted volume's id is never given out again.
-2. **Reservations.** The ledger counts exactly the chunks that are assigned, and the free chunks always cover every unused reservation at once. No volume is charged for more than its room, and only `add_chunks` changes the device's size. A write never waits if its volume's unused reservation covers every chunk that it reaches.
+In these rules, a volume's bytes include the writes that still wait. A read shows such a write only once it has a chunk, so any call that adds or frees space can change what a read returns there.
+
+1. **Your bytes.** A write changes just its own bytes, and a discard zeros just its own. No other call changes a byte that's still in a volume, and a new volume is all zeros, unless it's a clone. A read returns those bytes, or zeros where there's no assigned chunk, except where a clone's image shows (11). No two chunks share any storage. A deleted volume's id is never given out again.
+2. **Reservations.** The free chunks always cover every unused reservation at once, so no volume gets a chunk that's reserved for another. Only `add_chunks` changes the pool's size. A write never waits if its volume's unused reservation covers every chunk that it reaches.
 3. **Freeing.** A discard takes away a chunk that it reaches exactly when every byte of the volume in that chunk has then been discarded, and not written since. Only shrinking or deleting the volume takes one otherwise. In each case, the pool then counts it as free.
 4. **Overwrites.** Except on an image, a write to chunks that are all assigned returns `:done`.
-5. **Order.** After every call, a chunk waits only if its volume has no room. No waiting chunk is given space while one that an older write wanted first still waits, except that a volume that discards or shrinks may pass other volumes within its own reservation.
-6. **Waiting writes.** A write's bytes count from the moment of its call, and giving it space changes none, so it can't undo a later write or discard. Its ticket waits exactly until each chunk that it lacks is assigned, wholly discarded, freed by a shrink or deleted. `take_finished` then returns it exactly once.
-7. **The mapping.** Each B-tree finds exactly what was put in it, and no index is mistaken for its padding. Its leaves are all on one level, and every node but its root has at least `min_count` of its slots in use. That's the code's own constant, 15 of 32, so it's only tested that this is compact. Every node is in one volume's tree or is spare.
-8. **Small requests.** No pool has a page of more than 4 KiB, or a table of more than 1 MiB. How many of them a request takes, and how long it takes, are only tested.
+5. **Order.** After every call, a write waits only if there's no free chunk that its volume may use. Waiting chunks get space in the order of the writes that first wanted them, except that a volume that discards or shrinks may pass other volumes within its own reservation.
+6. **Waiting writes.** A write that waited never undoes a later write or discard. Its ticket waits exactly until each chunk that it lacks is assigned, wholly discarded, freed by a shrink or deleted. `take_finished` then returns it exactly once. So a finished write's bytes may have been discarded or cut off without ever being stored.
+7. **The mapping.** Each volume's B-tree finds exactly what was put in it, stays balanced and never loses a node. Every node but its root has a minimum of its slots in use. The code sets that minimum itself, at 15 of 32, so it's only tested that the tree is compact.
+8. **Small requests.** No pool has a page of more than 4 KiB, or a table of pages of more than 1 MiB. How many of them a request takes is only tested.
 9. **Long reads.** `read` never returns more than 1 GiB.
 10. **Images.** An image refuses every write, discard and resize, no write waits for one, and it's there for as long as it has a clone. Until it's deleted, it reads the same after any series of calls.
-11. **Clones.** A clone starts with its image's bytes and no chunk. After any series of calls on any volumes, resizes included, it reads as a full private copy of the image would, except in a chunk that waits. There it reads the image's bytes that it has never discarded, and otherwise zeros. `source` gives the answer described above, and a hole reads as zero.
-12. **Clones' other promises.** Rules 2 to 9 are proved for every kind of volume.
+11. **Clones.** A clone starts with its image's bytes and no chunk. After any series of calls on any volumes, resizes included, it reads as a full private copy of the image would, except in a chunk that waits. There it reads the image's bytes that it has never discarded, and otherwise zeros. `source` gives the answer described under Calls, and a hole reads as zero.
+12. **Clones' other promises.** All that 2 to 9 above say holds for clones too.
 13. **Resizing.** A resize changes one volume's size, and no reservation. Every byte that any volume keeps is as it was, and those that are added are zeros. A shrink takes just the chunks that a discard of the rest would.
-14. **Room to resize.** Whether a resize is refused doesn't depend on the free space, and growing takes no chunk. Its time and memory are only tested.
+14. **Room to resize.** Whether a resize is refused doesn't depend on the pool's free chunks, and growing takes no chunk. A resize can still take much time and memory while small writes wait for the volume's last chunk (see REVIEWS.md).
 
 Making a pool, creating, sealing, cloning, resizing or deleting a volume, reserving, adding chunks, writing, discarding, reading and looking up are each refused exactly when their arguments call for it, and a refusal changes nothing. `usage` and `volume_usage` report the true counts of chunks that are used, reserved and available.
 
