@@ -1,7 +1,8 @@
 // These look at the memory that a pool takes, which a caller can't see.
 
 import random
-import ./core/backlog { Wanted, audit_backlog }
+import ./core/backlog { Wanted, audit_backlog, scrap_sizes }
+import ./core/byte_set { ByteSet }
 import ./core/chunk_maps { audit_maps }
 import ./core/clones { audit_clones }
 import ./core/ledger { volumes_in }
@@ -121,6 +122,55 @@ test "a dry pool's memory goes by what it's asked, and not by its chunks' size" 
 
     expect bytes_in_use(pool.chunks.store) <= allowed
   }
+}
+
+// The memory of all the data, whether it's stored or waits.
+fn data_memory(pool: Pool) -> Int {
+  bytes_in_use(pool.chunks.store) + scrap_sizes(pool.chunks.backlog).sum()
+}
+
+test "a waiting chunk takes what it will once stored, and rewriting it takes nothing" (seed: u32) {
+  var rng = random.new(seed), written = ByteSet.new()
+  chunk_size = rng.choice([rng.between(1, 4096), 4096 << rng.below(19), 1 << 30]) else 1
+  allowance = 4096 + chunk_size / 4096
+
+  // The requests gather in a window, so that they meet. A pool that has room gets them too.
+  window = min(1 << rng.below(23), chunk_size)
+  longest = min(1 << rng.below(19), window)
+  noise = rng.bytes(251).repeat(window / 251 + 2)
+  var pool = Pool.new(chunk_size, 0), roomy = Pool.new(chunk_size, 1)
+  disk = pool.create_volume(chunk_size)
+  twin = roomy.create_volume(chunk_size)
+  for _ in 0..rng.below(400) {
+    var length = rng.between(1, longest)
+    var offset = rng.below(window - length + 1)
+    if rng.chance(0.1) {
+      pool.discard(disk, offset, length)
+      roomy.discard(twin, offset, length)
+      written.remove(offset, offset + length)
+    } else {
+      rewritten = if rng.chance(0.3) { rng.choice(written.runs) } else { none }
+      if rewritten is some(run) {
+        length = rng.between(1, min(run.end - run.start, 4 * longest))
+        offset = rng.between(run.start, run.end - length)
+      }
+
+      before = data_memory(pool)
+      data = noise[rng.below(251)..][..length]
+      expect pool.write(disk, offset, data) is :waiting(_)
+      expect roomy.write(twin, offset, data) == :done
+      expect rewritten is none or data_memory(pool) == before
+      written.add(offset, offset + length)
+    }
+
+    // Scraps are all that has to move when the chunk gets space.
+    expect scrap_sizes(pool.chunks.backlog).all(size => size <= allowance)
+  }
+
+  waiting = data_memory(pool)
+  pool.add_chunks(1)
+  expect waiting <= data_memory(pool) + allowance
+  expect pool.read(disk, 0, window) == roomy.read(twin, 0, window)
 }
 
 test "a request of one byte takes at most a page, and a table if it's its chunk's first" (

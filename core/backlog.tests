@@ -1,4 +1,5 @@
 import ./numbers { audit_numbers }
+import ./scraps { memory_of }
 
 pub data Wanted { volume: VolumeId, index: Int, owner: Slot }
 
@@ -31,6 +32,11 @@ pub fn audit_backlog(backlog: Backlog, chunks: [Wanted]) {
     expect backlog.slots_in(line, own_volume)
       == owners.filter(slot => backlog.writes[slot].volume == volume)
   }
+}
+
+// The memory of each waiting chunk's scraps.
+pub fn scrap_sizes(backlog: Backlog) -> List<Int> {
+  backlog.extras.map((_, extras) => memory_of(extras.scraps))
 }
 
 fn Backlog.slots_in(self, line: Line, which: Int) -> List<Slot> {

@@ -2,6 +2,11 @@ import ./store { audit_store }
 
 const size = 8
 
+// The memory that scraps take, with the least that a write and a run could cost.
+pub fn memory_of(scraps: Scraps) -> Int {
+  scraps.writes.sum(scrap => 32 + scrap.data.size) + 16 * scraps.discarded.runs.size
+}
+
 fn Scraps.bytes(self) -> List<u8> {
   var store = Store.new(size), discards = Discards.new(), out = List.filled(size, u8(9))
   contents = @store_in(edit store, edit discards, 0)
