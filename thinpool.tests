@@ -81,6 +81,33 @@ test "tiny writes take no pages while they wait, however large the chunks are" {
   expect pool.take_finished().size == 100 and pool.chunks.store.pages_in_use() == 0
 }
 
+test "a few small writes take no pages while they wait, however often they're made again" {
+  chunk_size = each(4096, 65_536, 1 << 24, 1 << 30)
+  var pool = Pool.new(chunk_size, 0)
+  disk = pool.create_volume(chunk_size)
+  for n in 0..600 {
+    _ = pool.write(disk, n % 6 * (chunk_size / 6), List.filled(512, u8(n / 6)))
+  }
+
+  expect bytes_in_use(pool.chunks.store) == 0
+
+  pool.add_chunks(1)
+  expect pool.read(disk, chunk_size / 6 - 1, 2) == [0, 99]
+}
+
+test "no request has to store more than 129 of the tiny writes that wait" {
+  var pool = Pool.new(each(1 << 22, 1 << 30), 0)
+  disk = pool.create_volume(1 << 22)
+  for offset in 0..1 << 22 by 4096 {
+    before = pool.chunks.store.pages_in_use()
+    expect pool.write(disk, offset, "x") is :waiting(_)
+    expect pool.chunks.store.pages_in_use() <= before + 129
+  }
+
+  // So giving the chunk space has nothing left to store.
+  expect pool.chunks.store.pages_in_use() == 1024
+}
+
 test "discarding part of a chunk takes no page for the tiny write that waits for it" {
   chunk_size = each(4095, 4096, 65_536, 1_003_520)
   var pool = Pool.new(chunk_size, 0)

@@ -1,7 +1,7 @@
 // The writes that wait for space.
 //
 // A chunk that's wanted is in its volume's B-tree already, marked as waiting, and gathers its data
-// as any other does. So serving it moves no bytes, and can't undo a later write or discard.
+// as any other does. So serving it moves only its scraps, and can't undo a later write or discard.
 //
 // It has the place in line of the first write that wanted it, which is its owner. A later write to
 // it is a joiner. A write stays in line while it owns a chunk, and finishes when it lacks none.

@@ -287,7 +287,7 @@ pub inline fn Chunks.write(
     index,
     found?.number,
   )
-  @write_waiting(request.volume, edit entry, edit discards, index, part.start, bytes)
+  @write_waiting(request.volume, edit entry, edit discards, index, part.start, bytes, found is none)
   entry
 }
 
@@ -444,6 +444,7 @@ inline fn Chunks.write_waiting(
   index: Int,
   start: Int,
   data: [u8],
+  is_first: Bool,
 ) {
   spec was = old self
   spec old_chunk = Chunk { volume, index, entry: old entry, discards: old discards }
@@ -462,7 +463,14 @@ inline fn Chunks.write_waiting(
     entry.contents != blank or not @backlog.scraps(volume, index).is_empty()
   }
 
-  if entry.contents == blank and @store.is_scrap(data.size) {
+  // A later write may only repeat bytes that the scraps have, which mustn't cost pages.
+  is_small = if is_first {
+    @store.is_scrap(data.size)
+  } else {
+    data.size < @store.scrap_allowance()
+  }
+
+  if entry.contents == blank and is_small {
     var scraps = @backlog.take_scraps(entry.number, index)
     scraps.write(start, data)
     return @keep_scraps(volume, edit entry, edit discards, index, scraps)
@@ -476,8 +484,8 @@ inline fn Chunks.write_waiting(
   }
 }
 
-// Gives a blank chunk back the scraps that were taken from it. They're stored once their record of
-// discards is large, since each change to a long record is slow.
+// Gives a blank chunk back the scraps that were taken from it. They're stored once they outgrow
+// their allowance, so no later call has more than that to go over or to move.
 inline fn Chunks.keep_scraps(
   edit self,
   volume: VolumeId,
@@ -516,7 +524,7 @@ inline fn Chunks.keep_scraps(
     entry.contents != blank or not @backlog.scraps(volume, index).is_empty()
   }
 
-  if @store.is_scrap(scraps.record_size()) {
+  if scraps.fit_in(@store.scrap_allowance()) {
     @backlog.put_scraps(entry.number, index, scraps)
   } else {
     entry.contents = scraps.store_in(edit @store, edit discards, index)

@@ -5,23 +5,30 @@ import ./byte_set { ByteSet }
 import ./discards { Discards }
 import ./store { Contents, Store, blank, changes_add_up, nothing_changed }
 
+const bytes_per_scrap = 64
 const bytes_per_run = 16
+
+// Each scrap may need a page or two of its own, and one small request may have to store them all.
+const most_scraps = 128
 
 data Scrap { start: Int, data: List<u8> }
 
-// The writes are oldest first. `discarded` has the bytes that haven't been written since.
-pub type Scraps { writes: List<Scrap> = [], discarded: ByteSet = ByteSet.new() }
-  claim not @writes.is_empty() or @discarded.runs.is_empty()
+fn Scrap.end(self) -> Int { @start + @data.size }
+
+// No byte is written in two scraps. `discarded` has the bytes that haven't been written since.
+pub type Scraps { written: List<Scrap> = [], discarded: ByteSet = ByteSet.new() }
+  claim are_in_order(@written)
+  claim not @written.is_empty() or @discarded.runs.is_empty()
 
 pub spec fn Scraps.byte(self, at: Int) -> u8 {
-  if @is_discarded(at) { 0 } else { written_byte(@writes, at) }
+  if @is_discarded(at) { 0 } else { written_byte(@written, at) }
 }
 
 pub spec fn Scraps.is_discarded(self, at: Int) -> Bool { @discarded.has(at) }
 
 // Nothing has been written or discarded from `extent` on.
 pub spec fn Scraps.ends_by(self, extent: Int) -> Bool {
-  (every scrap in @writes { scrap.start + scrap.data.size <= extent })
+  (every scrap in @written { scrap.start + scrap.data.size <= extent })
     and every at: Int { at < extent or not @is_discarded(at) }
 }
 
@@ -32,21 +39,36 @@ pub spec fn Scraps.spans(self, store: Store, contents: Contents) -> Bool {
   }
 }
 
-// The latest write that has a byte decides it.
-spec fn written_byte(writes: [Scrap], at: Int) -> u8 {
-  claim result == 0 or any each in writes { at < each.start + each.data.size }
+spec fn Scrap.has(self, at: Int) -> Bool { @start <= at < @start + @data.size }
 
-  scrap = writes.last() else return 0
-  if scrap.start <= at < scrap.start + scrap.data.size { return scrap.data[at - scrap.start] }
-  written_byte(writes[..writes.size - 1], at)
+spec fn are_in_order(scraps: [Scrap]) -> Bool {
+  every j in 0..scraps.size {
+    every i in 0..j { scraps[i].start + scraps[i].data.size <= scraps[j].start }
+  }
+}
+
+spec fn written_byte(scraps: [Scrap], at: Int) -> u8 {
+  claim result == 0 or any each in scraps { each.has(at) }
+  claim if are_in_order(scraps) {
+    every each in scraps {
+      if each.has(at) { result == each.data[at - each.start] }
+    }
+  }
+
+  scrap = scraps.last() else return 0
+  if scrap.has(at) { return scrap.data[at - scrap.start] }
+  written_byte(scraps[..scraps.size - 1], at)
 }
 
 pub fn Scraps.new() -> Scraps { Scraps {} }
 
-pub fn Scraps.is_empty(self) -> Bool { @writes.is_empty() }
+pub fn Scraps.is_empty(self) -> Bool { @written.is_empty() }
 
-// The memory that its record of discards takes.
-pub fn Scraps.record_size(self) -> Int { @discarded.runs.size * bytes_per_run }
+// Whether they're few, and take less than `allowance` bytes of memory.
+pub fn Scraps.fit_in(self, allowance: Int) -> Bool {
+  size = @written.sum(scrap => bytes_per_scrap + scrap.data.size)
+  @written.size <= most_scraps and size + @discarded.runs.size * bytes_per_run < allowance
+}
 
 pub fn Scraps.write(edit self, start: Int, data: [u8]) {
   require data.size > 0
@@ -63,8 +85,29 @@ pub fn Scraps.write(edit self, start: Int, data: [u8]) {
     }
   }
 
-  @writes.push(Scrap { start, data: copy data })
+  var done = 0
+  while done < data.size {
+    done += write_some(edit @written, start + done, data[done..])
+  }
+
   @discarded.remove(start, start + data.size)
+}
+
+// Writes to the scrap that has `start`, or else to a new one that ends by the next. Returns how
+// much of the data that took.
+fn write_some(edit scraps: List<Scrap>, start: Int, data: [u8]) -> Int {
+  n = scraps.partition_point(scrap => scrap.end() <= start)
+  if n == scraps.size or start < scraps[n].start {
+    size = if n == scraps.size { data.size } else { min(data.size, scraps[n].start - start) }
+    scraps.insert(n, Scrap { start, data: copy data[..size] })
+    return size
+  }
+
+  edit scrap = scraps[n]
+  size = min(data.size, scrap.end() - start)
+  from = start - scrap.start
+  scrap.data[from..from + size].copy_from(data[..size])
+  size
 }
 
 // Returns true if all `size` bytes of the chunk have now been discarded.
@@ -92,20 +135,17 @@ pub fn Scraps.cut(edit self, start: Int, size: Int) {
       and @is_discarded(at) == ((old self).is_discarded(at) and not start <= at < size)
   }
 
-  var kept = List<Scrap>()
-  for _done, scrap in @writes {
-    invariant every at: Int {
-      written_byte(kept, at) == if at < start { written_byte(@writes[.._done], at) } else { 0 }
-    }
-
-    if scrap.start < start {
-      kept.push(Scrap { ..scrap, data: copy scrap.data.first_items(start - scrap.start) })
-    }
+  kept = @written.partition_point(scrap => scrap.start < start)
+  @written.truncate(kept)
+  if kept == 0 {
+    // The chunk still waits, so it needs a write, and one of a zero changes nothing.
+    @written.push(Scrap { start: 0, data: [0] })
+  } else if @written[kept - 1].end() > start {
+    // A copy gives back the memory of the rest, which truncating wouldn't.
+    edit last = @written[kept - 1]
+    last.data = copy last.data[..start - last.start]
   }
 
-  // The chunk still waits, so it needs a write, and one of a zero changes nothing.
-  if kept.is_empty() { kept.push(Scrap { start: 0, data: [0] }) }
-  @writes = kept
   if start < size { @discarded.remove(start, size) }
 }
 
@@ -135,7 +175,7 @@ pub fn Scraps.store_in(self, edit store: Store, edit discards: Discards, index: 
   claim if is_ready { @spans(store, result) }
 
   var contents = blank
-  for _done, scrap in @writes {
+  for _done, scrap in @written {
     invariant if is_ready { @spans(store, contents) }
     invariant if is_ready {
       store.is_sound()
@@ -150,7 +190,7 @@ pub fn Scraps.store_in(self, edit store: Store, edit discards: Discards, index: 
 
     invariant if is_ready {
       every at in 0..store.chunk_size {
-        store.byte(contents, at) == written_byte(@writes[.._done], at)
+        store.byte(contents, at) == written_byte(@written[.._done], at)
           and not store.is_discarded(contents, discards, index, at)
       }
     }
@@ -172,7 +212,7 @@ pub fn Scraps.store_in(self, edit store: Store, edit discards: Discards, index: 
         is_discarded = store.is_discarded(contents, discards, index, at)
         is_discarded
             == (any n in 0.._done { @discarded.runs[n].start <= at < @discarded.runs[n].end })
-          and store.byte(contents, at) == if is_discarded { 0 } else { written_byte(@writes, at) }
+          and store.byte(contents, at) == if is_discarded { 0 } else { written_byte(@written, at) }
       }
     }
 

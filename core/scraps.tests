@@ -4,7 +4,7 @@ const size = 8
 
 // The memory that scraps take, with the least that a write and a run could cost.
 pub fn memory_of(scraps: Scraps) -> Int {
-  scraps.writes.sum(scrap => 32 + scrap.data.size) + 16 * scraps.discarded.runs.size
+  scraps.written.sum(scrap => 32 + scrap.data.size) + 16 * scraps.discarded.runs.size
 }
 
 fn Scraps.bytes(self) -> List<u8> {
@@ -13,6 +13,20 @@ fn Scraps.bytes(self) -> List<u8> {
   audit_store(store, [contents])
   store.read(contents, 0, edit out)
   out
+}
+
+test "a write goes into the scraps that it meets, and adds only the bytes between them" {
+  var scraps = Scraps.new(), expected = concat([[0], "ab", [0, 0], "cd", [0]])
+  scraps.write(5, "cd")
+  scraps.write(1, "ab")
+  start = each(0..size)
+  end = each(start + 1..=size)
+  data = "STUVWXYZ".bytes[start..end]
+  scraps.write(start, data)
+
+  expected[start..end].copy_from(data)
+  expect scraps.bytes() == expected
+  expect scraps.written.sum(scrap => scrap.data.size) == expected.count(byte => byte != 0)
 }
 
 test "a cut keeps the writes and discards that come before it, and no others" {

@@ -128,6 +128,10 @@ pub fn Store.pages_in_use(self) -> Int { @device.pages_in_use() }
 // better kept by themselves.
 pub fn Store.is_scrap(self, size: Int) -> Bool { size < @device.page_size / 4 + @pages_per_chunk }
 
+// The memory that all of a waiting chunk's scraps may take, which is a page and a quarter of a
+// table.
+pub fn Store.scrap_allowance(self) -> Int { @device.page_size + @pages_per_chunk }
+
 // A chunk's extent is the part of it whose pages have any of its volume. That's all of it, unless
 // the volume ends there. `size` is how much of the volume is left at the chunk's start.
 pub inline fn Store.extent(self, size: Int) -> Int {
