@@ -5,21 +5,18 @@
 // Whole pages are marked as discarded where their numbers would be, and a volume's Discards only
 // has the discards that cut through a page.
 
-part proofs/counts, proofs/store
+part proofs/store
 
 import ./device { Device, page_limit }
 import ./discards { Discards }
-import ./numbers { Numbers }
 import ./parts { split }
+import ./tables { Group, Tables, discarded, group_size, mark_of, unwritten }
 
 const usual_page_size = 4096
+const group_bytes = group_size * usual_page_size
 
 pub type ChunkSize = Int
   where 1 <= it <= 1 << 30 and (it <= usual_page_size or it % usual_page_size == 0)
-
-// What stands in place of the number of a page that has no data, and reads as zeros.
-const unwritten: u32 = page_limit
-const discarded: u32 = page_limit + 1
 
 // Says where a chunk's bytes are. It's the page of a chunk that has one, and otherwise the number
 // of the chunk's table of pages.
@@ -32,10 +29,9 @@ pub type Store {
   pub readonly chunk_size: Size,
   device: Device,
   pages_per_chunk: Size,
-  tables: List<u32> = [],            // Each is pages_per_chunk long.
-  discarded_counts: List<Int> = [],  // How many of each table's pages are marked as discarded.
-  table_numbers: Numbers = Numbers.new(),
+  tables: Tables,
 }
+  claim @tables.size == @pages_per_chunk
   claim @pages_per_chunk > 0 and @chunk_size == @pages_per_chunk * @device.page_size
   claim @pages_per_chunk == 1 or @device.page_size == usual_page_size
 
@@ -103,12 +99,12 @@ spec fn Store.within_page(self, at: Int) -> Int {
   if @pages_per_chunk == 1 { at } else { at % usual_page_size }
 }
 
-// Where a table's page n is among all the tables', or a chunk's is among its volume's.
-spec fn Store.place(self, number: Int, n: Int) -> Int { number * @pages_per_chunk + n }
+// Where a chunk's page n is among its volume's.
+spec fn Store.place(self, index: Int, n: Int) -> Int { index * @pages_per_chunk + n }
 
 spec fn Store.page(self, contents: Contents, n: Int) -> u32 {
   if @pages_per_chunk == 1 or contents == blank { return contents }
-  @tables.get(@place(contents, n)) else unwritten
+  @tables.page_at(contents, n)
 }
 
 spec fn page_byte(device: Device, page: u32, at: Int) -> u8 {
@@ -119,7 +115,13 @@ pub fn Store.new(chunk_size: ChunkSize) -> Store {
   claim result.chunk_size == chunk_size and result.is_sound()
 
   page_size = min(chunk_size, usual_page_size)
-  Store { chunk_size, device: Device.new(page_size), pages_per_chunk: chunk_size / page_size }
+  pages_per_chunk = chunk_size / page_size
+  Store {
+    chunk_size,
+    device: Device.new(page_size),
+    pages_per_chunk,
+    tables: Tables.new(pages_per_chunk),
+  }
 }
 
 pub fn Store.pages_in_use(self) -> Int { @device.pages_in_use() }
@@ -149,7 +151,7 @@ pub inline fn Store.read(self, contents: Contents, start: Int, edit out: [u8]) {
     invariant _rest.is_rest_of(start, out.size, usual_page_size)
     invariant every at in 0.._rest.done { out[at] == @byte(contents, start + at) }
 
-    page = @tables[Int(contents) * @pages_per_chunk + part.index]
+    page = @tables.page(contents, part.index)
     @read_page(page, part.start, edit out[part.done..part.done + part.size])
   }
 }
@@ -199,7 +201,7 @@ pub fn Store.write(
     return write_page(edit @device, edit contents, edit discards, index, start, data)
   }
 
-  table = @table_start(edit contents)
+  @add_table(edit contents)
   for part in split(start, data.size, usual_page_size) {
     invariant _rest.is_rest_of(start, data.size, usual_page_size)
     invariant if was_sound {
@@ -224,11 +226,12 @@ pub fn Store.write(
     spec before = self
     spec recorded = discards
     proof if was_sound { page_is_sound(self, contents, discards, index, part.index) }
-    edit page = @tables[table + part.index]
-    if page == discarded { @discarded_counts[contents] -= 1 }
+    var page = @tables.page(contents, part.index)
+    if not has_data(page) { @tables.list(contents, part.index / group_size) }
     bytes = data[part.done..part.done + part.size]
     page_index = index * @pages_per_chunk + part.index
     write_page(edit @device, edit page, edit discards, page_index, part.start, bytes)
+    @tables.set(contents, part.index, page)
     proof if was_sound {
       page_changed(before, self, contents, recorded, discards, index, part.index)
       changes_add_up(was, before, self, old contents, contents, contents)
@@ -290,53 +293,18 @@ pub fn Store.discard(
 
   if contents == blank and end - start == extent { return true }
 
-  table = @table_start(edit contents)
-  for part in split(start, end - start, usual_page_size) {
-    invariant _rest.is_rest_of(start, end - start, usual_page_size)
-    invariant if was_sound { @spares_from(contents, end, was, old contents) }
-    invariant if was_sound { @is_sound() and @holds(contents, discards, index) }
-    invariant if was_sound { @changed_only(old contents, contents, was) }
-    invariant if was_sound {
-      every at in 0..@chunk_size {
-        @byte(contents, at)
-          == if start <= at < start + _rest.done { 0 } else { was.byte(old contents, at) }
-      }
-    }
-
-    invariant if was_sound {
-      every at in 0..@chunk_size {
-        @is_discarded(contents, discards, index, at)
-          == (was.is_discarded(old contents, old discards, index, at)
-            or start <= at < start + _rest.done)
-      }
-    }
-
-    spec before = self
-    spec recorded = discards
-    edit page = @tables[table + part.index]
-    page_index = index * @pages_per_chunk + part.index
-    was_discarded = page == discarded
-    discard_page(edit @device, edit page, edit discards, page_index, part.start, part.end())
-    if page == discarded and not was_discarded { @discarded_counts[contents] += 1 }
-    proof if was_sound {
-      page_changed(before, self, contents, recorded, discards, index, part.index)
-      changes_add_up(was, before, self, old contents, contents, contents)
-    }
-  }
+  @add_table(edit contents)
+  @erase(contents, edit discards, index, start, end, :discarded)
 
   pages = extent / usual_page_size
-  proof if was_sound {
-    marks_decide(self, contents, discards, index, pages)
-    count_decides(self, contents, pages)
-  }
-
-  if @discarded_counts[contents] < pages { return false }
+  proof if was_sound { marks_decide(self, contents, discards, index, pages) }
+  if not @tables.is_discarded(contents, pages) { return false }
 
   proof if was_sound {
     marks_leave_no_record(self, contents, discards, index, pages)
   }
 
-  @release_table(contents, pages)
+  @tables.release(contents)
   proof if was_sound { blank_is_held(self, discards, index) }
   true
 }
@@ -381,72 +349,91 @@ pub fn Store.cut(
     return cut_page(edit @device, edit contents, edit discards, index, start)
   }
 
-  for part in split(start, extent - start, usual_page_size) {
-    invariant _rest.is_rest_of(start, extent - start, usual_page_size)
+  @erase(contents, edit discards, index, start, extent, :unwritten)
+}
 
-    // The store is sound after each page, and no other chunk has been touched.
-    invariant if was_sound { @is_sound() and @holds(contents, discards, index) }
-    invariant if was_sound { @changed_only(contents, contents, was) }
-    invariant if was_sound {
-      every n in 0..@pages_per_chunk {
-        if start <= n * usual_page_size < start + _rest.done or extent <= n * usual_page_size {
-          @page(contents, n) == unwritten
-        }
-      }
+// Makes start..end of a chunk that has a table zeros, which are discarded or unwritten as `mark`
+// says. Unwritten ones run to the end of a page. It goes over a group's pages only if they may have
+// data or a record of discards, or if the range ends among them.
+inline fn Store.erase(
+  edit self,
+  contents: Contents,
+  edit discards: Discards,
+  index: Int,
+  start: Int,
+  end: Int,
+  mark: Group,
+) {
+  spec was = old self
+  spec was_sound =
+    was.is_sound() and was.holds(contents, old discards, index) and may_erase(end, mark)
+
+  proved require @pages_per_chunk > 1 and contents != blank and 0 <= start < end <= @chunk_size
+  claim @chunk_size == was.chunk_size and @pages_per_chunk == was.pages_per_chunk
+  claim @recorded_only(index, discards, old discards)
+  claim if was_sound {
+    @erased(contents, discards, index, start, end, mark, was, old discards)
+  }
+
+  for part in split(start, end - start, group_bytes) {
+    group = @tables.group(contents, part.index)
+    if group == mark { continue }
+
+    is_whole = part.size == group_bytes
+    if group is :listed or not is_whole {
+      from = start + part.done
+      @tables.list(contents, part.index)
+      @erase_pages(contents, edit discards, index, from, from + part.size, mark)
     }
 
-    invariant if was_sound {
-      every at in 0..@chunk_size {
-        @byte(contents, at)
-          == if start <= at < start + _rest.done { 0 } else { was.byte(contents, at) }
-      }
-    }
-
-    invariant if was_sound {
-      every at in 0..@chunk_size {
-        @is_discarded(contents, discards, index, at)
-          == (was.is_discarded(contents, old discards, index, at)
-            and not start <= at < start + _rest.done)
-      }
-    }
-
-    spec before = self
-    spec recorded = discards
-    proof if was_sound { page_is_sound(self, contents, discards, index, part.index) }
-    edit page = @tables[Int(contents) * @pages_per_chunk + part.index]
-    if page == discarded { @discarded_counts[contents] -= 1 }
-    page_index = index * @pages_per_chunk + part.index
-    cut_page(edit @device, edit page, edit discards, page_index, part.start)
-    proof if was_sound {
-      page_changed(before, self, contents, recorded, discards, index, part.index)
-      changes_add_up(was, before, self, contents, contents, contents)
-    }
+    if is_whole { @tables.mark_group(contents, part.index, mark) }
   }
 }
 
-// Takes back the table of a chunk that has no pages left, and clears it for its next owner. Only
-// its first `pages` have been marked.
-inline fn Store.release_table(edit self, contents: Contents, pages: Int) {
+// Does that page by page, in a group that's listed.
+inline fn Store.erase_pages(
+  edit self,
+  contents: Contents,
+  edit discards: Discards,
+  index: Int,
+  start: Int,
+  end: Int,
+  mark: Group,
+) {
   spec was = old self
-  spec is_ready = was.is_sound() and was.is_unwritten_from(contents, pages * usual_page_size)
+  spec was_sound = was.is_sound()
+    and was.holds(contents, old discards, index)
+    and may_erase(end, mark)
+    and every n in start / usual_page_size..(end - 1) / usual_page_size + 1 {
+      was.is_listed(contents, n)
+    }
 
-  proved require @pages_per_chunk > 1 and contents != blank and pages <= @pages_per_chunk
-  claim @pages_per_chunk == was.pages_per_chunk and identical(@device, was.device)
-  claim if is_ready and was.has(contents) { @is_sound() and @changed_only(contents, blank, was) }
+  proved require @pages_per_chunk > 1 and contents != blank and 0 <= start < end <= @chunk_size
+  claim @chunk_size == was.chunk_size and @pages_per_chunk == was.pages_per_chunk
+  claim @recorded_only(index, discards, old discards)
+  claim if was_sound {
+    @erased(contents, discards, index, start, end, mark, was, old discards)
+  }
 
-  table = Int(contents) * @pages_per_chunk
-  @tables[table..table + pages].fill(unwritten)
-  @discarded_counts[contents] = 0
-  @table_numbers.release(contents)
-  proof if is_ready { table_cleared(was, self, contents) }
+  for part in split(start, end - start, usual_page_size) {
+    var page = @tables.listed_page(contents, part.index)
+    page_index = index * @pages_per_chunk + part.index
+    if mark is :discarded {
+      discard_page(edit @device, edit page, edit discards, page_index, part.start, part.end())
+    } else {
+      cut_page(edit @device, edit page, edit discards, page_index, part.start)
+    }
+
+    @tables.set(contents, part.index, page)
+  }
 }
 
-// Returns where a chunk's table begins, and gives it one first if it's blank.
-inline fn Store.table_start(edit self, edit contents: Contents) -> Int {
+// Gives a chunk a table, if it's blank.
+inline fn Store.add_table(edit self, edit contents: Contents) {
   spec was = old self
 
   proved require @pages_per_chunk > 1
-  claim result == @place(contents, 0) and contents != blank
+  claim contents != blank
   claim identical(@device, was.device) and @pages_per_chunk == was.pages_per_chunk
   claim if was.is_sound() and was.has(old contents) {
     @is_sound()
@@ -455,15 +442,7 @@ inline fn Store.table_start(edit self, edit contents: Contents) -> Int {
       and every n in 0..@pages_per_chunk { @page(contents, n) == was.page(old contents, n) }
   }
 
-  if contents == blank {
-    contents = @table_numbers.take_next()
-    if contents == blank { panic("out of memory: the store has no more tables") }
-    @tables.grow_to(@table_numbers.touched * @pages_per_chunk, unwritten)
-    @discarded_counts.grow_to(@table_numbers.touched, 0)
-    proof if was.is_sound() { mark_changed(was, self, contents, 0) }
-  }
-
-  Int(contents) * @pages_per_chunk
+  if contents == blank { contents = @tables.add() }
 }
 
 inline fn Store.read_page(self, page: u32, start: Int, edit out: [u8]) {
@@ -537,6 +516,7 @@ inline fn discard_page(
   spec was_sound = is_sound_page(old device, old page, old discards, index)
 
   proved require 0 <= start < end <= device.page_size
+  claim end - start < device.page_size or page == discarded
   claim device.page_size == old device.page_size and discards.changed_only(index, old discards)
   claim if was_sound {
     is_sound_page(device, page, discards, index)

@@ -1,6 +1,7 @@
+import random
 import ./device { audit_device }
 import ./discards { audit_records }
-import ./numbers { audit_numbers }
+import ./tables { audit_tables }
 
 const page = usual_page_size
 
@@ -10,37 +11,31 @@ pub fn audit_store(store: Store, chunks: [Contents]) {
   audit_device(store.device, pages.filter(number => has_data(number)))
   if store.pages_per_chunk == 1 { return }
 
-  audit_numbers(store.table_numbers, chunks.filter(contents => contents != blank))
-
-  expect store.discarded_counts == store.tables.chunks(store.pages_per_chunk)
-    .map(table => table.count(number => number == discarded))
-
-  // The spare tables have nothing in them.
-  expect store.tables.count(number => number != unwritten)
-    == pages.count(number => number != unwritten)
+  audit_tables(store.tables, chunks.filter(contents => contents != blank))
 }
 
 // Checks that a volume has a record only for pages of its chunks that are partly discarded.
 pub fn audit_discards(store: Store, discards: Discards, chunks: Map<Int, Contents>) {
   for page_index in audit_records(discards, store.device.page_size) {
     contents = chunks[page_index / store.pages_per_chunk]
-    expect store.checked_pages(contents)[page_index % store.pages_per_chunk] != discarded
+    n = page_index % store.pages_per_chunk
+    expect store.checked_pages(contents)[n] != discarded
+    expect store.pages_per_chunk == 1 or store.tables.group(contents, n / group_size) is :listed
   }
 }
 
 // The memory of the pages and tables that chunks have.
 pub fn bytes_in_use(store: Store) -> Int {
   store.pages_in_use() * store.device.page_size
-    + store.table_numbers.in_use() * store.pages_per_chunk * 4
+    + store.tables.numbers.in_use() * store.pages_per_chunk * 4
 }
 
 fn Store.checked_pages(self, contents: Contents) -> List<u32> {
   if contents == blank { return [unwritten] }
-  table = Int(contents) * @pages_per_chunk
   pages: List<u32> = if @pages_per_chunk == 1 {
     [contents]
   } else {
-    copy @tables[table..table + @pages_per_chunk]
+    List.filled_by(@pages_per_chunk, n => @tables.page(contents, n))
   }
 
   expect pages.any(number => number != discarded)
@@ -100,8 +95,9 @@ test "a chunk that's all discarded leaves nothing behind" {
   var chunk = OneChunk { store: Store.new(size) }
   chunk.write(0, List.filled(size, u8(1)))
   expect not chunk.discard(1, 2) and chunk.discard(0, size)
-  expect chunk.store.pages_in_use() == 0 and chunk.store.table_numbers.in_use() == 0
-  expect chunk.discards.is_empty() and chunk.store.tables.all(number => number == unwritten)
+  expect chunk.store.pages_in_use() == 0 and chunk.store.tables.numbers.in_use() == 0
+  expect chunk.discards.is_empty()
+  audit_tables(chunk.store.tables, [])
 }
 
 test "what's cut from a chunk is zeros that don't count as discarded" {
@@ -124,4 +120,44 @@ test "what's left of a discarded page is still discarded after a cut" {
   expect not chunk.discard(1, 2 * page)
   chunk.cut(page + 10)
   expect not chunk.discard(0, 1) and chunk.discard(page + 10, 2 * page)
+}
+
+// The model has a cell for each half of a page, and the requests end near the groups' edges.
+test "long discards and cuts agree with a model, wherever they end among the groups" (seed: u32) {
+  half = page / 2
+  var rng = random.new(seed)
+  cells = 2 * (3 * group_size + rng.below(3))
+  var chunk = OneChunk { store: Store.new(cells * half) }
+  var bytes = List.filled(cells, u8(0)), is_discarded = List.filled(cells, false)
+  for step in 1..40 {
+    edges = List.filled_by(2, _ => {
+      (rng.below(7) * group_size + rng.below(2) * rng.between(-3, 3)).clamp(0, cells)
+    })
+
+    from = min(min(edges[0], edges[1]), cells - 1)
+    if chunk.contents == blank or rng.chance(0.2) {
+      to = min(from + rng.between(1, 4), cells)
+      chunk.write(from * half, List.filled((to - from) * half, u8(step)))
+      bytes[from..to].fill(u8(step))
+      is_discarded[from..to].fill(false)
+    } else if from > 0 and rng.chance(0.2) {
+      chunk.cut(from * half)
+      bytes[from..].fill(0)
+      is_discarded[from..].fill(false)
+    } else {
+      to = if rng.chance(0.3) { cells } else { max(max(edges[0], edges[1]), from + 1) }
+      bytes[from..to].fill(0)
+      is_discarded[from..to].fill(true)
+      is_gone = chunk.discard(from * half, to * half)
+      expect is_gone == not is_discarded.has(false)
+      if is_gone {
+        chunk.contents = blank
+        is_discarded.fill(false)
+      }
+    }
+
+    expect List.filled_by(cells, n => chunk.read(n * half, 1)[0]) == bytes
+    audit_store(chunk.store, [chunk.contents])
+    audit_discards(chunk.store, chunk.discards, Map.of_pairs([(5, chunk.contents)]))
+  }
 }

@@ -6,8 +6,8 @@ const page = 4096
 const gib = 1 << 30
 const sevens = [u8(7); page]
 
-// The same calls take up to 5 times as long in the largest chunks. Going over each page of their
-// ranges takes about 250 times.
+// The same calls take up to 6 times as long in the largest chunks. Going over each page of their
+// ranges takes over 100 times.
 const small_chunk_size = 4 << 20
 const most_slowdown = 16.0
 

@@ -318,9 +318,17 @@ test "volumes that are resized give the plain version's answers" (seed: u32) {
   run_trial(seed, has_clones: seed % 2 == 0, resizes: true)
 }
 
-fn run_trial(seed: u32, has_clones: Bool, resizes: Bool = false) {
+// The plain version is slow with these, so there are only a few runs.
+test "chunks of several groups of pages give the plain version's answers" {
+  set_time_limit(120s)
+  seed = each(0..8)
+  shape = Shape { chunk_size: (4 << 20) + seed / 4 * page, unit: 1 << 20, chunks: 2 }
+  run_trial(u32(seed), has_clones: seed % 2 == 0, resizes: true, choices: [shape])
+}
+
+fn run_trial(seed: u32, has_clones: Bool, resizes: Bool = false, choices: [Shape] = shapes) {
   var rng = random.new(seed)
-  shape = shapes[rng.below(shapes.size)]
+  shape = choices[rng.below(choices.size)]
   capacity = rng.below(2 * shape.chunks)
   window = shape.chunks * shape.chunk_size
   var trial = Trial {

@@ -2,31 +2,28 @@
 
 part of store
 
-// Every page in a table is in use, and is in no other place. A spare table has nothing in it.
+// Every page in a table is in use, and is in no other place.
 pub spec fn Store.is_sound(self) -> Bool {
   opaque
 
   @device.numbers.is_sound()
-    and @table_numbers.is_sound()
-    and @table_numbers.touched <= blank
-    and @tables.size == @place(@table_numbers.touched, 0)
-    and @discarded_counts.size == @table_numbers.touched
-    and (@pages_per_chunk == 1 or @counts_are_right())
-    and (@pages_per_chunk > 1 or @table_numbers.touched == 0)
-    and (every page in @tables { page >= page_limit or @device.numbers.is_in_use(page) })
-    and (every j in 0..@tables.size {
-      every i in 0..j { @tables[i] >= page_limit or @tables[i] != @tables[j] }
+    and @tables.is_sound()
+    and (every table: u32, n: Int {
+      if 0 <= n < @pages_per_chunk and @tables.page_at(table, n) < page_limit {
+        @pages_per_chunk > 1 and @device.numbers.is_in_use(@tables.page_at(table, n))
+      }
     })
-    and every table: Contents, n: Int {
-      if @pages_per_chunk > 1
-          and 0 <= n < @pages_per_chunk
-          and not @table_numbers.is_in_use(table) {
-        @page(table, n) == unwritten
+    and every table: u32, n: Int, other: u32, m: Int {
+      if 0 <= n < @pages_per_chunk
+          and 0 <= m < @pages_per_chunk
+          and @tables.page_at(table, n) == @tables.page_at(other, m) < page_limit {
+        table == other and n == m
       }
     }
 }
 
-// Whether the store has a chunk with these contents, and its volume's discards agree with it.
+// Whether the store has a chunk with these contents, and its volume's discards agree with it. Only
+// a page that's listed in its table has a record.
 pub spec fn Store.holds(self, contents: Contents, discards: Discards, index: Int) -> Bool {
   opaque
 
@@ -34,7 +31,11 @@ pub spec fn Store.holds(self, contents: Contents, discards: Discards, index: Int
     and (every n in 0..@pages_per_chunk {
       agrees(@device, @page(contents, n), discards, @place(index, n))
     })
-    and (contents != blank or @pages_per_chunk == 1 or @has_no_record(discards, index))
+    and (@pages_per_chunk == 1 or every n: Int, at: Int {
+      if 0 <= n < @pages_per_chunk and discards.has(@place(index, n), at) {
+        @is_listed(contents, n)
+      }
+    })
 }
 
 // No chunk but the one that had `old_contents` has changed, and it shares nothing with them.
@@ -66,7 +67,9 @@ pub spec fn Store.recorded_only(self, index: Int, discards: Discards, before: Di
 spec fn Store.keeps(self, contents: Contents, before: Store) -> Bool {
   @has(contents) and every n in 0..@pages_per_chunk {
     page = before.page(contents, n)
-    @page(contents, n) == page and keeps_page(@device, page, before.device)
+    @page(contents, n) == page
+      and keeps_page(@device, page, before.device)
+      and @is_listed(contents, n) == before.is_listed(contents, n)
   }
 }
 
@@ -81,8 +84,53 @@ spec fn Store.has(self, contents: Contents) -> Bool {
       and if @pages_per_chunk == 1 {
         @device.numbers.is_in_use(contents)
       } else {
-        @table_numbers.is_in_use(contents)
+        @tables.numbers.is_in_use(contents)
       }
+}
+
+spec fn Store.is_listed(self, contents: Contents, n: Int) -> Bool {
+  @pages_per_chunk > 1
+    and contents != blank
+    and @tables.group_at(contents, n / group_size) == :listed
+}
+
+spec fn may_erase(end: Int, mark: Group) -> Bool {
+  mark == :discarded or (mark == :unwritten and end % usual_page_size == 0)
+}
+
+// A chunk's bytes in start..end are zeros, which are discarded or not as `mark` says, and its pages
+// that are wholly in there have that mark. All else is as it was.
+spec fn Store.erased(
+  self,
+  contents: Contents,
+  discards: Discards,
+  index: Int,
+  start: Int,
+  end: Int,
+  mark: Group,
+  before: Store,
+  old_discards: Discards,
+) -> Bool {
+  @is_sound()
+    and @holds(contents, discards, index)
+    and @changed_only(contents, contents, before)
+    and (every n in 0..before.pages_per_chunk {
+      if end <= n * usual_page_size {
+        @page(contents, n) == before.page(contents, n)
+      } else if start <= n * usual_page_size and (n + 1) * usual_page_size <= end {
+        @page(contents, n) == mark_of(mark)
+      }
+    })
+    and every at in 0..before.chunk_size {
+      if start <= at < end {
+        @byte(contents, at) == 0
+          and @is_discarded(contents, discards, index, at) == (mark == :discarded)
+      } else {
+        @byte(contents, at) == before.byte(contents, at)
+          and @is_discarded(contents, discards, index, at)
+            == before.is_discarded(contents, old_discards, index, at)
+      }
+    }
 }
 
 spec fn Store.has_no_record(self, discards: Discards, index: Int) -> Bool {
@@ -157,15 +205,16 @@ proof fn page_changed(
 
   require before.is_sound(), before.holds(contents, was, index)
   require before.pages_per_chunk > 1, contents != blank, 0 <= n < before.pages_per_chunk
-  require after.pages_per_chunk == before.pages_per_chunk,
-    after.table_numbers == before.table_numbers
-  require after.tables.size == before.tables.size
-  require every i in 0..after.tables.size {
-    i == before.place(contents, n) or after.tables[i] == before.tables[i]
-  }
-
-  require after.discarded_counts.size == before.discarded_counts.size
-  require after.recounted(contents, n, before)
+  require after.pages_per_chunk == before.pages_per_chunk
+  require after.tables.changed_only(
+    contents,
+    n / group_size,
+    :listed,
+    n,
+    n + 1,
+    page,
+    before.tables,
+  )
   require moved_only(before.device, before.page(contents, n), after.device, page)
   require is_sound_page(after.device, page, now, before.place(index, n))
   require now.changed_only(before.place(index, n), was)
@@ -181,7 +230,6 @@ proof fn page_changed(
     }
   }
 
-  mark_changed(before, after, contents, n)
   prove every m in 0..before.pages_per_chunk {
     if m != n {
       agrees(after.device, after.page(contents, m), now, after.place(index, m))
