@@ -35,7 +35,7 @@
 - `no_such_volume` comes before `read_only`.
 - A clone's reservation is limited by its whole size, since it may come to own every chunk.
 - A write to a clone takes a chunk even if the image has the same bytes there.
-- A byte's source goes by chunks, so it can be `own` or `image` where the byte reads as zero, and `own` where the clone hasn't changed it.
+- A source of `own` holds for the byte's whole chunk, even where the clone hasn't changed it. In a clone, `hole` and `image` speak for that byte alone, so a backup can't skip a chunk for one `hole`. A byte that's `own` or `image` may still read as zero.
 - The bytes that a volume gains by growing don't count as discarded, even if it had them before and they were discarded then.
 - A shrink also frees the chunk that the new end falls in, if every byte that the volume keeps there has been discarded.
 - As after a discard, a write that waits for the chunk that a new end falls in goes on waiting, and `waiting_bytes` still counts its bytes in that chunk, even if they're all past the end.

@@ -47,7 +47,7 @@ Offsets, lengths and sizes are in bytes, and needn't be aligned. Capacity and re
 | `read(volume, offset, length)`, `read_into(volume, offset, edit buffer)` | Read what's stored. They never wait. `read` takes memory for the whole length, even where there's no chunk, so a length of more than 2^30 bytes (1 GiB) fails with `read_too_long`, before it takes any. `read_into`, `write` and `discard` have no limit on length. |
 | `discard(volume, offset, length)` | Makes a range read as zeros, and frees each chunk whose bytes have all been discarded, in one call or in several. |
 | `lookup(volume, offset)` | Returns the number of the device's chunk that holds a byte, or none if the volume has no chunk of its own there. |
-| `source(volume, offset)` | Returns `:own(chunk)` where a lookup finds one, `:image(chunk)` for a byte in one of the image's chunks that the clone has never discarded, and otherwise `:hole`, which a backup can skip. |
+| `source(volume, offset)` | Returns `:own(chunk)` where a lookup finds one, `:image(chunk)` for a byte in one of the image's chunks that the clone has never discarded, and otherwise `:hole`, which reads as zero. In a clone, `:hole` and `:image` speak for that byte alone (see Backups, below). |
 | `usage()`, `volume_usage(volume)` | Report the space that's used, reserved and waited for. A volume's also has `is_image`, its number of `clones`, and the image that it's a `clone_of`. |
 
 ## Images and clones
@@ -73,6 +73,28 @@ fn main() {
 - Any write, discard, resize or change of reservation on an image fails with `read_only`.
 - A clone takes, waits for and frees its own chunks just as any volume does, and only those count toward its reservation.
 - A discard in a clone takes no chunk and never waits. The image's bytes never come back there.
+
+## Backups
+In a clone, `source`'s `:hole` and `:image` speak for that byte alone, and not for its chunk. If the image has "ABCD" and the clone has discarded byte 0, that byte is a hole, and the chunk still reads "BCD" after it. So don't skip a chunk of a clone because one byte is a hole. Skip it only if `lookup` finds no chunk there in the clone or in its image, and read the others from the clone:
+
+```stet
+import local/thinpool { Pool, VolumeId }
+
+// Saves each stretch of a volume that may have data. The rest is zeros.
+fn back_up(pool: Pool, volume: VolumeId, save: fn(Int, [u8])) {
+  usage = pool.volume_usage(volume)
+  for offset in 0..usage.size by pool.chunk_size {
+    in_image = usage.clone_of is some(image)
+      and offset < pool.volume_usage(image).size
+      and pool.lookup(image, offset) is not none
+    if in_image or pool.lookup(volume, offset) is not none {
+      save(offset, pool.read(volume, offset, min(pool.chunk_size, usage.size - offset)))
+    }
+  }
+}
+```
+
+This works for any volume, as long as the pool doesn't change while it runs. **Writes that still wait aren't in the backup,** since no read shows them. To include them, first give the pool space until their tickets have finished.
 
 ## Resizing
 - Growing works however full the pool is. What a shrink gave up never comes back, and the added bytes don't count as discarded.
@@ -119,14 +141,14 @@ In these rules, a volume's bytes include the writes that still wait. A read show
 8. **Small requests.** No pool has a page of more than 4 KiB, or a table of pages of more than 1 MiB. How many of them a request takes is only tested.
 9. **Long reads.** `read` never returns more than 1 GiB.
 10. **Images.** An image refuses every write, discard and resize, no write waits for one, and it's there for as long as it has a clone. Until it's deleted, it reads the same after any series of calls.
-11. **Clones.** A clone starts with its image's bytes and no chunk. After any series of calls on any volumes, resizes included, it reads as a full private copy of the image would, except in a chunk that waits. There it reads the image's bytes that it has never discarded, and otherwise zeros. `source` gives the answer described under Calls, and a hole reads as zero.
+11. **Clones.** A clone starts with its image's bytes and no chunk. After any series of calls on any volumes, resizes included, it reads as a full private copy of the image would, except in a chunk that waits. There it reads the image's bytes that it has never discarded, and otherwise zeros. `source` gives the answer described under Calls, and a byte that's a hole reads as zero. A chunk that a backup skips, as described under Backups, reads as all zeros. The loop that copies the others is only tested.
 12. **Clones' other promises.** All that 2 to 9 above say holds for clones too.
 13. **Resizing.** A resize changes one volume's size, and no reservation. Every byte that any volume keeps is as it was, and those that are added are zeros. A shrink takes just the chunks that a discard of the rest would.
 14. **Room to resize.** Whether a resize is refused doesn't depend on the pool's free chunks, and growing takes no chunk. A resize can still take much time and memory while small writes wait for the volume's last chunk (see REVIEWS.md).
 
 Making a pool, creating, sealing, cloning, resizing or deleting a volume, reserving, adding chunks, writing, discarding, reading and looking up are each refused exactly when their arguments call for it, and a refusal changes nothing. `usage` and `volume_usage` report the true counts of chunks that are used, reserved and available.
 
-The claims are at the top of each call in thinpool.stet, and terms.stet defines their words. proved.stet has eleven rules about harm that make the real calls, such as that a write reads back and never shows up in another volume. The rest of the proof is in core/, core/proofs/ and proofs/.
+The claims are at the top of each call in thinpool.stet, and terms.stet defines their words. proved.stet has twelve rules about harm that make the real calls, such as that a write reads back and never shows up in another volume. The rest of the proof is in core/, core/proofs/ and proofs/.
 
 **Where the proofs stop.** They're about calls that return. It isn't proved that a call ends or that it doesn't panic, so that part of "overwriting always works" is only tested. Indexes and arithmetic that the compiler can't prove safe are checked at run time, as is the limit on pages.
 

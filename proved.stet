@@ -125,6 +125,18 @@ pub fn stays_discarded(
   byte == 0
 }
 
+// A backup misses nothing if it skips a chunk where neither the volume nor its image has one.
+pub fn skips_only_zeros(pool: Pool, volume: VolumeId, at: Int) -> Bool fails Problem {
+  claim if succeeds { result }
+
+  byte = pool.read(volume, at, 1)[0]
+  offset = at / pool.chunk_size * pool.chunk_size
+  in_image = pool.volume_usage(volume).clone_of is some(image)
+    and offset < pool.volume_usage(image).size
+    and pool.lookup(image, offset) is not none
+  in_image or pool.lookup(volume, offset) is not none or byte == 0
+}
+
 // Resizing any volume changes no byte that I keep. But the space that it frees may go to my waiting
 // write, which then shows.
 pub fn survives_resizing(

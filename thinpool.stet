@@ -549,7 +549,7 @@ pub fn Pool.lookup(self, volume: VolumeId, offset: Int) -> u32? fails Problem {
 }
 
 // Like lookup, but it also finds the image's chunk for a byte that a clone has never discarded. A
-// hole reads as zero, so a backup can skip it.
+// hole reads as zero. In a clone, :hole and :image speak for that byte alone, and not its chunk.
 pub fn Pool.source(self, volume: VolumeId, offset: Int) -> Source fails Problem {
   claim succeeds == @has_range(volume, offset, 1)
   claim if succeeds {
@@ -563,7 +563,7 @@ pub fn Pool.source(self, volume: VolumeId, offset: Int) -> Source fails Problem 
     }
   }
 
-  // A backup that skips holes misses nothing.
+  // A backup that skips this one byte misses nothing.
   claim if succeeds and result == :hole { @visible_byte(volume, offset) == 0 }
 
   if @lookup(volume, offset) is some(number) { return :own(number) }
