@@ -6,7 +6,7 @@
 ## Rules that must always hold
 1. I read back what I last wrote, once it has a chunk, and zeros where I discarded or where my volume grew. Elsewhere, I read zeros, or my image's bytes if my volume is a clone. I never see anyone else's bytes.
 2. Nobody else can use the space that's reserved for me, so a write within my reservation never waits.
-3. I lose a chunk only when I've discarded all of it that's inside my volume, shrunk the volume to end before it or deleted the volume, and then the pool does get it back.
+3. I lose a chunk only when I've discarded all of it that's inside my volume, shrunk the volume to end before it or deleted the volume, and then the pool does get it back. Freeing a chunk forgets its discards, so only those count that came since I last took it or began to wait for it.
 4. Overwriting a chunk that I already have always works at once, however full the pool is, unless I've sealed my volume.
 5. A write waits only while there's no space that it may use, and new space goes to whoever has waited longest.
 6. A write that waited is never lost unless I delete its volume, and never undoes a write, a discard or a shrink that came after it.

@@ -45,7 +45,7 @@ Offsets, lengths and sizes are in bytes, and needn't be aligned. Capacity and re
 | `write(volume, offset, data)` | Returns `:done`, or `:waiting(ticket)`. |
 | `take_finished()`, `is_waiting(ticket)` | Say which writes have stopped waiting. |
 | `read(volume, offset, length)`, `read_into(volume, offset, edit buffer)` | Read what's stored. They never wait. `read` takes memory for the whole length, even where there's no chunk, so a length of more than 2^30 bytes (1 GiB) fails with `read_too_long`, before it takes any. `read_into`, `write` and `discard` have no limit on length. |
-| `discard(volume, offset, length)` | Makes a range read as zeros, and frees each chunk whose bytes have all been discarded, in one call or in several. |
+| `discard(volume, offset, length)` | Makes a range read as zeros, and frees each chunk whose bytes have all been discarded, in one call or in several. Freeing a chunk forgets its discards, so if it's written again, all of it has to be discarded again. |
 | `lookup(volume, offset)` | Returns the number of the device's chunk that holds a byte, or none if the volume has no chunk of its own there. |
 | `source(volume, offset)` | Returns `:own(chunk)` where a lookup finds one, `:image(chunk)` for a byte in one of the image's chunks that the clone has never discarded, and otherwise `:hole`, which reads as zero. In a clone, `:hole` and `:image` speak for that byte alone (see Backups, below). |
 | `usage()`, `volume_usage(volume)` | Report the space that's used, reserved and waited for. A volume's also has `is_image`, its number of `clones`, and the image that it's a `clone_of`. |
@@ -133,7 +133,7 @@ In these rules, a volume's bytes include the writes that still wait. A read show
 
 1. **Your bytes.** A write changes just its own bytes, and a discard zeros just its own. No other call changes a byte that's still in a volume, and a new volume is all zeros, unless it's a clone. A read returns those bytes, or zeros where there's no assigned chunk, except where a clone's image shows (11). No two chunks share any storage. A deleted volume's id is never given out again.
 2. **Reservations.** The free chunks always cover every unused reservation at once, so no volume gets a chunk that's reserved for another. Only `add_chunks` changes the pool's size. A write never waits if its volume's unused reservation covers every chunk that it reaches.
-3. **Freeing.** A discard takes away a chunk that it reaches exactly when every byte of the volume in that chunk has then been discarded, and not written since. Only shrinking or deleting the volume takes one otherwise. In each case, the pool then counts it as free.
+3. **Freeing.** A discard takes away a chunk that it reaches exactly when every byte of the volume in that chunk has then been discarded, and not written since. Only the discards since the volume last took that chunk, or began to wait for it, count: freeing a chunk forgets its discards. Only shrinking or deleting the volume takes one otherwise. In each case, the pool then counts it as free.
 4. **Overwrites.** Except on an image, a write to chunks that are all assigned returns `:done`.
 5. **Order.** After every call, a write waits only if there's no free chunk that its volume may use. Waiting chunks get space in the order of the writes that first wanted them, except that a volume that discards or shrinks may pass other volumes within its own reservation.
 6. **Waiting writes.** A write that waited never undoes a later write or discard. Its ticket waits exactly until each chunk that it lacks is assigned, wholly discarded, freed by a shrink or deleted. `take_finished` then returns it exactly once. So a finished write's bytes may have been discarded or cut off without ever being stored.

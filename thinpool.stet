@@ -469,7 +469,8 @@ pub fn Pool.take_finished(edit self) -> List<Finished> {
 }
 
 // Makes a range read as zeros. A chunk goes back to the pool once all of it has been discarded, in
-// one call or in several. The time depends on the chunks that the range has, and not on its length.
+// one call or in several, and then those discards are forgotten. The time depends on the chunks and
+// data that the range has, and next to nothing on its length.
 pub fn Pool.discard(edit self, volume: VolumeId, offset: Int, length: Int) fails Problem {
   spec was = old self
 

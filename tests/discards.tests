@@ -77,6 +77,20 @@ test "discarding just what was written keeps the chunk" {
   expect pool.usage().used == 1
 }
 
+test "freeing a chunk forgets its discards" {
+  var pool = Pool.new(4, 1)
+  disk = pool.create_volume(4)
+  expect pool.write(disk, 0, "ABCD") == :done
+  pool.discard(disk, 0, 4)
+  expect pool.usage().used == 0
+
+  expect pool.write(disk, 0, "x") == :done
+  pool.discard(disk, 0, 1)
+  expect pool.usage().used == 1
+  pool.discard(disk, 1, 3)
+  expect pool.usage().used == 0
+}
+
 test "a volume's short last chunk can be freed" {
   var pool = Pool.new(4, 1)
   disk = pool.create_volume(6)
