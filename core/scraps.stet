@@ -28,8 +28,11 @@ pub spec fn Scraps.is_discarded(self, at: Int) -> Bool { @discarded.has(at) }
 
 // Nothing has been written or discarded from `extent` on.
 pub spec fn Scraps.ends_by(self, extent: Int) -> Bool {
-  (every scrap in @written { scrap.start + scrap.data.size <= extent })
-    and every at: Int { at < extent or not @is_discarded(at) }
+  end_by(@written, extent) and every at: Int { at < extent or not @is_discarded(at) }
+}
+
+spec fn end_by(scraps: [Scrap], extent: Int) -> Bool {
+  every scrap in scraps { scrap.start + scrap.data.size <= extent }
 }
 
 // A chunk in the store has used no page that's past all of the scraps.
@@ -87,6 +90,21 @@ pub fn Scraps.write(edit self, start: Int, data: [u8]) {
 
   var done = 0
   while done < data.size {
+    invariant 0 <= done <= data.size and are_in_order(@written)
+    invariant done == 0 or not @written.is_empty()
+    invariant every at: Int {
+      written_byte(@written, at)
+        == if start <= at < start + done {
+          data[at - start]
+        } else {
+          written_byte(old @written, at)
+        }
+    }
+
+    invariant every extent: Int {
+      if end_by(old @written, extent) and start + data.size <= extent { end_by(@written, extent) }
+    }
+
     done += write_some(edit @written, start + done, data[done..])
   }
 
@@ -96,6 +114,17 @@ pub fn Scraps.write(edit self, start: Int, data: [u8]) {
 // Writes to the scrap that has `start`, or else to a new one that ends by the next. Returns how
 // much of the data that took.
 fn write_some(edit scraps: List<Scrap>, start: Int, data: [u8]) -> Int {
+  proved require are_in_order(scraps) and data.size > 0
+  claim 0 < result <= data.size and are_in_order(scraps) and not scraps.is_empty()
+  claim every at: Int {
+    written_byte(scraps, at)
+      == if start <= at < start + result { data[at - start] } else { written_byte(old scraps, at) }
+  }
+
+  claim every extent: Int {
+    if end_by(old scraps, extent) and start + result <= extent { end_by(scraps, extent) }
+  }
+
   n = scraps.partition_point(scrap => scrap.end() <= start)
   if n == scraps.size or start < scraps[n].start {
     size = if n == scraps.size { data.size } else { min(data.size, scraps[n].start - start) }

@@ -10,7 +10,7 @@ part proofs/store
 import ./device { Device, page_limit }
 import ./discards { Discards }
 import ./parts { split }
-import ./tables { Group, Tables, discarded, group_size, mark_of, unwritten }
+import ./tables { Group, Tables, discarded, group_size, mark_of, unlisted_pages, unwritten }
 
 const usual_page_size = 4096
 const group_bytes = group_size * usual_page_size
@@ -294,7 +294,15 @@ pub fn Store.discard(
   if contents == blank and end - start == extent { return true }
 
   @add_table(edit contents)
+  prove if was_sound { @holds(contents, discards, index) }
+  spec listed = self
   @erase(contents, edit discards, index, start, end, :discarded)
+  proof if was_sound {
+    unfold @shows_erasure(contents, discards, index, start, end, :discarded, listed, old discards)
+    changes_add_up(was, listed, self, old contents, contents, contents)
+    prove @tables.is_sound()
+    prove @is_unwritten_from(contents, extent)
+  }
 
   pages = extent / usual_page_size
   proof if was_sound { marks_decide(self, contents, discards, index, pages) }
@@ -353,8 +361,7 @@ pub fn Store.cut(
 }
 
 // Makes start..end of a chunk that has a table zeros, which are discarded or unwritten as `mark`
-// says. Unwritten ones run to the end of a page. It goes over a group's pages only if they may have
-// data or a record of discards, or if the range ends among them.
+// says. Unwritten ones run to the end of a page.
 inline fn Store.erase(
   edit self,
   contents: Contents,
@@ -365,57 +372,152 @@ inline fn Store.erase(
   mark: Group,
 ) {
   spec was = old self
-  spec was_sound =
-    was.is_sound() and was.holds(contents, old discards, index) and may_erase(end, mark)
+  spec is_ready = was.may_erase(contents, old discards, index, end, mark)
 
   proved require @pages_per_chunk > 1 and contents != blank and 0 <= start < end <= @chunk_size
-  claim @chunk_size == was.chunk_size and @pages_per_chunk == was.pages_per_chunk
-  claim @recorded_only(index, discards, old discards)
-  claim if was_sound {
+  claim @has_shape_of(was) and @recorded_only(index, discards, old discards)
+  claim if is_ready {
     @erased(contents, discards, index, start, end, mark, was, old discards)
   }
 
+  proof if is_ready { nothing_erased(self, contents, discards, index, start, mark) }
   for part in split(start, end - start, group_bytes) {
-    group = @tables.group(contents, part.index)
-    if group == mark { continue }
-
-    is_whole = part.size == group_bytes
-    if group is :listed or not is_whole {
-      from = start + part.done
-      @tables.list(contents, part.index)
-      @erase_pages(contents, edit discards, index, from, from + part.size, mark)
+    invariant _rest.is_rest_of(start, end - start, group_bytes)
+    invariant @has_shape_of(was) and @recorded_only(index, discards, old discards)
+    invariant if is_ready {
+      @erased(contents, discards, index, start, start + _rest.done, mark, was, old discards)
     }
 
-    if is_whole { @tables.mark_group(contents, part.index, mark) }
+    spec (before, recorded) = (self, discards)
+    (from, to) = (start + part.done, start + part.done + part.size)
+    @erase_in_group(contents, edit discards, index, part.index, from, to, mark)
+    proof if is_ready {
+      erasures_add_up(
+        was,
+        before,
+        self,
+        old discards,
+        recorded,
+        discards,
+        contents,
+        index,
+        start,
+        from,
+        from,
+        to,
+        mark,
+      )
+    }
   }
 }
 
-// Does that page by page, in a group that's listed.
-inline fn Store.erase_pages(
+// It goes over the group's pages only if they may have data or a record of discards, or if the
+// range doesn't have them all.
+inline fn Store.erase_in_group(
   edit self,
   contents: Contents,
   edit discards: Discards,
   index: Int,
+  g: Int,
   start: Int,
   end: Int,
   mark: Group,
 ) {
   spec was = old self
-  spec was_sound = was.is_sound()
-    and was.holds(contents, old discards, index)
-    and may_erase(end, mark)
-    and every n in start / usual_page_size..(end - 1) / usual_page_size + 1 {
-      was.is_listed(contents, n)
-    }
+  spec is_ready = was.may_erase(contents, old discards, index, end, mark)
 
-  proved require @pages_per_chunk > 1 and contents != blank and 0 <= start < end <= @chunk_size
-  claim @chunk_size == was.chunk_size and @pages_per_chunk == was.pages_per_chunk
-  claim @recorded_only(index, discards, old discards)
-  claim if was_sound {
+  proved require @pages_per_chunk > 1 and contents != blank and end <= @chunk_size
+  proved require 0 <= g * group_bytes <= start < end <= (g + 1) * group_bytes
+  claim @has_shape_of(was) and @recorded_only(index, discards, old discards)
+  claim if is_ready {
     @erased(contents, discards, index, start, end, mark, was, old discards)
   }
 
+  group = @tables.group(contents, g)
+  if group == mark {
+    proof if is_ready {
+      group_is_erased(self, contents, discards, index, g, start, end, mark)
+    }
+
+    return
+  }
+
+  is_whole = end - start == group_bytes
+  if group is :listed or not is_whole {
+    @erase_pages(contents, edit discards, index, g, start, end, mark)
+  }
+
+  if is_whole {
+    spec before = self
+    proof if is_ready {
+      group_may_be_marked(was, self, contents, old discards, discards, index, g, mark)
+    }
+
+    @tables.mark_group(contents, g, mark)
+    proof if is_ready {
+      group_marked(before, self, contents, discards, index, g, mark)
+      if group is :listed {
+        erasures_add_up(
+          was,
+          before,
+          self,
+          old discards,
+          discards,
+          discards,
+          contents,
+          index,
+          start,
+          end,
+          start,
+          end,
+          mark,
+        )
+      }
+    }
+  }
+}
+
+inline fn Store.erase_pages(
+  edit self,
+  contents: Contents,
+  edit discards: Discards,
+  index: Int,
+  g: Int,
+  start: Int,
+  end: Int,
+  mark: Group,
+) {
+  spec was = old self
+  spec is_ready = was.may_erase(contents, old discards, index, end, mark)
+
+  proved require @pages_per_chunk > 1 and contents != blank and end <= @chunk_size
+  proved require 0 <= g * group_bytes <= start < end <= (g + 1) * group_bytes
+  claim @has_shape_of(was) and @recorded_only(index, discards, old discards)
+  claim if is_ready {
+    @erased(contents, discards, index, start, end, mark, was, old discards)
+  }
+
+  @tables.list(contents, g)
+  proof if is_ready {
+    group_listed(was, self, contents, discards, index, g, start, mark)
+  }
+
   for part in split(start, end - start, usual_page_size) {
+    invariant _rest.is_rest_of(start, end - start, usual_page_size)
+    invariant @has_shape_of(was) and @recorded_only(index, discards, old discards)
+    invariant if is_ready {
+      @erased(contents, discards, index, start, start + _rest.done, mark, was, old discards)
+        and @tables.group_at(contents, g) == :listed
+    }
+
+    spec (before, recorded) = (self, discards)
+    spec (from, to) = (start + part.done, start + part.done + part.size)
+    prove part.index / group_size == g and 0 <= part.index < @pages_per_chunk
+    proof if is_ready {
+      page_is_sound(self, contents, discards, index, part.index)
+      prove @tables.is_sound() and @tables.numbers.is_in_use(contents)
+    }
+
     var page = @tables.listed_page(contents, part.index)
     page_index = index * @pages_per_chunk + part.index
     if mark is :discarded {
@@ -425,6 +527,25 @@ inline fn Store.erase_pages(
     }
 
     @tables.set(contents, part.index, page)
+    proof if is_ready {
+      page_changed(before, self, contents, recorded, discards, index, part.index)
+      prove @erased(contents, discards, index, from, to, mark, before, recorded)
+      erasures_add_up(
+        was,
+        before,
+        self,
+        old discards,
+        recorded,
+        discards,
+        contents,
+        index,
+        start,
+        from,
+        from,
+        to,
+        mark,
+      )
+    }
   }
 }
 
@@ -439,7 +560,10 @@ inline fn Store.add_table(edit self, edit contents: Contents) {
     @is_sound()
       and @has(contents)
       and @changed_only(old contents, contents, was)
-      and every n in 0..@pages_per_chunk { @page(contents, n) == was.page(old contents, n) }
+      and every n in 0..@pages_per_chunk {
+        @page(contents, n) == was.page(old contents, n)
+          and @is_listed(contents, n) == was.is_listed(old contents, n)
+      }
   }
 
   if contents == blank { contents = @tables.add() }

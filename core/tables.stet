@@ -131,10 +131,17 @@ pub inline fn Tables.listed_page(self, table: u32, n: Size) -> u32 {
 
 // Whether a table's first `count` pages are all discarded. The rest have to be unwritten.
 pub fn Tables.is_discarded(self, table: u32, count: Int) -> Bool {
-  claim if @is_sound()
-      and 0 <= count <= @size
-      and every n in count..@size { @page_at(table, n) == unwritten } {
+  spec is_ready = @is_sound()
+    and 0 <= count <= @size
+    and every n in count..@size { @page_at(table, n) == unwritten }
+
+  claim if is_ready {
     result == every n in 0..count { @page_at(table, n) == discarded }
+  }
+
+  proof if is_ready {
+    marks_end_at(self, table, count, @size)
+    marks_fill(self, table, count)
   }
 
   @discarded_counts[table] >= count
@@ -160,6 +167,15 @@ pub fn Tables.add(edit self) -> u32 {
   @pages.grow_to(@numbers.touched * @size, unwritten)
   @groups.grow_to(@numbers.touched * @group_count, :unwritten)
   @discarded_counts.grow_to(@numbers.touched, 0)
+  proof if was.is_sound() {
+    unfold was.is_sound()
+    prove every other: u32, g: Int { @group_at(other, g) == was.group_at(other, g) }
+    prove every other: u32, n: Int { @entry(other, n) == was.entry(other, n) }
+    prove every other: u32, n: Int { @page_at(other, n) == was.page_at(other, n) }
+    recounted(was, self, table, 0, 0, 0, 0)
+    prove @is_sound()
+  }
+
   table
 }
 
@@ -176,8 +192,15 @@ pub inline fn Tables.release(edit self, table: u32) {
 
   first = Int(table) * @group_count
   @groups[first..first + @group_count].fill(:unwritten)
+  prove every other: u32, g: Int {
+    if @has_group(g) {
+      @group_at(other, g) == if other == table { :unwritten } else { was.group_at(other, g) }
+    }
+  }
+
   @discarded_counts[table] = 0
   @numbers.release(table)
+  proof if was.is_ready(table, 0) and has_no_data { table_cleared(was, self, table) }
 }
 
 // Lists a group if it isn't listed yet, so that its pages can be set.
@@ -196,15 +219,18 @@ pub inline fn Tables.list(edit self, table: u32, g: Int) {
 pub inline fn Tables.set(edit self, table: u32, n: Size, page: u32) {
   spec was = old self
   spec g = n / group_size
+  spec is_ready = was.is_ready(table, g) and n < was.size and was.group_at(table, g) == :listed
 
   claim @size == was.size
-  claim if was.is_ready(table, g) and n < was.size and was.group_at(table, g) == :listed {
-    @changed_only(table, g, :listed, n, n + 1, page, was)
-  }
+  claim if is_ready { @changed_only(table, g, :listed, n, n + 1, page, was) }
 
   old_page = replace(edit @pages[Int(table) * @size + n], page)
   if page == discarded and old_page != discarded { @discarded_counts[table] += 1 }
   if page != discarded and old_page == discarded { @discarded_counts[table] -= 1 }
+  proof if is_ready {
+    unfold was.is_sound()
+    recounted(was, self, table, n, n + 1, old_page, page)
+  }
 }
 
 // Has one mark stand for a whole group. If the group is listed, its pages must all have that mark.
@@ -225,5 +251,18 @@ pub inline fn Tables.mark_group(edit self, table: u32, g: Int, mark: Group) {
   group = replace(edit @groups[Int(table) * @group_count + g], mark)
   if group is not :listed {
     @discarded_counts[table] += group_size * (Int(mark is :discarded) - Int(group is :discarded))
+  }
+
+  proof if was.is_ready(table, g) and may_mark {
+    unfold was.is_sound()
+    recounted(
+      was,
+      self,
+      table,
+      first,
+      end,
+      mark_of(if group is :listed { mark } else { group }),
+      mark_of(mark),
+    )
   }
 }

@@ -135,6 +135,16 @@ inline fn Volume.discard(
     extent = chunks.store.extent(@size - index * chunk_size)
     prove extent == start.extent(id, index) and chunks.store.is_extent(extent)
     (from, to) = discarded_part(index, offset, length, @size, chunk_size, extent)
+
+    // These match the lemma's own terms below, which keeps its search short.
+    prove from == max(offset - index * start.chunk_size(), 0)
+    prove to
+      == if end == start.size(id) {
+        extent
+      } else {
+        min(end - index * start.chunk_size(), start.chunk_size())
+      }
+
     is_gone = chunks.discard(id, edit entry, edit @discards, index, from, to, extent, outcome)
     spec after =
       start.with_volume(chunks, self).with_entry(index, if is_gone { none } else { entry })

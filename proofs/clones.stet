@@ -70,6 +70,12 @@ pub proof fn discard_shows(
     prove pool.number(image, index) == was.number(image, index)
     prove was.has_range(image, at, 1) == was.has_byte(image, index, at - index * was.chunk_size)
   }
+
+  // A chunk that's freed had only zeros of its own, and this keeps the last claim's search short.
+  if not is_discarded and not pool.served(id, index, was) {
+    prove pool.stored_byte(id, at) == was.stored_byte(id, at)
+    prove pool.number(id, index) is none or was.number(id, index) is not none
+  }
 }
 
 // All that a resize which succeeds claims of the pool's bytes.

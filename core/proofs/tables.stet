@@ -43,3 +43,129 @@ spec fn Tables.marks_below(self, table: u32, end: Int) -> Int {
   if end <= 0 { return 0 }
   @marks_below(table, end - 1) + Int(@page_at(table, end - 1) == discarded)
 }
+
+pub proof fn unlisted_pages(tables: Tables, table: u32) {
+  require tables.is_sound()
+  claim every n in 0..tables.size {
+    group = tables.group_at(table, n / group_size)
+    group == :listed or tables.page_at(table, n) == mark_of(group)
+  }
+}
+
+proof fn places_differ(a: Int, b: Int, count: Int, m: Int, n: Int) {
+  about place(a, count, m), place(b, count, n)
+  claim if a < b and 0 <= n and m < count and 0 <= count { place(a, count, m) < place(b, count, n) }
+}
+
+// The pages from `first` up to `last` all went from one value to another, and no other changed.
+spec fn Tables.replaced(
+  self,
+  table: u32,
+  first: Int,
+  last: Int,
+  old_page: u32,
+  page: u32,
+  before: Tables,
+) -> Bool {
+  every n in 0..before.size {
+    if first <= n < last {
+      before.page_at(table, n) == old_page and @page_at(table, n) == page
+    } else {
+      @page_at(table, n) == before.page_at(table, n)
+    }
+  }
+}
+
+proof fn marks_move(
+  before: Tables,
+  after: Tables,
+  table: u32,
+  first: Int,
+  last: Int,
+  old_page: u32,
+  page: u32,
+  end: Int,
+) {
+  spec count = min(last, end) - min(first, end)
+
+  require 0 <= first <= last, 0 <= end <= before.size
+  require after.replaced(table, first, last, old_page, page, before)
+
+  claim after.marks_below(table, end) - before.marks_below(table, end)
+    == (if page == discarded { count } else { 0 }) - if old_page == discarded { count } else { 0 }
+
+  if end > 0 {
+    marks_move(before, after, table, first, last, old_page, page, end - 1)
+  }
+}
+
+// The counts stay right if one table's has followed what happened to its pages.
+proof fn recounted(
+  before: Tables,
+  after: Tables,
+  table: u32,
+  first: Int,
+  last: Int,
+  old_page: u32,
+  page: u32,
+) {
+  spec count = last - first
+
+  require before.counts_are_right(), after.size == before.size, 0 <= first <= last <= before.size
+  require after.replaced(table, first, last, old_page, page, before)
+  require after.kept_count(table) - before.kept_count(table)
+    == (if page == discarded { count } else { 0 }) - if old_page == discarded { count } else { 0 }
+  require every other: u32 {
+    other == table or after.kept_count(other) == before.kept_count(other)
+  }
+
+  require every other: u32, n: Int {
+    if other != table and 0 <= n < before.size {
+      after.page_at(other, n) == before.page_at(other, n)
+    }
+  }
+
+  claim after.counts_are_right()
+
+  marks_move(before, after, table, first, last, old_page, page, before.size)
+  prove every other: u32 {
+    if other != table {
+      after.marks_below(other, after.size) == before.marks_below(other, after.size)
+    }
+  } by {
+    marks_move(before, after, other, 0, 0, page, page, before.size)
+  }
+}
+
+proof fn table_cleared(before: Tables, after: Tables, table: u32) {
+  require before.counts_are_right(), after.size == before.size
+  require every other: u32 {
+    after.kept_count(other) == if other == table { 0 } else { before.kept_count(other) }
+  }
+
+  require every other: u32, n: Int {
+    if 0 <= n < before.size {
+      after.page_at(other, n) == if other == table { unwritten } else { before.page_at(other, n) }
+    }
+  }
+
+  claim after.counts_are_right()
+
+  unfold before.counts_are_right()
+}
+
+proof fn marks_end_at(tables: Tables, table: u32, count: Int, end: Int) {
+  require 0 <= count <= end, every n in count..end { tables.page_at(table, n) != discarded }
+  claim tables.marks_below(table, end) == tables.marks_below(table, count)
+
+  if end > count { marks_end_at(tables, table, count, end - 1) }
+}
+
+proof fn marks_fill(tables: Tables, table: u32, end: Int) {
+  require 0 <= end
+  claim tables.marks_below(table, end) <= end
+  claim (tables.marks_below(table, end) == end)
+    == every n in 0..end { tables.page_at(table, n) == discarded }
+
+  if end > 0 { marks_fill(tables, table, end - 1) }
+}
