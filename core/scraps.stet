@@ -90,7 +90,6 @@ pub fn Scraps.write(edit self, start: Int, data: [u8]) {
 
   var done = 0
   while done < data.size {
-    invariant 0 <= done <= data.size and are_in_order(@written)
     invariant done == 0 or not @written.is_empty()
     invariant every at: Int {
       written_byte(@written, at)
@@ -99,10 +98,6 @@ pub fn Scraps.write(edit self, start: Int, data: [u8]) {
         } else {
           written_byte(old @written, at)
         }
-    }
-
-    invariant every extent: Int {
-      if end_by(old @written, extent) and start + data.size <= extent { end_by(@written, extent) }
     }
 
     done += write_some(edit @written, start + done, data[done..])

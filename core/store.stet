@@ -10,7 +10,7 @@ part proofs/store
 import ./device { Device, page_limit }
 import ./discards { Discards }
 import ./parts { split }
-import ./tables { Group, Tables, discarded, group_size, mark_of, unlisted_pages, unwritten }
+import ./tables { Group, Tables, discarded, group_size, mark_of, unwritten }
 
 const usual_page_size = 4096
 const group_bytes = group_size * usual_page_size
@@ -295,11 +295,10 @@ pub fn Store.discard(
 
   @add_table(edit contents)
   prove if was_sound { @holds(contents, discards, index) }
-  spec listed = self
+  spec tabled = self
   @erase(contents, edit discards, index, start, end, :discarded)
   proof if was_sound {
-    unfold @shows_erasure(contents, discards, index, start, end, :discarded, listed, old discards)
-    changes_add_up(was, listed, self, old contents, contents, contents)
+    changes_add_up(was, tabled, self, old contents, contents, contents)
     prove @tables.is_sound()
     prove @is_unwritten_from(contents, extent)
   }
@@ -380,10 +379,10 @@ inline fn Store.erase(
     @erased(contents, discards, index, start, end, mark, was, old discards)
   }
 
-  proof if is_ready { nothing_erased(self, contents, discards, index, start, mark) }
   for part in split(start, end - start, group_bytes) {
     invariant _rest.is_rest_of(start, end - start, group_bytes)
-    invariant @has_shape_of(was) and @recorded_only(index, discards, old discards)
+
+    // The store is sound after each group, and just the part that's done has been erased.
     invariant if is_ready {
       @erased(contents, discards, index, start, start + _rest.done, mark, was, old discards)
     }
@@ -402,7 +401,6 @@ inline fn Store.erase(
         contents,
         index,
         start,
-        from,
         from,
         to,
         mark,
@@ -456,23 +454,6 @@ inline fn Store.erase_in_group(
     @tables.mark_group(contents, g, mark)
     proof if is_ready {
       group_marked(before, self, contents, discards, index, g, mark)
-      if group is :listed {
-        erasures_add_up(
-          was,
-          before,
-          self,
-          old discards,
-          discards,
-          discards,
-          contents,
-          index,
-          start,
-          end,
-          start,
-          end,
-          mark,
-        )
-      }
     }
   }
 }
@@ -504,7 +485,6 @@ inline fn Store.erase_pages(
 
   for part in split(start, end - start, usual_page_size) {
     invariant _rest.is_rest_of(start, end - start, usual_page_size)
-    invariant @has_shape_of(was) and @recorded_only(index, discards, old discards)
     invariant if is_ready {
       @erased(contents, discards, index, start, start + _rest.done, mark, was, old discards)
         and @tables.group_at(contents, g) == :listed
@@ -540,7 +520,6 @@ inline fn Store.erase_pages(
         contents,
         index,
         start,
-        from,
         from,
         to,
         mark,

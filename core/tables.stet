@@ -139,10 +139,7 @@ pub fn Tables.is_discarded(self, table: u32, count: Int) -> Bool {
     result == every n in 0..count { @page_at(table, n) == discarded }
   }
 
-  proof if is_ready {
-    marks_end_at(self, table, count, @size)
-    marks_fill(self, table, count)
-  }
+  proof if is_ready { marks_end_at(self, table, count, @size) }
 
   @discarded_counts[table] >= count
 }
@@ -168,11 +165,8 @@ pub fn Tables.add(edit self) -> u32 {
   @groups.grow_to(@numbers.touched * @group_count, :unwritten)
   @discarded_counts.grow_to(@numbers.touched, 0)
   proof if was.is_sound() {
-    unfold was.is_sound()
     prove every other: u32, g: Int { @group_at(other, g) == was.group_at(other, g) }
-    prove every other: u32, n: Int { @entry(other, n) == was.entry(other, n) }
     prove every other: u32, n: Int { @page_at(other, n) == was.page_at(other, n) }
-    recounted(was, self, table, 0, 0, 0, 0)
     prove @is_sound()
   }
 
@@ -227,10 +221,7 @@ pub inline fn Tables.set(edit self, table: u32, n: Size, page: u32) {
   old_page = replace(edit @pages[Int(table) * @size + n], page)
   if page == discarded and old_page != discarded { @discarded_counts[table] += 1 }
   if page != discarded and old_page == discarded { @discarded_counts[table] -= 1 }
-  proof if is_ready {
-    unfold was.is_sound()
-    recounted(was, self, table, n, n + 1, old_page, page)
-  }
+  proof if is_ready { recounted(was, self, table, n, n + 1, old_page, page) }
 }
 
 // Has one mark stand for a whole group. If the group is listed, its pages must all have that mark.
@@ -254,7 +245,6 @@ pub inline fn Tables.mark_group(edit self, table: u32, g: Int, mark: Group) {
   }
 
   proof if was.is_ready(table, g) and may_mark {
-    unfold was.is_sound()
     recounted(
       was,
       self,

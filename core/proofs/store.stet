@@ -276,19 +276,6 @@ proof fn page_changed(
   }
 }
 
-proof fn nothing_erased(
-  store: Store,
-  contents: Contents,
-  discards: Discards,
-  index: Int,
-  start: Int,
-  mark: Group,
-) {
-  require store.is_sound(), store.holds(contents, discards, index)
-  claim store.erased(contents, discards, index, start, start, mark, store, discards)
-}
-
-// The second range either follows the first, or starts where it does.
 proof fn erasures_add_up(
   first: Store,
   second: Store,
@@ -300,13 +287,12 @@ proof fn erasures_add_up(
   index: Int,
   start: Int,
   middle: Int,
-  from: Int,
   end: Int,
   mark: Group,
 ) {
   require second.erased(contents, b, index, start, middle, mark, first, a)
-  require third.erased(contents, c, index, from, end, mark, second, b)
-  require start <= middle <= end, from == start or (from == middle and from % usual_page_size == 0)
+  require third.erased(contents, c, index, middle, end, mark, second, b)
+  require start <= middle <= end, middle == start or middle % usual_page_size == 0
   claim third.erased(contents, c, index, start, end, mark, first, a)
 
   changes_add_up(first, second, third, contents, contents, contents)
@@ -329,9 +315,6 @@ proof fn group_is_erased(
   require g * group_bytes <= start, end <= (g + 1) * group_bytes
   require mark != :listed, store.tables.group_at(contents, g) == mark
   claim store.erased(contents, discards, index, start, end, mark, store, discards)
-
-  unlisted_pages(store.tables, contents)
-  unfold store.holds(contents, discards, index)
 }
 
 proof fn group_listed(
@@ -379,24 +362,10 @@ proof fn group_may_be_marked(
 
   claim after.tables.is_sound() and after.tables.numbers.is_in_use(contents)
 
-  unlisted_pages(after.tables, contents)
-  unfold after.holds(contents, now, index)
   if after.tables.group_at(contents, g) == :listed {
-    unfold after.shows_erasure(
-      contents,
-      now,
-      index,
-      g * group_bytes,
-      (g + 1) * group_bytes,
-      mark,
-      before,
-      was,
-    )
     prove every n: Int, at: Int {
       if g * group_size <= n < (g + 1) * group_size { not now.has(after.place(index, n), at) }
     } by {
-      prove after.page(contents, n) == mark_of(mark)
-      unfold agrees(after.device, after.page(contents, n), now, after.place(index, n))
       prove if 0 <= at < usual_page_size {
         after.is_discarded(contents, now, index, n * usual_page_size + at) == (mark == :discarded)
       }

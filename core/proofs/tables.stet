@@ -44,14 +44,6 @@ spec fn Tables.marks_below(self, table: u32, end: Int) -> Int {
   @marks_below(table, end - 1) + Int(@page_at(table, end - 1) == discarded)
 }
 
-pub proof fn unlisted_pages(tables: Tables, table: u32) {
-  require tables.is_sound()
-  claim every n in 0..tables.size {
-    group = tables.group_at(table, n / group_size)
-    group == :listed or tables.page_at(table, n) == mark_of(group)
-  }
-}
-
 proof fn places_differ(a: Int, b: Int, count: Int, m: Int, n: Int) {
   about place(a, count, m), place(b, count, n)
   claim if a < b and 0 <= n and m < count and 0 <= count { place(a, count, m) < place(b, count, n) }
@@ -128,13 +120,6 @@ proof fn recounted(
   claim after.counts_are_right()
 
   marks_move(before, after, table, first, last, old_page, page, before.size)
-  prove every other: u32 {
-    if other != table {
-      after.marks_below(other, after.size) == before.marks_below(other, after.size)
-    }
-  } by {
-    marks_move(before, after, other, 0, 0, page, page, before.size)
-  }
 }
 
 proof fn table_cleared(before: Tables, after: Tables, table: u32) {
@@ -150,8 +135,6 @@ proof fn table_cleared(before: Tables, after: Tables, table: u32) {
   }
 
   claim after.counts_are_right()
-
-  unfold before.counts_are_right()
 }
 
 proof fn marks_end_at(tables: Tables, table: u32, count: Int, end: Int) {
@@ -159,13 +142,4 @@ proof fn marks_end_at(tables: Tables, table: u32, count: Int, end: Int) {
   claim tables.marks_below(table, end) == tables.marks_below(table, count)
 
   if end > count { marks_end_at(tables, table, count, end - 1) }
-}
-
-proof fn marks_fill(tables: Tables, table: u32, end: Int) {
-  require 0 <= end
-  claim tables.marks_below(table, end) <= end
-  claim (tables.marks_below(table, end) == end)
-    == every n in 0..end { tables.page_at(table, n) == discarded }
-
-  if end > 0 { marks_fill(tables, table, end - 1) }
 }
