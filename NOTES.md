@@ -1,7 +1,8 @@
 # Notes
 
 ## Open questions
-- What should a shrink do to a write that still waits past the new end? The ticket gives up "what's stored" there, and lists no refusal for this. For now the shrink counts as a later discard of that part, so the result is the same as if the write hadn't had to wait: the write keeps its bytes before the end, and finishes as `written` once it lacks no chunk. If that counts as losing it (rule 6), the shrink could fail with `writes_waiting` instead.
+- Is the request that takes a waiting chunk past its allowance still "cheap" (rule 8)? It stores what was kept apart, once for that chunk: about a table and a page or two for each of up to 129 small writes. With a chunk of 1 GiB and 16,000 separate discards, that took up to 6 ms. It's bounded whatever came before, so it isn't listed as a second exception. A lower limit on those discards would shorten it, but then fewer of them would cost a table.
+- Do chunks that wait count as a volume's chunks in rule 14? For now they do. The first time that a volume grows to 2^31 chunks or more, its B-tree is rebuilt, with the chunks that wait, though that leaves their writes whole (rule 15). It happens once for a volume, and took 0.3 s for a million chunks.
 
 ## Rules that must always hold
 1. I read back what I last wrote, once it has a chunk, and zeros where I discarded or where my volume grew. Elsewhere, I read zeros, or my image's bytes if my volume is a clone. I never see anyone else's bytes.
@@ -11,13 +12,15 @@
 5. A write waits only while there's no space that it may use, and new space goes to whoever has waited longest.
 6. A write that waited is never lost unless I delete its volume, and never undoes a write, a discard or a shrink that came after it.
 7. Lookups stay quick and the mapping stays small, whatever the order of writes and discards, and however many writes wait.
-8. In any pool that I was allowed to make, a small write or discard stays cheap in time and memory, whatever the order of the requests.
+8. In any pool that I was allowed to make, a small write or discard stays cheap in time and memory, whatever the order of the requests. The one exception is that a call that gives a chunk space may pay for storing the tiny writes that waited for it, even if that call is a small discard.
 9. No length that a tenant asks to read makes the pool take more than 1 GiB for the answer, and a refusal changes nothing.
 10. An image never changes, and is there for as long as it has a clone. Nothing done to one clone shows in another.
 11. Apart from writes that still wait, my clone always reads exactly as a full private copy of the image would. The image's bytes never come back where I've discarded.
 12. Rules 2 to 9 hold for a clone too, and the only chunks that count as mine are its own. Making a clone or discarding in one takes no chunk.
 13. Resizing never changes the data that I keep, or anyone else's.
 14. A disk of any size can be resized without the pool having room for a copy. The time may depend on the chunks that it has, but not on either size.
+15. Resizing, discarding and deleting never stall the pool over bytes that I never wrote or have already discarded, or over waiting writes that they leave whole.
+16. Apart from its tickets and the allowance that README.md gives, a chunk that waits takes no more memory than it will once stored, and giving it space moves no data. Writing the same bytes again while they wait costs me only a ticket, beyond that allowance. A few small writes that wait take little memory.
 
 ## Other rules
 - A byte that was never written doesn't count as discarded. A chunk is freed only when every byte of the volume in it has been discarded, so writing 10 bytes of a larger chunk and discarding those 10 keeps it.

@@ -105,7 +105,9 @@ This works for any volume, as long as the pool doesn't change while it runs. **W
 - No call blocks. A write stores at once each part that has a chunk or may take one, and the pool keeps a copy of the rest. Until those parts are stored, they read as zeros, or in a clone as the image's bytes that it hasn't discarded.
 - Space that's added, or freed by a discard, a shrink, a deletion or a lower reservation, goes to the oldest waiting write during that same call. A chunk that's freed within a reservation stays with its volume.
 - Later writes and discards win over a write that's still waiting. If a chunk that it waits for is wholly discarded, it no longer needs that chunk, and can finish as `:written` without it.
-- Nothing limits the data that waits, so watch `usage().waiting_bytes` and `waiting_writes`, and slow your writers down. That data is kept in whole pages, as it will be once it's stored, unless a chunk has had only writes of less than about a quarter of a page. Discards don't change that, until the record of them is that large itself. Finished tickets are kept until you take them.
+- Nothing limits the data that waits, so watch `usage().waiting_bytes` and `waiting_writes`, and slow your writers down. Each write that waits takes about 150 bytes for its ticket, and finished tickets are kept until you take them.
+- Apart from its tickets, a chunk that waits takes no more memory than it will once it's stored, and giving it space moves no data, except for **an allowance of 4 KiB and 1/4096 of the chunk.** That's 4,112 bytes for a chunk of 64 KiB, and 260 KiB for the largest. Writing the same bytes again while they wait takes only a ticket.
+- The allowance lets a few small writes wait without taking pages or a table. If a chunk's first write has less than about 1 KiB and 1/4096 of the chunk, its bytes are kept apart, as are the writes and discards that follow. Once those fill the allowance, or the written bytes are in more than 128 pieces, they're moved to pages, and wait there.
 
 A `Pool` has one owner. To use it from several tasks, put it behind a `shared port`, as tests/tenants.tests does.
 
@@ -121,10 +123,11 @@ More than half of that time goes to moving the data to and from main memory, and
 
 - **Pages.** A chunk of up to 4 KiB is one page. A larger one is kept as pages of that size, and only those that have data take memory. So a first write of one byte takes at most a page and a table of 1/1024 of the chunk, which for the largest is 1 MiB and took about 0.3 ms. Memory that's freed is reused by the pool, and isn't given back to the system. The device has room for 2^32 - 2 pages, stored or waiting, which is 16 TiB of the usual ones. Beyond that it panics, as it would if memory ran out.
 - **The mapping.** Each volume has its own B-tree, which takes about 15 bytes a chunk, or 20 if the volume has ever had room for 2^31 chunks or more. Discards can leave it at nearly twice that. A chunk of several pages also has 4 bytes for each, which `mapping_bytes` leaves out. Chunks that wait are in the tree too. With a million chunks assigned, a random lookup took 200 to 400 ns, and usually as long with 250,000 writes waiting. test/scale.stet prints such times.
-- **Waiting.** A write that waits is copied once, and giving it space moves no data, unless it was tiny.
+- **Waiting.** A write that waits is copied once, unless it's within its chunk's allowance. Those are copied again, by the call that gives the chunk space, even if that's a small discard, or by the request that outgrows the allowance. That happens once for a chunk, and took at most 6 ms, with a chunk of 1 GiB and 16,000 separate discards. test/waiting_memory.stet measures the peaks with large chunks.
 - **Small discards.** A discard of part of a page, or a write after one, takes time in proportion to the separate discarded stretches in that page. Discarding every other byte of a 64 KiB chunk, and then the rest, took about 0.4 µs a byte. A larger chunk costs no more once it's assigned, wherever its volume ends. One that waits with only tiny writes has a single record of up to about 16,000 stretches, and the worst order then took about 9 µs a call, with chunks of 1 GiB.
+- **Long discards and deletions.** They pay for the chunks and data that they reach. In a chunk, one step covers each 2 MiB that was never written or is already discarded. They go page by page only through the 2 MiB at either end of the range, and any that has had a write or part of a discard since it was last covered whole. Discarding or deleting all of a nearly empty chunk of 1 GiB took about 6 µs. test/empty_stretches.stet prints such times.
 - **Clones.** Nothing is copied from an image, even by a chunk's first write. A clone keeps a sorted record of the stretches that it has written or discarded where its image has chunks, and a read takes the rest from the image, with one search for each stretch in its range. Each separate stretch takes 16 to 32 bytes, or twice that if it was discarded, which `mapping_bytes` leaves out. Stretches merge when they touch, so a request that covers many pays once to remove each. With 131,072 of them, a request of one byte took 0.3 to 1.2 µs. test/clones.stet prints such times.
-- **Resizing.** No data is copied. A shrink costs what a discard of the rest would, and then either kind of resize goes over the last chunk that's kept: its pages from the end on, or the tiny writes that wait for it. Giving up nearly all of a chunk of 1 GiB took about 5 ms. The first time that a volume grows to 2^31 chunks or more, its B-tree is rebuilt, which took 0.3 s for a million chunks. test/resizing.stet prints such times.
+- **Resizing.** A shrink costs up to twice what a discard of the rest would, and giving up nearly all of an empty chunk of 1 GiB took about 11 µs. No data is copied, except the rest of one small waiting write that the end cuts through. It doesn't go over the waiting writes that it leaves whole. The first time that a volume grows to 2^31 chunks or more, its B-tree is rebuilt, which took 0.3 s for a million chunks. test/resizing.stet and test/waiting_time.stet print such times.
 
 ## What's proved
 These are proved of the pool's public calls, for every pool and all arguments. Each is the proved part of the rule with that number in NOTES.md. No rule's promise about time, or about the memory that a call takes, is proved.
@@ -144,7 +147,7 @@ In these rules, a volume's bytes include the writes that still wait. A read show
 11. **Clones.** A clone starts with its image's bytes and no chunk. After any series of calls on any volumes, resizes included, it reads as a full private copy of the image would, except in a chunk that waits. There it reads the image's bytes that it has never discarded, and otherwise zeros. `source` gives the answer described under Calls, and a byte that's a hole reads as zero. A chunk that a backup skips, as described under Backups, reads as all zeros. The loop that copies the others is only tested.
 12. **Clones' other promises.** All that 2 to 9 above say holds for clones too.
 13. **Resizing.** A resize changes one volume's size, and no reservation. Every byte that any volume keeps is as it was, and those that are added are zeros. A shrink takes just the chunks that a discard of the rest would.
-14. **Room to resize.** Whether a resize is refused doesn't depend on the pool's free chunks, and growing takes no chunk. A resize can still take much time and memory while small writes wait for the volume's last chunk (see REVIEWS.md).
+14. **Room to resize.** Whether a resize is refused doesn't depend on the pool's free chunks, and growing takes no chunk.
 
 Making a pool, creating, sealing, cloning, resizing or deleting a volume, reserving, adding chunks, writing, discarding, reading and looking up are each refused exactly when their arguments call for it, and a refusal changes nothing. `usage` and `volume_usage` report the true counts of chunks that are used, reserved and available.
 
@@ -154,6 +157,8 @@ The claims are at the top of each call in thinpool.stet, and terms.stet defines 
 
 These are only tested:
 - Time, and the mapping's size in bytes. test/scale.stet runs pools of a million chunks. It fails if a lookup costs more than 12 binary searches of a sorted list, whether or not writes wait, or if the mapping takes more than 21 bytes a chunk after random writes. test/large_chunks.stet checks that small requests stay cheap in large chunks, in six orders, and test/small_requests.stet does so in 2,000 random pools and volumes, and as many clones. test/clones.stet measures 10,000 clones, first writes to chunks of 1 GiB, and scattered small requests. test/resizing.stet resizes between one byte and 2^63 - 1, and with a million chunks.
+- That resizing, discarding and deleting don't stall the pool (rule 15 in NOTES.md). test/waiting_time.stet compares random calls past waiting writes with the same calls past stored ones, and test/empty_stretches.stet compares random long calls in chunks of 1 GiB and of 4 MiB.
+- That a waiting chunk stays within its allowance, and that writing its bytes again takes no more (rule 16). thinpool.tests counts that after random requests.
 - That `read` takes no memory but its answer, and none if it's refused. test/limits.stet measures that at the longest read.
 - That the pages and tables of waiting chunks are in proportion to the requests, and that otherwise a request of one byte takes at most a page and a table.
 - That every page, table and record of discards that's no longer needed is given back.

@@ -5,7 +5,7 @@ import thinpool { Pool }
 const page = 4096
 const calls = 20_000
 
-// They take up to 3 times as long as with stored writes. Going over 1,000 writes takes 100 times.
+// The calls take up to 3 times as long as they do past stored writes.
 const most_slowdown = 10
 
 fn ensure(condition: Bool, what: Str) {
