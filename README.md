@@ -134,7 +134,9 @@ These are proved of the pool's public calls, for every pool and all arguments. E
 
 In these rules, a volume's bytes include the writes that still wait. A read shows such a write only once it has a chunk, so any call that adds or frees space can change what a read returns there.
 
-1. **Your bytes.** A write changes just its own bytes, and a discard zeros just its own. No other call changes a byte that's still in a volume, and a new volume is all zeros, unless it's a clone. A read returns those bytes, or zeros where there's no assigned chunk, except where a clone's image shows (11). No two chunks share any storage. A deleted volume's id is never given out again.
+1. **Your bytes.** A write changes just its own bytes, and a discard zeros just its own. No other call changes a byte that's still in a volume, and a new volume is all zeros, unless it's a clone. A read returns those bytes, or zeros where there's no assigned chunk, except where a clone's image shows. No two chunks share any storage. A deleted volume's id is never given out again.
+   - A clone starts with its image's bytes and no chunk. After any series of calls on any volumes, resizes included, it reads as a full private copy of the image would, except in a chunk that waits. There it reads the image's bytes that it has never discarded, and otherwise zeros. `source` gives the answer described under Calls, and a byte that's a hole reads as zero. A chunk that a backup skips, as described under Backups, reads as all zeros. The loop that copies the others is only tested.
+   - A resize changes one volume's size, and no reservation. Every byte that any volume keeps is as it was, and those that are added are zeros. A shrink takes just the chunks that a discard of the rest would.
 2. **Reservations.** The free chunks always cover every unused reservation at once, so no volume gets a chunk that's reserved for another. Only `add_chunks` changes the pool's size. A write never waits if its volume's unused reservation covers every chunk that it reaches.
 3. **Freeing.** A discard takes away a chunk that it reaches exactly when every byte of the volume in that chunk has then been discarded, and not written since. Only the discards since the volume last took that chunk, or began to wait for it, count: freeing a chunk forgets its discards. Only shrinking or deleting the volume takes one otherwise. In each case, the pool then counts it as free.
 4. **Overwrites.** Except on an image, a write to chunks that are all assigned returns `:done`.
@@ -144,10 +146,8 @@ In these rules, a volume's bytes include the writes that still wait. A read show
 8. **Small requests.** No pool has a page of more than 4 KiB, or a table of pages of more than 1 MiB. How many of them a request takes is only tested.
 9. **Long reads.** `read` never returns more than 1 GiB.
 10. **Images.** An image refuses every write, discard and resize, no write waits for one, and it's there for as long as it has a clone. Until it's deleted, it reads the same after any series of calls.
-11. **Clones.** A clone starts with its image's bytes and no chunk. After any series of calls on any volumes, resizes included, it reads as a full private copy of the image would, except in a chunk that waits. There it reads the image's bytes that it has never discarded, and otherwise zeros. `source` gives the answer described under Calls, and a byte that's a hole reads as zero. A chunk that a backup skips, as described under Backups, reads as all zeros. The loop that copies the others is only tested.
-12. **Clones' other promises.** All that 2 to 9 above say holds for clones too.
-13. **Resizing.** A resize changes one volume's size, and no reservation. Every byte that any volume keeps is as it was, and those that are added are zeros. A shrink takes just the chunks that a discard of the rest would.
-14. **Room to resize.** Whether a resize is refused doesn't depend on the pool's free chunks, and growing takes no chunk.
+11. **Clones.** A clone starts with no chunk, and all that 2 to 9 above say holds for clones too.
+12. **Room to resize.** Whether a resize is refused doesn't depend on the pool's free chunks, and growing takes no chunk.
 
 Making a pool, creating, sealing, cloning, resizing or deleting a volume, reserving, adding chunks, writing, discarding, reading and looking up are each refused exactly when their arguments call for it, and a refusal changes nothing. `usage` and `volume_usage` report the true counts of chunks that are used, reserved and available.
 
@@ -157,8 +157,8 @@ The claims are at the top of each call in thinpool.stet, and terms.stet defines 
 
 These are only tested:
 - Time, and the mapping's size in bytes. test/scale.stet runs pools of a million chunks. It fails if a lookup costs more than 12 binary searches of a sorted list, whether or not writes wait, or if the mapping takes more than 21 bytes a chunk after random writes. test/large_chunks.stet checks that small requests stay cheap in large chunks, in six orders, and test/small_requests.stet does so in 2,000 random pools and volumes, and as many clones. test/clones.stet measures 10,000 clones, first writes to chunks of 1 GiB, and scattered small requests. test/resizing.stet resizes between one byte and 2^63 - 1, and with a million chunks.
-- That resizing, discarding and deleting don't stall the pool (rule 15 in NOTES.md). test/waiting_time.stet compares random calls past waiting writes with the same calls past stored ones, and test/empty_stretches.stet compares random long calls in chunks of 1 GiB and of 4 MiB.
-- That a waiting chunk stays within its allowance, and that writing its bytes again takes no more (rule 16). thinpool.tests counts that after random requests.
+- That resizing, discarding and deleting don't stall the pool (rule 12 in NOTES.md). test/waiting_time.stet compares random calls past waiting writes with the same calls past stored ones, and test/empty_stretches.stet compares random long calls in chunks of 1 GiB and of 4 MiB.
+- That a waiting chunk stays within its allowance, and that writing its bytes again takes no more (rule 13). thinpool.tests counts that after random requests.
 - That `read` takes no memory but its answer, and none if it's refused. test/limits.stet measures that at the longest read.
 - That the pages and tables of waiting chunks are in proportion to the requests, and that otherwise a request of one byte takes at most a page and a table.
 - That every page, table and record of discards that's no longer needed is given back.
