@@ -1,24 +1,12 @@
 // Checks the time and memory that clones take, with large images, large chunks and many requests.
 import random
 import thinpool { Pool, VolumeId }
-import unix
-
-const mib = 1 << 20
-const gib = 1 << 30
+import ./helpers { ensure, gib, mib, peak_memory }
 
 // Sixteen times the requests cost up to twice as much each. In a flat list, it would be 16 times.
 const most_slowdown = 8.0
 
 type Order = up | down | shuffled
-
-fn ensure(condition: Bool, what: Str) {
-  if not condition { panic("{what}") }
-}
-
-fn peak_memory() -> Int {
-  :ok(_, _, bytes) = Process.resource_usage() else panic("memory can't be measured")
-  bytes
-}
 
 // An image whose first `filled` bytes are sevens.
 fn sevens(edit pool: Pool, size: Int, filled: Int) -> VolumeId {

@@ -1,19 +1,14 @@
 // Checks that discarding, shrinking and deleting cost next to nothing where nothing is stored.
 import random
 import thinpool { Pool }
+import ./helpers { ensure, gib, page }
 
-const page = 4096
-const gib = 1 << 30
 const sevens = [u8(7); page]
 
 // The same calls take up to 6 times as long in the largest chunks. Going over each page of their
 // ranges takes over 100 times.
 const small_chunk_size = 4 << 20
 const most_slowdown = 16.0
-
-fn ensure(condition: Bool, what: Str) {
-  if not condition { panic("{what}") }
-}
 
 // Gives up as soon as the rounds have taken too long.
 fn time_rounds<E>(what: Str, rounds: Int, round: fn(Int) fails E) {

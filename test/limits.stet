@@ -1,12 +1,6 @@
 // Checks the time and memory that requests take at the pool's limits.
 import thinpool { Pool }
-import unix
-
-const gib = 1 << 30
-
-fn ensure(condition: Bool, what: Str) {
-  if not condition { panic("{what}") }
-}
+import ./helpers { ensure, gib, peak_memory }
 
 // These are the largest chunks that aren't a multiple of 4 KiB.
 fn discard_odd_chunks_by_bytes() {
@@ -42,11 +36,6 @@ fn discard_a_short_volume() {
   time = Clock.monotonic() - start
   Console.print("writing and discarding a short volume 2,000 times took {time}")
   ensure(time < 500ms, "discarding a volume's last byte is too slow")
-}
-
-fn peak_memory() -> Int {
-  :ok(_, _, bytes) = Process.resource_usage() else panic("memory can't be measured")
-  bytes
 }
 
 fn is_hello(bytes: [u8]) -> Bool {

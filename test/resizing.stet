@@ -1,18 +1,6 @@
 // Checks that the time and memory of a resize go by the chunks that a volume has, and not its size.
 import thinpool { Pool }
-import unix
-
-const mib = 1 << 20
-const gib = 1 << 30
-
-fn ensure(condition: Bool, what: Str) {
-  if not condition { panic("{what}") }
-}
-
-fn peak_memory() -> Int {
-  :ok(_, _, bytes) = Process.resource_usage() else panic("memory can't be measured")
-  bytes
-}
+import ./helpers { ensure, gib, mib, peak_memory }
 
 fn grow_and_shrink_a_full_disk() {
   start = Clock.monotonic()

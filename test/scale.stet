@@ -2,6 +2,7 @@
 // the answers as it goes, and panics at a wrong one, at slow lookups or at a large mapping.
 import random
 import thinpool { Pool, VolumeId }
+import ./helpers { ensure }
 
 // A lookup costs one to three binary searches, as it does more besides. One that went through the
 // waiting writes would cost thousands.
@@ -17,10 +18,6 @@ fn timed(name: Str, count: Int, work: fn() fails thinpool.Problem) {
   work()
   nanoseconds = (Clock.monotonic() - start).micros() * 1000 / count
   Console.print("  {name.pad_end(32)}{nanoseconds.with_commas().pad_start(7)} ns")
-}
-
-fn ensure(condition: Bool, what: Str) {
-  if not condition { panic("{what}") }
 }
 
 // Scatters the targets over sparse volumes, in random order.

@@ -3,8 +3,8 @@
 // and to a clone.
 import random
 import thinpool { Pool, VolumeId }
+import ./helpers { any_size, page }
 
-const page = 4096
 const repeats = 100
 
 // They cost up to 3 times the usual ones. Going over the largest table costs 30 times or more.
@@ -22,9 +22,6 @@ const usual = Trial {
     Request { is_write: false, offset: 0, length: page },
   ],
 }
-
-// Each order of magnitude up to 2^bits is about as likely.
-fn any_size(edit rng: random.Rng, bits: Int) -> Int { 1 + rng.below(1 << rng.below(bits + 1)) }
 
 fn any_trial(edit rng: random.Rng) -> Trial {
   chunk_size = match rng.below(3) {

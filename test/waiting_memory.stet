@@ -1,18 +1,6 @@
 // Checks the memory that waiting data takes in large chunks.
 import thinpool { Pool }
-import unix
-
-const mib = 1 << 20
-const gib = 1 << 30
-
-fn ensure(condition: Bool, what: Str) {
-  if not condition { panic("{what}") }
-}
-
-fn peak_memory() -> Int {
-  :ok(_, _, bytes) = Process.resource_usage() else panic("memory can't be measured")
-  bytes
-}
+import ./helpers { ensure, gib, mib, peak_memory }
 
 // Makes 1 GiB of writes of 7s wait for one chunk, adds it, and returns the two bytes at `offset`.
 fn wait_and_read(chunk_size: Int, length: Int, stride: Int, offset: Int) -> List<u8> {

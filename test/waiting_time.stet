@@ -1,16 +1,12 @@
 // Checks that a resize or a discard doesn't pay for the waiting writes that it leaves whole.
 import random
 import thinpool { Pool }
+import ./helpers { any_size, ensure, page }
 
-const page = 4096
 const calls = 20_000
 
 // The calls take up to 3 times as long as they do past stored writes.
 const most_slowdown = 10
-
-fn ensure(condition: Bool, what: Str) {
-  if not condition { panic("{what}") }
-}
 
 // A log grows its volume before each append, in a pool that has run dry.
 fn append_to_a_log(chunk_size: Int, appends: Int, length: Int, chunks: Int) {
@@ -42,9 +38,6 @@ type Change = grow | shrink | swing | discard
 
 // The writes are `stride` bytes apart, and the calls come after them, `step` bytes apart.
 data Trial { chunk_size: Int, writes: Int, length: Int, stride: Int, change: Change, step: Int }
-
-// Each order of magnitude up to 2^bits is about as likely.
-fn any_size(edit rng: random.Rng, bits: Int) -> Int { 1 + rng.below(1 << rng.below(bits + 1)) }
 
 fn any_trial(edit rng: random.Rng) -> Trial {
   length = any_size(edit rng, 18)

@@ -1,4 +1,5 @@
-import thinpool { Finished, Pool, Ticket, VolumeId, WriteStatus }
+import thinpool { Finished, Pool, VolumeId }
+import ./helpers { shown, ticket_of, used }
 
 const image = VolumeId(0)
 const x = VolumeId(1)
@@ -13,19 +14,6 @@ fn usual_start() -> Pool {
   expect pool.create_clone(image, 16) == x
   expect pool.create_clone(image, 16) == y
   pool
-}
-
-// A whole volume, with a dot for each zero.
-fn shown(pool: Pool, volume: VolumeId) -> Text {
-  bytes = pool.read(volume, 0, pool.volume_usage(volume).size)
-  bytes.map(byte => if byte == 0 { u8('.') } else { byte }).utf8_lossy()
-}
-
-fn used(pool: Pool, volume: VolumeId) -> Int { pool.volume_usage(volume).used }
-
-fn ticket_of(status: WriteStatus) -> Ticket {
-  :waiting(ticket) = status else panic("the write didn't wait")
-  ticket
 }
 
 test "a clone starts with its image's bytes, and pays only for the chunks that it writes" {

@@ -1,4 +1,5 @@
 import thinpool { Finished, Pool }
+import ./helpers { ticket_of }
 
 test "an image keeps its chunks and bytes, and refuses every change" {
   var pool = Pool.new(4, 4)
@@ -23,7 +24,7 @@ test "sealing gives the rest of a reservation to the writes that wait" {
   a = pool.create_volume(12, reserved_chunks: 3)
   b = pool.create_volume(8)
   expect pool.write(a, 0, "AB") == :done
-  :waiting(ticket) = pool.write(b, 0, "b") else panic("it didn't wait")
+  ticket = ticket_of(pool.write(b, 0, "b"))
   expect pool.seal(b) fails :writes_waiting
   expect not pool.volume_usage(b).is_image
 

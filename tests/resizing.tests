@@ -1,17 +1,5 @@
-import thinpool { Finished, Pool, Ticket, VolumeId, WriteStatus, audit }
-
-// A whole volume, with a dot for each zero.
-fn shown(pool: Pool, volume: VolumeId) -> Text {
-  bytes = pool.read(volume, 0, pool.volume_usage(volume).size)
-  bytes.map(byte => if byte == 0 { u8('.') } else { byte }).utf8_lossy()
-}
-
-fn used(pool: Pool, volume: VolumeId) -> Int { pool.volume_usage(volume).used }
-
-fn ticket_of(status: WriteStatus) -> Ticket {
-  :waiting(ticket) = status else panic("the write didn't wait")
-  ticket
-}
+import thinpool { Finished, Pool, audit }
+import ./helpers { shown, ticket_of, used }
 
 test "a volume that grows keeps its chunks, and gains zeros" {
   var pool = Pool.new(4, 4)

@@ -1,9 +1,5 @@
-import thinpool { Finished, Pool, Ticket, VolumeId }
-
-fn write_that_waits(edit pool: Pool, volume: VolumeId, offset: Int, data: [u8]) -> Ticket {
-  :waiting(ticket) = pool.write(volume, offset, data) else panic("the write didn't wait")
-  ticket
-}
+import thinpool { Finished, Pool, Ticket }
+import ./helpers { ticket_of }
 
 fn written(edit pool: Pool) -> List<Ticket> {
   finished = pool.take_finished()
@@ -15,9 +11,9 @@ test "writes get new space in the order they came" {
   var pool = Pool.new(4, 0)
   ann = pool.create_volume(40)
   bo = pool.create_volume(40)
-  first = write_that_waits(edit pool, bo, 20, "12345")
-  second = write_that_waits(edit pool, ann, 0, "a")
-  third = write_that_waits(edit pool, bo, 0, "b")
+  first = ticket_of(pool.write(bo, 20, "12345"))
+  second = ticket_of(pool.write(ann, 0, "a"))
+  third = ticket_of(pool.write(bo, 0, "b"))
   usage = pool.usage()
   expect usage.waiting_writes == 3 and usage.waiting_bytes == 7 and usage.chunks_wanted == 4
 
@@ -34,7 +30,7 @@ test "overwrites and reserved writes go ahead while others wait" {
   ann = pool.create_volume(40, reserved_chunks: 1)
   bo = pool.create_volume(40)
   expect pool.write(bo, 0, "old") == :done
-  ticket = write_that_waits(edit pool, bo, 4, "more")
+  ticket = ticket_of(pool.write(bo, 4, "more"))
   expect pool.write(bo, 0, "new") == :done and pool.read(bo, 0, 3) == "new"
   expect pool.write(ann, 8, "mine") == :done
   expect pool.is_waiting(ticket)
@@ -45,8 +41,8 @@ test "a chunk freed within a reservation goes to its owner, even from the back o
   ann = pool.create_volume(40, reserved_chunks: 1)
   bo = pool.create_volume(40)
   expect pool.write(ann, 0, "a") == :done
-  ahead = write_that_waits(edit pool, bo, 0, "b")
-  behind = write_that_waits(edit pool, ann, 4, "c")
+  ahead = ticket_of(pool.write(bo, 0, "b"))
+  behind = ticket_of(pool.write(ann, 4, "c"))
   pool.discard(ann, 0, 4)
   expect written(edit pool) == [behind]
   pool.discard(ann, 4, 4)
@@ -56,9 +52,9 @@ test "a chunk freed within a reservation goes to its owner, even from the back o
 test "a waiting write doesn't undo a later overwrite" {
   var pool = Pool.new(4, 1)
   disk = pool.create_volume(8)
-  _ = write_that_waits(edit pool, disk, 0, "aaaaaaaa")
+  _ = ticket_of(pool.write(disk, 0, "aaaaaaaa"))
   expect pool.write(disk, 0, "bb") == :done
-  _ = write_that_waits(edit pool, disk, 6, "cc")
+  _ = ticket_of(pool.write(disk, 6, "cc"))
   pool.add_chunks(1)
   expect written(edit pool).size == 2 and pool.read(disk, 0, 8) == "bbaaaacc"
 }
@@ -66,9 +62,9 @@ test "a waiting write doesn't undo a later overwrite" {
 test "a waiting write doesn't undo a later discard" {
   var pool = Pool.new(4, 0)
   disk = pool.create_volume(4)
-  _ = write_that_waits(edit pool, disk, 0, "aaaa")
+  _ = ticket_of(pool.write(disk, 0, "aaaa"))
   pool.discard(disk, 1, 3)
-  _ = write_that_waits(edit pool, disk, 2, "b")
+  _ = ticket_of(pool.write(disk, 2, "b"))
   pool.add_chunks(1)
   expect pool.read(disk, 0, 4) == ['a', 0, 'b', 0]
 }
@@ -76,7 +72,7 @@ test "a waiting write doesn't undo a later discard" {
 test "a waiting write whose chunk is all discarded finishes without space" {
   var pool = Pool.new(4, 0)
   disk = pool.create_volume(4)
-  ticket = write_that_waits(edit pool, disk, 0, "aaaa")
+  ticket = ticket_of(pool.write(disk, 0, "aaaa"))
   for offset in [0, 2] { pool.discard(disk, offset, 2) }
   expect written(edit pool) == [ticket]
   pool.add_chunks(1)
@@ -88,7 +84,7 @@ test "a reservation can't be raised past those who wait, and lowering it lets th
   ann = pool.create_volume(40, reserved_chunks: 2)
   bo = pool.create_volume(40)
   expect pool.write(ann, 0, "a") == :done
-  ticket = write_that_waits(edit pool, bo, 0, "b")
+  ticket = ticket_of(pool.write(bo, 0, "b"))
   expect pool.set_reservation(bo, 1) fails :no_room_to_reserve
   expect pool.create_volume(40, reserved_chunks: 1) fails :no_room_to_reserve
 
@@ -100,8 +96,8 @@ test "deleting a volume ends its waiting writes, and gives its space to the othe
   var pool = Pool.new(6, 1)
   ann = pool.create_volume(60, reserved_chunks: 1)
   bo = pool.create_volume(60)
-  dropped = write_that_waits(edit pool, ann, 0, "secret and more")
-  kept = write_that_waits(edit pool, bo, 5, "b")
+  dropped = ticket_of(pool.write(ann, 0, "secret and more"))
+  kept = ticket_of(pool.write(bo, 5, "b"))
   pool.delete_volume(ann)
   expect pool.take_finished() == [
     Finished { ticket: dropped, outcome: :volume_deleted },
@@ -119,7 +115,7 @@ test "the last chunk of a volume can wait, at each size where the B-tree's keys 
   size = each((1 << 31) - 1, 1 << 31, (1 << 31) + 1, Int.max_value())
   var pool = Pool.new(1, 0)
   disk = pool.create_volume(size)
-  ticket = write_that_waits(edit pool, disk, size - 2, "ab")
+  ticket = ticket_of(pool.write(disk, size - 2, "ab"))
   expect pool.lookup(disk, size - 1) is none
 
   pool.add_chunks(2)
@@ -133,10 +129,10 @@ test "a waiting chunk remembers each of many small discards, before and after it
   var pool = Pool.new(size, 0), expected = List.filled(size, u8(0))
   disk = pool.create_volume(size)
   offsets = List.filled_by(each(1, 20, 200), n => n * (size / 200))
-  for offset in offsets { _ = write_that_waits(edit pool, disk, offset, "abcd") }
+  for offset in offsets { _ = ticket_of(pool.write(disk, offset, "abcd")) }
   for offset in offsets {
     pool.discard(disk, offset + 1, 10)
-    _ = write_that_waits(edit pool, disk, offset + 2, "X")
+    _ = ticket_of(pool.write(disk, offset + 2, "X"))
     expected[offset..offset + 3].copy_from(['a', 0, 'X'])
   }
 
