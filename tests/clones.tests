@@ -92,6 +92,22 @@ test "a byte that a clone has discarded is a hole" {
   expect pool.source(x, 1) == :hole and pool.source(x, 3) == :image(0)
 }
 
+test "a clone takes a chunk to write what its image has, and that's the source until it's freed" {
+  var pool = Pool.new(4, 2)
+  base = pool.create_volume(4)
+  expect pool.write(base, 0, "ABCD") == :done
+  pool.seal(base)
+  clone = pool.create_clone(base, 4)
+  expect pool.write(clone, 0, "A") == :done
+  expect used(pool, clone) == 1 and shown(pool, clone) == "ABCD"
+  expect pool.source(clone, 3) == :own(1)
+
+  pool.discard(clone, 3, 1)
+  expect shown(pool, clone) == "ABC." and pool.source(clone, 3) == :own(1)
+  pool.discard(clone, 0, 3)
+  expect used(pool, clone) == 0 and pool.source(clone, 3) == :hole
+}
+
 test "a clone reserves as any new volume does" {
   var pool = Pool.new(4, 3)
   a = pool.create_volume(12, reserved_chunks: 3)

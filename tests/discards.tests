@@ -1,4 +1,5 @@
 import thinpool { Pool, audit }
+import ./helpers { used }
 
 test "a discarded chunk goes to another volume without its bytes" {
   var pool = Pool.new(6, 1)
@@ -45,6 +46,17 @@ test "a discard frees the chunks that it covers, and zeros its ends" {
   pool.discard(disk, 1, 10)
   expect pool.read(disk, 0, 12) == concat(["a", [0; 10], "l"])
   expect pool.usage().used == 2 and pool.lookup(disk, 4) is none
+}
+
+test "the chunk that was freed last is assigned first, even to a write of zeros" {
+  var pool = Pool.new(4, 3)
+  a = pool.create_volume(12)
+  b = pool.create_volume(12)
+  expect pool.write(a, 0, "ABCDEFGHIJKL") == :done
+  pool.discard(a, 0, 12)
+
+  expect pool.write(b, 0, [0; 12]) == :done and used(pool, b) == 3
+  expect pool.lookup(b, 0) == 2 and pool.lookup(b, 4) == 1 and pool.lookup(b, 8) == 0
 }
 
 test "partial discards add up, but a repeated one counts once" {

@@ -1,4 +1,4 @@
-import thinpool { Finished, Pool, audit }
+import thinpool { Finished, Pool, Ticket, audit }
 import ./helpers { shown, ticket_of, used }
 
 test "a volume that grows keeps its chunks, and gains zeros" {
@@ -106,6 +106,33 @@ test "a shrink wins over the writes that wait past the new end, as a discard wou
   expect shown(pool, a) == "..a" and pool.usage().used == 1
 }
 
+test "a write that's wholly past the new end still waits for the chunk that the end falls in" {
+  var pool = Pool.new(4, 0)
+  a = pool.create_volume(8)
+  ticket = ticket_of(pool.write(a, 6, "x"))
+  pool.resize(a, 5)
+  usage = pool.usage()
+  expect usage.waiting_writes == 1 and usage.waiting_bytes == 1 and usage.chunks_wanted == 1
+
+  pool.add_chunks(1)
+  expect pool.take_finished() == [Finished { ticket, outcome: :written }]
+  pool.resize(a, 8)
+  expect shown(pool, a) == "........" and used(pool, a) == 1
+}
+
+test "a chunk that a shrink frees within a reservation goes to that volume's waiting write" {
+  var pool = Pool.new(4, 1)
+  a = pool.create_volume(12, reserved_chunks: 1)
+  b = pool.create_volume(4)
+  expect pool.write(a, 8, "a") == :done
+  expect pool.write(b, 0, "b") == :waiting(Ticket(1))
+  expect pool.write(a, 0, "c") == :waiting(Ticket(2))
+
+  pool.resize(a, 8)
+  expect pool.take_finished() == [Finished { ticket: Ticket(2), outcome: :written }]
+  expect pool.is_waiting(Ticket(1)) and shown(pool, a) == "c......."
+}
+
 // Each has a volume's end in one of its pages, and another place where it can end.
 const shapes = [(8, 3, 6), (4096, 100, 4000), (65_536, 100, 4000), (65_536, 5000, 60_000)]
 
@@ -123,6 +150,27 @@ test "the bytes that a volume gains have to be discarded before their chunk is f
   pool.discard(a, large - 1, 1)
   expect pool.usage().used + pool.usage().chunks_wanted == 0
   audit(pool)
+}
+
+test "the first byte that a volume gains keeps a large chunk, whether it's assigned or waits" {
+  (size, small) = (6 << 20, 2_097_153)
+  chunks = each(0, 1)
+  var pool = Pool.new(size, chunks)
+  a = pool.create_volume(size)
+  status = pool.write(a, 0, "x")
+  expect (status == :done) == (chunks == 1)
+  pool.discard(a, 1, size - 1)
+  pool.resize(a, small)
+  pool.resize(a, size)
+  pool.discard(a, 0, 1)
+  pool.discard(a, small + 1, size - small - 1)
+  expect used(pool, a) == chunks and pool.usage().waiting_writes == 1 - chunks
+
+  pool.discard(a, small, 1)
+  expect used(pool, a) == 0
+  if status is :waiting(ticket) {
+    expect pool.take_finished() == [Finished { ticket, outcome: :written }]
+  }
 }
 
 test "a chunk is freed once all that a shrink leaves of it is discarded, before or after" {

@@ -1,5 +1,5 @@
 import thinpool { Finished, Pool, Ticket }
-import ./helpers { ticket_of }
+import ./helpers { shown, ticket_of }
 
 fn written(edit pool: Pool) -> List<Ticket> {
   finished = pool.take_finished()
@@ -23,6 +23,20 @@ test "writes get new space in the order they came" {
   expect written(edit pool) == [first, second] and pool.read(bo, 20, 5) == "12345"
   pool.discard(ann, 0, 4)
   expect written(edit pool) == [third] and pool.read(bo, 0, 4) == ['b', 0, 0, 0]
+}
+
+test "a write to a chunk that's already wanted shares that chunk's place in line" {
+  var pool = Pool.new(4, 0)
+  a = pool.create_volume(4)
+  b = pool.create_volume(4)
+  expect pool.write(a, 0, "a") == :waiting(Ticket(1))
+  expect pool.write(b, 0, "b") == :waiting(Ticket(2))
+  expect pool.write(a, 2, "c") == :waiting(Ticket(3))
+  expect pool.usage().chunks_wanted == 2
+
+  pool.add_chunks(1)
+  expect written(edit pool) == [Ticket(1), Ticket(3)] and pool.is_waiting(Ticket(2))
+  expect shown(pool, a) == "a.c."
 }
 
 test "overwrites and reserved writes go ahead while others wait" {
