@@ -166,4 +166,4 @@ These are only tested:
 - Which `Problem` a refusal has, and what `usage` says of the writes that wait.
 - Which free chunk is assigned next, and the order of the chunks within one write.
 
-tests/model.tests compares the whole pool with a model of every byte after each of many random steps by three volumes, or by five with images and clones, where the model's clone is a full copy, both with and without resizes. tests/plain.tests compares it with a plain version at real chunk sizes, down to the numbers of chunks and tickets. Both also audit the pool's insides, for anything that has leaked or has two owners. slow/hosting_day.stet checks a checksum of the day's answers against the first pool's.
+tests/byte_model.tests compares the whole pool with a model of every byte after each of many random steps by three volumes, or by five with images and clones, where the model's clone is a full copy, both with and without resizes. tests/chunk_model.tests compares it with a model of each chunk at real chunk sizes, down to the numbers of chunks and tickets. Both also audit the pool's insides, for anything that has leaked or has two owners. slow/hosting_day.stet checks a checksum of the day's answers against the first pool's.

@@ -1,5 +1,6 @@
-// Compares the pool with a plain version, at the sizes of real chunks, and down to the numbers of
-// the device's chunks and the tickets. The plain version has a list of bytes for each chunk.
+// Compares the pool with the chunk model, which shares no code with it or with the byte model. It
+// keeps only the chunks that were written, so it runs at real sizes. It also knows the numbers of
+// the device's chunks and of the tickets.
 
 import random
 import thinpool { Finished, Outcome, Pool, Ticket, VolumeId, WriteStatus, audit }
@@ -9,21 +10,21 @@ const page = 4096
 data Piece { ticket: Ticket, size: Int }
 
 // A chunk that has no number is waiting.
-data PlainChunk { bytes: List<u8>, discarded: List<u8>, number: u32? = none, pieces: List<Piece> }
+data ModelChunk { bytes: List<u8>, discarded: List<u8>, number: u32? = none, pieces: List<Piece> }
 
-data PlainVolume {
+data ModelVolume {
   size: Int,
   window_start: Int,
   reserved: Int,
   used: Int = 0,
-  chunks: Map<Int, PlainChunk> = Map(),
+  chunks: Map<Int, ModelChunk> = Map(),
   copied: Map<Int, List<u8>> = Map(),  // A clone's copy of its image, less what it has discarded.
 }
 
-data PlainPool {
+data Model {
   chunk_size: Int,
   capacity: Int,
-  volumes: Map<VolumeId, PlainVolume> = Map(),
+  volumes: Map<VolumeId, ModelVolume> = Map(),
   numbers_given: Int = 0,
   released: List<u32> = [],
   line: List<(VolumeId, Int)> = [],
@@ -33,11 +34,11 @@ data PlainPool {
   finished: List<Finished> = [],
 }
 
-fn PlainPool.available(self) -> Int {
+fn Model.available(self) -> Int {
   @capacity - @volumes.map((_, volume) => max(volume.used, volume.reserved)).sum()
 }
 
-fn PlainPool.stop_waiting(edit self, id: VolumeId, index: Int, outcome: Outcome) {
+fn Model.stop_waiting(edit self, id: VolumeId, index: Int, outcome: Outcome) {
   @line.retain(place => place != (id, index))
   for piece in @volumes[id].chunks[index].pieces.take() {
     @waiting_bytes -= piece.size
@@ -50,7 +51,7 @@ fn PlainPool.stop_waiting(edit self, id: VolumeId, index: Int, outcome: Outcome)
 }
 
 // The chunk that was released last is reused first.
-fn PlainPool.assign(edit self, id: VolumeId, index: Int) -> Bool {
+fn Model.assign(edit self, id: VolumeId, index: Int) -> Bool {
   if @volumes[id].used >= @volumes[id].reserved and @available() == 0 { return false }
   if @released.is_empty() {
     @released.push(u32(@numbers_given))
@@ -62,13 +63,13 @@ fn PlainPool.assign(edit self, id: VolumeId, index: Int) -> Bool {
   true
 }
 
-fn PlainPool.serve(edit self) {
+fn Model.serve(edit self) {
   for (id, index) in copy @line {
     if @assign(id, index) { @stop_waiting(id, index, :written) }
   }
 }
 
-fn PlainPool.drop_chunk(edit self, id: VolumeId, index: Int, outcome: Outcome) {
+fn Model.drop_chunk(edit self, id: VolumeId, index: Int, outcome: Outcome) {
   @stop_waiting(id, index, outcome)
   if @volumes[id].chunks.swap_remove(index)?.number is some(number) {
     @released.push(number)
@@ -77,12 +78,12 @@ fn PlainPool.drop_chunk(edit self, id: VolumeId, index: Int, outcome: Outcome) {
 }
 
 // The part of a range that's in a chunk, counted from the chunk's start. It may be empty.
-fn PlainPool.overlap(self, index: Int, offset: Int, length: Int) -> (Int, Int) {
+fn Model.overlap(self, index: Int, offset: Int, length: Int) -> (Int, Int) {
   start = offset - index * @chunk_size
   (start.clamp(0, @chunk_size), (start + length).clamp(0, @chunk_size))
 }
 
-fn PlainPool.write(edit self, id: VolumeId, offset: Int, data: [u8]) -> WriteStatus {
+fn Model.write(edit self, id: VolumeId, offset: Int, data: [u8]) -> WriteStatus {
   ticket = Ticket(@tickets_given + 1)
   var done = 0
   while done < data.size {
@@ -90,7 +91,7 @@ fn PlainPool.write(edit self, id: VolumeId, offset: Int, data: [u8]) -> WriteSta
     if not @volumes[id].chunks.has(index) {
       zeros = List.filled(@chunk_size, u8(0))
       bytes = @volumes[id].copied.get(index) else zeros
-      @volumes[id].chunks[index] = PlainChunk { bytes, discarded: zeros, pieces: [] }
+      @volumes[id].chunks[index] = ModelChunk { bytes, discarded: zeros, pieces: [] }
       if not @assign(id, index) { @line.push((id, index)) }
     }
 
@@ -112,7 +113,7 @@ fn PlainPool.write(edit self, id: VolumeId, offset: Int, data: [u8]) -> WriteSta
   :waiting(ticket)
 }
 
-fn PlainPool.discard(edit self, id: VolumeId, offset: Int, length: Int) {
+fn Model.discard(edit self, id: VolumeId, offset: Int, length: Int) {
   for index in @volumes[id].copied.keys() {
     (start, end) = @overlap(index, offset, length)
     @volumes[id].copied[index][start..end].fill(0)
@@ -128,7 +129,7 @@ fn PlainPool.discard(edit self, id: VolumeId, offset: Int, length: Int) {
   }
 }
 
-fn PlainPool.resize(edit self, id: VolumeId, size: Int) {
+fn Model.resize(edit self, id: VolumeId, size: Int) {
   kept = min(size, @volumes[id].size)
   @volumes[id].size = size
   for index in @volumes[id].chunks.keys().sorted() {
@@ -140,12 +141,12 @@ fn PlainPool.resize(edit self, id: VolumeId, size: Int) {
   }
 }
 
-fn PlainPool.delete_volume(edit self, id: VolumeId) {
+fn Model.delete_volume(edit self, id: VolumeId) {
   for index in @volumes[id].chunks.keys().sorted() { @drop_chunk(id, index, :volume_deleted) }
   @volumes.swap_remove(id)
 }
 
-fn PlainPool.read(self, id: VolumeId, offset: Int, length: Int) -> List<u8> {
+fn Model.read(self, id: VolumeId, offset: Int, length: Int) -> List<u8> {
   var bytes = List<u8>()
   while bytes.size < length {
     index = (offset + bytes.size) / @chunk_size
@@ -166,7 +167,7 @@ fn PlainPool.read(self, id: VolumeId, offset: Int, length: Int) -> List<u8> {
 // volume ends in, so that they meet, and mostly fall on multiples of `unit`.
 type Trial {
   pool: Pool,
-  plain: PlainPool,
+  model: Model,
   rng: random.Rng,
   noise: List<u8>,
   unit: Int,
@@ -176,23 +177,23 @@ type Trial {
 
 fn Trial.create_volume(edit self) {
   chunks_before = @rng.choice([0, 0, (1 << 31) - 64, 1 << 31, 1 << 40]) else 0
-  short_by = @rng.below(@rng.choice([1, @unit, @plain.chunk_size]) else 1)
-  window_start = chunks_before * @plain.chunk_size
+  short_by = @rng.below(@rng.choice([1, @unit, @model.chunk_size]) else 1)
+  window_start = chunks_before * @model.chunk_size
   size = window_start + @window - short_by
-  reserved = min(@rng.below(3), @plain.available())
-  @plain.volumes[@pool.create_volume(size, reserved)] = PlainVolume { size, window_start, reserved }
+  reserved = min(@rng.below(3), @model.available())
+  @model.volumes[@pool.create_volume(size, reserved)] = ModelVolume { size, window_start, reserved }
 }
 
 // Seals a volume, once its writes have the space that they wait for, and makes two clones of it.
 fn Trial.seal_and_clone(edit self, id: VolumeId) {
   @add_wanted_chunks()
   @pool.seal(id)
-  @plain.volumes[id].reserved = 0
+  @model.volumes[id].reserved = 0
   @images.add(id)
-  size = @plain.volumes[id].size
-  copied = Map.of_pairs(@plain.volumes[id].chunks.map((index, chunk) => (index, chunk.bytes)))
-  for clone_size in [size, size.round_up(@plain.chunk_size)] {
-    @plain.volumes[@pool.create_clone(id, clone_size)] = PlainVolume {
+  size = @model.volumes[id].size
+  copied = Map.of_pairs(@model.volumes[id].chunks.map((index, chunk) => (index, chunk.bytes)))
+  for clone_size in [size, size.round_up(@model.chunk_size)] {
+    @model.volumes[@pool.create_clone(id, clone_size)] = ModelVolume {
       size: clone_size,
       window_start: @window_start(id),
       reserved: 0,
@@ -202,39 +203,39 @@ fn Trial.seal_and_clone(edit self, id: VolumeId) {
 }
 
 fn Trial.add_wanted_chunks(edit self) {
-  @pool.add_chunks(@plain.line.size)
-  @plain.capacity += @plain.line.size
-  @plain.serve()
+  @pool.add_chunks(@model.line.size)
+  @model.capacity += @model.line.size
+  @model.serve()
 }
 
-fn Trial.window_start(self, id: VolumeId) -> Int { @plain.volumes[id].window_start }
+fn Trial.window_start(self, id: VolumeId) -> Int { @model.volumes[id].window_start }
 
 fn Trial.nudge(edit self) -> Int {
   if @rng.chance(0.1) { @rng.below(3) } else { 0 }
 }
 
 fn Trial.any_range(edit self, id: VolumeId) -> (Int, Int) {
-  size = @plain.volumes[id].size
+  size = @model.volumes[id].size
   start = min(@window_start(id) + @rng.below(@window / @unit) * @unit + @nudge(), size)
-  longest = @rng.choice([@unit, @plain.chunk_size, @plain.chunk_size, @window / 2]) else 0
+  longest = @rng.choice([@unit, @model.chunk_size, @model.chunk_size, @window / 2]) else 0
   (start, min(@rng.between(0, longest.ceil_div(@unit)) * @unit + @nudge(), size - start))
 }
 
 fn Trial.any_writable(edit self) -> VolumeId {
-  writable = @plain.volumes.keys().filter(id => not @images.has(id))
+  writable = @model.volumes.keys().filter(id => not @images.has(id))
   @rng.choice(writable) else panic("there's no volume")
 }
 
 // Moves a volume's end within its window, and sometimes by way of the largest size.
 fn Trial.resize(edit self) {
   id = @any_writable()
-  image_size = @pool.volume_usage(id).clone_of.map(image => @plain.volumes[image].size) else 0
-  least = max(image_size, (@plain.volumes[id].reserved - 1) * @plain.chunk_size + 1)
+  image_size = @pool.volume_usage(id).clone_of.map(image => @model.volumes[image].size) else 0
+  least = max(image_size, (@model.volumes[id].reserved - 1) * @model.chunk_size + 1)
   size = max(@window_start(id) + @rng.between(0, @window / @unit) * @unit + @nudge(), least)
   for next in if @rng.chance(0.1) { [Int.max_value(), size] } else { [size, size] } {
     @pool.resize(id, next)
-    @plain.resize(id, next)
-    @plain.serve()
+    @model.resize(id, next)
+    @model.serve()
   }
 }
 
@@ -244,55 +245,55 @@ fn Trial.take_step(edit self) {
   match @rng.below(50) {
     0 => {
       @pool.delete_volume(id)
-      @plain.delete_volume(id)
-      @plain.serve()
+      @model.delete_volume(id)
+      @model.serve()
       @create_volume()
     }
     1..=2 => {
       chunks = @rng.below(4)
       @pool.add_chunks(chunks)
-      @plain.capacity += chunks
+      @model.capacity += chunks
     }
     3..=4 => {
-      most = @plain.volumes[id].size.ceil_div(@plain.chunk_size)
-      chunks = min(@rng.below(4), min(most, @plain.volumes[id].used + @plain.available()))
+      most = @model.volumes[id].size.ceil_div(@model.chunk_size)
+      chunks = min(@rng.below(4), min(most, @model.volumes[id].used + @model.available()))
       @pool.set_reservation(id, chunks)
-      @plain.volumes[id].reserved = chunks
+      @model.volumes[id].reserved = chunks
     }
     5..=12 => {
-      expect @pool.read(id, offset, length) == @plain.read(id, offset, length)
+      expect @pool.read(id, offset, length) == @model.read(id, offset, length)
     }
     13..=29 => {
       @pool.discard(id, offset, length)
-      @plain.discard(id, offset, length)
+      @model.discard(id, offset, length)
     }
     else => {
       from = @rng.below(256)
       data = @noise[from..from + length]
-      expect @pool.write(id, offset, data) == @plain.write(id, offset, data)
+      expect @pool.write(id, offset, data) == @model.write(id, offset, data)
     }
   }
 
-  @plain.serve()
+  @model.serve()
 }
 
 fn Trial.expect_same_usage(edit self) {
   usage = @pool.usage()
-  expect usage.available == @plain.available() and usage.chunks_wanted == @plain.line.size
-  expect usage.waiting_writes == @plain.pieces_left.size
-  expect usage.waiting_bytes == @plain.waiting_bytes
-  expect @plain.pieces_left.all((ticket, _) => @pool.is_waiting(ticket))
-  expect @pool.take_finished() == @plain.finished.take().sorted_by(each => Int(each.ticket))
+  expect usage.available == @model.available() and usage.chunks_wanted == @model.line.size
+  expect usage.waiting_writes == @model.pieces_left.size
+  expect usage.waiting_bytes == @model.waiting_bytes
+  expect @model.pieces_left.all((ticket, _) => @pool.is_waiting(ticket))
+  expect @pool.take_finished() == @model.finished.take().sorted_by(each => Int(each.ticket))
 }
 
 fn Trial.expect_same_chunks(self) {
   audit(@pool)
-  for id, volume in @plain.volumes {
+  for id, volume in @model.volumes {
     start = @window_start(id)
     expect @pool.volume_usage(id).used == volume.used
-    expect @pool.read(id, start, volume.size - start) == @plain.read(id, start, volume.size - start)
-    for index in start / @plain.chunk_size..volume.size.ceil_div(@plain.chunk_size) {
-      expect @pool.lookup(id, index * @plain.chunk_size) == volume.chunks.get(index)?.number
+    expect @pool.read(id, start, volume.size - start) == @model.read(id, start, volume.size - start)
+    for index in start / @model.chunk_size..volume.size.ceil_div(@model.chunk_size) {
+      expect @pool.lookup(id, index * @model.chunk_size) == volume.chunks.get(index)?.number
     }
   }
 }
@@ -310,16 +311,16 @@ const shapes: List<Shape> = [
   Shape { chunk_size: 8, unit: 4, chunks: 150 },
 ]
 
-test "the pool gives the plain version's answers" (seed: u32) { run_trial(seed, has_clones: false) }
+test "the pool gives the chunk model's answers" (seed: u32) { run_trial(seed, has_clones: false) }
 
-test "clones give the plain version's answers" (seed: u32) { run_trial(seed, has_clones: true) }
+test "clones give the chunk model's answers" (seed: u32) { run_trial(seed, has_clones: true) }
 
-test "volumes that are resized give the plain version's answers" (seed: u32) {
+test "volumes that are resized give the chunk model's answers" (seed: u32) {
   run_trial(seed, has_clones: seed % 2 == 0, resizes: true)
 }
 
-// The plain version is slow with these, so there are only a few runs.
-test "chunks of several groups of pages give the plain version's answers" {
+// The chunk model is slow with these, so there are only a few runs.
+test "chunks of several groups of pages give the chunk model's answers" {
   set_time_limit(120s)
   seed = each(0..8)
   shape = Shape { chunk_size: (4 << 20) + seed / 4 * page, unit: 1 << 20, chunks: 2 }
@@ -333,7 +334,7 @@ fn run_trial(seed: u32, has_clones: Bool, resizes: Bool = false, choices: [Shape
   window = shape.chunks * shape.chunk_size
   var trial = Trial {
     pool: Pool.new(shape.chunk_size, capacity),
-    plain: PlainPool { chunk_size: shape.chunk_size, capacity },
+    model: Model { chunk_size: shape.chunk_size, capacity },
     noise: rng.bytes(251).repeat(window / 251 + 2),
     rng,
     unit: shape.unit,
@@ -342,7 +343,7 @@ fn run_trial(seed: u32, has_clones: Bool, resizes: Bool = false, choices: [Shape
 
   for _ in 0..3 { trial.create_volume() }
   for step in 0..120 {
-    if has_clones and step == 40 { trial.seal_and_clone(trial.plain.volumes.key_at(0)) }
+    if has_clones and step == 40 { trial.seal_and_clone(trial.model.volumes.key_at(0)) }
     if resizes and step % 3 == 0 { trial.resize() }
     trial.take_step()
     trial.expect_same_usage()

@@ -1,5 +1,6 @@
-// Compares the pool with a plain model that shares no code with it. The model keeps every byte of
-// every volume, and after each step it walks the whole line and serves whoever may have a chunk.
+// Compares the pool with the byte model, which shares no code with it or with the chunk model. It
+// keeps every byte of every volume, so its chunks are tiny. After each step it walks the whole line
+// and serves whoever may have a chunk. It also knows which calls are refused, and why.
 
 import random
 import thinpool { Finished, Outcome, Pool, Problem, Source, Ticket, Usage, VolumeId, audit }
@@ -314,7 +315,7 @@ fn expect_same(pool: Pool, model: Model) {
   }
 }
 
-test "the pool agrees with a plain model" (seed: u32) {
+test "the pool agrees with the byte model" (seed: u32) {
   var rng = random.new(seed)
   var model = Model { chunk_size: 1 + rng.below(5), capacity: rng.below(7) }
   var pool = Pool.new(model.chunk_size, model.capacity)
@@ -350,7 +351,7 @@ test "clones agree with full copies of their images" (seed: u32) {
   expect_nothing_missing(edit pool, edit model)
 }
 
-test "volumes and clones agree with the model while they're resized" (seed: u32) {
+test "volumes and clones agree with the byte model while they're resized" (seed: u32) {
   var rng = random.new(seed)
   var model = Model { chunk_size: 1 + rng.below(5), capacity: rng.below(12) }
   var pool = Pool.new(model.chunk_size, model.capacity)
