@@ -156,10 +156,10 @@ The claims are at the top of each call in thinpool.stet, and terms.stet defines 
 **Where the proofs stop.** They're about calls that return. It isn't proved that a call ends or that it doesn't panic, so that part of "overwriting always works" is only tested. Indexes and arithmetic that the compiler can't prove safe are checked at run time, as is the limit on pages.
 
 These are only tested:
-- Time, and the mapping's size in bytes. test/scale.stet runs pools of a million chunks. It fails if a lookup costs more than 12 binary searches of a sorted list, whether or not writes wait, or if the mapping takes more than 21 bytes a chunk after random writes. test/large_chunks.stet checks that small requests stay cheap in large chunks, in six orders, and test/small_requests.stet does so in 2,000 random pools and volumes, and as many clones. test/clones.stet measures 10,000 clones, first writes to chunks of 1 GiB, and scattered small requests. test/resizing.stet resizes between one byte and 2^63 - 1, and with a million chunks.
+- Time, and the mapping's size in bytes. test/scale.stet runs pools of a million chunks. It fails if a lookup costs more than 12 binary searches of a sorted list, whether or not writes wait, or if the mapping takes more than 21 bytes a chunk after random writes. test/small_requests.stet checks that small requests stay cheap in large chunks, in six orders, and in 2,000 random pools and volumes, and as many clones. test/clones.stet measures 10,000 clones, first writes to chunks of 1 GiB, and scattered small requests. test/resizing.stet resizes between one byte and 2^63 - 1, and with a million chunks.
 - That resizing, discarding and deleting don't stall the pool (rule 12 in NOTES.md). test/waiting_time.stet compares random calls past waiting writes with the same calls past stored ones, and test/empty_stretches.stet compares random long calls in chunks of 1 GiB and of 4 MiB.
 - That a waiting chunk stays within its allowance, and that writing its bytes again takes no more (rule 13). thinpool.tests counts that after random requests.
-- That `read` takes no memory but its answer, and none if it's refused. test/limits.stet measures that at the longest read.
+- That `read` takes no memory but its answer, and none if it's refused. test/long_reads.stet measures that at the longest read.
 - That the pages and tables of waiting chunks are in proportion to the requests, and that otherwise a request of one byte takes at most a page and a table.
 - That every page, table and record of discards that's no longer needed is given back.
 - A finished ticket's outcome, and the order in which `take_finished` lists them.
