@@ -8,6 +8,8 @@ pub module
 
 part terms
 part core/inherited
+part core/pool
+part core/serving
 part core/volume
 part proofs/calls
 part proofs/clones
@@ -612,282 +614,4 @@ pub fn Pool.volume_usage(self, volume: VolumeId) -> VolumeUsage fails Problem {
     clones: @clones.count(volume),
     clone_of: @clones.image_of(volume),
   }
-}
-
-inline fn Pool.volume(self, volume: VolumeId) -> read Volume fails Problem {
-  @volumes.value_at(@position_of(volume))
-}
-
-// A volume's position starts out as its id, unless some were deleted before it, so that's tried
-// before the id is hashed.
-inline fn Pool.position_of(self, volume: VolumeId) -> Int fails Problem {
-  claim succeeds == @volumes.has(volume)
-  claim if succeeds {
-    0 <= result < @volumes.size and @volumes.key_at(result) == volume
-  }
-
-  guess = Int(volume)
-  if 0 <= guess < @volumes.size and @volumes.key_at(guess) == volume { return guess }
-  @volumes.position(volume) else fail :no_such_volume
-}
-
-// `most` is how many chunks the volume could ever use.
-fn reserve(edit ledger: Ledger, volume: VolumeId, chunks: Int, most: Int) fails Problem {
-  if chunks < 0 { fail :negative_size }
-  if chunks > most { fail :reservation_exceeds_volume }
-  if chunks > ledger.capacity or not ledger.reserve(volume, chunks) { fail :no_room_to_reserve }
-}
-
-// Frees a volume's tree, which is empty, and its reservation.
-fn Pool.remove_volume(edit self, volume: VolumeId) {
-  spec was = old self
-
-  proved require @volumes.has(volume) and every index: Int { not @has_chunk(volume, index) }
-  proved require not @clones.is_in_use(volume)
-  claim not @volumes.has(volume) and @keeps_places(was) and @keeps_others(volume, was)
-  claim @ledger.changed_only(volume, was.ledger)
-
-  prove every index: Int { not @volumes[volume].map.entries().has(index) } by {
-    prove not @has_chunk(volume, index)
-  }
-
-  proof {
-    tree_is_sound(@maps, @volumes, volume)
-    none_is_assigned(@volumes[volume].map.entries())
-  }
-
-  @maps.remove_map(@volumes[volume].map)
-  @volumes.swap_remove(volume)
-  @ledger.close(volume)
-  @clones.remove(volume)
-  proof {
-    tree_is_removed(was.maps, was.volumes, @maps, @volumes, volume)
-    volume_comes_or_goes(@chunks, was.volumes, @volumes, volume)
-  }
-}
-
-// Does a write that's inside one chunk, if that's assigned. It's by far the commonest kind.
-inline fn Pool.overwrite(edit self, position: Int, index: Int, start: Int, data: [u8]) -> Bool {
-  spec volume = (old @volumes).key_at(position)
-
-  proved require 0 <= position < @volumes.size
-    and 0 <= index
-    and 0 <= start
-    and 0 < data.size <= @chunk_size - start
-  proved require index * @chunk_size + start + data.size <= @volumes[volume].size
-  claim @keeps_volumes(old self) and identical(@ledger, old @ledger)
-  claim if result {
-    offset = index * @chunk_size + start
-    @wrote(volume, offset, data, old self) and @placed(volume, offset, data.size, :done, old self)
-  } else {
-    @keeps_chunks(old self)
-  }
-
-  spec before = @opened(volume)
-  proof volume_opens(self, volume)
-  edit target = @volumes.value_at(position)
-  is_done = target.overwrite(edit @maps, edit @chunks, index, start, data, proof_only(before))
-  proof volume_closes(old self, volume, target, @maps, @chunks, @volumes)
-  proof overwrite_ends(
-    old self,
-    self,
-    before.with_volume(@chunks, @volumes[volume]),
-    volume,
-    index,
-    start,
-    data,
-    is_done,
-  )
-  is_done
-}
-
-// Does any write that's inside its volume and isn't empty.
-fn Pool.write_chunks(edit self, volume: VolumeId, offset: Int, data: [u8]) -> WriteStatus {
-  proved require @volumes.has(volume)
-    and 0 <= offset
-    and 0 < data.size <= @volumes[volume].size - offset
-  proved require not @is_image(volume)
-  claim @keeps_volumes(old self) and @keeps_reservations(old self)
-  claim @wrote(volume, offset, data, old self)
-    and @placed(volume, offset, data.size, result, old self)
-  claim @ledger.changed_only(volume, old @ledger)
-  claim if (old self).is_settled() { @is_settled() }
-  claim if (old self).is_settled()
-      and (offset + data.size - 1) / @chunk_size - offset / @chunk_size
-        < (old @ledger).room_for(volume) {
-    result is :done
-  }
-
-  spec start = @opened(volume)
-  proof volume_opens(self, volume)
-  var request = Request.new(volume, offset, @ledger.room_for(volume))
-  edit target = @volumes[volume]
-  target.write(edit @maps, edit @chunks, edit request, data, proof_only(start))
-  proof {
-    volume_closes(old self, volume, target, @maps, @chunks, @volumes)
-  }
-
-  if request.assigned > 0 { @ledger.charge(volume, request.assigned) }
-  proof write_ends(old self, self, start.with_volume(@chunks, @volumes[volume]), request, data)
-  if request.waiter is some(slot) { :waiting(@chunks.backlog.ticket(slot)) } else { :done }
-}
-
-// Does any discard that's inside its volume and isn't empty. Returns how many chunks that freed,
-// which the caller has to offer to the backlog.
-fn Pool.discard_chunks(
-  edit self,
-  volume: VolumeId,
-  offset: Int,
-  length: Int,
-  outcome: Outcome,
-) -> Int {
-  proved require @volumes.has(volume)
-    and 0 <= offset
-    and 0 < length <= @volumes[volume].size - offset
-  claim @keeps_volumes(old self)
-  claim @discarded(volume, offset, length, old self) and @keeps_places(old self)
-  claim if result == 0 {
-    identical(@ledger, old @ledger)
-  } else {
-    @ledger.changed_only(volume, old @ledger)
-  }
-
-  claim @keeps_reservations(old self)
-  claim @keeps_others(volume, old self)
-  claim if length == (old @volumes)[volume].size {
-    every index: Int { not @has_chunk(volume, index) }
-  }
-
-  spec start = @opened(volume)
-  proof volume_opens(self, volume)
-  edit target = @volumes[volume]
-  freed =
-    target.discard(edit @maps, edit @chunks, volume, offset, length, outcome, proof_only(start))
-  proof {
-    unfold start.with_volume(@chunks, target)
-      .has_discarded(start, offset, offset + length, (offset + length - 1) / @chunk_size + 1)
-    discard_wants_nothing(
-      start,
-      start.with_volume(@chunks, target),
-      offset,
-      offset + length,
-      (offset + length - 1) / @chunk_size + 1,
-    )
-    volume_closes(old self, volume, target, @maps, @chunks, @volumes)
-  }
-
-  if freed > 0 { @ledger.refund(volume, freed) }
-  proof discard_ends(
-    old self,
-    self,
-    start.with_volume(@chunks, @volumes[volume]),
-    volume,
-    offset,
-    length,
-  )
-  freed
-}
-
-// Sets a volume's size. Any bytes that it loses have been discarded.
-fn Pool.move_end(edit self, volume: VolumeId, size: Int) {
-  spec was = old self
-
-  proved require @volumes.has(volume) and not @is_image(volume) and size != @size_of(volume)
-  proved require size >= 0 and @has_given_up(volume, size)
-  proved require @image_of(volume) is not some(image) or @size_of(image) <= size
-  claim @has_size(volume, size, was) and @moved_end(was)
-  claim identical(@ledger, was.ledger) and identical(@clones, was.clones)
-
-  spec start = @opened(volume)
-  proof volume_opens(self, volume)
-  edit target = @volumes[volume]
-  target.cut_for(edit @maps, edit @chunks, volume, size, proof_only(start))
-  spec now = start.with_volume(@chunks, target)
-  proof other_maps_are_kept(was.maps, was.volumes[volume].map, @maps, target.map)
-  @maps.extend_map(edit target.map, size.ceil_div(@chunk_size))
-  target.size = size
-  proof {
-    same_entries_count_alike(target.map.entries(), now.entries)
-    tree_is_put(was.maps, was.volumes, @maps, @volumes, volume)
-    end_moves(was, now, State { chunks: @chunks, volumes: @volumes }, volume, size)
-  }
-
-  proof move_ends(was, now, self, volume, size)
-}
-
-fn Pool.serve_backlog(edit self) {
-  spec was = old self
-
-  claim @only_served(was) and @only_charged(was) and @served_in_order(was, none)
-  claim @has_no_shared_space_to_give()
-
-  while @chunks.backlog.oldest() is some(turn) {
-    invariant @chunks.is_sound()
-      and @only_served(was)
-      and @only_charged(was)
-      and @served_in_order(was, none)
-
-    spec before = self
-    proof line_matches_entries(@state())
-    if not @serve(turn) { return }
-    proof { serving_adds_up(was, before, self) }
-  }
-
-  proof line_matches_entries(@state())
-}
-
-// Chunks that went back to a volume's reservation are of no use to those ahead of it in line.
-fn Pool.serve_after_discard(edit self, volume: VolumeId) {
-  spec was = old self
-
-  claim @only_served(was) and @only_charged(was) and @served_in_order(was, volume)
-  claim if was.waits_for_shared_space(volume) { @is_settled() }
-
-  @serve_backlog()
-  while @chunks.backlog.oldest_in(volume) is some(turn) {
-    invariant @chunks.is_sound()
-      and @only_served(was)
-      and @only_charged(was)
-      and @served_in_order(was, volume)
-    invariant @has_no_shared_space_to_give()
-
-    spec before = self
-    proof line_matches_entries(@state())
-    if not @serve(turn) { return }
-    proof { serving_adds_up(was, before, self) }
-  }
-
-  proof line_matches_entries(@state())
-}
-
-// Assigns the chunks that a write owns, from the lowest up, while there's room. Returns false if
-// there was none.
-fn Pool.serve(edit self, turn: Turn) -> Bool {
-  proved require @chunks.backlog.is_turn(turn)
-  claim result == ((old @ledger).room_for(turn.volume) > 0)
-  claim if result {
-    @served_turn(turn, old self) and @only_charged(old self)
-  } else {
-    identical(self, old self)
-  }
-
-  claim @ledger.changed_only(turn.volume, old @ledger)
-  claim @used(turn.volume) - (old self).used(turn.volume) <= (old @ledger).room_for(turn.volume)
-
-  room = @ledger.room_for(turn.volume)
-  if room == 0 { return false }
-
-  proof line_matches_entries(@state())
-  spec start = @opened(turn.volume)
-  proof volume_opens(self, turn.volume)
-  edit target = @volumes[turn.volume]
-  assigned = target.serve(edit @maps, edit @chunks, turn, room, proof_only(start))
-  proof {
-    unfold start.with_volume(@chunks, target).has_served_some(start, turn.slot)
-    volume_closes(old self, turn.volume, target, @maps, @chunks, @volumes)
-  }
-
-  @ledger.charge(turn.volume, assigned)
-  proof serve_ends(old self, self, start.with_volume(@chunks, @volumes[turn.volume]), turn)
-  true
 }
