@@ -2,22 +2,32 @@
 
 part of thinpool
 
-fn Pool.serve_backlog(edit self) {
+// Serves everyone's line, or `only` one volume's, until it's empty or its first write has no room.
+fn Pool.serve_backlog(edit self, only: VolumeId? = none) {
   spec was = old self
 
-  claim @only_served(was) and @only_charged(was) and @served_in_order(was, none)
+  // One volume may pass the others only with space that they couldn't use.
+  proved require only is none or @has_no_shared_space_to_give()
+  claim @only_served(was) and @only_charged(was) and @served_in_order(was, only)
   claim @has_no_shared_space_to_give()
+  claim if only is some(volume) {
+    @ledger.room_for(volume) == 0 or every index: Int { not @is_wanted(volume, index) }
+  }
 
-  while @chunks.backlog.oldest() is some(turn) {
+  while @next_turn(only) is some(turn) {
     invariant @chunks.is_sound()
       and @only_served(was)
       and @only_charged(was)
-      and @served_in_order(was, none)
+      and @served_in_order(was, only)
+    invariant only is none or @has_no_shared_space_to_give()
 
     spec before = self
     proof line_matches_entries(@state())
     if not @serve(turn) { return }
-    proof { serving_adds_up(was, before, self) }
+    proof {
+      serving_adds_up(was, before, self)
+      turn_is_in_order(was, before, self, turn, only)
+    }
   }
 
   proof line_matches_entries(@state())
@@ -31,20 +41,15 @@ fn Pool.serve_after_discard(edit self, volume: VolumeId) {
   claim if was.waits_for_shared_space(volume) { @is_settled() }
 
   @serve_backlog()
-  while @chunks.backlog.oldest_in(volume) is some(turn) {
-    invariant @chunks.is_sound()
-      and @only_served(was)
-      and @only_charged(was)
-      and @served_in_order(was, volume)
-    invariant @has_no_shared_space_to_give()
+  spec middle = self
+  @serve_backlog(only: volume)
+  proof serving_adds_up(was, middle, self)
+}
 
-    spec before = self
-    proof line_matches_entries(@state())
-    if not @serve(turn) { return }
-    proof { serving_adds_up(was, before, self) }
-  }
+inline fn Pool.next_turn(self, only: VolumeId?) -> Turn? {
+  proved require @chunks.is_sound()
 
-  proof line_matches_entries(@state())
+  if only is some(volume) { @chunks.backlog.oldest_in(volume) } else { @chunks.backlog.oldest() }
 }
 
 // Assigns the chunks that a write owns, from the lowest up, while there's room. Returns false if

@@ -195,6 +195,20 @@ proof fn serving_adds_up(first: Pool, second: Pool, third: Pool) {
   claim third.only_served(first)
 }
 
+// Serving the first write of a line keeps the order, if one volume's stays within its reservation.
+proof fn turn_is_in_order(was: Pool, before: Pool, pool: Pool, turn: Turn, only: VolumeId?) {
+  require before.only_served(was), before.served_in_order(was, only), pool.served_turn(turn, before)
+  require only is none
+    or (only == turn.volume and pool.used(turn.volume) <= pool.reserved(turn.volume))
+  require every volume: VolumeId, index: Int {
+    if only is none or only == volume { before.chunks.backlog.is_ahead(turn.slot, volume, index) }
+  }
+
+  claim pool.served_in_order(was, only)
+
+  line_matches_entries(before.state())
+}
+
 // The volumes that wait have spent their reservations, except perhaps `freer`.
 spec fn Pool.waits_for_shared_space(self, freer: VolumeId?) -> Bool {
   every volume: VolumeId, index: Int {
