@@ -244,6 +244,16 @@ pub spec fn Pool.recorded(
   }
 }
 
+// Wherever an image has a chunk, its clones' records of writes and discards are unchanged.
+pub spec fn Pool.keeps_records(self, before: Pool) -> Bool {
+  every id: VolumeId, at: Int {
+    if before.image_chunk(id, at) is not none {
+      @clones.has_changed(id, at) == before.clones.has_changed(id, at)
+        and @clones.has_discarded(id, at) == before.clones.has_discarded(id, at)
+    }
+  }
+}
+
 // Each chunk that a write reaches is assigned or wanted. It's done if none is wanted, and otherwise
 // it has the next ticket, and waits for those. No chunk has lost its number or its place in line.
 pub spec fn Pool.placed(

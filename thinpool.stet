@@ -345,7 +345,7 @@ pub fn Pool.resize(edit self, volume: VolumeId, size: Int) fails Problem {
       and not was.is_image(volume)
       and (size == was.size_of(volume) or was.may_have_size(volume, size)))
   claim if succeeds and size != was.size_of(volume) {
-    @has_size(volume, size, was) and @resized(volume, was) and @recorded(volume, 0, 0, false, was)
+    @has_size(volume, size, was) and @resized(volume, was) and @keeps_records(was)
   } else {
     identical(self, was)
   }
@@ -525,19 +525,19 @@ pub fn Pool.read_into(self, volume: VolumeId, offset: Int, edit buffer: [u8]) fa
     buffer == old buffer
   }
 
-  source = @volume(volume)
-  source.check_range(offset, buffer.size)
+  found = @volume(volume)
+  found.check_range(offset, buffer.size)
 
   for part in split(offset, buffer.size, @chunk_size) {
     invariant _rest.is_rest_of(offset, buffer.size, @chunk_size)
     invariant every at in 0.._rest.done { buffer[at] == @stored_byte(volume, offset + at) }
 
     proof chunk_is_visible(self, volume, part.index)
-    contents = @maps.contents(source.map, part.index) else blank
+    contents = @maps.contents(found.map, part.index) else blank
     @chunks.store.read(contents, part.start, edit buffer[part.done..part.done + part.size])
   }
 
-  if source.kind == :clone { @read_inherited(volume, offset, edit buffer) }
+  if found.kind == :clone { @read_inherited(volume, offset, edit buffer) }
 }
 
 // Returns the number of the device's chunk that holds a byte, or none if the volume has no chunk of
@@ -546,9 +546,9 @@ pub fn Pool.lookup(self, volume: VolumeId, offset: Int) -> u32? fails Problem {
   claim succeeds == @has_range(volume, offset, 1)
   claim if succeeds { result == @number(volume, offset / @chunk_size) }
 
-  source = @volume(volume)
-  source.check_range(offset, 1)
-  @maps.number(source.map, chunk_index(offset, @chunk_size))
+  found = @volume(volume)
+  found.check_range(offset, 1)
+  @maps.number(found.map, chunk_index(offset, @chunk_size))
 }
 
 // Like lookup, but it also finds the image's chunk for a byte that a clone has never discarded. A

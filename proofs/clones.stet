@@ -84,7 +84,7 @@ pub spec fn Pool.follows_resize(self, volume: VolumeId, size: Int, before: Pool)
     or (not before.is_image(volume)
       and @has_size(volume, size, before)
       and @resized(volume, before)
-      and @recorded(volume, 0, 0, false, before)
+      and @keeps_records(before)
       and @keeps_or_serves(before))
 }
 

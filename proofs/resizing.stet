@@ -275,7 +275,7 @@ proof fn resize_ends(was: Pool, trimmed: Pool, pool: Pool, volume: VolumeId, siz
   require identical(pool.ledger, trimmed.ledger), identical(pool.clones, trimmed.clones)
 
   claim pool.has_size(volume, size, was) and pool.resized(volume, was)
-  claim pool.recorded(volume, 0, 0, false, was)
+  claim pool.keeps_records(was)
   claim pool.keeps_or_serves(was) and pool.served_in_order(was, volume)
 
   absent_is_empty(was)
