@@ -100,7 +100,7 @@ pub fn ChunkMaps.extend_map(edit self, edit map: ChunkMap, chunk_count: Int) {
 
   var tree = @wide.add_tree(), next = 0
   spec (started, empty) = (@wide, tree)
-  while @narrow.first_from(map.tree, next) is some((index, entry)) {
+  while @narrow.first_in(map.tree, next, narrow_index_limit - 1) is some((index, entry)) {
     invariant every at: Int {
       tree.entries.get(at) == if at < next { map.entries().get(at) } else { none }
     }
@@ -159,9 +159,9 @@ pub fn ChunkMaps.has_any(self, map: ChunkMap, first: Int, last: Int) -> Bool {
   claim result == any index in first..last + 1 { map.entries().has(index) }
 
   if map.is_wide {
-    @wide.has_any(map.tree, Key<u64>(first), Key<u64>(last))
+    @wide.first_in(map.tree, first, Key<u64>(last)) is not none
   } else {
-    @narrow.has_any(map.tree, Key<u32>(first), Key<u32>(last))
+    @narrow.first_in(map.tree, first, Key<u32>(last)) is not none
   }
 }
 

@@ -146,10 +146,14 @@ pub inline fn Forest.contents(self, tree: Tree, index: Key<K>) -> u32? {
   leaf.values[try leaf.find(key)]
 }
 
-// Whether there's an entry from `first` to `last`, both included.
-pub fn Forest.has_any(self, tree: Tree, first: Key<K>, last: Key<K>) -> Bool {
-  proved require @has(tree)
-  claim result == any index in first..last + 1 { tree.entries.has(index) }
+// The first entry from `first` to `last`, both included, and its index.
+pub inline fn Forest.first_in(self, tree: Tree, first: Int, last: Key<K>) -> (Int, Entry)? {
+  proved require @has(tree) and first >= 0
+  claim if result is some((index, entry)) {
+    first <= index <= last and tree.entries.get(index) == entry
+  }
+
+  claim every at in first..(result?.0 else last + 1) { not tree.entries.has(at) }
 
   var index: Int = first
   while index <= last {
@@ -162,33 +166,7 @@ pub fn Forest.has_any(self, tree: Tree, first: Key<K>, last: Key<K>) -> Bool {
     slot = leaf.count_below(key)
     proof { leaf_opens(self, tree, id, key) }
 
-    if leaf.index_at(slot) <= last { return true }
-    index = end.index()
-  }
-
-  false
-}
-
-// The first entry from an index on, and its own index.
-pub fn Forest.first_from(self, tree: Tree, first: Size) -> (Int, Entry)? {
-  proved require @has(tree)
-  claim if result is some((index, entry)) {
-    first <= index < K.index_limit and tree.entries.get(index) == entry
-  }
-
-  claim every at in first..(result?.0 else K.index_limit) { not tree.entries.has(at) }
-
-  var index: Int = first
-  while index < K.index_limit {
-    invariant first <= index and every at in first..index { not tree.entries.has(at) }
-
-    key = lowest_key<K>(index)
-    (id, end) = @leaf_and_end(tree, key)
-    leaf = @nodes[id]
-    slot = leaf.count_below(key)
-    proof { leaf_opens(self, tree, id, key) }
-
-    if leaf.index_at(slot) < K.index_limit { return (leaf.index_at(slot), leaf.entry(slot)) }
+    if leaf.index_at(slot) <= last { return (leaf.index_at(slot), leaf.entry(slot)) }
     index = end.index()
   }
 
