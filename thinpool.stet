@@ -25,7 +25,7 @@ import ./core/clones { Clones }
 import ./core/discards { Discards }
 import ./core/forest { Entry }
 import ./core/ledger { Ledger }
-import ./core/parts { chunk_index, part_at, split }
+import ./core/parts { part_at, split, unit_index }
 import ./core/range_set { RangeSet }
 import ./core/store { ChunkSize, Contents, Store, blank, new_volume_is_blank }
 
@@ -440,7 +440,7 @@ pub fn Pool.write(edit self, volume: VolumeId, offset: Int, data: [u8]) -> Write
     @clones.record_write(volume, offset, offset + data.size)
   }
 
-  first = chunk_index(offset, @chunk_size)
+  first = unit_index(offset, @chunk_size)
   start = offset - first * @chunk_size
   if data.size <= @chunk_size - start and @overwrite(position, first, start, data) { return :done }
 
@@ -548,7 +548,7 @@ pub fn Pool.lookup(self, volume: VolumeId, offset: Int) -> u32? fails Problem {
 
   found = @volume(volume)
   found.check_range(offset, 1)
-  @maps.number(found.map, chunk_index(offset, @chunk_size))
+  @maps.number(found.map, unit_index(offset, @chunk_size))
 }
 
 // Like lookup, but it also finds the image's chunk for a byte that a clone has never discarded. A

@@ -46,7 +46,8 @@ pub fn Discards.record_discard(edit self, index: Int, start: Int, end: Int, size
   true
 }
 
-pub fn Discards.record_write(edit self, index: Int, start: Int, end: Int) {
+// Has some bytes of a page no longer count as discarded.
+pub fn Discards.forget(edit self, index: Int, start: Int, end: Int) {
   require start < end
 
   claim every at: Int {

@@ -12,11 +12,7 @@ fn Pool.reaches_image(self, volume: VolumeId, offset: Int, length: Int) -> Bool 
   proof tree_is_sound(@maps, @volumes, @clones.get(volume).image)
   end = min(offset + length, image.size)
   offset < end
-    and @maps.has_any(
-      image.map,
-      chunk_index(offset, @chunk_size),
-      chunk_index(end - 1, @chunk_size),
-    )
+    and @maps.has_any(image.map, unit_index(offset, @chunk_size), unit_index(end - 1, @chunk_size))
 }
 
 // The image's chunk for a byte, if the volume is a clone that has never discarded that byte.
@@ -27,7 +23,7 @@ fn Pool.inherited_chunk(self, volume: VolumeId, offset: Int) -> u32? {
 
   image = @volumes[try @clones.image_of(volume)]
   if offset >= image.size or @clones.get(volume).discarded.contains(offset) { return none }
-  @maps.number(image.map, chunk_index(offset, @chunk_size))
+  @maps.number(image.map, unit_index(offset, @chunk_size))
 }
 
 // The buffer has a clone's own bytes. This adds the image's, wherever they show through.

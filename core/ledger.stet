@@ -77,7 +77,6 @@ pub fn Ledger.room_for(self, volume: VolumeId) -> Int {
 
 // Counts more chunks as the volume's. They come out of its reservation first.
 pub fn Ledger.charge(edit self, volume: VolumeId, chunks: Size) {
-  require chunks <= @room_for(volume)
   proved require chunks <= @room_for(volume)
   spec before = (old self).account(volume)
 
@@ -97,7 +96,6 @@ pub fn Ledger.charge(edit self, volume: VolumeId, chunks: Size) {
 
 // Takes back some of the volume's chunks. Those that were within the reservation stay reserved.
 pub fn Ledger.refund(edit self, volume: VolumeId, chunks: Size) {
-  require 0 < chunks <= @account(volume).used
   proved require 0 < chunks <= @account(volume).used
   spec before = (old self).account(volume)
 

@@ -52,7 +52,7 @@ pub spec fn Store.is_discarded(
   at: Int,
 ) -> Bool {
   n = @page_of(at)
-  @page(contents, n) == discarded or discards.has(@place(index, n), @within_page(at))
+  @page(contents, n) == discarded or discards.has(@page_index(index, n), @within_page(at))
 }
 
 // From `extent` on, nothing has been done to any page of a chunk, and no byte is discarded.
@@ -99,8 +99,8 @@ spec fn Store.within_page(self, at: Int) -> Int {
   if @pages_per_chunk == 1 { at } else { at % usual_page_size }
 }
 
-// Where a chunk's page n is among its volume's.
-spec fn Store.place(self, index: Int, n: Int) -> Int { index * @pages_per_chunk + n }
+// The index of a chunk's page n among all of its volume's pages.
+spec fn Store.page_index(self, index: Int, n: Int) -> Int { index * @pages_per_chunk + n }
 
 spec fn Store.page(self, contents: Contents, n: Int) -> u32 {
   if @pages_per_chunk == 1 or contents == blank { return contents }
@@ -594,7 +594,7 @@ inline fn write_page(
     if start > 0 { _ = discards.record_discard(index, 0, start, size) }
     if end < size { _ = discards.record_discard(index, end, size, size) }
   } else if not discards.is_empty() {
-    discards.record_write(index, start, end)
+    discards.forget(index, start, end)
   }
 
   if not has_data(page) {
@@ -664,7 +664,7 @@ fn cut_page(edit device: Device, edit page: u32, edit discards: Discards, index:
   }
 
   size = device.page_size
-  discards.record_write(index, start, size)
+  discards.forget(index, start, size)
   if start == 0 {
     if has_data(page) { device.release(page) }
     page = unwritten

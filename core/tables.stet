@@ -34,7 +34,7 @@ pub type Tables {
 pub spec fn Tables.group_at(self, table: u32, g: Int) -> Group {
   opaque
 
-  @groups.get(place(table, @group_count, g)) else :unwritten
+  @groups.get(position(table, @group_count, g)) else :unwritten
 }
 
 pub spec fn Tables.page_at(self, table: u32, n: Int) -> u32 {

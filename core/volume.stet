@@ -74,8 +74,8 @@ inline fn Volume.write(
     .has_written(start, request, data, (was.offset + data.size - 1) / start.chunk_size() + 1)
 
   proof write_starts(start, request, data)
-  first = chunk_index(request.offset, chunks.store.chunk_size)
-  last = chunk_index(request.offset + data.size - 1, chunks.store.chunk_size)
+  first = unit_index(request.offset, chunks.store.chunk_size)
+  last = unit_index(request.offset + data.size - 1, chunks.store.chunk_size)
   maps.fill_range(edit @map, first, last, (index, found) => {
     invariant start.with_volume(chunks, self).has_written(start, request, data, index)
     invariant request.volume == was.volume
@@ -113,8 +113,8 @@ inline fn Volume.discard(
 
   proof discard_starts(start, offset, end)
   chunk_size = chunks.store.chunk_size
-  first = chunk_index(offset, chunk_size)
-  last = chunk_index(offset + length - 1, chunk_size)
+  first = unit_index(offset, chunk_size)
+  last = unit_index(offset + length - 1, chunk_size)
   var freed = 0
   spec var next = first
   maps.edit_range(edit @map, first, last, (index, edit entry) => {
@@ -194,7 +194,7 @@ fn Volume.cut_for(
   if min(size, @size) == 0 { return }
 
   chunk_size = chunks.store.chunk_size
-  last = chunk_index(min(size, @size) - 1, chunk_size)
+  last = unit_index(min(size, @size) - 1, chunk_size)
   base = last * chunk_size
   extent = chunks.store.extent(@size - base)
   from = if size > @size { min(@size - base, chunk_size) } else { chunks.store.extent(size - base) }

@@ -29,10 +29,10 @@ pub spec fn Store.holds(self, contents: Contents, discards: Discards, index: Int
 
   @has(contents)
     and (every n in 0..@pages_per_chunk {
-      agrees(@device, @page(contents, n), discards, @place(index, n))
+      agrees(@device, @page(contents, n), discards, @page_index(index, n))
     })
     and (@pages_per_chunk == 1 or every n: Int, at: Int {
-      if 0 <= n < @pages_per_chunk and discards.has(@place(index, n), at) {
+      if 0 <= n < @pages_per_chunk and discards.has(@page_index(index, n), at) {
         @is_listed(contents, n)
       }
     })
@@ -59,7 +59,7 @@ pub spec fn Store.changed_only(
 // The record of discards is the same for every chunk but the one at `index`.
 pub spec fn Store.recorded_only(self, index: Int, discards: Discards, before: Discards) -> Bool {
   every page: Int, at: Int {
-    @place(index, 0) <= page < @place(index, @pages_per_chunk)
+    @page_index(index, 0) <= page < @page_index(index, @pages_per_chunk)
       or discards.has(page, at) == before.has(page, at)
   }
 }
@@ -165,7 +165,7 @@ spec fn Store.shows_erasure(
 
 spec fn Store.has_no_record(self, discards: Discards, index: Int) -> Bool {
   every n: Int, at: Int {
-    if 0 <= n < @pages_per_chunk { not discards.has(@place(index, n), at) }
+    if 0 <= n < @pages_per_chunk { not discards.has(@page_index(index, n), at) }
   }
 }
 
@@ -197,9 +197,11 @@ spec fn moved_only(before: Device, old_page: u32, after: Device, page: u32) -> B
     }
 }
 
-proof fn places_differ(store: Store, a: Int, m: Int, b: Int, n: Int) {
-  about store.place(a, m), store.place(b, n)
-  claim if a < b and 0 <= n and m < store.pages_per_chunk { store.place(a, m) < store.place(b, n) }
+proof fn page_indexes_differ(store: Store, a: Int, m: Int, b: Int, n: Int) {
+  about store.page_index(a, m), store.page_index(b, n)
+  claim if a < b and 0 <= n and m < store.pages_per_chunk {
+    store.page_index(a, m) < store.page_index(b, n)
+  }
 }
 
 proof fn still_agrees(
@@ -218,7 +220,7 @@ proof fn still_agrees(
 
 proof fn page_is_sound(store: Store, contents: Contents, discards: Discards, index: Int, n: Int) {
   require store.is_sound(), store.holds(contents, discards, index), 0 <= n < store.pages_per_chunk
-  claim is_sound_page(store.device, store.page(contents, n), discards, store.place(index, n))
+  claim is_sound_page(store.device, store.page(contents, n), discards, store.page_index(index, n))
 }
 
 // What a change to page n of a chunk's table means for the whole store.
@@ -246,8 +248,8 @@ proof fn page_changed(
     before.tables,
   )
   require moved_only(before.device, before.page(contents, n), after.device, page)
-  require is_sound_page(after.device, page, now, before.place(index, n))
-  require now.changed_only(before.place(index, n), was)
+  require is_sound_page(after.device, page, now, before.page_index(index, n))
+  require now.changed_only(before.page_index(index, n), was)
 
   claim after.is_sound()
   claim after.holds(contents, now, index)
@@ -262,7 +264,7 @@ proof fn page_changed(
 
   prove every m in 0..before.pages_per_chunk {
     if m != n {
-      agrees(after.device, after.page(contents, m), now, after.place(index, m))
+      agrees(after.device, after.page(contents, m), now, after.page_index(index, m))
     }
   } by {
     still_agrees(
@@ -271,7 +273,7 @@ proof fn page_changed(
       before.page(contents, m),
       was,
       now,
-      before.place(index, m),
+      before.page_index(index, m),
     )
   }
 }
@@ -364,7 +366,7 @@ proof fn group_may_be_marked(
 
   if after.tables.group_at(contents, g) == :listed {
     prove every n: Int, at: Int {
-      if g * group_size <= n < (g + 1) * group_size { not now.has(after.place(index, n), at) }
+      if g * group_size <= n < (g + 1) * group_size { not now.has(after.page_index(index, n), at) }
     } by {
       prove if 0 <= at < usual_page_size {
         after.is_discarded(contents, now, index, n * usual_page_size + at) == (mark == :discarded)
@@ -382,7 +384,7 @@ spec fn Store.group_is_empty(
 ) -> Bool {
   every n: Int, at: Int {
     if g * group_size <= n < (g + 1) * group_size {
-      @page(contents, n) >= page_limit and not discards.has(@place(index, n), at)
+      @page(contents, n) >= page_limit and not discards.has(@page_index(index, n), at)
     }
   }
 }
@@ -508,7 +510,7 @@ proof fn marks_decide(
   } by {
     prove every at in 0..store.device.page_size {
       store.is_discarded(contents, discards, index, n * usual_page_size + at)
-        == discards.has(store.place(index, n), at)
+        == discards.has(store.page_index(index, n), at)
     }
   }
 }
@@ -526,7 +528,7 @@ proof fn marks_leave_no_record(
   claim store.has_no_record(discards, index)
 
   prove every n: Int, at: Int {
-    if 0 <= n < store.pages_per_chunk { not discards.has(store.place(index, n), at) }
+    if 0 <= n < store.pages_per_chunk { not discards.has(store.page_index(index, n), at) }
   } by {
     prove if pages <= n and 0 <= at < usual_page_size {
       not store.is_discarded(contents, discards, index, n * usual_page_size + at)

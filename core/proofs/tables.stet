@@ -8,8 +8,8 @@ pub spec fn Tables.is_sound(self) -> Bool {
 
   @numbers.is_sound()
     and @numbers.touched <= unwritten
-    and @pages.size == place(@numbers.touched, @size, 0)
-    and @groups.size == place(@numbers.touched, @group_count, 0)
+    and @pages.size == position(@numbers.touched, @size, 0)
+    and @groups.size == position(@numbers.touched, @group_count, 0)
     and @discarded_counts.size == @numbers.touched
     and @counts_are_right()
     and (every table: u32, n: Int {
@@ -25,10 +25,10 @@ pub spec fn Tables.is_sound(self) -> Bool {
 }
 
 // Where item n of a table is among all the tables', if each has `count` of them.
-spec fn place(table: Int, count: Int, n: Int) -> Int { table * count + n }
+spec fn position(table: Int, count: Int, n: Int) -> Int { table * count + n }
 
 spec fn Tables.entry(self, table: u32, n: Int) -> u32 {
-  @pages.get(place(table, @size, n)) else unwritten
+  @pages.get(position(table, @size, n)) else unwritten
 }
 
 spec fn Tables.counts_are_right(self) -> Bool {
@@ -44,9 +44,11 @@ spec fn Tables.marks_below(self, table: u32, end: Int) -> Int {
   @marks_below(table, end - 1) + Int(@page_at(table, end - 1) == discarded)
 }
 
-proof fn places_differ(a: Int, b: Int, count: Int, m: Int, n: Int) {
-  about place(a, count, m), place(b, count, n)
-  claim if a < b and 0 <= n and m < count and 0 <= count { place(a, count, m) < place(b, count, n) }
+proof fn positions_differ(a: Int, b: Int, count: Int, m: Int, n: Int) {
+  about position(a, count, m), position(b, count, n)
+  claim if a < b and 0 <= n and m < count and 0 <= count {
+    position(a, count, m) < position(b, count, n)
+  }
 }
 
 // The pages from `first` up to `last` all went from one value to another, and no other changed.
