@@ -10,7 +10,7 @@ part proofs/store
 import ./device { Device, page_limit }
 import ./discards { Discards }
 import ./parts { split }
-import ./tables { Group, Tables, discarded, group_size, mark_of, unwritten }
+import ./tables { Mark, Tables, discarded_page, group_size, unwritten_page }
 
 const usual_page_size = 4096
 const group_bytes = group_size * usual_page_size
@@ -23,7 +23,7 @@ pub type ChunkSize = Int
 pub type Contents = u32
 
 // The contents of a chunk that nothing has been done to.
-pub const blank: Contents = unwritten
+pub const blank: Contents = unwritten_page
 
 pub type Store {
   pub readonly chunk_size: Size,
@@ -52,7 +52,7 @@ pub spec fn Store.is_discarded(
   at: Int,
 ) -> Bool {
   n = @page_of(at)
-  @page(contents, n) == discarded or discards.has(@page_index(index, n), @within_page(at))
+  @page(contents, n) == discarded_page or discards.has(@page_index(index, n), @within_page(at))
 }
 
 // From `extent` on, nothing has been done to any page of a chunk, and no byte is discarded.
@@ -70,7 +70,7 @@ pub spec fn Store.ends_by(
 
 pub spec fn Store.is_unwritten_from(self, contents: Contents, extent: Int) -> Bool {
   every n in 0..@pages_per_chunk {
-    n * usual_page_size < extent or @page(contents, n) == unwritten
+    n * usual_page_size < extent or @page(contents, n) == unwritten_page
   }
 }
 
@@ -288,7 +288,7 @@ pub fn Store.discard(
 
   if @pages_per_chunk == 1 {
     discard_page(edit @device, edit contents, edit discards, index, start, end)
-    return contents == discarded
+    return contents == discarded_page
   }
 
   if contents == blank and end - start == extent { return true }
@@ -368,7 +368,7 @@ inline fn Store.erase(
   index: Int,
   start: Int,
   end: Int,
-  mark: Group,
+  mark: Mark,
 ) {
   spec was = old self
   spec is_ready = was.may_erase(contents, old discards, index, end, mark)
@@ -419,7 +419,7 @@ inline fn Store.erase_in_group(
   g: Int,
   start: Int,
   end: Int,
-  mark: Group,
+  mark: Mark,
 ) {
   spec was = old self
   spec is_ready = was.may_erase(contents, old discards, index, end, mark)
@@ -432,7 +432,7 @@ inline fn Store.erase_in_group(
   }
 
   group = @tables.group(contents, g)
-  if group == mark {
+  if group == :marked(mark) {
     proof if is_ready {
       group_is_erased(self, contents, discards, index, g, start, end, mark)
     }
@@ -466,7 +466,7 @@ inline fn Store.erase_pages(
   g: Int,
   start: Int,
   end: Int,
-  mark: Group,
+  mark: Mark,
 ) {
   spec was = old self
   spec is_ready = was.may_erase(contents, old discards, index, end, mark)
@@ -582,13 +582,13 @@ inline fn write_page(
       })
       and every at in 0..device.page_size {
         discards.has(index, at)
-          == ((old page == discarded or (old discards).has(index, at))
+          == ((old page == discarded_page or (old discards).has(index, at))
             and not start <= at < start + data.size)
       }
   }
 
   end = start + data.size
-  if page == discarded {
+  if page == discarded_page {
     // What the write leaves of the page is still discarded.
     size = device.page_size
     if start > 0 { _ = discards.record_discard(index, 0, start, size) }
@@ -619,7 +619,7 @@ inline fn discard_page(
   spec was_sound = is_sound_page(old device, old page, old discards, index)
 
   proved require 0 <= start < end <= device.page_size
-  claim end - start < device.page_size or page == discarded
+  claim end - start < device.page_size or page == discarded_page
   claim device.page_size == old device.page_size and discards.changed_only(index, old discards)
   claim if was_sound {
     is_sound_page(device, page, discards, index)
@@ -629,18 +629,18 @@ inline fn discard_page(
           == if start <= at < end { 0 } else { page_byte(old device, old page, at) }
       })
       and every at in 0..device.page_size {
-        (page == discarded or discards.has(index, at))
-          == (old page == discarded or (old discards).has(index, at) or start <= at < end)
+        (page == discarded_page or discards.has(index, at))
+          == (old page == discarded_page or (old discards).has(index, at) or start <= at < end)
       }
   }
 
-  if page == discarded { return }
+  if page == discarded_page { return }
 
   is_whole = end - start == device.page_size
   if (is_whole and discards.is_empty())
       or discards.record_discard(index, start, end, device.page_size) {
     if has_data(page) { device.release(page) }
-    page = discarded
+    page = discarded_page
   } else if has_data(page) {
     device.clear(page, start, end)
   }
@@ -651,7 +651,7 @@ fn cut_page(edit device: Device, edit page: u32, edit discards: Discards, index:
 
   proved require 0 <= start < device.page_size
   claim device.page_size == old device.page_size and discards.changed_only(index, old discards)
-  claim page == if start == 0 or old page == discarded { unwritten } else { old page }
+  claim page == if start == 0 or old page == discarded_page { unwritten_page } else { old page }
   claim if was_sound {
     is_sound_page(device, page, discards, index)
       and moved_only(old device, old page, device, page)
@@ -659,7 +659,7 @@ fn cut_page(edit device: Device, edit page: u32, edit discards: Discards, index:
         page_byte(device, page, at)
             == (if at < start { page_byte(old device, old page, at) } else { 0 })
           and discards.has(index, at)
-            == (at < start and (old page == discarded or (old discards).has(index, at)))
+            == (at < start and (old page == discarded_page or (old discards).has(index, at)))
       }
   }
 
@@ -667,11 +667,11 @@ fn cut_page(edit device: Device, edit page: u32, edit discards: Discards, index:
   discards.forget(index, start, size)
   if start == 0 {
     if has_data(page) { device.release(page) }
-    page = unwritten
-  } else if page == discarded {
+    page = unwritten_page
+  } else if page == discarded_page {
     // What's left of the page is still discarded.
     _ = discards.record_discard(index, 0, start, size)
-    page = unwritten
+    page = unwritten_page
   } else if has_data(page) {
     device.clear(page, start, size)
   }

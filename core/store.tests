@@ -19,7 +19,7 @@ pub fn audit_discards(store: Store, discards: Discards, chunks: Map<Int, Content
   for page_index in audit_records(discards, store.device.page_size) {
     contents = chunks[page_index / store.pages_per_chunk]
     n = page_index % store.pages_per_chunk
-    expect store.checked_pages(contents)[n] != discarded
+    expect store.checked_pages(contents)[n] != discarded_page
     expect store.pages_per_chunk == 1 or store.tables.group(contents, n / group_size) is :listed
   }
 }
@@ -31,14 +31,14 @@ pub fn bytes_in_use(store: Store) -> Int {
 }
 
 fn Store.checked_pages(self, contents: Contents) -> List<u32> {
-  if contents == blank { return [unwritten] }
+  if contents == blank { return [unwritten_page] }
   pages: List<u32> = if @pages_per_chunk == 1 {
     [contents]
   } else {
     List.filled_by(@pages_per_chunk, n => @tables.page(contents, n))
   }
 
-  expect pages.any(number => number != discarded)
+  expect pages.any(number => number != discarded_page)
   pages
 }
 

@@ -10,14 +10,17 @@ import ./device { page_limit }
 import ./numbers { Numbers }
 
 // What stands in place of the number of a page that has no data, and reads as zeros.
-pub const unwritten: u32 = page_limit
-pub const discarded: u32 = page_limit + 1
+pub const unwritten_page: u32 = page_limit
+pub const discarded_page: u32 = page_limit + 1
 
 // The largest table has as many groups as a group has pages.
 pub const group_size = 512
 
-// Only a listed group's pages are in the table. The others have no data, and old marks in place.
-pub type Group = unwritten | discarded | listed
+// Why a page, or a whole group, has no data.
+pub type Mark = unwritten | discarded
+
+// Only a listed group's pages are in the table. A marked one has no data, and stale entries.
+pub type Group = marked(Mark) | listed
 
 pub type Count = Int where 1 <= it <= group_size * group_size
 
@@ -34,15 +37,15 @@ pub type Tables {
 pub spec fn Tables.group_at(self, table: u32, g: Int) -> Group {
   opaque
 
-  @groups.get(position(table, @group_count, g)) else :unwritten
+  @groups.get(position(table, @group_count, g)) else :marked(:unwritten)
 }
 
 pub spec fn Tables.page_at(self, table: u32, n: Int) -> u32 {
   opaque
 
   page = @entry(table, n)
-  group = @group_at(table, n / group_size)
-  if page < page_limit or group is :listed { page } else { mark_of(group) }
+  if page < page_limit { return page }
+  if @group_at(table, n / group_size) is :marked(mark) { mark.page() } else { page }
 }
 
 // One group of one table is now `group`, and the pages from `first` up to `end` are now `page`.
@@ -79,12 +82,13 @@ pub spec fn Tables.cleared_only(self, table: u32, before: Tables) -> Bool {
     and @size == before.size
     and (every other: u32, g: Int {
       if @has_group(g) {
-        @group_at(other, g) == if other == table { :unwritten } else { before.group_at(other, g) }
+        @group_at(other, g)
+          == if other == table { :marked(:unwritten) } else { before.group_at(other, g) }
       }
     })
     and every other: u32, n: Int {
       if 0 <= n < @size {
-        @page_at(other, n) == if other == table { unwritten } else { before.page_at(other, n) }
+        @page_at(other, n) == if other == table { unwritten_page } else { before.page_at(other, n) }
       }
     }
 }
@@ -95,14 +99,17 @@ spec fn Tables.is_ready(self, table: u32, g: Int) -> Bool {
   @is_sound() and @numbers.is_in_use(table) and @has_group(g)
 }
 
-// What stands for each page of a group that isn't listed.
-pub fn mark_of(group: Group) -> u32 {
-  if group is :discarded { discarded } else { unwritten }
+// What stands in a table for a page that has this mark.
+pub fn Mark.page(self) -> u32 {
+  match self {
+    :unwritten => unwritten_page
+    :discarded => discarded_page
+  }
 }
 
 pub fn Tables.new(size: Count) -> Tables {
   claim result.size == size and result.is_sound() and result.numbers.touched == 0
-  claim every table: u32, n: Int { result.page_at(table, n) == unwritten }
+  claim every table: u32, n: Int { result.page_at(table, n) == unwritten_page }
 
   Tables { size, group_count: size.ceil_div(group_size) }
 }
@@ -118,8 +125,7 @@ pub inline fn Tables.page(self, table: u32, n: Size) -> u32 {
 
   page = @pages[Int(table) * @size + n]
   if page < page_limit { return page }
-  group = @group(table, n / group_size)
-  if group is :listed { page } else { mark_of(group) }
+  if @group(table, n / group_size) is :marked(mark) { mark.page() } else { page }
 }
 
 // It's quicker than `page`, for a group that's known to be listed.
@@ -133,10 +139,10 @@ pub inline fn Tables.listed_page(self, table: u32, n: Size) -> u32 {
 pub fn Tables.is_discarded(self, table: u32, count: Int) -> Bool {
   spec is_ready = @is_sound()
     and 0 <= count <= @size
-    and every n in count..@size { @page_at(table, n) == unwritten }
+    and every n in count..@size { @page_at(table, n) == unwritten_page }
 
   claim if is_ready {
-    result == every n in 0..count { @page_at(table, n) == discarded }
+    result == every n in 0..count { @page_at(table, n) == discarded_page }
   }
 
   proof if is_ready { marks_end_at(self, table, count, @size) }
@@ -148,9 +154,9 @@ pub fn Tables.is_discarded(self, table: u32, count: Int) -> Bool {
 pub fn Tables.add(edit self) -> u32 {
   spec was = old self
 
-  claim result != unwritten and @size == was.size
+  claim result != unwritten_page and @size == was.size
   claim if was.is_sound() {
-    @cleared_only(result, was) and result < unwritten and not was.numbers.is_in_use(result)
+    @cleared_only(result, was) and result < unwritten_page and not was.numbers.is_in_use(result)
   }
 
   claim if was.is_sound() {
@@ -160,9 +166,9 @@ pub fn Tables.add(edit self) -> u32 {
   }
 
   table = @numbers.take_next()
-  if table == unwritten { panic("out of memory: the store has no more tables") }
-  @pages.grow_to(@numbers.touched * @size, unwritten)
-  @groups.grow_to(@numbers.touched * @group_count, :unwritten)
+  if table == unwritten_page { panic("out of memory: the store has no more tables") }
+  @pages.grow_to(@numbers.touched * @size, unwritten_page)
+  @groups.grow_to(@numbers.touched * @group_count, :marked(:unwritten))
   @discarded_counts.grow_to(@numbers.touched, 0)
   proof if was.is_sound() {
     prove every other: u32, g: Int { @group_at(other, g) == was.group_at(other, g) }
@@ -185,10 +191,11 @@ pub inline fn Tables.release(edit self, table: u32) {
   }
 
   first = Int(table) * @group_count
-  @groups[first..first + @group_count].fill(:unwritten)
+  @groups[first..first + @group_count].fill(:marked(:unwritten))
   prove every other: u32, g: Int {
     if @has_group(g) {
-      @group_at(other, g) == if other == table { :unwritten } else { was.group_at(other, g) }
+      @group_at(other, g)
+        == if other == table { :marked(:unwritten) } else { was.group_at(other, g) }
     }
   }
 
@@ -203,10 +210,10 @@ pub inline fn Tables.list(edit self, table: u32, g: Int) {
   claim if (old self).is_ready(table, g) { @changed_only(table, g, :listed, 0, 0, 0, old self) }
 
   edit group = @groups[Int(table) * @group_count + g]
-  if group is :listed { return }
-  mark = mark_of(replace(edit group, :listed))
+  :marked(mark) = group else return
+  group = :listed
   base = Int(table) * @size
-  @pages[base + g * group_size..base + min((g + 1) * group_size, @size)].fill(mark)
+  @pages[base + g * group_size..base + min((g + 1) * group_size, @size)].fill(mark.page())
 }
 
 // Sets a page of a listed group.
@@ -219,40 +226,32 @@ pub inline fn Tables.set(edit self, table: u32, n: Size, page: u32) {
   claim if is_ready { @changed_only(table, g, :listed, n, n + 1, page, was) }
 
   old_page = replace(edit @pages[Int(table) * @size + n], page)
-  if page == discarded and old_page != discarded { @discarded_counts[table] += 1 }
-  if page != discarded and old_page == discarded { @discarded_counts[table] -= 1 }
+  if page == discarded_page and old_page != discarded_page { @discarded_counts[table] += 1 }
+  if page != discarded_page and old_page == discarded_page { @discarded_counts[table] -= 1 }
   proof if is_ready { recounted(was, self, table, n, n + 1, old_page, page) }
 }
 
 // Has one mark stand for a whole group. If the group is listed, its pages must all have that mark.
-pub inline fn Tables.mark_group(edit self, table: u32, g: Int, mark: Group) {
+pub inline fn Tables.mark_group(edit self, table: u32, g: Int, mark: Mark) {
   spec was = old self
   spec first = g * group_size
   spec end = first + group_size
-  spec may_mark = mark != :listed
-    and end <= was.size
+  spec may_mark = end <= was.size
     and (was.group_at(table, g) != :listed
-      or every n in first..end { was.page_at(table, n) == mark_of(mark) })
+      or every n in first..end { was.page_at(table, n) == mark.page() })
 
   claim @size == was.size
   claim if was.is_ready(table, g) and may_mark {
-    @changed_only(table, g, mark, first, end, mark_of(mark), was)
+    @changed_only(table, g, :marked(mark), first, end, mark.page(), was)
   }
 
-  group = replace(edit @groups[Int(table) * @group_count + g], mark)
-  if group is not :listed {
-    @discarded_counts[table] += group_size * (Int(mark is :discarded) - Int(group is :discarded))
+  group = replace(edit @groups[Int(table) * @group_count + g], :marked(mark))
+  if group is :marked(old_mark) {
+    @discarded_counts[table] += group_size * (Int(mark is :discarded) - Int(old_mark is :discarded))
   }
 
   proof if was.is_ready(table, g) and may_mark {
-    recounted(
-      was,
-      self,
-      table,
-      first,
-      end,
-      mark_of(if group is :listed { mark } else { group }),
-      mark_of(mark),
-    )
+    spec old_page = if group is :marked(old_mark) { old_mark.page() } else { mark.page() }
+    recounted(was, self, table, first, end, old_page, mark.page())
   }
 }

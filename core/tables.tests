@@ -6,8 +6,8 @@ pub fn audit_tables(tables: Tables, in_use: [u32]) {
   audit_numbers(tables.numbers, in_use)
   for table in 0..tables.numbers.touched {
     pages = tables.pages_of(u32(table))
-    expect tables.discarded_counts[table] == pages.count(page => page == discarded)
-    expect in_use.has(u32(table)) or pages.all(page => page == unwritten)
+    expect tables.discarded_counts[table] == pages.count(page => page == discarded_page)
+    expect in_use.has(u32(table)) or pages.all(page => page == unwritten_page)
   }
 }
 
@@ -27,21 +27,21 @@ test "setting a page leaves the rest of its group as it was marked" {
   tables.put(table, at, 7)
 
   expect tables.pages_of(table) == List.filled_by(size, n => {
-    if n == at { 7 } else if n / group_size == 1 { discarded } else { unwritten }
+    if n == at { 7 } else if n / group_size == 1 { discarded_page } else { unwritten_page }
   })
 
-  expect tables.pages_of(neighbor).all(page => page == unwritten)
+  expect tables.pages_of(neighbor).all(page => page == unwritten_page)
   audit_tables(tables, [table, neighbor])
 }
 
 test "a table's next owner sees none of the marks that were left in it" {
   var tables = Tables.new(group_size + 2)
   table = tables.add()
-  for n in 0..tables.size { tables.put(table, n, discarded) }
+  for n in 0..tables.size { tables.put(table, n, discarded_page) }
   tables.release(table)
 
   expect tables.add() == table
-  tables.put(table, each(0, group_size), discarded)
-  expect tables.pages_of(table).count(page => page == unwritten) == tables.size - 1
+  tables.put(table, each(0, group_size), discarded_page)
+  expect tables.pages_of(table).count(page => page == unwritten_page) == tables.size - 1
   audit_tables(tables, [table])
 }

@@ -104,11 +104,11 @@ spec fn Store.may_erase(
   discards: Discards,
   index: Int,
   end: Int,
-  mark: Group,
+  mark: Mark,
 ) -> Bool {
   @is_sound()
     and @holds(contents, discards, index)
-    and (mark == :discarded or (mark == :unwritten and end % usual_page_size == 0))
+    and (mark == :discarded or end % usual_page_size == 0)
 }
 
 // A chunk's bytes in start..end are zeros, which are discarded or not as `mark` says, and its pages
@@ -120,7 +120,7 @@ spec fn Store.erased(
   index: Int,
   start: Int,
   end: Int,
-  mark: Group,
+  mark: Mark,
   before: Store,
   old_discards: Discards,
 ) -> Bool {
@@ -137,7 +137,7 @@ spec fn Store.shows_erasure(
   index: Int,
   start: Int,
   end: Int,
-  mark: Group,
+  mark: Mark,
   before: Store,
   old_discards: Discards,
 ) -> Bool {
@@ -148,7 +148,7 @@ spec fn Store.shows_erasure(
       if end <= n * usual_page_size or (n + 1) * usual_page_size <= start {
         @page(contents, n) == before.page(contents, n)
       } else if start <= n * usual_page_size and (n + 1) * usual_page_size <= end {
-        @page(contents, n) == mark_of(mark)
+        @page(contents, n) == mark.page()
       }
     })
     and every at in 0..before.chunk_size {
@@ -176,7 +176,7 @@ spec fn agrees(device: Device, page: u32, discards: Discards, index: Int) -> Boo
 
   (any at in 0..device.page_size { not discards.has(index, at) }) and every at: Int {
     if discards.has(index, at) {
-      page != discarded and 0 <= at < device.page_size and page_byte(device, page, at) == 0
+      page != discarded_page and 0 <= at < device.page_size and page_byte(device, page, at) == 0
     }
   }
 }
@@ -290,7 +290,7 @@ proof fn erasures_add_up(
   start: Int,
   middle: Int,
   end: Int,
-  mark: Group,
+  mark: Mark,
 ) {
   require second.erased(contents, b, index, start, middle, mark, first, a)
   require third.erased(contents, c, index, middle, end, mark, second, b)
@@ -308,14 +308,14 @@ proof fn group_is_erased(
   g: Int,
   start: Int,
   end: Int,
-  mark: Group,
+  mark: Mark,
 ) {
   require store.is_sound(),
     store.holds(contents, discards, index),
     store.pages_per_chunk > 1,
     contents != blank
   require g * group_bytes <= start, end <= (g + 1) * group_bytes
-  require mark != :listed, store.tables.group_at(contents, g) == mark
+  require store.tables.group_at(contents, g) == :marked(mark)
   claim store.erased(contents, discards, index, start, end, mark, store, discards)
 }
 
@@ -327,7 +327,7 @@ proof fn group_listed(
   index: Int,
   g: Int,
   start: Int,
-  mark: Group,
+  mark: Mark,
 ) {
   require before.is_sound(),
     before.holds(contents, discards, index),
@@ -347,19 +347,19 @@ proof fn group_may_be_marked(
   now: Discards,
   index: Int,
   g: Int,
-  mark: Group,
+  mark: Mark,
 ) {
   require after.is_sound(),
     after.holds(contents, now, index),
     after.pages_per_chunk > 1,
     contents != blank
-  require 0 <= g, (g + 1) * group_size <= after.pages_per_chunk, mark != :listed
+  require 0 <= g, (g + 1) * group_size <= after.pages_per_chunk
   require after.tables.group_at(contents, g) != :listed
     or after.erased(contents, now, index, g * group_bytes, (g + 1) * group_bytes, mark, before, was)
   claim after.group_is_empty(contents, now, index, g)
   claim after.tables.group_at(contents, g) != :listed
     or every n in g * group_size..(g + 1) * group_size {
-      after.tables.page_at(contents, n) == mark_of(mark)
+      after.tables.page_at(contents, n) == mark.page()
     }
 
   claim after.tables.is_sound() and after.tables.numbers.is_in_use(contents)
@@ -396,22 +396,22 @@ proof fn group_marked(
   discards: Discards,
   index: Int,
   g: Int,
-  mark: Group,
+  mark: Mark,
 ) {
   require before.is_sound(),
     before.holds(contents, discards, index),
     before.pages_per_chunk > 1,
     contents != blank
   require after.has_shape_of(before), identical(after.device, before.device)
-  require 0 <= g, (g + 1) * group_size <= before.pages_per_chunk, mark != :listed
+  require 0 <= g, (g + 1) * group_size <= before.pages_per_chunk
   require before.group_is_empty(contents, discards, index, g)
   require after.tables.changed_only(
     contents,
     g,
-    mark,
+    :marked(mark),
     g * group_size,
     (g + 1) * group_size,
-    mark_of(mark),
+    mark.page(),
     before.tables,
   )
   claim after.erased(
@@ -500,11 +500,11 @@ proof fn marks_decide(
     store.pages_per_chunk > 1,
     pages <= store.pages_per_chunk
 
-  claim (every n in 0..pages { store.page(contents, n) == discarded })
+  claim (every n in 0..pages { store.page(contents, n) == discarded_page })
     == every at in 0..extent { store.is_discarded(contents, discards, index, at) }
 
   prove every n in 0..pages {
-    if store.page(contents, n) != discarded {
+    if store.page(contents, n) != discarded_page {
       any at in 0..extent { not store.is_discarded(contents, discards, index, at) }
     }
   } by {
@@ -523,7 +523,7 @@ proof fn marks_leave_no_record(
   pages: Int,
 ) {
   require store.holds(contents, discards, index), store.pages_per_chunk > 1
-  require every n in 0..pages { store.page(contents, n) == discarded }
+  require every n in 0..pages { store.page(contents, n) == discarded_page }
   require store.ends_by(contents, discards, index, pages * usual_page_size)
   claim store.has_no_record(discards, index)
 

@@ -7,7 +7,7 @@ pub spec fn Tables.is_sound(self) -> Bool {
   opaque
 
   @numbers.is_sound()
-    and @numbers.touched <= unwritten
+    and @numbers.touched <= unwritten_page
     and @pages.size == position(@numbers.touched, @size, 0)
     and @groups.size == position(@numbers.touched, @group_count, 0)
     and @discarded_counts.size == @numbers.touched
@@ -19,7 +19,7 @@ pub spec fn Tables.is_sound(self) -> Bool {
     })
     and every table: u32, g: Int {
       if 0 <= g < @group_count and not @numbers.is_in_use(table) {
-        @group_at(table, g) == :unwritten
+        @group_at(table, g) == :marked(:unwritten)
       }
     }
 }
@@ -28,7 +28,7 @@ pub spec fn Tables.is_sound(self) -> Bool {
 spec fn position(table: Int, count: Int, n: Int) -> Int { table * count + n }
 
 spec fn Tables.entry(self, table: u32, n: Int) -> u32 {
-  @pages.get(position(table, @size, n)) else unwritten
+  @pages.get(position(table, @size, n)) else unwritten_page
 }
 
 spec fn Tables.counts_are_right(self) -> Bool {
@@ -41,7 +41,7 @@ spec fn Tables.kept_count(self, table: u32) -> Int { @discarded_counts.get(table
 
 spec fn Tables.marks_below(self, table: u32, end: Int) -> Int {
   if end <= 0 { return 0 }
-  @marks_below(table, end - 1) + Int(@page_at(table, end - 1) == discarded)
+  @marks_below(table, end - 1) + Int(@page_at(table, end - 1) == discarded_page)
 }
 
 proof fn positions_differ(a: Int, b: Int, count: Int, m: Int, n: Int) {
@@ -86,7 +86,8 @@ proof fn marks_move(
   require after.replaced(table, first, last, old_page, page, before)
 
   claim after.marks_below(table, end) - before.marks_below(table, end)
-    == (if page == discarded { count } else { 0 }) - if old_page == discarded { count } else { 0 }
+    == (if page == discarded_page { count } else { 0 })
+      - if old_page == discarded_page { count } else { 0 }
 
   if end > 0 {
     marks_move(before, after, table, first, last, old_page, page, end - 1)
@@ -108,7 +109,8 @@ proof fn recounted(
   require before.counts_are_right(), after.size == before.size, 0 <= first <= last <= before.size
   require after.replaced(table, first, last, old_page, page, before)
   require after.kept_count(table) - before.kept_count(table)
-    == (if page == discarded { count } else { 0 }) - if old_page == discarded { count } else { 0 }
+    == (if page == discarded_page { count } else { 0 })
+      - if old_page == discarded_page { count } else { 0 }
   require every other: u32 {
     other == table or after.kept_count(other) == before.kept_count(other)
   }
@@ -132,7 +134,8 @@ proof fn table_cleared(before: Tables, after: Tables, table: u32) {
 
   require every other: u32, n: Int {
     if 0 <= n < before.size {
-      after.page_at(other, n) == if other == table { unwritten } else { before.page_at(other, n) }
+      after.page_at(other, n)
+        == if other == table { unwritten_page } else { before.page_at(other, n) }
     }
   }
 
@@ -140,7 +143,7 @@ proof fn table_cleared(before: Tables, after: Tables, table: u32) {
 }
 
 proof fn marks_end_at(tables: Tables, table: u32, count: Int, end: Int) {
-  require 0 <= count <= end, every n in count..end { tables.page_at(table, n) != discarded }
+  require 0 <= count <= end, every n in count..end { tables.page_at(table, n) != discarded_page }
   claim tables.marks_below(table, end) == tables.marks_below(table, count)
 
   if end > count { marks_end_at(tables, table, count, end - 1) }
