@@ -239,8 +239,7 @@ pub fn Store.write(
   }
 }
 
-// Returns true if all of the chunk's extent has now been discarded, and then it has no contents any
-// more.
+// Returns true if all of the chunk's extent has now been discarded, and then it's blank again.
 pub fn Store.discard(
   edit self,
   edit contents: Contents,
@@ -265,30 +264,31 @@ pub fn Store.discard(
   }
 
   claim if was_sound {
-    left = if result { blank } else { contents }
     every at in 0..@chunk_size {
-      @byte(left, at) == (if start <= at < end { 0 } else { was.byte(old contents, at) })
-        and @is_discarded(left, discards, index, at)
+      @byte(contents, at) == (if start <= at < end { 0 } else { was.byte(old contents, at) })
+        and @is_discarded(contents, discards, index, at)
           == (not result
             and (start <= at < end or was.is_discarded(old contents, old discards, index, at)))
     }
   }
 
   claim if was_sound {
-    left = if result { blank } else { contents }
-    @is_sound() and @holds(left, discards, index) and @changed_only(old contents, left, was)
+    @is_sound() and @holds(contents, discards, index) and @changed_only(old contents, contents, was)
   }
 
   claim if was_sound and not result {
     @is_unwritten_from(contents, extent) and @spares_from(contents, end, was, old contents)
   }
 
-  claim if was_sound and old contents != blank { contents != blank }
+  claim if result { contents == blank }
+  claim if was_sound and not result and old contents != blank { contents != blank }
   claim @chunk_size == was.chunk_size and @recorded_only(index, discards, old discards)
 
   if @pages_per_chunk == 1 {
     discard_page(edit @device, edit contents, edit discards, index, start, end)
-    return contents == discarded_page
+    if contents != discarded_page { return false }
+    contents = blank
+    return true
   }
 
   if contents == blank and end - start == extent { return true }
@@ -312,6 +312,7 @@ pub fn Store.discard(
   }
 
   @tables.release(contents)
+  contents = blank
   proof if was_sound { blank_is_held(self, discards, index) }
   true
 }

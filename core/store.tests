@@ -96,7 +96,7 @@ test "a chunk that's all discarded leaves nothing behind" {
   chunk.write(0, List.filled(size, u8(1)))
   expect not chunk.discard(1, 2) and chunk.discard(0, size)
   expect chunk.store.pages_in_use() == 0 and chunk.store.tables.numbers.in_use() == 0
-  expect chunk.discards.is_empty()
+  expect chunk.contents == blank and chunk.discards.is_empty()
   audit_tables(chunk.store.tables, [])
 }
 
@@ -151,7 +151,7 @@ test "long discards and cuts agree with a model, wherever they end among the gro
       is_gone = chunk.discard(from * half, to * half)
       expect is_gone == not is_discarded.has(false)
       if is_gone {
-        chunk.contents = blank
+        expect chunk.contents == blank
         is_discarded.fill(false)
       }
     }
