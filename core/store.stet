@@ -5,15 +5,14 @@
 // Whole pages are marked as discarded where their numbers would be, and a volume's Discards only
 // has the discards that cut through a page.
 
-part proofs/store
+part erasing, proofs/erasing, proofs/store
 
 import ./device { Device, page_limit }
 import ./discards { Discards }
-import ./parts { split }
+import ./parts { Part, split }
 import ./tables { Mark, Tables, discarded_page, group_size, unwritten_page }
 
 const usual_page_size = 4096
-const group_bytes = group_size * usual_page_size
 
 pub type ChunkSize = Int
   where 1 <= it <= 1 << 30 and (it <= usual_page_size or it % usual_page_size == 0)
@@ -296,7 +295,7 @@ pub fn Store.discard(
   @add_table(edit contents)
   prove if was_sound { @holds(contents, discards, index) }
   spec tabled = self
-  @erase(contents, edit discards, index, start, end, :discarded)
+  @erase(edit discards, Erasure { contents, index, start, end, mark: :discarded })
   proof if was_sound {
     changes_add_up(was, tabled, self, old contents, contents, contents)
     prove @tables.is_sound()
@@ -357,176 +356,7 @@ pub fn Store.cut(
     return cut_page(edit @device, edit contents, edit discards, index, start)
   }
 
-  @erase(contents, edit discards, index, start, extent, :unwritten)
-}
-
-// Makes start..end of a chunk that has a table zeros, which are discarded or unwritten as `mark`
-// says. Unwritten ones run to the end of a page.
-inline fn Store.erase(
-  edit self,
-  contents: Contents,
-  edit discards: Discards,
-  index: Int,
-  start: Int,
-  end: Int,
-  mark: Mark,
-) {
-  spec was = old self
-  spec is_ready = was.may_erase(contents, old discards, index, end, mark)
-
-  proved require @pages_per_chunk > 1 and contents != blank and 0 <= start < end <= @chunk_size
-  claim @has_shape_of(was) and @recorded_only(index, discards, old discards)
-  claim if is_ready {
-    @erased(contents, discards, index, start, end, mark, was, old discards)
-  }
-
-  for part in split(start, end - start, group_bytes) {
-    invariant _rest.is_rest_of(start, end - start, group_bytes)
-
-    // The store is sound after each group, and just the part that's done has been erased.
-    invariant if is_ready {
-      @erased(contents, discards, index, start, start + _rest.done, mark, was, old discards)
-    }
-
-    spec (before, recorded) = (self, discards)
-    (from, to) = (start + part.done, start + part.done + part.size)
-    @erase_in_group(contents, edit discards, index, part.index, from, to, mark)
-    proof if is_ready {
-      erasures_add_up(
-        was,
-        before,
-        self,
-        old discards,
-        recorded,
-        discards,
-        contents,
-        index,
-        start,
-        from,
-        to,
-        mark,
-      )
-    }
-  }
-}
-
-// It goes over the group's pages only if they may have data or a record of discards, or if the
-// range doesn't have them all.
-inline fn Store.erase_in_group(
-  edit self,
-  contents: Contents,
-  edit discards: Discards,
-  index: Int,
-  g: Int,
-  start: Int,
-  end: Int,
-  mark: Mark,
-) {
-  spec was = old self
-  spec is_ready = was.may_erase(contents, old discards, index, end, mark)
-
-  proved require @pages_per_chunk > 1 and contents != blank and end <= @chunk_size
-  proved require 0 <= g * group_bytes <= start < end <= (g + 1) * group_bytes
-  claim @has_shape_of(was) and @recorded_only(index, discards, old discards)
-  claim if is_ready {
-    @erased(contents, discards, index, start, end, mark, was, old discards)
-  }
-
-  group = @tables.group(contents, g)
-  if group == :marked(mark) {
-    proof if is_ready {
-      group_is_erased(self, contents, discards, index, g, start, end, mark)
-    }
-
-    return
-  }
-
-  is_whole = end - start == group_bytes
-  if group is :listed or not is_whole {
-    @erase_pages(contents, edit discards, index, g, start, end, mark)
-  }
-
-  if is_whole {
-    spec before = self
-    proof if is_ready {
-      group_may_be_marked(was, self, contents, old discards, discards, index, g, mark)
-    }
-
-    @tables.mark_group(contents, g, mark)
-    proof if is_ready {
-      group_marked(before, self, contents, discards, index, g, mark)
-    }
-  }
-}
-
-inline fn Store.erase_pages(
-  edit self,
-  contents: Contents,
-  edit discards: Discards,
-  index: Int,
-  g: Int,
-  start: Int,
-  end: Int,
-  mark: Mark,
-) {
-  spec was = old self
-  spec is_ready = was.may_erase(contents, old discards, index, end, mark)
-
-  proved require @pages_per_chunk > 1 and contents != blank and end <= @chunk_size
-  proved require 0 <= g * group_bytes <= start < end <= (g + 1) * group_bytes
-  claim @has_shape_of(was) and @recorded_only(index, discards, old discards)
-  claim if is_ready {
-    @erased(contents, discards, index, start, end, mark, was, old discards)
-  }
-
-  @tables.list(contents, g)
-  proof if is_ready {
-    group_listed(was, self, contents, discards, index, g, start, mark)
-  }
-
-  for part in split(start, end - start, usual_page_size) {
-    invariant _rest.is_rest_of(start, end - start, usual_page_size)
-    invariant if is_ready {
-      @erased(contents, discards, index, start, start + _rest.done, mark, was, old discards)
-        and @tables.group_at(contents, g) == :listed
-    }
-
-    spec (before, recorded) = (self, discards)
-    spec (from, to) = (start + part.done, start + part.done + part.size)
-    prove part.index / group_size == g and 0 <= part.index < @pages_per_chunk
-    proof if is_ready {
-      page_is_sound(self, contents, discards, index, part.index)
-      prove @tables.is_sound() and @tables.numbers.is_in_use(contents)
-    }
-
-    var page = @tables.listed_page(contents, part.index)
-    page_index = index * @pages_per_chunk + part.index
-    if mark is :discarded {
-      discard_page(edit @device, edit page, edit discards, page_index, part.start, part.end())
-    } else {
-      cut_page(edit @device, edit page, edit discards, page_index, part.start)
-    }
-
-    @tables.set(contents, part.index, page)
-    proof if is_ready {
-      page_changed(before, self, contents, recorded, discards, index, part.index)
-      prove @erased(contents, discards, index, from, to, mark, before, recorded)
-      erasures_add_up(
-        was,
-        before,
-        self,
-        old discards,
-        recorded,
-        discards,
-        contents,
-        index,
-        start,
-        from,
-        to,
-        mark,
-      )
-    }
-  }
+  @erase(edit discards, Erasure { contents, index, start, end: extent, mark: :unwritten })
 }
 
 // Gives a chunk a table, if it's blank.

@@ -94,75 +94,6 @@ spec fn Store.is_listed(self, contents: Contents, n: Int) -> Bool {
     and @tables.group_at(contents, n / group_size) == :listed
 }
 
-spec fn Store.has_shape_of(self, before: Store) -> Bool {
-  @chunk_size == before.chunk_size and @pages_per_chunk == before.pages_per_chunk
-}
-
-spec fn Store.may_erase(
-  self,
-  contents: Contents,
-  discards: Discards,
-  index: Int,
-  end: Int,
-  mark: Mark,
-) -> Bool {
-  @is_sound()
-    and @holds(contents, discards, index)
-    and (mark == :discarded or end % usual_page_size == 0)
-}
-
-// A chunk's bytes in start..end are zeros, which are discarded or not as `mark` says, and its pages
-// that are wholly in there have that mark. All else is as it was.
-spec fn Store.erased(
-  self,
-  contents: Contents,
-  discards: Discards,
-  index: Int,
-  start: Int,
-  end: Int,
-  mark: Mark,
-  before: Store,
-  old_discards: Discards,
-) -> Bool {
-  @is_sound()
-    and @holds(contents, discards, index)
-    and @changed_only(contents, contents, before)
-    and @shows_erasure(contents, discards, index, start, end, mark, before, old_discards)
-}
-
-spec fn Store.shows_erasure(
-  self,
-  contents: Contents,
-  discards: Discards,
-  index: Int,
-  start: Int,
-  end: Int,
-  mark: Mark,
-  before: Store,
-  old_discards: Discards,
-) -> Bool {
-  opaque
-
-  @has_shape_of(before)
-    and (every n in 0..before.pages_per_chunk {
-      if end <= n * usual_page_size or (n + 1) * usual_page_size <= start {
-        @page(contents, n) == before.page(contents, n)
-      } else if start <= n * usual_page_size and (n + 1) * usual_page_size <= end {
-        @page(contents, n) == mark.page()
-      }
-    })
-    and every at in 0..before.chunk_size {
-      if start <= at < end {
-        @byte(contents, at) == 0
-          and @is_discarded(contents, discards, index, at) == (mark == :discarded)
-      } else {
-        @byte(contents, at) == before.byte(contents, at)
-          and @is_discarded(contents, discards, index, at)
-            == before.is_discarded(contents, old_discards, index, at)
-      }
-    }
-}
-
 spec fn Store.has_no_record(self, discards: Discards, index: Int) -> Bool {
   every n: Int, at: Int {
     if 0 <= n < @pages_per_chunk { not discards.has(@page_index(index, n), at) }
@@ -276,154 +207,6 @@ proof fn page_changed(
       before.page_index(index, m),
     )
   }
-}
-
-proof fn erasures_add_up(
-  first: Store,
-  second: Store,
-  third: Store,
-  a: Discards,
-  b: Discards,
-  c: Discards,
-  contents: Contents,
-  index: Int,
-  start: Int,
-  middle: Int,
-  end: Int,
-  mark: Mark,
-) {
-  require second.erased(contents, b, index, start, middle, mark, first, a)
-  require third.erased(contents, c, index, middle, end, mark, second, b)
-  require start <= middle <= end, middle == start or middle % usual_page_size == 0
-  claim third.erased(contents, c, index, start, end, mark, first, a)
-
-  changes_add_up(first, second, third, contents, contents, contents)
-}
-
-proof fn group_is_erased(
-  store: Store,
-  contents: Contents,
-  discards: Discards,
-  index: Int,
-  g: Int,
-  start: Int,
-  end: Int,
-  mark: Mark,
-) {
-  require store.is_sound(),
-    store.holds(contents, discards, index),
-    store.pages_per_chunk > 1,
-    contents != blank
-  require g * group_bytes <= start, end <= (g + 1) * group_bytes
-  require store.tables.group_at(contents, g) == :marked(mark)
-  claim store.erased(contents, discards, index, start, end, mark, store, discards)
-}
-
-proof fn group_listed(
-  before: Store,
-  after: Store,
-  contents: Contents,
-  discards: Discards,
-  index: Int,
-  g: Int,
-  start: Int,
-  mark: Mark,
-) {
-  require before.is_sound(),
-    before.holds(contents, discards, index),
-    before.pages_per_chunk > 1,
-    contents != blank
-  require after.has_shape_of(before), identical(after.device, before.device)
-  require after.tables.changed_only(contents, g, :listed, 0, 0, 0, before.tables)
-  claim after.erased(contents, discards, index, start, start, mark, before, discards)
-}
-
-// A group has no record of discards, if it isn't listed or has just been erased.
-proof fn group_may_be_marked(
-  before: Store,
-  after: Store,
-  contents: Contents,
-  was: Discards,
-  now: Discards,
-  index: Int,
-  g: Int,
-  mark: Mark,
-) {
-  require after.is_sound(),
-    after.holds(contents, now, index),
-    after.pages_per_chunk > 1,
-    contents != blank
-  require 0 <= g, (g + 1) * group_size <= after.pages_per_chunk
-  require after.tables.group_at(contents, g) != :listed
-    or after.erased(contents, now, index, g * group_bytes, (g + 1) * group_bytes, mark, before, was)
-  claim after.group_is_empty(contents, now, index, g)
-  claim after.tables.group_at(contents, g) != :listed
-    or every n in g * group_size..(g + 1) * group_size {
-      after.tables.page_at(contents, n) == mark.page()
-    }
-
-  claim after.tables.is_sound() and after.tables.numbers.is_in_use(contents)
-
-  if after.tables.group_at(contents, g) == :listed {
-    prove every n: Int, at: Int {
-      if g * group_size <= n < (g + 1) * group_size { not now.has(after.page_index(index, n), at) }
-    } by {
-      prove if 0 <= at < usual_page_size {
-        after.is_discarded(contents, now, index, n * usual_page_size + at) == (mark == :discarded)
-      }
-    }
-  }
-}
-
-spec fn Store.group_is_empty(
-  self,
-  contents: Contents,
-  discards: Discards,
-  index: Int,
-  g: Int,
-) -> Bool {
-  every n: Int, at: Int {
-    if g * group_size <= n < (g + 1) * group_size {
-      @page(contents, n) >= page_limit and not discards.has(@page_index(index, n), at)
-    }
-  }
-}
-
-proof fn group_marked(
-  before: Store,
-  after: Store,
-  contents: Contents,
-  discards: Discards,
-  index: Int,
-  g: Int,
-  mark: Mark,
-) {
-  require before.is_sound(),
-    before.holds(contents, discards, index),
-    before.pages_per_chunk > 1,
-    contents != blank
-  require after.has_shape_of(before), identical(after.device, before.device)
-  require 0 <= g, (g + 1) * group_size <= before.pages_per_chunk
-  require before.group_is_empty(contents, discards, index, g)
-  require after.tables.changed_only(
-    contents,
-    g,
-    :marked(mark),
-    g * group_size,
-    (g + 1) * group_size,
-    mark.page(),
-    before.tables,
-  )
-  claim after.erased(
-    contents,
-    discards,
-    index,
-    g * group_bytes,
-    (g + 1) * group_bytes,
-    mark,
-    before,
-    discards,
-  )
 }
 
 pub proof fn nothing_changed(store: Store, contents: Contents) {
