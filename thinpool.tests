@@ -129,6 +129,29 @@ test "resizing takes no page for the tiny write that waits at a volume's end" {
   expect bytes_in_use(pool.chunks.store) == 0 and pool.usage().chunks_wanted == 1
 }
 
+test "a waiting chunk whose writes were all cut off keeps its discards, wherever they're kept" {
+  chunk_size = each(4096, 65_536)
+  var pool = Pool.new(chunk_size, 0)
+  disk = pool.create_volume(chunk_size)
+  expect pool.write(disk, chunk_size - 4, "tiny") is :waiting(_)
+  for size in [1000, 2000, chunk_size] { pool.resize(disk, size) }
+  expect scrap_sizes(pool.chunks.backlog) == [0]
+
+  // The larger number of discards outgrows the allowance.
+  count = each(0, 1, 400)
+  for n in 0..count { pool.discard(disk, 2 * n, 1) }
+  pool.add_chunks(each(0, 1))
+  audit(pool)
+  expect pool.read(disk, 0, chunk_size).all(byte => byte == 0)
+
+  pool.discard(disk, 2 * count + 1, chunk_size - 2 * count - 1)
+  for n in 0..count { pool.discard(disk, 2 * n + 1, 1) }
+  expect pool.usage().used + pool.usage().chunks_wanted == 1
+  pool.discard(disk, 2 * count, 1)
+  expect pool.usage().used + pool.usage().chunks_wanted == 0
+  audit(pool)
+}
+
 test "a dry pool's memory goes by what it's asked, and not by its chunks' size" (seed: u32) {
   var rng = random.new(seed), allowed = 0
   power = 1 << rng.between(8, 30)

@@ -51,7 +51,7 @@ type Write {
   owned: ProofOnly<SpecSet<Int>> = proof_only(SpecSet()),
 }
 
-type Extras { joiners: List<Slot> = [], scraps: Scraps = Scraps.new() }
+type Extras { joiners: List<Slot> = [], scraps: Scraps? = none }
 
 pub type Backlog {
   pub readonly chunk_size: Size,
@@ -102,12 +102,8 @@ spec fn times_in(reports: [Finished], ticket: Ticket) -> Int {
   reports.count(report => report.ticket == ticket)
 }
 
-pub spec fn Backlog.scraps(self, volume: VolumeId, index: Int) -> Scraps {
-  if @owner(volume, index) is some(slot) and @extras.get((slot, index)) is some(extras) {
-    extras.scraps
-  } else {
-    Scraps.new()
-  }
+pub spec fn Backlog.scraps(self, volume: VolumeId, index: Int) -> Scraps? {
+  @extras.get((try @owner(volume, index), index))?.scraps
 }
 
 // A write that's in line, and the range of its volume's chunks that has those that it owns.
@@ -218,7 +214,7 @@ pub fn Backlog.add_chunk(edit self, owner: Slot, index: Int) {
 
   claim if is_ready { @is_sound() and @added_piece(owner, index, was) }
   claim if is_ready {
-    @owner(volume, index) == owner and @scraps(volume, index).is_empty()
+    @owner(volume, index) == owner and @scraps(volume, index) is none
   }
 
   @enter_lines(owner)
@@ -279,14 +275,14 @@ pub fn Backlog.put_scraps(edit self, owner: Slot, index: Int, take scraps: Scrap
   proof if is_ready { lines_are_kept(was, self) }
 }
 
-pub fn Backlog.take_scraps(edit self, owner: Slot, index: Int) -> Scraps {
+pub fn Backlog.take_scraps(edit self, owner: Slot, index: Int) -> Scraps? {
   spec was = old self
   spec volume = was.volume_of(owner)
   spec is_ready = was.is_sound() and was.owner(volume, index) == owner
 
   claim if is_ready { @is_sound() and @changed_scraps(volume, index, was) }
   claim if is_ready {
-    identical(result, was.scraps(volume, index)) and @scraps(volume, index).is_empty()
+    identical(result, was.scraps(volume, index)) and @scraps(volume, index) is none
   }
 
   proof if is_ready {
@@ -295,9 +291,9 @@ pub fn Backlog.take_scraps(edit self, owner: Slot, index: Int) -> Scraps {
     unfold was.lines_are_sound()
   }
 
-  if not @writes[owner].has_extras { return Scraps.new() }
-  edit extras = @extras.get((owner, index)) else return Scraps.new()
-  replace(edit extras.scraps, Scraps.new())
+  if not @writes[owner].has_extras { return none }
+  edit extras = @extras.get((owner, index)) else return none
+  extras.scraps.take()
 }
 
 // The write that has waited longest for a chunk of its own.

@@ -36,7 +36,7 @@ pub fn audit_backlog(backlog: Backlog, chunks: [Wanted]) {
 
 // The memory of each waiting chunk's scraps.
 pub fn scrap_sizes(backlog: Backlog) -> List<Int> {
-  backlog.extras.map((_, extras) => memory_of(extras.scraps))
+  backlog.extras.filter_map((_, extras) => extras.scraps.map(scraps => memory_of(scraps)))
 }
 
 fn Backlog.slots_in(self, line: Line, which: Int) -> List<Slot> {

@@ -45,7 +45,7 @@ pub spec fn Chunks.byte(self, chunk: Chunk, at: Int) -> u8 {
   opaque
 
   if chunk.contents() == blank {
-    @scraps(chunk).byte(at)
+    @scraps(chunk)?.byte(at) else 0
   } else {
     @store.byte(chunk.contents(), at)
   }
@@ -55,7 +55,7 @@ pub spec fn Chunks.is_discarded(self, chunk: Chunk, at: Int) -> Bool {
   opaque
 
   if chunk.contents() == blank {
-    @scraps(chunk).is_discarded(at)
+    @scraps(chunk)?.is_discarded(at) else false
   } else {
     @store.is_discarded(chunk.contents(), chunk.discards, chunk.index, at)
   }
@@ -66,7 +66,7 @@ pub spec fn Chunks.ends_by(self, chunk: Chunk, extent: Int) -> Bool {
   opaque
 
   if chunk.contents() == blank {
-    @scraps(chunk).ends_by(extent)
+    @scraps(chunk)?.ends_by(extent) else true
   } else {
     @store.ends_by(chunk.contents(), chunk.discards, chunk.index, extent)
   }
@@ -167,7 +167,7 @@ pub spec fn Chunks.placed(
     }
 }
 
-spec fn Chunks.scraps(self, chunk: Chunk) -> Scraps { @backlog.scraps(chunk.volume, chunk.index) }
+spec fn Chunks.scraps(self, chunk: Chunk) -> Scraps? { @backlog.scraps(chunk.volume, chunk.index) }
 
 // A write on its way through its chunks, of which it may assign itself `room`.
 pub type Request {
@@ -323,7 +323,7 @@ pub inline fn Chunks.discard(
 
   is_gone = if entry.contents == blank {
     proof if is_ready { nothing_changed(@store, blank) }
-    var scraps = @backlog.take_scraps(entry.number, index)
+    var scraps = @take_scraps(entry, index)
     is_all = scraps.discard(start, end, extent)
     if not is_all {
       @keep_scraps(volume, edit entry, edit discards, index, scraps)
@@ -358,7 +358,7 @@ pub inline fn Chunks.discard(
 
   proof if is_ready {
     gone = Chunk { volume, index, entry: none, discards }
-    prove @scraps(gone).is_empty()
+    prove @scraps(gone) is none
     prove @ends_by(gone, extent)
     prove every at in 0..was.store.chunk_size {
       @byte(gone, at) == 0 and not @is_discarded(gone, at)
@@ -394,7 +394,7 @@ pub fn Chunks.cut(
 
   if entry.contents == blank {
     proof if is_ready { nothing_changed(@store, blank) }
-    var scraps = @backlog.take_scraps(entry.number, index)
+    var scraps = @take_scraps(entry, index)
     scraps.cut(start, extent)
     @backlog.put_scraps(entry.number, index, scraps)
   } else {
@@ -460,7 +460,7 @@ inline fn Chunks.write_waiting(
   }
 
   claim if is_ready {
-    entry.contents != blank or not @backlog.scraps(volume, index).is_empty()
+    entry.contents != blank or @backlog.scraps(volume, index) is not none
   }
 
   // A later write may only repeat bytes that the scraps have, which mustn't cost pages.
@@ -471,7 +471,7 @@ inline fn Chunks.write_waiting(
   }
 
   if entry.contents == blank and is_small {
-    var scraps = @backlog.take_scraps(entry.number, index)
+    var scraps = @backlog.take_scraps(entry.number, index) else Scraps.new()
     scraps.write(start, data)
     return @keep_scraps(volume, edit entry, edit discards, index, scraps)
   }
@@ -499,8 +499,7 @@ inline fn Chunks.keep_scraps(
   spec is_ready = was.is_sound()
     and was.holds_waiting(old_chunk)
     and old_chunk.contents() == blank
-    and was.scraps(old_chunk).is_empty()
-    and not (old scraps).is_empty()
+    and was.scraps(old_chunk) is none
 
   claim if is_ready {
     @changed_bytes(Chunk { volume, index, entry, discards }, was, old_chunk)
@@ -521,7 +520,7 @@ inline fn Chunks.keep_scraps(
   }
 
   claim if is_ready {
-    entry.contents != blank or not @backlog.scraps(volume, index).is_empty()
+    entry.contents != blank or @backlog.scraps(volume, index) is not none
   }
 
   if scraps.fit_in(@store.scrap_allowance()) {
@@ -553,13 +552,17 @@ inline fn Chunks.store_scraps(
   }
 
   claim if is_ready {
-    @backlog.scraps(volume, index).is_empty()
+    @backlog.scraps(volume, index) is none
       and (entry.contents != blank
-        or (old entry.contents == blank and was.scraps(old_chunk).is_empty()))
+        or (old entry.contents == blank and was.scraps(old_chunk) is none))
   }
 
   proof if is_ready { nothing_changed(@store, entry.contents) }
   if entry.contents != blank { return }
-  scraps = @backlog.take_scraps(entry.number, index)
+  scraps = @backlog.take_scraps(entry.number, index) else return
   entry.contents = scraps.store_in(edit @store, edit discards, index)
+}
+
+inline fn Chunks.take_scraps(edit self, entry: Entry, index: Int) -> Scraps {
+  @backlog.take_scraps(entry.number, index) else panic("a blank chunk had no scraps")
 }

@@ -18,7 +18,6 @@ fn Scrap.end(self) -> Int { @start + @data.size }
 // No byte is written in two scraps. `discarded` has the bytes that haven't been written since.
 pub type Scraps { written: List<Scrap> = [], discarded: ByteSet = ByteSet.new() }
   claim are_in_order(@written)
-  claim not @written.is_empty() or @discarded.runs.is_empty()
 
 pub spec fn Scraps.byte(self, at: Int) -> u8 {
   if @is_discarded(at) { 0 } else { written_byte(@written, at) }
@@ -26,9 +25,9 @@ pub spec fn Scraps.byte(self, at: Int) -> u8 {
 
 pub spec fn Scraps.is_discarded(self, at: Int) -> Bool { @discarded.has(at) }
 
-// Nothing has been written or discarded from `extent` on.
+// Nothing has been written or discarded from `extent` on. Storing them may take the first page.
 pub spec fn Scraps.ends_by(self, extent: Int) -> Bool {
-  end_by(@written, extent) and every at: Int { at < extent or not @is_discarded(at) }
+  0 < extent and end_by(@written, extent) and every at: Int { at < extent or not @is_discarded(at) }
 }
 
 spec fn end_by(scraps: [Scrap], extent: Int) -> Bool {
@@ -65,8 +64,6 @@ spec fn written_byte(scraps: [Scrap], at: Int) -> u8 {
 
 pub fn Scraps.new() -> Scraps { Scraps {} }
 
-pub fn Scraps.is_empty(self) -> Bool { @written.is_empty() }
-
 // Whether they're few, and take less than `allowance` bytes of memory.
 pub fn Scraps.fit_in(self, allowance: Int) -> Bool {
   size = @written.sum(scrap => bytes_per_scrap + scrap.data.size)
@@ -74,8 +71,7 @@ pub fn Scraps.fit_in(self, allowance: Int) -> Bool {
 }
 
 pub fn Scraps.write(edit self, start: Int, data: [u8]) {
-  require data.size > 0
-  claim not @is_empty()
+  require start >= 0, data.size > 0
   claim every extent: Int {
     if (old self).ends_by(extent) and start + data.size <= extent { @ends_by(extent) }
   }
@@ -90,7 +86,6 @@ pub fn Scraps.write(edit self, start: Int, data: [u8]) {
 
   var done = 0
   while done < data.size {
-    invariant done == 0 or not @written.is_empty()
     invariant every at: Int {
       written_byte(@written, at)
         == if start <= at < start + done {
@@ -110,7 +105,7 @@ pub fn Scraps.write(edit self, start: Int, data: [u8]) {
 // much of the data that took.
 fn write_some(edit scraps: List<Scrap>, start: Int, data: [u8]) -> Int {
   proved require are_in_order(scraps) and data.size > 0
-  claim 0 < result <= data.size and are_in_order(scraps) and not scraps.is_empty()
+  claim 0 < result <= data.size and are_in_order(scraps)
   claim every at: Int {
     written_byte(scraps, at)
       == if start <= at < start + result { data[at - start] } else { written_byte(old scraps, at) }
@@ -136,8 +131,7 @@ fn write_some(edit scraps: List<Scrap>, start: Int, data: [u8]) -> Int {
 
 // Returns true if all `size` bytes of the chunk have now been discarded.
 pub fn Scraps.discard(edit self, start: Int, end: Int, size: Int) -> Bool {
-  require 0 <= start < end <= size, not @is_empty()
-  claim not @is_empty()
+  require 0 <= start < end <= size
   claim if (old self).ends_by(size) { @ends_by(size) }
   claim result == every at in 0..size { start <= at < end or (old self).is_discarded(at) }
   claim every at: Int {
@@ -151,8 +145,7 @@ pub fn Scraps.discard(edit self, start: Int, end: Int, size: Int) -> Bool {
 
 // Forgets all that was done from `start` on, in a chunk of `size` bytes.
 pub fn Scraps.cut(edit self, start: Int, size: Int) {
-  require 0 < start <= size, not @is_empty()
-  claim not @is_empty()
+  require 0 < start <= size
   claim if (old self).ends_by(size) { @ends_by(start) }
   claim every at: Int {
     @byte(at) == (if at < start { (old self).byte(at) } else { 0 })
@@ -161,10 +154,7 @@ pub fn Scraps.cut(edit self, start: Int, size: Int) {
 
   kept = @written.partition_point(scrap => scrap.start < start)
   @written.truncate(kept)
-  if kept == 0 {
-    // The chunk still waits, so it needs a write, and one of a zero changes nothing.
-    @written.push(Scrap { start: 0, data: [0] })
-  } else if @written[kept - 1].end() > start {
+  if kept > 0 and @written[kept - 1].end() > start {
     // A copy gives back the memory of the rest, which truncating wouldn't.
     edit last = @written[kept - 1]
     last.data = copy last.data[..start - last.start]
@@ -182,7 +172,7 @@ pub fn Scraps.store_in(self, edit store: Store, edit discards: Discards, index: 
 
   claim store.chunk_size == was.chunk_size
   claim if is_ready {
-    store.is_sound() and store.holds(result, discards, index) and (result == blank) == @is_empty()
+    store.is_sound() and store.holds(result, discards, index) and result != blank
   }
 
   claim if is_ready {
@@ -198,13 +188,14 @@ pub fn Scraps.store_in(self, edit store: Store, edit discards: Discards, index: 
 
   claim if is_ready { @spans(store, result) }
 
-  var contents = blank
+  // A shrink may have cut off every write, but a chunk that's stored can't be blank.
+  var contents = if @written.is_empty() { store.add_zeros() } else { blank }
   for _done, scrap in @written {
     invariant if is_ready { @spans(store, contents) }
     invariant if is_ready {
       store.is_sound()
         and store.holds(contents, discards, index)
-        and (contents == blank) == (_done == 0)
+        and (contents == blank) == (_done == 0 and not @written.is_empty())
     }
 
     invariant if is_ready {
@@ -226,9 +217,7 @@ pub fn Scraps.store_in(self, edit store: Store, edit discards: Discards, index: 
     // Like the writes, the discards touch no page that's past the volume's end.
     invariant if is_ready { @spans(store, contents) }
     invariant if is_ready {
-      store.is_sound()
-        and store.holds(contents, discards, index)
-        and (contents == blank) == @is_empty()
+      store.is_sound() and store.holds(contents, discards, index) and contents != blank
     }
 
     invariant if is_ready {

@@ -139,6 +139,30 @@ pub inline fn Store.extent(self, size: Int) -> Int {
   min(min(size, @chunk_size).round_up(usual_page_size), @chunk_size)
 }
 
+// Returns the contents of a new chunk that's all zeros, and yet isn't blank.
+pub fn Store.add_zeros(edit self) -> Contents {
+  spec was = old self
+
+  claim @chunk_size == was.chunk_size
+  claim if was.is_sound() {
+    @is_sound() and result != blank and @changed_only(blank, result, was)
+  }
+
+  claim if was.is_sound() {
+    @is_unwritten_from(result, 1) and every at in 0..@chunk_size { @byte(result, at) == 0 }
+  }
+
+  claim every discards: Discards, index: Int {
+    if was.is_sound() and was.holds(blank, discards, index) {
+      @holds(result, discards, index) and every at in 0..@chunk_size {
+        @is_discarded(result, discards, index, at) == was.is_discarded(blank, discards, index, at)
+      }
+    }
+  }
+
+  if @pages_per_chunk == 1 { @device.allocate(0, []) } else { @tables.add() }
+}
+
 // Reads from `start` bytes into a chunk.
 pub inline fn Store.read(self, contents: Contents, start: Int, edit out: [u8]) {
   require 0 <= start, out.size <= @chunk_size - start

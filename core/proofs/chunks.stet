@@ -16,7 +16,7 @@ pub spec fn Chunks.holds(self, chunk: Chunk) -> Bool {
   @store.holds(chunk.contents(), chunk.discards, chunk.index)
     and @backlog.owner(chunk.volume, chunk.index) == chunk.owner()
     and (chunk.number() is not some(number) or @numbers.is_in_use(number))
-    and @scraps(chunk).is_empty() == (chunk.entry is none or chunk.contents() != blank)
+    and (@scraps(chunk) is none) == (chunk.entry is none or chunk.contents() != blank)
     and (chunk.contents() != blank or @has_stored_no_discard(chunk))
 }
 
@@ -34,7 +34,7 @@ spec fn Chunks.holds_waiting(self, chunk: Chunk) -> Bool {
     and if chunk.contents() == blank {
       @has_stored_no_discard(chunk)
     } else {
-      @scraps(chunk).is_empty()
+      @scraps(chunk) is none
     }
 }
 
