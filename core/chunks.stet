@@ -12,7 +12,7 @@ import ./forest { Entry }
 import ./ledger { VolumeId }
 import ./numbers { Numbers }
 import ./parts { part_at }
-import ./scraps { Scraps }
+import ./scraps { Scraps, is_scrap }
 import ./store {
   ChunkSize, Contents, Store, blank, changes_add_up, nothing_changed, other_contents_are_kept,
   other_record_is_kept,
@@ -287,7 +287,7 @@ pub inline fn Chunks.write(
     index,
     found?.number,
   )
-  @write_waiting(request.volume, edit entry, edit discards, index, part.start, bytes, found is none)
+  @write_waiting(request.volume, edit entry, edit discards, index, part.start, bytes)
   entry
 }
 
@@ -326,7 +326,7 @@ pub inline fn Chunks.discard(
     var scraps = @take_scraps(entry, index)
     is_all = scraps.discard(start, end, extent)
     if not is_all {
-      @keep_scraps(volume, edit entry, edit discards, index, scraps)
+      @put_back_or_store(volume, edit entry, edit discards, index, scraps)
     }
 
     is_all
@@ -429,7 +429,12 @@ pub inline fn Chunks.serve(
 
   claim if is_ready { @backlog.tickets_given == was.backlog.tickets_given }
 
-  @store_scraps(volume, edit entry, edit discards, index)
+  proof if is_ready { nothing_changed(@store, entry.contents) }
+  if entry.contents == blank {
+    scraps = @take_scraps(entry, index)
+    entry.contents = scraps.store_in(edit @store, edit discards, index)
+  }
+
   @backlog.serve_chunk(entry.number, index)
   entry.is_waiting = false
   entry.number = @numbers.take_next()
@@ -444,7 +449,6 @@ inline fn Chunks.write_waiting(
   index: Int,
   start: Int,
   data: [u8],
-  is_first: Bool,
 ) {
   spec was = old self
   spec old_chunk = Chunk { volume, index, entry: old entry, discards: old discards }
@@ -463,20 +467,20 @@ inline fn Chunks.write_waiting(
     entry.contents != blank or @backlog.scraps(volume, index) is not none
   }
 
-  // A later write may only repeat bytes that the scraps have, which mustn't cost pages.
-  is_small = if is_first {
-    @store.is_scrap(data.size)
-  } else {
-    data.size < @store.scrap_allowance()
+  proof if is_ready { nothing_changed(@store, entry.contents) }
+  if entry.contents == blank {
+    earlier = @backlog.take_scraps(entry.number, index)
+    if is_scrap(data.size, earlier, @store) {
+      var scraps = earlier else Scraps.new()
+      scraps.write(start, data)
+      return @put_back_or_store(volume, edit entry, edit discards, index, scraps)
+    }
+
+    if earlier is some(scraps) {
+      entry.contents = scraps.store_in(edit @store, edit discards, index)
+    }
   }
 
-  if entry.contents == blank and is_small {
-    var scraps = @backlog.take_scraps(entry.number, index) else Scraps.new()
-    scraps.write(start, data)
-    return @keep_scraps(volume, edit entry, edit discards, index, scraps)
-  }
-
-  @store_scraps(volume, edit entry, edit discards, index)
   spec (stored, contents) = (@store, entry.contents)
   @store.write(edit entry.contents, edit discards, index, start, data)
   proof if is_ready {
@@ -484,9 +488,8 @@ inline fn Chunks.write_waiting(
   }
 }
 
-// Gives a blank chunk back the scraps that were taken from it. They're stored once they outgrow
-// their allowance, so no later call has more than that to go over or to move.
-inline fn Chunks.keep_scraps(
+// Gives a blank chunk back the scraps that were taken from it, unless they have to be stored.
+inline fn Chunks.put_back_or_store(
   edit self,
   volume: VolumeId,
   edit entry: Entry,
@@ -523,44 +526,11 @@ inline fn Chunks.keep_scraps(
     entry.contents != blank or @backlog.scraps(volume, index) is not none
   }
 
-  if scraps.fit_in(@store.scrap_allowance()) {
+  if scraps.fit_allowance(@store) {
     @backlog.put_scraps(entry.number, index, scraps)
   } else {
     entry.contents = scraps.store_in(edit @store, edit discards, index)
   }
-}
-
-// A waiting chunk that's had only small writes and discards is blank, and they're kept as scraps.
-// This has to store them before anything else is done to its contents.
-inline fn Chunks.store_scraps(
-  edit self,
-  volume: VolumeId,
-  edit entry: Entry,
-  edit discards: Discards,
-  index: Int,
-) {
-  spec was = old self
-  spec old_chunk = Chunk { volume, index, entry: old entry, discards: old discards }
-  spec is_ready = was.is_sound() and was.holds_waiting(old_chunk)
-
-  claim if is_ready {
-    @changed_bytes(Chunk { volume, index, entry, discards }, was, old_chunk)
-  }
-
-  claim if is_ready {
-    @keeps_bytes(Chunk { volume, index, entry, discards }, was, old_chunk)
-  }
-
-  claim if is_ready {
-    @backlog.scraps(volume, index) is none
-      and (entry.contents != blank
-        or (old entry.contents == blank and was.scraps(old_chunk) is none))
-  }
-
-  proof if is_ready { nothing_changed(@store, entry.contents) }
-  if entry.contents != blank { return }
-  scraps = @backlog.take_scraps(entry.number, index) else return
-  entry.contents = scraps.store_in(edit @store, edit discards, index)
 }
 
 inline fn Chunks.take_scraps(edit self, entry: Entry, index: Int) -> Scraps {

@@ -1,5 +1,12 @@
-// What has been done to a waiting chunk, for as long as that's too little to give it a page: its
-// small writes, and its discards.
+// A waiting chunk's small writes and its discards, kept apart from the store for as long as they
+// take far less memory than a page and a table would.
+//
+// A chunk has scraps if the write that first wants it is a scrap, as `is_scrap` decides, and it's
+// blank for as long as it has them. They move to the store, for good, when:
+// - a later write isn't a scrap,
+// - a write or a discard leaves them too many or too large for `fit_allowance`, or
+// - the chunk is assigned.
+// So no call has more than the allowance to go over or to move.
 
 import ./byte_set { ByteSet }
 import ./discards { Discards }
@@ -18,6 +25,23 @@ fn Scrap.end(self) -> Int { @start + @data.size }
 // No byte is written in two scraps. `discarded` has the bytes that haven't been written since.
 pub type Scraps { written: List<Scrap> = [], discarded: ByteSet = ByteSet.new() }
   claim are_in_order(@written)
+
+// The memory that one chunk's scraps may take, which README.md promises.
+fn allowance(store: Store) -> Int { store.page_bytes() + store.table_bytes() / 4 }
+
+// Whether a write of `size` bytes to a blank chunk that waits goes to its scraps.
+pub fn is_scrap(size: Int, scraps: Scraps?, store: Store) -> Bool {
+  // The first has to be less than a quarter of what storing it would take.
+  if scraps is none { return size < (store.page_bytes() + store.table_bytes()) / 4 }
+
+  // A later one may only repeat bytes that the scraps have, which mustn't cost pages.
+  size < allowance(store)
+}
+
+pub fn Scraps.fit_allowance(self, store: Store) -> Bool {
+  size = @written.sum(scrap => bytes_per_scrap + scrap.data.size)
+  @written.size <= most_scraps and size + @discarded.runs.size * bytes_per_run < allowance(store)
+}
 
 pub spec fn Scraps.byte(self, at: Int) -> u8 {
   if @is_discarded(at) { 0 } else { written_byte(@written, at) }
@@ -63,12 +87,6 @@ spec fn written_byte(scraps: [Scrap], at: Int) -> u8 {
 }
 
 pub fn Scraps.new() -> Scraps { Scraps {} }
-
-// Whether they're few, and take less than `allowance` bytes of memory.
-pub fn Scraps.fit_in(self, allowance: Int) -> Bool {
-  size = @written.sum(scrap => bytes_per_scrap + scrap.data.size)
-  @written.size <= most_scraps and size + @discarded.runs.size * bytes_per_run < allowance
-}
 
 pub fn Scraps.write(edit self, start: Int, data: [u8]) {
   require start >= 0, data.size > 0

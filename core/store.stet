@@ -13,6 +13,7 @@ import ./parts { Part, split }
 import ./tables { Mark, Tables, discarded_page, group_size, unwritten_page }
 
 const usual_page_size = 4096
+const bytes_per_page_number = 4
 
 pub type ChunkSize = Int
   where 1 <= it <= 1 << 30 and (it <= usual_page_size or it % usual_page_size == 0)
@@ -21,7 +22,8 @@ pub type ChunkSize = Int
 // of the chunk's table of pages.
 pub type Contents = u32
 
-// The contents of a chunk that nothing has been done to.
+// The contents of a chunk that the store holds nothing of. Either its volume doesn't have it, or it
+// waits with its writes and discards kept as scraps.
 pub const blank: Contents = unwritten_page
 
 pub type Store {
@@ -125,13 +127,10 @@ pub fn Store.new(chunk_size: ChunkSize) -> Store {
 
 pub fn Store.pages_in_use(self) -> Int { @device.pages_in_use() }
 
-// Whether this many bytes would fill so little of a page and a table that, while they wait, they're
-// better kept by themselves.
-pub fn Store.is_scrap(self, size: Int) -> Bool { size < @device.page_size / 4 + @pages_per_chunk }
+pub fn Store.page_bytes(self) -> Int { @device.page_size }
 
-// The memory that all of a waiting chunk's scraps may take, which is a page and a quarter of a
-// table.
-pub fn Store.scrap_allowance(self) -> Int { @device.page_size + @pages_per_chunk }
+// The memory that the numbers of one chunk's pages take.
+pub fn Store.table_bytes(self) -> Int { @pages_per_chunk * bytes_per_page_number }
 
 // A chunk's extent is the part of it whose pages have any of its volume. That's all of it, unless
 // the volume ends there. `size` is how much of the volume is left at the chunk's start.
