@@ -11,6 +11,7 @@ part core/inherited
 part core/pool
 part core/serving
 part core/volume
+part core/volume_end
 part proofs/calls
 part proofs/clones
 part proofs/resizing
@@ -27,7 +28,7 @@ import ./core/forest { Entry }
 import ./core/ledger { Ledger }
 import ./core/parts { part_at, split, unit_index }
 import ./core/range_set { RangeSet }
-import ./core/store { ChunkSize, Contents, Store, blank, new_volume_is_blank }
+import ./core/store { ChunkSize, Contents, Store, blank, new_volume_is_blank, usual_page_size }
 
 // A chunk's number is a u32, which keeps the B-tree's entries small.
 const max_chunks = 1 << 32

@@ -176,30 +176,3 @@ fn Pool.discard_chunks(
   )
   freed
 }
-
-// Sets a volume's size. Any bytes that it loses have been discarded.
-fn Pool.move_end(edit self, volume: VolumeId, size: Int) {
-  spec was = old self
-
-  proved require @volumes.has(volume) and not @is_image(volume) and size != @size_of(volume)
-  proved require size >= 0 and @has_given_up(volume, size)
-  proved require @image_of(volume) is not some(image) or @size_of(image) <= size
-  claim @has_size(volume, size, was) and @moved_end(was)
-  claim identical(@ledger, was.ledger) and identical(@clones, was.clones)
-
-  spec start = @opened(volume)
-  proof volume_opens(self, volume)
-  edit target = @volumes[volume]
-  target.cut_for(edit @maps, edit @chunks, volume, size, proof_only(start))
-  spec now = start.with_volume(@chunks, target)
-  proof other_maps_are_kept(was.maps, was.volumes[volume].map, @maps, target.map)
-  @maps.extend_map(edit target.map, size.ceil_div(@chunk_size))
-  target.size = size
-  proof {
-    same_entries_count_alike(target.map.entries(), now.entries)
-    tree_is_put(was.maps, was.volumes, @maps, @volumes, volume)
-    end_moves(was, now, State { chunks: @chunks, volumes: @volumes }, volume, size)
-  }
-
-  proof move_ends(was, now, self, volume, size)
-}

@@ -12,7 +12,7 @@ import ./discards { Discards }
 import ./parts { Part, split }
 import ./tables { Mark, Tables, discarded_page, group_size, unwritten_page }
 
-const usual_page_size = 4096
+pub const usual_page_size = 4096
 const bytes_per_page_number = 4
 
 pub type ChunkSize = Int
@@ -88,6 +88,7 @@ pub spec fn Store.spares_from(
   }
 }
 
+// An extent is the part of a chunk that its volume uses, in whole pages (see volume_end.stet).
 pub spec fn Store.is_extent(self, extent: Int) -> Bool {
   extent == @chunk_size or (extent < @chunk_size and extent % usual_page_size == 0)
 }
@@ -131,12 +132,6 @@ pub fn Store.page_bytes(self) -> Int { @device.page_size }
 
 // The memory that the numbers of one chunk's pages take.
 pub fn Store.table_bytes(self) -> Int { @pages_per_chunk * bytes_per_page_number }
-
-// A chunk's extent is the part of it whose pages have any of its volume. That's all of it, unless
-// the volume ends there. `size` is how much of the volume is left at the chunk's start.
-pub inline fn Store.extent(self, size: Int) -> Int {
-  min(min(size, @chunk_size).round_up(usual_page_size), @chunk_size)
-}
 
 // Returns the contents of a new chunk that's all zeros, and yet isn't blank.
 pub fn Store.add_zeros(edit self) -> Contents {

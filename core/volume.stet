@@ -132,7 +132,7 @@ inline fn Volume.discard(
     })
 
     proof discard_is_ready(start, before, id, offset, end, next, index)
-    extent = chunks.store.extent(@size - index * chunk_size)
+    extent = extent_for(@size - index * chunk_size, chunk_size)
     prove extent == start.extent(id, index) and chunks.store.is_extent(extent)
     (from, to) = discarded_part(index, offset, length, @size, chunk_size, extent)
 
@@ -172,52 +172,6 @@ inline fn Volume.discard(
 
   proof discard_skips(start, start.with_volume(chunks, self), offset, end, next, last + 1)
   freed
-}
-
-// Gets the last chunk that the volume keeps ready for a new size. The rest of its last page may
-// count as discarded, which mustn't go for bytes that it gains, and the pages after that must be
-// untouched.
-fn Volume.cut_for(
-  edit self,
-  edit maps: ChunkMaps,
-  edit chunks: Chunks,
-  id: VolumeId,
-  size: Int,
-  start: ProofOnly<State>,
-) {
-  proved require start.is_at(self, maps, chunks) and start.open == id and size >= 0
-  claim @is_edit_of(old self, maps, old maps, start.chunk_size())
-  claim start.with_volume(chunks, self).is_cut_for(start, id, size)
-
-  prove start.is_sound()
-  proof cut_starts(start, id, size)
-  if min(size, @size) == 0 { return }
-
-  chunk_size = chunks.store.chunk_size
-  last = unit_index(min(size, @size) - 1, chunk_size)
-  base = last * chunk_size
-  extent = chunks.store.extent(@size - base)
-  from = if size > @size { min(@size - base, chunk_size) } else { chunks.store.extent(size - base) }
-  prove last == start.last_kept(id, size)
-  prove extent == start.extent(id, last) and chunks.store.is_extent(extent)
-  prove from == start.cut_point(id, size)
-  spec var is_done = false
-  maps.edit_range(edit @map, last, last, (index, edit entry) => {
-    invariant if is_done {
-      start.with_volume(chunks, self).is_cut_for(start, id, size) and last < index
-    } else {
-      identical(start.with_volume(chunks, self), start)
-        and (index <= last or not start.entries.has(last))
-    }
-
-    prove index == last
-      and identical(start.chunk(id, index), Chunk { volume: id, index, entry, discards: @discards })
-    proof chunk_is_sound(start, id, index)
-    chunks.cut(id, edit entry, edit @discards, index, from, extent)
-    proof cut_is_done(start, start.with_volume(chunks, self).with_entry(index, entry), id, size)
-    spec is_done = true
-    :keep
-  })
 }
 
 // Assigns up to `room` of the chunks that a write owns, from the lowest up. Returns how many.
@@ -272,30 +226,4 @@ fn Volume.check_range(self, offset: Int, length: Int) fails Problem {
 
 fn Volume.check_writable(self) fails Problem {
   if @kind == :image { fail :read_only }
-}
-
-// Where a discard starts and ends in one chunk. A volume may end partway through its last page,
-// and nobody could discard the rest of that one, so the rest goes with the volume's last byte.
-fn discarded_part(
-  index: Int,
-  offset: Int,
-  length: Int,
-  volume_size: Int,
-  chunk_size: Int,
-  extent: Int,
-) -> (Int, Int) {
-  spec base = index * chunk_size
-
-  claim if 0 <= offset and base < offset + length and offset < base + chunk_size {
-    result.0 == max(offset - base, 0)
-      and result.1
-        == if offset + length == volume_size {
-          extent
-        } else {
-          min(offset + length - base, chunk_size)
-        }
-  }
-
-  part = part_at(index, offset, length, chunk_size)
-  (part.start, if offset + length == volume_size { extent } else { part.end() })
 }
