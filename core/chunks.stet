@@ -435,6 +435,12 @@ pub inline fn Chunks.serve(
     entry.contents = scraps.store_in(edit @store, edit discards, index)
   }
 
+  // Assigning the chunk changes no byte, and this keeps that proof's search short.
+  proof if is_ready {
+    prove entry.contents != blank
+    prove @keeps_bytes(Chunk { volume, index, entry, discards }, was, old_chunk)
+  }
+
   @backlog.serve_chunk(entry.number, index)
   entry.is_waiting = false
   entry.number = @numbers.take_next()
