@@ -12,11 +12,9 @@ data Erasure { contents: Contents, index: Int, start: Int, end: Int, mark: Mark 
 
 fn Erasure.size(self) -> Int { @end - @start }
 
-// The group that it starts in.
-fn Erasure.group(self) -> Int { @start / group_bytes }
-
-fn Erasure.narrowed_to(self, part: Part) -> Erasure {
-  Erasure { ..self, start: @start + part.done, end: @start + part.done + part.size }
+// The part of it that's in one of the groups that it reaches.
+fn Erasure.within_group(self, g: Int) -> Erasure {
+  Erasure { ..self, start: max(@start, g * group_bytes), end: min(@end, (g + 1) * group_bytes) }
 }
 
 inline fn Store.erase(edit self, edit discards: Discards, erasure: Erasure) {
@@ -25,53 +23,54 @@ inline fn Store.erase(edit self, edit discards: Discards, erasure: Erasure) {
   proved require @has_range(erasure)
   claim @snapshot(discards).is_after(erasure, was)
 
-  for part in split(erasure.start, erasure.size(), group_bytes) {
-    invariant _rest.is_rest_of(erasure.start, erasure.size(), group_bytes)
-    invariant @snapshot(discards).is_partway(erasure, _rest.done, was)
+  for g in erasure.start / group_bytes..(erasure.end - 1) / group_bytes + 1 {
+    // The store is sound after each group, and just the part that's done has been erased.
+    invariant @snapshot(discards).is_partway(erasure, g * group_bytes, was)
 
     spec before = @snapshot(discards)
-    @erase_in_group(edit discards, erasure.narrowed_to(part))
-    proof erasure_goes_on(was, before, @snapshot(discards), erasure, part)
+    part = erasure.within_group(g)
+    @erase_in_group(edit discards, part, g)
+    proof erasure_goes_on(was, before, @snapshot(discards), erasure, part.start, part.end)
   }
 }
 
-inline fn Store.erase_in_group(edit self, edit discards: Discards, erasure: Erasure) {
+inline fn Store.erase_in_group(edit self, edit discards: Discards, erasure: Erasure, g: Int) {
   spec was = (old self).snapshot(old discards)
 
-  proved require @has_range(erasure) and erasure.is_in_one_group()
+  proved require @has_range(erasure) and erasure.is_in_group(g)
   claim @snapshot(discards).is_after(erasure, was)
 
-  group = @tables.group(erasure.contents, erasure.group())
-  if group == :marked(erasure.mark) {
-    proof group_is_erased(was, erasure)
+  group = @tables.group(erasure.contents, g)
+  if group == erasure.mark.group() {
+    proof group_is_erased(was, erasure, g)
     return
   }
 
   // Only a listed group can have data or a record of discards to give back.
   is_whole = erasure.size() == group_bytes
-  if group is :listed or not is_whole { @erase_pages(edit discards, erasure) }
+  if group is :listed or not is_whole { @erase_pages(edit discards, erasure, g) }
   if is_whole {
     spec emptied = @snapshot(discards)
-    proof if was.may_erase(erasure) { group_may_be_marked(was, emptied, erasure) }
-    @tables.mark_group(erasure.contents, erasure.group(), erasure.mark)
-    proof if was.may_erase(erasure) { group_marked(emptied, @snapshot(discards), erasure) }
+    proof if was.may_erase(erasure) { group_may_be_marked(was, emptied, erasure, g) }
+    @tables.mark_group(erasure.contents, g, erasure.mark)
+    proof if was.may_erase(erasure) { group_marked(emptied, @snapshot(discards), erasure, g) }
   }
 }
 
-inline fn Store.erase_pages(edit self, edit discards: Discards, erasure: Erasure) {
+inline fn Store.erase_pages(edit self, edit discards: Discards, erasure: Erasure, g: Int) {
   spec was = (old self).snapshot(old discards)
 
-  proved require @has_range(erasure) and erasure.is_in_one_group()
+  proved require @has_range(erasure) and erasure.is_in_group(g)
   claim @snapshot(discards).is_after(erasure, was)
 
   Erasure { contents, index, start, mark, .. } = erasure
-  @tables.list(contents, erasure.group())
-  proof group_listed(was, @snapshot(discards), erasure)
+  @tables.list(contents, g)
+  proof group_listed(was, @snapshot(discards), erasure, g)
 
   for part in split(start, erasure.size(), usual_page_size) {
     invariant _rest.is_rest_of(start, erasure.size(), usual_page_size)
-    invariant @snapshot(discards).is_partway(erasure, _rest.done, was)
-    invariant if was.may_erase(erasure) { @tables.group_at(contents, erasure.group()) == :listed }
+    invariant @snapshot(discards).is_partway(erasure, start + _rest.done, was)
+    invariant if was.may_erase(erasure) { @tables.group_at(contents, g) == :listed }
 
     spec before = @snapshot(discards)
     proof if was.may_erase(erasure) { page_is_ready(before, erasure, part.index) }
@@ -86,7 +85,8 @@ inline fn Store.erase_pages(edit self, edit discards: Discards, erasure: Erasure
     @tables.set(contents, part.index, page)
     proof if was.may_erase(erasure) {
       page_changed(before.store, self, contents, before.discards, discards, index, part.index)
-      erasure_goes_on(was, before, @snapshot(discards), erasure, part)
+      spec from = start + part.done
+      erasure_goes_on(was, before, @snapshot(discards), erasure, from, from + part.size)
     }
   }
 }

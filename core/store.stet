@@ -9,7 +9,7 @@ part erasing, proofs/erasing, proofs/store
 
 import ./device { Device, page_limit }
 import ./discards { Discards }
-import ./parts { Part, split }
+import ./parts { split }
 import ./tables { Mark, Tables, discarded_page, group_size, unwritten_page }
 
 pub const usual_page_size = 4096

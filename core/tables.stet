@@ -19,8 +19,9 @@ pub const group_size = 512
 // Why a page, or a whole group, has no data.
 pub type Mark = unwritten | discarded
 
-// Only a listed group's pages are in the table. A marked one has no data, and stale entries.
-pub type Group = marked(Mark) | listed
+// Only a listed group's pages are in the table. The others have no data, and stale entries.
+// A case that held a Mark would take two bytes, which slows long discards.
+pub type Group = all_unwritten | all_discarded | listed
 
 pub type Count = Int where 1 <= it <= group_size * group_size
 
@@ -37,7 +38,7 @@ pub type Tables {
 pub spec fn Tables.group_at(self, table: u32, g: Int) -> Group {
   opaque
 
-  @groups.get(position(table, @group_count, g)) else :marked(:unwritten)
+  @groups.get(position(table, @group_count, g)) else :all_unwritten
 }
 
 pub spec fn Tables.page_at(self, table: u32, n: Int) -> u32 {
@@ -45,7 +46,7 @@ pub spec fn Tables.page_at(self, table: u32, n: Int) -> u32 {
 
   page = @entry(table, n)
   if page < page_limit { return page }
-  if @group_at(table, n / group_size) is :marked(mark) { mark.page() } else { page }
+  if @group_at(table, n / group_size).mark() is some(mark) { mark.page() } else { page }
 }
 
 // One group of one table is now `group`, and the pages from `first` up to `end` are now `page`.
@@ -83,7 +84,7 @@ pub spec fn Tables.cleared_only(self, table: u32, before: Tables) -> Bool {
     and (every other: u32, g: Int {
       if @has_group(g) {
         @group_at(other, g)
-          == if other == table { :marked(:unwritten) } else { before.group_at(other, g) }
+          == if other == table { :all_unwritten } else { before.group_at(other, g) }
       }
     })
     and every other: u32, n: Int {
@@ -107,6 +108,22 @@ pub fn Mark.page(self) -> u32 {
   }
 }
 
+pub fn Mark.group(self) -> Group {
+  match self {
+    :unwritten => :all_unwritten
+    :discarded => :all_discarded
+  }
+}
+
+// The mark that stands for all of a group's pages, unless it's listed.
+fn Group.mark(self) -> Mark? {
+  match self {
+    :all_unwritten => :unwritten
+    :all_discarded => :discarded
+    :listed => none
+  }
+}
+
 pub fn Tables.new(size: Count) -> Tables {
   claim result.size == size and result.is_sound() and result.numbers.touched == 0
   claim every table: u32, n: Int { result.page_at(table, n) == unwritten_page }
@@ -125,7 +142,7 @@ pub inline fn Tables.page(self, table: u32, n: Size) -> u32 {
 
   page = @pages[Int(table) * @size + n]
   if page < page_limit { return page }
-  if @group(table, n / group_size) is :marked(mark) { mark.page() } else { page }
+  if @group(table, n / group_size).mark() is some(mark) { mark.page() } else { page }
 }
 
 // It's quicker than `page`, for a group that's known to be listed.
@@ -168,7 +185,7 @@ pub fn Tables.add(edit self) -> u32 {
   table = @numbers.take_next()
   if table == unwritten_page { panic("out of memory: the store has no more tables") }
   @pages.grow_to(@numbers.touched * @size, unwritten_page)
-  @groups.grow_to(@numbers.touched * @group_count, :marked(:unwritten))
+  @groups.grow_to(@numbers.touched * @group_count, :all_unwritten)
   @discarded_counts.grow_to(@numbers.touched, 0)
   proof if was.is_sound() {
     prove every other: u32, g: Int { @group_at(other, g) == was.group_at(other, g) }
@@ -191,11 +208,10 @@ pub inline fn Tables.release(edit self, table: u32) {
   }
 
   first = Int(table) * @group_count
-  @groups[first..first + @group_count].fill(:marked(:unwritten))
+  @groups[first..first + @group_count].fill(:all_unwritten)
   prove every other: u32, g: Int {
     if @has_group(g) {
-      @group_at(other, g)
-        == if other == table { :marked(:unwritten) } else { was.group_at(other, g) }
+      @group_at(other, g) == if other == table { :all_unwritten } else { was.group_at(other, g) }
     }
   }
 
@@ -210,7 +226,7 @@ pub inline fn Tables.list(edit self, table: u32, g: Int) {
   claim if (old self).is_ready(table, g) { @changed_only(table, g, :listed, 0, 0, 0, old self) }
 
   edit group = @groups[Int(table) * @group_count + g]
-  :marked(mark) = group else return
+  mark = group.mark() else return
   group = :listed
   base = Int(table) * @size
   @pages[base + g * group_size..base + min((g + 1) * group_size, @size)].fill(mark.page())
@@ -242,16 +258,17 @@ pub inline fn Tables.mark_group(edit self, table: u32, g: Int, mark: Mark) {
 
   claim @size == was.size
   claim if was.is_ready(table, g) and may_mark {
-    @changed_only(table, g, :marked(mark), first, end, mark.page(), was)
+    @changed_only(table, g, mark.group(), first, end, mark.page(), was)
   }
 
-  group = replace(edit @groups[Int(table) * @group_count + g], :marked(mark))
-  if group is :marked(old_mark) {
-    @discarded_counts[table] += group_size * (Int(mark is :discarded) - Int(old_mark is :discarded))
+  group = replace(edit @groups[Int(table) * @group_count + g], mark.group())
+  if group is not :listed {
+    change = Int(mark is :discarded) - Int(group is :all_discarded)
+    @discarded_counts[table] += group_size * change
   }
 
   proof if was.is_ready(table, g) and may_mark {
-    spec old_page = if group is :marked(old_mark) { old_mark.page() } else { mark.page() }
+    spec old_page = (group.mark() else mark).page()
     recounted(was, self, table, first, end, old_page, mark.page())
   }
 }

@@ -13,7 +13,9 @@ spec fn Store.has_range(self, erasure: Erasure) -> Bool {
     and 0 <= erasure.start < erasure.end <= @chunk_size
 }
 
-spec fn Erasure.is_in_one_group(self) -> Bool { @end <= (@start / group_bytes + 1) * group_bytes }
+spec fn Erasure.is_in_group(self, g: Int) -> Bool {
+  0 <= g * group_bytes <= @start and @end <= (g + 1) * group_bytes
+}
 
 spec fn Store.has_shape_of(self, before: Store) -> Bool {
   @chunk_size == before.chunk_size and @pages_per_chunk == before.pages_per_chunk
@@ -34,13 +36,10 @@ spec fn Snapshot.is_after(self, erasure: Erasure, before: Snapshot) -> Bool {
     and if before.may_erase(erasure) { @erased(erasure, before) }
 }
 
-// Just the first `done` bytes have been erased.
-spec fn Snapshot.is_partway(self, erasure: Erasure, done: Int, before: Snapshot) -> Bool {
-  0 <= done <= erasure.end - erasure.start
-    and 0 <= erasure.start
-    and if before.may_erase(erasure) {
-      @erased(Erasure { ..erasure, end: erasure.start + done }, before)
-    }
+// Just the erasure's bytes before `next` have been erased.
+spec fn Snapshot.is_partway(self, erasure: Erasure, next: Int, before: Snapshot) -> Bool {
+  end = max(erasure.start, min(next, erasure.end))
+  if before.may_erase(erasure) { @erased(Erasure { ..erasure, end }, before) }
 }
 
 // The bytes in the range are zeros, which are discarded or not as the mark says, and the pages that
@@ -75,21 +74,19 @@ spec fn Snapshot.shows(self, erasure: Erasure, before: Snapshot) -> Bool {
     }
 }
 
-// One more group or page has been erased.
+// One more group or page has been erased, which has the bytes in start..end.
 proof fn erasure_goes_on(
   was: Snapshot,
   before: Snapshot,
   after: Snapshot,
   erasure: Erasure,
-  part: Part,
+  start: Int,
+  end: Int,
 ) {
-  spec (from, to) = (erasure.start + part.done, erasure.start + part.done + part.size)
-
-  require before.is_partway(erasure, part.done, was), from <= to <= erasure.end
-  require part.done == 0 or from % usual_page_size == 0
-  require if was.may_erase(erasure) { after.erased(erasure.narrowed_to(part), before) }
-
-  claim after.is_partway(erasure, part.done + part.size, was)
+  require before.is_partway(erasure, start, was), erasure.start <= start <= end <= erasure.end
+  require start == erasure.start or start % usual_page_size == 0
+  require if was.may_erase(erasure) { after.erased(Erasure { ..erasure, start, end }, before) }
+  claim after.is_partway(erasure, end, was)
 
   if was.may_erase(erasure) {
     spec contents = erasure.contents
@@ -97,23 +94,23 @@ proof fn erasure_goes_on(
   }
 }
 
-proof fn group_is_erased(now: Snapshot, erasure: Erasure) {
-  require now.store.has_range(erasure), erasure.is_in_one_group()
-  require now.store.tables.group_at(erasure.contents, erasure.group()) == :marked(erasure.mark)
+proof fn group_is_erased(now: Snapshot, erasure: Erasure, g: Int) {
+  require now.store.has_range(erasure), erasure.is_in_group(g)
+  require now.store.tables.group_at(erasure.contents, g) == erasure.mark.group()
   claim now.is_after(erasure, now)
 }
 
-proof fn group_listed(before: Snapshot, after: Snapshot, erasure: Erasure) {
-  spec (table, g, tables) = (erasure.contents, erasure.group(), before.store.tables)
+proof fn group_listed(before: Snapshot, after: Snapshot, erasure: Erasure, g: Int) {
+  spec (table, tables) = (erasure.contents, before.store.tables)
 
-  require before.store.has_range(erasure), after.store.has_shape_of(before.store)
-  require identical(after.store.device, before.store.device)
+  require before.store.has_range(erasure), erasure.is_in_group(g)
+  require after.store.has_shape_of(before.store), identical(after.store.device, before.store.device)
   require identical(after.discards, before.discards)
   require if tables.is_sound() and tables.numbers.is_in_use(table) {
     after.store.tables.changed_only(table, g, :listed, 0, 0, 0, tables)
   }
 
-  claim after.is_partway(erasure, 0, before)
+  claim after.is_partway(erasure, erasure.start, before)
   claim if before.may_erase(erasure) { after.store.tables.group_at(table, g) == :listed }
 }
 
@@ -142,12 +139,12 @@ spec fn Snapshot.is_empty_in(self, erasure: Erasure) -> Bool {
 }
 
 // A whole group is empty if it isn't listed, or if its pages have just been erased.
-proof fn group_may_be_marked(was: Snapshot, now: Snapshot, erasure: Erasure) {
-  spec (tables, g) = (now.store.tables, erasure.group())
+proof fn group_may_be_marked(was: Snapshot, now: Snapshot, erasure: Erasure, g: Int) {
+  spec tables = now.store.tables
   spec is_listed = tables.group_at(erasure.contents, g) == :listed
 
   require now.holds(erasure), now.store.has_range(erasure)
-  require erasure.is_in_one_group(), erasure.size() == group_bytes
+  require erasure.is_in_group(g), erasure.size() == group_bytes
   require not is_listed or now.erased(erasure, was)
 
   claim now.is_empty_in(erasure)
@@ -175,17 +172,17 @@ proof fn group_may_be_marked(was: Snapshot, now: Snapshot, erasure: Erasure) {
   }
 }
 
-proof fn group_marked(before: Snapshot, after: Snapshot, erasure: Erasure) {
-  spec (g, mark) = (erasure.group(), erasure.mark)
+proof fn group_marked(before: Snapshot, after: Snapshot, erasure: Erasure, g: Int) {
+  spec mark = erasure.mark
 
   require before.holds(erasure), before.store.has_range(erasure), before.is_empty_in(erasure)
-  require erasure.is_in_one_group(), erasure.size() == group_bytes
+  require erasure.is_in_group(g), erasure.size() == group_bytes
   require after.store.has_shape_of(before.store), identical(after.store.device, before.store.device)
   require identical(after.discards, before.discards)
   require after.store.tables.changed_only(
     erasure.contents,
     g,
-    :marked(mark),
+    mark.group(),
     g * group_size,
     (g + 1) * group_size,
     mark.page(),

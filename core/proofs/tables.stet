@@ -19,7 +19,7 @@ pub spec fn Tables.is_sound(self) -> Bool {
     })
     and every table: u32, g: Int {
       if 0 <= g < @group_count and not @numbers.is_in_use(table) {
-        @group_at(table, g) == :marked(:unwritten)
+        @group_at(table, g) == :all_unwritten
       }
     }
 }
