@@ -222,6 +222,8 @@ pub fn Forest.fill_range(
   var index: Int = first
   while index <= last {
     invariant @has(tree) and @changed_only(tree, old self, old tree) and first <= index <= last + 1
+
+    // The indexes that are done have entries, and all the others are as they were.
     invariant every at: Int {
       if first <= at < index {
         tree.entries.has(at)
@@ -275,9 +277,7 @@ pub fn Forest.fill_range(
 
     proof {
       next_entry(leaf, span, tree.entries, slot, slot, index)
-      prove leaf.count() >= before.count(id) by {
-        prove before.count(id) <= slot or leaf.keys[before.count(id) - 1] != K.padding
-      }
+      prove leaf.count() >= before.count(id)
 
       leaf_closes(before, old_tree, self, tree, id, start, slot, index)
     }

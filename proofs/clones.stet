@@ -237,7 +237,6 @@ pub proof fn resize_holds(
   claim pool.holds(id, at, byte)
 
   resize_shows(was, pool, volume, size, id, at)
-  prove pool.has_byte(id, index, at - index * was.chunk_size)
   prove was.has_range(id, at, 1) == was.has_byte(id, index, at - index * was.chunk_size)
 }
 
